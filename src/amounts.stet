@@ -1,4 +1,97 @@
+// Reads pressures and silica levels as people write them, and converts them between units.
+import unicode
+
 // Pressures and silica levels are exact decimals, so that a reading at its limit is never flagged
 // by a rounding error.
 pub type Number = Decimal(6)
 pub type Amount = Number where it >= 0
+
+pub fn show(amount: Amount) -> Text { amount.text().without_trailing_zeros() }
+
+// The units of one family differ by powers of ten, so they convert without rounding.
+pub table Family | is_pressure: Bool {
+  psi            | true
+  pascal         | true
+  concentration  | false
+}
+
+// Where `runs_to_thousands`, 1,500 can only mean 1500. Elsewhere it might be 1.5.
+pub table Unit | symbol: Str | family: Family | power_of_ten: Int | runs_to_thousands: Bool {
+  psi          | "psig"      | :psi           | 0                 | true
+  kpa          | "kPa"       | :pascal        | 3                 | true
+  bar          | "bar"       | :pascal        | 5                 | false
+  mpa          | "MPa"       | :pascal        | 6                 | false
+  ppb          | "µg/L"      | :concentration | 0                 | false
+  ppm          | "mg/L"      | :concentration | 3                 | false
+}
+
+// Pressures are gauge pressures, so psia and bara are left out on purpose. The micro sign and the
+// Greek letter mu look alike, but are different characters.
+table unit_spelled(spelling: Str) -> Unit? {
+  "psi" or "psig" => :psi
+  "kpa" or "kpag" => :kpa
+  "bar" or "barg" => :bar
+  "mpa" or "mpag" => :mpa
+  "ppb" or "ug/l" or "\u{b5}g/l" or "\u{3bc}g/l" => :ppb
+  "ppm" or "mg/l" => :ppm
+  else            => none
+}
+
+pub table AmountError | message: Str {
+  not_a_number        | "isn't a plain number of zero or more"
+  unclear_comma       | "has a comma that could mark thousands or decimals"
+  does_not_fit        | "is too large, or has more than 6 decimal places in the table's unit"
+  unknown_unit        | "has an unknown unit"
+  two_units           | "isn't in the unit that its label names"
+  other_family        | "can't be converted exactly to the table's unit"
+}
+
+// Returns none if the text names no unit, as when it's empty or is only "as SiO2".
+pub fn read_unit(text: Str) -> Unit? {
+  squeezed = text.lower_ascii().words().list().join("").replace("(g)", "g")
+  spelling = squeezed.trim_suffix("assio2").trim_suffix("sio2")
+  if spelling.is_empty() { return none }
+  unit_spelled(spelling) else fail AmountError.unknown_unit
+}
+
+// Returns the digits with no commas, and with a point as their decimal mark.
+fn without_commas(digits: Str, unit: Unit) -> Text {
+  (whole, some(rest)) = digits.cut(',') else return digits
+  if rest.has(',') { fail AmountError.not_a_number }
+  may_be_thousands = 1 <= whole.size <= 3
+    and not whole.starts_with("0")
+    and not whole.has('.')
+    and rest.cut('.').0.size == 3
+  if not may_be_thousands { return "{whole}.{rest}" }
+  if not unit.runs_to_thousands { fail AmountError.unclear_comma }
+  whole + rest
+}
+
+pub data Reading { amount: Amount, is_unit_assumed: Bool = false }
+
+const number_characters = ascii_set("0123456789.,")
+
+// Reads a text such as "12.5 mg/L", and converts it to `wanted`. `label_unit` is what was in
+// brackets after its label. If neither names a unit, it's taken to be in `wanted` already.
+pub fn read_amount(text: Str, label_unit: Str, wanted: Unit) -> Reading {
+  trimmed = unicode.trim(text)
+  digits_end = trimmed.skip(0, number_characters)
+  digits = trimmed[..digits_end]
+  if not digits.bytes.any(byte => byte.is_digit()) { fail AmountError.not_a_number }
+
+  own_unit = read_unit(unicode.trim(trimmed[digits_end..]))
+  labeled_unit = read_unit(label_unit)
+  if own_unit is some(own) and labeled_unit is some(labeled) and own != labeled {
+    fail AmountError.two_units
+  }
+
+  stated_unit = own_unit else labeled_unit
+  unit = stated_unit else wanted
+  if unit.family != wanted.family { fail AmountError.other_family }
+
+  plain = without_commas(digits, unit)
+  if plain.count(".") > 1 { fail AmountError.not_a_number }
+  number = Number.read("{plain}e{unit.power_of_ten - wanted.power_of_ten}")
+    else fail AmountError.does_not_fit
+  Reading { amount: number, is_unit_assumed: stated_unit is none }
+}

@@ -1,0 +1,46 @@
+fn converted(text: Str, wanted: Unit) -> Amount { read_amount(text, "", wanted).amount }
+
+test converted {
+  "900 psig", :psi           => 900
+  " 900.50PSI ", :psi        => 900.5
+  "1,500 psi", :psi          => 1500
+  "1,500.5", :psi            => 1500.5
+  "6.2 MPa", :bar            => 62
+  "6,200 kPa", :mpa          => 6.2
+  "62 bar(g)", :kpa          => 6200
+  "62,5 barg", :bar          => 62.5
+  "0,125 ppm", :ppm          => 0.125
+  ".5\u{a0}mg/l", :ppm       => 0.5
+  "12 mg/L as SiO2", :ppb    => 12000
+  "250 \u{b5}g/L SiO2", :ppm => 0.25
+  "250 \u{3bc}g/L", :ppm     => 0.25
+  "250 ug/L", :ppb           => 250
+}
+
+test "what isn't clear is refused" {
+  expect converted(
+    each("", "n/a", "<0.5", ">200", "-3", ".", "1.2.3", "1,2,3", "1.500,5"),
+    :ppm,
+  ) fails :not_a_number
+  expect converted("1,500 mg/L", :ppm) fails :unclear_comma
+  expect converted(each("0.0000001", "0.0001 ppb", "9999999999999"), :ppm) fails :does_not_fit
+  expect converted(
+    each("12 mg/L as Si", "12 14", "12-14", "1e3", "12 g/L"),
+    :ppm,
+  ) fails :unknown_unit
+  expect converted(each("900 psia", "62 bar(a)", "1 500 psi"), :psi) fails :unknown_unit
+  expect converted(each("62 bar", "62 ppm"), :psi) fails :other_family
+}
+
+test "the unit may be in the label, and is otherwise the table's" {
+  expect read_amount("250", "ppb", :ppm) == Reading { amount: 0.25 }
+  expect read_amount("250 ug/L", "ppb", :ppm) == Reading { amount: 0.25 }
+  expect read_amount("250", each("", "as SiO2"), :ppm)
+    == Reading { amount: 250, is_unit_assumed: true }
+  expect read_amount("250 ppm", "ppb", :ppm) fails :two_units
+  expect read_amount("250 ppm", "feedwater", :ppm) fails :unknown_unit
+}
+
+test "an amount that's shown reads back the same" (amount: Amount, unit: Unit) {
+  expect converted("{show(amount)} {unit.symbol}", unit) == amount
+}

@@ -1,0 +1,41 @@
+// Recognizes the labels and column headings that name a sample's id, pressure and silica.
+import unicode
+
+pub table Field | title: Str {
+  id            | "sample id"
+  pressure      | "pressure"
+  silica        | "silica"
+}
+
+// "Drum_Pressure (psig):" has the name "drum pressure" and the unit "psig".
+pub data Label { name: Text, unit: Text }
+
+const opening_brackets = ascii_set("([")
+const word_breaks = ascii_set(" \t_-.*")
+
+pub fn read_label(text: Str) -> Label {
+  label = unicode.trim(text).trim_suffix(":").trim()
+  unit_start = label.find_in(opening_brackets) else label.size
+  words =
+    label[..unit_start].lower_ascii().split_in(word_breaks).filter(word => not word.is_empty())
+  Label { name: words.join(" "), unit: inside_brackets(label[unit_start..]) }
+}
+
+fn inside_brackets(text: Str) -> Str {
+  if text.starts_with("(") and text.ends_with(")")
+      or text.starts_with("[") and text.ends_with("]") {
+    text[1..text.size - 1]
+  } else {
+    text
+  }
+}
+
+// Whole names are compared, because "feedwater silica" and "steam pressure" are other readings.
+table field_named(name: Str) -> Field? {
+  "sample" or "sample id" or "sampleid" or "sample no" or "sample number" or "sample #" => :id
+  "pressure" or "drum pressure" or "boiler pressure" => :pressure
+  "silica" or "sio2" or "silica as sio2" or "boiler silica" or "boiler water silica" => :silica
+  else => none
+}
+
+pub fn Label.field(self) -> Field? { field_named(@name) }

@@ -1,0 +1,18 @@
+fn field_of(text: Str) -> Field? { read_label(text).field() }
+
+test field_of {
+  "Sample ID"                => :id
+  "sample_no."               => :id
+  " Drum  Pressure (psig): " => :pressure
+  "*SiO2*"                   => :silica
+  "Feedwater silica"         => none
+  "Silica limit"             => none
+  ""                         => none
+}
+
+test read_label {
+  "Drum_Pressure (bar(g)):" => Label { name: "drum pressure", unit: "bar(g)" }
+  "Silica [mg/L]"           => Label { name: "silica", unit: "mg/L" }
+  "Silica (mg/L) steam"     => Label { name: "silica", unit: "(mg/L) steam" }
+  "Silica ("                => Label { name: "silica", unit: "(" }
+}

@@ -1,0 +1,74 @@
+// Reads the chemist's table of limits from CSV.
+import csv
+import ./amounts { Amount, Unit }
+import ./labels { Label }
+import ./limits { Point, Table }
+
+// The units of the table, to which every reading is converted.
+pub data Units { pressure: Unit, silica: Unit }
+
+pub data LimitsFile { limits: Table, units: Units }
+pub data InvalidTable { message: Text }
+
+data Column { title: Text, position: Size, unit: Unit }
+
+const example_header = "pressure (psig),silica limit (mg/L)"
+
+pub fn parse(text: Str) -> LimitsFile {
+  parse_rows(text) catch csv.ParseError(e) { fail InvalidTable { message: "{e}" } }
+}
+
+fn parse_rows(text: Str) -> LimitsFile {
+  var reader = csv.named_reader(text, csv.guess_separator(text))
+  headings = reader.names.map(name => labels.read_label(name))
+  pressure = find_column(headings, is_pressure: true)
+  silica = find_column(headings, is_pressure: false)
+
+  var points = List<Point>()
+  while reader.next() {
+    if reader.row.all(cell => cell.is_blank()) { continue }
+    points.push(Point { pressure: read_cell(reader, pressure), limit: read_cell(reader, silica) })
+  }
+
+  limits = Table.new(points) catch e {
+    message = match e {
+      :empty => "there are no limits below the header"
+      :repeated_pressure(amount) => "the pressure {amounts.show(amount)} is listed twice"
+    }
+
+    fail InvalidTable { message }
+  }
+
+  LimitsFile { limits, units: Units { pressure: pressure.unit, silica: silica.unit } }
+}
+
+fn is_limit_heading(heading: Label) -> Bool {
+  heading.field() == :silica or heading.name is "limit" | "silica limit" | "max silica"
+}
+
+fn find_column(headings: [Label], is_pressure: Bool) -> Column {
+  title = if is_pressure { "pressure" } else { "silica limit" }
+  matches = headings.map(heading => {
+    if is_pressure { heading.field() == :pressure } else { is_limit_heading(heading) }
+  })
+
+  if matches.find(true) is some(position) and matches.count(is_match => is_match) == 1 {
+    stated_unit = amounts.read_unit(headings[position].unit) catch _ { none }
+    if stated_unit is some(unit) and unit.family.is_pressure == is_pressure {
+      return Column { title, position, unit }
+    }
+  }
+
+  fail InvalidTable {
+    message: "the header needs one {title} column with a known unit, as in \"{example_header}\"",
+  }
+}
+
+fn read_cell(reader: csv.Reader, column: Column) -> Amount {
+  cell = reader.row[column.position]
+  reading = amounts.read_amount(cell, column.unit.symbol, column.unit) catch e {
+    fail InvalidTable { message: "line {reader.line}: the {column.title} \"{cell}\" {e.message}" }
+  }
+
+  reading.amount
+}

@@ -1,0 +1,34 @@
+const header = "pressure (psig),silica limit (mg/L)\n"
+
+fn refusal(text: Str) -> Text {
+  _ = parse(text) catch e { return e.message }
+  "accepted"
+}
+
+test "rows may be in any order" {
+  file = parse("{header}900,20\n\n300,150\n,\n")
+  expect file.units == Units { pressure: :psi, silica: :ppm }
+  expect file.limits.points
+    == [Point { pressure: 300, limit: 150 }, Point { pressure: 900, limit: 20 }]
+}
+
+test "a European spreadsheet's export is read" {
+  file = parse("\u{feff}Note;Limit [ppb];Drum pressure [bar]\r\nstartup;2500;62,5\r\n")
+  expect file.units == Units { pressure: :bar, silica: :ppb }
+  expect file.limits.points == [Point { pressure: 62.5, limit: 2500 }]
+}
+
+test "a header has to name each column once, with its unit" {
+  expect refusal(each("", "300,150\n", "pressure,limit (ppm)\n", "pressure (ppm),limit (ppm)\n"))
+    .starts_with("the header needs one pressure column")
+  expect refusal(each("pressure (bar),limit (bar)\n", "pressure (bar),limit (ppm),silica (ppm)\n"))
+    .starts_with("the header needs one silica limit column")
+}
+
+test "a bad row refuses the whole table" {
+  expect refusal(header) == "there are no limits below the header"
+  expect refusal("{header}300,150\n300.0,90\n") == "the pressure 300 is listed twice"
+  expect refusal("{header}300,150\n600,-4\n")
+    == `line 3: the silica limit "-4" isn't a plain number of zero or more`
+  expect refusal("{header}300,150\n1,500,2\n").contains("line 3")
+}

@@ -1,0 +1,47 @@
+import ./limits { Point }
+
+fn plant_table() -> Table {
+  Table.new([Point { pressure: 600, limit: 40 }, Point { pressure: 900, limit: 20 }])
+}
+
+// Each report is an id, a silica reading at 750 psig, and the second at which it was sent.
+fn reviewed(sent: [(Str, Amount, Int?)]) -> List<Entry> {
+  var reports = List<Report>()
+  for message, (id, silica, second) in sent {
+    sample = Sample { id, pressure: 750, silica }
+    reports.push(Report { sample, message, sent_at: second.map(n => Moment.from_seconds(n)) })
+  }
+
+  review(reports, plant_table())
+}
+
+fn outcomes(sent: [(Str, Amount, Int?)]) -> List<(Int, Standing)> {
+  reviewed(sent).map(entry => (Int(entry.report.message), entry.standing))
+}
+
+test "the earliest copy is kept, wherever it is in the mailbox" {
+  expect outcomes([("A", 5, none), ("A", 5, 200_000_000_000), ("A", 5, -10)])
+    == [(2, :first), (1, :duplicate(0)), (0, :duplicate(0))]
+}
+
+test "ties keep the mailbox's order" {
+  second: Int? = each(some(7), none)
+  expect outcomes([("A", 6, second), ("A", 5, second), ("A", 5, second)])
+    == [(0, :first), (1, :conflict(0)), (2, :duplicate(1))]
+}
+
+test "a return to the first readings is a duplicate" {
+  expect outcomes([("A", 5, 1), ("A", 6, 2), ("A", 5, 3)])
+    == [(0, :first), (1, :conflict(0)), (2, :duplicate(0))]
+}
+
+test "equal readings of different samples are both kept" {
+  expect outcomes([("A", 5, 1), ("B", 5, 2)]) == [(0, :first), (1, :first)]
+}
+
+test "both sides of a conflict are judged" {
+  expect reviewed([("A", 31, 1), ("A", 5, 2), ("A", 32, 3)]).map(entry => entry.verdict)
+    == [:at_risk(30), :within_limit, :at_risk(30)]
+}
+
+test "there may be no reports" { expect reviewed([]).is_empty() }

@@ -1,0 +1,68 @@
+import ./amounts { Amount }
+
+const units = Units { pressure: :psi, silica: :ppm }
+
+fn sample(id: Str, pressure: Amount, silica: Amount) -> Sample { Sample { id, pressure, silica } }
+
+fn text_problems(text: Str) -> List<Text> {
+  extracted = from_text(text, units)
+  expect extracted.samples.is_empty()
+  extracted.problems
+}
+
+test "reports are found among other lines" {
+  text = """
+    Dear plant: your results.
+    Sample ID: B-1
+    pH: 9.8
+    Drum pressure: 900 psig
+    Feedwater silica: 0.02 mg/L
+    Silica: 12.50 mg/L
+
+    > *Sample no:* B 2
+    > - SiO2 (ppb) = 800
+    > \u{2022} Pressure: 1,500
+    """
+  expect from_text(text, units) == Extracted {
+    samples: [sample("B-1", 900, 12.5), sample("B 2", 1500, 0.8)],
+    assumed_unit_count: 1,
+  }
+}
+
+test "a lone report's lines may come in any order" {
+  expect from_text("Silica: 3\r\nSample: A\r\nPressure: 600", units).samples
+    == [sample("A", 600, 3)]
+}
+
+test "other mail has nothing" {
+  expect from_text(each("", "Lunch: noon", "The silica is fine"), units).is_empty()
+}
+
+test text_problems {
+  "Pressure: 600\nSilica: 3"                             => ["the sample id is missing"]
+  "Sample:\nPressure: 600\nSilica: 3"                    => ["the sample id is missing"]
+  "Sample: A\nSilica: 3"                                 => ["sample A: the pressure is missing"]
+  "Silica: 9\n> Sample: A\n> Pressure: 600\n> Silica: 3" => ["sample A: the silica is given more than once"]
+  "Sample: A\nPressure: 600\nSilica (steam): 3"          => [`sample A: the silica (steam) "3" has an unknown unit`]
+}
+
+test "a sample never gets its neighbor's readings" {
+  expect text_problems("Pressure: 600\nSample: A\nSilica: 3\nPressure: 900\nSample: B\nSilica: 4")
+    == ["none of 2 samples was read, as a reading comes before the first id"]
+  expect text_problems("Sample: A\nPressure: 600\nSample: B\nSilica: 4")
+    == ["sample A: the silica is missing", "sample B: the pressure is missing"]
+}
+
+test "each report is either read as written or listed" (reports: List<(Amount?, Amount?)>) {
+  var text = "", complete = List<Sample>()
+  for number, (pressure, silica) in reports {
+    text.add("Sample ID: S{number}\n")
+    if pressure is some(amount) { text.add("Pressure: {amount} psig\n") }
+    if silica is some(amount) { text.add("Silica: {amount} ppm\n") }
+    if pressure is some(p) and silica is some(s) { complete.push(sample("S{number}", p, s)) }
+  }
+
+  extracted = from_text(text, units)
+  expect extracted.samples == complete
+  expect extracted.problems.size == reports.size - complete.size
+}

@@ -13,6 +13,12 @@ pub data Extracted {
 
 pub fn Extracted.is_empty(self) -> Bool { @samples.is_empty() and @problems.is_empty() }
 
+pub fn Extracted.append(edit self, take other: Extracted) {
+  @samples.extend(other.samples)
+  @assumed_unit_count += other.assumed_unit_count
+  @problems.extend(other.problems)
+}
+
 // What a document says for one field, and the unit in that field's label.
 data Value { field: Field, text: Text, label_unit: Text }
 

@@ -1,0 +1,105 @@
+// Collects the reports in a mailbox's messages, and lists whatever might hide one.
+import zone
+import extra/mbox
+import extra/mime { Part }
+import ./extract { Extracted }
+import ./limits_file { Units }
+import ./review { Report }
+
+// `message` is a position in the mailbox, from 0.
+pub data Problem { message: Size, subject: Text, reason: Text }
+
+pub type Inbox {
+  pub readonly units: Units,
+  pub readonly message_count: Size = 0,
+  pub readonly reports: List<Report> = [],
+  pub readonly assumed_unit_count: Size = 0,
+  pub readonly problems: List<Problem> = [],
+}
+
+pub fn Inbox.new(units: Units) -> Inbox { Inbox { units } }
+
+pub fn Inbox.add(edit self, mail: mbox.Message) {
+  if @message_count == 0 and mail.is_folder_data() { return }
+
+  (root, flaws) = mime.parse(mail.bytes, mime.Limits {})
+  var extracted = read_message(root, @units)
+  for flaw in flaws { extracted.problems.push("the message is malformed: {flaw}") }
+  if extracted.is_empty() { extracted.problems.push("no report was found") }
+
+  message = @message_count
+  sent_at = header_date(root) else mail.received_at
+  subject = extract.excerpt(root.headers.get_text("subject") else "")
+  for sample in extracted.samples { @reports.push(Report { sample, message, sent_at }) }
+  for reason in extracted.problems { @problems.push(Problem { message, subject, reason }) }
+  @assumed_unit_count += extracted.assumed_unit_count
+  @message_count += 1
+}
+
+fn header_date(message: Part) -> Moment? {
+  zone.parse_email_date(try message.headers.get_text("date"))?.moment()
+}
+
+// Text that has a file name can be both a body part and an attachment, and is read only once.
+fn read_message(message: Part, units: Units) -> Extracted {
+  attachments = message.attachments()
+  attachment_starts = Set.of(attachments.map(part => part.start))
+
+  var extracted = Extracted {}
+  for part in message.body_parts("text/plain") {
+    if not attachment_starts.has(part.start) { extracted.append(read_document(part, units)) }
+  }
+
+  for part in attachments {
+    if not is_decoration(part) { extracted.append(read_attachment(part, units)) }
+  }
+
+  extracted
+}
+
+// Logos, signatures and contact cards hold no reports, but an attached picture may be a scan.
+fn is_decoration(part: Part) -> Bool {
+  content_type = part.headers.content_type()
+  if content_type.starts_with("image/") {
+    disposition = (part.headers.get_text("content-disposition") else "").lower_ascii()
+    return part.headers.get("content-id") is not none and not disposition.starts_with("attachment")
+  }
+
+  content_type.ends_with("-signature") or content_type.ends_with("vcard")
+}
+
+fn read_attachment(part: Part, units: Units) -> Extracted {
+  var extracted = if part.parts is [forwarded] {
+    read_message(forwarded, units)
+  } else {
+    read_document(part, units)
+  }
+
+  if extracted.is_empty() { extracted.problems.push("no report was found") }
+
+  name = extract.excerpt(part.headers.file_name() else part.headers.content_type())
+  for edit problem in extracted.problems { problem = "attachment {name}: {problem}" }
+  extracted
+}
+
+type Format = text
+
+// Mail programs often give a file the wrong content type, so its name comes first.
+table format_of(extension: Str, content_type: Str) -> Format? {
+  "txt" | _            => :text
+  _     | "text/plain" => :text
+  _     | _            => none
+}
+
+fn read_document(part: Part, units: Units) -> Extracted {
+  file_name = (part.headers.file_name() else "").lower_ascii()
+  format = format_of(file_name.cut_last('.').1 else "", part.headers.content_type())
+    else return Extracted { problems: ["this kind of file can't be read"] }
+
+  // A damaged transfer encoding can lose a digit unnoticed. A wrong charset can't, so it's let by.
+  _ = part.decoded_body_strict() catch e { return Extracted { problems: [e.message] } }
+  text = part.text_lossy()
+  match format {
+    :text => extract.from_text(text, units)
+  }
+}

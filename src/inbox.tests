@@ -1,0 +1,83 @@
+import codec
+import time
+
+fn report(id: Str) -> Text { "Sample ID: {id}\nPressure: 600 psig\nSilica: 12 mg/L\n" }
+
+fn part(content_type: Str, body: Str) -> Text { "Content-Type: {content_type}\n\n{body}" }
+
+fn encoded_part(content_type: Str, encoding: Str, body: Str) -> Text {
+  "Content-Transfer-Encoding: {encoding}\n{part(content_type, body)}"
+}
+
+fn multipart(kind: Str, parts: [Text]) -> Text {
+  body = parts.map(each_part => "--{kind}\n{each_part}\n").join("")
+  part("multipart/{kind}; boundary={kind}", "{body}--{kind}--\n")
+}
+
+fn received(message: [u8], received_at: Moment? = none) -> Inbox {
+  var inbox = Inbox.new(Units { pressure: :psi, silica: :ppm })
+  inbox.add(mbox.Message { bytes: copy message, received_at })
+  inbox
+}
+
+// Returns the id of each report, and then the reason for each problem.
+fn contents(message: [u8]) -> List<Text> {
+  inbox = received(message)
+  inbox.reports.map(found => found.sample.id) + inbox.problems.map(problem => problem.reason)
+}
+
+test "a body is decoded" {
+  expect contents(encoded_part("text/plain", "base64", codec.base64(report("A")))) == ["A"]
+  latin1 = "Sample: K=F6ln\nPressure: 600\nSilica: 1=\n20 =B5g/L\n"
+  content_type = each("text/plain; charset=iso-8859-1", "text/plain")
+  [found] = received(encoded_part(content_type, "quoted-printable", latin1)).reports
+    else panic("there's one report")
+  expect found.sample == review.Sample { id: "Köln", pressure: 600, silica: 0.12 }
+}
+
+test "the body, attached text and forwarded mail are each read once" {
+  message = multipart("mixed", [
+    part("text/plain", report("A")),
+    part("text/plain; name=b", report("B")),
+    part("application/octet-stream; name=C.TXT", report("C")),
+    part("message/rfc822", multipart("related", [part("text/plain", report("D"))])),
+  ])
+  expect contents(message) == ["A", "B", "C", "D"]
+}
+
+test "whatever might hide a report is listed" {
+  expect contents("Subject: Lunch\n\nAt noon?\n") == ["no report was found"]
+  message = multipart("mixed", [
+    part("text/plain", report("A")),
+    part("application/pdf; name=b.pdf", "%PDF"),
+    part("image/png; name=scan.png", "PNG"),
+    "Content-ID: <logo>\n{part("image/png; name=logo.png", "PNG")}",
+    part("application/pgp-signature", "signed"),
+    part("application/octet-stream; name=c.txt", "All is well"),
+  ])
+  expect contents(message) == [
+    "A",
+    "attachment b.pdf: this kind of file can't be read",
+    "attachment scan.png: this kind of file can't be read",
+    "attachment c.txt: no report was found",
+  ]
+}
+
+test "damage is listed" {
+  damaged = encoded_part("text/plain", "base64", "{codec.base64(report("A"))}!?x")
+  expect contents(damaged) == ["a part's Base64, quoted-printable or uuencode is damaged"]
+  cut_short = multipart("mixed", [part("text/plain", report("A"))]).trim_suffix("--mixed--\n")
+  expect contents(cut_short) is ["A", reason] and reason.starts_with("the message is malformed")
+}
+
+fn sent_at(header: Str) -> Text {
+  inbox = received("{header}\n\n{report("A")}", received_at: time.parse("2027-01-06T00:00:00Z"))
+  time.format(inbox.reports[0].sent_at else panic("it has a date"))
+}
+
+test sent_at {
+  "Date: Tue, 5 Jan 2027 10:00:00 +0200" => "2027-01-05T08:00:00.000Z"
+  "Date: Tue, 5 Jan 2027 10:00:00"       => "2027-01-06T00:00:00.000Z"
+  "Date: soon"                           => "2027-01-06T00:00:00.000Z"
+  "Subject: no date"                     => "2027-01-06T00:00:00.000Z"
+}

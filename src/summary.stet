@@ -1,0 +1,118 @@
+// Lays out what was found for the chemist, and sums it up as an outcome.
+import time
+import unicode { Align }
+import ./amounts { show }
+import ./extract
+import ./inbox { Inbox }
+import ./limits { Table }
+import ./review { Entry, Report }
+
+pub table Outcome | exit_code: u8 {
+  all_clear       | 0
+  at_risk         | 1
+  needs_a_look    | 3
+}
+
+pub fn outcome(entries: [Entry], problem_count: Size) -> Outcome {
+  claim (result == :at_risk) == any entry in entries { entry.verdict is :at_risk(_) }
+  claim (result == :all_clear)
+    == (entries.size > 0 and problem_count == 0 and every entry in entries {
+      entry.verdict is :within_limit and entry.standing is not :conflict(_)
+    })
+
+  if entries.any(entry => entry.verdict is :at_risk(_)) { return :at_risk }
+  has_doubt =
+    entries.any(entry => entry.verdict is :outside_table or entry.standing is :conflict(_))
+  if has_doubt or problem_count > 0 or entries.is_empty() { :needs_a_look } else { :all_clear }
+}
+
+type Row = List<Text>
+
+// The most urgent section comes first. An empty one is left out.
+pub fn render(inbox: Inbox, entries: [Entry], limits: Table) -> Text {
+  var at_risk = List<Row>()
+  var outside = List<Row>()
+  var conflicts = List<Row>()
+  var duplicates = List<Row>()
+  for entry in entries {
+    cells = report_cells(entry.report)
+    match entry.standing {
+      :first => {}
+      :conflict(first) => conflicts.push(cells + [earlier_readings(entries[first].report)])
+      :duplicate(kept) => {
+        duplicates.push(cells + [message_number(entries[kept].report.message)])
+        continue
+      }
+    }
+
+    match entry.verdict {
+      :within_limit => {}
+      :at_risk(limit) => at_risk.push(cells + [show(limit)])
+      :outside_table => outside.push(cells)
+    }
+  }
+
+  pressure_unit = inbox.units.pressure.symbol
+  silica_unit = inbox.units.silica.symbol
+  headings: Row = [
+    "Message",
+    "Sent (UTC)",
+    "Sample",
+    "Pressure ({pressure_unit})",
+    "Silica ({silica_unit})",
+  ]
+  table_range =
+    "{show(limits.lowest_pressure())} to {show(limits.highest_pressure())} {pressure_unit}"
+  problems: List<Row> = inbox.problems.map(problem => [
+    message_number(problem.message),
+    problem.subject,
+    problem.reason,
+  ])
+
+  totals(inbox, duplicates.size, at_risk.size)
+    + section("At risk of steam carryover", headings + ["Limit ({silica_unit})"], at_risk, 3)
+    + section("Conflicts", headings + ["First reported as"], conflicts, 2)
+    + section("Not checked: pressure outside {table_range}", headings, outside, 2)
+    + section("Not checked: couldn't be read", ["Message", "Subject", "Reason"], problems, 0)
+    + section("Duplicates dropped", headings + ["Copy of"], duplicates, 2)
+}
+
+fn totals(inbox: Inbox, duplicate_count: Int, at_risk_count: Int) -> Text {
+  reports = inbox.reports.size.with_noun("report", "reports")
+  messages = inbox.message_count.with_noun("message", "messages")
+  kept_count = inbox.reports.size - duplicate_count
+  var text = "Found {reports} in {messages}: {kept_count} kept, {at_risk_count} at risk.\n"
+  if inbox.assumed_unit_count > 0 {
+    assumed = inbox.assumed_unit_count.with_noun("report", "reports")
+    text.add("In {assumed}, a reading had no unit and was taken to be in the table's.\n")
+  }
+
+  text
+}
+
+// The columns of amounts, which come after the third, are aligned right.
+fn section(title: Str, headings: Row, rows: [Row], amount_columns: Size) -> Text {
+  if rows.is_empty() { return "" }
+  alignments = List.filled(3, Align.left) + List.filled(amount_columns, Align.right)
+  "\n{title}\n{unicode.format_table([headings] + rows, alignments)}"
+}
+
+fn report_cells(report: Report) -> Row {
+  sample = report.sample
+  sent = if report.sent_at is some(moment) { to_the_minute(moment) } else { "unknown" }
+  [
+    message_number(report.message),
+    sent,
+    extract.excerpt(sample.id),
+    show(sample.pressure),
+    show(sample.silica),
+  ]
+}
+
+fn earlier_readings(report: Report) -> Text {
+  "{show(report.sample.pressure)} and {show(report.sample.silica)} in {message_number(report.message)}"
+}
+
+fn message_number(position: Size) -> Text { "#{position + 1}" }
+
+fn to_the_minute(moment: Moment) -> Text { time.format(moment).cut_last(':').0.replace("T", " ") }

@@ -32,16 +32,12 @@ Content-Type: text/plain
 
 Please see the attachments.
 --part
-Content-Type: text/plain
-Content-Disposition: attachment; filename=results.txt
+Content-Type: text/csv
+Content-Disposition: attachment; filename=results.csv
 
-Sample ID: B-102
-Drum pressure: 900 psig
-Silica: 22.5 mg/L
-
-Sample ID: B-103
-Drum pressure: 1,650 psig
-Silica: 900 ppb
+Sample ID,Drum pressure (psig),pH,Silica (ppb)
+B-102,900,9.6,22500
+B-103,1650,9.4,900
 --part
 Content-Type: application/pdf
 Content-Disposition: attachment; filename=B-104.pdf

@@ -37,6 +37,8 @@ table unit_spelled(spelling: Str) -> Unit? {
   else            => none
 }
 
+pub fn is_unit(spelling: Str) -> Bool { unit_spelled(spelling) is not none }
+
 pub table AmountError | message: Str {
   not_a_number        | "isn't a plain number of zero or more"
   unclear_comma       | "has a comma that could mark thousands or decimals"

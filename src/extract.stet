@@ -1,7 +1,8 @@
 // Pulls samples out of one document, such as a message's text, and describes what it can't read.
+import csv
 import unicode
 import ./amounts { Reading, Unit }
-import ./labels { Field }
+import ./labels { Field, Label }
 import ./limits_file { Units }
 import ./review { Sample }
 
@@ -100,8 +101,84 @@ fn Extracted.add_labeled_reports(edit self, values: [Value], units: Units) {
   }
 }
 
-pub fn from_text(text: Str, units: Units) -> Extracted {
-  var extracted = Extracted {}
-  extracted.add_labeled_reports(text.lines().filter_map(line => labeled_value(line)), units)
+// `table_number` tells the tables of one document apart.
+pub data Row { table_number: Size, cells: List<Text> }
+
+// A row is a header if it names more than one field. One that lacks the third still counts, so
+// that the rows below it are listed as incomplete and not passed over.
+fn as_header(cells: [Text]) -> List<Label>? {
+  if cells.size < 2 { return none }
+  headings = cells.map(cell => labels.read_label(cell))
+  fields = Set.of(headings.filter_map(heading => heading.field()))
+  if fields.size >= 2 { headings } else { none }
+}
+
+fn Extracted.add_table_row(edit self, header: [Label], cells: [Text], units: Units) {
+  if cells.size != header.size {
+    @problems.push("the row \"{excerpt(cells.join(" | "))}\" doesn't line up with its header")
+    return
+  }
+
+  var values = List<Value>()
+  for column, heading in header {
+    if heading.field() is some(field) {
+      values.push(Value { field, text: unicode.trim(cells[column]), label_unit: heading.unit })
+    }
+  }
+
+  @add_report(values, units)
+}
+
+// Returns the lines in a row that has no header. "Silica | 12 | mg/L" is the line "Silica: 12
+// mg/L".
+fn as_lines(cells: [Text]) -> List<Text> {
+  if cells.size >= 2 and labels.read_label(cells[0]).field() is not none {
+    return ["{unicode.trim(cells[0]).trim_suffix(":")}: {cells[1..].join(" ")}"]
+  }
+
+  cells.flat_map(cell => cell.lines().map(line => Text(line)))
+}
+
+const column_breaks = ascii_set(",;|\t")
+
+// Whether a line of text looks like the header of a table that was pasted or drawn there.
+fn is_header_line(line: Str) -> Bool {
+  cells = line.replace("  ", "\t").split_in(column_breaks)
+  Set.of(cells.filter_map(cell => labels.read_label(cell).field())).size == Field.all.size
+}
+
+// Each row below a header is one report. The other rows are searched for labeled lines.
+pub fn from_rows(rows: [Row], units: Units) -> Extracted {
+  var extracted = Extracted {}, headers = Map<Size, List<Label>>(), lines = List<Text>()
+  for row in rows {
+    if row.cells.all(cell => unicode.trim(cell).is_empty()) { continue }
+    if as_header(row.cells) is some(header) {
+      headers[row.table_number] = header
+    } else if headers.get(row.table_number) is some(header) {
+      extracted.add_table_row(header, row.cells, units)
+    } else {
+      lines.append(as_lines(row.cells))
+    }
+  }
+
+  extracted.add_labeled_reports(lines.filter_map(line => labeled_value(line)), units)
+  if lines.any(line => is_header_line(line)) {
+    extracted.problems.push("a table in plain text can't be read")
+  }
+
   extracted
+}
+
+pub fn from_text(text: Str, units: Units) -> Extracted {
+  from_rows([Row { table_number: 0, cells: [text] }], units)
+}
+
+pub fn from_csv(text: Str, units: Units) -> Extracted {
+  separator = csv.guess_separator(text)
+  leniency = csv.Leniency { quotes: :allow_bare, trim_around_quotes: true, allow_lone_cr: true }
+  rows = csv.rows(csv.repair(text, separator, leniency), separator) catch e {
+    return Extracted { problems: ["the CSV is malformed: {e}"] }
+  }
+
+  from_rows(rows.map(cells => Row { table_number: 0, cells }), units)
 }

@@ -66,3 +66,51 @@ test "each report is either read as written or listed" (reports: List<(Amount?, 
   expect extracted.samples == complete
   expect extracted.problems.size == reports.size - complete.size
 }
+
+test "each row of a CSV file is a report" {
+  text = """
+    Riverside Lab, January
+    Note,Silica (ppb),sample_id,pressure_psig
+    "cloudy,
+    retested",800,A,"1,500"
+
+    3" line,12000, B ,600
+    ,,,
+    """
+  expect from_csv(text, units)
+    == Extracted { samples: [sample("A", 1500, 0.8), sample("B", 600, 12)] }
+}
+
+test "cells may be separated by semicolons or tabs" {
+  text = "Sample;Pressure;Silica\r\nA;600,5;1,25\r\n".replace(";", each(";", "\t"))
+  expect from_csv(text, units).samples == [sample("A", 600.5, 1.25)]
+}
+
+test "a second header replaces the first" {
+  text = "Sample,Pressure,Silica\nA,600,1\nSample,Silica (ppb),Pressure\nB,2000,900\n"
+  expect from_csv(text, units).samples == [sample("A", 600, 1), sample("B", 900, 2)]
+}
+
+test "labels may run down the first column" {
+  expect from_csv("Sample ID:,A,\nPressure,600,psig\nSilica,500,ppb\n", units)
+    == Extracted { samples: [sample("A", 600, 0.5)] }
+}
+
+test "a bad row is listed, and the others are read" {
+  extracted = from_csv("Sample,Pressure,Silica\nA,1,500,3\nB,600,\nC,600,<1\nD,600,3\n", units)
+  expect extracted.samples == [sample("D", 600, 3)]
+  expect extracted.problems == [
+    `the row "A | 1 | 500 | 3" doesn't line up with its header`,
+    "sample B: the silica is missing",
+    `sample C: the silica "<1" isn't a plain number of zero or more`,
+  ]
+}
+
+test "a table that can't be read is listed" {
+  expect from_csv("Sample,Pressure,Si\nA,600,3\n", units).problems
+    == ["sample A: the silica is missing"]
+  expect from_csv("Sample,Pressure,Silica\n\"A,600,3\n", units).problems is [problem]
+    and problem.starts_with("the CSV is malformed")
+  drawn = each("Sample ID   Drum pressure  Silica (ppm)\nA  600  3", "| Sample | Pressure | SiO2 |")
+  expect text_problems(drawn) == ["a table in plain text can't be read"]
+}

@@ -82,13 +82,15 @@ fn read_attachment(part: Part, units: Units) -> Extracted {
   extracted
 }
 
-type Format = text
+type Format = text | csv
 
 // Mail programs often give a file the wrong content type, so its name comes first.
 table format_of(extension: Str, content_type: Str) -> Format? {
-  "txt" | _            => :text
-  _     | "text/plain" => :text
-  _     | _            => none
+  "csv" or "tsv" | _                                         => :csv
+  _              | "text/csv" or "text/tab-separated-values" => :csv
+  "txt"          | _                                         => :text
+  _              | "text/plain"                              => :text
+  _              | _                                         => none
 }
 
 fn read_document(part: Part, units: Units) -> Extracted {
@@ -101,5 +103,6 @@ fn read_document(part: Part, units: Units) -> Extracted {
   text = part.text_lossy()
   match format {
     :text => extract.from_text(text, units)
+    :csv => extract.from_csv(text, units)
   }
 }

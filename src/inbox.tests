@@ -81,3 +81,12 @@ test sent_at {
   "Date: soon"                           => "2027-01-06T00:00:00.000Z"
   "Subject: no date"                     => "2027-01-06T00:00:00.000Z"
 }
+
+test "a CSV file is known by its name or its type" {
+  content_type = each("text/csv", "application/vnd.ms-excel; name=a.CSV", "text/plain; name=a.csv")
+  message = multipart("mixed", [
+    part("text/plain", "See the attachment."),
+    part(content_type, "\u{feff}Sample,Pressure,Silica\nA,600,3\n"),
+  ])
+  expect contents(message) == ["A"]
+}

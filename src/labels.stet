@@ -1,5 +1,6 @@
 // Recognizes the labels and column headings that name a sample's id, pressure and silica.
 import unicode
+import ./amounts
 
 pub table Field | title: Str {
   id            | "sample id"
@@ -11,13 +12,21 @@ pub table Field | title: Str {
 pub data Label { name: Text, unit: Text }
 
 const opening_brackets = ascii_set("([")
-const word_breaks = ascii_set(" \t_-.*")
+const word_breaks = ascii_set(" \t_-.,*")
 
 pub fn read_label(text: Str) -> Label {
   label = unicode.trim(text).trim_suffix(":").trim()
   unit_start = label.find_in(opening_brackets) else label.size
   words =
     label[..unit_start].lower_ascii().split_in(word_breaks).filter(word => not word.is_empty())
+  if unit_start == label.size {
+    // With no brackets, the unit may be the last words, as in "pressure_bar" or "silica_mg_l".
+    for name_end in max(words.size - 2, 1)..words.size {
+      unit = words[name_end..].join("/")
+      if amounts.is_unit(unit) { return Label { name: words[..name_end].join(" "), unit } }
+    }
+  }
+
   Label { name: words.join(" "), unit: inside_brackets(label[unit_start..]) }
 }
 

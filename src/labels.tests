@@ -11,6 +11,8 @@ test field_of {
 }
 
 test read_label {
+  "silica_mg_l"             => Label { name: "silica", unit: "mg/l" }
+  "Drum pressure, bar"      => Label { name: "drum pressure", unit: "bar" }
   "Drum_Pressure (bar(g)):" => Label { name: "drum pressure", unit: "bar(g)" }
   "Silica [mg/L]"           => Label { name: "silica", unit: "mg/L" }
   "Silica (mg/L) steam"     => Label { name: "silica", unit: "(mg/L) steam" }

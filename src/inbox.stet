@@ -3,6 +3,7 @@ import zone
 import extra/mbox
 import extra/mime { Part }
 import ./extract { Extracted }
+import ./html_rows
 import ./limits_file { Units }
 import ./review { Report }
 
@@ -40,18 +41,28 @@ fn header_date(message: Part) -> Moment? {
   zone.parse_email_date(try message.headers.get_text("date"))?.moment()
 }
 
-// Text that has a file name can be both a body part and an attachment, and is read only once.
 fn read_message(message: Part, units: Units) -> Extracted {
   attachments = message.attachments()
   attachment_starts = Set.of(attachments.map(part => part.start))
 
-  var extracted = Extracted {}
-  for part in message.body_parts("text/plain") {
-    if not attachment_starts.has(part.start) { extracted.append(read_document(part, units)) }
-  }
-
+  // A body may come in two versions, and the plain one often mangles a table or leaves it out.
+  plain = read_body(message.body_parts("text/plain"), attachment_starts, units)
+  rich = read_body(message.body_parts("text/html"), attachment_starts, units)
+  is_rich_fuller =
+    (rich.samples.size, rich.problems.size) > (plain.samples.size, plain.problems.size)
+  var extracted = if is_rich_fuller { rich } else { plain }
   for part in attachments {
     if not is_decoration(part) { extracted.append(read_attachment(part, units)) }
+  }
+
+  extracted
+}
+
+// Text that has a file name can be both a body part and an attachment, and is read as the latter.
+fn read_body(parts: [Part], attachment_starts: Set<Size>, units: Units) -> Extracted {
+  var extracted = Extracted {}
+  for part in parts {
+    if not attachment_starts.has(part.start) { extracted.append(read_document(part, units)) }
   }
 
   extracted
@@ -82,15 +93,17 @@ fn read_attachment(part: Part, units: Units) -> Extracted {
   extracted
 }
 
-type Format = text | csv
+type Format = text | csv | html
 
 // Mail programs often give a file the wrong content type, so its name comes first.
 table format_of(extension: Str, content_type: Str) -> Format? {
-  "csv" or "tsv" | _                                         => :csv
-  _              | "text/csv" or "text/tab-separated-values" => :csv
-  "txt"          | _                                         => :text
-  _              | "text/plain"                              => :text
-  _              | _                                         => none
+  "csv" or "tsv"  | _                                         => :csv
+  _               | "text/csv" or "text/tab-separated-values" => :csv
+  "html" or "htm" | _                                         => :html
+  _               | "text/html"                               => :html
+  "txt"           | _                                         => :text
+  _               | "text/plain"                              => :text
+  _               | _                                         => none
 }
 
 fn read_document(part: Part, units: Units) -> Extracted {
@@ -104,5 +117,6 @@ fn read_document(part: Part, units: Units) -> Extracted {
   match format {
     :text => extract.from_text(text, units)
     :csv => extract.from_csv(text, units)
+    :html => extract.from_rows(html_rows.parse(text), units)
   }
 }

@@ -90,3 +90,16 @@ test "a CSV file is known by its name or its type" {
   ])
   expect contents(message) == ["A"]
 }
+
+test "one version of a body is read, whichever has more reports" {
+  plain = part("text/plain", each(report("A"), "Please view this as HTML.", "Sample: A\n600 12"))
+  rich = part("text/html", report("A").replace("\n", "<br>"))
+  expect contents(multipart("alternative", [plain, rich])) == ["A"]
+  expect contents(rich) == ["A"]
+}
+
+test "a bad report that's only in the HTML version is listed" {
+  rich = part("text/html", "<pre>{report("A")}Sample: B</pre>")
+  expect contents(multipart("alternative", [part("text/plain", report("A")), rich]))
+    == ["A", "sample B: the pressure is missing"]
+}

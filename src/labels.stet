@@ -12,7 +12,7 @@ pub table Field | title: Str {
 pub data Label { name: Text, unit: Text }
 
 const opening_brackets = ascii_set("([")
-const word_breaks = ascii_set(" \t_-.,*")
+const word_breaks = ascii_set(" \t\r\n_-.,*")
 
 pub fn read_label(text: Str) -> Label {
   label = unicode.trim(text).trim_suffix(":").trim()
@@ -47,4 +47,7 @@ table field_named(name: Str) -> Field? {
   else => none
 }
 
-pub fn Label.field(self) -> Field? { field_named(@name) }
+// "Silica (ppb): 500" is a label and its value, and so doesn't count as a label.
+pub fn Label.field(self) -> Field? {
+  if @unit.has(':') { none } else { field_named(@name) }
+}

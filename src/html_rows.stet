@@ -1,0 +1,79 @@
+// Reduces an HTML page to rows of text. What's outside any table is a row with one cell.
+import html
+import ./extract { Row }
+
+type Role = table | row | cell | block | styling | unseen | other
+
+table role_of(tag: Str) -> Role {
+  "table"                                      => :table
+  "tr"                                         => :row
+  "td" or "th"                                 => :cell
+  "br" or "p" or "div" or "li" or "pre" or "blockquote" or "hr" => :block
+  "h1" or "h2" or "h3" or "h4" or "h5" or "h6" => :block
+  "b" or "i" or "u" or "em" or "strong" or "span" or "font" or "a" or "sub" => :styling
+  "script" or "style" or "title"               => :unseen
+  else                                         => :other
+}
+
+type Page {
+  rows: List<Row> = [],
+  cells: List<Text> = [],        // the row so far
+  open_tables: List<Size> = [],  // the numbers of the tables that haven't ended, innermost last
+  table_count: Size = 0,
+  is_unseen: Bool = false,
+  keeps_line_breaks: Bool = false,
+}
+
+fn Page.end_row(edit self) {
+  if @cells.is_empty() { return }
+  @rows.push(Row { table_number: @open_tables.last() else 0, cells: replace(edit @cells, []) })
+}
+
+fn Page.add_text(edit self, text: Str) {
+  if not @cells.is_empty() {
+    @cells[@cells.size - 1].add(text)
+  } else if not text.is_blank() {
+    @cells.push(text)
+  }
+}
+
+fn Page.add_tag(edit self, name: Str, is_start: Bool) {
+  if name == "pre" { @keeps_line_breaks = is_start }
+  match role_of(name) {
+    :table => {
+      @end_row()
+      if is_start {
+        @table_count += 1
+        @open_tables.push(@table_count)
+      } else {
+        _ = @open_tables.pop()
+      }
+    }
+    :row => @end_row()
+    :cell => if is_start { @cells.push("") }
+    :block => @add_text("\n")
+    :styling => {}
+    :unseen => @is_unseen = is_start
+    // The space keeps a footnote's number or a struck-out digit from joining a reading.
+    :other => @add_text(" ")
+  }
+}
+
+pub fn parse(source: Str) -> List<Row> {
+  var page = Page {}
+  for token in html.tokenizer(source) {
+    match token {
+      :start(tag) => page.add_tag(tag.name, is_start: true)
+      :end(name) => page.add_tag(name, is_start: false)
+      :text(_) if page.is_unseen => {}
+      :text(text) => {
+        spaced = text.replace("\u{a0}", " ")
+        page.add_text(if page.keeps_line_breaks { spaced } else { spaced.replace("\n", " ") })
+      }
+      :comment(_) => {}
+    }
+  }
+
+  page.end_row()
+  page.rows
+}

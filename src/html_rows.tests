@@ -1,0 +1,45 @@
+import ./amounts
+import ./limits_file { Units }
+
+// Returns each sample as "id pressure silica", and then each problem.
+fn contents(source: Str) -> List<Text> {
+  extracted = extract.from_rows(parse(source), Units { pressure: :psi, silica: :ppm })
+  extracted.samples.map(
+    sample => "{sample.id} {amounts.show(sample.pressure)} {amounts.show(sample.silica)}"
+  ) + extracted.problems
+}
+
+test "labeled lines are read as a browser breaks them" {
+  source = """
+    <title>Sample: results</title><!-- Silica: 0 -->
+    <div><b>Sample
+    ID:</b>&nbsp;A&amp;B</div><p>Pressure: 600<br>SiO<sub>2</sub>: <span>1</span>20 &micro;g/L
+    <pre>Sample: C
+    Pressure: 900
+    Silica: 4</pre>
+    """
+  expect contents(source) == ["A&B 600 0.12", "C 900 4"]
+}
+
+test "a table is read inside another that lays out the page" {
+  source = """
+    <table><tr><td>Dear plant,<table>
+      <tr> <th><p>Sample<br>ID</p></th> <th>Pressure</th> <th>Silica<br>(ppb)</th> </tr>
+      <tr> <td><p>A</p></td> <td>600</td> <td>500</td> </tr>
+      <tr><td>B<td>900<td>250
+    </table></td></tr><tr><td>Regards</td><td>The lab</td></tr></table>
+    """
+  expect contents(source) == ["A 600 0.5", "B 900 0.25"]
+}
+
+test "labels may have cells of their own, or share one with their values" {
+  own = "<tr><td><p>Sample</p><td><p>A</p><tr><td>Pressure:<td>600<tr><td>Silica<td>500<td>ppb"
+  shared_cells = "<tr><td>Sample: A<td>Pressure (psig): 600<td>Silica (ppb): 500"
+  expect contents("<table>{each(own, shared_cells)}</table>") == ["A 600 0.5"]
+}
+
+test "a footnote or a correction doesn't change a reading" {
+  silica = each("12<sup>1</sup>", "<s>1</s>2")
+  expect contents("Sample: A<br>Pressure: 600<br>Silica: {silica}") is [problem]
+    and problem.starts_with("sample A: the silica")
+}

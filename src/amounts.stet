@@ -39,6 +39,14 @@ table unit_spelled(spelling: Str) -> Unit? {
 
 pub fn is_unit(spelling: Str) -> Bool { unit_spelled(spelling) is not none }
 
+const ascii_word_breaks = ascii_set_where(c => not c.is_letter() and c != '/')
+
+// Returns the units that a text names anywhere, as "All results are in ppb" does.
+pub fn units_named_in(text: Str) -> List<Unit> {
+  spaced = text.lower_ascii().replace("\u{a0}", " ")
+  spaced.split_in(ascii_word_breaks).filter_map(word => unit_spelled(word))
+}
+
 pub table AmountError | message: Str {
   not_a_number        | "isn't a plain number of zero or more"
   unclear_comma       | "has a comma that could mark thousands or decimals"

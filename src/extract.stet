@@ -40,26 +40,43 @@ fn only_value(values: [Value], field: Field) -> Value {
   }
 }
 
-fn read_field(values: [Value], field: Field, unit: Unit) -> Reading {
+// The table's units, and all those that the document names.
+data UnitContext { wanted: Units, named: Set<Unit> }
+
+// A bare number is only taken to be in the table's unit if the document names no rival to it, as it
+// might in a column of units or a footnote.
+fn read_field(values: [Value], field: Field, wanted: Unit, named: Set<Unit>) -> Reading {
   value = only_value(values, field)
-  amounts.read_amount(value.text, value.label_unit, unit) catch e {
-    label_unit = if value.label_unit.is_empty() { "" } else { " ({excerpt(value.label_unit)})" }
-    fail Unreadable {
-      reason: "the {field.title}{label_unit} \"{excerpt(value.text)}\" {e.message}",
+  reading = amounts.read_amount(value.text, value.label_unit, wanted) catch e {
+    fail value.unreadable(e.message)
+  }
+
+  if reading.is_unit_assumed {
+    for unit in named {
+      if unit != wanted and unit.family.is_pressure == wanted.family.is_pressure {
+        fail value.unreadable("has no unit, and may be in {unit.symbol}")
+      }
     }
   }
+
+  reading
+}
+
+fn Value.unreadable(self, complaint: Str) -> Unreadable {
+  label_unit = if @label_unit.is_empty() { "" } else { " ({excerpt(@label_unit)})" }
+  Unreadable { reason: "the {@field.title}{label_unit} \"{excerpt(@text)}\" {complaint}" }
 }
 
 // Adds the sample that the values describe, or else a problem.
-fn Extracted.add_report(edit self, values: [Value], units: Units) {
+fn Extracted.add_report(edit self, values: [Value], units: UnitContext) {
   id = only_value(values, :id).text catch e {
     @problems.push(e.reason)
     return
   }
 
   (pressure, silica) = (
-    read_field(values, :pressure, units.pressure),
-    read_field(values, :silica, units.silica),
+    read_field(values, :pressure, units.wanted.pressure, units.named),
+    read_field(values, :silica, units.wanted.silica, units.named),
   ) catch e {
     @problems.push("sample {excerpt(id)}: {e.reason}")
     return
@@ -83,7 +100,7 @@ fn labeled_value(line: Str) -> Value? {
 
 // Each of several reports has to begin with its id. If the ids came last, splitting at them would
 // give each sample its neighbor's readings, so such a text is refused whole.
-fn Extracted.add_labeled_reports(edit self, values: [Value], units: Units) {
+fn Extracted.add_labeled_reports(edit self, values: [Value], units: UnitContext) {
   if values.is_empty() { return }
   id_count = values.count(value => value.field == :id)
   if id_count <= 1 {
@@ -113,7 +130,7 @@ fn as_header(cells: [Text]) -> List<Label>? {
   if fields.size >= 2 { headings } else { none }
 }
 
-fn Extracted.add_table_row(edit self, header: [Label], cells: [Text], units: Units) {
+fn Extracted.add_table_row(edit self, header: [Label], cells: [Text], units: UnitContext) {
   if cells.size != header.size {
     @problems.push("the row \"{excerpt(cells.join(" | "))}\" doesn't line up with its header")
     return
@@ -148,7 +165,12 @@ fn is_header_line(line: Str) -> Bool {
 }
 
 // Each row below a header is one report. The other rows are searched for labeled lines.
-pub fn from_rows(rows: [Row], units: Units) -> Extracted {
+pub fn from_rows(rows: [Row], wanted: Units) -> Extracted {
+  var units = UnitContext { wanted, named: Set() }
+  for row in rows {
+    for cell in row.cells { units.named.extend(amounts.units_named_in(cell)) }
+  }
+
   var extracted = Extracted {}, headers = Map<Size, List<Label>>(), lines = List<Text>()
   for row in rows {
     if row.cells.all(cell => unicode.trim(cell).is_empty()) { continue }

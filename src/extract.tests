@@ -87,7 +87,7 @@ test "cells may be separated by semicolons or tabs" {
 }
 
 test "a second header replaces the first" {
-  text = "Sample,Pressure,Silica\nA,600,1\nSample,Silica (ppb),Pressure\nB,2000,900\n"
+  text = "Sample,Pressure,Silica (ppm)\nA,600,1\nSample,Silica (ppb),Pressure\nB,2000,900\n"
   expect from_csv(text, units).samples == [sample("A", 600, 1), sample("B", 900, 2)]
 }
 
@@ -113,4 +113,14 @@ test "a table that can't be read is listed" {
     and problem.starts_with("the CSV is malformed")
   drawn = each("Sample ID   Drum pressure  Silica (ppm)\nA  600  3", "| Sample | Pressure | SiO2 |")
   expect text_problems(drawn) == ["a table in plain text can't be read"]
+}
+
+test "a bare number is refused if the document names another unit" {
+  refusal: List<Text> = [`sample A: the silica "12" has no unit, and may be in µg/L`]
+  expect from_csv("Sample,Pressure,Silica,Units\nA,600,12,ppb\n", units).problems == refusal
+  report = "Sample: A\nPressure: 600\nSilica: 12\n"
+  expect text_problems("{report}(All results in {each("PPB", "\u{b5}g/L")}.)") == refusal
+  expect text_problems("{report}Gauge: bar")
+    == [`sample A: the pressure "600" has no unit, and may be in bar`]
+  expect from_text("{report}Units: psig, mg/L", units).samples == [sample("A", 600, 12)]
 }

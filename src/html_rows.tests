@@ -16,7 +16,7 @@ test "labeled lines are read as a browser breaks them" {
     ID:</b>&nbsp;A&amp;B</div><p>Pressure: 600<br>SiO<sub>2</sub>: <span>1</span>20 &micro;g/L
     <pre>Sample: C
     Pressure: 900
-    Silica: 4</pre>
+    Silica: 4 ppm</pre>
     """
   expect contents(source) == ["A&B 600 0.12", "C 900 4"]
 }

@@ -80,8 +80,8 @@ pub fn render(inbox: Inbox, entries: [Entry], limits: Table) -> Text {
 fn totals(inbox: Inbox, duplicate_count: Int, at_risk_count: Int) -> Text {
   reports = inbox.reports.size.with_noun("report", "reports")
   messages = inbox.message_count.with_noun("message", "messages")
-  kept_count = inbox.reports.size - duplicate_count
-  var text = "Found {reports} in {messages}: {kept_count} kept, {at_risk_count} at risk.\n"
+  kept = (inbox.reports.size - duplicate_count).with_commas()
+  var text = "Found {reports} in {messages}: {kept} kept, {at_risk_count.with_commas()} at risk.\n"
   if inbox.assumed_unit_count > 0 {
     assumed = inbox.assumed_unit_count.with_noun("report", "reports")
     text.add("In {assumed}, a reading had no unit and was taken to be in the table's.\n")

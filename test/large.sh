@@ -1,0 +1,31 @@
+#!/bin/sh
+# Runs the built program, $PROGRAM, on a large mailbox and a long table. It starts in an empty folder.
+set -eu
+
+# The limit falls evenly, from 200 mg/L at no pressure to 0 at 2,000 psig.
+awk 'BEGIN {
+  print "pressure (psig),silica limit (mg/L)"
+  for (p = 2000; p >= 0; p -= 2) printf "%d,%.1f\n", p, 200 - p / 10
+}' > limits.csv
+
+# Each of 50,000 samples is mailed alone, and then again in one CSV file. Every tenth is a millionth
+# over its limit, and the rest are exactly at it.
+awk 'function pressure(n) { return n % 2001 }
+function silica(n) { return sprintf("%.1f%s", 200 - pressure(n) / 10, n % 10 ? "" : "00001") }
+BEGIN {
+  from = "From lab@lab.example Mon Jan  4 09:00:00 2027"
+  for (n = 0; n < 50000; n++)
+    printf "%s\nSubject: Results\n\nSample ID: S%d\nPressure: %d psig\nSilica: %s mg/L\n\n",
+      from, n, pressure(n), silica(n)
+  printf "%s\nContent-Type: text/csv\n\nSample,Pressure (psig),Silica (mg/L)\n", from
+  for (n = 0; n < 50000; n++) printf "S%d,%d,%s\n", n, pressure(n), silica(n)
+}' > inbox.mbox
+
+code=0
+"$PROGRAM" inbox.mbox limits.csv > out || code=$?
+test "$code" = 1
+test "$(head -n 1 out)" = "Found 100,000 reports in 50,001 messages: 50,000 kept, 5,000 at risk."
+test "$(grep -c '^#50001 ' out)" = 50000
+
+# A pipe gives the same answer as a file.
+cat inbox.mbox | "$PROGRAM" - limits.csv | cmp - out

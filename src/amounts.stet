@@ -43,8 +43,7 @@ const ascii_word_breaks = ascii_set_where(c => not c.is_letter() and c != '/')
 
 // Returns the units that a text names anywhere, as "All results are in ppb" does.
 pub fn units_named_in(text: Str) -> List<Unit> {
-  spaced = text.lower_ascii().replace("\u{a0}", " ")
-  spaced.split_in(ascii_word_breaks).filter_map(word => unit_spelled(word))
+  text.lower_ascii().split_in(ascii_word_breaks).filter_map(word => unit_spelled(word))
 }
 
 pub table AmountError | message: Str {

@@ -89,12 +89,26 @@ fn Extracted.add_report(edit self, values: [Value], units: UnitContext) {
 const quote_and_bullet_marks = ascii_set("> \t-*")
 const label_ends = ascii_set(":=")
 
-// Reads a line such as "> Silica (mg/L): 12".
+fn without_marks(line: Str) -> Str {
+  line[line.skip(0, quote_and_bullet_marks)..].trim_prefix("\u{2022}").trim()
+}
+
+// Reads a line such as "> Silica (mg/L): 12", or one with a tab or two spaces in place of the
+// colon.
 fn labeled_value(line: Str) -> Value? {
-  content = line[line.skip(0, quote_and_bullet_marks)..].trim_prefix("\u{2022}")
-  label_end = try content.find_in(label_ends)
-  label = labels.read_label(content[..label_end])
-  text = unicode.trim(content[label_end + 1..].trim_chars("*"))
+  content = without_marks(line)
+  value_after(content, content.find_in(label_ends)) else value_after(content, first_gap(content))
+}
+
+fn first_gap(line: Str) -> Int? {
+  before_tab = line.cut('\t').0
+  before_tab.find_bytes("  ") else line.find('\t')
+}
+
+fn value_after(line: Str, label_end: Int?) -> Value? {
+  end = try label_end
+  label = labels.read_label(line[..end])
+  text = unicode.trim(line[end + 1..].trim_chars("*"))
   Value { field: try label.field(), text, label_unit: label.unit }
 }
 
@@ -160,15 +174,23 @@ const column_breaks = ascii_set(",;|\t")
 
 // Whether a line of text looks like the header of a table that was pasted or drawn there.
 fn is_header_line(line: Str) -> Bool {
-  cells = line.replace("  ", "\t").split_in(column_breaks)
+  cells = without_marks(line).replace("  ", "\t").split_in(column_breaks)
   Set.of(cells.filter_map(cell => labels.read_label(cell).field())).size == Field.all.size
 }
 
+// Replaces the characters that typesetting and old programs put in place of plain ones.
+fn plain_text(text: Str) -> Text {
+  text.replace("\u{a0}", " ").replace("\u{2082}", "2").replace("\r\n", "\n").replace("\r", "\n")
+}
+
 // Each row below a header is one report. The other rows are searched for labeled lines.
-pub fn from_rows(rows: [Row], wanted: Units) -> Extracted {
+pub fn from_rows(take rows: List<Row>, wanted: Units) -> Extracted {
   var units = UnitContext { wanted, named: Set() }
-  for row in rows {
-    for cell in row.cells { units.named.extend(amounts.units_named_in(cell)) }
+  for edit row in rows {
+    for edit cell in row.cells {
+      cell = plain_text(cell)
+      units.named.extend(amounts.units_named_in(cell))
+    }
   }
 
   var extracted = Extracted {}, headers = Map<Size, List<Label>>(), lines = List<Text>()
@@ -183,11 +205,16 @@ pub fn from_rows(rows: [Row], wanted: Units) -> Extracted {
     }
   }
 
-  extracted.add_labeled_reports(lines.filter_map(line => labeled_value(line)), units)
-  if lines.any(line => is_header_line(line)) {
-    extracted.problems.push("a table in plain text can't be read")
+  var values = List<Value>()
+  for line in lines {
+    if is_header_line(line) {
+      extracted.problems.push("a table in plain text can't be read")
+    } else if labeled_value(line) is some(value) {
+      values.push(value)
+    }
   }
 
+  extracted.add_labeled_reports(values, units)
   extracted
 }
 

@@ -124,3 +124,21 @@ test "a bare number is refused if the document names another unit" {
     == [`sample A: the pressure "600" has no unit, and may be in bar`]
   expect from_text("{report}Units: psig, mg/L", units).samples == [sample("A", 600, 12)]
 }
+
+test "a gap may stand for the colon" {
+  text = "Sample ID   A\nPressure\t600 psig\nSilica (ppb)      500"
+  expect from_text(text, units) == Extracted { samples: [sample("A", 600, 0.5)] }
+}
+
+test "typeset characters and old line endings are read as plain ones" {
+  text =
+    "Sample\u{a0}ID: A\rPressure: 600\u{a0}psig\rSiO\u{2082}: 3\u{a0}mg/L\u{a0}as\u{a0}SiO\u{2082}"
+  expect from_text(text, units) == Extracted { samples: [sample("A", 600, 3)] }
+}
+
+test "a quoted table is listed beside a report that was read" {
+  extracted =
+    from_text("Sample: A\nPressure: 600\nSilica: 3\n> Sample,Pressure,Silica\n> B,600,99", units)
+  expect extracted.samples == [sample("A", 600, 3)]
+  expect extracted.problems == ["a table in plain text can't be read"]
+}

@@ -66,10 +66,8 @@ pub fn parse(source: Str) -> List<Row> {
       :start(tag) => page.add_tag(tag.name, is_start: true)
       :end(name) => page.add_tag(name, is_start: false)
       :text(_) if page.is_unseen => {}
-      :text(text) => {
-        spaced = text.replace("\u{a0}", " ")
-        page.add_text(if page.keeps_line_breaks { spaced } else { spaced.replace("\n", " ") })
-      }
+      :text(text) if page.keeps_line_breaks => page.add_text(text)
+      :text(text) => page.add_text(text.replace("\n", " "))
       :comment(_) => {}
     }
   }

@@ -26,6 +26,9 @@ pub fn Inbox.add(edit self, mail: mbox.Message) {
   (root, flaws) = mime.parse(mail.bytes, mime.Limits {})
   var extracted = read_message(root, @units)
   for flaw in flaws { extracted.problems.push("the message is malformed: {flaw}") }
+
+  // If an export stops partway through a line, 125 can look like 12.
+  if not mail.bytes.ends_with("\n") { extracted.problems.push("the message may be cut short") }
   if extracted.is_empty() { extracted.problems.push("no report was found") }
 
   message = @message_count

@@ -16,7 +16,7 @@ fn multipart(kind: Str, parts: [Text]) -> Text {
 
 fn received(message: [u8], received_at: Moment? = none) -> Inbox {
   var inbox = Inbox.new(Units { pressure: :psi, silica: :ppm })
-  inbox.add(mbox.Message { bytes: copy message, received_at })
+  inbox.add(mbox.Message { bytes: concat([message, "\n"]), received_at })
   inbox
 }
 

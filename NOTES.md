@@ -19,3 +19,22 @@
 4. A report is dropped only if an earlier one has the same id and readings, and the earliest is kept.
 5. A report with new readings for a known id is flagged as a conflict, and is still checked.
 6. A report that can't be read is listed, and never guessed at or counted as safe.
+
+## Other rules
+- Sample ids are compared exactly, apart from spaces around them, so `b-1` isn't `B-1`.
+- Readings are compared by value in the table's units, so 0.5 ppm is the same as 500 ppb.
+- A reading is never rounded. One that's negative, has more than 6 decimal places in the table's
+  unit, or is above about 9 trillion, is listed as unreadable.
+- A limit is shown rounded down to 6 places, which never changes a verdict.
+- A comma in a number is a decimal mark, except in a form like 1,500. That is 1500 in psi and kPa,
+  and is refused as unclear in other units.
+- A bare number is listed as unreadable if its text or file names another unit for that quantity.
+- A conflict is shown beside the first report of its id.
+- Quoted and forwarded reports count as reports, with the date of the message that carries them.
+- If a body has a plain and an HTML version, the one with more readable reports is used. A tie goes
+  to the one with more unreadable reports, and then to the plain one.
+- Signatures, contact cards and pictures embedded in a body are passed over without being listed.
+- A malformed or cut-off message is listed, and the reports that can be read in it are still checked.
+  A part with damaged Base64, or a CSV file with an unclosed quote, is listed and not read at all.
+- A table with no rows, a bad row or a repeated pressure stops the run. One row is enough.
+- Ids, subjects and other quoted text are cut to 80 bytes for display.

@@ -9,7 +9,7 @@ pub data Sample { id: Text, pressure: Amount, silica: Amount }
 pub data Report { sample: Sample, message: Size, sent_at: Moment? }
 
 // A report with no date comes after all the others.
-fn Report.time_order(self) -> Int { @sent_at?.ms() else Int.max_value() }
+fn Report.time_order(self) -> Int { @sent_at?.micros() else Int.max_value() }
 
 // How a report stands to those before it. The positions are in the same list of reports.
 pub type Standing =
@@ -75,13 +75,18 @@ fn find_standings(reports: [Report]) -> List<Standing> {
 
 pub data Entry { report: Report, standing: Standing, verdict: Verdict }
 
-pub fn Entry.is_kept(self) -> Bool { @standing is not :duplicate(_) }
+spec fn Entry.is_kept(self) -> Bool { @standing is not :duplicate(_) }
+
+spec fn is_no_later(report: Report, other: Report) -> Bool {
+  other_time = other.sent_at else return true
+  report.sent_at is some(time) and time <= other_time
+}
 
 // Returns an entry for each report, earliest first. Ties stay in the order given.
 pub fn review(reports: [Report], limits: Table) -> List<Entry> {
   spec ordered = result.map(entry => entry.report)
   claim is_permutation(ordered, reports)
-  claim every i in 1..ordered.size { ordered[i - 1].time_order() <= ordered[i].time_order() }
+  claim every i in 1..ordered.size { is_no_later(ordered[i - 1], ordered[i]) }
   claim every at, entry in result {
     stands_as(ordered, at, entry.standing)
       and entry.verdict == limits.judge(entry.report.sample.pressure, entry.report.sample.silica)

@@ -45,3 +45,10 @@ test "both sides of a conflict are judged" {
 }
 
 test "there may be no reports" { expect reviewed([]).is_empty() }
+
+test "a microsecond decides which copy is earlier" {
+  sample = Sample { id: "A", pressure: 750, silica: 5 }
+  later = Report { sample, message: 0, sent_at: Moment.epoch() + 3us }
+  earlier = Report { sample, message: 1, sent_at: Moment.epoch() + 2us }
+  expect review([later, earlier], plant_table())[0].report == earlier
+}

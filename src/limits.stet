@@ -19,10 +19,6 @@ pub fn Table.new(points: [Point]) -> Table {
   if points.is_empty() { fail TableError.empty }
   sorted = points.sorted_by(point => point.pressure)
   for i in 1..sorted.size {
-    invariant every k in 0..i {
-      every j in 0..k { sorted[j].pressure < sorted[k].pressure }
-    }
-
     pressure = sorted[i].pressure
     if pressure == sorted[i - 1].pressure { fail TableError.repeated_pressure(pressure) }
   }

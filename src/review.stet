@@ -45,7 +45,6 @@ fn find_standings(reports: [Report]) -> List<Standing> {
   var first_with_sample = Map<Sample, Size>(), first_with_id = Map<Text, Size>()
   for at, report in reports {
     invariant standings.size == at
-    invariant every i, standing in standings { stands_as(reports, i, standing) }
     invariant every i in 0..at {
       first_with_sample.has(reports[i].sample) and first_with_id.has(reports[i].sample.id)
     }

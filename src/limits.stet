@@ -14,6 +14,7 @@ pub type TableError = empty | repeated_pressure(Amount)
 
 // The points may come in any order.
 pub fn Table.new(points: [Point]) -> Table {
+  claim succeeds == (points.size > 0 and points.all_distinct(point => point.pressure))
   claim if succeeds { is_permutation(result.points, points) }
 
   if points.is_empty() { fail TableError.empty }
@@ -26,8 +27,17 @@ pub fn Table.new(points: [Point]) -> Table {
   Table { points: sorted }
 }
 
-pub fn Table.lowest_pressure(self) -> Amount { @points[0].pressure }
-pub fn Table.highest_pressure(self) -> Amount { @points[@points.size - 1].pressure }
+pub fn Table.lowest_pressure(self) -> Amount {
+  claim @points.map(point => point.pressure).min() == result
+
+  @points[0].pressure
+}
+
+pub fn Table.highest_pressure(self) -> Amount {
+  claim @points.map(point => point.pressure).max() == result
+
+  @points[@points.size - 1].pressure
+}
 
 // Whether `silica` is above the straight line from `low` to `high`, in exact arithmetic.
 spec fn is_above_line(low: Point, high: Point, pressure: Amount, silica: Amount) -> Bool {

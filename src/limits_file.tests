@@ -21,6 +21,8 @@ test "a European spreadsheet's export is read" {
 test "a header has to name each column once, with its unit" {
   expect refusal(each("", "300,150\n", "pressure,limit (ppm)\n", "pressure (ppm),limit (ppm)\n"))
     .starts_with("the header needs one pressure column")
+  expect refusal("pressure (psia),limit (ppm)\n")
+    .starts_with("the header needs one pressure column")
   expect refusal(each("pressure (bar),limit (bar)\n", "pressure (bar),limit (ppm),silica (ppm)\n"))
     .starts_with("the header needs one silica limit column")
 }
@@ -31,4 +33,19 @@ test "a bad row refuses the whole table" {
   expect refusal("{header}300,150\n600,-4\n")
     == `line 3: the silica limit "-4" isn't a plain number of zero or more`
   expect refusal("{header}300,150\n1,500,2\n").contains("line 3")
+}
+
+test "a valid table is read as written" (first: Point, others: List<Point>, is_european: Bool) {
+  var points = [first] + others
+  var seen = Set<Amount>()
+  points.retain(point => seen.add(point.pressure))
+
+  pressure = each(Unit.psi, :kpa, :bar, :mpa)
+  silica = each(Unit.ppb, :ppm)
+  var text = "Silica limit ({silica.symbol});Note;Drum pressure ({pressure.symbol})\n"
+  for point in points { text.add("{point.limit};ok;{point.pressure}\n") }
+
+  file = parse(if is_european { text.replace(".", ",") } else { text.replace(";", ",") })
+  expect file.units == Units { pressure, silica }
+  expect file.limits.points == points.sorted_by(point => point.pressure)
 }

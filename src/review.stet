@@ -86,6 +86,7 @@ pub fn review(reports: [Report], limits: Table) -> List<Entry> {
   spec ordered = result.map(entry => entry.report)
   claim is_permutation(ordered, reports)
   claim every i in 1..ordered.size { is_no_later(ordered[i - 1], ordered[i]) }
+  claim keeps_ties(ordered, reports, (report, other) => not is_no_later(other, report))
   claim every at, entry in result {
     stands_as(ordered, at, entry.standing)
       and entry.verdict == limits.judge(entry.report.sample.pressure, entry.report.sample.silica)
@@ -99,6 +100,15 @@ pub fn review(reports: [Report], limits: Table) -> List<Entry> {
   claim every i in 0..result.size {
     every j in 0..i {
       if result[i].is_kept() { result[i].report.sample != result[j].report.sample }
+    }
+  }
+
+  // A copy is never kept in place of one that was sent earlier.
+  claim every entry in result {
+    every report in reports {
+      if entry.is_kept() and report.sample == entry.report.sample {
+        is_no_later(entry.report, report)
+      }
     }
   }
 

@@ -15,14 +15,15 @@ pub table Family | is_pressure: Bool {
   concentration  | false
 }
 
-// Where `runs_to_thousands`, 1,500 can only mean 1500. Elsewhere it might be 1.5.
-pub table Unit | symbol: Str | family: Family | power_of_ten: Int | runs_to_thousands: Bool {
-  psi          | "psig"      | :psi           | 0                 | true
-  kpa          | "kPa"       | :pascal        | 3                 | true
-  bar          | "bar"       | :pascal        | 5                 | false
-  mpa          | "MPa"       | :pascal        | 6                 | false
-  ppb          | "µg/L"      | :concentration | 0                 | false
-  ppm          | "mg/L"      | :concentration | 3                 | false
+// `size` is in the family's base unit. Where `runs_to_thousands`, 1,500 can only mean 1500.
+// Elsewhere it might be 1.5.
+pub table Unit | symbol: Str | family: Family | size: Int | runs_to_thousands: Bool {
+  psi          | "psig"      | :psi           | 1         | true
+  kpa          | "kPa"       | :pascal        | 1_000     | true
+  bar          | "bar"       | :pascal        | 100_000   | false
+  mpa          | "MPa"       | :pascal        | 1_000_000 | false
+  ppb          | "µg/L"      | :concentration | 1         | false
+  ppm          | "mg/L"      | :concentration | 1_000     | false
 }
 
 // Pressures are gauge pressures, so psia and bara are left out on purpose. The micro sign and the
@@ -76,6 +77,52 @@ fn without_commas(digits: Str, unit: Unit) -> Text {
   whole + rest
 }
 
+// A number as it was written, in billionths. No unit is over 1,000 times another of its family, so
+// a number with more than 9 places is too fine for an Amount in any of them.
+type Billionths = i128 where 0 <= it < 10_000_000_000_000_000_000_000_000_000
+type Fraction = Decimal(9)
+
+fn read_billionths(digits: Str, unit: Unit) -> Billionths {
+  plain = without_commas(digits, unit)
+  if plain.count(".") > 1 { fail AmountError.not_a_number }
+  (before_point, after_point) = plain.cut('.')
+  whole = "0{before_point}".to_int() else fail AmountError.does_not_fit
+  fraction = Fraction.read("0.{after_point else ""}") else fail AmountError.does_not_fit
+  i128(whole) * 1_000_000_000 + fraction.units
+}
+
+// What each unit is by definition. The claims use this and not Unit's columns, to check those too.
+spec fn definition(unit: Unit) -> (Int, Str) {
+  match unit {
+    :psi => (1, "psi")
+    :kpa => (1_000, "Pa")
+    :bar => (100_000, "Pa")
+    :mpa => (1_000_000, "Pa")
+    :ppb => (1, "µg/L")
+    :ppm => (1_000, "µg/L")
+  }
+}
+
+spec fn is_same_quantity(written: Int, unit: Unit, amount: Amount, wanted: Unit) -> Bool {
+  (unit_size, unit_base) = definition(unit)
+  (wanted_size, wanted_base) = definition(wanted)
+  unit_base == wanted_base and written * unit_size == amount.units * 1_000 * wanted_size
+}
+
+// Never rounds, and fails only if no Amount is exactly right.
+fn convert(written: Billionths, unit: Unit, wanted: Unit) -> Amount {
+  claim if succeeds { is_same_quantity(written, unit, result, wanted) }
+  claim if fails {
+    every amount: Amount { not is_same_quantity(written, unit, amount, wanted) }
+  }
+
+  if unit.family != wanted.family { fail AmountError.other_family }
+  in_base_units = written * unit.size
+  millionth = 1_000 * wanted.size
+  if in_base_units % millionth != 0 { fail AmountError.does_not_fit }
+  Number.units(Int.of(in_base_units / millionth) else fail AmountError.does_not_fit)
+}
+
 pub data Reading { amount: Amount, is_unit_assumed: Bool = false }
 
 const number_characters = ascii_set("0123456789.,")
@@ -96,11 +143,6 @@ pub fn read_amount(text: Str, label_unit: Str, wanted: Unit) -> Reading {
 
   stated_unit = own_unit else labeled_unit
   unit = stated_unit else wanted
-  if unit.family != wanted.family { fail AmountError.other_family }
-
-  plain = without_commas(digits, unit)
-  if plain.count(".") > 1 { fail AmountError.not_a_number }
-  number = Number.read("{plain}e{unit.power_of_ten - wanted.power_of_ten}")
-    else fail AmountError.does_not_fit
-  Reading { amount: number, is_unit_assumed: stated_unit is none }
+  amount = convert(read_billionths(digits, unit), unit, wanted)
+  Reading { amount, is_unit_assumed: stated_unit is none }
 }

@@ -44,3 +44,54 @@ test "the unit may be in the label, and is otherwise the table's" {
 test "an amount that's shown reads back the same" (amount: Amount, unit: Unit) {
   expect converted("{show(amount)} {unit.symbol}", unit) == amount
 }
+
+test "only the converted amount has to fit" {
+  expect converted("0.000000001 MPa", :kpa) == 0.000001
+  expect converted("9223372036854775.807 ppb", :ppm) == Number.units(Int.max_value())
+  expect converted("{"0".repeat(50)}12.{"0".repeat(50)} ppm", :ppb) == 12000
+  expect converted(
+    each("0.0000000001 MPa", "9223372036855 kPa", "9".repeat(50)),
+    :kpa,
+  ) fails :does_not_fit
+}
+
+// Each spelling, with how many places the point moves to the left from kPa or ppb.
+const spellings: List<(Text, Unit, Int)> = [
+  ("psi", :psi, 0),
+  ("psig", :psi, 0),
+  ("kPa", :kpa, 0),
+  ("kPag", :kpa, 0),
+  ("bar", :kpa, 2),
+  ("barg", :kpa, 2),
+  ("MPa", :kpa, 3),
+  ("MPag", :kpa, 3),
+  ("ppb", :ppb, 0),
+  ("ug/L", :ppb, 0),
+  ("\u{b5}g/L", :ppb, 0),
+  ("\u{3bc}g/L", :ppb, 0),
+  ("ppm", :ppb, 3),
+  ("mg/L", :ppb, 3),
+]
+
+// Writes a number of thousandths with its point moved to the left.
+fn with_point_moved(thousandths: u32, places: Int) -> Text {
+  digits = Int(thousandths).zero_pad(7)
+  point = digits.size - 3 - places
+  "{digits[..point]}.{digits[point..]}"
+}
+
+test "every spelling converts to every unit of its kind, and no other" (thousandths: u32) {
+  for (spelling, kind, places) in spellings {
+    number = with_point_moved(thousandths, places)
+    for (wanted_spelling, wanted_kind, wanted_places) in spellings {
+      wanted = read_unit(wanted_spelling) else panic("that's a unit")
+      if kind == wanted_kind {
+        expected = Number.read(with_point_moved(thousandths, wanted_places))
+        expect converted("{number} {spelling}", wanted) == expected
+        expect read_amount(number, spelling, wanted).amount == expected
+      } else {
+        expect converted("{number} {spelling}", wanted) fails :other_family
+      }
+    }
+  }
+}

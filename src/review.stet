@@ -74,7 +74,7 @@ fn find_standings(reports: [Report]) -> List<Standing> {
 
 pub data Entry { report: Report, standing: Standing, verdict: Verdict }
 
-spec fn Entry.is_kept(self) -> Bool { @standing is not :duplicate(_) }
+pub spec fn Entry.is_kept(self) -> Bool { @standing is not :duplicate(_) }
 
 spec fn is_no_later(report: Report, other: Report) -> Bool {
   other_time = other.sent_at else return true

@@ -3,7 +3,7 @@ import time
 import unicode { Align }
 import ./amounts { show }
 import ./extract
-import ./inbox { Inbox }
+import ./inbox { Inbox, Problem }
 import ./limits { Table }
 import ./review { Entry, Report }
 
@@ -28,29 +28,104 @@ pub fn outcome(entries: [Entry], problem_count: Size) -> Outcome {
 
 type Row = List<Text>
 
-// The most urgent section comes first. An empty one is left out.
-pub fn render(inbox: Inbox, entries: [Entry], limits: Table) -> Text {
-  var at_risk = List<Row>()
-  var outside = List<Row>()
-  var conflicts = List<Row>()
-  var duplicates = List<Row>()
-  for entry in entries {
-    cells = report_cells(entry.report)
-    match entry.standing {
-      :first => {}
-      :conflict(first) => conflicts.push(cells + [earlier_readings(entries[first].report)])
-      :duplicate(kept) => {
-        duplicates.push(cells + [message_number(entries[kept].report.message)])
-        continue
+// Whether a row begins with the report's message, and has its id and readings in their columns.
+spec fn shows(row: Row, report: Report) -> Bool {
+  row.size >= 5
+    and row[0] == "#{report.message + 1}"
+    and row[2] == extract.excerpt(report.sample.id)
+    and row[3] == show(report.sample.pressure)
+    and row[4] == show(report.sample.silica)
+}
+
+// Whether there's one row for each entry, in order, and no other.
+spec fn lists(rows: [Row], entries: [Entry]) -> Bool {
+  rows.size == entries.size and every i, row in rows { shows(row, entries[i].report) }
+}
+
+fn at_risk_rows(entries: [Entry]) -> List<Row> {
+  spec flagged = entries.filter(entry => entry.is_kept() and entry.verdict is :at_risk(_))
+  claim lists(result, flagged)
+  claim every i, row in result {
+    flagged[i].verdict is :at_risk(limit) and row[5..] == [show(limit)]
+  }
+
+  entries.filter_map(entry => {
+    if entry.standing is :duplicate(_) { return none }
+    :at_risk(limit) = entry.verdict else return none
+    report_cells(entry.report) + [show(limit)]
+  })
+}
+
+fn outside_rows(entries: [Entry]) -> List<Row> {
+  claim lists(result, entries.filter(entry => entry.is_kept() and entry.verdict is :outside_table))
+
+  entries.filter_map(entry => {
+    if entry.standing is :duplicate(_) or entry.verdict is not :outside_table { return none }
+    report_cells(entry.report)
+  })
+}
+
+fn conflict_rows(entries: [Entry]) -> List<Row> {
+  claim lists(result, entries.filter(entry => entry.standing is :conflict(_)))
+
+  entries.filter_map(entry => {
+    :conflict(first) = entry.standing else return none
+    report_cells(entry.report) + [earlier_readings(entries[first].report)]
+  })
+}
+
+fn duplicate_rows(entries: [Entry]) -> List<Row> {
+  claim lists(result, entries.filter(entry => not entry.is_kept()))
+
+  entries.filter_map(entry => {
+    :duplicate(kept) = entry.standing else return none
+    report_cells(entry.report) + [message_number(entries[kept].report.message)]
+  })
+}
+
+fn problem_rows(problems: [Problem]) -> List<Row> {
+  claim result.size == problems.size
+  claim every i, problem in problems {
+    result[i] == ["#{problem.message + 1}", problem.subject, problem.reason]
+  }
+
+  problems.map(problem => [message_number(problem.message), problem.subject, problem.reason])
+}
+
+// From the reports to the list: no sample above its limit is left off, whatever became of its
+// copies, and no other sample is on it.
+pub proof fn exactly_those_above_their_limits_are_listed(reports: [Report], limits: Table) {
+  spec rows = at_risk_rows(review.review(reports, limits))
+  claim every report in reports {
+    if limits.limit_at(report.sample.pressure) is some(limit) and report.sample.silica > limit {
+      any row in rows {
+        row[2..] == [
+          extract.excerpt(report.sample.id),
+          show(report.sample.pressure),
+          show(report.sample.silica),
+          show(limit),
+        ]
       }
     }
+  }
 
-    match entry.verdict {
-      :within_limit => {}
-      :at_risk(limit) => at_risk.push(cells + [show(limit)])
-      :outside_table => outside.push(cells)
+  claim every row in rows {
+    any report in reports {
+      shows(row, report)
+        and limits.limit_at(report.sample.pressure) is some(limit)
+        and report.sample.silica > limit
+        and row[5..] == [show(limit)]
     }
   }
+}
+
+// The most urgent section comes first. An empty one is left out.
+pub fn render(inbox: Inbox, entries: [Entry], limits: Table) -> Text {
+  at_risk = at_risk_rows(entries)
+  conflicts = conflict_rows(entries)
+  outside = outside_rows(entries)
+  problems = problem_rows(inbox.problems)
+  duplicates = duplicate_rows(entries)
 
   pressure_unit = inbox.units.pressure.symbol
   silica_unit = inbox.units.silica.symbol
@@ -63,11 +138,6 @@ pub fn render(inbox: Inbox, entries: [Entry], limits: Table) -> Text {
   ]
   table_range =
     "{show(limits.lowest_pressure())} to {show(limits.highest_pressure())} {pressure_unit}"
-  problems: List<Row> = inbox.problems.map(problem => [
-    message_number(problem.message),
-    problem.subject,
-    problem.reason,
-  ])
 
   totals(inbox, duplicates.size, at_risk.size)
     + section("At risk of steam carryover", headings + ["Limit ({silica_unit})"], at_risk, 3)

@@ -47,6 +47,19 @@ fn read_mailbox(file: cli.FileOrDash, units: Units) -> Inbox {
 }
 
 fn run(options: Options) -> Outcome {
+  // What's printed, and the outcome, are those of the whole mailbox as judged by the user's table.
+  claim if succeeds {
+    any read_limits(_) returned file {
+      any read_mailbox(_, units) returned inbox {
+        units == file.units
+          and io.printed()
+            == summary.render(inbox, review.review(inbox.reports, file.limits), file.limits).bytes
+          and result
+            == summary.outcome(review.review(inbox.reports, file.limits), inbox.problems.size)
+      }
+    }
+  }
+
   LimitsFile { limits, units } = read_limits(options.limits)
   inbox = read_mailbox(options.mailbox, units)
   entries = review.review(inbox.reports, limits)
@@ -58,6 +71,9 @@ fn run(options: Options) -> Outcome {
 }
 
 fn main() -> u8 {
+  claim every run(_) returned outcome { result == outcome.exit_code }
+  claim if run failed _ { result == 2 }
+
   options = cli.read<Options>("labmail") catch e { return cli.report(e) }
   outcome = run(options) catch e {
     return io.report(2, "labmail: {system.unquoted_line(e.message)}")

@@ -14,8 +14,8 @@ pub table Outcome | exit_code: u8 {
 }
 
 pub fn outcome(entries: [Entry], problem_count: Size) -> Outcome {
-  claim (result == :at_risk) == any entry in entries { entry.verdict is :at_risk(_) }
-  claim (result == :all_clear)
+  claim (result.exit_code == 1) == any entry in entries { entry.verdict is :at_risk(_) }
+  claim (result.exit_code == 0)
     == (entries.size > 0 and problem_count == 0 and every entry in entries {
       entry.verdict is :within_limit and entry.standing is not :conflict(_)
     })
@@ -119,13 +119,38 @@ pub proof fn exactly_those_above_their_limits_are_listed(reports: [Report], limi
   }
 }
 
-// The most urgent section comes first. An empty one is left out.
-pub fn render(inbox: Inbox, entries: [Entry], limits: Table) -> Text {
-  at_risk = at_risk_rows(entries)
-  conflicts = conflict_rows(entries)
-  outside = outside_rows(entries)
-  problems = problem_rows(inbox.problems)
-  duplicates = duplicate_rows(entries)
+// The columns of amounts, which come after the third, are aligned right.
+data Section { title: Text, headings: Row, rows: List<Row>, amount_columns: Size }
+
+fn Section.new(title: Str, headings: Row, take rows: List<Row>, amount_columns: Size) -> Section {
+  Section { title, headings, rows, amount_columns }
+}
+
+// An empty section is left out.
+fn Section.text(self) -> Text {
+  claim result.is_empty() == @rows.is_empty()
+
+  if @rows.is_empty() { return "" }
+  alignments = List.filled(3, Align.left) + List.filled(@amount_columns, Align.right)
+  "\n{@title}\n{unicode.format_table([@headings] + @rows, alignments)}"
+}
+
+data Findings {
+  kept_count: Int,
+  at_risk: Section,
+  conflicts: Section,
+  outside: Section,
+  unreadable: Section,
+  duplicates: Section,
+}
+
+fn findings(inbox: Inbox, entries: [Entry], limits: Table) -> Findings {
+  claim result.kept_count == entries.count(entry => entry.is_kept())
+  claim result.at_risk.rows == at_risk_rows(entries)
+  claim result.conflicts.rows == conflict_rows(entries)
+  claim result.outside.rows == outside_rows(entries)
+  claim result.unreadable.rows == problem_rows(inbox.problems)
+  claim result.duplicates.rows == duplicate_rows(entries)
 
   pressure_unit = inbox.units.pressure.symbol
   silica_unit = inbox.units.silica.symbol
@@ -138,19 +163,57 @@ pub fn render(inbox: Inbox, entries: [Entry], limits: Table) -> Text {
   ]
   table_range =
     "{show(limits.lowest_pressure())} to {show(limits.highest_pressure())} {pressure_unit}"
-
-  totals(inbox, duplicates.size, at_risk.size)
-    + section("At risk of steam carryover", headings + ["Limit ({silica_unit})"], at_risk, 3)
-    + section("Conflicts", headings + ["First reported as"], conflicts, 2)
-    + section("Not checked: pressure outside {table_range}", headings, outside, 2)
-    + section("Not checked: couldn't be read", ["Message", "Subject", "Reason"], problems, 0)
-    + section("Duplicates dropped", headings + ["Copy of"], duplicates, 2)
+  Findings {
+    kept_count: entries.count(entry => entry.standing is not :duplicate(_)),
+    at_risk: Section(
+      "At risk of steam carryover",
+      headings + ["Limit ({silica_unit})"],
+      at_risk_rows(entries),
+      3,
+    ),
+    conflicts: Section("Conflicts", headings + ["First reported as"], conflict_rows(entries), 2),
+    outside: Section(
+      "Not checked: pressure outside {table_range}",
+      headings,
+      outside_rows(entries),
+      2,
+    ),
+    unreadable: Section(
+      "Not checked: couldn't be read",
+      ["Message", "Subject", "Reason"],
+      problem_rows(inbox.problems),
+      0,
+    ),
+    duplicates: Section("Duplicates dropped", headings + ["Copy of"], duplicate_rows(entries), 2),
+  }
 }
 
-fn totals(inbox: Inbox, duplicate_count: Int, at_risk_count: Int) -> Text {
+// The most urgent section comes first.
+pub fn render(inbox: Inbox, entries: [Entry], limits: Table) -> Text {
+  // A list that's proved right is no use unless it's shown.
+  claim if findings(inbox, entries, limits) returns all {
+    result
+      == totals(inbox, all.kept_count, all.at_risk.rows.size)
+        + all.at_risk.text()
+        + all.conflicts.text()
+        + all.outside.text()
+        + all.unreadable.text()
+        + all.duplicates.text()
+  }
+
+  found = findings(inbox, entries, limits)
+  totals(inbox, found.kept_count, found.at_risk.rows.size)
+    + found.at_risk.text()
+    + found.conflicts.text()
+    + found.outside.text()
+    + found.unreadable.text()
+    + found.duplicates.text()
+}
+
+fn totals(inbox: Inbox, kept_count: Int, at_risk_count: Int) -> Text {
   reports = inbox.reports.size.with_noun("report", "reports")
   messages = inbox.message_count.with_noun("message", "messages")
-  kept = (inbox.reports.size - duplicate_count).with_commas()
+  kept = kept_count.with_commas()
   var text = "Found {reports} in {messages}: {kept} kept, {at_risk_count.with_commas()} at risk.\n"
   if inbox.assumed_unit_count > 0 {
     assumed = inbox.assumed_unit_count.with_noun("report", "reports")
@@ -158,13 +221,6 @@ fn totals(inbox: Inbox, duplicate_count: Int, at_risk_count: Int) -> Text {
   }
 
   text
-}
-
-// The columns of amounts, which come after the third, are aligned right.
-fn section(title: Str, headings: Row, rows: [Row], amount_columns: Size) -> Text {
-  if rows.is_empty() { return "" }
-  alignments = List.filled(3, Align.left) + List.filled(amount_columns, Align.right)
-  "\n{title}\n{unicode.format_table([headings] + rows, alignments)}"
 }
 
 fn report_cells(report: Report) -> Row {

@@ -31,8 +31,11 @@
 - A bare number is listed as unreadable if its text or file names another unit for that quantity.
 - A conflict is shown beside the first report of its id.
 - Quoted and forwarded reports count as reports, with the date of the message that carries them.
-- If a body has a plain and an HTML version, the one with more readable reports is used. A tie goes
-  to the one with more unreadable reports, and then to the plain one.
+- If a body has several versions, such as plain and HTML, a report in any of them is checked, and
+  counts once. If they give different readings for an id, that's a conflict.
+- What's unreadable in the version with fewer readable reports is left off the list only if it can
+  be a mangled copy: each such item needs a report that only the other version has read, with the
+  same id if it has one. A tie goes to the version with more unreadable reports, and then the first.
 - Signatures, contact cards and pictures embedded in a body are passed over without being listed.
 - A malformed or cut-off message is listed, and the reports that can be read in it are still checked.
   A part with damaged Base64, or a CSV file with an unclosed quote, is listed and not read at all.

@@ -6,24 +6,36 @@ import ./labels { Field, Label }
 import ./limits_file { Units }
 import ./review { Sample }
 
+// `unnamed` stands for reports whose ids aren't known, and `damage` for a part that's broken.
+pub type Topic = sample(id: Text) | unnamed | damage
+pub data Unreadable { reason: Text, topic: Topic = :unnamed }
+
 pub data Extracted {
   samples: List<Sample> = [],
-  assumed_unit_count: Size = 0,  // how many of the samples had a reading with no unit
-  problems: List<Text> = [],
+  with_assumed_unit: List<Sample> = [],  // those of the samples that had a reading with no unit
+  problems: List<Unreadable> = [],
 }
+
+pub fn Extracted.of_problem(reason: Str, take topic: Topic = :unnamed) -> Extracted {
+  Extracted { problems: [Unreadable { reason, topic }] }
+}
+
+pub fn Extracted.add_problem(edit self, reason: Str, take topic: Topic = :unnamed) {
+  @problems.push(Unreadable { reason, topic })
+}
+
+pub fn Extracted.reasons(self) -> List<Text> { @problems.map(problem => problem.reason) }
 
 pub fn Extracted.is_empty(self) -> Bool { @samples.is_empty() and @problems.is_empty() }
 
 pub fn Extracted.append(edit self, take other: Extracted) {
   @samples.extend(other.samples)
-  @assumed_unit_count += other.assumed_unit_count
+  @with_assumed_unit.extend(other.with_assumed_unit)
   @problems.extend(other.problems)
 }
 
 // What a document says for one field, and the unit in that field's label.
 data Value { field: Field, text: Text, label_unit: Text }
-
-data Unreadable { reason: Text }
 
 const max_excerpt_bytes = 80
 
@@ -70,7 +82,7 @@ fn Value.unreadable(self, complaint: Str) -> Unreadable {
 // Adds the sample that the values describe, or else a problem.
 fn Extracted.add_report(edit self, values: [Value], units: UnitContext) {
   id = only_value(values, :id).text catch e {
-    @problems.push(e.reason)
+    @problems.push(e)
     return
   }
 
@@ -78,12 +90,13 @@ fn Extracted.add_report(edit self, values: [Value], units: UnitContext) {
     read_field(values, :pressure, units.wanted.pressure, units.named),
     read_field(values, :silica, units.wanted.silica, units.named),
   ) catch e {
-    @problems.push("sample {excerpt(id)}: {e.reason}")
+    @add_problem("sample {excerpt(id)}: {e.reason}", :sample(id))
     return
   }
 
-  @samples.push(Sample { id, pressure: pressure.amount, silica: silica.amount })
-  if pressure.is_unit_assumed or silica.is_unit_assumed { @assumed_unit_count += 1 }
+  sample = Sample { id, pressure: pressure.amount, silica: silica.amount }
+  if pressure.is_unit_assumed or silica.is_unit_assumed { @with_assumed_unit.push(sample) }
+  @samples.push(sample)
 }
 
 const quote_and_bullet_marks = ascii_set("> \t-*")
@@ -120,7 +133,7 @@ fn Extracted.add_labeled_reports(edit self, values: [Value], units: UnitContext)
   if id_count <= 1 {
     @add_report(values, units)
   } else if values[0].field != :id {
-    @problems.push("none of {id_count} samples was read, as a reading comes before the first id")
+    @add_problem("none of {id_count} samples was read, as a reading comes before the first id")
   } else {
     var start = 0
     for end in 1..=values.size {
@@ -146,7 +159,7 @@ fn as_header(cells: [Text]) -> List<Label>? {
 
 fn Extracted.add_table_row(edit self, header: [Label], cells: [Text], units: UnitContext) {
   if cells.size != header.size {
-    @problems.push("the row \"{excerpt(cells.join(" | "))}\" doesn't line up with its header")
+    @add_problem("the row \"{excerpt(cells.join(" | "))}\" doesn't line up with its header")
     return
   }
 
@@ -208,7 +221,7 @@ pub fn from_rows(take rows: List<Row>, wanted: Units) -> Extracted {
   var values = List<Value>()
   for line in lines {
     if is_header_line(line) {
-      extracted.problems.push("a table in plain text can't be read")
+      extracted.add_problem("a table in plain text can't be read")
     } else if labeled_value(line) is some(value) {
       values.push(value)
     }
@@ -226,7 +239,7 @@ pub fn from_csv(text: Str, units: Units) -> Extracted {
   separator = csv.guess_separator(text)
   leniency = csv.Leniency { quotes: :allow_bare, trim_around_quotes: true, allow_lone_cr: true }
   rows = csv.rows(csv.repair(text, separator, leniency), separator) catch e {
-    return Extracted { problems: ["the CSV is malformed: {e}"] }
+    return Extracted.of_problem("the CSV is malformed: {e}", :damage)
   }
 
   from_rows(rows.map(cells => Row { table_number: 0, cells }), units)

@@ -7,7 +7,7 @@ fn sample(id: Str, pressure: Amount, silica: Amount) -> Sample { Sample { id, pr
 fn text_problems(text: Str) -> List<Text> {
   extracted = from_text(text, units)
   expect extracted.samples.is_empty()
-  extracted.problems
+  extracted.reasons()
 }
 
 test "reports are found among other lines" {
@@ -25,7 +25,7 @@ test "reports are found among other lines" {
     """
   expect from_text(text, units) == Extracted {
     samples: [sample("B-1", 900, 12.5), sample("B 2", 1500, 0.8)],
-    assumed_unit_count: 1,
+    with_assumed_unit: [sample("B 2", 1500, 0.8)],
   }
 }
 
@@ -99,7 +99,7 @@ test "labels may run down the first column" {
 test "a bad row is listed, and the others are read" {
   extracted = from_csv("Sample,Pressure,Silica\nA,1,500,3\nB,600,\nC,600,<1\nD,600,3\n", units)
   expect extracted.samples == [sample("D", 600, 3)]
-  expect extracted.problems == [
+  expect extracted.reasons() == [
     `the row "A | 1 | 500 | 3" doesn't line up with its header`,
     "sample B: the silica is missing",
     `sample C: the silica "<1" isn't a plain number of zero or more`,
@@ -107,9 +107,9 @@ test "a bad row is listed, and the others are read" {
 }
 
 test "a table that can't be read is listed" {
-  expect from_csv("Sample,Pressure,Si\nA,600,3\n", units).problems
+  expect from_csv("Sample,Pressure,Si\nA,600,3\n", units).reasons()
     == ["sample A: the silica is missing"]
-  expect from_csv("Sample,Pressure,Silica\n\"A,600,3\n", units).problems is [problem]
+  expect from_csv("Sample,Pressure,Silica\n\"A,600,3\n", units).reasons() is [problem]
     and problem.starts_with("the CSV is malformed")
   drawn = each("Sample ID   Drum pressure  Silica (ppm)\nA  600  3", "| Sample | Pressure | SiO2 |")
   expect text_problems(drawn) == ["a table in plain text can't be read"]
@@ -117,7 +117,7 @@ test "a table that can't be read is listed" {
 
 test "a bare number is refused if the document names another unit" {
   refusal: List<Text> = [`sample A: the silica "12" has no unit, and may be in µg/L`]
-  expect from_csv("Sample,Pressure,Silica,Units\nA,600,12,ppb\n", units).problems == refusal
+  expect from_csv("Sample,Pressure,Silica,Units\nA,600,12,ppb\n", units).reasons() == refusal
   report = "Sample: A\nPressure: 600\nSilica: 12\n"
   expect text_problems("{report}(All results in {each("PPB", "\u{b5}g/L")}.)") == refusal
   expect text_problems("{report}Gauge: bar")
@@ -140,5 +140,5 @@ test "a quoted table is listed beside a report that was read" {
   extracted =
     from_text("Sample: A\nPressure: 600\nSilica: 3\n> Sample,Pressure,Silica\n> B,600,99", units)
   expect extracted.samples == [sample("A", 600, 3)]
-  expect extracted.problems == ["a table in plain text can't be read"]
+  expect extracted.reasons() == ["a table in plain text can't be read"]
 }

@@ -6,7 +6,7 @@ fn contents(source: Str) -> List<Text> {
   extracted = extract.from_rows(parse(source), Units { pressure: :psi, silica: :ppm })
   extracted.samples.map(
     sample => "{sample.id} {amounts.show(sample.pressure)} {amounts.show(sample.silica)}"
-  ) + extracted.problems
+  ) + extracted.reasons()
 }
 
 test "labeled lines are read as a browser breaks them" {

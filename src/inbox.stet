@@ -6,6 +6,7 @@ import ./extract { Extracted }
 import ./html_rows
 import ./limits_file { Units }
 import ./review { Report }
+import ./versions
 
 // `message` is a position in the mailbox, from 0.
 pub data Problem { message: Size, subject: Text, reason: Text }
@@ -25,18 +26,18 @@ pub fn Inbox.add(edit self, mail: mbox.Message) {
 
   (root, flaws) = mime.parse(mail.bytes, mime.Limits {})
   var extracted = read_message(root, @units)
-  for flaw in flaws { extracted.problems.push("the message is malformed: {flaw}") }
+  for flaw in flaws { extracted.add_problem("the message is malformed: {flaw}") }
 
   // If an export stops partway through a line, 125 can look like 12.
-  if not mail.bytes.ends_with("\n") { extracted.problems.push("the message may be cut short") }
-  if extracted.is_empty() { extracted.problems.push("no report was found") }
+  if not mail.bytes.ends_with("\n") { extracted.add_problem("the message may be cut short") }
+  if extracted.is_empty() { extracted.add_problem("no report was found") }
 
   message = @message_count
   sent_at = header_date(root) else mail.received_at
   subject = extract.excerpt(root.headers.get_text("subject") else "")
   for sample in extracted.samples { @reports.push(Report { sample, message, sent_at }) }
-  for reason in extracted.problems { @problems.push(Problem { message, subject, reason }) }
-  @assumed_unit_count += extracted.assumed_unit_count
+  for reason in extracted.reasons() { @problems.push(Problem { message, subject, reason }) }
+  @assumed_unit_count += extracted.with_assumed_unit.size
   @message_count += 1
 }
 
@@ -46,14 +47,7 @@ fn header_date(message: Part) -> Moment? {
 
 fn read_message(message: Part, units: Units) -> Extracted {
   attachments = message.attachments()
-  attachment_starts = Set.of(attachments.map(part => part.start))
-
-  // A body may come in two versions, and the plain one often mangles a table or leaves it out.
-  plain = read_body(message.body_parts("text/plain"), attachment_starts, units)
-  rich = read_body(message.body_parts("text/html"), attachment_starts, units)
-  is_rich_fuller =
-    (rich.samples.size, rich.problems.size) > (plain.samples.size, plain.problems.size)
-  var extracted = if is_rich_fuller { rich } else { plain }
+  var extracted = read_body(message, Set.of(attachments.map(part => part.start)), units)
   for part in attachments {
     if not is_decoration(part) { extracted.append(read_attachment(part, units)) }
   }
@@ -62,10 +56,18 @@ fn read_message(message: Part, units: Units) -> Extracted {
 }
 
 // Text that has a file name can be both a body part and an attachment, and is read as the latter.
-fn read_body(parts: [Part], attachment_starts: Set<Size>, units: Units) -> Extracted {
+fn read_body(part: Part, attachment_starts: Set<Size>, units: Units) -> Extracted {
   var extracted = Extracted {}
-  for part in parts {
-    if not attachment_starts.has(part.start) { extracted.append(read_document(part, units)) }
+  if not part.is_multipart {
+    for text in part.body_parts("text/plain") {
+      if not attachment_starts.has(text.start) { extracted.append(read_document(text, units)) }
+    }
+  } else if part.headers.content_type() == "multipart/alternative" {
+    for version in part.parts {
+      extracted = versions.merge(extracted, read_body(version, attachment_starts, units))
+    }
+  } else {
+    for inner in part.parts { extracted.append(read_body(inner, attachment_starts, units)) }
   }
 
   extracted
@@ -89,10 +91,10 @@ fn read_attachment(part: Part, units: Units) -> Extracted {
     read_document(part, units)
   }
 
-  if extracted.is_empty() { extracted.problems.push("no report was found") }
+  if extracted.is_empty() { extracted.add_problem("no report was found") }
 
   name = extract.excerpt(part.headers.file_name() else part.headers.content_type())
-  for edit problem in extracted.problems { problem = "attachment {name}: {problem}" }
+  for edit problem in extracted.problems { problem.reason = "attachment {name}: {problem.reason}" }
   extracted
 }
 
@@ -112,10 +114,10 @@ table format_of(extension: Str, content_type: Str) -> Format? {
 fn read_document(part: Part, units: Units) -> Extracted {
   file_name = (part.headers.file_name() else "").lower_ascii()
   format = format_of(file_name.cut_last('.').1 else "", part.headers.content_type())
-    else return Extracted { problems: ["this kind of file can't be read"] }
+    else return Extracted.of_problem("this kind of file can't be read")
 
   // A damaged transfer encoding can lose a digit unnoticed. A wrong charset can't, so it's let by.
-  _ = part.decoded_body_strict() catch e { return Extracted { problems: [e.message] } }
+  _ = part.decoded_body_strict() catch e { return Extracted.of_problem(e.message, :damage) }
   text = part.text_lossy()
   match format {
     :text => extract.from_text(text, units)

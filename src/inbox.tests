@@ -91,7 +91,7 @@ test "a CSV file is known by its name or its type" {
   expect contents(message) == ["A"]
 }
 
-test "one version of a body is read, whichever has more reports" {
+test "a report is counted once, whichever versions of the body have it" {
   plain = part("text/plain", each(report("A"), "Please view this as HTML.", "Sample: A\n600 12"))
   rich = part("text/html", report("A").replace("\n", "<br>"))
   expect contents(multipart("alternative", [plain, rich])) == ["A"]
@@ -102,4 +102,28 @@ test "a bad report that's only in the HTML version is listed" {
   rich = part("text/html", "<pre>{report("A")}Sample: B</pre>")
   expect contents(multipart("alternative", [part("text/plain", report("A")), rich]))
     == ["A", "sample B: the pressure is missing"]
+}
+
+fn plain_and_html(plain: Str, rich: Str) -> Text {
+  multipart("alternative", [part("text/plain", plain), part("text/html", "<pre>{rich}</pre>")])
+}
+
+test "a report that's in only one version is checked" {
+  expect contents(plain_and_html(report("A"), report("B"))) == ["A", "B"]
+  expect contents(plain_and_html(report("A"), report("A").replace("12", "99"))) == ["A", "A"]
+  two_bodies = [plain_and_html(report("A"), "Hello"), plain_and_html("Hello", report("B"))]
+  expect contents(multipart("mixed", two_bodies)) == ["A", "B"]
+  three_versions = ["A", "B", "C"].map(id => part("text/plain", report(id)))
+  expect contents(multipart("alternative", three_versions)) == ["A", "B", "C"]
+}
+
+test "what's unreadable in the lesser version is listed, unless the other has read it" {
+  both = report("A") + report("C")
+  expect contents(plain_and_html("{report("A")}Sample: B", both))
+    == ["A", "C", "sample B: the pressure is missing"]
+  expect contents(plain_and_html("Sample  Pressure  Silica\nA  600  12\nC  600  12", both))
+    == ["A", "C"]
+  damaged = encoded_part("text/plain", "base64", "{codec.base64(report("A"))}!?x")
+  expect contents(multipart("alternative", [damaged, part("text/html", "<pre>{both}")]))
+    == ["A", "C", "a part's Base64, quoted-printable or uuencode is damaged"]
 }

@@ -36,6 +36,8 @@
 - What's unreadable in the version with fewer readable reports is left off the list only if it can
   be a mangled copy: each such item needs a report that only the other version has read, with the
   same id if it has one. A tie goes to the version with more unreadable reports, and then the first.
+- These are listed as unreadable too: a header with no rows below it, a row whose cells span other
+  columns than its header's, an id row with several cells after its label, and a struck-out reading.
 - Signatures, contact cards and pictures embedded in a body are passed over without being listed.
 - A malformed or cut-off message is listed, and the reports that can be read in it are still checked.
   A part with damaged Base64, or a CSV file with an unclosed quote, is listed and not read at all.

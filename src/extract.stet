@@ -28,6 +28,8 @@ pub fn Extracted.reasons(self) -> List<Text> { @problems.map(problem => problem.
 
 pub fn Extracted.is_empty(self) -> Bool { @samples.is_empty() and @problems.is_empty() }
 
+pub spec fn Extracted.item_count(self) -> Int { @samples.size + @problems.size }
+
 pub fn Extracted.append(edit self, take other: Extracted) {
   @samples.extend(other.samples)
   @with_assumed_unit.extend(other.with_assumed_unit)
@@ -81,8 +83,22 @@ fn Value.unreadable(self, complaint: Str) -> Unreadable {
 
 // Adds the sample that the values describe, or else a problem.
 fn Extracted.add_report(edit self, values: [Value], units: UnitContext) {
+  claim @item_count() == (old self).item_count() + 1
+  claim (old @samples).is_prefix_of(@samples) and (old @problems).is_prefix_of(@problems)
+
+  // A report with a field that's missing or repeated never becomes a sample.
+  claim if @samples.size > old @samples.size {
+    every field: Field { values.count(value => value.field == field) == 1 }
+  }
+
   id = only_value(values, :id).text catch e {
     @problems.push(e)
+    return
+  }
+
+  // With a column for each sample, the readings could belong to any of them.
+  if id.has('\t') {
+    @add_problem("the sample id \"{excerpt(id.replace("\t", " | "))}\" takes up several columns")
     return
   }
 
@@ -145,28 +161,42 @@ fn Extracted.add_labeled_reports(edit self, values: [Value], units: UnitContext)
   }
 }
 
-// `table_number` tells the tables of one document apart.
-pub data Row { table_number: Size, cells: List<Text> }
+// `table_number` tells the tables of one document apart. `spans` has the position and the width of
+// each cell that spans several columns.
+pub data Row { table_number: Size, cells: List<Text>, spans: List<(Size, Int)> = [] }
+
+fn Row.quoted(self) -> Text { "the row \"{excerpt(@cells.join(" | "))}\"" }
+
+data Header { row: Row, labels: List<Label>, has_rows: Bool = false }
 
 // A row is a header if it names more than one field. One that lacks the third still counts, so
 // that the rows below it are listed as incomplete and not passed over.
-fn as_header(cells: [Text]) -> List<Label>? {
-  if cells.size < 2 { return none }
-  headings = cells.map(cell => labels.read_label(cell))
+fn as_header(row: Row) -> Header? {
+  if row.cells.size < 2 { return none }
+  headings = row.cells.map(cell => labels.read_label(cell))
   fields = Set.of(headings.filter_map(heading => heading.field()))
-  if fields.size >= 2 { headings } else { none }
+  if fields.size >= 2 { Header { row, labels: headings } } else { none }
 }
 
-fn Extracted.add_table_row(edit self, header: [Label], cells: [Text], units: UnitContext) {
-  if cells.size != header.size {
-    @add_problem("the row \"{excerpt(cells.join(" | "))}\" doesn't line up with its header")
+// What looks like a header may be a whole report, as "Sample | A | Pressure | 600" is.
+fn Extracted.end_table(edit self, header: Header) {
+  if not header.has_rows {
+    @add_problem("{header.row.quoted()} has labels, but no rows below it")
+  }
+}
+
+fn Extracted.add_table_row(edit self, header: Header, row: Row, units: UnitContext) {
+  claim @item_count() == (old self).item_count() + 1
+
+  if row.cells.size != header.labels.size or row.spans != header.row.spans {
+    @add_problem("{row.quoted()} doesn't line up with its header")
     return
   }
 
   var values = List<Value>()
-  for column, heading in header {
+  for column, heading in header.labels {
     if heading.field() is some(field) {
-      values.push(Value { field, text: unicode.trim(cells[column]), label_unit: heading.unit })
+      values.push(Value { field, text: unicode.trim(row.cells[column]), label_unit: heading.unit })
     }
   }
 
@@ -176,8 +206,9 @@ fn Extracted.add_table_row(edit self, header: [Label], cells: [Text], units: Uni
 // Returns the lines in a row that has no header. "Silica | 12 | mg/L" is the line "Silica: 12
 // mg/L".
 fn as_lines(cells: [Text]) -> List<Text> {
-  if cells.size >= 2 and labels.read_label(cells[0]).field() is not none {
-    return ["{unicode.trim(cells[0]).trim_suffix(":")}: {cells[1..].join(" ")}"]
+  if cells.size >= 2 and labels.read_label(cells[0]).field() is some(field) {
+    value = cells[1..].join(if field == :id { "\t" } else { " " })
+    return ["{unicode.trim(cells[0]).trim_suffix(":")}: {value}"]
   }
 
   cells.flat_map(cell => cell.lines().map(line => Text(line)))
@@ -206,17 +237,26 @@ pub fn from_rows(take rows: List<Row>, wanted: Units) -> Extracted {
     }
   }
 
-  var extracted = Extracted {}, headers = Map<Size, List<Label>>(), lines = List<Text>()
+  var extracted = Extracted {}, headers = Map<Size, Header>(), lines = List<Text>()
   for row in rows {
     if row.cells.all(cell => unicode.trim(cell).is_empty()) { continue }
-    if as_header(row.cells) is some(header) {
+    if as_header(row) is some(header) {
+      if headers.get(row.table_number) is some(previous) {
+        // A long table may repeat its header, even at its foot.
+        if previous.row == row { continue }
+        extracted.end_table(previous)
+      }
+
       headers[row.table_number] = header
-    } else if headers.get(row.table_number) is some(header) {
-      extracted.add_table_row(header, row.cells, units)
+    } else if edit headers.get(row.table_number) is some(header) {
+      header.has_rows = true
+      extracted.add_table_row(header, row, units)
     } else {
       lines.append(as_lines(row.cells))
     }
   }
+
+  for _, header in headers { extracted.end_table(header) }
 
   var values = List<Value>()
   for line in lines {

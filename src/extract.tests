@@ -142,3 +142,13 @@ test "a quoted table is listed beside a report that was read" {
   expect extracted.samples == [sample("A", 600, 3)]
   expect extracted.reasons() == ["a table in plain text can't be read"]
 }
+
+test "a header that's replaced before it has any rows is listed" {
+  expect from_csv("Sample,B,Silica,99\nSample,Pressure,Silica,pH\nA,600,3,9\n", units).reasons()
+    == [`the row "Sample | B | Silica | 99" has labels, but no rows below it`]
+}
+
+test "samples that each have a column don't share their readings" {
+  expect from_csv("Sample,A,B\nPressure,600,\nSilica,,3\n", units)
+    == Extracted.of_problem(`the sample id "A | B" takes up several columns`)
+}

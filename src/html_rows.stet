@@ -2,7 +2,7 @@
 import html
 import ./extract { Row }
 
-type Role = table | row | cell | block | styling | unseen | other
+type Role = table | row | cell | block | styling | struck | unseen | other
 
 table role_of(tag: Str) -> Role {
   "table"                                      => :table
@@ -11,13 +11,15 @@ table role_of(tag: Str) -> Role {
   "br" or "p" or "div" or "li" or "pre" or "blockquote" or "hr" => :block
   "h1" or "h2" or "h3" or "h4" or "h5" or "h6" => :block
   "b" or "i" or "u" or "em" or "strong" or "span" or "font" or "a" or "sub" => :styling
+  "s" or "strike" or "del"                     => :struck
   "script" or "style" or "title"               => :unseen
   else                                         => :other
 }
 
 type Page {
   rows: List<Row> = [],
-  cells: List<Text> = [],        // the row so far
+  cells: List<Text> = [],  // the row so far
+  spans: List<(Size, Int)> = [],
   open_tables: List<Size> = [],  // the numbers of the tables that haven't ended, innermost last
   table_count: Size = 0,
   is_unseen: Bool = false,
@@ -26,7 +28,11 @@ type Page {
 
 fn Page.end_row(edit self) {
   if @cells.is_empty() { return }
-  @rows.push(Row { table_number: @open_tables.last() else 0, cells: replace(edit @cells, []) })
+  @rows.push(Row {
+    table_number: @open_tables.last() else 0,
+    cells: replace(edit @cells, []),
+    spans: replace(edit @spans, []),
+  })
 }
 
 fn Page.add_text(edit self, text: Str) {
@@ -37,7 +43,7 @@ fn Page.add_text(edit self, text: Str) {
   }
 }
 
-fn Page.add_tag(edit self, name: Str, is_start: Bool) {
+fn Page.add_tag(edit self, name: Str, is_start: Bool, column_span: Int = 1) {
   if name == "pre" { @keeps_line_breaks = is_start }
   match role_of(name) {
     :table => {
@@ -50,11 +56,16 @@ fn Page.add_tag(edit self, name: Str, is_start: Bool) {
       }
     }
     :row => @end_row()
-    :cell => if is_start { @cells.push("") }
+    :cell => if is_start {
+      if column_span > 1 { @spans.push((@cells.size, column_span)) }
+      @cells.push("")
+    }
     :block => @add_text("\n")
     :styling => {}
+    // The mark keeps a reading that was struck out from being read.
+    :struck => @add_text(if is_start { "~" } else { " " })
     :unseen => @is_unseen = is_start
-    // The space keeps a footnote's number or a struck-out digit from joining a reading.
+    // The space keeps a footnote's number from joining a reading.
     :other => @add_text(" ")
   }
 }
@@ -63,7 +74,8 @@ pub fn parse(source: Str) -> List<Row> {
   var page = Page {}
   for token in html.tokenizer(source) {
     match token {
-      :start(tag) => page.add_tag(tag.name, is_start: true)
+      :start(tag) =>
+        page.add_tag(tag.name, is_start: true, tag.get("colspan")?.trim().to_int() else 1)
       :end(name) => page.add_tag(name, is_start: false)
       :text(_) if page.is_unseen => {}
       :text(text) if page.keeps_line_breaks => page.add_text(text)

@@ -39,7 +39,27 @@ test "labels may have cells of their own, or share one with their values" {
 }
 
 test "a footnote or a correction doesn't change a reading" {
-  silica = each("12<sup>1</sup>", "<s>1</s>2")
+  silica = each("12<sup>1</sup>", "<s>1</s>2", "<del>3</del>")
   expect contents("Sample: A<br>Pressure: 600<br>Silica: {silica}") is [problem]
     and problem.starts_with("sample A: the silica")
+}
+
+test "a table whose labels have no rows below them is listed" {
+  report = "Sample: A<br>Pressure: 600<br>Silica: 3"
+  expect contents("{report}<table><tr><td>Sample<td>B<td>Pressure<td>600<td>Silica<td>99</table>")
+    == [
+      "A 600 3",
+      `the row "Sample | B | Pressure | 600 | Silica | 99" has labels, but no rows below it`,
+    ]
+  header = "<tr><th>Sample<th>Pressure<th>Silica"
+  expect contents("{report}<table>{header}</table><table><tr><td>B<td>600<td>99</table>")
+    == ["A 600 3", `the row "Sample | Pressure | Silica" has labels, but no rows below it`]
+  expect contents("<table>{header}<tr><td>A<td>600<td>3<tfoot>{header}</table>") == ["A 600 3"]
+}
+
+test "a row's cells have to span the same columns as its header's" {
+  header = "<table><tr><th colspan=2>Sample<th>Silica<th>Pressure"
+  expect contents("{header}<tr><td colspan=2>A<td>3<td>600") == ["A 600 3"]
+  expect contents("{header}<tr><td>A<td>2<td colspan=2>600")
+    == [`the row "A | 2 | 600" doesn't line up with its header`]
 }

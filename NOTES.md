@@ -38,6 +38,8 @@
   same id if it has one. A tie goes to the version with more unreadable reports, and then the first.
 - These are listed as unreadable too: a header with no rows below it, a row whose cells span other
   columns than its header's, an id row with several cells after its label, and a struck-out reading.
+- A text or file is listed if two of the three kinds of label stand alone in it with no value that
+  can be read, even if they're only headings. Its readable reports are still checked.
 - Signatures, contact cards and pictures embedded in a body are passed over without being listed.
 - A malformed or cut-off message is listed, and the reports that can be read in it are still checked.
   A part with damaged Base64, or a CSV file with an unclosed quote, is listed and not read at all.

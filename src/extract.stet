@@ -222,6 +222,36 @@ fn is_header_line(line: Str) -> Bool {
   Set.of(cells.filter_map(cell => labels.read_label(cell).field())).size == Field.all.size
 }
 
+const label_breaks = ascii_set(",;|\t:=")
+
+// Returns the fields whose labels stand alone in a line, between separators or numbers.
+fn stray_labels(line: Str) -> List<Field> {
+  without_marks(line).replace("  ", "\t").split_in(label_breaks).flat_map(cell => {
+    phrases = cell.words().list().split_where(word => word[0].is_digit())
+    phrases.filter_map(words => labels.read_label(words.join(" ")).field())
+  })
+}
+
+fn Extracted.add_lines(edit self, lines: [Text], units: UnitContext) {
+  var values = List<Value>(), strays = Set<Field>()
+  for line in lines {
+    if is_header_line(line) {
+      @add_problem("a table in plain text can't be read")
+    } else if labeled_value(line) is some(value) {
+      values.push(value)
+    } else {
+      strays.extend(stray_labels(line))
+    }
+  }
+
+  @add_labeled_reports(values, units)
+
+  // One stray label is likely to be a heading, but two suggest a report in some other layout.
+  if strays.size >= 2 {
+    @add_problem("there may be a report in a layout that can't be read")
+  }
+}
+
 // Replaces the characters that typesetting and old programs put in place of plain ones.
 fn plain_text(text: Str) -> Text {
   text.replace("\u{a0}", " ").replace("\u{2082}", "2").replace("\r\n", "\n").replace("\r", "\n")
@@ -258,16 +288,7 @@ pub fn from_rows(take rows: List<Row>, wanted: Units) -> Extracted {
 
   for _, header in headers { extracted.end_table(header) }
 
-  var values = List<Value>()
-  for line in lines {
-    if is_header_line(line) {
-      extracted.add_problem("a table in plain text can't be read")
-    } else if labeled_value(line) is some(value) {
-      values.push(value)
-    }
-  }
-
-  extracted.add_labeled_reports(values, units)
+  extracted.add_lines(lines, units)
   extracted
 }
 

@@ -152,3 +152,29 @@ test "samples that each have a column don't share their readings" {
   expect from_csv("Sample,A,B\nPressure,600,\nSilica,,3\n", units)
     == Extracted.of_problem(`the sample id "A | B" takes up several columns`)
 }
+
+test "a report in an unknown layout is listed beside one that was read" {
+  other = each(
+    "Sample\nPressure\nSilica\nB\n600\n99",
+    "ID,Pressure,Silica\nB,600,99",
+    "Sample B\nPressure 600 psig\nSiO2 99 ppm",
+    "1. Sample: B\n2. Pressure: 600\n3. Silica: 99",
+    "| Sample | B |\n| Pressure | 600 |\n| Silica | 99 |",
+  )
+  extracted = from_text("Sample: A\nPressure: 600\nSilica: 3\n{other}", units)
+  expect extracted.samples == [sample("A", 600, 3)]
+  expect extracted.reasons() == ["there may be a report in a layout that can't be read"]
+}
+
+test "a heading, prose and other readings aren't taken for a report" {
+  text = """
+    Silica
+    The pressure and the silica of this sample are below.
+    Steam pressure: 590 psig
+    Feedwater silica 0.02 ppm
+    Sample: A
+    Pressure: 600
+    Silica: 3
+    """
+  expect from_text(text, units).problems.is_empty()
+}

@@ -40,11 +40,28 @@ table unit_spelled(spelling: Str) -> Unit? {
 
 pub fn is_unit(spelling: Str) -> Bool { unit_spelled(spelling) is not none }
 
+// Whether a unit that can't be converted is one of pressure. Returns none for any other word.
+table foreign_unit_is_pressure(spelling: Str) -> Bool? {
+  "psia" or "kpaa" or "bara" or "mpaa" or "atm" or "mbar" => true
+  "kg/cm" or "kg/cm²" or "kgf/cm" or "kgf/cm²" => true
+  "g/l" or "mg/dl" or "mg/kg" or "ug/kg" or "\u{b5}g/kg" or "\u{3bc}g/kg" => false
+  "mmol/l" or "umol/l" or "\u{b5}mol/l" or "\u{3bc}mol/l" => false
+  else                                         => none
+}
+
+pub data NamedUnit { symbol: Text, is_pressure: Bool }
+
 const ascii_word_breaks = ascii_set_where(c => not c.is_letter() and c != '/')
 
 // Returns the units that a text names anywhere, as "All results are in ppb" does.
-pub fn units_named_in(text: Str) -> List<Unit> {
-  text.lower_ascii().split_in(ascii_word_breaks).filter_map(word => unit_spelled(word))
+pub fn units_named_in(text: Str) -> List<NamedUnit> {
+  text.lower_ascii().replace("(a)", "a ").split_in(ascii_word_breaks).filter_map(word => {
+    if unit_spelled(word) is some(unit) {
+      return NamedUnit { symbol: unit.symbol, is_pressure: unit.family.is_pressure }
+    }
+
+    NamedUnit { is_pressure: try foreign_unit_is_pressure(word), symbol: word }
+  })
 }
 
 pub table AmountError | message: Str {

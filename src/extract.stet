@@ -1,7 +1,7 @@
 // Pulls samples out of one document, such as a message's text, and describes what it can't read.
 import csv
 import unicode
-import ./amounts { Reading, Unit }
+import ./amounts { NamedUnit, Reading, Unit }
 import ./labels { Field, Label }
 import ./limits_file { Units }
 import ./review { Sample }
@@ -55,11 +55,11 @@ fn only_value(values: [Value], field: Field) -> Value {
 }
 
 // The table's units, and all those that the document names.
-data UnitContext { wanted: Units, named: Set<Unit> }
+data UnitContext { wanted: Units, named: Set<NamedUnit> }
 
 // A bare number is only taken to be in the table's unit if the document names no rival to it, as it
 // might in a column of units or a footnote.
-fn read_field(values: [Value], field: Field, wanted: Unit, named: Set<Unit>) -> Reading {
+fn read_field(values: [Value], field: Field, wanted: Unit, named: Set<NamedUnit>) -> Reading {
   value = only_value(values, field)
   reading = amounts.read_amount(value.text, value.label_unit, wanted) catch e {
     fail value.unreadable(e.message)
@@ -67,7 +67,7 @@ fn read_field(values: [Value], field: Field, wanted: Unit, named: Set<Unit>) -> 
 
   if reading.is_unit_assumed {
     for unit in named {
-      if unit != wanted and unit.family.is_pressure == wanted.family.is_pressure {
+      if unit.symbol != wanted.symbol and unit.is_pressure == wanted.family.is_pressure {
         fail value.unreadable("has no unit, and may be in {unit.symbol}")
       }
     }

@@ -178,3 +178,13 @@ test "a heading, prose and other readings aren't taken for a report" {
     """
   expect from_text(text, units).problems.is_empty()
 }
+
+test "a bare number is refused if the document names a unit that can't be converted" {
+  expect from_csv("Sample,Pressure,Unit,Silica (ppm)\nA,600,psia,3\n", units).reasons()
+    == [`sample A: the pressure "600" has no unit, and may be in psia`]
+  report = "Sample: A\nPressure: 600\nSilica: 12\nUnits: "
+  expect text_problems(report + each("PSI(a)", "kg/cm2", "kg/cm²", "atm")) is [pressure]
+    and pressure.starts_with(`sample A: the pressure "600" has no unit`)
+  expect text_problems(report + each("g/L", "mmol/L", "\u{b5}g/kg")) is [silica]
+    and silica.starts_with(`sample A: the silica "12" has no unit`)
+}

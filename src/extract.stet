@@ -31,6 +31,8 @@ pub fn Extracted.is_empty(self) -> Bool { @samples.is_empty() and @problems.is_e
 pub spec fn Extracted.item_count(self) -> Int { @samples.size + @problems.size }
 
 pub fn Extracted.append(edit self, take other: Extracted) {
+  claim @samples == old @samples + other.samples and @problems == old @problems + other.problems
+
   @samples.extend(other.samples)
   @with_assumed_unit.extend(other.with_assumed_unit)
   @problems.extend(other.problems)

@@ -18,10 +18,22 @@ pub type Inbox {
   pub readonly assumed_unit_count: Size = 0,
   pub readonly problems: List<Problem> = [],
 }
+  // The reports are in the mailbox's order, which decides between copies that have the same date.
+  claim every i, report in @reports {
+    report.message < @message_count and every j in 0..i { @reports[j].message <= report.message }
+  }
+
+  // No message goes by without a trace.
+  claim every message in 0..@message_count {
+    @reports.any(report => report.message == message)
+      or @problems.any(problem => problem.message == message)
+  }
 
 pub fn Inbox.new(units: Units) -> Inbox { Inbox { units } }
 
 pub fn Inbox.add(edit self, mail: mbox.Message) {
+  claim if not mail.is_folder_data() { @message_count == old @message_count + 1 }
+
   if @message_count == 0 and mail.is_folder_data() { return }
 
   (root, flaws) = mime.parse(mail.bytes, mime.Limits {})
@@ -32,11 +44,27 @@ pub fn Inbox.add(edit self, mail: mbox.Message) {
   if not mail.bytes.ends_with("\n") { extracted.add_problem("the message may be cut short") }
   if extracted.is_empty() { extracted.add_problem("no report was found") }
 
-  message = @message_count
-  sent_at = header_date(root) else mail.received_at
   subject = extract.excerpt(root.headers.get_text("subject") else "")
-  for sample in extracted.samples { @reports.push(Report { sample, message, sent_at }) }
-  for reason in extracted.reasons() { @problems.push(Problem { message, subject, reason }) }
+  @record(extracted, subject, header_date(root) else mail.received_at)
+}
+
+// Adds all that was found in the next message.
+fn Inbox.record(edit self, extracted: Extracted, subject: Str, sent_at: Moment?) {
+  proved require not extracted.is_empty()
+  claim @reports.map(report => report.sample)
+    == (old @reports).map(report => report.sample) + extracted.samples
+  claim @problems.map(problem => problem.reason)
+    == (old @problems).map(problem => problem.reason)
+      + extracted.problems.map(problem => problem.reason)
+
+  message = @message_count
+  @reports.append(extracted.samples.map(sample => Report { sample, message, sent_at }))
+  @problems.append(extracted.problems.map(problem => Problem {
+    message,
+    subject,
+    reason: problem.reason,
+  }))
+
   @assumed_unit_count += extracted.with_assumed_unit.size
   @message_count += 1
 }
@@ -85,6 +113,8 @@ fn is_decoration(part: Part) -> Bool {
 }
 
 fn read_attachment(part: Part, units: Units) -> Extracted {
+  claim not result.is_empty()
+
   var extracted = if part.parts is [forwarded] {
     read_message(forwarded, units)
   } else {

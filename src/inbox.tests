@@ -127,3 +127,20 @@ test "what's unreadable in the lesser version is listed, unless the other has re
   expect contents(multipart("alternative", [damaged, part("text/html", "<pre>{both}")]))
     == ["A", "C", "a part's Base64, quoted-printable or uuencode is damaged"]
 }
+
+test "a picture is passed over only if it's embedded in the body" {
+  picture = "Content-ID: <scan>\n{part("image/png; name=scan.png", "PNG")}"
+  body = part("text/plain", report("A"))
+  expect contents(multipart("mixed", [body, "Content-Disposition: inline\n{picture}"])) == ["A"]
+  expect contents(multipart("mixed", [body, "Content-Disposition: Attachment\n{picture}"]))
+    == ["A", "attachment scan.png: this kind of file can't be read"]
+}
+
+test "a folder's own data is passed over only at the start of the mailbox" {
+  var inbox = Inbox.new(Units { pressure: :psi, silica: :ppm })
+  for header in ["X-IMAP: 1 2", "Subject: Results", "X-IMAP: 1 2"] {
+    inbox.add(mbox.Message { bytes: concat(["{header}\n\n", report("A")]) })
+  }
+
+  expect inbox.message_count == 2 and inbox.reports.size == 2
+}

@@ -1,4 +1,5 @@
 import ./amounts { Amount }
+import ./html_rows
 
 const units = Units { pressure: :psi, silica: :ppm }
 
@@ -187,4 +188,58 @@ test "a bare number is refused if the document names a unit that can't be conver
     and pressure.starts_with(`sample A: the pressure "600" has no unit`)
   expect text_problems(report + each("g/L", "mmol/L", "\u{b5}g/kg")) is [silica]
     and silica.starts_with(`sample A: the silica "12" has no unit`)
+}
+
+type Flaw = no_id | no_pressure | no_silica | below_detection | foreign_unit | short_row | long_row
+data TableRow { pressure: Amount, silica: Amount, flaw: Flaw? }
+type Column = Int where 0 <= it <= 3
+
+// The cells are the id, the pressure, the silica and a pH that could pass for a reading.
+fn TableRow.cells(self, id: Str) -> List<Text> {
+  var cells: List<Text> = [id, "{@pressure}", "{@silica}", "9.6"]
+  match @flaw {
+    some(:no_id) => cells[0] = ""
+    some(:no_pressure) => cells[1] = ""
+    some(:no_silica) => cells[2] = " "
+    some(:below_detection) => cells[2] = "<{@silica}"
+    some(:foreign_unit) => cells[1].add(" psia")
+    else => {}
+  }
+
+  cells
+}
+
+// Reads the rows as a CSV file with that separator, or else as an HTML table.
+fn read_table(rows: [List<Text>], separator: Str?) -> Extracted {
+  if separator is some(mark) {
+    return from_csv(rows.map(row => row.join(mark)).join("\n"), units)
+  }
+
+  tags = rows.map(row => "<tr><td>{row.map(cell => cell.replace("<", "&lt;")).join("<td>")}")
+  from_rows(html_rows.parse("<table>{tags.join("\n")}</table>"), units)
+}
+
+test "each row of a table is either read as written or listed" (
+  rows: List<TableRow>,
+  swaps: List<(Column, Column)>,
+) {
+  var lines: List<List<Text>> = [["Sample", "Pressure (psig)", "Silica (ppm)", "pH"]]
+  var sound = List<Sample>()
+  for number, row in rows {
+    lines.push(row.cells("S{number}"))
+    if row.flaw is none { sound.push(sample("S{number}", row.pressure, row.silica)) }
+  }
+
+  for edit line in lines {
+    for (left, right) in swaps { line.swap(left, right) }
+  }
+
+  for number, row in rows {
+    if row.flaw == :short_row { lines[number + 1].remove(1) }
+    if row.flaw == :long_row { lines[number + 1].insert(1, "7") }
+  }
+
+  extracted = read_table(lines, each(none, some(","), some(";"), some("\t")))
+  expect extracted.samples == sound
+  expect extracted.problems.size == if rows.is_empty() { 1 } else { rows.size - sound.size }
 }

@@ -144,3 +144,41 @@ test "a folder's own data is passed over only at the start of the mailbox" {
 
   expect inbox.message_count == 2 and inbox.reports.size == 2
 }
+
+type Place = plain_body | html_body | both_bodies | text_file | html_file | csv_file | forwarded
+
+test "a report is checked or listed once, wherever it is in a message" (
+  reports: List<(Place, Bool)>,
+) {
+  var plain = "", rich = "", attachments = List<Text>(), readable = List<Text>()
+  for number, (place, is_readable) in reports {
+    id = "S{number}"
+    if is_readable { readable.push(id) }
+    silica = if is_readable { "12 mg/L" } else { "pending" }
+    lines = report(id).replace("12 mg/L", silica)
+    if place is :plain_body | :both_bodies { plain.add(lines) }
+    if place is :html_body | :both_bodies { rich.add(lines) }
+    match place {
+      :text_file => attachments.push(part("text/plain; name=a", lines))
+      :html_file =>
+        attachments.push(part("application/octet-stream; name=a.htm", lines.replace("\n", "<h3>")))
+      :csv_file => attachments.push(
+        encoded_part(
+          "text/csv",
+          "base64",
+          codec.base64("Sample,Pressure,Silica\n{id},600,{silica}"),
+        )
+      )
+      :forwarded => attachments.push(part("message/rfc822", plain_and_html("See below.", lines)))
+      :plain_body | :html_body | :both_bodies => {}
+    }
+  }
+
+  inbox = received(multipart("mixed", [plain_and_html(plain, rich)] + attachments))
+  expect inbox.reports.map(found => found.sample.id).sorted() == readable.sorted()
+  expect inbox.problems.size == if reports.is_empty() { 1 } else { reports.size - readable.size }
+  for number, (_, is_readable) in reports {
+    expect inbox.problems.any(problem => problem.reason.contains("sample S{number}:"))
+      != is_readable
+  }
+}

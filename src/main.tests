@@ -1,5 +1,6 @@
 // These tests run the real main on a simulated machine.
 import server/scenarios { CommandResult, run_command }
+import ./model { World }
 
 const example_inbox: [u8] = embed "../examples/inbox.mbox"
 const example_limits: [u8] = embed "../examples/limits.csv"
@@ -85,78 +86,12 @@ test "a file that can't be used stops the run" with scenarios {
   })
 }
 
-// The generated mail uses few values, so that copies, conflicts and ties are common.
-type Few = Int where 0 <= it <= 2
-type PressureStep = Int where 0 <= it <= 4
-type Layout = lines | csv | html
-data Mailed { id: Few, pressure_step: PressureStep, silica_step: Few, hour: Few, layout: Layout }
-
-// The model's table allows 40 mg/L at 600 psig and 20 mg/L at 900 psig.
-fn Mailed.pressure(self) -> Int { 450 + 150 * @pressure_step }
-fn Mailed.silica(self) -> Int { 20 + 10 * @silica_step }
-fn Mailed.limit(self) -> Int? { [none, some(40), some(30), some(20), none][@pressure_step] }
-
-fn Mailed.message(self) -> Text {
-  (content_type, body) = match @layout {
-    :lines => ("plain", "Sample ID: S{@id}\nPressure: {@pressure()} psi\nSilica: {@silica()}.0 ppm")
-    :csv => ("csv", "silica_ppb,sample,pressure_psig\n{@silica()}000,S{@id},{@pressure()}")
-    :html => (
-      "html",
-      "<table><tr><th>Sample<th>Pressure (psi)<th>SiO2 (mg/L)<tr><td>S{@id}<td>{@pressure()}<td>{@silica()}</table>",
-    )
-  }
-
-  "From lab@lab.example\nDate: 4 Jan 2027 0{@hour}:00 +0000\nContent-Type: text/{content_type}\n\n{body}\n\n"
-}
-
-// Works out each section's rows from the spec's words, as pairs of a title and a row.
-fn model(mailbox: [Mailed]) -> List<(Text, Text)> {
-  var rows = List<(Text, Text)>(), earlier = List<(Int, Mailed)>()
-  for hour in 0..=2 {
-    for position, sent in mailbox {
-      if sent.hour != hour { continue }
-      row = "#{position + 1} 2027-01-04 0{hour}:00 S{sent.id} {sent.pressure()} {sent.silica()}"
-      same_id = earlier.filter(((_, other)) => other.id == sent.id)
-      same_readings = same_id.filter(
-        ((_, other)) => other.pressure() == sent.pressure() and other.silica() == sent.silica()
-      )
-      earlier.push((position + 1, sent))
-      if same_readings.first() is some((number, _)) {
-        rows.push(("Duplicates dropped", "{row} #{number}"))
-        continue
-      }
-
-      if same_id.first() is some((number, other)) {
-        rows.push(("Conflicts", "{row} {other.pressure()} and {other.silica()} in #{number}"))
-      }
-
-      match sent.limit() {
-        none => rows.push(("Not checked: pressure outside 600 to 900 psig", row))
-        some(limit) => if sent.silica() > limit {
-          rows.push(("At risk of steam carryover", "{row} {limit}"))
-        }
-      }
-    }
-  }
-
-  rows
-}
-
-fn printed_rows(output: Str) -> List<(Text, Text)> {
-  var rows = List<(Text, Text)>()
-  for section in output.split_text("\n\n")[1..] {
-    lines = section.lines()
-    for line in lines[2..] { rows.push((lines[0], line.words().list().join(" "))) }
-  }
-
-  rows
-}
-
-test "every printed row matches a simple model" (mailbox: List<Mailed>) with scenarios {
+test "the output and the exit code match a plain model" (world: World) with scenarios {
   with_tool(() => {
-    scenarios.write_file("limits", "pressure (psig),limit (mg/L)\n900,20\n600,40\n")
-    output = run_on(mailbox.map(sent => sent.message()).join("")).stdout
-    expect output.starts_with("Found {mailbox.size} report")
-    expect printed_rows(output).sorted_by(row => row.0) == model(mailbox).sorted_by(row => row.0)
+    scenarios.write_file("limits", world.limits_file())
+    run = run_on(world.mailbox_file())
+    squeezed = run.stdout.lines().map(line => "{line.words().list().join(" ")}\n").join("")
+    expect (run.exit_code, squeezed) == world.expected()
+    expect run.stderr.is_empty()
   })
 }

@@ -1,0 +1,293 @@
+// Generated tables and mailboxes, and a plain model of what labmail prints for them. It's written
+// from SPEC.md and NOTES.md in whole numbers, and shares no code with the program.
+import codec
+
+// There are few values, so that copies, conflicts and ties are common.
+type Few = Int where 0 <= it <= 2
+type PressureStep = Int where 0 <= it <= 8
+type SilicaStep = Int where 0 <= it <= 3
+
+// The model counts in psi or kPa, and in ppb. `places` is how far the point moves from those.
+data Scale { symbol: Text, places: Int }
+
+const metric_scales: List<Scale> = [
+  Scale { symbol: "kPa", places: 0 },
+  Scale { symbol: "bar", places: 2 },
+  Scale { symbol: "MPa", places: 3 },
+]
+
+const silica_scales: List<Scale> = [
+  Scale { symbol: "mg/L", places: 3 },
+  Scale { symbol: "µg/L", places: 0 },
+]
+
+fn decimal_text(number: Int, places: Int) -> Text {
+  digits = number.zero_pad(places + 1)
+  point = digits.size - places
+  "{digits[..point]}.{digits[point..]}0".without_trailing_zeros()
+}
+
+fn Scale.write(self, number: Int) -> Text { decimal_text(number, @places) }
+
+data UnitChoice { pressure: Few, is_ppb: Bool }
+data Readings { pressure_step: PressureStep, silica_step: SilicaStep, is_just_over: Bool }
+
+fn pressure_at(step: Int) -> Int { 450 + 150 * step }
+fn silica_at(step: Int) -> Int { 10_000 * (step + 1) }
+fn Readings.pressure(self) -> Int { pressure_at(@pressure_step) }
+
+fn Readings.silica(self) -> Int {
+  silica_at(@silica_step) + if @is_just_over { 1 } else { 0 }
+}
+
+// `readings` is a position in the World's list of them. With none, the report is incomplete.
+data Written { id: Few, readings: Few? }
+type SomeWritten = List<Written> where 1 <= it.size <= 3
+type Layout = lines | csv | html
+data Document { layout: Layout, units: UnitChoice, reports: SomeWritten }
+
+type Body = single(Document) | plain_and_html(Document) | cover_note
+type Attachment = file(Document) | forwarded(Document) | pdf | logo
+type Attachments = List<Attachment> where it.size <= 2
+data Mail { hour: Few?, is_in_paris: Bool, body: Body, attachments: Attachments }
+type Mailbox = List<Mail> where it.size <= 8
+
+data LimitRow { pressure_step: PressureStep, silica_step: SilicaStep }
+type LimitRows = List<LimitRow> where it.size <= 4
+
+pub data World {
+  is_metric: Bool,
+  table_units: UnitChoice,
+  first_row: LimitRow,
+  other_rows: LimitRows,
+  readings: [Readings; 3],
+  mailbox: Mailbox,
+}
+
+fn World.scales(self, units: UnitChoice) -> (Scale, Scale) {
+  (
+    if @is_metric { metric_scales[units.pressure] } else { Scale { symbol: "psig", places: 0 } },
+    silica_scales[if units.is_ppb { 1 } else { 0 }],
+  )
+}
+
+// Returns each row's pressure and limit, in no order.
+fn World.rows(self) -> List<(Int, Int)> {
+  var rows = List<(Int, Int)>()
+  for row in @other_rows + [@first_row] {
+    pressure = pressure_at(row.pressure_step)
+    if rows.all(other => other.0 != pressure) { rows.push((pressure, silica_at(row.silica_step))) }
+  }
+
+  rows
+}
+
+pub fn World.limits_file(self) -> Text {
+  (pressure, silica) = @scales(@table_units)
+  rows = @rows().map(row => "{pressure.write(row.0)},{silica.write(row.1)}\n")
+  "pressure ({pressure.symbol}),limit ({silica.symbol})\n{rows.join("")}"
+}
+
+fn part(content_type: Str, body: Str) -> Text { "Content-Type: {content_type}\n\n{body}" }
+
+fn multipart(kind: Str, parts: [Text]) -> Text {
+  body = parts.map(inner => "--{kind}\n{inner}\n").join("")
+  part("multipart/{kind}; boundary={kind}", "{body}--{kind}--\n")
+}
+
+// Returns the content type and the text.
+fn World.write(self, document: Document) -> (Text, Text) {
+  (pressure_scale, silica_scale) = @scales(document.units)
+  pressure_label = "Pressure ({pressure_scale.symbol})"
+  silica_label = "SiO2 ({silica_scale.symbol})"
+  rows = document.reports
+    .map(report => {
+      readings = @readings[report.readings else 0]
+      pressure = pressure_scale.write(readings.pressure())
+      silica = if report.readings is none { "" } else { silica_scale.write(readings.silica()) }
+      match document.layout {
+        :lines => "Sample ID: S{report.id}\nPressure: {pressure} {pressure_scale.symbol}\n{silica_label}: {silica}\n"
+        :csv => "{silica},S{report.id},{pressure}\n"
+        :html => "<tr><td>S{report.id}<td>{pressure}<td>{silica}"
+      }
+    })
+    .join("")
+  match document.layout {
+    :lines => ("text/plain", rows)
+    :csv => ("text/csv", "{silica_label},sample,{pressure_label}\n{rows}")
+    :html =>
+      ("text/html", "<table><tr><th>Sample<th>{pressure_label}<th>{silica_label}{rows}</table>")
+  }
+}
+
+fn World.document_part(self, document: Document) -> Text {
+  (content_type, text) = @write(document)
+  part(content_type, text)
+}
+
+fn World.message(self, mail: Mail) -> Text {
+  body = match mail.body {
+    :single(document) => @document_part(document)
+    :plain_and_html(document) => multipart("alternative", [
+      @document_part(Document { ..document, layout: :lines }),
+      @document_part(Document { ..document, layout: :html }),
+    ])
+    :cover_note => part("text/plain", "Please see the attachments.")
+  }
+
+  attachments = mail.attachments.map(attachment => match attachment {
+    :file(document) => {
+      (content_type, text) = @write(document)
+      "Content-Transfer-Encoding: base64\n{part("{content_type}; name=results", codec.base64(text))}"
+    }
+    :forwarded(document) =>
+      part("message/rfc822; name=mail", "Date: 1 Jan 2020 00:00 +0000\n{@document_part(document)}")
+    :pdf => part("application/pdf; name=scan.pdf", "%PDF")
+    :logo => "Content-ID: <logo>\n{part("image/png", "PNG")}"
+  })
+
+  date = match mail.hour {
+    none => ""
+    some(hour) if mail.is_in_paris => "Date: 4 Jan 2027 0{hour + 1}:00 +0100\n"
+    some(hour) => "Date: 4 Jan 2027 0{hour}:00 +0000\n"
+  }
+
+  content = if attachments.is_empty() { body } else { multipart("mixed", [body] + attachments) }
+  "From lab@lab.example\nSubject: Results\n{date}{content}\n\n"
+}
+
+pub fn World.mailbox_file(self) -> Text { @mailbox.map(mail => @message(mail)).join("") }
+
+data Found { message: Int, hour: Int?, id: Int, pressure: Int, silica: Int }
+data Contents { reports: List<Found> = [], problems: List<Text> = [] }
+
+// A CSV body counts as an attachment with no name.
+fn Document.prefix_as_body(self) -> Str {
+  if @layout == :csv { "attachment text/csv: " } else { "" }
+}
+
+fn World.add_document(
+  self,
+  edit contents: Contents,
+  message: Int,
+  document: Document,
+  prefix: Str,
+) {
+  for report in document.reports {
+    if report.readings is some(position) {
+      readings = @readings[position]
+      hour = @mailbox[message - 1].hour.map(hour => Int(hour))
+      contents.reports.push(Found {
+        message,
+        hour,
+        id: report.id,
+        pressure: readings.pressure(),
+        silica: readings.silica(),
+      })
+    } else {
+      contents.problems.push(
+        "#{message} Results {prefix}sample S{report.id}: the silica is missing"
+      )
+    }
+  }
+}
+
+fn World.contents(self) -> Contents {
+  var contents = Contents {}
+  for position, mail in @mailbox {
+    message = position + 1
+    match mail.body {
+      :single(document) =>
+        @add_document(edit contents, message, document, document.prefix_as_body())
+      :plain_and_html(document) => @add_document(edit contents, message, document, "")
+      :cover_note => if mail.attachments.all(attachment => attachment is :logo) {
+        contents.problems.push("#{message} Results no report was found")
+      }
+    }
+
+    for attachment in mail.attachments {
+      match attachment {
+        :file(document) => @add_document(edit contents, message, document, "attachment results: ")
+        :forwarded(document) => @add_document(
+          edit contents,
+          message,
+          document,
+          "attachment mail: {document.prefix_as_body()}",
+        )
+        :pdf => contents.problems.push(
+          "#{message} Results attachment scan.pdf: this kind of file can't be read"
+        )
+        :logo => {}
+      }
+    }
+  }
+
+  contents
+}
+
+// Returns the limit as a fraction: a numerator and a denominator.
+fn World.limit(self, pressure: Int) -> (Int, Int)? {
+  (low, low_limit) = try @rows().filter(row => row.0 <= pressure).max()
+  (high, high_limit) = try @rows().filter(row => row.0 >= pressure).min()
+  if low == high { return (low_limit, 1) }
+  (low_limit * (high - low) + (high_limit - low_limit) * (pressure - low), high - low)
+}
+
+fn section(title: Str, headings: Str, rows: [Text]) -> Text {
+  if rows.is_empty() { "" } else { "\n{title}\n{headings}\n{rows.join("\n")}\n" }
+}
+
+fn counted(count: Int, noun: Str) -> Text { "{count} {noun}{if count == 1 { "" } else { "s" }}" }
+
+// Returns the exit code, and the output with one space between its columns.
+pub fn World.expected(self) -> (Int, Text) {
+  (pressure, silica) = @scales(@table_units)
+  Contents { reports, problems } = @contents()
+  var at_risk = List<Text>()
+  var conflicts = List<Text>()
+  var outside = List<Text>()
+  var copies = List<Text>()
+  var earlier = List<Found>()
+  for hour in [some(0), some(1), some(2), none] {
+    sent = if hour is some(known) { "2027-01-04 0{known}:00" } else { "unknown" }
+    for found in reports.filter(report => report.hour == hour) {
+      row = "#{found.message} {sent} S{found.id} {pressure.write(found.pressure)} {silica.write(found.silica)}"
+      same_id = earlier.filter(other => other.id == found.id)
+      earlier.push(found)
+      if same_id.first_where(
+        other => other.pressure == found.pressure and other.silica == found.silica
+      ) is some(kept) {
+        copies.push("{row} #{kept.message}")
+        continue
+      }
+
+      if same_id.first() is some(first) {
+        conflicts.push(
+          "{row} {pressure.write(first.pressure)} and {silica.write(first.silica)} in #{first.message}"
+        )
+      }
+
+      match @limit(found.pressure) {
+        none => outside.push(row)
+        some((numerator, denominator)) => if found.silica * denominator > numerator {
+          at_risk.push(
+            "{row} {decimal_text(numerator * 10.pow(6 - silica.places) / denominator, 6)}"
+          )
+        }
+      }
+    }
+  }
+
+  pressures = @rows().map(row => row.0).sorted().map(number => pressure.write(number))
+  range = "{pressures[0]} to {pressures[pressures.size - 1]} {pressure.symbol}"
+  headings = "Message Sent (UTC) Sample Pressure ({pressure.symbol}) Silica ({silica.symbol})"
+  output = "Found {counted(reports.size, "report")} in {counted(@mailbox.size, "message")}: "
+    + "{reports.size - copies.size} kept, {at_risk.size} at risk.\n"
+    + section("At risk of steam carryover", "{headings} Limit ({silica.symbol})", at_risk)
+    + section("Conflicts", "{headings} First reported as", conflicts)
+    + section("Not checked: pressure outside {range}", headings, outside)
+    + section("Not checked: couldn't be read", "Message Subject Reason", problems)
+    + section("Duplicates dropped", "{headings} Copy of", copies)
+  needs_a_look = reports.is_empty() or conflicts.size + outside.size + problems.size > 0
+  (if not at_risk.is_empty() { 1 } else if needs_a_look { 3 } else { 0 }, output)
+}

@@ -72,6 +72,16 @@ test "a sender can't put control characters on the terminal" with scenarios {
   })
 }
 
+test "long ids are cut for display, but compared whole" with scenarios {
+  with_tool(() => {
+    prefix = "x".repeat(80)
+    mailbox = ["1", "2"].map(last => mail("Sample: {prefix}{last}\nPressure: 600\nSilica: 99"))
+    output = run_on(mailbox.join("")).stdout
+    expect output.starts_with("Found 2 reports in 2 messages: 2 kept, 2 at risk.")
+    expect output.count(" {prefix}... ") == 2 and not output.contains("Conflicts")
+  })
+}
+
 test "a file that can't be used stops the run" with scenarios {
   with_tool(() => {
     expect run_command("x limits") == error_result(`"x": no such file or folder`)

@@ -29,3 +29,11 @@ test "$(grep -c '^#50001 ' out)" = 50000
 
 # A pipe gives the same answer as a file.
 cat inbox.mbox | "$PROGRAM" - limits.csv | cmp - out
+
+# If the list can't be written, that's an error and not a verdict.
+if test -w /dev/full; then
+  code=0
+  "$PROGRAM" inbox.mbox limits.csv > /dev/full 2> error || code=$?
+  test "$code" = 2
+  grep -q 'the output is incomplete' error
+fi

@@ -86,10 +86,10 @@ fn read_message(message: Part, units: Units) -> Extracted {
 // Text that has a file name can be both a body part and an attachment, and is read as the latter.
 fn read_body(part: Part, attachment_starts: Set<Size>, units: Units) -> Extracted {
   var extracted = Extracted {}
+  if attachment_starts.has(part.start) { return extracted }
   if not part.is_multipart {
-    for text in part.body_parts("text/plain") {
-      if not attachment_starts.has(text.start) { extracted.append(read_document(text, units)) }
-    }
+    // Text comes in several pieces if there are uuencoded files in it.
+    for text in part.body_parts("text/plain") { extracted.append(read_document(text, units)) }
   } else if part.headers.content_type() == "multipart/alternative" {
     for version in part.parts {
       extracted = versions.merge(extracted, read_body(version, attachment_starts, units))

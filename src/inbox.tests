@@ -182,3 +182,11 @@ test "a report is checked or listed once, wherever it is in a message" (
       != is_readable
   }
 }
+
+test "text with a uuencoded file in it is read once" {
+  text = "{report("B")}begin 644 c.pdf\n$)5!$1@``\n`\nend\n{report("D")}"
+  expect contents(part("text/plain", text))
+    == ["B", "D", "attachment c.pdf: this kind of file can't be read"]
+  attached = [part("text/plain", report("A")), part("text/plain; name=b.txt", text)]
+  expect contents(multipart("mixed", attached)) == ["A", "B", "D"]
+}

@@ -237,6 +237,7 @@ fn stray_labels(line: Str) -> List<Field> {
 fn Extracted.add_lines(edit self, lines: [Text], units: UnitContext) {
   var values = List<Value>(), strays = Set<Field>()
   for line in lines {
+    if not labels.may_have_label(line) { continue }
     if is_header_line(line) {
       @add_problem("a table in plain text can't be read")
     } else if labeled_value(line) is some(value) {

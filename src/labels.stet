@@ -47,6 +47,12 @@ table field_named(name: Str) -> Field? {
   else => none
 }
 
+// A quick test that rules out most lines. Each name above has to contain one of these words.
+pub fn may_have_label(line: Str) -> Bool {
+  lower = line.lower_ascii()
+  ["sample", "pressure", "silica", "sio2"].any(word => lower.contains(word))
+}
+
 // "Silica (ppb): 500" is a label and its value, and so doesn't count as a label.
 pub fn Label.field(self) -> Field? {
   if @unit.has(':') { none } else { field_named(@name) }

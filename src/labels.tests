@@ -18,3 +18,12 @@ test read_label {
   "Silica (mg/L) steam"     => Label { name: "silica", unit: "(mg/L) steam" }
   "Silica ("                => Label { name: "silica", unit: "(" }
 }
+
+test "every label in README.md is known, and gets past the quick test" {
+  (field, names) = each(
+    (Field.id, "Sample,Sample ID,Sample no,Sample number,Sample #"),
+    (Field.pressure, "Pressure,Drum pressure,Boiler pressure"),
+    (Field.silica, "Silica,SiO2,Silica as SiO2,Boiler silica,Boiler water silica"),
+  )
+  for name in names.split(',') { expect field_of(name) == field and may_have_label(name) }
+}

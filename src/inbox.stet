@@ -113,7 +113,7 @@ fn is_decoration(part: Part) -> Bool {
 }
 
 fn read_attachment(part: Part, units: Units) -> Extracted {
-  claim not result.is_empty()
+  claim result.item_count() > 0
 
   var extracted = if part.parts is [forwarded] {
     read_message(forwarded, units)

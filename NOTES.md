@@ -9,6 +9,8 @@
 - **A lab sends readings A, then B, then A again. Is the third a duplicate or a conflict?** The spec
   makes it both. We drop it as a duplicate of the first, and B stays flagged as the conflict.
 - **Which side of a conflict is right?** The tool can't know, so it checks both against the limit.
+- **A body's plain and HTML versions differ. Which is right?** The tool can't know, so it checks the
+  reports in both. A plain version that garbles a reading can therefore raise a false conflict.
 - **What unit is a bare number in?** We take it to be in the table's unit, and the output says how
   many reports that applied to.
 
@@ -38,7 +40,8 @@
   be a mangled copy: each such item needs a report that only the other version has read, with the
   same id if it has one. A tie goes to the version with more unreadable reports, and then the first.
 - These are listed as unreadable too: a header with no rows below it, a row whose cells span other
-  columns than its header's, an id row with several cells after its label, and a struck-out reading.
+  columns than its header's, an id row with several cells after its label, and a reading that's
+  struck out by an HTML `s`, `strike` or `del` tag.
 - A text or file is listed if two of the three kinds of label stand alone in it with no value that
   can be read, even if they're only headings. Its readable reports are still checked.
 - Signatures, contact cards and pictures embedded in a body are passed over without being listed.

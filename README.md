@@ -67,21 +67,43 @@ text has several, each has to begin with its id.
 Readings are converted to the table's units, except between psi and the metric ones, which can't be
 done exactly. Such a reading is listed under "couldn't be read". So is an incomplete report, a
 reading like `<0.5`, a PDF or a spreadsheet, a table in plain text, and a message with no report.
-Lines with other labels are ignored, so a report with none of these labels goes unnoticed if it's
-in a body whose message has a readable report too, or shares an attachment with one.
+Lines with other labels are ignored. So a report in another layout can go unnoticed if it's in a body
+whose message has a readable report too, or shares an attachment with one. It's listed if two of its
+labels are known and stand apart from the words around them.
 
 ## What's proved and what's tested
 These are proved, for any table and any reports once they've been read:
+- A table's rows are accepted exactly when there's at least one and no pressure is repeated.
 - A sample is judged at risk exactly when its silica is above the exact, unrounded limit.
 - A limit lies between the two table limits that bracket its pressure, and at a table's own
   pressure it's that row's.
 - A sample gets no limit exactly when its pressure is outside the table.
+- Reports are taken in order of date, and those with the same date in the mailbox's order.
 - A report is marked as a duplicate exactly when an earlier one has the same id and readings, so
   just the earliest copy is kept. Any other report of a known id is marked as a conflict, and is
   still judged.
-- The outcome is "all clear" (0) or "at risk" (1) exactly when those findings call for it.
+- The list of samples at risk has one row for each kept report that's above its limit, with its id,
+  readings and limit, and no other row. The lists of conflicts, pressures outside the table,
+  duplicates and unreadable items have exactly their own rows too.
+- A run that succeeds prints the totals and then those five lists. How a number, an id, the line of
+  totals and a list's titles and columns are written as text is only tested, and so are the columns
+  "Sent", "First reported as" and "Copy of".
+- Such a run exits with 0 or 1 exactly when those findings call for it.
 
-The rest is only tested: reading the mail, its dates, the numbers and the table, converting units,
-listing what can't be read, the order of reports with the same date, and printing. The tests compare
-the printed rows with a simple model on generated mailboxes, and run the built program on 100,000
-reports.
+These steps of reading are proved too:
+- Converting a number between units is exact. It's refused only between psi and a metric unit,
+  between pressure and silica, or if the answer doesn't fit. Reading the digits and recognizing the
+  unit are only tested.
+- Each row that's taken to be below a header gives one sample or one unreadable item, and a report
+  with a missing or repeated field never gives a sample. Finding the rows and fields is only tested.
+- Merging the versions of a body loses no reading and adds none. An unreadable item is dropped only
+  if the other version has read a further report, with the same id if the item has one. That's taken
+  to be the same report, which the tool can't be sure of.
+- Each message that's counted leaves at least one report or unreadable item, and so does each
+  attachment that the tool tries to read. Finding the messages and attachments is only tested.
+
+So it isn't proved that every report in the mail is found. That is only tested, as are reading the
+dates and the table's file. The tests use generated lines, CSV and HTML tables, attachments and body
+versions, with unreadable reports among them. They compare the whole output and the exit code with a
+plain model, on generated tables and mailboxes in every unit, and run the built program on 100,000
+reports. The proofs cover runs that finish, and don't rule out a crash.

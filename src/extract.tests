@@ -243,3 +243,12 @@ test "each row of a table is either read as written or listed" (
   expect extracted.samples == sound
   expect extracted.problems.size == if rows.is_empty() { 1 } else { rows.size - sound.size }
 }
+
+test "the limit beside a blank result isn't taken for the result" {
+  text = "Sample ID,B\nTest,Result,Limit,Unit\nPressure,600,,psig\nSilica,,40,mg/L\n"
+  expect from_csv(text, units).reasons() == ["sample B: the silica is missing"]
+}
+
+test "a reading isn't cut off at a comma that also separates cells" {
+  expect from_csv("Sample: B\nPressure: 600 psig\nSilica (ppm): 40,5\n", units).samples == []
+}

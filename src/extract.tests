@@ -252,3 +252,30 @@ test "the limit beside a blank result isn't taken for the result" {
 test "a reading isn't cut off at a comma that also separates cells" {
   expect from_csv("Sample: B\nPressure: 600 psig\nSilica (ppm): 40,5\n", units).samples == []
 }
+
+type Cell = blank | unit | number(Amount)
+type Cells = List<Cell> where it.size <= 4
+
+test "a reading with no header comes right after its label, and no number follows it" (
+  cells: Cells,
+  shares_first_cell: Bool,
+) {
+  texts = cells.map(cell => match cell {
+    :blank => Text("")
+    :unit => "ppm"
+    :number(amount) => "{amount}"
+  })
+
+  silica_row = "Silica:{if shares_first_cell { " " } else { "|" }}{texts.join("|")}"
+  rows = ["Sample|A", "Pressure|600", silica_row].map(row => row.split('|').map(cell => Text(cell)))
+
+  extracted = read_table(rows, each(none, some(","), some(";")))
+  expect extracted.samples.size + extracted.problems.size == 1
+  if cells is [:number(amount)] | [:number(amount), :unit] | [:number(amount), :blank] {
+    expect extracted.samples == [sample("A", 600, amount)]
+  }
+
+  if extracted.samples is [found] {
+    expect cells.first() == :number(found.silica) and cells.get(1) is not some(:number(_))
+  }
+}

@@ -42,6 +42,8 @@
 - These are listed as unreadable too: a header with no rows below it, a row whose cells span other
   columns than its header's, an id row with several cells after its label, and a reading that's
   struck out by an HTML `s`, `strike` or `del` tag.
+- If labels run down a table's first column, each value has to be in the very next cell. A reading
+  with a number in the cell after it is listed as unreadable.
 - A text or file is listed if two of the three kinds of label stand alone in it with no value that
   can be read, even if they're only headings. Its readable reports are still checked.
 - Signatures, contact cards and pictures embedded in a body are passed over without being listed.

@@ -206,14 +206,37 @@ fn Extracted.add_table_row(edit self, header: Header, row: Row, units: UnitConte
 }
 
 // Returns the lines in a row that has no header. "Silica | 12 | mg/L" is the line "Silica: 12
-// mg/L".
+// mg/L". What comes after a blank cell is in another column, such as the lab's own limit.
 fn as_lines(cells: [Text]) -> List<Text> {
   if cells.size >= 2 and labels.read_label(cells[0]).field() is some(field) {
-    value = cells[1..].join(if field == :id { "\t" } else { " " })
+    is_blank = unicode.trim(cells[1]).is_empty()
+    value = if is_blank {
+      ""
+    } else {
+      cells[1..].join(if field == :id { "\t" } else { " " })
+    }
+
     return ["{unicode.trim(cells[0]).trim_suffix(":")}: {value}"]
   }
 
-  cells.flat_map(cell => cell.lines().map(line => Text(line)))
+  var text = ""
+  for column, cell in cells {
+    if column > 0 {
+      text.add(if is_cut_reading(cells[column - 1], cell) { " " } else { "\n" })
+    }
+
+    text.add(cell)
+  }
+
+  text.lines().map(line => Text(line))
+}
+
+// Whether two cells may be the halves of one reading, as a CSV file makes of "Silica: 40,5".
+fn is_cut_reading(cell: Str, next: Str) -> Bool {
+  cell.bytes.last() is some('0'..='9')
+    and next.get(0) is some('0'..='9')
+    and labeled_value(cell) is some(value)
+    and value.field != :id
 }
 
 const column_breaks = ascii_set(",;|\t")

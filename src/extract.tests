@@ -266,7 +266,8 @@ test "a reading with no header comes right after its label, and no number follow
     :number(amount) => "{amount}"
   })
 
-  silica_row = "Silica:{if shares_first_cell { " " } else { "|" }}{texts.join("|")}"
+  separator = if shares_first_cell and cells.first() != :blank { " " } else { "|" }
+  silica_row = "Silica:{separator}{texts.join("|")}"
   rows = ["Sample|A", "Pressure|600", silica_row].map(row => row.split('|').map(cell => Text(cell)))
 
   extracted = read_table(rows, each(none, some(","), some(";")))

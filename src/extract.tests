@@ -280,3 +280,10 @@ test "a reading with no header comes right after its label, and no number follow
     expect cells.first() == :number(found.silica) and cells.get(1) is not some(:number(_))
   }
 }
+
+test "a footnote's unit is noticed however it's typeset" {
+  in_ppb = Units { pressure: :psi, silica: :ppb }
+  unit = each("mg / L", "\u{201c}mg/L\u{201d}", "psig/ppm", "mg SiO2/L", "parts per million")
+  expect from_text("Sample: A\nPressure: 600\nSilica: 99\nUnits: {unit}", in_ppb).reasons()
+    == [`sample A: the silica "99" has no unit, and may be in mg/L`]
+}

@@ -95,3 +95,29 @@ test "every spelling converts to every unit of its kind, and no other" (thousand
     }
   }
 }
+
+fn names(text: Str, unit: Unit) -> Bool {
+  units_named_in(text).any(named => named.symbol == unit.symbol)
+}
+
+test "a unit is noticed between any marks, and however its parts are joined" (
+  before: Char,
+  after: Char,
+) {
+  marks = [before, after].map(mark => if unicode.is_letter(mark) { ' ' } else { mark })
+  for (spelling, _, _) in spellings {
+    unit = read_unit(spelling) else panic("that's a unit")
+    for slash in ["/", " / ", "_", " per ", " SiO2/", " as SiO2 / ", "\u{b7}"] {
+      expect names("in{marks[0]}{spelling.replace("/", slash)}{marks[1]}only", unit)
+    }
+  }
+}
+
+test "a unit that's spelled out is noticed" {
+  expect names(each("mg/litre", "Milligrams per liter", "mg L-1", "parts per million"), :ppm)
+  expect names(each("\u{b5}g/litre", "micrograms per liter", "parts per billion"), :ppb)
+}
+
+test "other words aren't taken for units" {
+  expect units_named_in(each("G. L. Barton", "a million parts", "see barcode/log")).is_empty()
+}

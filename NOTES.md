@@ -31,7 +31,8 @@
 - A comma in a number is a decimal mark, except in a form like 1,500. That is 1500 in psi and kPa,
   and is refused as unclear in other units.
 - A bare number is listed as unreadable if its text or file names another unit for that quantity.
-  That includes common ones that can't be converted, such as psia, kg/cm², g/L and mmol/L.
+  That includes common ones that can't be converted, such as psia, kg/cm², g/L and mmol/L, and forms
+  like "mg L-1", "mg SiO2/L" and "parts per million".
 - A conflict is shown beside the first report of its id.
 - Quoted and forwarded reports count as reports, with the date of the message that carries them.
 - If a body has several versions, such as plain and HTML, a report in any of them is checked, and

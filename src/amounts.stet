@@ -43,25 +43,69 @@ pub fn is_unit(spelling: Str) -> Bool { unit_spelled(spelling) is not none }
 // Whether a unit that can't be converted is one of pressure. Returns none for any other word.
 table foreign_unit_is_pressure(spelling: Str) -> Bool? {
   "psia" or "kpaa" or "bara" or "mpaa" or "atm" or "mbar" => true
-  "kg/cm" or "kg/cm²" or "kgf/cm" or "kgf/cm²" => true
-  "g/l" or "mg/dl" or "mg/kg" or "ug/kg" or "\u{b5}g/kg" or "\u{3bc}g/kg" => false
-  "mmol/l" or "umol/l" or "\u{b5}mol/l" or "\u{3bc}mol/l" => false
-  else                                         => none
+  "kg/cm" or "kgf/cm" => true
+  "g/l" or "mg/dl" or "mg/kg" or "ug/kg" or "mmol/l" or "umol/l" => false
+  else                => none
 }
 
 pub data NamedUnit { symbol: Text, is_pressure: Bool }
 
-const ascii_word_breaks = ascii_set_where(c => not c.is_letter() and c != '/')
+// Returns none for a word that says what's measured, as in "mg as SiO2/L".
+table abbreviated(word: Str) -> Str? {
+  "as" or "sio"                              => none
+  "per"                                      => "/"
+  "litre" or "liter" or "litres" or "liters" => "l"
+  "gram" or "grams"                          => "g"
+  "milligram" or "milligrams"                => "mg"
+  "microgram" or "micrograms"                => "ug"
+  else                                       => word
+}
+
+// Returns a text's words in lower case, and its slashes. Any other character just ends a word.
+fn words_and_slashes(text: Str) -> List<Text> {
+  var spaced = ""
+  for character in text.lower_ascii().replace("(a)", "a ").chars {
+    match character {
+      'a'..='z' => spaced.push_char(character)
+      '\u{b5}' | '\u{3bc}' => spaced.push('u')
+      '/' => spaced.add(" / ")
+      else => spaced.push(' ')
+    }
+  }
+
+  spaced.words().filter_map(word => Text(try abbreviated(word)))
+}
+
+fn unit_named(spelling: Str) -> NamedUnit? {
+  short = match spelling {
+    "parts/million" => "ppm"
+    "parts/billion" => "ppb"
+    else => spelling
+  }
+
+  if unit_spelled(short) is some(unit) {
+    return NamedUnit { symbol: unit.symbol, is_pressure: unit.family.is_pressure }
+  }
+
+  NamedUnit { is_pressure: try foreign_unit_is_pressure(spelling), symbol: spelling }
+}
 
 // Returns the units that a text names anywhere, as "All results are in ppb" does.
 pub fn units_named_in(text: Str) -> List<NamedUnit> {
-  text.lower_ascii().replace("(a)", "a ").split_in(ascii_word_breaks).filter_map(word => {
-    if unit_spelled(word) is some(unit) {
-      return NamedUnit { symbol: unit.symbol, is_pressure: unit.family.is_pressure }
+  words = words_and_slashes(text)
+  var named = words.filter_map(word => unit_named(word))
+  for at in 0..words.size {
+    ratio = match words[at..] {
+      [above, "/", below, ..] => "{above}/{below}"
+      // "mg L-1" has no slash, but "G. L." is someone's initials.
+      [above, below, ..] if above.size > 1 => "{above}/{below}"
+      else => continue
     }
 
-    NamedUnit { is_pressure: try foreign_unit_is_pressure(word), symbol: word }
-  })
+    if unit_named(ratio) is some(unit) { named.push(unit) }
+  }
+
+  named
 }
 
 pub table AmountError | message: Str {

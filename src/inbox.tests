@@ -190,3 +190,11 @@ test "text with a uuencoded file in it is read once" {
   attached = [part("text/plain", report("A")), part("text/plain; name=b.txt", text)]
   expect contents(multipart("mixed", attached)) == ["A", "B", "D"]
 }
+
+test "a reading that can't be read isn't explained away by the other version's" {
+  for silica in ["&gt;200 mg/L", "<s>12 mg/L</s>"] {
+    expect contents(plain_and_html(report("A"), report("A").replace("12 mg/L", silica)))
+        is ["A", reason]
+      and reason.starts_with("sample A: the silica")
+  }
+}

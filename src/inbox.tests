@@ -198,3 +198,40 @@ test "a reading that can't be read isn't explained away by the other version's" 
       and reason.starts_with("sample A: the silica")
   }
 }
+
+// What a line or a cell has for one field.
+type Entry = absent | blank | usual | higher | over_range
+
+fn Entry.text(self, usual: Int) -> Text {
+  match self {
+    :absent | :blank => ""
+    :usual => "{usual}"
+    :higher => "{usual + 87}"
+    :over_range => ">{usual}"
+  }
+}
+
+type Silicas = List<Entry> where 1 <= it.size <= 2
+
+test "a version with another silica reading never passes unseen" (
+  has_id: Bool,
+  pressure: Entry,
+  silicas: Silicas,
+  is_table: Bool,
+) {
+  if not silicas.any(silica => silica is :higher | :over_range) { return }
+  id = if has_id { "A" } else { "" }
+  var other = ""
+  if is_table {
+    other.add("<table><tr><th>Sample<th>Pressure<th>Silica<tr><td>{id}")
+    if pressure != :absent { other.add("<td>{pressure.text(600)}") }
+    for silica in silicas { other.add("<td>{silica.text(12)}") }
+  } else {
+    if has_id { other.add("Sample: A\n") }
+    if pressure != :absent { other.add("Pressure: {pressure.text(600)}\n") }
+    for silica in silicas { other.add("Silica: {silica.text(12)}\n") }
+  }
+
+  inbox = received(plain_and_html(report("A"), other))
+  expect not inbox.problems.is_empty() or inbox.reports.any(found => found.sample.silica == 99)
+}

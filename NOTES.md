@@ -40,6 +40,7 @@
 - What's unreadable in the version with fewer readable reports is left off the list only if it can
   be a mangled copy: each such item needs a report that only the other version has read, with the
   same id if it has one. A tie goes to the version with more unreadable reports, and then the first.
+  An item with a labeled reading, or a row of an HTML table, is listed whatever the other has.
 - These are listed as unreadable too: a header with no rows below it, a row whose cells span other
   columns than its header's, an id row with several cells after its label, and a reading that's
   struck out by an HTML `s`, `strike` or `del` tag.

@@ -6,9 +6,13 @@ import ./labels { Field, Label }
 import ./limits_file { Units }
 import ./review { Sample }
 
-// `unnamed` stands for reports whose ids aren't known, and `damage` for a part that's broken.
-pub type Topic = sample(id: Text) | unnamed | damage
-pub data Unreadable { reason: Text, topic: Topic = :unnamed }
+// What a problem may be a mangled copy of, if another version of the body has read that.
+pub type Topic =
+  | sample(id: Text)  // a report with this id
+  | unnamed           // any report
+  | nothing           // it has readings or damage of its own, and so is always listed
+
+pub data Unreadable { reason: Text, topic: Topic = :nothing }
 
 pub data Extracted {
   samples: List<Sample> = [],
@@ -16,11 +20,11 @@ pub data Extracted {
   problems: List<Unreadable> = [],
 }
 
-pub fn Extracted.of_problem(reason: Str, take topic: Topic = :unnamed) -> Extracted {
-  Extracted { problems: [Unreadable { reason, topic }] }
+pub fn Extracted.of_problem(reason: Str) -> Extracted {
+  Extracted { problems: [Unreadable { reason }] }
 }
 
-pub fn Extracted.add_problem(edit self, reason: Str, take topic: Topic = :unnamed) {
+pub fn Extracted.add_problem(edit self, reason: Str, take topic: Topic = :nothing) {
   @problems.push(Unreadable { reason, topic })
 }
 
@@ -93,8 +97,9 @@ fn Extracted.add_report(edit self, values: [Value], units: UnitContext) {
     every field: Field { values.count(value => value.field == field) == 1 }
   }
 
+  has_reading = values.any(value => value.field != :id and not value.text.is_empty())
   id = only_value(values, :id).text catch e {
-    @problems.push(e)
+    @add_problem(e.reason, if has_reading { :nothing } else { :unnamed })
     return
   }
 
@@ -108,7 +113,10 @@ fn Extracted.add_report(edit self, values: [Value], units: UnitContext) {
     read_field(values, :pressure, units.wanted.pressure, units.named),
     read_field(values, :silica, units.wanted.silica, units.named),
   ) catch e {
-    @add_problem("sample {excerpt(id)}: {e.reason}", :sample(id))
+    @add_problem(
+      "sample {excerpt(id)}: {e.reason}",
+      if has_reading { :nothing } else { :sample(id) },
+    )
     return
   }
 
@@ -262,7 +270,7 @@ fn Extracted.add_lines(edit self, lines: [Text], units: UnitContext) {
   for line in lines {
     if not labels.may_have_label(line) { continue }
     if is_header_line(line) {
-      @add_problem("a table in plain text can't be read")
+      @add_problem("a table in plain text can't be read", :unnamed)
     } else if labeled_value(line) is some(value) {
       values.push(value)
     } else {
@@ -274,7 +282,7 @@ fn Extracted.add_lines(edit self, lines: [Text], units: UnitContext) {
 
   // One stray label is likely to be a heading, but two suggest a report in some other layout.
   if strays.size >= 2 {
-    @add_problem("there may be a report in a layout that can't be read")
+    @add_problem("there may be a report in a layout that can't be read", :unnamed)
   }
 }
 
@@ -326,7 +334,7 @@ pub fn from_csv(text: Str, units: Units) -> Extracted {
   separator = csv.guess_separator(text)
   leniency = csv.Leniency { quotes: :allow_bare, trim_around_quotes: true, allow_lone_cr: true }
   rows = csv.rows(csv.repair(text, separator, leniency), separator) catch e {
-    return Extracted.of_problem("the CSV is malformed: {e}", :damage)
+    return Extracted.of_problem("the CSV is malformed: {e}")
   }
 
   from_rows(rows.map(cells => Row { table_number: 0, cells }), units)

@@ -147,7 +147,7 @@ fn read_document(part: Part, units: Units) -> Extracted {
     else return Extracted.of_problem("this kind of file can't be read")
 
   // A damaged transfer encoding can lose a digit unnoticed. A wrong charset can't, so it's let by.
-  _ = part.decoded_body_strict() catch e { return Extracted.of_problem(e.message, :damage) }
+  _ = part.decoded_body_strict() catch e { return Extracted.of_problem(e.message) }
   text = part.text_lossy()
   match format {
     :text => extract.from_text(text, units)

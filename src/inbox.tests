@@ -199,6 +199,11 @@ test "a reading that can't be read isn't explained away by the other version's" 
   }
 }
 
+test "a plain version with each cell on a line of its own is a mangled copy" {
+  cells = report("A").replace(": ", each(":\n\n", "\n\n"))
+  expect contents(plain_and_html(cells, report("A"))) == ["A"]
+}
+
 // What a line or a cell has for one field.
 type Entry = absent | blank | usual | higher | over_range
 

@@ -37,7 +37,7 @@ test "each report is read once or else listed once" (reports: List<(Presence, Pr
 test "one report can't account for two that are unreadable" {
   var lesser = version([:mangled])
   expect merge(lesser, version([:readable])).problems.is_empty()
-  lesser.add_problem("no id")
+  lesser.add_problem("no id", :unnamed)
   expect merge(lesser, version([:readable])).reasons() == ["S0", "no id"]
   expect merge(lesser, version([:readable, :readable])).problems.is_empty()
 }

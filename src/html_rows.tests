@@ -63,3 +63,12 @@ test "a row's cells have to span the same columns as its header's" {
   expect contents("{header}<tr><td>A<td>2<td colspan=2>600")
     == [`the row "A | 2 | 600" doesn't line up with its header`]
 }
+
+test "a reading is listed if it's struck out along with what's before it" {
+  source = each(
+    "<s>Withdrawn:<br>Sample: A<br>Pressure: 600<br>Silica: 3</s>",
+    "<p>Sample: A<p>Pressure: 600</p><del><p>Silica: 3</p></del>",
+    `Sample: A<br>Pressure: 600<br>Silica: <span style="text-decoration: line-through">3</span>`,
+  )
+  expect contents(source) is [problem] and problem.ends_with("is struck out")
+}

@@ -72,3 +72,28 @@ test "a reading is listed if it's struck out along with what's before it" {
   )
   expect contents(source) is [problem] and problem.ends_with("is struck out")
 }
+
+// A layout has three pieces for each field: what comes before its value, the value and its end.
+const layouts: List<Text> = [
+  "Sample: |A|<br>|Pressure: |600|<br>|SiO<sub>2</sub>: |3|<br>",
+  "<pre>Sample: |A|\n|Pressure: |600|\n|Silica: |3|</pre>",
+  "<p><span>Sample:</span> |A|</p>|<p><span>Pressure:</span> |600|</p>|<p>Silica: |3|</p>",
+  "<table><tr><td>Sample<td>|A|<tr>|<td>Pressure<td>|600|<tr>|<td>Silica<td>|3|</table>",
+  "<table><tr><th>Sample<th>Pressure<th>Silica<tr><td>|A||<td>|600||<td>|3|</table>",
+]
+
+test "a report is listed if any value is struck out, and what follows is still read" {
+  pieces = layouts[each(0..layouts.size)].split('|').list()
+  (start, end) = (each(0..9), each(1..=9))
+  if not [1, 4, 7].any(value => start <= value < end) { return }
+  (open, close) = each(
+    ("<s>", "</s>"),
+    ("<strike>", "</strike>"),
+    ("<del>", "</del>"),
+    (`<span style="Text-Decoration:Line-Through">`, "</span>"),
+  )
+
+  report =
+    "{pieces[..start].join("")}{open}{pieces[start..end].join("")}{close}{pieces[end..].join("")}"
+  expect contents("{report}Sample: B<br>Pressure: 900<br>Silica: 4") is ["B 900 4", _, ..]
+}

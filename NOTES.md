@@ -42,8 +42,8 @@
   same id if it has one. A tie goes to the version with more unreadable reports, and then the first.
   An item with a labeled reading, or a row of an HTML table, is listed whatever the other has.
 - These are listed as unreadable too: a header with no rows below it, a row whose cells span other
-  columns than its header's, an id row with several cells after its label, and a reading that's
-  struck out by an HTML `s`, `strike` or `del` tag.
+  columns than its header's, an id row with several cells after its label, and a report with a
+  line or a value that's struck out, by an HTML tag such as `del` or by its `style` attribute.
 - If labels run down a table's first column, each value has to be in the very next cell. A reading
   with a number in the cell after it is listed as unreadable.
 - A text or file is listed if two of the three kinds of label stand alone in it with no value that

@@ -42,8 +42,13 @@ pub fn Extracted.append(edit self, take other: Extracted) {
   @problems.extend(other.problems)
 }
 
+// Unicode's stroke through a character. A line or a cell that has one is taken to be struck out.
+pub const stroke = "\u{336}"
+
+fn without_strokes(text: Str) -> Text { text.replace(stroke, "") }
+
 // What a document says for one field, and the unit in that field's label.
-data Value { field: Field, text: Text, label_unit: Text }
+data Value { field: Field, text: Text, label_unit: Text, is_struck: Bool = false }
 
 const max_excerpt_bytes = 80
 
@@ -54,6 +59,7 @@ pub fn excerpt(text: Str) -> Text {
 
 fn only_value(values: [Value], field: Field) -> Value {
   match values.filter(value => value.field == field) {
+    [value] if value.is_struck => fail value.unreadable("is struck out")
     [value] if not value.text.is_empty() => value
     [] | [_] => fail Unreadable { reason: "the {field.title} is missing" }
     else => fail Unreadable { reason: "the {field.title} is given more than once" }
@@ -135,8 +141,11 @@ fn without_marks(line: Str) -> Str {
 // Reads a line such as "> Silica (mg/L): 12", or one with a tab or two spaces in place of the
 // colon.
 fn labeled_value(line: Str) -> Value? {
-  content = without_marks(line)
-  value_after(content, content.find_in(label_ends)) else value_after(content, first_gap(content))
+  unstruck = without_strokes(line)
+  content = without_marks(unstruck)
+  value = try (value_after(content, content.find_in(label_ends))
+    else value_after(content, first_gap(content)))
+  Value { ..value, is_struck: line.contains(stroke) }
 }
 
 fn first_gap(line: Str) -> Int? {
@@ -206,7 +215,13 @@ fn Extracted.add_table_row(edit self, header: Header, row: Row, units: UnitConte
   var values = List<Value>()
   for column, heading in header.labels {
     if heading.field() is some(field) {
-      values.push(Value { field, text: unicode.trim(row.cells[column]), label_unit: heading.unit })
+      cell = row.cells[column]
+      values.push(Value {
+        field,
+        text: unicode.trim(without_strokes(cell)),
+        label_unit: heading.unit,
+        is_struck: cell.contains(stroke),
+      })
     }
   }
 
@@ -216,7 +231,7 @@ fn Extracted.add_table_row(edit self, header: Header, row: Row, units: UnitConte
 // Returns the lines in a row that has no header. "Silica | 12 | mg/L" is the line "Silica: 12
 // mg/L". What comes after a blank cell is in another column, such as the lab's own limit.
 fn as_lines(cells: [Text]) -> List<Text> {
-  if cells.size >= 2 and labels.read_label(cells[0]).field() is some(field) {
+  if cells.size >= 2 and labels.read_label(without_strokes(cells[0])).field() is some(field) {
     is_blank = unicode.trim(cells[1]).is_empty()
     value = if is_blank {
       ""
@@ -268,13 +283,14 @@ fn stray_labels(line: Str) -> List<Field> {
 fn Extracted.add_lines(edit self, lines: [Text], units: UnitContext) {
   var values = List<Value>(), strays = Set<Field>()
   for line in lines {
-    if not labels.may_have_label(line) { continue }
-    if is_header_line(line) {
+    unstruck = without_strokes(line)
+    if not labels.may_have_label(unstruck) { continue }
+    if is_header_line(unstruck) {
       @add_problem("a table in plain text can't be read", :unnamed)
     } else if labeled_value(line) is some(value) {
       values.push(value)
     } else {
-      strays.extend(stray_labels(line))
+      strays.extend(stray_labels(unstruck))
     }
   }
 
@@ -297,7 +313,7 @@ pub fn from_rows(take rows: List<Row>, wanted: Units) -> Extracted {
   for edit row in rows {
     for edit cell in row.cells {
       cell = plain_text(cell)
-      units.named.extend(amounts.units_named_in(cell))
+      units.named.extend(amounts.units_named_in(without_strokes(cell)))
     }
   }
 

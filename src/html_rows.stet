@@ -2,7 +2,7 @@
 import html
 import ./extract { Row }
 
-type Role = table | row | cell | block | styling | struck | unseen | other
+type Role = table | row | cell | block | styling | unseen | other
 
 table role_of(tag: Str) -> Role {
   "table"                                      => :table
@@ -11,10 +11,18 @@ table role_of(tag: Str) -> Role {
   "br" or "p" or "div" or "li" or "pre" or "blockquote" or "hr" => :block
   "h1" or "h2" or "h3" or "h4" or "h5" or "h6" => :block
   "b" or "i" or "u" or "em" or "strong" or "span" or "font" or "a" or "sub" => :styling
-  "s" or "strike" or "del"                     => :struck
+  "s" or "strike" or "del"                     => :styling
   "script" or "style" or "title"               => :unseen
   else                                         => :other
 }
+
+fn strikes_out(tag: html.Tag) -> Bool {
+  tag.name is "s" | "strike" | "del"
+    or (tag.get("style") else "").lower_ascii().contains("line-through")
+}
+
+// An element that strikes out its text, and how many with its name are open, counting itself.
+data Strike { name: Text, depth: Int = 1 }
 
 type Page {
   rows: List<Row> = [],
@@ -22,6 +30,7 @@ type Page {
   spans: List<(Size, Int)> = [],
   open_tables: List<Size> = [],  // the numbers of the tables that haven't ended, innermost last
   table_count: Size = 0,
+  strike: Strike? = none,
   is_unseen: Bool = false,
   keeps_line_breaks: Bool = false,
 }
@@ -43,6 +52,23 @@ fn Page.add_text(edit self, text: Str) {
   }
 }
 
+// Marks each line that's struck out, so that no reading is taken from it.
+fn Page.marked(self, text: Str) -> Text {
+  if @strike is none { return text }
+  text.split('\n').map(line => line + if line.is_blank() { "" } else { extract.stroke }).join("\n")
+}
+
+fn Page.follow_strike(edit self, token: html.Token) {
+  edit strike = @strike else {
+    if token is :start(tag) and strikes_out(tag) { @strike = Strike { name: tag.name } }
+    return
+  }
+
+  if token is :start(tag) and tag.name == strike.name { strike.depth += 1 }
+  if token is :end(name) and name == strike.name { strike.depth -= 1 }
+  if strike.depth == 0 { @strike = none }
+}
+
 fn Page.add_tag(edit self, name: Str, is_start: Bool, column_span: Int = 1) {
   if name == "pre" { @keeps_line_breaks = is_start }
   match role_of(name) {
@@ -62,8 +88,6 @@ fn Page.add_tag(edit self, name: Str, is_start: Bool, column_span: Int = 1) {
     }
     :block => @add_text("\n")
     :styling => {}
-    // The mark keeps a reading that was struck out from being read.
-    :struck => @add_text(if is_start { "~" } else { " " })
     :unseen => @is_unseen = is_start
     // The space keeps a footnote's number from joining a reading.
     :other => @add_text(" ")
@@ -73,13 +97,14 @@ fn Page.add_tag(edit self, name: Str, is_start: Bool, column_span: Int = 1) {
 pub fn parse(source: Str) -> List<Row> {
   var page = Page {}
   for token in html.tokenizer(source) {
+    page.follow_strike(token)
     match token {
       :start(tag) =>
         page.add_tag(tag.name, is_start: true, tag.get("colspan")?.trim().to_int() else 1)
       :end(name) => page.add_tag(name, is_start: false)
       :text(_) if page.is_unseen => {}
-      :text(text) if page.keeps_line_breaks => page.add_text(text)
-      :text(text) => page.add_text(text.replace("\n", " "))
+      :text(text) if page.keeps_line_breaks => page.add_text(page.marked(text))
+      :text(text) => page.add_text(page.marked(text.replace("\n", " ")))
       :comment(_) => {}
     }
   }

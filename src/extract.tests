@@ -287,3 +287,22 @@ test "a footnote's unit is noticed however it's typeset" {
   expect from_text("Sample: A\nPressure: 600\nSilica: 99\nUnits: {unit}", in_ppb).reasons()
     == [`sample A: the silica "99" has no unit, and may be in mg/L`]
 }
+
+const unknown_layout: List<Text> = ["there may be a report in a layout that can't be read"]
+
+test "labels are noticed in quotes, boxes and bulleted lists" {
+  other = each(
+    "\"Sample\",\"Pressure\",\"Silica\"\n\"B\",\"600\",\"99\"",
+    "\u{2502} Sample \u{2502} Pressure \u{2502} Silica \u{2502}",
+    "\u{b7} Sample: B\n\u{b7} Pressure: 600\n\u{b7} Silica: 99",
+    "Sample \u{2013} B\nPressure \u{2013} 600 psig\nSilica \u{2013} 99 ppm",
+  )
+  expect from_text("Sample: A\nPressure: 600\nSilica: 3\n{other}", units).reasons()
+    == unknown_layout
+}
+
+test "a report in a table's column of notes is noticed" {
+  text = "Sample,Pressure,Silica,Notes\nA,600,3,\"Sample: B\nPressure: 600\nSilica: 99\"\n"
+  extracted = from_csv(text, units)
+  expect extracted.samples == [sample("A", 600, 3)] and extracted.reasons() == unknown_layout
+}

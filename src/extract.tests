@@ -306,3 +306,27 @@ test "a report in a table's column of notes is noticed" {
   extracted = from_csv(text, units)
   expect extracted.samples == [sample("A", 600, 3)] and extracted.reasons() == unknown_layout
 }
+
+test "a report is read or listed whatever mark sets its labels apart, and wherever it is" (
+  mark: Char,
+  is_in_cell: Bool,
+) {
+  if unicode.is_letter(mark) { return }
+  for layout in [
+    "~ Sample: B\n~ Pressure: 600\n~ Silica: 99",
+    "Sample ~ B\nPressure ~ high\nSilica ~ high",
+    "~Sample~,~Pressure~,~Silica~\nB,600,99",
+    "Sample ID ~ Pressure (psig) ~ SiO2\nB ~ 600 ~ 99",
+  ] {
+    // A space or a digit isn't a mark.
+    other = layout.replace("~", if mark.is_space() or mark.is_digit() { "\t" } else { "{mark}" })
+    rows: List<List<Text>> = if is_in_cell {
+      [["Sample", "Pressure", "Silica", "Notes"], ["A", "600", "3", other]]
+    } else {
+      [["Sample: A\nPressure: 600\nSilica: 3\n{other}"]]
+    }
+
+    extracted = from_rows(rows.map(cells => Row { table_number: 0, cells }), units)
+    expect extracted.samples.size + extracted.problems.size >= 2
+  }
+}

@@ -46,8 +46,9 @@
   line or a value that's struck out, by an HTML tag such as `del` or by its `style` attribute.
 - If labels run down a table's first column, each value has to be in the very next cell. A reading
   with a number in the cell after it is listed as unreadable.
-- A text or file is listed if two of the three kinds of label stand alone in it with no value that
-  can be read, even if they're only headings. Its readable reports are still checked.
+- A text, a file or a table's cell is listed if two of the three kinds of label stand alone in it
+  with no value that can be read, even if they're only headings. Its readable reports are still
+  checked.
 - Signatures, contact cards and pictures embedded in a body are passed over without being listed.
 - A malformed or cut-off message is listed, and the reports that can be read in it are still checked.
   A part with damaged Base64, or a CSV file with an unclosed quote, is listed and not read at all.

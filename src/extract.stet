@@ -270,14 +270,37 @@ fn is_header_line(line: Str) -> Bool {
   Set.of(cells.filter_map(cell => labels.read_label(cell).field())).size == Field.all.size
 }
 
-const label_breaks = ascii_set(",;|\t:=")
+const marks_in_labels = ascii_set(" _-.*/([")
 
-// Returns the fields whose labels stand alone in a line, between separators or numbers.
+// Returns the fields whose labels stand alone in a line, between gaps, marks or numbers.
 fn stray_labels(line: Str) -> List<Field> {
-  without_marks(line).replace("  ", "\t").split_in(label_breaks).flat_map(cell => {
-    phrases = cell.words().list().split_where(word => word[0].is_digit())
-    phrases.filter_map(words => labels.read_label(words.join(" ")).field())
+  var separated = ""
+  for character in line.replace("  ", "\t").chars {
+    is_in_label = unicode.is_letter(character)
+      or character.is_digit()
+      or u8.of(Int(character)) is some(byte) and marks_in_labels.has(byte)
+    separated.push_char(if is_in_label { character } else { '\t' })
+  }
+
+  separated.split('\t').list().flat_map(cell => {
+    words = cell.words().map(word => word.trim_start_chars(marks_in_labels))
+    phrases = words.split_where(word => word.is_empty() or word[0].is_digit())
+    phrases.filter_map(phrase => labels.read_label(phrase.join(" ").trim_suffix("/")).field())
   })
+}
+
+// One stray label is likely to be a heading, but two suggest a report in some other layout.
+fn Extracted.add_strays(edit self, strays: Set<Field>) {
+  if strays.size >= 2 {
+    @add_problem("there may be a report in a layout that can't be read", :unnamed)
+  }
+}
+
+// A table's cell, as in a column of notes, may have a whole report in it.
+fn Extracted.add_strays_in_cells(edit self, row: Row) {
+  for cell in row.cells {
+    if labels.may_have_label(cell) { @add_strays(Set.of(stray_labels(without_strokes(cell)))) }
+  }
 }
 
 fn Extracted.add_lines(edit self, lines: [Text], units: UnitContext) {
@@ -295,11 +318,7 @@ fn Extracted.add_lines(edit self, lines: [Text], units: UnitContext) {
   }
 
   @add_labeled_reports(values, units)
-
-  // One stray label is likely to be a heading, but two suggest a report in some other layout.
-  if strays.size >= 2 {
-    @add_problem("there may be a report in a layout that can't be read", :unnamed)
-  }
+  @add_strays(strays)
 }
 
 // Replaces the characters that typesetting and old programs put in place of plain ones.
@@ -328,9 +347,11 @@ pub fn from_rows(take rows: List<Row>, wanted: Units) -> Extracted {
       }
 
       headers[row.table_number] = header
+      extracted.add_strays_in_cells(row)
     } else if edit headers.get(row.table_number) is some(header) {
       header.has_rows = true
       extracted.add_table_row(header, row, units)
+      extracted.add_strays_in_cells(row)
     } else {
       lines.append(as_lines(row.cells))
     }

@@ -240,3 +240,12 @@ test "a version with another silica reading never passes unseen" (
   inbox = received(plain_and_html(report("A"), other))
   expect not inbox.problems.is_empty() or inbox.reports.any(found => found.sample.silica == 99)
 }
+
+// A file with the report "Sample: U", "Pressure: 600" and "Silica: 99".
+const uuencoded = "begin 644 u.txt\nC4V%M<&QE.B!5\"E!R97-S=7)E.B`V,#`*4VEL:6-A.B`Y.0H`\n`\nend\n"
+
+test "a uuencoded file in a text attachment is listed" {
+  attachment = part("text/plain; name=a.txt", report("A") + uuencoded)
+  expect contents(multipart("mixed", [part("text/plain", "Hello"), attachment]))
+    == ["A", "attachment a.txt: a uuencoded file in it can't be read"]
+}

@@ -249,3 +249,35 @@ test "a uuencoded file in a text attachment is listed" {
   expect contents(multipart("mixed", [part("text/plain", "Hello"), attachment]))
     == ["A", "attachment a.txt: a uuencoded file in it can't be read"]
 }
+
+test "a uuencoded file is read or listed, in any kind of text" {
+  content_type = each(
+    "text/plain",
+    "text/plain; name=a.txt",
+    "application/octet-stream; name=a.txt",
+    "text/csv",
+    "text/html",
+  )
+
+  quoted = uuencoded.lines().map(line => "> {line}\n").join("")
+  var text = report("A") + each(uuencoded, quoted)
+  if content_type == "text/html" {
+    text = "<pre>{text.replace("&", "&amp;").replace("<", "&lt;")}"
+  }
+
+  document = each(
+    part(content_type, text),
+    encoded_part(content_type, "base64", codec.base64(text)),
+    encoded_part(content_type, "quoted-printable", text.replace("=", "=3D")),
+  )
+
+  found = contents(
+    each(
+      document,
+      multipart("mixed", [part("text/plain", "Hello"), document]),
+      multipart("alternative", [document, part("text/plain", report("A") + report("B"))]),
+      part("message/rfc822", document),
+    )
+  )
+  expect found.has("A") and found.any(item => item == "U" or item.contains("uuencoded"))
+}

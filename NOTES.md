@@ -49,6 +49,8 @@
 - A text, a file or a table's cell is listed if two of the three kinds of label stand alone in it
   with no value that can be read, even if they're only headings. Its readable reports are still
   checked.
+- A uuencoded file counts as an attachment in a plain body that has no encoding of its own. In any
+  other text it's listed as unreadable.
 - Signatures, contact cards and pictures embedded in a body are passed over without being listed.
 - A malformed or cut-off message is listed, and the reports that can be read in it are still checked.
   A part with damaged Base64, or a CSV file with an unclosed quote, is listed and not read at all.

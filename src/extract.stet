@@ -303,10 +303,20 @@ fn Extracted.add_strays_in_cells(edit self, row: Row) {
   }
 }
 
+// The mail library takes such files out of a plain body, but leaves them in any other text.
+fn starts_uuencoded_file(line: Str) -> Bool {
+  content = without_marks(line)
+  content.starts_with("begin")
+    and content.words().list() is ["begin" | "begin-base64", mode, _, ..]
+    and mode.size >= 3
+    and mode.parse_digits(8) is not none
+}
+
 fn Extracted.add_lines(edit self, lines: [Text], units: UnitContext) {
   var values = List<Value>(), strays = Set<Field>()
   for line in lines {
     unstruck = without_strokes(line)
+    if starts_uuencoded_file(unstruck) { @add_problem("a uuencoded file in it can't be read") }
     if not labels.may_have_label(unstruck) { continue }
     if is_header_line(unstruck) {
       @add_problem("a table in plain text can't be read", :unnamed)

@@ -188,7 +188,8 @@ test "text with a uuencoded file in it is read once" {
   expect contents(part("text/plain", text))
     == ["B", "D", "attachment c.pdf: this kind of file can't be read"]
   attached = [part("text/plain", report("A")), part("text/plain; name=b.txt", text)]
-  expect contents(multipart("mixed", attached)) == ["A", "B", "D"]
+  expect contents(multipart("mixed", attached))
+    == ["A", "B", "D", "attachment b.txt: a uuencoded file in it can't be read"]
 }
 
 test "a reading that can't be read isn't explained away by the other version's" {

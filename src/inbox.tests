@@ -282,3 +282,15 @@ test "a uuencoded file is read or listed, in any kind of text" {
   )
   expect found.has("A") and found.any(item => item == "U" or item.contains("uuencoded"))
 }
+
+test "a forwarded message that's cut off is listed" {
+  whole = multipart("related", [part("text/plain", "Sample: A\nPressure: 600\nSilica: 125")])
+  found = contents(multipart("mixed", [part("message/rfc822", whole.cut_text("5\n--").0)]))
+  expect found is ["A", reason] and reason.contains("the message is malformed")
+}
+
+test "a forwarded message is read if it's in Base64" {
+  forwarded =
+    encoded_part("message/rfc822", "base64", codec.base64(part("text/plain", report("A"))))
+  expect contents(multipart("mixed", [forwarded])) == ["A"]
+}

@@ -294,3 +294,19 @@ test "a forwarded message is read if it's in Base64" {
     encoded_part("message/rfc822", "base64", codec.base64(part("text/plain", report("A"))))
   expect contents(multipart("mixed", [forwarded])) == ["A"]
 }
+
+test "a message gives the same reports and problems when it's forwarded" {
+  whole = multipart("related", [part("text/plain", report("A")), part("text/html", report("B"))])
+  lines = whole.lines()
+  message = "{lines[..each(1..=lines.size)].join("\n")}\n"
+  forwarded = each(
+    part("message/rfc822; name=a.eml", message),
+    encoded_part("message/rfc822; name=a.eml", "base64", codec.base64(message)),
+    encoded_part("message/global; name=a.eml", "quoted-printable", message.replace("=", "=3D")),
+    encoded_part("application/octet-stream; name=a.eml", "base64", codec.base64(message)),
+  )
+
+  found = contents(multipart("mixed", [forwarded]))
+  expect Set.of(found.map(item => Text(item.trim_prefix("attachment a.eml: "))))
+    == Set.of(contents(message))
+}

@@ -34,7 +34,8 @@
   That includes common ones that can't be converted, such as psia, kg/cm², g/L and mmol/L, and forms
   like "mg L-1", "mg SiO2/L" and "parts per million".
 - A conflict is shown beside the first report of its id.
-- Quoted and forwarded reports count as reports, with the date of the message that carries them.
+- Quoted and forwarded reports count as reports, with the date of the message that carries them. An
+  attached .eml file counts as forwarded mail.
 - If a body has several versions, such as plain and HTML, a report in any of them is checked, and
   counts once. If they give different readings for an id, that's a conflict.
 - What's unreadable in the version with fewer readable reports is left off the list only if it can

@@ -37,8 +37,7 @@ pub fn Inbox.add(edit self, mail: mbox.Message) {
   if @message_count == 0 and mail.is_folder_data() { return }
 
   (root, flaws) = mime.parse(mail.bytes, mime.Limits {})
-  var extracted = read_message(root, @units)
-  for flaw in flaws { extracted.add_problem("the message is malformed: {flaw}") }
+  var extracted = read_message(root, flaws, @units, depth: 0)
 
   // If an export stops partway through a line, 125 can look like 12.
   if not mail.bytes.ends_with("\n") { extracted.add_problem("the message may be cut short") }
@@ -73,12 +72,20 @@ fn header_date(message: Part) -> Moment? {
   zone.parse_email_date(try message.headers.get_text("date"))?.moment()
 }
 
-fn read_message(message: Part, units: Units) -> Extracted {
+// `depth` counts the messages that this one is forwarded inside.
+fn read_message(
+  message: Part,
+  flaws: [mime.RecoverableError],
+  units: Units,
+  depth: Size,
+) -> Extracted {
   attachments = message.attachments()
   var extracted = read_body(message, Set.of(attachments.map(part => part.start)), units)
   for part in attachments {
-    if not is_decoration(part) { extracted.append(read_attachment(part, units)) }
+    if not is_decoration(part) { extracted.append(read_attachment(part, units, depth)) }
   }
+
+  for flaw in flaws { extracted.add_problem("the message is malformed: {flaw}") }
 
   extracted
 }
@@ -112,11 +119,24 @@ fn is_decoration(part: Part) -> Bool {
   content_type.ends_with("-signature") or content_type.ends_with("vcard")
 }
 
-fn read_attachment(part: Part, units: Units) -> Extracted {
+fn is_forwarded(part: Part) -> Bool {
+  part.headers.content_type() is "message/rfc822" | "message/global" or extension(part) == "eml"
+}
+
+// The message is parsed afresh, since the outer parse neither decodes it nor says if it's cut off.
+fn read_forwarded(part: Part, units: Units, depth: Size) -> Extracted {
+  limits = mime.Limits {}
+  if depth >= limits.max_depth { return Extracted.of_problem("it's forwarded too many times") }
+  bytes = part.decoded_body_strict() catch e { return Extracted.of_problem(e.message) }
+  (message, flaws) = mime.parse(bytes, limits)
+  read_message(message, flaws, units, depth + 1)
+}
+
+fn read_attachment(part: Part, units: Units, depth: Size) -> Extracted {
   claim result.item_count() > 0
 
-  var extracted = if part.parts is [forwarded] {
-    read_message(forwarded, units)
+  var extracted = if is_forwarded(part) {
+    read_forwarded(part, units, depth)
   } else {
     read_document(part, units)
   }
@@ -141,9 +161,12 @@ table format_of(extension: Str, content_type: Str) -> Format? {
   _               | _                                         => none
 }
 
+fn extension(part: Part) -> Text {
+  ((part.headers.file_name() else "").cut_last('.').1 else "").lower_ascii()
+}
+
 fn read_document(part: Part, units: Units) -> Extracted {
-  file_name = (part.headers.file_name() else "").lower_ascii()
-  format = format_of(file_name.cut_last('.').1 else "", part.headers.content_type())
+  format = format_of(extension(part), part.headers.content_type())
     else return Extracted.of_problem("this kind of file can't be read")
 
   // A damaged transfer encoding can lose a digit unnoticed. A wrong charset can't, so it's let by.

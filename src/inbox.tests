@@ -310,3 +310,8 @@ test "a message gives the same reports and problems when it's forwarded" {
   expect Set.of(found.map(item => Text(item.trim_prefix("attachment a.eml: "))))
     == Set.of(contents(message))
 }
+
+test "mail that's forwarded without end is listed" {
+  found = contents("{"Content-Type: message/rfc822\n\n".repeat(120)}\n{report("A")}")
+  expect found.any(item => item.ends_with("it's forwarded too many times"))
+}

@@ -315,3 +315,10 @@ test "mail that's forwarded without end is listed" {
   found = contents("{"Content-Type: message/rfc822\n\n".repeat(120)}\n{report("A")}")
   expect found.any(item => item.ends_with("it's forwarded too many times"))
 }
+
+test "markup doesn't change an id" {
+  expect contents(plain_and_html(report("*B-1*"), report("<b>B-1</b>"))) == ["B-1"]
+  expect contents(part("text/plain", report("B-1*"))) == ["B-1*"]
+  wrapped = "<p>Sample ID: Boiler\n    1<p>Pressure: 600<p>Silica: 12"
+  expect contents(part("text/html", wrapped)) == ["Boiler 1"]
+}

@@ -322,3 +322,32 @@ test "markup doesn't change an id" {
   wrapped = "<p>Sample ID: Boiler\n    1<p>Pressure: 600<p>Silica: 12"
   expect contents(part("text/html", wrapped)) == ["Boiler 1"]
 }
+
+test "an id reads as it looks, however the lines are set in bold" {
+  id = each("B-1", "Boiler 1", "B-1*", "4*5")
+  (bullet, star) = (each("", "* ", "> * ", "\u{2022} "), each("*", "**"))
+  form = each("L: V", "*L*: V", "*L:* V", "*L: *V", "L: *V*", "L:* V*", "*L: V*", "*L:* *V*")
+
+  // An id's own star can't be told from those around it.
+  if id.has('*') and form.ends_with("*") { return }
+  lines = [("Sample", id), ("Pressure", "600"), ("Silica", "12")].map(((label, value)) => {
+    bullet + form.replace("*", star).replace("L", label).replace("V", value)
+  })
+
+  inbox = received(part("text/plain", "{lines.join("\n")} ppm"))
+  expect inbox.reports.map(found => found.sample)
+    == [review.Sample { id, pressure: 600, silica: 12 }]
+}
+
+test "an id reads as it looks, however its HTML is written" {
+  space = each(" ", "\n", " \n    ", "\n\t", "&#13;\n", "\n  <b>\n  </b>", "\n\n")
+  joint = each("", "<wbr>", "<b>", "<code>", "<nobr>", "<!-- -->")
+  id = "Boiler{space}B-{joint}1"
+  block = each("p", "div", "li", "section", "center", "address")
+  lines = ["Sample{space}ID: {id}", "Sample{space}date: 4 Jan", "Pressure: 600", "Silica: 12"]
+  source = each(
+    lines.map(line => "<{block}>{line}</{block}>").join(""),
+    "<table><tr><th>Sample<th>Pressure<th>Silica<tr><td>{space}{id}{space}<td>600<td>12</table>",
+  )
+  expect contents(part("text/html", source)) == ["Boiler B-1"]
+}

@@ -23,7 +23,8 @@
 6. A report that can't be read is listed, and never guessed at or counted as safe.
 
 ## Other rules
-- Sample ids are compared exactly, apart from spaces around them, so `b-1` isn't `B-1`.
+- Sample ids are compared exactly, apart from spaces around them, so `b-1` isn't `B-1`. In a
+  labeled line, a pair of stars is bold type and is left out, so `*B-1*` is `B-1`, but `B-1*` isn't.
 - Readings are compared by value in the table's units, so 0.5 ppm is the same as 500 ppb.
 - A reading is never rounded. One that's negative, has more than 6 decimal places in the table's
   unit, or is above about 9 trillion, is listed as unreadable.

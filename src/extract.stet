@@ -138,11 +138,32 @@ fn without_marks(line: Str) -> Str {
   line[line.skip(0, quote_and_bullet_marks)..].trim_prefix("\u{2022}").trim()
 }
 
+// Removes the pairs of stars that stand for bold type. A star on its own is part of the text, and
+// so is one between two digits.
+fn without_bold(line: Str) -> Text {
+  marks = line[..line.skip(0, quote_and_bullet_marks)]
+  starred = line[marks.trim_end_chars("*").size..].replace("**", "*")
+  pieces = starred.split_text("*")
+  if pieces.size <= 2 { return line }
+  var plain = ""
+  for at, piece in pieces {
+    is_unpaired = at == pieces.size - 1 and at % 2 == 1
+    if is_unpaired or joins_digits(plain, piece) { plain.add("*") }
+    plain.add(piece)
+  }
+
+  plain
+}
+
+fn joins_digits(left: Str, right: Str) -> Bool {
+  left.bytes.last() is some('0'..='9') and right.get(0) is some('0'..='9')
+}
+
 // Reads a line such as "> Silica (mg/L): 12", or one with a tab or two spaces in place of the
 // colon.
 fn labeled_value(line: Str) -> Value? {
-  unstruck = without_strokes(line)
-  content = without_marks(unstruck)
+  plain = without_bold(without_strokes(line))
+  content = without_marks(plain)
   value = try (value_after(content, content.find_in(label_ends))
     else value_after(content, first_gap(content)))
   Value { ..value, is_struck: line.contains(stroke) }
@@ -156,8 +177,12 @@ fn first_gap(line: Str) -> Int? {
 fn value_after(line: Str, label_end: Int?) -> Value? {
   end = try label_end
   label = labels.read_label(line[..end])
-  text = unicode.trim(line[end + 1..].trim_chars("*"))
-  Value { field: try label.field(), text, label_unit: label.unit }
+  field = try label.field()
+
+  // A footnote's star doesn't change a reading, but may be all that tells two ids apart.
+  rest = line[end + 1..]
+  text = unicode.trim(if field == :id { rest } else { rest.trim_chars("*") })
+  Value { field, text, label_unit: label.unit }
 }
 
 // Each of several reports has to begin with its id. If the ids came last, splitting at them would
@@ -256,10 +281,7 @@ fn as_lines(cells: [Text]) -> List<Text> {
 
 // Whether two cells may be the halves of one reading, as a CSV file makes of "Silica: 40,5".
 fn is_cut_reading(cell: Str, next: Str) -> Bool {
-  cell.bytes.last() is some('0'..='9')
-    and next.get(0) is some('0'..='9')
-    and labeled_value(cell) is some(value)
-    and value.field != :id
+  joins_digits(cell, next) and labeled_value(cell) is some(value) and value.field != :id
 }
 
 const column_breaks = ascii_set(",;|\t")

@@ -10,8 +10,10 @@ table role_of(tag: Str) -> Role {
   "td" or "th"                                 => :cell
   "br" or "p" or "div" or "li" or "pre" or "blockquote" or "hr" => :block
   "h1" or "h2" or "h3" or "h4" or "h5" or "h6" => :block
+  "section" or "article" or "header" or "footer" or "main" or "aside" => :block
+  "center" or "address" or "ul" or "ol" or "dl" => :block
   "b" or "i" or "u" or "em" or "strong" or "span" or "font" or "a" or "sub" => :styling
-  "s" or "strike" or "del"                     => :styling
+  "s" or "strike" or "del" or "wbr" or "nobr" or "code" or "tt" or "mark" => :styling
   "script" or "style" or "title"               => :unseen
   else                                         => :other
 }
@@ -35,11 +37,21 @@ type Page {
   keeps_line_breaks: Bool = false,
 }
 
+// Stands in a cell for a line break in the source, until the cell is whole.
+const source_break = "\r"
+const indent = ascii_set(" \t")
+
+// A browser shows a break in the source, with the indent around it, as one space.
+fn unwrapped(cell: Str) -> Text {
+  pieces = cell.split_text(source_break).map(piece => piece.trim_chars(indent))
+  pieces.filter(piece => not piece.is_empty()).join(" ")
+}
+
 fn Page.end_row(edit self) {
   if @cells.is_empty() { return }
   @rows.push(Row {
     table_number: @open_tables.last() else 0,
-    cells: replace(edit @cells, []),
+    cells: replace(edit @cells, []).map(cell => unwrapped(cell)),
     spans: replace(edit @spans, []),
   })
 }
@@ -104,7 +116,7 @@ pub fn parse(source: Str) -> List<Row> {
       :end(name) => page.add_tag(name, is_start: false)
       :text(_) if page.is_unseen => {}
       :text(text) if page.keeps_line_breaks => page.add_text(page.marked(text))
-      :text(text) => page.add_text(page.marked(text.replace("\n", " ")))
+      :text(text) => page.add_text(page.marked(text.replace("\n", source_break)))
       :comment(_) => {}
     }
   }

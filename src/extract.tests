@@ -330,3 +330,14 @@ test "a report is read or listed whatever mark sets its labels apart, and wherev
     expect extracted.samples.size + extracted.problems.size >= 2
   }
 }
+
+test "a sample's volume isn't taken for its id" {
+  extracted =
+    from_csv("Lab ref,Sample (mL),Pressure,Silica\nB-1,100,600,99\nB-2,100,600,99\n", units)
+  expect extracted.samples.is_empty() and extracted.problems.size == 2
+}
+
+test "the next field on a line isn't taken for part of the id" {
+  expect text_problems("Sample ID: B-1     Reported: 4 Jan\nPressure: 600\nSilica: 3")
+    == [`the sample id "B-1 | Reported: 4 Jan" takes up several columns`]
+}

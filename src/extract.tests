@@ -341,3 +341,19 @@ test "the next field on a line isn't taken for part of the id" {
   expect text_problems("Sample ID: B-1     Reported: 4 Jan\nPressure: 600\nSilica: 3")
     == [`the sample id "B-1 | Reported: 4 Jan" takes up several columns`]
 }
+
+test "a report gets its own id or is listed, whatever else is on the id's line" {
+  label = each("Sample", "Sample ID", "Sample no (lab)", "Sample ID (taken 10:30)")
+  id = each("B-1", "Boiler 1, drum", "Boiler 1: drum", "B-1 10:30")
+  rest =
+    each("", "  4 Jan", "   Date   4 Jan", "\tDate: 4 Jan", ", Date: 4 Jan", "; pH: 9", " | pH: 9")
+  extracted = from_text("{label}: {id}{rest}\nPressure: 600\nSilica: 3", units)
+  is_plain = rest.is_empty() and not label.has(':')
+  expect extracted.samples == [sample(id, 600, 3)]
+    or not is_plain and extracted.samples.is_empty() and extracted.problems.size == 1
+}
+
+test "a column that only says something about the sample isn't its id" {
+  heading = each("Sample (mL)", "Sample [date]", "sample_ppm", "Sample (type)")
+  expect from_csv("{heading},Pressure,Silica\n100,600,3\n", units).samples.is_empty()
+}

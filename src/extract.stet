@@ -47,8 +47,8 @@ pub const stroke = "\u{336}"
 
 fn without_strokes(text: Str) -> Text { text.replace(stroke, "") }
 
-// What a document says for one field, and the unit in that field's label.
-data Value { field: Field, text: Text, label_unit: Text, is_struck: Bool = false }
+// What a document says for one field, and that field's label.
+data Value { field: Field, text: Text, label: Label, is_struck: Bool = false }
 
 const max_excerpt_bytes = 80
 
@@ -66,6 +66,19 @@ fn only_value(values: [Value], field: Field) -> Value {
   }
 }
 
+fn read_id(values: [Value]) -> Text {
+  value = only_value(values, :id)
+  if not value.label.is_surely_id() { fail value.unreadable("may not be an id") }
+
+  // With a column for each sample, the readings could belong to any of them.
+  if value.text.has('\t') {
+    columns = excerpt(value.text.replace("\t", " | "))
+    fail Unreadable { reason: "the sample id \"{columns}\" takes up several columns" }
+  }
+
+  value.text
+}
+
 // The table's units, and all those that the document names.
 data UnitContext { wanted: Units, named: Set<NamedUnit> }
 
@@ -73,7 +86,7 @@ data UnitContext { wanted: Units, named: Set<NamedUnit> }
 // might in a column of units or a footnote.
 fn read_field(values: [Value], field: Field, wanted: Unit, named: Set<NamedUnit>) -> Reading {
   value = only_value(values, field)
-  reading = amounts.read_amount(value.text, value.label_unit, wanted) catch e {
+  reading = amounts.read_amount(value.text, value.label.unit, wanted) catch e {
     fail value.unreadable(e.message)
   }
 
@@ -89,7 +102,7 @@ fn read_field(values: [Value], field: Field, wanted: Unit, named: Set<NamedUnit>
 }
 
 fn Value.unreadable(self, complaint: Str) -> Unreadable {
-  label_unit = if @label_unit.is_empty() { "" } else { " ({excerpt(@label_unit)})" }
+  label_unit = if @label.unit.is_empty() { "" } else { " ({excerpt(@label.unit)})" }
   Unreadable { reason: "the {@field.title}{label_unit} \"{excerpt(@text)}\" {complaint}" }
 }
 
@@ -104,14 +117,8 @@ fn Extracted.add_report(edit self, values: [Value], units: UnitContext) {
   }
 
   has_reading = values.any(value => value.field != :id and not value.text.is_empty())
-  id = only_value(values, :id).text catch e {
+  id = read_id(values) catch e {
     @add_problem(e.reason, if has_reading { :nothing } else { :unnamed })
-    return
-  }
-
-  // With a column for each sample, the readings could belong to any of them.
-  if id.has('\t') {
-    @add_problem("the sample id \"{excerpt(id.replace("\t", " | "))}\" takes up several columns")
     return
   }
 
@@ -181,8 +188,16 @@ fn value_after(line: Str, label_end: Int?) -> Value? {
 
   // A footnote's star doesn't change a reading, but may be all that tells two ids apart.
   rest = line[end + 1..]
-  text = unicode.trim(if field == :id { rest } else { rest.trim_chars("*") })
-  Value { field, text, label_unit: label.unit }
+  text = if field == :id { in_columns(rest) } else { unicode.trim(rest.trim_chars("*")) }
+  Value { field, text, label }
+}
+
+// Puts a tab where a line goes on to another column or field, as "B-1, Date: 4 Jan" does.
+fn in_columns(text: Str) -> Text {
+  has_next_field = text.find_in(column_breaks) is some(at) and text[at..].contains(": ")
+  gapped = text.replace("  ", "\t")
+  columns = if has_next_field { gapped.split_in(column_breaks) } else { gapped.split_text("\t") }
+  columns.map(column => unicode.trim(column)).filter(column => not column.is_empty()).join("\t")
 }
 
 // Each of several reports has to begin with its id. If the ids came last, splitting at them would
@@ -244,7 +259,7 @@ fn Extracted.add_table_row(edit self, header: Header, row: Row, units: UnitConte
       values.push(Value {
         field,
         text: unicode.trim(without_strokes(cell)),
-        label_unit: heading.unit,
+        label: heading,
         is_struck: cell.contains(stroke),
       })
     }

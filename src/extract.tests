@@ -344,7 +344,7 @@ test "the next field on a line isn't taken for part of the id" {
 
 test "a report gets its own id or is listed, whatever else is on the id's line" {
   label = each("Sample", "Sample ID", "Sample no (lab)", "Sample ID (taken 10:30)")
-  id = each("B-1", "Boiler 1, drum", "Boiler 1: drum", "B-1 10:30")
+  id = each("B-1", "Boiler 1, drum", "Boiler 1: drum", "B-1, 10:30")
   rest =
     each("", "  4 Jan", "   Date   4 Jan", "\tDate: 4 Jan", ", Date: 4 Jan", "; pH: 9", " | pH: 9")
   extracted = from_text("{label}: {id}{rest}\nPressure: 600\nSilica: 3", units)

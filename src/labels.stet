@@ -57,3 +57,9 @@ pub fn may_have_label(line: Str) -> Bool {
 pub fn Label.field(self) -> Field? {
   if @unit.has(':') { none } else { field_named(@name) }
 }
+
+// "Sample ID (lab)" names an id, but "Sample (mL)" is something else about the sample. A bracket
+// that's left open means that the label was cut short, as at the colon in "(taken 10:30)".
+pub fn Label.is_surely_id(self) -> Bool {
+  @unit.is_empty() or @name != "sample" and @unit.find_in(opening_brackets) != 0
+}

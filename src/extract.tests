@@ -357,3 +357,8 @@ test "a column that only says something about the sample isn't its id" {
   heading = each("Sample (mL)", "Sample [date]", "sample_ppm", "Sample (type)")
   expect from_csv("{heading},Pressure,Silica\n100,600,3\n", units).samples.is_empty()
 }
+
+test "a second table's rows aren't read under the first one's header" {
+  text = "Sample,Pressure,Silica\nA,600,3\n\nSample,Conductivity,Alkalinity\nA,900,99\n"
+  expect from_csv(text, units).samples == [sample("A", 600, 3)]
+}

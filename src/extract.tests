@@ -362,3 +362,29 @@ test "a second table's rows aren't read under the first one's header" {
   text = "Sample,Pressure,Silica\nA,600,3\n\nSample,Conductivity,Alkalinity\nA,900,99\n"
   expect from_csv(text, units).samples == [sample("A", 600, 3)]
 }
+
+test "below a second header, only its own columns are read" (is_known: [Bool; 3], shift: Column) {
+  if not is_known.has(true) { return }
+  known = ["Sample ID", "Drum pressure", "SiO2"]
+  unknown = ["Point", "Conductivity", "Alkalinity"]
+  values = ["7", "900", "99"]
+  order = [0, 1, 2].map(column => (column + shift) % 3)
+  rows: List<List<Text>> = [
+    ["Sample", "Pressure", "Silica"],
+    ["A", "600", "3"],
+    order.map(field => Text(if is_known[field] { known[field] } else { unknown[field] })),
+    order.map(field => Text(values[field])),
+  ]
+
+  extracted = read_table(rows, each(none, some(",")))
+  if is_known.has(false) {
+    expect extracted.samples == [sample("A", 600, 3)] and extracted.problems.size == 1
+  } else {
+    expect extracted.samples == [sample("A", 600, 3), sample("7", 900, 99)]
+  }
+}
+
+test "a label in a column that isn't read doesn't start a table" {
+  text = "Sample,Pressure,Silica,Test\nA,600,3,Silica\nB,600,4,Silica\n"
+  expect from_csv(text, units).samples == [sample("A", 600, 3), sample("B", 600, 4)]
+}

@@ -48,6 +48,7 @@
   line or a value that's struck out, by an HTML tag such as `del` or by its `style` attribute.
 - An id is listed as unreadable if its label is just "Sample" with something in brackets, or if its
   line goes on after a gap of two spaces or to another field, as in "B-1, Date: 4 Jan".
+- In a table, a row with no numbers and a label in place of a value starts another table.
 - If labels run down a table's first column, each value has to be in the very next cell. A reading
   with a number in the cell after it is listed as unreadable.
 - A text, a file or a table's cell is listed if two of the three kinds of label stand alone in it

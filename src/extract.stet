@@ -229,12 +229,20 @@ fn Row.quoted(self) -> Text { "the row \"{excerpt(@cells.join(" | "))}\"" }
 data Header { row: Row, labels: List<Label>, has_rows: Bool = false }
 
 // A row is a header if it names more than one field. One that lacks the third still counts, so
-// that the rows below it are listed as incomplete and not passed over.
-fn as_header(row: Row) -> Header? {
+// that the rows below it are listed as incomplete and not passed over. Below another header, one
+// label is enough if it stands where a value should, in a row with no numbers.
+fn as_header(row: Row, labels_above: [Label]) -> Header? {
   if row.cells.size < 2 { return none }
   headings = row.cells.map(cell => labels.read_label(cell))
   fields = Set.of(headings.filter_map(heading => heading.field()))
-  if fields.size >= 2 { Header { row, labels: headings } } else { none }
+  var replaces_value = false
+  for column, above in labels_above {
+    if above.field() is not none and headings.get(column)?.field() is not none {
+      replaces_value = not row.cells.any(cell => cell.trim().get(0) is some('0'..='9'))
+    }
+  }
+
+  if fields.size >= 2 or replaces_value { Header { row, labels: headings } } else { none }
 }
 
 // What looks like a header may be a whole report, as "Sample | A | Pressure | 600" is.
@@ -386,7 +394,7 @@ pub fn from_rows(take rows: List<Row>, wanted: Units) -> Extracted {
   var extracted = Extracted {}, headers = Map<Size, Header>(), lines = List<Text>()
   for row in rows {
     if row.cells.all(cell => unicode.trim(cell).is_empty()) { continue }
-    if as_header(row) is some(header) {
+    if as_header(row, headers.get(row.table_number)?.labels[..] else []) is some(header) {
       if headers.get(row.table_number) is some(previous) {
         // A long table may repeat its header, even at its foot.
         if previous.row == row { continue }

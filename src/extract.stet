@@ -328,10 +328,14 @@ fn stray_labels(line: Str) -> List<Field> {
   }
 
   separated.split('\t').list().flat_map(cell => {
-    words = cell.words().map(word => word.trim_start_chars(marks_in_labels))
-    phrases = words.split_where(word => word.is_empty() or word[0].is_digit())
-    phrases.filter_map(phrase => labels.read_label(phrase.join(" ").trim_suffix("/")).field())
+    cell.words().list().split_where(word => is_mark_or_number(word)).filter_map(words => {
+      labels.read_label(words.join(" ").trim_chars(marks_in_labels)).field()
+    })
   })
+}
+
+fn is_mark_or_number(word: Str) -> Bool {
+  word.trim_start_chars(marks_in_labels).get(0) is none | some('0'..='9')
 }
 
 // One stray label is likely to be a heading, but two suggest a report in some other layout.

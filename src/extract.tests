@@ -388,3 +388,8 @@ test "a label in a column that isn't read doesn't start a table" {
   text = "Sample,Pressure,Silica,Test\nA,600,3,Silica\nB,600,4,Silica\n"
   expect from_csv(text, units).samples == [sample("A", 600, 3), sample("B", 600, 4)]
 }
+
+test "a stray label is noticed whatever is in its brackets" {
+  text = "Pressure ({each("psig", "psia", "at drum")}) 600\nSilica [mg/kg] 99"
+  expect text_problems(text) == unknown_layout
+}

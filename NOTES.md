@@ -11,8 +11,23 @@
 - **Which side of a conflict is right?** The tool can't know, so it checks both against the limit.
 - **A body's plain and HTML versions differ. Which is right?** The tool can't know, so it checks the
   reports in both. A plain version that garbles a reading can therefore raise a false conflict.
+
+In each case below, a sample at risk can end all clear. Listing the mail would prevent that, but
+would also list a good deal of sound mail.
 - **What unit is a bare number in?** We take it to be in the table's unit, and the output says how
-  many reports that applied to.
+  many reports that applied to. That's so even if the subject, or the note that a file came with,
+  says "all in mg/L". Should a bare number always be listed?
+- **Can a point mark thousands?** We always read it as a decimal mark, so a European lab's
+  99.000 ppb is 99.
+- **Whose reading is a line that says just "Silica"?** We give it to the id above it, even below a
+  heading such as "Feedwater", if that sample has no other. Likewise we don't see a column heading
+  such as "Limit" in plain text, or that a table whose header has no known label is a new one.
+- **Is a table in a plain body the same as the one in its HTML version?** We take it to be, if the
+  HTML has a report that the plain version lacks. So a row that's only in the plain table is missed.
+- **Can a picture that's shown in the body be a scanned report?** We take it for a logo, so it's
+  missed if its message has a readable report too.
+- **Should all text beside a readable report be listed?** We pass over prose such as "B-2 came out
+  at 99 ppm silica", and a layout with fewer than two labels that are known and stand apart.
 
 ## Rules that must always hold
 1. A sample is flagged exactly when its silica exceeds the limit at its pressure.
@@ -42,10 +57,10 @@
 - What's unreadable in the version with fewer readable reports is left off the list only if it can
   be a mangled copy: each such item needs a report that only the other version has read, with the
   same id if it has one. A tie goes to the version with more unreadable reports, and then the first.
-  An item with a labeled reading, or a row of an HTML table, is listed whatever the other has.
+  An item with a reading, in a labeled line or an HTML table, is listed whatever the other has.
 - These are listed as unreadable too: a header with no rows below it, a row whose cells span other
   columns than its header's, an id row with several cells after its label, and a report with a
-  line or a value that's struck out, by an HTML tag such as `del` or by its `style` attribute.
+  labeled line or a value that's struck out, by an HTML tag such as `del` or a `style` attribute.
 - An id is listed as unreadable if its label is just "Sample" with something in brackets, or if its
   line goes on after a gap of two spaces or to another field, as in "B-1, Date: 4 Jan".
 - In a table, a row with no numbers and a label in place of a value starts another table.
@@ -59,5 +74,6 @@
 - Signatures, contact cards and pictures embedded in a body are passed over without being listed.
 - A malformed or cut-off message is listed, and the reports that can be read in it are still checked.
   A part with damaged Base64, or a CSV file with an unclosed quote, is listed and not read at all.
+  A cut at the end of a line can't be seen unless the message has several parts.
 - A table with no rows, a bad row or a repeated pressure stops the run. One row is enough.
 - Ids, subjects and other quoted text are cut to 80 bytes for display.

@@ -67,9 +67,10 @@ text has several, each has to begin with its id.
 Readings are converted to the table's units, except between psi and the metric ones, which can't be
 done exactly. Such a reading is listed under "couldn't be read". So is an incomplete report, a
 reading like `<0.5`, a PDF or a spreadsheet, a table in plain text, and a message with no report.
-Lines with other labels are ignored. So a report in another layout can go unnoticed if it's in a body
-whose message has a readable report too, or shares an attachment with one. It's listed if two of its
-labels are known and stand apart from the words around them.
+Lines with other labels are ignored. So a report in another layout can go unnoticed if it's in a
+body whose message has a readable report too, or shares an attachment with one. It's listed if two
+of its labels are known and are set apart from other words by marks, numbers or gaps of two spaces.
+NOTES.md begins with the other cases in which the tool can be misled.
 
 ## What's proved and what's tested
 These are proved, for any table and any reports once they've been read:
@@ -86,7 +87,7 @@ These are proved, for any table and any reports once they've been read:
   readings and limit, and no other row. The lists of conflicts, pressures outside the table,
   duplicates and unreadable items have exactly their own rows too.
 - A run that succeeds prints the totals and then those five lists. How a number, an id, the line of
-  totals and a list's titles and columns are written as text is only tested, and so are the columns
+  totals and a list's titles and rows are written as text is only tested, and so are the columns
   "Sent", "First reported as" and "Copy of".
 - Such a run exits with 0 or 1 exactly when those findings call for it.
 
@@ -96,14 +97,16 @@ These steps of reading are proved too:
   unit are only tested.
 - Each row that's taken to be below a header gives one sample or one unreadable item, and a report
   with a missing or repeated field never gives a sample. Finding the rows and fields is only tested.
-- Merging the versions of a body loses no reading and adds none. An unreadable item is dropped only
-  if the other version has read a further report, with the same id if the item has one. That's taken
-  to be the same report, which the tool can't be sure of.
+- Merging the versions of a body loses no report that was read, and adds none. An unreadable item is
+  dropped only if the other version has read a further report, with the same id if the item has one.
+  That's taken to be the same report, which the tool can't be sure of. That an item with a labeled
+  reading is never dropped is only tested.
 - Each message that's counted leaves at least one report or unreadable item, and so does each
   attachment that the tool tries to read. Finding the messages and attachments is only tested.
 
-So it isn't proved that every report in the mail is found. That is only tested, as are reading the
-dates and the table's file. The tests use generated lines, CSV and HTML tables, attachments and body
-versions, with unreadable reports among them. They compare the whole output and the exit code with a
-plain model, on generated tables and mailboxes in every unit, and run the built program on 100,000
-reports. The proofs cover runs that finish, and don't rule out a crash.
+So it isn't proved that every report in the mail is found, or that each id and reading is taken from
+the right place. That is only tested, as are reading the dates and the table's file. The tests use
+generated lines, CSV and HTML tables, attachments and body versions, with unreadable reports among
+them. They compare the whole output and the exit code with a plain model, on generated tables and
+mailboxes in every unit, and run the built program on 100,000 reports. The proofs cover runs that
+finish, and don't rule out a crash.

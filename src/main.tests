@@ -105,3 +105,84 @@ test "the output and the exit code match a plain model" (world: World) with scen
     expect run.stderr.is_empty()
   })
 }
+
+const ppb_limits = "pressure (psig),silica limit (ppb)\n1500,2000\n2000,500\n"
+const ppm_limits = "pressure (psig),silica limit (mg/L)\n300,150\n600,40\n900,20\n"
+
+fn dated_mail(day: Int, subject: Str, content_type: Str, body: Str) -> Text {
+  "From lab@lab.example Mon Jan  4 09:00:00 2027\nDate: {day} Jan 2027 09:00:00 +0000\n"
+    + "Subject: {subject}\nMIME-Version: 1.0\nContent-Type: {content_type}\n\n{body}\n\n"
+}
+
+fn mail_with_csv(day: Int, note: Str, name: Str, rows: [Str]) -> Text {
+  body = "--cut\nContent-Type: text/plain\n\n{note}\n\n--cut\nContent-Type: text/csv\n"
+    + "Content-Disposition: attachment; filename=\"{name}\"\n\n{rows.join("\n")}\n\n--cut--"
+  dated_mail(day, "Results", "multipart/mixed; boundary=cut", body)
+}
+
+fn at_2000_psig(id: Str, silica: Str) -> Text {
+  "Sample ID: {id}\nDrum pressure: 2000 psig\nSilica: {silica}"
+}
+
+fn expect_output(limits: Str, mailbox: [Text], exit_code: u8, output: Str) {
+  with_tool(() => {
+    scenarios.write_file("limits", limits)
+    expect run_on(mailbox.join("")) == CommandResult { exit_code, stdout: "{output}\n" }
+  })
+}
+
+test "a covering note's unit keeps a file's bare number from passing" with scenarios {
+  rows = ["Sample ID,Drum pressure (psig),Silica", "B-1,2000,1.2"]
+  mailbox = [mail_with_csv(4, "All silica results are in mg/L.", "r.csv", rows)]
+  output = """
+    Found 0 reports in 1 message: 0 kept, 0 at risk.
+
+    Not checked: couldn't be read
+    Message  Subject  Reason
+    #1       Results  attachment r.csv: sample B-1: the silica "1.2" has no unit, and may be in mg/L
+    """
+  expect_output(ppb_limits, mailbox, 3, output)
+}
+
+test "a unit in a subject, a name or a file counts, but not in another message" with scenarios {
+  header = "Sample ID,Drum pressure (psig),Silica"
+  mailbox = [
+    dated_mail(4, "Results (mg/L)", "text/plain", at_2000_psig("B-1", "1.2")),
+    mail_with_csv(5, "See attached.", "results_ppm.csv", [header, "B-2,2000,1.2"]),
+    mail_with_csv(6, at_2000_psig("B-3", "1.2"), "r.csv", ["{header} (mg/L)", "B-4,2000,0.2"]),
+    dated_mail(7, "Results (ppb)", "text/plain", at_2000_psig("B-5", "600")),
+  ]
+
+  output = """
+    Found 2 reports in 4 messages: 2 kept, 1 at risk.
+    In 1 report, a reading had no unit and was taken to be in the table's.
+
+    At risk of steam carryover
+    Message  Sent (UTC)        Sample  Pressure (psig)  Silica (µg/L)  Limit (µg/L)
+    #4       2027-01-07 09:00  B-5                2000            600           500
+
+    Not checked: couldn't be read
+    Message  Subject         Reason
+    #1       Results (mg/L)  sample B-1: the silica "1.2" has no unit, and may be in mg/L
+    #2       Results         attachment results_ppm.csv: sample B-2: the silica "1.2" has no unit, and may be in mg/L
+    #3       Results         sample B-3: the silica "1.2" has no unit, and may be in mg/L
+    """
+  expect_output(ppb_limits, mailbox, 1, output)
+}
+
+test "a note's unit of pressure only affects bare pressures" with scenarios {
+  rows = ["Sample ID,Drum pressure,Silica (mg/L)", "B-1,310,45", "B-2,900 psig,45"]
+  mailbox = [mail_with_csv(4, "The gauges read in bar unless marked.", "r.csv", rows)]
+  output = """
+    Found 1 report in 1 message: 1 kept, 1 at risk.
+
+    At risk of steam carryover
+    Message  Sent (UTC)        Sample  Pressure (psig)  Silica (mg/L)  Limit (mg/L)
+    #1       2027-01-04 09:00  B-2                 900             45            20
+
+    Not checked: couldn't be read
+    Message  Subject  Reason
+    #1       Results  attachment r.csv: sample B-1: the pressure "310" has no unit, and may be in bar
+    """
+  expect_output(ppm_limits, mailbox, 1, output)
+}

@@ -1,5 +1,6 @@
 import codec
 import time
+import ./amounts
 
 fn report(id: Str) -> Text { "Sample ID: {id}\nPressure: 600 psig\nSilica: 12 mg/L\n" }
 
@@ -357,4 +358,105 @@ test "an id reads as it looks, however its HTML is written" {
     "<table><tr><th>Sample<th>Pressure<th>Silica<tr><td>{space}{id}{space}<td>600<td>12</table>",
   )
   expect contents(part("text/html", source)) == ["Boiler B-1"]
+}
+
+// The outer message forwards the second and the third, and the third forwards the fourth.
+type Level = Int where 0 <= it <= 3
+type Spot = subject | file_name | type_name | picture_name | text(Place)
+data Mention { level: Level, spot: Spot, unit: amounts.Unit }
+type Mentions = List<Mention> where it.size <= 3
+
+data Draft { subject: Text = "", plain: Text = "", rich: Text = "", files: List<Text> = [] }
+
+fn Draft.add(edit self, place: Place, text: Str) {
+  if place is :plain_body | :both_bodies { @plain.add(text) }
+  if place is :html_body | :both_bodies { @rich.add(text) }
+  match place {
+    :text_file => @files.push(part("text/plain; name=a", text))
+    :html_file => @files.push(part("text/html; name=a", "<pre>{text}"))
+    :csv_file => @files.push(part("text/csv", text))
+    :forwarded => @files.push(part("message/rfc822", part("text/plain", text)))
+    :plain_body | :html_body | :both_bodies => {}
+  }
+}
+
+fn Draft.mention(edit self, spot: Spot, unit: Str) {
+  pdf = part("application/pdf", "%PDF")
+  match spot {
+    // That's past what's shown of a subject.
+    :subject => @subject.add(" {"Results ".repeat(10)}=?utf-8?B?{codec.base64("({unit})")}?=")
+    :file_name => @files.push("Content-Disposition: attachment; filename=\"in {unit}.pdf\"\n{pdf}")
+    :type_name => @files.push(part("application/pdf; name=r_{unit.replace("/", "")}.pdf", "%PDF"))
+    :picture_name => @files.push("Content-ID: <a>\n{part("image/png; name=\"{unit}\"", "PNG")}")
+    :text(place) => @add(place, "Some results are in {unit}.\n")
+  }
+}
+
+fn nested(drafts: [Draft], level: Int) -> Text {
+  draft = drafts[level]
+  forwards: List<Int> = if level == 0 { [1, 2] } else if level == 2 { [3] } else { [] }
+  parts = [plain_and_html(draft.plain, draft.rich)]
+    + draft.files
+    + forwards.map(inner => part("message/rfc822", nested(drafts, inner)))
+  body = parts.map(inner => "--m{level}\n{inner}\n").join("")
+  "Subject:{draft.subject}\n{part("multipart/mixed; boundary=m{level}", "{body}--m{level}--\n")}"
+}
+
+test "a bare number is judged exactly when no part of its message names another unit" (
+  mentions: Mentions,
+  level: Level,
+  place: Place,
+  is_pressure_bare: Bool,
+  is_silica_bare: Bool,
+) {
+  var drafts = List.filled(4, Draft {}), text = report("A")
+  if is_pressure_bare { text = text.replace(" psig", "") }
+  if is_silica_bare { text = text.replace(" mg/L", "") }
+  drafts[level].add(place, text)
+  for mention in mentions {
+    drafts[mention.level].mention(mention.spot, mention.unit.symbol)
+  }
+
+  refusals = mentions.filter_map(mention => match mention.unit {
+    :kpa | :bar | :mpa if is_pressure_bare =>
+      some("sample A: the pressure \"600\" has no unit, and may be in {mention.unit.symbol}")
+    :ppb if is_silica_bare => some("sample A: the silica \"12\" has no unit, and may be in µg/L")
+    else => none
+  })
+
+  found = contents(nested(drafts, 0)).filter(item => item == "A" or item.contains("sample A"))
+  if refusals.is_empty() {
+    expect found == ["A"]
+  } else {
+    expect not found.is_empty()
+    expect found.all(item => refusals.any(refusal => item.ends_with(refusal)))
+  }
+}
+
+test "the reason gives the unit that the report's own text names" {
+  (own, other) = each(("bar", "kPa"), ("kPa", "bar"))
+  text = "{report("A").replace(" psig", "")}Gauge: {own}"
+  parts = [part("text/plain", other), part("text/plain; name=a", text)]
+  expect contents("Subject: {other}\n{multipart("mixed", parts)}")
+    == [`attachment a: sample A: the pressure "600" has no unit, and may be in ` + own]
+}
+
+test "a bare number is listed even if another version gives it a unit" {
+  (stated, bare) = (report("A"), report("A").replace(" mg/L", ""))
+  expect contents(
+    "Subject: ppb\n{each(plain_and_html(stated, bare), plain_and_html(bare, stated))}"
+  ) == ["A", `sample A: the silica "12" has no unit, and may be in µg/L`]
+}
+
+test "a uuencoded file's name may name a unit" {
+  text = report("A").replace(" mg/L", "") + uuencoded.replace("u.txt", "ppb.pdf")
+  expect contents(part("text/plain", text)) == [
+    `sample A: the silica "12" has no unit, and may be in µg/L`,
+    "attachment ppb.pdf: this kind of file can't be read",
+  ]
+}
+
+test "markup and a message's other headers don't name units" {
+  rich = "<p class=bar>{report("A").replace(" psig", "").replace("\n", "<br>")}"
+  expect contents("From: lab@bar.example\n{part("text/html", rich)}") == ["A"]
 }

@@ -385,18 +385,40 @@ fn plain_text(text: Str) -> Text {
   text.replace("\u{a0}", " ").replace("\u{2082}", "2").replace("\r\n", "\n").replace("\r", "\n")
 }
 
-// Each row below a header is one report. The other rows are searched for labeled lines.
-pub fn from_rows(take rows: List<Row>, wanted: Units) -> Extracted {
-  var units = UnitContext { wanted, named: Set() }
+// A text, a page or a CSV file as rows of plain text, and the units that it names.
+pub type Document { rows: List<Row>, pub readonly named: Set<NamedUnit> }
+
+pub fn Document.of_rows(take rows: List<Row>) -> Document {
+  var named = Set<NamedUnit>()
   for edit row in rows {
     for edit cell in row.cells {
       cell = plain_text(cell)
-      units.named.extend(amounts.units_named_in(without_strokes(cell)))
+      named.extend(amounts.units_named_in(without_strokes(cell)))
     }
   }
 
+  Document { rows, named }
+}
+
+pub fn Document.of_text(text: Str) -> Document {
+  Document.of_rows([Row { table_number: 0, cells: [text] }])
+}
+
+pub fn Document.of_csv(text: Str) -> Document {
+  separator = csv.guess_separator(text)
+  leniency = csv.Leniency { quotes: :allow_bare, trim_around_quotes: true, allow_lone_cr: true }
+  rows = csv.rows(csv.repair(text, separator, leniency), separator) catch e {
+    fail Unreadable { reason: "the CSV is malformed: {e}" }
+  }
+
+  Document.of_rows(rows.map(cells => Row { table_number: 0, cells }))
+}
+
+// Each row below a header is one report. The other rows are searched for labeled lines.
+pub fn Document.reports(self, wanted: Units) -> Extracted {
+  units = UnitContext { wanted, named: @named }
   var extracted = Extracted {}, headers = Map<Size, Header>(), lines = List<Text>()
-  for row in rows {
+  for row in @rows {
     if row.cells.all(cell => unicode.trim(cell).is_empty()) { continue }
     if as_header(row, headers.get(row.table_number)?.labels[..] else []) is some(header) {
       if headers.get(row.table_number) is some(previous) {
@@ -420,18 +442,4 @@ pub fn from_rows(take rows: List<Row>, wanted: Units) -> Extracted {
 
   extracted.add_lines(lines, units)
   extracted
-}
-
-pub fn from_text(text: Str, units: Units) -> Extracted {
-  from_rows([Row { table_number: 0, cells: [text] }], units)
-}
-
-pub fn from_csv(text: Str, units: Units) -> Extracted {
-  separator = csv.guess_separator(text)
-  leniency = csv.Leniency { quotes: :allow_bare, trim_around_quotes: true, allow_lone_cr: true }
-  rows = csv.rows(csv.repair(text, separator, leniency), separator) catch e {
-    return Extracted.of_problem("the CSV is malformed: {e}")
-  }
-
-  from_rows(rows.map(cells => Row { table_number: 0, cells }), units)
 }

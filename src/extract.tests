@@ -5,6 +5,14 @@ const units = Units { pressure: :psi, silica: :ppm }
 
 fn sample(id: Str, pressure: Amount, silica: Amount) -> Sample { Sample { id, pressure, silica } }
 
+fn from_rows(rows: List<Row>, wanted: Units) -> Extracted { Document.of_rows(rows).reports(wanted) }
+fn from_text(text: Str, wanted: Units) -> Extracted { Document.of_text(text).reports(wanted) }
+
+fn from_csv(text: Str, wanted: Units) -> Extracted {
+  document = Document.of_csv(text) catch e { return Extracted.of_problem(e.reason) }
+  document.reports(wanted)
+}
+
 fn text_problems(text: Str) -> List<Text> {
   extracted = from_text(text, units)
   expect extracted.samples.is_empty()

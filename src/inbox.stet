@@ -2,7 +2,7 @@
 import zone
 import extra/mbox
 import extra/mime { Part }
-import ./extract { Extracted }
+import ./extract { Document, Extracted }
 import ./html_rows
 import ./limits_file { Units }
 import ./review { Report }
@@ -37,7 +37,7 @@ pub fn Inbox.add(edit self, mail: mbox.Message) {
   if @message_count == 0 and mail.is_folder_data() { return }
 
   (root, flaws) = mime.parse(mail.bytes, mime.Limits {})
-  var extracted = read_message(root, flaws, @units, depth: 0)
+  var extracted = read_content(decode_message(root, flaws, depth: 0), @units)
 
   // If an export stops partway through a line, 125 can look like 12.
   if not mail.bytes.ends_with("\n") { extracted.add_problem("the message may be cut short") }
@@ -72,40 +72,67 @@ fn header_date(message: Part) -> Moment? {
   zone.parse_email_date(try message.headers.get_text("date"))?.moment()
 }
 
-// `depth` counts the messages that this one is forwarded inside.
-fn read_message(
-  message: Part,
-  flaws: [mime.RecoverableError],
-  units: Units,
-  depth: Size,
-) -> Extracted {
-  attachments = message.attachments()
-  var extracted = read_body(message, Set.of(attachments.map(part => part.start)), units)
-  for part in attachments {
-    if not is_decoration(part) { extracted.append(read_attachment(part, units, depth)) }
-  }
+// A message or a part of one, decoded but not yet searched for reports.
+type Content =
+  | document(Document)
+  | unreadable(reason: Text)
+  | pieces(List<Content>)
+  | versions(List<Content>)
+  | attachment(name: Text, Content)
 
-  for flaw in flaws { extracted.add_problem("the message is malformed: {flaw}") }
+fn read_content(content: Content, units: Units) -> Extracted {
+  var extracted = Extracted {}
+  match content {
+    :document(document) => extracted = document.reports(units)
+    :unreadable(reason) => extracted.add_problem(reason)
+    :pieces(pieces) => for piece in pieces { extracted.append(read_content(piece, units)) }
+    :versions(all) => for version in all {
+      extracted = versions.merge(extracted, read_content(version, units))
+    }
+    :attachment(name, file) => extracted = read_attachment(name, file, units)
+  }
 
   extracted
 }
 
-// Text that has a file name can be both a body part and an attachment, and is read as the latter.
-fn read_body(part: Part, attachment_starts: Set<Size>, units: Units) -> Extracted {
-  var extracted = Extracted {}
-  if attachment_starts.has(part.start) { return extracted }
-  if not part.is_multipart {
-    // Text comes in several pieces if there are uuencoded files in it.
-    for text in part.body_parts("text/plain") { extracted.append(read_document(text, units)) }
-  } else if part.headers.content_type() == "multipart/alternative" {
-    for version in part.parts {
-      extracted = versions.merge(extracted, read_body(version, attachment_starts, units))
-    }
-  } else {
-    for inner in part.parts { extracted.append(read_body(inner, attachment_starts, units)) }
+fn read_attachment(name: Str, file: Content, units: Units) -> Extracted {
+  claim result.item_count() > 0
+
+  var extracted = read_content(file, units)
+  if extracted.is_empty() { extracted.add_problem("no report was found") }
+
+  for edit problem in extracted.problems { problem.reason = "attachment {name}: {problem.reason}" }
+  extracted
+}
+
+// `depth` counts the messages that this one is forwarded inside.
+fn decode_message(message: Part, flaws: [mime.RecoverableError], depth: Size) -> Content {
+  attachments = message.attachments()
+  var pieces: List<Content> = [decode_body(message, Set.of(attachments.map(part => part.start)))]
+  for part in attachments {
+    if not is_decoration(part) { pieces.push(decode_attachment(part, depth)) }
   }
 
-  extracted
+  for flaw in flaws { pieces.push(:unreadable("the message is malformed: {flaw}")) }
+
+  :pieces(pieces)
+}
+
+// Text that has a file name can be both a body part and an attachment, and is read as the latter.
+fn decode_body(part: Part, attachment_starts: Set<Size>) -> Content {
+  if attachment_starts.has(part.start) { return :pieces([]) }
+
+  // Text comes in several pieces if there are uuencoded files in it.
+  if not part.is_multipart {
+    return :pieces(part.body_parts("text/plain").map(text => decode_document(text)))
+  }
+
+  parts = part.parts.map(inner => decode_body(inner, attachment_starts))
+  if part.headers.content_type() == "multipart/alternative" {
+    :versions(parts)
+  } else {
+    :pieces(parts)
+  }
 }
 
 // Logos, signatures and contact cards hold no reports, but an attached picture may be a scan.
@@ -124,28 +151,20 @@ fn is_forwarded(part: Part) -> Bool {
 }
 
 // The message is parsed afresh, since the outer parse neither decodes it nor says if it's cut off.
-fn read_forwarded(part: Part, units: Units, depth: Size) -> Extracted {
+fn decode_forwarded(part: Part, depth: Size) -> Content {
   limits = mime.Limits {}
-  if depth >= limits.max_depth { return Extracted.of_problem("it's forwarded too many times") }
-  bytes = part.decoded_body_strict() catch e { return Extracted.of_problem(e.message) }
+  if depth >= limits.max_depth { return :unreadable("it's forwarded too many times") }
+  bytes = part.decoded_body_strict() catch e { return :unreadable(e.message) }
   (message, flaws) = mime.parse(bytes, limits)
-  read_message(message, flaws, units, depth + 1)
+  decode_message(message, flaws, depth + 1)
 }
 
-fn read_attachment(part: Part, units: Units, depth: Size) -> Extracted {
-  claim result.item_count() > 0
-
-  var extracted = if is_forwarded(part) {
-    read_forwarded(part, units, depth)
-  } else {
-    read_document(part, units)
-  }
-
-  if extracted.is_empty() { extracted.add_problem("no report was found") }
-
+fn decode_attachment(part: Part, depth: Size) -> Content {
   name = extract.excerpt(part.headers.file_name() else part.headers.content_type())
-  for edit problem in extracted.problems { problem.reason = "attachment {name}: {problem.reason}" }
-  extracted
+  :attachment(
+    name,
+    if is_forwarded(part) { decode_forwarded(part, depth) } else { decode_document(part) },
+  )
 }
 
 type Format = text | csv | html
@@ -165,16 +184,18 @@ fn extension(part: Part) -> Text {
   ((part.headers.file_name() else "").cut_last('.').1 else "").lower_ascii()
 }
 
-fn read_document(part: Part, units: Units) -> Extracted {
+fn decode_document(part: Part) -> Content {
   format = format_of(extension(part), part.headers.content_type())
-    else return Extracted.of_problem("this kind of file can't be read")
+    else return :unreadable("this kind of file can't be read")
 
   // A damaged transfer encoding can lose a digit unnoticed. A wrong charset can't, so it's let by.
-  _ = part.decoded_body_strict() catch e { return Extracted.of_problem(e.message) }
+  _ = part.decoded_body_strict() catch e { return :unreadable(e.message) }
   text = part.text_lossy()
-  match format {
-    :text => extract.from_text(text, units)
-    :csv => extract.from_csv(text, units)
-    :html => extract.from_rows(html_rows.parse(text), units)
+  document = match format {
+    :text => Document.of_text(text)
+    :csv => Document.of_csv(text) catch e { return :unreadable(e.reason) }
+    :html => Document.of_rows(html_rows.parse(text))
   }
+
+  :document(document)
 }

@@ -14,9 +14,6 @@
 
 In each case below, a sample at risk can end all clear. Listing the mail would prevent that, but
 would also list a good deal of sound mail.
-- **What unit is a bare number in?** We take it to be in the table's unit, and the output says how
-  many reports that applied to. That's so even if the subject, or the note that a file came with,
-  says "all in mg/L". Should a bare number always be listed?
 - **Can a point mark thousands?** We always read it as a decimal mark, so a European lab's
   99.000 ppb is 99.
 - **Whose reading is a line that says just "Silica"?** We give it to the id above it, even below a
@@ -36,6 +33,7 @@ would also list a good deal of sound mail.
 4. A report is dropped only if an earlier one has the same id and readings, and the earliest is kept.
 5. A report with new readings for a known id is flagged as a conflict, and is still checked.
 6. A report that can't be read is listed, and never guessed at or counted as safe.
+7. A bare number is never judged when its message names another unit for that quantity.
 
 ## Other rules
 - Sample ids are compared exactly, apart from spaces around them, so `b-1` isn't `B-1`. In a
@@ -46,9 +44,14 @@ would also list a good deal of sound mail.
 - A limit is shown rounded down to 6 places, which never changes a verdict.
 - A comma in a number is a decimal mark, except in a form like 1,500. That is 1500 in psi and kPa,
   and is refused as unclear in other units.
-- A bare number is listed as unreadable if its text or file names another unit for that quantity.
-  That includes common ones that can't be converted, such as psia, kg/cm², g/L and mmol/L, and forms
-  like "mg L-1", "mg SiO2/L" and "parts per million".
+- A bare number is listed as unreadable if its message names another unit for that quantity: in the
+  subject, the body, any attachment's name (even a logo's), or an attachment that the tool reads.
+  Forwarded mail, with its subject, is part of the message that carries it. The reason gives a unit
+  that the report's own text or file names, or failing that any of the others.
+- Those units include common ones that can't be converted, such as psia, kg/cm², g/L and mmol/L, and
+  forms like "mg L-1", "mgL", "mg SiO2/L" and "parts per million".
+- A bare number whose message names no other unit takes the table's, and the output says how many
+  reports that applied to.
 - A conflict is shown beside the first report of its id.
 - Quoted and forwarded reports count as reports, with the date of the message that carries them. An
   attached .eml file counts as forwarded mail.

@@ -80,6 +80,9 @@ fn unit_named(spelling: Str) -> NamedUnit? {
   short = match spelling {
     "parts/million" => "ppm"
     "parts/billion" => "ppb"
+    // A file's name has to do without the slash.
+    "mgl" => "mg/l"
+    "ugl" => "ug/l"
     else => spelling
   }
 

@@ -79,12 +79,18 @@ fn read_id(values: [Value]) -> Text {
   value.text
 }
 
-// The table's units, and all those that the document names.
-data UnitContext { wanted: Units, named: Set<NamedUnit> }
+// The table's units, and all those that the message names.
+pub data UnitContext { wanted: Units, named: Set<NamedUnit> }
 
-// A bare number is only taken to be in the table's unit if the document names no rival to it, as it
-// might in a column of units or a footnote.
+// A bare number is only taken to be in the table's unit if the message names no rival to it, as it
+// might in its subject, a column of units or a footnote.
 fn read_field(values: [Value], field: Field, wanted: Unit, named: Set<NamedUnit>) -> Reading {
+  claim if succeeds and result.is_unit_assumed {
+    every unit in named {
+      if unit.is_pressure == wanted.family.is_pressure { unit.symbol == wanted.symbol }
+    }
+  }
+
   value = only_value(values, field)
   reading = amounts.read_amount(value.text, value.label.unit, wanted) catch e {
     fail value.unreadable(e.message)
@@ -415,8 +421,9 @@ pub fn Document.of_csv(text: Str) -> Document {
 }
 
 // Each row below a header is one report. The other rows are searched for labeled lines.
-pub fn Document.reports(self, wanted: Units) -> Extracted {
-  units = UnitContext { wanted, named: @named }
+pub fn Document.reports(self, message: UnitContext) -> Extracted {
+  // A reason gives the first rival, so the document's own units go before the message's.
+  units = UnitContext { ..message, named: @named.union(message.named) }
   var extracted = Extracted {}, headers = Map<Size, Header>(), lines = List<Text>()
   for row in @rows {
     if row.cells.all(cell => unicode.trim(cell).is_empty()) { continue }

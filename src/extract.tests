@@ -5,12 +5,16 @@ const units = Units { pressure: :psi, silica: :ppm }
 
 fn sample(id: Str, pressure: Amount, silica: Amount) -> Sample { Sample { id, pressure, silica } }
 
-fn from_rows(rows: List<Row>, wanted: Units) -> Extracted { Document.of_rows(rows).reports(wanted) }
-fn from_text(text: Str, wanted: Units) -> Extracted { Document.of_text(text).reports(wanted) }
+fn Document.alone(self, wanted: Units) -> Extracted {
+  @reports(UnitContext { wanted, named: Set() })
+}
+
+fn from_rows(rows: List<Row>, wanted: Units) -> Extracted { Document.of_rows(rows).alone(wanted) }
+fn from_text(text: Str, wanted: Units) -> Extracted { Document.of_text(text).alone(wanted) }
 
 fn from_csv(text: Str, wanted: Units) -> Extracted {
   document = Document.of_csv(text) catch e { return Extracted.of_problem(e.reason) }
-  document.reports(wanted)
+  document.alone(wanted)
 }
 
 fn text_problems(text: Str) -> List<Text> {

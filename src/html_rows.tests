@@ -3,8 +3,8 @@ import ./limits_file { Units }
 
 // Returns each sample as "id pressure silica", and then each problem.
 fn contents(source: Str) -> List<Text> {
-  extracted =
-    extract.Document.of_rows(parse(source)).reports(Units { pressure: :psi, silica: :ppm })
+  units = extract.UnitContext { wanted: Units { pressure: :psi, silica: :ppm }, named: Set() }
+  extracted = extract.Document.of_rows(parse(source)).reports(units)
   extracted.samples.map(
     sample => "{sample.id} {amounts.show(sample.pressure)} {amounts.show(sample.silica)}"
   ) + extracted.reasons()

@@ -2,7 +2,8 @@
 import zone
 import extra/mbox
 import extra/mime { Part }
-import ./extract { Document, Extracted }
+import ./amounts { NamedUnit }
+import ./extract { Document, Extracted, UnitContext }
 import ./html_rows
 import ./limits_file { Units }
 import ./review { Report }
@@ -37,7 +38,9 @@ pub fn Inbox.add(edit self, mail: mbox.Message) {
   if @message_count == 0 and mail.is_folder_data() { return }
 
   (root, flaws) = mime.parse(mail.bytes, mime.Limits {})
-  var extracted = read_content(decode_message(root, flaws, depth: 0), @units)
+  content = decode_message(root, flaws, depth: 0)
+  units = UnitContext { wanted: @units, named: Set.of(content.named_units()) }
+  var extracted = read_content(content, units)
 
   // If an export stops partway through a line, 125 can look like 12.
   if not mail.bytes.ends_with("\n") { extracted.add_problem("the message may be cut short") }
@@ -75,15 +78,27 @@ fn header_date(message: Part) -> Moment? {
 // A message or a part of one, decoded but not yet searched for reports.
 type Content =
   | document(Document)
+  | title(Text)  // a subject or a file's name, which has no reports but may name a unit
   | unreadable(reason: Text)
   | pieces(List<Content>)
   | versions(List<Content>)
   | attachment(name: Text, Content)
 
-fn read_content(content: Content, units: Units) -> Extracted {
+fn Content.named_units(self) -> List<NamedUnit> {
+  match self {
+    :document(document) => document.named.keys()
+    :title(title) => amounts.units_named_in(title)
+    :unreadable(_) => []
+    :pieces(parts) | :versions(parts) => parts.flat_map(part => part.named_units())
+    :attachment(_, file) => file.named_units()
+  }
+}
+
+fn read_content(content: Content, units: UnitContext) -> Extracted {
   var extracted = Extracted {}
   match content {
     :document(document) => extracted = document.reports(units)
+    :title(_) => {}
     :unreadable(reason) => extracted.add_problem(reason)
     :pieces(pieces) => for piece in pieces { extracted.append(read_content(piece, units)) }
     :versions(all) => for version in all {
@@ -95,7 +110,7 @@ fn read_content(content: Content, units: Units) -> Extracted {
   extracted
 }
 
-fn read_attachment(name: Str, file: Content, units: Units) -> Extracted {
+fn read_attachment(name: Str, file: Content, units: UnitContext) -> Extracted {
   claim result.item_count() > 0
 
   var extracted = read_content(file, units)
@@ -108,8 +123,15 @@ fn read_attachment(name: Str, file: Content, units: Units) -> Extracted {
 // `depth` counts the messages that this one is forwarded inside.
 fn decode_message(message: Part, flaws: [mime.RecoverableError], depth: Size) -> Content {
   attachments = message.attachments()
-  var pieces: List<Content> = [decode_body(message, Set.of(attachments.map(part => part.start)))]
+  var pieces: List<Content> = [
+    :title(message.headers.get_text("subject") else ""),
+    decode_body(message, Set.of(attachments.map(part => part.start))),
+  ]
+
   for part in attachments {
+    // `file_name` would cut "in mg/L.csv" at its slash.
+    pieces.push(:title(part.headers.param_lossy("content-disposition", "filename") else ""))
+    pieces.push(:title(part.headers.param_lossy("content-type", "name") else ""))
     if not is_decoration(part) { pieces.push(decode_attachment(part, depth)) }
   }
 

@@ -186,3 +186,46 @@ test "a note's unit of pressure only affects bare pressures" with scenarios {
     """
   expect_output(ppm_limits, mailbox, 1, output)
 }
+
+test "a row between two ditto marks doesn't vanish" with scenarios {
+  rows = [
+    "Sample ID,Drum pressure (psig),Silica (mg/L),Note",
+    "B-1,900,10,routine",
+    `B-2,900,12,"`,
+    `B-3,900,45,"`,
+  ]
+
+  output = """
+    Found 1 report in 1 message: 1 kept, 0 at risk.
+
+    Not checked: couldn't be read
+    Message  Subject  Reason
+    #1       Results  attachment r.csv: sample B-2: a quoted cell may hide other rows
+    """
+  expect_output(ppm_limits, [mail_with_csv(4, "See attached.", "r.csv", rows)], 3, output)
+}
+
+test "stray quotes don't give a sample the next one's readings, and real notes are read"
+    with scenarios {
+  rows = [
+    "Sample ID,Note,Drum pressure (psig),Silica (mg/L)",
+    `B-1,"cloudy,900,45`,
+    `B-2,valve 1",900,10`,
+    "B-3,\"cloudy, warm,\nfiltered first\",750,31",
+    `B-4,"cloudy, warm, late, filtered",600,41`,
+  ]
+
+  output = """
+    Found 2 reports in 1 message: 2 kept, 2 at risk.
+
+    At risk of steam carryover
+    Message  Sent (UTC)        Sample  Pressure (psig)  Silica (mg/L)  Limit (mg/L)
+    #1       2027-01-04 09:00  B-3                 750             31            30
+    #1       2027-01-04 09:00  B-4                 600             41            40
+
+    Not checked: couldn't be read
+    Message  Subject  Reason
+    #1       Results  attachment r.csv: sample B-1: a quoted cell may hide other rows
+    """
+  expect_output(ppm_limits, [mail_with_csv(4, "See attached.", "r.csv", rows)], 1, output)
+}

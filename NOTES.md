@@ -64,6 +64,9 @@ would also list a good deal of sound mail.
 - These are listed as unreadable too: a header with no rows below it, a row whose cells span other
   columns than its header's, an id row with several cells after its label, and a report with a
   labeled line or a value that's struck out, by an HTML tag such as `del` or a `style` attribute.
+- A row of a CSV table is listed, and not judged, if one cell has both a line break and at least as
+  many of the file's separators as there are between the header's cells, since stray quotes may have
+  joined several rows. A header with such a cell is listed too. The other rows are still checked.
 - An id is listed as unreadable if its label is just "Sample" with something in brackets, or if its
   line goes on after a gap of two spaces or to another field, as in "B-1, Date: 4 Jan".
 - In a table, a row with no numbers and a label in place of a value starts another table.

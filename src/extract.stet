@@ -227,12 +227,45 @@ fn Extracted.add_labeled_reports(edit self, values: [Value], units: UnitContext)
 }
 
 // `table_number` tells the tables of one document apart. `spans` has the position and the width of
-// each cell that spans several columns.
-pub data Row { table_number: Size, cells: List<Text>, spans: List<(Size, Int)> = [] }
+// each cell that spans several columns. Only a CSV file has a `separator`.
+pub data Row {
+  table_number: Size,
+  cells: List<Text>,
+  spans: List<(Size, Int)> = [],
+  separator: csv.Separator? = none,
+}
 
 fn Row.quoted(self) -> Text { "the row \"{excerpt(@cells.join(" | "))}\"" }
 
 data Header { row: Row, labels: List<Label>, has_rows: Bool = false }
+
+const hidden_rows = "a quoted cell may hide other rows"
+
+// A stray pair of quotes makes one cell of all that's between them. If the row still lines up, that
+// cell has a line break and a whole row's separators, which a real note seldom does.
+fn Header.cell_hiding_rows(self, row: Row) -> Size? {
+  separator = try row.separator
+  row.cells.find_where(cell => {
+    cell.has('\n') and cell.bytes.count(byte => byte == separator) >= @labels.size - 1
+  })
+}
+
+// Returns what a row's cells, or its first few, say for each field.
+fn Header.values(self, cells: [Text]) -> List<Value> {
+  var values = List<Value>()
+  for column, cell in cells {
+    if @labels.get(column) is some(heading) and heading.field() is some(field) {
+      values.push(Value {
+        field,
+        text: unicode.trim(without_strokes(cell)),
+        label: heading,
+        is_struck: cell.contains(stroke),
+      })
+    }
+  }
+
+  values
+}
 
 // A row is a header if it names more than one field. One that lacks the third still counts, so
 // that the rows below it are listed as incomplete and not passed over. Below another header, one
@@ -261,25 +294,20 @@ fn Extracted.end_table(edit self, header: Header) {
 fn Extracted.add_table_row(edit self, header: Header, row: Row, units: UnitContext) {
   claim @item_count() == (old self).item_count() + 1
 
-  if row.cells.size != header.labels.size or row.spans != header.row.spans {
+  // A row that may hide others never becomes a sample.
+  claim if header.cell_hiding_rows(row) is not none { @samples == old @samples }
+
+  lines_up = row.cells.size == header.labels.size and row.spans == header.row.spans
+  if header.cell_hiding_rows(row) is some(column) {
+    // If the row doesn't line up, only the cells before that one are below their own labels.
+    values = header.values(if lines_up { row.cells[..] } else { row.cells[..column] })
+    prefix = ("sample {excerpt(read_id(values))}: ") catch _ { "" }
+    @add_problem(prefix + hidden_rows)
+  } else if lines_up {
+    @add_report(header.values(row.cells), units)
+  } else {
     @add_problem("{row.quoted()} doesn't line up with its header")
-    return
   }
-
-  var values = List<Value>()
-  for column, heading in header.labels {
-    if heading.field() is some(field) {
-      cell = row.cells[column]
-      values.push(Value {
-        field,
-        text: unicode.trim(without_strokes(cell)),
-        label: heading,
-        is_struck: cell.contains(stroke),
-      })
-    }
-  }
-
-  @add_report(values, units)
 }
 
 // Returns the lines in a row that has no header. "Silica | 12 | mg/L" is the line "Silica: 12
@@ -417,7 +445,7 @@ pub fn Document.of_csv(text: Str) -> Document {
     fail Unreadable { reason: "the CSV is malformed: {e}" }
   }
 
-  Document.of_rows(rows.map(cells => Row { table_number: 0, cells }))
+  Document.of_rows(rows.map(cells => Row { table_number: 0, cells, separator }))
 }
 
 // Each row below a header is one report. The other rows are searched for labeled lines.
@@ -434,6 +462,7 @@ pub fn Document.reports(self, message: UnitContext) -> Extracted {
         extracted.end_table(previous)
       }
 
+      if header.cell_hiding_rows(row) is not none { extracted.add_problem(hidden_rows) }
       headers[row.table_number] = header
       extracted.add_strays_in_cells(row)
     } else if edit headers.get(row.table_number) is some(header) {

@@ -406,8 +406,6 @@ test "a stray label is noticed whatever is in its brackets" {
   expect text_problems(text) == unknown_layout
 }
 
-const hidden_rows = "a quoted cell may hide other rows"
-
 type LineNumber = Int where 0 <= it <= 4
 
 test "wherever a pair of stray quotes falls, each row is read as written or something is listed" (

@@ -229,3 +229,33 @@ test "stray quotes don't give a sample the next one's readings, and real notes a
     """
   expect_output(ppm_limits, [mail_with_csv(4, "See attached.", "r.csv", rows)], 1, output)
 }
+
+test "a European lab's 1.200 ppb doesn't pass as 1.2" with scenarios {
+  reports = [
+    at_2000_psig("B-1", "1.200 ppb"),
+    at_2000_psig("B-2", "0.125 ppb"),
+    at_2000_psig("B-3", "12.50 ppb"),
+    at_2000_psig("B-4", "1200.000 ppb"),
+    at_2000_psig("B-5", "1.200 mg/L"),
+  ]
+
+  mailbox = [
+    dated_mail(4, "Results", "text/plain", reports.join("\n\n")),
+    dated_mail(5, "Results", "text/plain", at_2000_psig("B-6", "99.000")),
+  ]
+
+  output = """
+    Found 4 reports in 2 messages: 4 kept, 2 at risk.
+
+    At risk of steam carryover
+    Message  Sent (UTC)        Sample  Pressure (psig)  Silica (µg/L)  Limit (µg/L)
+    #1       2027-01-04 09:00  B-4                2000           1200           500
+    #1       2027-01-04 09:00  B-5                2000           1200           500
+
+    Not checked: couldn't be read
+    Message  Subject  Reason
+    #1       Results  sample B-1: the silica "1.200 ppb" has a point that could mark thousands or decimals
+    #2       Results  sample B-6: the silica "99.000" has a point that could mark thousands or decimals
+    """
+  expect_output(ppb_limits, mailbox, 1, output)
+}

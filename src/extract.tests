@@ -478,3 +478,73 @@ test "a cell of an HTML table can't hide rows" {
   expect from_rows(rows.map(cells => Row { table_number: 1, cells }), units).samples
     == [sample("A", 600, 3)]
 }
+
+const unclear_point = "has a point that could mark thousands or decimals"
+
+// Reads a report whose silica has its unit beside it, in its label or nowhere.
+fn read_silica(number: Str, unit: Str, wanted: Unit) -> Extracted {
+  table_units = Units { pressure: :psi, silica: wanted }
+  (label, value) = if unit.is_empty() {
+    ("Silica", number)
+  } else {
+    each((Text("Silica"), "{number} {unit}"), ("Silica ({unit})", Text(number)))
+  }
+
+  if each(true, false) {
+    from_text("Sample: A\nPressure: 600\n{label}: {value}", table_units)
+  } else {
+    from_csv("Sample;Pressure;{label}\nA;600;{value}", table_units)
+  }
+}
+
+type Millions = Int where 0 <= it < 2_000_000
+
+test "a whole number of ppb is read as itself or listed, however its thousands are marked" (
+  ppb: Millions,
+) {
+  number = ppb.with_commas().replace(",", each(",", ".", " ", "'", ""))
+  (unit, wanted) = each(("ppb", Unit.ppb), ("\u{b5}g/L", Unit.ppm), ("", Unit.ppb))
+  extracted = read_silica(number, unit, wanted)
+  if number == "{ppb}" {
+    expect extracted.samples is [found]
+      and found.silica.units == ppb * if wanted == :ppb { 1_000_000 } else { 1_000 }
+  } else {
+    expect extracted.samples.is_empty() and extracted.problems.size == 1
+  }
+}
+
+test "a point is doubted only where it could mark thousands of ppb" {
+  (whole, could_be_thousands) = each(
+    ("", false),
+    ("0", false),
+    ("012", false),
+    ("1", true),
+    ("20", true),
+    ("999", true),
+    ("1000", false),
+  )
+  fraction = each("", "5", "50", "000", "125", "1250")
+  (unit, wanted) = (each("", "ppb", "ug/L as SiO2", "mg/L"), each(Unit.ppb, :ppm))
+  is_ppb = unit != "mg/L" and (wanted == :ppb or not unit.is_empty())
+  if whole.is_empty() and fraction.is_empty() { return }
+
+  extracted = read_silica("{whole}.{fraction}", unit, wanted)
+  if could_be_thousands and fraction.size == 3 and is_ppb {
+    expect extracted.reasons() is [reason] and reason.ends_with(unclear_point)
+    expect extracted.samples.is_empty()
+  } else {
+    expect extracted.samples.size == 1 and extracted.problems.is_empty()
+  }
+}
+
+test "a pressure's point is a decimal mark" {
+  in_kpa = Units { pressure: :kpa, silica: :ppb }
+  expect from_text("Sample: A\nPressure: 1.200 kPa\nSilica: 3", in_kpa).samples
+    == [sample("A", 1.2, 3)]
+}
+
+test "a bare number that may be in mg/L is listed for that, and not for its point" {
+  in_ppb = Units { pressure: :psi, silica: :ppb }
+  expect from_text("Sample: A\nPressure: 600\nSilica: 1.200\nUnits: mg/L", in_ppb).reasons()
+    == [`sample A: the silica "1.200" has no unit, and may be in mg/L`]
+}

@@ -49,3 +49,8 @@ test "a valid table is read as written" (first: Point, others: List<Point>, is_e
   expect file.units == Units { pressure, silica }
   expect file.limits.points == points.sorted_by(point => point.pressure)
 }
+
+test "a limit's point is always a decimal mark" {
+  expect parse("pressure (psig),limit (ppb)\n600,1.200\n").limits.points
+    == [Point { pressure: 600, limit: 1.2 }]
+}

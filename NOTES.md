@@ -14,8 +14,6 @@
 
 In each case below, a sample at risk can end all clear. Listing the mail would prevent that, but
 would also list a good deal of sound mail.
-- **Can a point mark thousands?** We always read it as a decimal mark, so a European lab's
-  99.000 ppb is 99.
 - **Whose reading is a line that says just "Silica"?** We give it to the id above it, even below a
   heading such as "Feedwater", if that sample has no other. Likewise we don't see a column heading
   such as "Limit" in plain text, or that a table whose header has no known label is a new one.
@@ -44,6 +42,9 @@ would also list a good deal of sound mail.
 - A limit is shown rounded down to 6 places, which never changes a verdict.
 - A comma in a number is a decimal mark, except in a form like 1,500. That is 1500 in psi and kPa,
   and is refused as unclear in other units.
+- A point is a decimal mark, except that a report's silica in µg/L or ppb, stated or assumed, is
+  refused as unclear in a form like 1.200: one to three digits that don't begin with 0, a point, and
+  exactly three digits. In the table of limits it's always a decimal mark.
 - A bare number is listed as unreadable if its message names another unit for that quantity: in the
   subject, the body, any attachment's name (even a logo's), or an attachment that the tool reads.
   Forwarded mail, with its subject, is part of the message that carries it. The reason gives a unit

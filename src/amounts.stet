@@ -128,15 +128,16 @@ pub fn read_unit(text: Str) -> Unit? {
   unit_spelled(spelling) else fail AmountError.unknown_unit
 }
 
+// Whether the mark between these digits could be the one in 1,500 or 1.500.
+fn could_mark_thousands(before: Str, after: Str) -> Bool {
+  1 <= before.size <= 3 and not before.starts_with("0") and not before.has('.') and after.size == 3
+}
+
 // Returns the digits with no commas, and with a point as their decimal mark.
 fn without_commas(digits: Str, unit: Unit) -> Text {
   (whole, some(rest)) = digits.cut(',') else return digits
   if rest.has(',') { fail AmountError.not_a_number }
-  may_be_thousands = 1 <= whole.size <= 3
-    and not whole.starts_with("0")
-    and not whole.has('.')
-    and rest.cut('.').0.size == 3
-  if not may_be_thousands { return "{whole}.{rest}" }
+  if not could_mark_thousands(whole, rest.cut('.').0) { return "{whole}.{rest}" }
   if not unit.runs_to_thousands { fail AmountError.unclear_comma }
   whole + rest
 }
@@ -187,7 +188,11 @@ fn convert(written: Billionths, unit: Unit, wanted: Unit) -> Amount {
   Number.units(Int.of(in_base_units / millionth) else fail AmountError.does_not_fit)
 }
 
-pub data Reading { amount: Amount, is_unit_assumed: Bool = false }
+pub data Reading {
+  amount: Amount,
+  is_unit_assumed: Bool = false,
+  has_unclear_point: Bool = false,  // as in "1.200 ppb", which a European lab would write for 1200
+}
 
 const number_characters = ascii_set("0123456789.,")
 
@@ -208,5 +213,8 @@ pub fn read_amount(text: Str, label_unit: Str, wanted: Unit) -> Reading {
   stated_unit = own_unit else labeled_unit
   unit = stated_unit else wanted
   amount = convert(read_billionths(digits, unit), unit, wanted)
-  Reading { amount, is_unit_assumed: stated_unit is none }
+  has_unclear_point = unit == :ppb
+    and digits.cut('.') is (whole, some(fraction))
+    and could_mark_thousands(whole, fraction)
+  Reading { amount, is_unit_assumed: stated_unit is none, has_unclear_point }
 }

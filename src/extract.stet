@@ -104,6 +104,10 @@ fn read_field(values: [Value], field: Field, wanted: Unit, named: Set<NamedUnit>
     }
   }
 
+  if reading.has_unclear_point {
+    fail value.unreadable("has a point that could mark thousands or decimals")
+  }
+
   reading
 }
 

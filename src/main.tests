@@ -259,3 +259,43 @@ test "a European lab's 1.200 ppb doesn't pass as 1.2" with scenarios {
     """
   expect_output(ppb_limits, mailbox, 1, output)
 }
+
+test "long ids keep their ends in flowed mail" with scenarios {
+  place = "Unit 2 north boiler continuous blowdown line at the cooler outlet"
+  reports = ["A", "B"].map(bottle => {
+    "Sample ID: {place} \nbottle {bottle}\nDrum pressure: 900 psig\nSilica: 45 mg/L"
+  })
+
+  mailbox = [dated_mail(4, "Results", "text/plain; format=flowed", reports.join("\n\n"))]
+  output = """
+    Found 2 reports in 1 message: 2 kept, 2 at risk.
+
+    At risk of steam carryover
+    Message  Sent (UTC)        {"Sample".pad_end(74)}  Pressure (psig)  Silica (mg/L)  Limit (mg/L)
+    #1       2027-01-04 09:00  {place} bottle A              900             45            20
+    #1       2027-01-04 09:00  {place} bottle B              900             45            20
+    """
+  expect_output(ppm_limits, mailbox, 1, output)
+}
+
+test "a wrapped reading is joined, but a labeled line or unmarked text isn't" with scenarios {
+  wrapped = "> Sample ID: B-1\n> Drum pressure: 900 psig\n> Silica (mg/L): 4 \n> 5"
+  padded = "Here they are. \nSample ID: B-2 \nDrum pressure: 900 psig \nSilica: 21 mg/L"
+  unmarked = "Sample ID: B-3 \nThanks for sending it.\nDrum pressure: 900 psig\nSilica: 22 mg/L"
+  mailbox = [
+    dated_mail(4, "Results", "text/plain; format=flowed; delsp=yes", wrapped),
+    dated_mail(5, "Results", "text/plain; format=flowed", padded),
+    dated_mail(6, "Results", "text/plain", unmarked),
+  ]
+
+  output = """
+    Found 3 reports in 3 messages: 3 kept, 3 at risk.
+
+    At risk of steam carryover
+    Message  Sent (UTC)        Sample  Pressure (psig)  Silica (mg/L)  Limit (mg/L)
+    #1       2027-01-04 09:00  B-1                 900             45            20
+    #2       2027-01-05 09:00  B-2                 900             21            20
+    #3       2027-01-06 09:00  B-3                 900             22            20
+    """
+  expect_output(ppm_limits, mailbox, 1, output)
+}

@@ -460,3 +460,121 @@ test "markup and a message's other headers don't name units" {
   rich = "<p class=bar>{report("A").replace(" psig", "").replace("\n", "<br>")}"
   expect contents("From: lab@bar.example\n{part("text/html", rich)}") == ["A"]
 }
+
+const flowed_type = "text/plain; format=flowed"
+
+fn samples_in(message: Str) -> List<review.Sample> {
+  inbox = received(message)
+  expect inbox.problems.is_empty()
+  inbox.reports.map(found => found.sample)
+}
+
+type Width = Int where 1 <= it <= 40
+type Depth = Int where 0 <= it <= 2
+
+// Wraps a line as an RFC 3676 sender does. Without delsp=yes, it can only break after a space.
+fn wrapped(line: Str, width: Width, depth: Depth, deletes_space: Bool) -> Text {
+  var pieces: List<Text> = [""]
+  for character in line.chars {
+    last = pieces[pieces.size - 1]
+    if last.size >= width and (deletes_space or last.ends_with(" ")) { pieces.push("") }
+    pieces[pieces.size - 1].push_char(character)
+  }
+
+  stuffed = pieces.map(piece => {
+    needs_stuffing = piece.starts_with(" ") or piece.starts_with(">") or depth == 1
+    ">".repeat(depth) + (if needs_stuffing { " " } else { "" }) + piece
+  })
+
+  stuffed.join(if deletes_space { " \n" } else { "\n" })
+}
+
+// These could pass for a label, a quote mark, a bullet or a reading at the start of a line.
+const id_words: List<Text> = ["B-1", "bottle", "sample", "silica", ">", "-", "45", "Köln", "at:"]
+type IdWord = Int where 0 <= it <= 8
+type IdWords = List<IdWord> where 1 <= it.size <= 6
+
+test "the width at which flowed mail was wrapped never changes a sample" (
+  reports: List<(IdWords, u16, u16)>,
+  width: Width,
+  depth: Depth,
+  deletes_space: Bool,
+  is_csv: Bool,
+) {
+  if reports.is_empty() { return }
+  samples = reports.map(((words, pressure, silica)) => review.Sample {
+    id: words.map(word => id_words[word]).join(" "),
+    pressure: amounts.Number.units(Int(pressure) * 100_000),
+    silica: amounts.Number.units(Int(silica) * 10_000),
+  })
+
+  lines = if is_csv {
+    [Text("Sample,Pressure (psig),Silica (mg/L)")]
+      + samples.map(sample => "\"{sample.id}\",{sample.pressure},{sample.silica}")
+  } else {
+    samples.flat_map(sample => [
+      "Sample ID: {sample.id}",
+      "Drum pressure: {sample.pressure} psig",
+      "Silica (mg/L): {sample.silica}",
+    ])
+  }
+
+  text = lines.map(line => wrapped(line, width, if is_csv { 0 } else { depth }, deletes_space))
+  content_type = flowed_type
+    + (if deletes_space { "; delsp=yes" } else { "" })
+    + (if is_csv { "; name=a.csv" } else { "" })
+  expect samples_in(part(content_type, text.join(each("\n", "\r\n")))) == samples
+}
+
+test "stray spaces at the ends of flowed lines never lose a report" (has_space: [Bool; 8]) {
+  (name, mark) = each(("a.txt", ": "), ("a.txt", " = "), ("a.txt", "\t"), ("a.csv", ","))
+  lines = [
+    "Hello",
+    "Sample~A",
+    "Pressure~600",
+    "SiO\u{2082}~3",
+    "",
+    "Sample\u{a0}ID~B",
+    "Pressure~900",
+    "Silica~4",
+  ]
+  var text = ""
+  for number, line in lines {
+    text.add("{line.replace("~", mark)}{if has_space[number] { " " } else { "" }}\n")
+  }
+
+  expect samples_in(part("{flowed_type}; name={name}{each("", "; delsp=yes")}", text)) == [
+    review.Sample { id: "A", pressure: 600, silica: 3 },
+    review.Sample { id: "B", pressure: 900, silica: 4 },
+  ]
+}
+
+test "flowed text is joined wherever it is and however it's encoded" {
+  text = report("B- \n1")
+  content_type = each("{flowed_type}; delsp=yes", `TEXT/Plain; DelSp="Yes"; Format=Flowed`)
+  document = each(
+    part(content_type, text),
+    encoded_part(content_type, "base64", codec.base64(text)),
+    encoded_part(content_type, "quoted-printable", text.replace(" \n", "=20\n")),
+    part("application/octet-stream; name=a.txt; format=flowed; delsp=yes", text),
+  )
+  message = each(
+    document,
+    multipart("mixed", [part("text/plain", "Hello"), document]),
+    part("message/rfc822", document),
+  )
+  expect contents(message) == ["B-1"]
+}
+
+test "only plain text that's marked as flowed is joined" {
+  content_type =
+    each("text/plain; delsp=yes", "text/plain; format=fixed", "text/csv; format=flowed")
+  expect contents(part(content_type, report("B- \n1"))) == ["B-"]
+  expect contents(part("{flowed_type}; delsp=no", report("B- \n1"))) == ["B- 1"]
+}
+
+test "a unit is noticed even if it was wrapped" {
+  text = "{report("A").replace(" mg/L", "")}All in p \npb"
+  expect contents(part("{flowed_type}; delsp=yes", text))
+    == [`sample A: the silica "12" has no unit, and may be in µg/L`]
+}

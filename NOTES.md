@@ -32,6 +32,8 @@ would also list a good deal of sound mail.
 5. A report with new readings for a known id is flagged as a conflict, and is still checked.
 6. A report that can't be read is listed, and never guessed at or counted as safe.
 7. A bare number is never judged when its message names another unit for that quantity.
+8. The width at which flowed mail was wrapped never changes a sample's id or readings, except that a
+   line with a known label and its value always starts a new line.
 
 ## Other rules
 - Sample ids are compared exactly, apart from spaces around them, so `b-1` isn't `B-1`. In a
@@ -56,6 +58,10 @@ would also list a good deal of sound mail.
 - A conflict is shown beside the first report of its id.
 - Quoted and forwarded reports count as reports, with the date of the message that carries them. An
   attached .eml file counts as forwarded mail.
+- In plain text that's marked format=flowed, a line that ends in a space goes on in the next line of
+  the same quote depth, as RFC 3676 says, and with delsp=yes that space is removed. That includes a
+  CSV or HTML file that was sent as text/plain. A line with a known label and its value always
+  starts a new line. So does the first line of a table or a uuencoded file, to keep rule 6.
 - If a body has several versions, such as plain and HTML, a report in any of them is checked, and
   counts once. If they give different readings for an id, that's a conflict.
 - What's unreadable in the version with fewer readable reports is left off the list only if it can

@@ -423,6 +423,21 @@ fn plain_text(text: Str) -> Text {
   text.replace("\u{a0}", " ").replace("\u{2082}", "2").replace("\r\n", "\n").replace("\r", "\n")
 }
 
+// Whether a line of flowed mail is too plainly the start of something to go on from the line above.
+// Joining the start of a table or a file to other text would keep it from being listed.
+pub fn stands_alone(source: Str, is_csv: Bool) -> Bool {
+  line = plain_text(source)
+  if starts_uuencoded_file(line) { return true }
+  if not labels.may_have_label(without_strokes(line)) { return false }
+  if is_header_line(line) { return true }
+  if labeled_value(line) is some(value) and not value.text.is_empty() { return true }
+
+  // With more cells, it could be the rest of a row, as in "Drum " and "sample,600,3".
+  is_csv
+    and line.split_in(column_breaks).filter(cell => not cell.is_blank()) is [label, _]
+    and labels.read_label(label).field() is not none
+}
+
 // A text, a page or a CSV file as rows of plain text, and the units that it names.
 pub type Document { rows: List<Row>, pub readonly named: Set<NamedUnit> }
 

@@ -4,6 +4,7 @@ import extra/mbox
 import extra/mime { Part }
 import ./amounts { NamedUnit }
 import ./extract { Document, Extracted, UnitContext }
+import ./flowed
 import ./html_rows
 import ./limits_file { Units }
 import ./review { Report }
@@ -206,13 +207,27 @@ fn extension(part: Part) -> Text {
   ((part.headers.file_name() else "").cut_last('.').1 else "").lower_ascii()
 }
 
+fn has_type_parameter(part: Part, name: Str, value: Str) -> Bool {
+  part.headers.param_lossy("content-type", name)?.lower_ascii() == value
+}
+
+// A CSV file or a page that was sent as plain text is wrapped like any other.
+fn unwrapped_text(part: Part, format: Format) -> Text {
+  text = part.text_lossy()
+  is_flowed = has_type_parameter(part, "format", "flowed")
+    and (format == :text or part.headers.content_type() == "text/plain")
+  if not is_flowed { return text }
+  deletes_space = has_type_parameter(part, "delsp", "yes")
+  flowed.unwrap(text, deletes_space, line => extract.stands_alone(line, is_csv: format == :csv))
+}
+
 fn decode_document(part: Part) -> Content {
   format = format_of(extension(part), part.headers.content_type())
     else return :unreadable("this kind of file can't be read")
 
   // A damaged transfer encoding can lose a digit unnoticed. A wrong charset can't, so it's let by.
   _ = part.decoded_body_strict() catch e { return :unreadable(e.message) }
-  text = part.text_lossy()
+  text = unwrapped_text(part, format)
   document = match format {
     :text => Document.of_text(text)
     :csv => Document.of_csv(text) catch e { return :unreadable(e.reason) }

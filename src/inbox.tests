@@ -463,12 +463,6 @@ test "markup and a message's other headers don't name units" {
 
 const flowed_type = "text/plain; format=flowed"
 
-fn samples_in(message: Str) -> List<review.Sample> {
-  inbox = received(message)
-  expect inbox.problems.is_empty()
-  inbox.reports.map(found => found.sample)
-}
-
 type Width = Int where 1 <= it <= 40
 type Depth = Int where 0 <= it <= 2
 
@@ -523,7 +517,12 @@ test "the width at which flowed mail was wrapped never changes a sample" (
   content_type = flowed_type
     + (if deletes_space { "; delsp=yes" } else { "" })
     + (if is_csv { "; name=a.csv" } else { "" })
-  expect samples_in(part(content_type, text.join(each("\n", "\r\n")))) == samples
+  inbox = received(part(content_type, text.join(each("\n", "\r\n"))))
+  expect inbox.reports.map(found => found.sample) == samples
+
+  // A cell such as "sample > silica" is listed as well as read, whether or not it's wrapped.
+  expect inbox.problems
+    == received(part(content_type.replace("flowed", "fixed"), lines.join("\n"))).problems
 }
 
 test "stray spaces at the ends of flowed lines never lose a report" (has_space: [Bool; 8]) {
@@ -543,7 +542,9 @@ test "stray spaces at the ends of flowed lines never lose a report" (has_space: 
     text.add("{line.replace("~", mark)}{if has_space[number] { " " } else { "" }}\n")
   }
 
-  expect samples_in(part("{flowed_type}; name={name}{each("", "; delsp=yes")}", text)) == [
+  inbox = received(part("{flowed_type}; name={name}{each("", "; delsp=yes")}", text))
+  expect inbox.problems.is_empty()
+  expect inbox.reports.map(found => found.sample) == [
     review.Sample { id: "A", pressure: 600, silica: 3 },
     review.Sample { id: "B", pressure: 900, silica: 4 },
   ]
@@ -577,4 +578,19 @@ test "a unit is noticed even if it was wrapped" {
   text = "{report("A").replace(" mg/L", "")}All in p \npb"
   expect contents(part("{flowed_type}; delsp=yes", text))
     == [`sample A: the silica "12" has no unit, and may be in µg/L`]
+}
+
+test "a stray space in flowed mail doesn't hide a pasted table or a uuencoded file" {
+  (other, reason) = each(
+    ("Sample,Pressure,Silica\nB,600,99", "a table in plain text can't be read"),
+    (uuencoded, "a uuencoded file in it can't be read"),
+  )
+  text = "{report("A")}See below \n{other}"
+  expect contents(encoded_part(flowed_type, "base64", codec.base64(text))) == ["A", reason]
+}
+
+test "a wrapped CSV row is joined even if its id ends in a label" {
+  rows = each("Drum \nsample,600,3", "\"Drum \nsample\",600,3")
+  expect contents(part("{flowed_type}; name=a.csv", "Sample,Pressure,Silica\n{rows}"))
+    == ["Drum sample"]
 }

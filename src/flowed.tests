@@ -1,0 +1,19 @@
+fn joined(text: Str, deletes_space: Bool) -> Text {
+  unwrap(text, deletes_space, line => line.starts_with("!"))
+}
+
+test joined {
+  "", false                     => ""
+  "a \r\nb \r\nc\r\nd ", false  => "a b c\nd "
+  "a \nb  \nc", true            => "ab c"
+  "a\t\nb", false               => "a\t\nb"
+  "a \n\nb", false              => "a \nb"
+  "a \n >b \n  c", false        => "a >b  c"
+  " \nb", false                 => " \nb"
+  "> a \n>b\n> \n> c", false    => "> a b\n> \n> c"
+  "a \n> b \n>> c \n> d", false => "a \n> b \n>> c \n> d"
+  "a \n-- \nb", true            => "a \n-- \nb"
+  "> a \n> -- \n> b", false     => "> a \n> -- \n> b"
+  "a \n -- \nb", false          => "a -- b"
+  "> a \n> !b \n> c", true      => "> a \n> !bc"
+}

@@ -44,12 +44,31 @@ fn Readings.silica(self) -> Int {
 data Written { id: Few, readings: Few? }
 type SomeWritten = List<Written> where 1 <= it.size <= 3
 type Layout = lines | csv | html
-data Document { layout: Layout, units: UnitChoice, reports: SomeWritten }
+
+type Quirk =
+  | bare_silica      // in the table's unit, which isn't written
+  | thousands_point  // if the silica is in µg/L
+  | ditto_marks      // for the notes of a CSV file's first two rows
+  | flowed           // if it's in lines
+
+data Document { layout: Layout, units: UnitChoice, reports: SomeWritten, quirk: Quirk? }
+
+fn Document.has_ditto_marks(self) -> Bool {
+  @quirk == :ditto_marks and @layout == :csv and @reports.size >= 2
+}
 
 type Body = single(Document) | plain_and_html(Document) | cover_note
 type Attachment = file(Document) | forwarded(Document) | pdf | logo
 type Attachments = List<Attachment> where it.size <= 2
-data Mail { hour: Few?, is_in_paris: Bool, body: Body, attachments: Attachments }
+
+data Mail {
+  hour: Few?,
+  is_in_paris: Bool,
+  subject_units: UnitChoice?,
+  body: Body,
+  attachments: Attachments,
+}
+
 type Mailbox = List<Mail> where it.size <= 8
 
 data LimitRow { pressure_step: PressureStep, silica_step: SilicaStep }
@@ -95,26 +114,49 @@ fn multipart(kind: Str, parts: [Text]) -> Text {
   part("multipart/{kind}; boundary={kind}", "{body}--{kind}--\n")
 }
 
+fn World.subject(self, mail: Mail) -> Text {
+  if mail.subject_units is some(units) { "Results in {@scales(units).1.symbol}" } else { "Results" }
+}
+
+fn World.silica_text(self, document: Document, readings: Readings) -> Text {
+  silica = readings.silica()
+  match document.quirk {
+    some(:bare_silica) => @scales(@table_units).1.write(silica)
+    some(:thousands_point) if document.units.is_ppb =>
+      "{silica / 1000}.{(silica % 1000).zero_pad(3)}"
+    else => @scales(document.units).1.write(silica)
+  }
+}
+
 // Returns the content type and the text.
 fn World.write(self, document: Document) -> (Text, Text) {
   (pressure_scale, silica_scale) = @scales(document.units)
   pressure_label = "Pressure ({pressure_scale.symbol})"
-  silica_label = "SiO2 ({silica_scale.symbol})"
-  rows = document.reports
-    .map(report => {
-      readings = @readings[report.readings else 0]
-      pressure = pressure_scale.write(readings.pressure())
-      silica = if report.readings is none { "" } else { silica_scale.write(readings.silica()) }
-      match document.layout {
-        :lines => "Sample ID: S{report.id}\nPressure: {pressure} {pressure_scale.symbol}\n{silica_label}: {silica}\n"
-        :csv => "{silica},S{report.id},{pressure}\n"
-        :html => "<tr><td>S{report.id}<td>{pressure}<td>{silica}"
-      }
+  silica_label = if document.quirk == :bare_silica {
+    "SiO2"
+  } else {
+    "SiO2 ({silica_scale.symbol})"
+  }
+
+  var rows = ""
+  for position, report in document.reports {
+    readings = @readings[report.readings else 0]
+    pressure = pressure_scale.write(readings.pressure())
+    silica = if report.readings is none { "" } else { @silica_text(document, readings) }
+    note = if document.has_ditto_marks() and position < 2 { "\"" } else { "" }
+    rows.add(match document.layout {
+      :lines => "Sample ID: S{report.id}\nPressure: {pressure} {pressure_scale.symbol}\n{silica_label}: {silica}\n"
+      :csv => "{silica},S{report.id},{pressure},{note}\n"
+      :html => "<tr><td>S{report.id}<td>{pressure}<td>{silica}"
     })
-    .join("")
+  }
+
   match document.layout {
+    // A blank reading ends in a space, which a sender of flowed mail takes off.
+    :lines if document.quirk == :flowed =>
+      ("text/plain; format=flowed; delsp=yes", rows.replace(" \n", "\n").replace("0", " \n0"))
     :lines => ("text/plain", rows)
-    :csv => ("text/csv", "{silica_label},sample,{pressure_label}\n{rows}")
+    :csv => ("text/csv", "{silica_label},sample,{pressure_label},note\n{rows}")
     :html =>
       ("text/html", "<table><tr><th>Sample<th>{pressure_label}<th>{silica_label}{rows}</table>")
   }
@@ -153,17 +195,50 @@ fn World.message(self, mail: Mail) -> Text {
   }
 
   content = if attachments.is_empty() { body } else { multipart("mixed", [body] + attachments) }
-  "From lab@lab.example\nSubject: Results\n{date}{content}\n\n"
+  "From lab@lab.example\nSubject: {@subject(mail)}\n{date}{content}\n\n"
 }
 
 pub fn World.mailbox_file(self) -> Text { @mailbox.map(mail => @message(mail)).join("") }
 
 data Found { message: Int, hour: Int?, id: Int, pressure: Int, silica: Int }
-data Contents { reports: List<Found> = [], problems: List<Text> = [] }
+data Contents { reports: List<Found> = [], bare_count: Int = 0, problems: List<Text> = [] }
 
 // A CSV body counts as an attachment with no name.
 fn Document.prefix_as_body(self) -> Str {
   if @layout == :csv { "attachment text/csv: " } else { "" }
+}
+
+// Returns a unit of silica that the mail names anywhere, and that isn't the table's.
+fn World.other_unit(self, mail: Mail) -> Text? {
+  var documents = List<Document>()
+  if mail.body is :single(document) | :plain_and_html(document) { documents.push(document) }
+  for attachment in mail.attachments {
+    if attachment is :file(document) | :forwarded(document) { documents.push(document) }
+  }
+
+  var named =
+    documents.filter(document => document.quirk != :bare_silica).map(document => document.units)
+  if mail.subject_units is some(units) { named.push(units) }
+  @scales(try named.first_where(units => units.is_ppb != @table_units.is_ppb)).1.symbol
+}
+
+fn World.refusal(self, mail: Mail, document: Document, position: Int) -> Text? {
+  if document.has_ditto_marks() and position == 0 { return "a quoted cell may hide other rows" }
+  readings = document.reports[position].readings else return "the silica is missing"
+  silica = @silica_text(document, @readings[readings])
+  if document.quirk == :bare_silica and @other_unit(mail) is some(unit) {
+    return "the silica \"{silica}\" has no unit, and may be in {unit}"
+  }
+
+  if document.quirk == :thousands_point and document.units.is_ppb {
+    return "the silica (µg/L) \"{silica}\" has a point that could mark thousands or decimals"
+  }
+
+  none
+}
+
+fn World.add_problem(self, edit contents: Contents, message: Int, reason: Str) {
+  contents.problems.push("#{message} {@subject(@mailbox[message - 1])} {reason}")
 }
 
 fn World.add_document(
@@ -173,22 +248,23 @@ fn World.add_document(
   document: Document,
   prefix: Str,
 ) {
-  for report in document.reports {
-    if report.readings is some(position) {
-      readings = @readings[position]
-      hour = @mailbox[message - 1].hour.map(hour => Int(hour))
-      contents.reports.push(Found {
-        message,
-        hour,
-        id: report.id,
-        pressure: readings.pressure(),
-        silica: readings.silica(),
-      })
-    } else {
-      contents.problems.push(
-        "#{message} Results {prefix}sample S{report.id}: the silica is missing"
-      )
+  mail = @mailbox[message - 1]
+  for position, report in document.reports {
+    if document.has_ditto_marks() and position == 1 { continue }
+    if @refusal(mail, document, position) is some(reason) {
+      @add_problem(edit contents, message, "{prefix}sample S{report.id}: {reason}")
+      continue
     }
+
+    readings = @readings[report.readings else panic("it would have been refused")]
+    if document.quirk == :bare_silica { contents.bare_count += 1 }
+    contents.reports.push(Found {
+      message,
+      hour: mail.hour.map(hour => Int(hour)),
+      id: report.id,
+      pressure: readings.pressure(),
+      silica: readings.silica(),
+    })
   }
 }
 
@@ -199,9 +275,10 @@ fn World.contents(self) -> Contents {
     match mail.body {
       :single(document) =>
         @add_document(edit contents, message, document, document.prefix_as_body())
-      :plain_and_html(document) => @add_document(edit contents, message, document, "")
+      :plain_and_html(document) =>
+        @add_document(edit contents, message, Document { ..document, layout: :lines }, "")
       :cover_note => if mail.attachments.all(attachment => attachment is :logo) {
-        contents.problems.push("#{message} Results no report was found")
+        @add_problem(edit contents, message, "no report was found")
       }
     }
 
@@ -214,8 +291,10 @@ fn World.contents(self) -> Contents {
           document,
           "attachment mail: {document.prefix_as_body()}",
         )
-        :pdf => contents.problems.push(
-          "#{message} Results attachment scan.pdf: this kind of file can't be read"
+        :pdf => @add_problem(
+          edit contents,
+          message,
+          "attachment scan.pdf: this kind of file can't be read",
         )
         :logo => {}
       }
@@ -242,7 +321,7 @@ fn counted(count: Int, noun: Str) -> Text { "{count} {noun}{if count == 1 { "" }
 // Returns the exit code, and the output with one space between its columns.
 pub fn World.expected(self) -> (Int, Text) {
   (pressure, silica) = @scales(@table_units)
-  Contents { reports, problems } = @contents()
+  Contents { reports, bare_count, problems } = @contents()
   var at_risk = List<Text>()
   var conflicts = List<Text>()
   var outside = List<Text>()
@@ -281,8 +360,10 @@ pub fn World.expected(self) -> (Int, Text) {
   pressures = @rows().map(row => row.0).sorted().map(number => pressure.write(number))
   range = "{pressures[0]} to {pressures[pressures.size - 1]} {pressure.symbol}"
   headings = "Message Sent (UTC) Sample Pressure ({pressure.symbol}) Silica ({silica.symbol})"
+  notice = "In {counted(bare_count, "report")}, a reading had no unit and was taken to be in the table's.\n"
   output = "Found {counted(reports.size, "report")} in {counted(@mailbox.size, "message")}: "
     + "{reports.size - copies.size} kept, {at_risk.size} at risk.\n"
+    + (if bare_count == 0 { "" } else { notice })
     + section("At risk of steam carryover", "{headings} Limit ({silica.symbol})", at_risk)
     + section("Conflicts", "{headings} First reported as", conflicts)
     + section("Not checked: pressure outside {range}", headings, outside)

@@ -1,28 +1,7 @@
 # Notes
 
 ## Open questions about the spec
-- **What does a report look like?** The spec gives no layout, so the tool reads the ones in
-  README.md, and lists the mail that it can't read for a person to check.
-- **What does "earliest" go by?** We use the message's Date header, since an export needn't be in
-  order. If that's missing or has no known time zone, we use the date on the mailbox's "From " line.
-  Mail with neither comes last, and ties keep the mailbox's order.
-- **A lab sends readings A, then B, then A again. Is the third a duplicate or a conflict?** The spec
-  makes it both. We drop it as a duplicate of the first, and B stays flagged as the conflict.
-- **Which side of a conflict is right?** The tool can't know, so it checks both against the limit.
-- **A body's plain and HTML versions differ. Which is right?** The tool can't know, so it checks the
-  reports in both. A plain version that garbles a reading can therefore raise a false conflict.
-
-In each case below, a sample at risk can end all clear. Listing the mail would prevent that, but
-would also list a good deal of sound mail.
-- **Whose reading is a line that says just "Silica"?** We give it to the id above it, even below a
-  heading such as "Feedwater", if that sample has no other. Likewise we don't see a column heading
-  such as "Limit" in plain text, or that a table whose header has no known label is a new one.
-- **Is a table in a plain body the same as the one in its HTML version?** We take it to be, if the
-  HTML has a report that the plain version lacks. So a row that's only in the plain table is missed.
-- **Can a picture that's shown in the body be a scanned report?** We take it for a logo, so it's
-  missed if its message has a readable report too.
-- **Should all text beside a readable report be listed?** We pass over prose such as "B-2 came out
-  at 99 ppm silica", and a layout with fewer than two labels that are known and stand apart.
+None.
 
 ## Rules that must always hold
 1. A sample is flagged exactly when its silica exceeds the limit at its pressure.
@@ -36,6 +15,14 @@ would also list a good deal of sound mail.
    line with a known label and its value always starts a new line.
 
 ## Other rules
+- The tool reads the layouts in README.md, and lists the mail that it can't read for a person to
+  check. What it can miss is under "Limits" there, and is meant to stay as it is.
+- "Earliest" goes by the message's Date header. If that's missing or has no known time zone, it goes
+  by the date on the mailbox's "From " line. Mail with neither comes last, and ties keep the
+  mailbox's order.
+- If a lab sends readings A, then B, then A again, the third is dropped as a duplicate of the first,
+  and B stays flagged as the conflict.
+- Both sides of a conflict are checked against the limit.
 - Sample ids are compared exactly, apart from spaces around them, so `b-1` isn't `B-1`. In a
   labeled line, a pair of stars is bold type and is left out, so `*B-1*` is `B-1`, but `B-1*` isn't.
 - Readings are compared by value in the table's units, so 0.5 ppm is the same as 500 ppb.
@@ -63,7 +50,8 @@ would also list a good deal of sound mail.
   CSV or HTML file that was sent as text/plain. A line with a known label and its value always
   starts a new line. So does the first line of a table or a uuencoded file, to keep rule 6.
 - If a body has several versions, such as plain and HTML, a report in any of them is checked, and
-  counts once. If they give different readings for an id, that's a conflict.
+  counts once. If they give different readings for an id, that's a conflict, even if the plain
+  version has only garbled one.
 - What's unreadable in the version with fewer readable reports is left off the list only if it can
   be a mangled copy: each such item needs a report that only the other version has read, with the
   same id if it has one. A tie goes to the version with more unreadable reports, and then the first.
@@ -87,6 +75,5 @@ would also list a good deal of sound mail.
 - Signatures, contact cards and pictures embedded in a body are passed over without being listed.
 - A malformed or cut-off message is listed, and the reports that can be read in it are still checked.
   A part with damaged Base64, or a CSV file with an unclosed quote, is listed and not read at all.
-  A cut at the end of a line can't be seen unless the message has several parts.
 - A table with no rows, a bad row or a repeated pressure stops the run. One row is enough.
 - Ids, subjects and other quoted text are cut to 80 bytes for display.

@@ -67,10 +67,29 @@ text has several, each has to begin with its id.
 Readings are converted to the table's units, except between psi and the metric ones, which can't be
 done exactly. Such a reading is listed under "couldn't be read". So is an incomplete report, a
 reading like `<0.5`, a PDF or a spreadsheet, a table in plain text, and a message with no report.
-Lines with other labels are ignored. So a report in another layout can go unnoticed if it's in a
-body whose message has a readable report too, or shares an attachment with one. It's listed if two
-of its labels are known and are set apart from other words by marks, numbers or gaps of two spaces.
-NOTES.md begins with the other cases in which the tool can be misled.
+Lines with other labels are ignored, and the wrapped lines of format=flowed mail are joined again.
+
+A number with no unit is taken to be in the table's, and the output says so. It's listed instead if
+its message names another unit for that quantity, in its subject, its body, an attachment's name or
+an attachment that's read. Silica such as `1.200 ppb` is listed too, as the point could mark
+thousands, and so is a CSV row with a quoted cell that may hide other rows. NOTES.md has the details.
+
+## Limits
+In each of these cases, a sample at risk can end all clear.
+- A "Silica" line goes to the id above it, whatever heading comes between. So one below "Feedwater"
+  is taken for the boiler's, if that sample has no other. The same goes for "Feedwater silica: 0.02"
+  if it was wrapped after its first word. Nor does the tool see a column heading such as "Limit" in
+  plain text, or that a table whose header has no known label is a new one.
+- A row that's only in a plain version's table is missed. That table is taken to be the one in the
+  body's HTML version, if the HTML has a report that the plain version lacks.
+- A picture embedded in the body is taken for a logo. So a scanned report there is missed, if its
+  message has a readable report too.
+- Prose or an unknown layout beside a readable report is missed, as "B-2 came out at 99 ppm silica"
+  is. That's in a body whose message has a readable report, or in an attachment that has one. A
+  layout is listed if two of its labels are known and are set apart from other words by marks,
+  numbers or gaps of two spaces.
+- A cut at the end of a line can't always be seen. It's only noticed if the message has several
+  parts.
 
 ## What's proved and what's tested
 These are proved, for any table and any reports once they've been read:
@@ -97,6 +116,8 @@ These steps of reading are proved too:
   unit are only tested.
 - Each row that's taken to be below a header gives one sample or one unreadable item, and a report
   with a missing or repeated field never gives a sample. Finding the rows and fields is only tested.
+- The step that reads a pressure or a silica level refuses a bare number if it's told of another
+  unit for that quantity. Finding a message's units and passing them to that step are only tested.
 - Merging the versions of a body loses no report that was read, and adds none. An unreadable item is
   dropped only if the other version has read a further report, with the same id if the item has one.
   That's taken to be the same report, which the tool can't be sure of. That an item with a labeled
@@ -105,8 +126,9 @@ These steps of reading are proved too:
   attachment that the tool tries to read. Finding the messages and attachments is only tested.
 
 So it isn't proved that every report in the mail is found, or that each id and reading is taken from
-the right place. That is only tested, as are reading the dates and the table's file. The tests use
-generated lines, CSV and HTML tables, attachments and body versions, with unreadable reports among
-them. They compare the whole output and the exit code with a plain model, on generated tables and
-mailboxes in every unit, and run the built program on 100,000 reports. The proofs cover runs that
-finish, and don't rule out a crash.
+the right place. That is only tested, as are reading the dates and the table's file, noticing stray
+quotes and unclear points, and joining flowed lines. The tests use generated lines, CSV and HTML
+tables, attachments and body versions, with unreadable reports among them. They compare the whole
+output and the exit code with a plain model, on generated tables and mailboxes in every unit, and
+run the built program on 100,000 reports. The proofs cover runs that finish, and don't rule out a
+crash.

@@ -48,7 +48,8 @@ None.
 - In plain text that's marked format=flowed, a line that ends in a space goes on in the next line of
   the same quote depth, as RFC 3676 says, and with delsp=yes that space is removed. That includes a
   CSV or HTML file that was sent as text/plain. A line with a known label and its value always
-  starts a new line. So does the first line of a table or a uuencoded file, to keep rule 6.
+  starts a new line. To keep rule 6, so does the start of a uuencoded file, and a table's header
+  that begins with one of its three labels.
 - If a body has several versions, such as plain and HTML, a report in any of them is checked, and
   counts once. If they give different readings for an id, that's a conflict, even if the plain
   version has only garbled one.

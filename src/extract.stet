@@ -429,13 +429,15 @@ pub fn stands_alone(source: Str, is_csv: Bool) -> Bool {
   line = plain_text(source)
   if starts_uuencoded_file(line) { return true }
   if not labels.may_have_label(without_strokes(line)) { return false }
-  if is_header_line(line) { return true }
   if labeled_value(line) is some(value) and not value.text.is_empty() { return true }
 
-  // With more cells, it could be the rest of a row, as in "Drum " and "sample,600,3".
-  is_csv
-    and line.split_in(column_breaks).filter(cell => not cell.is_blank()) is [label, _]
-    and labels.read_label(label).field() is not none
+  // Joining only changes the first cell, so it does no harm unless that's a label.
+  cells = without_marks(line).split_in(column_breaks)
+  if labels.read_label(cells[0]).field() is none { return false }
+
+  // In a CSV file, two cells are a label and its value. More could be the rest of a row, as in
+  // "Drum " and "sample,600,3".
+  is_header_line(line) or is_csv and cells.count(cell => not cell.is_blank()) == 2
 }
 
 // A text, a page or a CSV file as rows of plain text, and the units that it names.

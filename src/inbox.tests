@@ -594,3 +594,8 @@ test "a wrapped CSV row is joined even if its id ends in a label" {
   expect contents(part("{flowed_type}; name=a.csv", "Sample,Pressure,Silica\n{rows}"))
     == ["Drum sample"]
 }
+
+test "a CSV header is joined even if all its labels come after the wrap" {
+  text = "Date,Lab \nref,Sample,Pressure,Silica\n4 Jan,7,A,600,3"
+  expect contents(part("{flowed_type}; name=a.csv", text)) == ["A"]
+}

@@ -72,7 +72,7 @@ Lines with other labels are ignored, and the wrapped lines of format=flowed mail
 A number with no unit is taken to be in the table's, and the output says so. It's listed instead if
 its message names another unit for that quantity, in its subject, its body, an attachment's name or
 an attachment that's read. Silica such as `1.200 ppb` is listed too, as the point could mark
-thousands, and so is a CSV row with a quoted cell that may hide other rows. NOTES.md has the details.
+thousands, and so is a CSV row with a quoted cell that may hide other rows. NOTES.md says more.
 
 ## Limits
 In each of these cases, a sample at risk can end all clear.

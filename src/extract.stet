@@ -20,10 +20,6 @@ pub data Extracted {
   problems: List<Unreadable> = [],
 }
 
-pub fn Extracted.of_problem(reason: Str) -> Extracted {
-  Extracted { problems: [Unreadable { reason }] }
-}
-
 pub fn Extracted.add_problem(edit self, reason: Str, take topic: Topic = :nothing) {
   @problems.push(Unreadable { reason, topic })
 }

@@ -5,6 +5,10 @@ const units = Units { pressure: :psi, silica: :ppm }
 
 fn sample(id: Str, pressure: Amount, silica: Amount) -> Sample { Sample { id, pressure, silica } }
 
+fn Extracted.of_problem(reason: Str) -> Extracted {
+  Extracted { problems: [Unreadable { reason }] }
+}
+
 fn Document.alone(self, wanted: Units) -> Extracted {
   @reports(UnitContext { wanted, named: Set() })
 }

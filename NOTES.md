@@ -1,10 +1,16 @@
 # Notes
 
 ## Open questions about the spec
-None.
+- Should a sign in a cell of its own also be listed in a table that has a silica column? The ticket
+  only asks for that where there's one analyte to a row. So `>` in a "Prefix" column beside
+  "Silica" is still ignored, and the number is judged as it stands.
+- Should the unit in a heading such as "Result (ppb)" be given to the results below it? For now it
+  only counts as a unit that the message names, so a bare result is listed unless it's the table's.
 
 ## Rules that must always hold
-1. A sample is flagged exactly when its silica exceeds the limit at its pressure.
+1. A sample is flagged exactly when its silica exceeds the limit at its pressure. A bound is flagged
+   exactly when every level that it allows exceeds the limit, and is counted safe exactly when none
+   does.
 2. A limit always lies between the two table limits that bracket the pressure.
 3. A pressure outside the table is reported, and never given a limit.
 4. A report is dropped only if an earlier one has the same id and readings, and the earliest is kept.
@@ -13,6 +19,10 @@ None.
 7. A bare number is never judged when its message names another unit for that quantity.
 8. The width at which flowed mail was wrapped never changes a sample's id or readings, except that a
    line with a known label and its value always starts a new line.
+9. A report has the same id, readings and verdict in every layout, and under any label with the same
+   meaning. A reading never goes to another id.
+10. Every pressure or silica row of a table with one analyte to a row is part of a report that's
+    found or listed.
 
 ## Other rules
 - The tool reads the layouts in README.md, and lists the mail that it can't read for a person to
@@ -25,10 +35,12 @@ None.
 - Both sides of a conflict are checked against the limit.
 - Sample ids are compared exactly, apart from spaces around them, so `b-1` isn't `B-1`. In a
   labeled line, a pair of stars is bold type and is left out, so `*B-1*` is `B-1`, but `B-1*` isn't.
-- Readings are compared by value in the table's units, so 0.5 ppm is the same as 500 ppb.
+- Readings are compared by value in the table's units, so 0.5 ppm is the same as 500 ppb. The sign
+  is part of the reading, so `<0.5`, `0.5` and `>0.5` conflict with each other.
 - A reading is never rounded. One that's negative, has more than 6 decimal places in the table's
   unit, or is above about 9 trillion, is listed as unreadable.
-- A limit is shown rounded down to 6 places, which never changes a verdict.
+- A limit is shown rounded down to 6 places, but verdicts go by the exact one. So `>113.333333`
+  needs a look against a limit of 113⅓, though that's shown as 113.333333.
 - A comma in a number is a decimal mark, except in a form like 1,500. That is 1500 in psi and kPa,
   and is refused as unclear in other units.
 - A point is a decimal mark, except that a report's silica in µg/L or ppb, stated or assumed, is
@@ -49,7 +61,7 @@ None.
   the same quote depth, as RFC 3676 says, and with delsp=yes that space is removed. That includes a
   CSV or HTML file that was sent as text/plain. A line with a known label and its value always
   starts a new line. To keep rule 6, so does the start of a uuencoded file, and a table's header
-  that begins with one of its three labels.
+  that begins with one of its labels.
 - If a body has several versions, such as plain and HTML, a report in any of them is checked, and
   counts once. If they give different readings for an id, that's a conflict, even if the plain
   version has only garbled one.
@@ -65,7 +77,14 @@ None.
   joined several rows. A header with such a cell is listed too. The other rows are still checked.
 - An id is listed as unreadable if its label is just "Sample" with something in brackets, or if its
   line goes on after a gap of two spaces or to another field, as in "B-1, Date: 4 Jan".
-- In a table, a row with no numbers and a label in place of a value starts another table.
+- In a table, a row with no numbers and a label in place of a value starts another table. With one
+  analyte to a row, those places are the id and the result.
+- With one analyte to a row, each reading that has a blank id is listed by itself. So is a row that
+  doesn't line up or may hide others, whatever its analyte, and its id is judged by its other rows.
+  Reports and listed rows come in the order of their first rows.
+- There, `<=`, `>=`, `≤` or `≥` alone in a cell of a reading's row is listed as `<` and `>` are, to
+  keep rule 6. That reason comes before any other about the report's readings.
+- A header with two sample, analyte, result, unit or pressure columns doesn't start such a table.
 - If labels run down a table's first column, each value has to be in the very next cell. A reading
   with a number in the cell after it is listed as unreadable.
 - A text, a file or a table's cell is listed if two of the three kinds of label stand alone in it
@@ -77,4 +96,8 @@ None.
 - A malformed or cut-off message is listed, and the reports that can be read in it are still checked.
   A part with damaged Base64, or a CSV file with an unclosed quote, is listed and not read at all.
 - A table with no rows, a bad row or a repeated pressure stops the run. One row is enough.
+- The file of labels is separated by commas. Its header and meanings may be in either case, its
+  blank rows are passed over, and it may have no rows, or repeat a label with the same meaning.
+- An added label is refused if it names a unit anywhere, even one that can't be converted, except
+  as "bar code". Its accented letters match in either case. It doesn't count in the table of limits.
 - Ids, subjects and other quoted text are cut to 80 bytes for display.

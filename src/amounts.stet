@@ -8,6 +8,18 @@ pub type Amount = Number where it >= 0
 
 pub fn show(amount: Amount) -> Text { amount.text().without_trailing_zeros() }
 
+pub table Sign | mark: Str {
+  exactly      | ""
+  below        | "<"
+  above        | ">"
+}
+
+// A silica result. A lab gives a bound, such as "<0.5", when the level is out of its range. No
+// level is below zero, so "<0" says nothing.
+pub data Level { amount: Amount, sign: Sign = :exactly } where sign != :below or amount > 0
+
+pub fn show_level(level: Level) -> Text { "{level.sign.mark}{show(level.amount)}" }
+
 // The units of one family differ by powers of ten, so they convert without rounding.
 pub table Family | is_pressure: Bool {
   psi            | true

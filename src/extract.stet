@@ -1,7 +1,7 @@
 // Pulls samples out of one document, such as a message's text, and describes what it can't read.
 import csv
 import unicode
-import ./amounts { NamedUnit, Reading, Unit }
+import ./amounts { Level, NamedUnit, Reading, Unit }
 import ./labels { Field, Label }
 import ./limits_file { Units }
 import ./review { Sample }
@@ -139,7 +139,7 @@ fn Extracted.add_report(edit self, values: [Value], units: UnitContext) {
     return
   }
 
-  sample = Sample { id, pressure: pressure.amount, silica: silica.amount }
+  sample = Sample { id, pressure: pressure.amount, silica: Level { amount: silica.amount } }
   if pressure.is_unit_assumed or silica.is_unit_assumed { @with_assumed_unit.push(sample) }
   @samples.push(sample)
 }

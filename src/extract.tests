@@ -3,7 +3,9 @@ import ./html_rows
 
 const units = Units { pressure: :psi, silica: :ppm }
 
-fn sample(id: Str, pressure: Amount, silica: Amount) -> Sample { Sample { id, pressure, silica } }
+fn sample(id: Str, pressure: Amount, silica: Amount) -> Sample {
+  Sample { id, pressure, silica: Level { amount: silica } }
+}
 
 fn Extracted.of_problem(reason: Str) -> Extracted {
   Extracted { problems: [Unreadable { reason }] }
@@ -293,7 +295,7 @@ test "a reading with no header comes right after its label, and no number follow
   }
 
   if extracted.samples is [found] {
-    expect cells.first() == :number(found.silica) and cells.get(1) is not some(:number(_))
+    expect cells.first() == :number(found.silica.amount) and cells.get(1) is not some(:number(_))
   }
 }
 
@@ -511,7 +513,7 @@ test "a whole number of ppb is read as itself or listed, however its thousands a
   extracted = read_silica(number, unit, wanted)
   if number == "{ppb}" {
     expect extracted.samples is [found]
-      and found.silica.units == ppb * if wanted == :ppb { 1_000_000 } else { 1_000 }
+      and found.silica.amount.units == ppb * if wanted == :ppb { 1_000_000 } else { 1_000 }
   } else {
     expect extracted.samples.is_empty() and extracted.problems.size == 1
   }

@@ -6,7 +6,7 @@ fn contents(source: Str) -> List<Text> {
   units = extract.UnitContext { wanted: Units { pressure: :psi, silica: :ppm }, named: Set() }
   extracted = extract.Document.of_rows(parse(source)).reports(units)
   extracted.samples.map(
-    sample => "{sample.id} {amounts.show(sample.pressure)} {amounts.show(sample.silica)}"
+    sample => "{sample.id} {amounts.show(sample.pressure)} {amounts.show_level(sample.silica)}"
   ) + extracted.reasons()
 }
 

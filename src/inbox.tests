@@ -33,7 +33,8 @@ test "a body is decoded" {
   content_type = each("text/plain; charset=iso-8859-1", "text/plain")
   [found] = received(encoded_part(content_type, "quoted-printable", latin1)).reports
     else panic("there's one report")
-  expect found.sample == review.Sample { id: "Köln", pressure: 600, silica: 0.12 }
+  expect found.sample
+    == review.Sample { id: "Köln", pressure: 600, silica: amounts.Level { amount: 0.12 } }
 }
 
 test "the body, attached text and forwarded mail are each read once" {
@@ -247,7 +248,8 @@ test "a version with another silica reading never passes unseen" (
     return
   }
 
-  expect not inbox.problems.is_empty() or inbox.reports.any(found => found.sample.silica == 99)
+  expect not inbox.problems.is_empty()
+    or inbox.reports.any(found => found.sample.silica.amount == 99)
 }
 
 // A file with the report "Sample: U", "Pressure: 600" and "Silica: 99".
@@ -344,7 +346,7 @@ test "an id reads as it looks, however the lines are set in bold" {
 
   inbox = received(part("text/plain", "{lines.join("\n")} ppm"))
   expect inbox.reports.map(found => found.sample)
-    == [review.Sample { id, pressure: 600, silica: 12 }]
+    == [review.Sample { id, pressure: 600, silica: amounts.Level { amount: 12 } }]
 }
 
 test "an id reads as it looks, however its HTML is written" {
@@ -499,17 +501,17 @@ test "the width at which flowed mail was wrapped never changes a sample" (
   samples = reports.map(((words, pressure, silica)) => review.Sample {
     id: words.map(word => id_words[word]).join(" "),
     pressure: amounts.Number.units(Int(pressure) * 100_000),
-    silica: amounts.Number.units(Int(silica) * 10_000),
+    silica: amounts.Level { amount: amounts.Number.units(Int(silica) * 10_000) },
   })
 
   lines = if is_csv {
     [Text("Sample,Pressure (psig),Silica (mg/L)")]
-      + samples.map(sample => "\"{sample.id}\",{sample.pressure},{sample.silica}")
+      + samples.map(sample => "\"{sample.id}\",{sample.pressure},{sample.silica.amount}")
   } else {
     samples.flat_map(sample => [
       "Sample ID: {sample.id}",
       "Drum pressure: {sample.pressure} psig",
-      "Silica (mg/L): {sample.silica}",
+      "Silica (mg/L): {sample.silica.amount}",
     ])
   }
 
@@ -545,8 +547,8 @@ test "stray spaces at the ends of flowed lines never lose a report" (has_space: 
   inbox = received(part("{flowed_type}; name={name}{each("", "; delsp=yes")}", text))
   expect inbox.problems.is_empty()
   expect inbox.reports.map(found => found.sample) == [
-    review.Sample { id: "A", pressure: 600, silica: 3 },
-    review.Sample { id: "B", pressure: 900, silica: 4 },
+    review.Sample { id: "A", pressure: 600, silica: amounts.Level { amount: 3 } },
+    review.Sample { id: "B", pressure: 900, silica: amounts.Level { amount: 4 } },
   ]
 }
 

@@ -1,5 +1,5 @@
 // The table of silica limits, and the rule that judges a sample by it.
-import ./amounts { Amount, Number }
+import ./amounts { Amount, Level, Number }
 
 // One row of the table: the most silica that's allowed at a drum pressure.
 pub data Point { pressure: Amount, limit: Amount }
@@ -39,70 +39,117 @@ pub fn Table.highest_pressure(self) -> Amount {
   @points[@points.size - 1].pressure
 }
 
-// Whether `silica` is above the straight line from `low` to `high`, in exact arithmetic.
-spec fn is_above_line(low: Point, high: Point, pressure: Amount, silica: Amount) -> Bool {
+// The exact limit may have more places than a reading. A reading exceeds it exactly when it exceeds
+// `rounded_down`, and reaches it exactly when it reaches `rounded_up`. Rounding to the nearest
+// would lose that.
+pub data Limit { rounded_down: Amount, rounded_up: Amount }
+
+// Has the sign of how far `silica` is above the straight line from `low` to `high`, in exact
+// arithmetic.
+spec fn height_over_line(low: Point, high: Point, pressure: Amount, silica: Amount) -> Int {
   (silica.units - low.limit.units) * (high.pressure.units - low.pressure.units)
-    > (high.limit.units - low.limit.units) * (pressure.units - low.pressure.units)
+    - (high.limit.units - low.limit.units) * (pressure.units - low.pressure.units)
 }
 
-spec fn is_between(limit: Amount, low: Point, high: Point) -> Bool {
-  low.limit <= limit <= high.limit or high.limit <= limit <= low.limit
+spec fn is_between(limit: Limit, low: Point, high: Point) -> Bool {
+  low.limit <= limit.rounded_down <= limit.rounded_up <= high.limit
+    or high.limit <= limit.rounded_down <= limit.rounded_up <= low.limit
 }
 
-// Rounds down. A reading has no more places than the result, so it exceeds the result exactly when
-// it exceeds the unrounded limit. Rounding to the nearest would lose that.
-fn interpolate(low: Point, high: Point, pressure: Amount) -> Amount {
+spec fn is_on_line(limit: Limit, low: Point, high: Point, pressure: Amount) -> Bool {
+  every silica: Amount {
+    (silica > limit.rounded_down) == (height_over_line(low, high, pressure, silica) > 0)
+      and (silica >= limit.rounded_up) == (height_over_line(low, high, pressure, silica) >= 0)
+  }
+}
+
+fn interpolate(low: Point, high: Point, pressure: Amount) -> Limit {
   require low.pressure < high.pressure, low.pressure <= pressure <= high.pressure
   claim is_between(result, low, high)
-  claim every silica: Amount {
-    (silica > result) == is_above_line(low, high, pressure, silica)
-  }
+  claim is_on_line(result, low, high, pressure)
 
   past_low = i128(pressure.units - low.pressure.units)
   before_high = i128(high.pressure.units - pressure.units)
   weighted = i128(low.limit.units) * before_high + i128(high.limit.units) * past_low
-  Number.units(Int(weighted / (past_low + before_high)))
+  width = past_low + before_high
+  millionths = Int(weighted / width)
+  Limit {
+    rounded_down: Number.units(millionths),
+    rounded_up: Number.units(if weighted % width == 0 { millionths } else { millionths + 1 }),
+  }
 }
 
 // Returns none if the pressure is outside the table.
-pub fn Table.limit_at(self, pressure: Amount) -> Amount? {
+pub fn Table.limit_at(self, pressure: Amount) -> Limit? {
   claim (result is none)
     == (@points.all(point => pressure < point.pressure)
       or @points.all(point => pressure > point.pressure))
   claim every point in @points {
-    if point.pressure == pressure { result == point.limit }
+    if point.pressure == pressure {
+      result == Limit { rounded_down: point.limit, rounded_up: point.limit }
+    }
   }
 
   claim every i in 1..@points.size {
     if @points[i - 1].pressure < pressure < @points[i].pressure {
       result is some(limit)
         and is_between(limit, @points[i - 1], @points[i])
-        and every silica: Amount {
-          (silica > limit) == is_above_line(@points[i - 1], @points[i], pressure, silica)
-        }
+        and is_on_line(limit, @points[i - 1], @points[i], pressure)
     }
   }
 
   at = try @points.find_where(point => point.pressure >= pressure)
-  if @points[at].pressure == pressure { return @points[at].limit }
+  high = @points[at]
+  if high.pressure == pressure {
+    return Limit { rounded_down: high.limit, rounded_up: high.limit }
+  }
+
   if at == 0 { return none }
-  interpolate(@points[at - 1], @points[at], pressure)
+  interpolate(@points[at - 1], high, pressure)
 }
 
-pub type Verdict = within_limit | at_risk(limit: Amount) | outside_table
+// A verdict has the limit as it's shown, which is rounded down.
+pub type Verdict =
+  | within_limit
+  | at_risk(limit: Amount)
+  | either_side(limit: Amount)  // a bound that allows levels on both sides of the limit
+  | outside_table
 
-pub fn Table.judge(self, pressure: Amount, silica: Amount) -> Verdict {
+pub spec fn is_surely_over(silica: Level, limit: Limit) -> Bool {
+  silica.sign == :exactly and silica.amount > limit.rounded_down
+    or silica.sign == :above and silica.amount >= limit.rounded_up
+}
+
+pub spec fn is_surely_within(silica: Level, limit: Limit) -> Bool {
+  silica.sign != :above and silica.amount <= limit.rounded_down
+}
+
+pub fn Table.judge(self, pressure: Amount, silica: Level) -> Verdict {
   claim match result {
-    :within_limit => @limit_at(pressure) is some(limit) and silica <= limit
-    :at_risk(limit) => @limit_at(pressure) == limit and silica > limit
+    :within_limit => @limit_at(pressure) is some(limit) and is_surely_within(silica, limit)
+    :at_risk(shown) => @limit_at(pressure) is some(limit)
+      and shown == limit.rounded_down
+      and is_surely_over(silica, limit)
+    :either_side(shown) => @limit_at(pressure) is some(limit)
+      and shown == limit.rounded_down
+      and not is_surely_within(silica, limit)
+      and not is_surely_over(silica, limit)
     :outside_table => @limit_at(pressure) is none
   }
 
   // Silica that the table allows at no pressure never passes, and silica that it allows at every
   // pressure never raises an alarm.
-  claim if @points.all(point => silica > point.limit) { result is not :within_limit }
-  claim if @points.all(point => silica <= point.limit) { result is not :at_risk(_) }
+  claim if @points.all(point => silica.amount > point.limit) { result is not :within_limit }
+  claim if silica.sign != :above and @points.all(point => silica.amount <= point.limit) {
+    result is not :at_risk(_)
+  }
 
   limit = @limit_at(pressure) else return :outside_table
-  if silica > limit { :at_risk(limit) } else { :within_limit }
+  shown = limit.rounded_down
+  match silica.sign {
+    :exactly | :below if silica.amount <= limit.rounded_down => :within_limit
+    :exactly => :at_risk(shown)
+    :above if silica.amount >= limit.rounded_up => :at_risk(shown)
+    :below | :above => :either_side(shown)
+  }
 }

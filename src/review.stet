@@ -1,9 +1,9 @@
 // Decides which reports are resent copies, which conflict, and which show a risk of carryover.
-import ./amounts { Amount }
+import ./amounts { Amount, Level }
 import ./limits { Table, Verdict }
 
 // Two reports are duplicates when their samples are equal.
-pub data Sample { id: Text, pressure: Amount, silica: Amount }
+pub data Sample { id: Text, pressure: Amount, silica: Level }
 
 // `message` is the position in the mailbox of the message that held the report, from 0.
 pub data Report { sample: Sample, message: Size, sent_at: Moment? }

@@ -8,7 +8,7 @@ fn plant_table() -> Table {
 fn reviewed(sent: [(Str, Amount, Int?)]) -> List<Entry> {
   var reports = List<Report>()
   for message, (id, silica, second) in sent {
-    sample = Sample { id, pressure: 750, silica }
+    sample = Sample { id, pressure: 750, silica: Level { amount: silica } }
     reports.push(Report { sample, message, sent_at: second.map(n => Moment.from_seconds(n)) })
   }
 
@@ -47,8 +47,20 @@ test "both sides of a conflict are judged" {
 test "there may be no reports" { expect reviewed([]).is_empty() }
 
 test "a microsecond decides which copy is earlier" {
-  sample = Sample { id: "A", pressure: 750, silica: 5 }
+  sample = Sample { id: "A", pressure: 750, silica: Level { amount: 5 } }
   later = Report { sample, message: 0, sent_at: Moment.epoch() + 3us }
   earlier = Report { sample, message: 1, sent_at: Moment.epoch() + 2us }
   expect review([later, earlier], plant_table())[0].report == earlier
+}
+
+test "the sign is part of a reading" {
+  levels = [amounts.Sign.below, :exactly, :above, :above].map(sign => Level { amount: 5, sign })
+  reports = levels.map(silica => Report {
+    sample: Sample { id: "A", pressure: 750, silica },
+    message: 0,
+    sent_at: none,
+  })
+
+  expect review(reports, plant_table()).map(entry => entry.standing)
+    == [:first, :conflict(0), :conflict(0), :duplicate(2)]
 }

@@ -1,10 +1,10 @@
 // Lays out what was found for the chemist, and sums it up as an outcome.
 import time
 import unicode { Align }
-import ./amounts { show }
+import ./amounts { show, show_level }
 import ./extract
 import ./inbox { Inbox, Problem }
-import ./limits { Table }
+import ./limits { Table, is_surely_over }
 import ./review { Entry, Report }
 
 pub table Outcome | exit_code: u8 {
@@ -22,7 +22,7 @@ pub fn outcome(entries: [Entry], problem_count: Size) -> Outcome {
 
   if entries.any(entry => entry.verdict is :at_risk(_)) { return :at_risk }
   has_doubt =
-    entries.any(entry => entry.verdict is :outside_table or entry.standing is :conflict(_))
+    entries.any(entry => entry.verdict is not :within_limit or entry.standing is :conflict(_))
   if has_doubt or problem_count > 0 or entries.is_empty() { :needs_a_look } else { :all_clear }
 }
 
@@ -34,7 +34,7 @@ spec fn shows(row: Row, report: Report) -> Bool {
     and row[0] == "#{report.message + 1}"
     and row[2] == extract.excerpt(report.sample.id)
     and row[3] == show(report.sample.pressure)
-    and row[4] == show(report.sample.silica)
+    and row[4] == show_level(report.sample.silica)
 }
 
 // Whether there's one row for each entry, in order, and no other.
@@ -62,6 +62,20 @@ fn outside_rows(entries: [Entry]) -> List<Row> {
   entries.filter_map(entry => {
     if entry.standing is :duplicate(_) or entry.verdict is not :outside_table { return none }
     report_cells(entry.report)
+  })
+}
+
+fn either_side_rows(entries: [Entry]) -> List<Row> {
+  spec unsure = entries.filter(entry => entry.is_kept() and entry.verdict is :either_side(_))
+  claim lists(result, unsure)
+  claim every i, row in result {
+    unsure[i].verdict is :either_side(limit) and row[5..] == [show(limit)]
+  }
+
+  entries.filter_map(entry => {
+    if entry.standing is :duplicate(_) { return none }
+    :either_side(limit) = entry.verdict else return none
+    report_cells(entry.report) + [show(limit)]
   })
 }
 
@@ -97,13 +111,14 @@ fn problem_rows(problems: [Problem]) -> List<Row> {
 pub proof fn exactly_those_above_their_limits_are_listed(reports: [Report], limits: Table) {
   spec rows = at_risk_rows(review.review(reports, limits))
   claim every report in reports {
-    if limits.limit_at(report.sample.pressure) is some(limit) and report.sample.silica > limit {
+    if limits.limit_at(report.sample.pressure) is some(limit)
+        and is_surely_over(report.sample.silica, limit) {
       any row in rows {
         row[2..] == [
           extract.excerpt(report.sample.id),
           show(report.sample.pressure),
-          show(report.sample.silica),
-          show(limit),
+          show_level(report.sample.silica),
+          show(limit.rounded_down),
         ]
       }
     }
@@ -113,8 +128,8 @@ pub proof fn exactly_those_above_their_limits_are_listed(reports: [Report], limi
     any report in reports {
       shows(row, report)
         and limits.limit_at(report.sample.pressure) is some(limit)
-        and report.sample.silica > limit
-        and row[5..] == [show(limit)]
+        and is_surely_over(report.sample.silica, limit)
+        and row[5..] == [show(limit.rounded_down)]
     }
   }
 }
@@ -140,6 +155,7 @@ data Findings {
   at_risk: Section,
   conflicts: Section,
   outside: Section,
+  either_side: Section,
   unreadable: Section,
   duplicates: Section,
 }
@@ -149,6 +165,7 @@ fn findings(inbox: Inbox, entries: [Entry], limits: Table) -> Findings {
   claim result.at_risk.rows == at_risk_rows(entries)
   claim result.conflicts.rows == conflict_rows(entries)
   claim result.outside.rows == outside_rows(entries)
+  claim result.either_side.rows == either_side_rows(entries)
   claim result.unreadable.rows == problem_rows(inbox.problems)
   claim result.duplicates.rows == duplicate_rows(entries)
 
@@ -161,22 +178,24 @@ fn findings(inbox: Inbox, entries: [Entry], limits: Table) -> Findings {
     "Pressure ({pressure_unit})",
     "Silica ({silica_unit})",
   ]
+  with_limit = headings + ["Limit ({silica_unit})"]
   table_range =
     "{show(limits.lowest_pressure())} to {show(limits.highest_pressure())} {pressure_unit}"
   Findings {
     kept_count: entries.count(entry => entry.standing is not :duplicate(_)),
-    at_risk: Section(
-      "At risk of steam carryover",
-      headings + ["Limit ({silica_unit})"],
-      at_risk_rows(entries),
-      3,
-    ),
+    at_risk: Section("At risk of steam carryover", with_limit, at_risk_rows(entries), 3),
     conflicts: Section("Conflicts", headings + ["First reported as"], conflict_rows(entries), 2),
     outside: Section(
       "Not checked: pressure outside {table_range}",
       headings,
       outside_rows(entries),
       2,
+    ),
+    either_side: Section(
+      "Not checked: silica may be on either side of its limit",
+      with_limit,
+      either_side_rows(entries),
+      3,
     ),
     unreadable: Section(
       "Not checked: couldn't be read",
@@ -197,6 +216,7 @@ pub fn render(inbox: Inbox, entries: [Entry], limits: Table) -> Text {
         + all.at_risk.text()
         + all.conflicts.text()
         + all.outside.text()
+        + all.either_side.text()
         + all.unreadable.text()
         + all.duplicates.text()
   }
@@ -206,6 +226,7 @@ pub fn render(inbox: Inbox, entries: [Entry], limits: Table) -> Text {
     + found.at_risk.text()
     + found.conflicts.text()
     + found.outside.text()
+    + found.either_side.text()
     + found.unreadable.text()
     + found.duplicates.text()
 }
@@ -231,12 +252,13 @@ fn report_cells(report: Report) -> Row {
     sent,
     extract.excerpt(sample.id),
     show(sample.pressure),
-    show(sample.silica),
+    show_level(sample.silica),
   ]
 }
 
 fn earlier_readings(report: Report) -> Text {
-  "{show(report.sample.pressure)} and {show(report.sample.silica)} in {message_number(report.message)}"
+  sample = report.sample
+  "{show(sample.pressure)} and {show_level(sample.silica)} in {message_number(report.message)}"
 }
 
 fn message_number(position: Size) -> Text { "#{position + 1}" }

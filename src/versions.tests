@@ -1,3 +1,4 @@
+import ./amounts { Level }
 import ./review { Sample }
 
 // How one version of a body has a report.
@@ -6,7 +7,7 @@ type Presence = absent | readable | bare | mangled
 fn version(copies: [Presence]) -> Extracted {
   var extracted = Extracted {}
   for number, kind in copies {
-    sample = Sample { id: "S{number}", pressure: 600, silica: 12 }
+    sample = Sample { id: "S{number}", pressure: 600, silica: Level { amount: 12 } }
     if kind is :readable | :bare { extracted.samples.push(sample) }
     if kind is :bare { extracted.with_assumed_unit.push(sample) }
     if kind is :mangled { extracted.add_problem(sample.id, :sample(sample.id)) }

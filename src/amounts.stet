@@ -201,7 +201,7 @@ fn convert(written: Billionths, unit: Unit, wanted: Unit) -> Amount {
 }
 
 pub data Reading {
-  amount: Amount,
+  level: Level,
   is_unit_assumed: Bool = false,
   has_unclear_point: Bool = false,  // as in "1.200 ppb", which a European lab would write for 1200
 }
@@ -228,5 +228,21 @@ pub fn read_amount(text: Str, label_unit: Str, wanted: Unit) -> Reading {
   has_unclear_point = unit == :ppb
     and digits.cut('.') is (whole, some(fraction))
     and could_mark_thousands(whole, fraction)
-  Reading { amount, is_unit_assumed: stated_unit is none, has_unclear_point }
+  Reading { level: Level { amount }, is_unit_assumed: stated_unit is none, has_unclear_point }
+}
+
+// Like `read_amount`, but the text may also be a bound, such as "<0.5 mg/L" or "> 200".
+pub fn read_level(text: Str, label_unit: Str, wanted: Unit) -> Reading {
+  trimmed = unicode.trim(text)
+  sign: Sign = match trimmed.get(0) {
+    some('<') => :below
+    some('>') => :above
+    else => return read_amount(trimmed, label_unit, wanted)
+  }
+
+  number = unicode.trim(trimmed[1..])
+  is_zero = not number[..number.skip(0, number_characters)].bytes.any(byte => byte is '1'..='9')
+  if sign == :below and is_zero { fail AmountError.not_a_number }
+  reading = read_amount(number, label_unit, wanted)
+  Reading { ..reading, level: Level { amount: reading.level.amount, sign } }
 }

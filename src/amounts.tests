@@ -1,4 +1,4 @@
-fn converted(text: Str, wanted: Unit) -> Amount { read_amount(text, "", wanted).amount }
+fn converted(text: Str, wanted: Unit) -> Amount { read_amount(text, "", wanted).level.amount }
 
 test converted {
   "900 psig", :psi           => 900
@@ -33,16 +33,42 @@ test "what isn't clear is refused" {
 }
 
 test "the unit may be in the label, and is otherwise the table's" {
-  expect read_amount("250", "ppb", :ppm) == Reading { amount: 0.25 }
-  expect read_amount("250 ug/L", "ppb", :ppm) == Reading { amount: 0.25 }
+  expect read_amount("250", "ppb", :ppm) == Reading { level: Level { amount: 0.25 } }
+  expect read_amount("250 ug/L", "ppb", :ppm) == Reading { level: Level { amount: 0.25 } }
   expect read_amount("250", each("", "as SiO2"), :ppm)
-    == Reading { amount: 250, is_unit_assumed: true }
+    == Reading { level: Level { amount: 250 }, is_unit_assumed: true }
   expect read_amount("250 ppm", "ppb", :ppm) fails :two_units
   expect read_amount("250 ppm", "feedwater", :ppm) fails :unknown_unit
 }
 
 test "an amount that's shown reads back the same" (amount: Amount, unit: Unit) {
   expect converted("{show(amount)} {unit.symbol}", unit) == amount
+}
+
+fn level_in_ppm(text: Str) -> Text { show_level(read_level(text, "", :ppm).level) }
+
+test level_in_ppm {
+  "0.5"             => "0.5"
+  "<0.5"            => "<0.5"
+  " < 500 ppb"      => "<0.5"
+  ">\u{a0}0,5 mg/L" => ">0.5"
+  "<.000001"        => "<0.000001"
+  ">0"              => ">0"
+}
+
+test "other signs, and a bound that allows no level, are refused" {
+  expect level_in_ppm(
+    each("<=5", ">=5", "\u{2264}5", "ND", "<", "<<5", "<>5", "<-5", "<LOQ")
+  ) fails :not_a_number
+  expect level_in_ppm(each("<0", "< 0.00 ppb", "<0,0", "<0 g/L", "<0 2")) fails :not_a_number
+  expect level_in_ppm("<0.0001 ppb") fails :does_not_fit
+  expect level_in_ppm("<1,500 ppb") fails :unclear_comma
+  expect level_in_ppm(each("5<", "<5 g/L", ">5 <10")) fails :unknown_unit
+}
+
+test "a level that's shown reads back the same" (level: Level, is_ppb: Bool) {
+  unit: Unit = if is_ppb { :ppb } else { :ppm }
+  expect read_level(show_level(level), unit.symbol, unit).level == level
 }
 
 test "only the converted amount has to fit" {
@@ -88,7 +114,7 @@ test "every spelling converts to every unit of its kind, and no other" (thousand
       if kind == wanted_kind {
         expected = Number.read(with_point_moved(thousandths, wanted_places))
         expect converted("{number} {spelling}", wanted) == expected
-        expect read_amount(number, spelling, wanted).amount == expected
+        expect read_amount(number, spelling, wanted).level.amount == expected
       } else {
         expect converted("{number} {spelling}", wanted) fails :other_family
       }

@@ -1,7 +1,7 @@
 // Pulls samples out of one document, such as a message's text, and describes what it can't read.
 import csv
 import unicode
-import ./amounts { Level, NamedUnit, Reading, Unit }
+import ./amounts { NamedUnit, Reading, Unit }
 import ./labels { Field, Label }
 import ./limits_file { Units }
 import ./review { Sample }
@@ -87,8 +87,15 @@ fn read_field(values: [Value], field: Field, wanted: Unit, named: Set<NamedUnit>
     }
   }
 
+  // A bound on the pressure is never taken for the pressure.
+  claim if succeeds and field != :silica { result.level.sign == :exactly }
+
   value = only_value(values, field)
-  reading = amounts.read_amount(value.text, value.label.unit, wanted) catch e {
+  reading = (if field == :silica {
+    amounts.read_level(value.text, value.label.unit, wanted)
+  } else {
+    amounts.read_amount(value.text, value.label.unit, wanted)
+  }) catch e {
     fail value.unreadable(e.message)
   }
 
@@ -139,7 +146,7 @@ fn Extracted.add_report(edit self, values: [Value], units: UnitContext) {
     return
   }
 
-  sample = Sample { id, pressure: pressure.amount, silica: Level { amount: silica.amount } }
+  sample = Sample { id, pressure: pressure.level.amount, silica: silica.level }
   if pressure.is_unit_assumed or silica.is_unit_assumed { @with_assumed_unit.push(sample) }
   @samples.push(sample)
 }

@@ -1,4 +1,4 @@
-import ./amounts { Amount }
+import ./amounts { Amount, Level, Sign }
 import ./html_rows
 
 const units = Units { pressure: :psi, silica: :ppm }
@@ -116,12 +116,12 @@ test "labels may run down the first column" {
 }
 
 test "a bad row is listed, and the others are read" {
-  extracted = from_csv("Sample,Pressure,Silica\nA,1,500,3\nB,600,\nC,600,<1\nD,600,3\n", units)
+  extracted = from_csv("Sample,Pressure,Silica\nA,1,500,3\nB,600,\nC,600,<=1\nD,600,3\n", units)
   expect extracted.samples == [sample("D", 600, 3)]
   expect extracted.reasons() == [
     `the row "A | 1 | 500 | 3" doesn't line up with its header`,
     "sample B: the silica is missing",
-    `sample C: the silica "<1" isn't a plain number of zero or more`,
+    `sample C: the silica "<=1" isn't a plain number of zero or more`,
   ]
 }
 
@@ -208,18 +208,18 @@ test "a bare number is refused if the document names a unit that can't be conver
     and silica.starts_with(`sample A: the silica "12" has no unit`)
 }
 
-type Flaw = no_id | no_pressure | no_silica | below_detection | foreign_unit | short_row | long_row
-data TableRow { pressure: Amount, silica: Amount, flaw: Flaw? }
+type Flaw = no_id | no_pressure | no_silica | at_most | foreign_unit | short_row | long_row
+data TableRow { pressure: Amount, silica: Level, flaw: Flaw? }
 type Column = Int where 0 <= it <= 3
 
 // The cells are the id, the pressure, the silica and a pH that could pass for a reading.
 fn TableRow.cells(self, id: Str) -> List<Text> {
-  var cells: List<Text> = [id, "{@pressure}", "{@silica}", "9.6"]
+  var cells: List<Text> = [id, "{@pressure}", "{@silica.sign.mark}{@silica.amount}", "9.6"]
   match @flaw {
     some(:no_id) => cells[0] = ""
     some(:no_pressure) => cells[1] = ""
     some(:no_silica) => cells[2] = " "
-    some(:below_detection) => cells[2] = "<{@silica}"
+    some(:at_most) => cells[2] = "<={@silica.amount}"
     some(:foreign_unit) => cells[1].add(" psia")
     else => {}
   }
@@ -245,7 +245,9 @@ test "each row of a table is either read as written or listed" (
   var sound = List<Sample>()
   for number, row in rows {
     lines.push(row.cells("S{number}"))
-    if row.flaw is none { sound.push(sample("S{number}", row.pressure, row.silica)) }
+    if row.flaw is none {
+      sound.push(Sample { id: "S{number}", pressure: row.pressure, silica: row.silica })
+    }
   }
 
   for edit line in lines {
@@ -553,4 +555,34 @@ test "a bare number that may be in mg/L is listed for that, and not for its poin
   in_ppb = Units { pressure: :psi, silica: :ppb }
   expect from_text("Sample: A\nPressure: 600\nSilica: 1.200\nUnits: mg/L", in_ppb).reasons()
     == [`sample A: the silica "1.200" has no unit, and may be in mg/L`]
+}
+
+fn bounded(id: Str, pressure: Amount, sign: Sign, amount: Amount) -> Sample {
+  Sample { id, pressure, silica: Level { amount, sign } }
+}
+
+test "a bound is read in any layout" {
+  sign = each(Sign.below, :above)
+  silica = sign.mark + each("", " ") + each("0.5 mg/L", "500 ppb")
+  line = each("Silica: ~", "> - *Silica:* ~", "Silica = ~", "Silica\t~", "Silica: *~*")
+  rows: List<List<Text>> = each(
+    [["Sample", "Pressure", "Silica"], ["A", "600", silica]],
+    [["Sample", "A"], ["Pressure", "600"], ["Silica", silica]],
+  )
+
+  extracted = each(
+    from_text("Sample: A\nPressure: 600\n{line.replace("~", silica)}", units),
+    read_table(rows, none),
+    read_table(rows, ","),
+  )
+  expect extracted.samples == [bounded("A", 600, sign, 0.5)] and extracted.problems.is_empty()
+}
+
+test "a bound's number is doubted as any other is" {
+  report = "Sample: A\nPressure: 600\nSilica: "
+  expect text_problems("{report}<1.200 ppb")
+    == [`sample A: the silica "<1.200 ppb" ` + unclear_point]
+  expect text_problems("{report}<12\nUnits: ppb")
+    == [`sample A: the silica "<12" has no unit, and may be in µg/L`]
+  expect from_text("{report}<12", units).with_assumed_unit == [bounded("A", 600, :below, 12)]
 }

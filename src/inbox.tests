@@ -195,7 +195,7 @@ test "text with a uuencoded file in it is read once" {
 }
 
 test "a reading that can't be read isn't explained away by the other version's" {
-  for silica in ["&gt;200 mg/L", "<s>12 mg/L</s>"] {
+  for silica in ["&ge;200 mg/L", "<s>12 mg/L</s>"] {
     expect contents(plain_and_html(report("A"), report("A").replace("12 mg/L", silica)))
         is ["A", reason]
       and reason.starts_with("sample A: the silica")
@@ -249,7 +249,7 @@ test "a version with another silica reading never passes unseen" (
   }
 
   expect not inbox.problems.is_empty()
-    or inbox.reports.any(found => found.sample.silica.amount == 99)
+    or inbox.reports.any(found => amounts.show_level(found.sample.silica) is "99" | ">12")
 }
 
 // A file with the report "Sample: U", "Pressure: 600" and "Silica: 99".

@@ -70,5 +70,5 @@ fn read_cell(reader: csv.Reader, column: Column) -> Amount {
     fail InvalidTable { message: "line {reader.line}: the {column.title} \"{cell}\" {e.message}" }
   }
 
-  reading.amount
+  reading.level.amount
 }

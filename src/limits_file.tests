@@ -54,3 +54,8 @@ test "a limit's point is always a decimal mark" {
   expect parse("pressure (psig),limit (ppb)\n600,1.200\n").limits.points
     == [Point { pressure: 600, limit: 1.2 }]
 }
+
+test "a bound isn't a limit or a pressure" {
+  expect refusal(header + each("600,<40", "600,>40", "<600,40", ">600,40"))
+    .ends_with("isn't a plain number of zero or more")
+}

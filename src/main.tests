@@ -299,3 +299,92 @@ test "a wrapped reading is joined, but a labeled line or unmarked text isn't" wi
     """
   expect_output(ppm_limits, mailbox, 1, output)
 }
+
+test "a bound is safe, at risk or in need of a look" with scenarios {
+  rows = [
+    "Sample ID,Drum pressure (psig),Silica (mg/L)",
+    "B-1,900,<20",
+    "B-2,900,<20.1",
+    "B-3,900,> 20",
+    "B-4,900,>19.9",
+    "B-5,950,>100",
+    "B-6,900,<0",
+    "B-7,>900,10",
+  ]
+
+  output = """
+    Found 5 reports in 1 message: 5 kept, 1 at risk.
+
+    At risk of steam carryover
+    Message  Sent (UTC)        Sample  Pressure (psig)  Silica (mg/L)  Limit (mg/L)
+    #1       2027-01-04 09:00  B-3                 900            >20            20
+
+    Not checked: pressure outside 300 to 900 psig
+    Message  Sent (UTC)        Sample  Pressure (psig)  Silica (mg/L)
+    #1       2027-01-04 09:00  B-5                 950           >100
+
+    Not checked: silica may be on either side of its limit
+    Message  Sent (UTC)        Sample  Pressure (psig)  Silica (mg/L)  Limit (mg/L)
+    #1       2027-01-04 09:00  B-2                 900          <20.1            20
+    #1       2027-01-04 09:00  B-4                 900          >19.9            20
+
+    Not checked: couldn't be read
+    Message  Subject  Reason
+    #1       Results  attachment r.csv: sample B-6: the silica (mg/L) "<0" isn't a plain number of zero or more
+    #1       Results  attachment r.csv: sample B-7: the pressure (psig) ">900" isn't a plain number of zero or more
+    """
+  expect_output(ppm_limits, [mail_with_csv(4, "See attached.", "r.csv", rows)], 1, output)
+}
+
+fn in_lines(id: Str, psig: Int, silica: Str) -> Text {
+  "Sample ID: {id}\nDrum pressure: {psig} psig\nSilica: {silica}"
+}
+
+test "a bound is judged by the exact limit, and not the one that's shown" with scenarios {
+  reports = [
+    in_lines("B-1", 400, ">113.333333 mg/L"),
+    in_lines("B-2", 400, "<113.333333 mg/L"),
+    in_lines("B-3", 400, "<113.333334 mg/L"),
+  ]
+
+  output = """
+    Found 3 reports in 1 message: 3 kept, 0 at risk.
+
+    Not checked: silica may be on either side of its limit
+    Message  Sent (UTC)        Sample  Pressure (psig)  Silica (mg/L)  Limit (mg/L)
+    #1       2027-01-04 09:00  B-1                 400    >113.333333    113.333333
+    #1       2027-01-04 09:00  B-3                 400    <113.333334    113.333333
+    """
+  expect_output(
+    ppm_limits,
+    [dated_mail(4, "Results", "text/plain", reports.join("\n\n"))],
+    3,
+    output,
+  )
+}
+
+test "a copy has the same sign, and appears only among the duplicates" with scenarios {
+  var mailbox = List<Text>()
+  for number, silica in ["<0.5 mg/L", "< 500 ppb", "0.5 mg/L", ">0.5 mg/L", ">0.5 ppm"] {
+    mailbox.push(dated_mail(4 + number, "Results", "text/plain", in_lines("B-1", 900, silica)))
+  }
+
+  output = """
+    Found 5 reports in 5 messages: 3 kept, 0 at risk.
+
+    Conflicts
+    Message  Sent (UTC)        Sample  Pressure (psig)  Silica (mg/L)  First reported as
+    #3       2027-01-06 09:00  B-1                 900            0.5  900 and <0.5 in #1
+    #4       2027-01-07 09:00  B-1                 900           >0.5  900 and <0.5 in #1
+
+    Not checked: silica may be on either side of its limit
+    Message  Sent (UTC)        Sample  Pressure (psig)  Silica (mg/L)  Limit (mg/L)
+    #4       2027-01-07 09:00  B-1                 900           >0.5            20
+
+    Duplicates dropped
+    Message  Sent (UTC)        Sample  Pressure (psig)  Silica (mg/L)  Copy of
+    #2       2027-01-05 09:00  B-1                 900           <0.5  #1
+    #5       2027-01-08 09:00  B-1                 900           >0.5  #4
+    """
+  expect_output(ppm_limits, mailbox, 3, output)
+}

@@ -2,7 +2,7 @@
 import csv
 import unicode
 import ./amounts { NamedUnit, Reading, Unit }
-import ./labels { Field, Label }
+import ./labels { Field, Label, Vocabulary }
 import ./limits_file { Units }
 import ./review { Sample }
 
@@ -181,11 +181,11 @@ fn joins_digits(left: Str, right: Str) -> Bool {
 
 // Reads a line such as "> Silica (mg/L): 12", or one with a tab or two spaces in place of the
 // colon.
-fn labeled_value(line: Str) -> Value? {
+fn labeled_value(line: Str, vocabulary: Vocabulary) -> Value? {
   plain = without_bold(without_strokes(line))
   content = without_marks(plain)
-  value = try (value_after(content, content.find_in(label_ends))
-    else value_after(content, first_gap(content)))
+  value = try (value_after(content, content.find_in(label_ends), vocabulary)
+    else value_after(content, first_gap(content), vocabulary))
   Value { ..value, is_struck: line.contains(stroke) }
 }
 
@@ -194,9 +194,9 @@ fn first_gap(line: Str) -> Int? {
   before_tab.find_bytes("  ") else line.find('\t')
 }
 
-fn value_after(line: Str, label_end: Int?) -> Value? {
+fn value_after(line: Str, label_end: Int?, vocabulary: Vocabulary) -> Value? {
   end = try label_end
-  label = labels.read_label(line[..end])
+  label = vocabulary.read(line[..end])
   field = try label.field()
 
   // A footnote's star doesn't change a reading, but may be all that tells two ids apart.
@@ -277,9 +277,9 @@ fn Header.values(self, cells: [Text]) -> List<Value> {
 // A row is a header if it names more than one field. One that lacks the third still counts, so
 // that the rows below it are listed as incomplete and not passed over. Below another header, one
 // label is enough if it stands where a value should, in a row with no numbers.
-fn as_header(row: Row, labels_above: [Label]) -> Header? {
+fn as_header(row: Row, labels_above: [Label], vocabulary: Vocabulary) -> Header? {
   if row.cells.size < 2 { return none }
-  headings = row.cells.map(cell => labels.read_label(cell))
+  headings = row.cells.map(cell => vocabulary.read(cell))
   fields = Set.of(headings.filter_map(heading => heading.field()))
   var replaces_value = false
   for column, above in labels_above {
@@ -319,8 +319,8 @@ fn Extracted.add_table_row(edit self, header: Header, row: Row, units: UnitConte
 
 // Returns the lines in a row that has no header. "Silica | 12 | mg/L" is the line "Silica: 12
 // mg/L". What comes after a blank cell is in another column, such as the lab's own limit.
-fn as_lines(cells: [Text]) -> List<Text> {
-  if cells.size >= 2 and labels.read_label(without_strokes(cells[0])).field() is some(field) {
+fn as_lines(cells: [Text], vocabulary: Vocabulary) -> List<Text> {
+  if cells.size >= 2 and vocabulary.read(without_strokes(cells[0])).field() is some(field) {
     is_blank = unicode.trim(cells[1]).is_empty()
     value = if is_blank {
       ""
@@ -334,7 +334,7 @@ fn as_lines(cells: [Text]) -> List<Text> {
   var text = ""
   for column, cell in cells {
     if column > 0 {
-      text.add(if is_cut_reading(cells[column - 1], cell) { " " } else { "\n" })
+      text.add(if is_cut_reading(cells[column - 1], cell, vocabulary) { " " } else { "\n" })
     }
 
     text.add(cell)
@@ -344,22 +344,22 @@ fn as_lines(cells: [Text]) -> List<Text> {
 }
 
 // Whether two cells may be the halves of one reading, as a CSV file makes of "Silica: 40,5".
-fn is_cut_reading(cell: Str, next: Str) -> Bool {
-  joins_digits(cell, next) and labeled_value(cell) is some(value) and value.field != :id
+fn is_cut_reading(cell: Str, next: Str, vocabulary: Vocabulary) -> Bool {
+  joins_digits(cell, next) and labeled_value(cell, vocabulary) is some(value) and value.field != :id
 }
 
 const column_breaks = ascii_set(",;|\t")
 
 // Whether a line of text looks like the header of a table that was pasted or drawn there.
-fn is_header_line(line: Str) -> Bool {
+fn is_header_line(line: Str, vocabulary: Vocabulary) -> Bool {
   cells = without_marks(line).replace("  ", "\t").split_in(column_breaks)
-  Set.of(cells.filter_map(cell => labels.read_label(cell).field())).size == Field.all.size
+  Set.of(cells.filter_map(cell => vocabulary.read(cell).field())).size == Field.all.size
 }
 
 const marks_in_labels = ascii_set(" _-.*/([")
 
 // Returns the fields whose labels stand alone in a line, between gaps, marks or numbers.
-fn stray_labels(line: Str) -> List<Field> {
+fn stray_labels(line: Str, vocabulary: Vocabulary) -> List<Field> {
   var separated = ""
   for character in line.replace("  ", "\t").chars {
     is_in_label = unicode.is_letter(character)
@@ -370,7 +370,7 @@ fn stray_labels(line: Str) -> List<Field> {
 
   separated.split('\t').list().flat_map(cell => {
     cell.words().list().split_where(word => is_mark_or_number(word)).filter_map(words => {
-      labels.read_label(words.join(" ").trim_chars(marks_in_labels)).field()
+      vocabulary.read(words.join(" ").trim_chars(marks_in_labels)).field()
     })
   })
 }
@@ -387,9 +387,11 @@ fn Extracted.add_strays(edit self, strays: Set<Field>) {
 }
 
 // A table's cell, as in a column of notes, may have a whole report in it.
-fn Extracted.add_strays_in_cells(edit self, row: Row) {
+fn Extracted.add_strays_in_cells(edit self, row: Row, vocabulary: Vocabulary) {
   for cell in row.cells {
-    if labels.may_have_label(cell) { @add_strays(Set.of(stray_labels(without_strokes(cell)))) }
+    if vocabulary.may_have_label(cell) {
+      @add_strays(Set.of(stray_labels(without_strokes(cell), vocabulary)))
+    }
   }
 }
 
@@ -402,18 +404,18 @@ fn starts_uuencoded_file(line: Str) -> Bool {
     and mode.parse_digits(8) is not none
 }
 
-fn Extracted.add_lines(edit self, lines: [Text], units: UnitContext) {
+fn Extracted.add_lines(edit self, lines: [Text], units: UnitContext, vocabulary: Vocabulary) {
   var values = List<Value>(), strays = Set<Field>()
   for line in lines {
     unstruck = without_strokes(line)
     if starts_uuencoded_file(unstruck) { @add_problem("a uuencoded file in it can't be read") }
-    if not labels.may_have_label(unstruck) { continue }
-    if is_header_line(unstruck) {
+    if not vocabulary.may_have_label(unstruck) { continue }
+    if is_header_line(unstruck, vocabulary) {
       @add_problem("a table in plain text can't be read", :unnamed)
-    } else if labeled_value(line) is some(value) {
+    } else if labeled_value(line, vocabulary) is some(value) {
       values.push(value)
     } else {
-      strays.extend(stray_labels(unstruck))
+      strays.extend(stray_labels(unstruck, vocabulary))
     }
   }
 
@@ -422,25 +424,25 @@ fn Extracted.add_lines(edit self, lines: [Text], units: UnitContext) {
 }
 
 // Replaces the characters that typesetting and old programs put in place of plain ones.
-fn plain_text(text: Str) -> Text {
+pub fn plain_text(text: Str) -> Text {
   text.replace("\u{a0}", " ").replace("\u{2082}", "2").replace("\r\n", "\n").replace("\r", "\n")
 }
 
 // Whether a line of flowed mail is too plainly the start of something to go on from the line above.
 // Joining the start of a table or a file to other text would keep it from being listed.
-pub fn stands_alone(source: Str, is_csv: Bool) -> Bool {
+pub fn stands_alone(source: Str, is_csv: Bool, vocabulary: Vocabulary) -> Bool {
   line = plain_text(source)
   if starts_uuencoded_file(line) { return true }
-  if not labels.may_have_label(without_strokes(line)) { return false }
-  if labeled_value(line) is some(value) and not value.text.is_empty() { return true }
+  if not vocabulary.may_have_label(without_strokes(line)) { return false }
+  if labeled_value(line, vocabulary) is some(value) and not value.text.is_empty() { return true }
 
   // Joining only changes the first cell, so it does no harm unless that's a label.
   cells = without_marks(line).split_in(column_breaks)
-  if labels.read_label(cells[0]).field() is none { return false }
+  if vocabulary.read(cells[0]).field() is none { return false }
 
   // In a CSV file, two cells are a label and its value. More could be the rest of a row, as in
   // "Drum " and "sample,600,3".
-  is_header_line(line) or is_csv and cells.count(cell => not cell.is_blank()) == 2
+  is_header_line(line, vocabulary) or is_csv and cells.count(cell => not cell.is_blank()) == 2
 }
 
 // A text, a page or a CSV file as rows of plain text, and the units that it names.
@@ -473,13 +475,14 @@ pub fn Document.of_csv(text: Str) -> Document {
 }
 
 // Each row below a header is one report. The other rows are searched for labeled lines.
-pub fn Document.reports(self, message: UnitContext) -> Extracted {
+pub fn Document.reports(self, message: UnitContext, vocabulary: Vocabulary) -> Extracted {
   // A reason gives the first rival, so the document's own units go before the message's.
   units = UnitContext { ..message, named: @named.union(message.named) }
   var extracted = Extracted {}, headers = Map<Size, Header>(), lines = List<Text>()
   for row in @rows {
     if row.cells.all(cell => unicode.trim(cell).is_empty()) { continue }
-    if as_header(row, headers.get(row.table_number)?.labels[..] else []) is some(header) {
+    if as_header(row, headers.get(row.table_number)?.labels[..] else [], vocabulary)
+        is some(header) {
       if headers.get(row.table_number) is some(previous) {
         // A long table may repeat its header, even at its foot.
         if previous.row == row { continue }
@@ -488,18 +491,18 @@ pub fn Document.reports(self, message: UnitContext) -> Extracted {
 
       if header.cell_hiding_rows(row) is not none { extracted.add_problem(hidden_rows) }
       headers[row.table_number] = header
-      extracted.add_strays_in_cells(row)
+      extracted.add_strays_in_cells(row, vocabulary)
     } else if edit headers.get(row.table_number) is some(header) {
       header.has_rows = true
       extracted.add_table_row(header, row, units)
-      extracted.add_strays_in_cells(row)
+      extracted.add_strays_in_cells(row, vocabulary)
     } else {
-      lines.append(as_lines(row.cells))
+      lines.append(as_lines(row.cells, vocabulary))
     }
   }
 
   for _, header in headers { extracted.end_table(header) }
 
-  extracted.add_lines(lines, units)
+  extracted.add_lines(lines, units, vocabulary)
   extracted
 }

@@ -12,7 +12,7 @@ fn Extracted.of_problem(reason: Str) -> Extracted {
 }
 
 fn Document.alone(self, wanted: Units) -> Extracted {
-  @reports(UnitContext { wanted, named: Set() })
+  @reports(UnitContext { wanted, named: Set() }, Vocabulary.new())
 }
 
 fn from_rows(rows: List<Row>, wanted: Units) -> Extracted { Document.of_rows(rows).alone(wanted) }

@@ -1,10 +1,11 @@
 import ./amounts
+import ./labels
 import ./limits_file { Units }
 
 // Returns each sample as "id pressure silica", and then each problem.
 fn contents(source: Str) -> List<Text> {
   units = extract.UnitContext { wanted: Units { pressure: :psi, silica: :ppm }, named: Set() }
-  extracted = extract.Document.of_rows(parse(source)).reports(units)
+  extracted = extract.Document.of_rows(parse(source)).reports(units, labels.Vocabulary.new())
   extracted.samples.map(
     sample => "{sample.id} {amounts.show(sample.pressure)} {amounts.show_level(sample.silica)}"
   ) + extracted.reasons()

@@ -6,6 +6,7 @@ import ./amounts { NamedUnit }
 import ./extract { Document, Extracted, UnitContext }
 import ./flowed
 import ./html_rows
+import ./labels { Vocabulary }
 import ./limits_file { Units }
 import ./review { Report }
 import ./versions
@@ -15,6 +16,7 @@ pub data Problem { message: Size, subject: Text, reason: Text }
 
 pub type Inbox {
   pub readonly units: Units,
+  vocabulary: Vocabulary,
   pub readonly message_count: Size = 0,
   pub readonly reports: List<Report> = [],
   pub readonly assumed_unit_count: Size = 0,
@@ -31,7 +33,9 @@ pub type Inbox {
       or @problems.any(problem => problem.message == message)
   }
 
-pub fn Inbox.new(units: Units) -> Inbox { Inbox { units } }
+pub fn Inbox.new(units: Units, take vocabulary: Vocabulary = Vocabulary.new()) -> Inbox {
+  Inbox { units, vocabulary }
+}
 
 pub fn Inbox.add(edit self, mail: mbox.Message) {
   claim if not mail.is_folder_data() { @message_count == old @message_count + 1 }
@@ -39,9 +43,9 @@ pub fn Inbox.add(edit self, mail: mbox.Message) {
   if @message_count == 0 and mail.is_folder_data() { return }
 
   (root, flaws) = mime.parse(mail.bytes, mime.Limits {})
-  content = decode_message(root, flaws, depth: 0)
+  content = decode_message(root, flaws, depth: 0, @vocabulary)
   units = UnitContext { wanted: @units, named: Set.of(content.named_units()) }
-  var extracted = read_content(content, units)
+  var extracted = read_content(content, units, @vocabulary)
 
   // If an export stops partway through a line, 125 can look like 12.
   if not mail.bytes.ends_with("\n") { extracted.add_problem("the message may be cut short") }
@@ -95,26 +99,33 @@ fn Content.named_units(self) -> List<NamedUnit> {
   }
 }
 
-fn read_content(content: Content, units: UnitContext) -> Extracted {
+fn read_content(content: Content, units: UnitContext, vocabulary: Vocabulary) -> Extracted {
   var extracted = Extracted {}
   match content {
-    :document(document) => extracted = document.reports(units)
+    :document(document) => extracted = document.reports(units, vocabulary)
     :title(_) => {}
     :unreadable(reason) => extracted.add_problem(reason)
-    :pieces(pieces) => for piece in pieces { extracted.append(read_content(piece, units)) }
-    :versions(all) => for version in all {
-      extracted = versions.merge(extracted, read_content(version, units))
+    :pieces(pieces) => for piece in pieces {
+      extracted.append(read_content(piece, units, vocabulary))
     }
-    :attachment(name, file) => extracted = read_attachment(name, file, units)
+    :versions(all) => for version in all {
+      extracted = versions.merge(extracted, read_content(version, units, vocabulary))
+    }
+    :attachment(name, file) => extracted = read_attachment(name, file, units, vocabulary)
   }
 
   extracted
 }
 
-fn read_attachment(name: Str, file: Content, units: UnitContext) -> Extracted {
+fn read_attachment(
+  name: Str,
+  file: Content,
+  units: UnitContext,
+  vocabulary: Vocabulary,
+) -> Extracted {
   claim result.item_count() > 0
 
-  var extracted = read_content(file, units)
+  var extracted = read_content(file, units, vocabulary)
   if extracted.is_empty() { extracted.add_problem("no report was found") }
 
   for edit problem in extracted.problems { problem.reason = "attachment {name}: {problem.reason}" }
@@ -122,18 +133,23 @@ fn read_attachment(name: Str, file: Content, units: UnitContext) -> Extracted {
 }
 
 // `depth` counts the messages that this one is forwarded inside.
-fn decode_message(message: Part, flaws: [mime.RecoverableError], depth: Size) -> Content {
+fn decode_message(
+  message: Part,
+  flaws: [mime.RecoverableError],
+  depth: Size,
+  vocabulary: Vocabulary,
+) -> Content {
   attachments = message.attachments()
   var pieces: List<Content> = [
     :title(message.headers.get_text("subject") else ""),
-    decode_body(message, Set.of(attachments.map(part => part.start))),
+    decode_body(message, Set.of(attachments.map(part => part.start)), vocabulary),
   ]
 
   for part in attachments {
     // `file_name` would cut "in mg/L.csv" at its slash.
     pieces.push(:title(part.headers.param_lossy("content-disposition", "filename") else ""))
     pieces.push(:title(part.headers.param_lossy("content-type", "name") else ""))
-    if not is_decoration(part) { pieces.push(decode_attachment(part, depth)) }
+    if not is_decoration(part) { pieces.push(decode_attachment(part, depth, vocabulary)) }
   }
 
   for flaw in flaws { pieces.push(:unreadable("the message is malformed: {flaw}")) }
@@ -142,15 +158,15 @@ fn decode_message(message: Part, flaws: [mime.RecoverableError], depth: Size) ->
 }
 
 // Text that has a file name can be both a body part and an attachment, and is read as the latter.
-fn decode_body(part: Part, attachment_starts: Set<Size>) -> Content {
+fn decode_body(part: Part, attachment_starts: Set<Size>, vocabulary: Vocabulary) -> Content {
   if attachment_starts.has(part.start) { return :pieces([]) }
 
   // Text comes in several pieces if there are uuencoded files in it.
   if not part.is_multipart {
-    return :pieces(part.body_parts("text/plain").map(text => decode_document(text)))
+    return :pieces(part.body_parts("text/plain").map(text => decode_document(text, vocabulary)))
   }
 
-  parts = part.parts.map(inner => decode_body(inner, attachment_starts))
+  parts = part.parts.map(inner => decode_body(inner, attachment_starts, vocabulary))
   if part.headers.content_type() == "multipart/alternative" {
     :versions(parts)
   } else {
@@ -174,19 +190,23 @@ fn is_forwarded(part: Part) -> Bool {
 }
 
 // The message is parsed afresh, since the outer parse neither decodes it nor says if it's cut off.
-fn decode_forwarded(part: Part, depth: Size) -> Content {
+fn decode_forwarded(part: Part, depth: Size, vocabulary: Vocabulary) -> Content {
   limits = mime.Limits {}
   if depth >= limits.max_depth { return :unreadable("it's forwarded too many times") }
   bytes = part.decoded_body_strict() catch e { return :unreadable(e.message) }
   (message, flaws) = mime.parse(bytes, limits)
-  decode_message(message, flaws, depth + 1)
+  decode_message(message, flaws, depth + 1, vocabulary)
 }
 
-fn decode_attachment(part: Part, depth: Size) -> Content {
+fn decode_attachment(part: Part, depth: Size, vocabulary: Vocabulary) -> Content {
   name = extract.excerpt(part.headers.file_name() else part.headers.content_type())
   :attachment(
     name,
-    if is_forwarded(part) { decode_forwarded(part, depth) } else { decode_document(part) },
+    if is_forwarded(part) {
+      decode_forwarded(part, depth, vocabulary)
+    } else {
+      decode_document(part, vocabulary)
+    },
   )
 }
 
@@ -212,22 +232,26 @@ fn has_type_parameter(part: Part, name: Str, value: Str) -> Bool {
 }
 
 // A CSV file or a page that was sent as plain text is wrapped like any other.
-fn unwrapped_text(part: Part, format: Format) -> Text {
+fn unwrapped_text(part: Part, format: Format, vocabulary: Vocabulary) -> Text {
   text = part.text_lossy()
   is_flowed = has_type_parameter(part, "format", "flowed")
     and (format == :text or part.headers.content_type() == "text/plain")
   if not is_flowed { return text }
   deletes_space = has_type_parameter(part, "delsp", "yes")
-  flowed.unwrap(text, deletes_space, line => extract.stands_alone(line, is_csv: format == :csv))
+  flowed.unwrap(
+    text,
+    deletes_space,
+    line => extract.stands_alone(line, is_csv: format == :csv, vocabulary),
+  )
 }
 
-fn decode_document(part: Part) -> Content {
+fn decode_document(part: Part, vocabulary: Vocabulary) -> Content {
   format = format_of(extension(part), part.headers.content_type())
     else return :unreadable("this kind of file can't be read")
 
   // A damaged transfer encoding can lose a digit unnoticed. A wrong charset can't, so it's let by.
   _ = part.decoded_body_strict() catch e { return :unreadable(e.message) }
-  text = unwrapped_text(part, format)
+  text = unwrapped_text(part, format, vocabulary)
   document = match format {
     :text => Document.of_text(text)
     :csv => Document.of_csv(text) catch e { return :unreadable(e.reason) }

@@ -1,4 +1,4 @@
-// labmail MAILBOX LIMITS
+// labmail MAILBOX LIMITS [--labels FILE]
 //
 // Only this module reads files and prints. The others work on plain values.
 import cli
@@ -6,6 +6,8 @@ import io
 import system
 import extra/mbox
 import ./inbox { Inbox }
+import ./labels { Vocabulary }
+import ./labels_file
 import ./limits_file { LimitsFile, Units }
 import ./review
 import ./summary { Outcome }
@@ -16,9 +18,12 @@ import ./summary { Outcome }
 data Options {
   mailbox: cli.FileOrDash,  // the exported mail, in mbox format, or - for standard input
   limits: cli.File,         // a CSV file with the header "pressure (psig),silica limit (mg/L)"
+  labels: cli.File?,        // a CSV file of the labs' own labels, with the header "label,means"
 }
 
-Options is cli.Cli { mailbox as "MAILBOX", limits as "LIMITS" }
+Options is cli.Cli {
+  mailbox as "MAILBOX", limits as "LIMITS", labels as "--labels FILE"
+}
 
 data Failure { message: Text }
 
@@ -27,9 +32,15 @@ fn read_limits(file: cli.File) -> LimitsFile {
   limits_file.parse(text) catch e { fail Failure { message: "\"{file.text()}\": {e.message}" } }
 }
 
+fn read_vocabulary(labels_option: cli.File?) -> Vocabulary {
+  file = labels_option else return Vocabulary.new()
+  text = io.read_text(file.path()) catch e { fail Failure { message: "{e}" } }
+  labels_file.parse(text) catch e { fail Failure { message: "\"{file.text()}\": {e.message}" } }
+}
+
 // Keeps one message in memory at a time.
-fn read_mailbox(file: cli.FileOrDash, units: Units) -> Inbox {
-  var inbox = Inbox.new(units), reader = mbox.Reader.new()
+fn read_mailbox(file: cli.FileOrDash, units: Units, take vocabulary: Vocabulary) -> Inbox {
+  var inbox = Inbox.new(units, vocabulary), reader = mbox.Reader.new()
   reader.max_message_bytes = system.no_limit
   {
     var input = io.reader_or_stdin(file.path())
@@ -50,7 +61,7 @@ fn run(options: Options) -> Outcome {
   // What's printed, and the outcome, are those of the whole mailbox as judged by the user's table.
   claim if succeeds {
     any read_limits(_) returned file {
-      any read_mailbox(_, units) returned inbox {
+      any read_mailbox(_, units, _) returned inbox {
         units == file.units
           and io.printed()
             == summary.render(inbox, review.review(inbox.reports, file.limits), file.limits).bytes
@@ -61,7 +72,7 @@ fn run(options: Options) -> Outcome {
   }
 
   LimitsFile { limits, units } = read_limits(options.limits)
-  inbox = read_mailbox(options.mailbox, units)
+  inbox = read_mailbox(options.mailbox, units, read_vocabulary(options.labels))
   entries = review.review(inbox.reports, limits)
   io.write_stdout(summary.render(inbox, entries, limits)) catch e {
     fail Failure { message: "the output is incomplete: {e}" }

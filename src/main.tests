@@ -388,3 +388,27 @@ test "a copy has the same sign, and appears only among the duplicates" with scen
     """
   expect_output(ppm_limits, mailbox, 3, output)
 }
+
+test "a lab's own labels are read in the mail, and not in the table of limits" with scenarios {
+  with_tool(() => {
+    scenarios.write_file("labels", "label,means\nClient ID,sample\nDrum,pressure\nSi,silica\n")
+    mailbox = mail("Client ID: A\nDrum: 600 psig\nSi (ppb): 41000")
+    expect run_on(mailbox).exit_code == 3
+    expect run_command("- limits --labels labels", input: mailbox)
+      == run_on(report("600 psig", "41 ppm"))
+    scenarios.write_file("limits", "Drum (psig),limit (ppm)\n600,40\n")
+    expect run_command("- limits --labels labels", input: mailbox).exit_code == 2
+  })
+}
+
+test "a bad file of labels stops the run" with scenarios {
+  with_tool(() => {
+    command = "inbox limits --labels labels"
+    expect run_command(command) == error_result(`"labels": no such file or folder`)
+    scenarios.write_file("labels", "label,means\nClient ID,sample\nBOILER_SILICA,pressure\n")
+    expect run_command(command)
+      == error_result(`"labels": line 3: the label "BOILER_SILICA" already means silica`)
+    scenarios.write_file("labels", concat(["label,means\nKiesels", [0xe4], "ure,silica\n"]))
+    expect run_command(command) is CommandResult { exit_code: 2, stdout: "", .. }
+  })
+}

@@ -1,0 +1,47 @@
+// Reads the chemist's own labels from CSV.
+import csv
+import ./extract
+import ./labels { LabelError, Meaning, Vocabulary }
+
+pub data InvalidLabels { message: Text }
+
+pub fn parse(text: Str) -> Vocabulary {
+  parse_rows(text) catch csv.ParseError(e) { fail InvalidLabels { message: "{e}" } }
+}
+
+fn parse_rows(text: Str) -> Vocabulary {
+  var reader = csv.reader(text, ','), vocabulary = Vocabulary.new()
+  if not reader.next() or reader.row.map(cell => keyword(cell)) != ["label", "means"] {
+    fail at_line(reader, `the header has to be "label,means"`)
+  }
+
+  while reader.next() {
+    if reader.row.all(cell => cell.is_blank()) { continue }
+    [label, means] = reader.row else fail at_line(reader, "a row needs a label and its meaning")
+    meaning = Meaning.from_name(keyword(means)) else {
+      choices = Meaning.all.map(choice => choice.name).join(", ")
+      fail at_line(reader, "the meaning \"{extract.excerpt(means)}\" isn't one of {choices}")
+    }
+
+    vocabulary.add(extract.plain_text(label), meaning) catch e {
+      fail at_line(reader, "the label \"{extract.excerpt(label)}\" {complaint(e)}")
+    }
+  }
+
+  vocabulary
+}
+
+fn keyword(cell: Str) -> Text { cell.trim().lower_ascii() }
+
+fn at_line(reader: csv.Reader, complaint: Str) -> InvalidLabels {
+  InvalidLabels { message: "line {reader.line}: {complaint}" }
+}
+
+fn complaint(error: LabelError) -> Text {
+  match error {
+    :blank => "is blank"
+    :has_brackets => "has brackets"
+    :has_unit => "has a unit"
+    :already_means(meaning) => "already means {meaning.name}"
+  }
+}

@@ -152,7 +152,6 @@ fn Extracted.add_report(edit self, values: [Value], units: UnitContext) {
 }
 
 const quote_and_bullet_marks = ascii_set("> \t-*")
-const label_ends = ascii_set(":=")
 
 fn without_marks(line: Str) -> Str {
   line[line.skip(0, quote_and_bullet_marks)..].trim_prefix("\u{2022}").trim()
@@ -184,8 +183,9 @@ fn joins_digits(left: Str, right: Str) -> Bool {
 fn labeled_value(line: Str, vocabulary: Vocabulary) -> Value? {
   plain = without_bold(without_strokes(line))
   content = without_marks(plain)
-  value = try (value_after(content, content.find_in(label_ends), vocabulary)
-    else value_after(content, first_gap(content), vocabulary))
+  gap = first_gap(content)
+  end = vocabulary.late_label_end(content, gap) else content.find_in(labels.label_ends)
+  value = try (value_after(content, end, vocabulary) else value_after(content, gap, vocabulary))
   Value { ..value, is_struck: line.contains(stroke) }
 }
 
@@ -352,8 +352,10 @@ const column_breaks = ascii_set(",;|\t")
 
 // Whether a line of text looks like the header of a table that was pasted or drawn there.
 fn is_header_line(line: Str, vocabulary: Vocabulary) -> Bool {
-  cells = without_marks(line).replace("  ", "\t").split_in(column_breaks)
-  Set.of(cells.filter_map(cell => vocabulary.read(cell).field())).size == Field.all.size
+  vocabulary.wordings(without_marks(line)).any(wording => {
+    cells = wording.replace("  ", "\t").split_in(column_breaks)
+    Set.of(cells.filter_map(cell => vocabulary.read(cell).field())).size == Field.all.size
+  })
 }
 
 const marks_in_labels = ascii_set(" _-.*/([")
@@ -361,7 +363,7 @@ const marks_in_labels = ascii_set(" _-.*/([")
 // Returns the fields whose labels stand alone in a line, between gaps, marks or numbers.
 fn stray_labels(line: Str, vocabulary: Vocabulary) -> List<Field> {
   var separated = ""
-  for character in line.replace("  ", "\t").chars {
+  for character in vocabulary.wordings(line).join("\t").replace("  ", "\t").chars {
     is_in_label = unicode.is_letter(character)
       or character.is_digit()
       or u8.of(Int(character)) is some(byte) and marks_in_labels.has(byte)
@@ -389,7 +391,7 @@ fn Extracted.add_strays(edit self, strays: Set<Field>) {
 // A table's cell, as in a column of notes, may have a whole report in it.
 fn Extracted.add_strays_in_cells(edit self, row: Row, vocabulary: Vocabulary) {
   for cell in row.cells {
-    if vocabulary.may_have_label(cell) {
+    if vocabulary.may_have_label(cell) and not vocabulary.read(cell).is_label_and_no_more() {
       @add_strays(Set.of(stray_labels(without_strokes(cell), vocabulary)))
     }
   }

@@ -586,3 +586,66 @@ test "a bound's number is doubted as any other is" {
     == [`sample A: the silica "<12" has no unit, and may be in µg/L`]
   expect from_text("{report}<12", units).with_assumed_unit == [bounded("A", 600, :below, 12)]
 }
+
+// Each has a label for the id, the pressure and the silica.
+const own_labels: List<[Str; 3]> = [
+  ["Bottle", "P", "Si"],
+  ["Client ID", "Steam drum", "Kieselsäure"],
+  ["Lab #", "Drum 1", "Si, reactive"],
+  ["Lab: ID", "P=drum", "Si:total:wet"],
+  ["N\u{b0} d'échantillon", "Pressure, sample", "00955"],
+]
+
+fn vocabulary_of(names: [Str]) -> Vocabulary {
+  var vocabulary = Vocabulary.new()
+  for at, name in names { vocabulary.add(name, labels.Meaning.all[at]) }
+  vocabulary
+}
+
+fn with_labels(layout: Str, names: [Str]) -> Text {
+  layout.replace("$1", names[0]).replace("$2", names[1]).replace("$3", names[2])
+}
+
+test "an added label counts wherever a known one does" {
+  names = own_labels[each(0..own_labels.size)]
+  (is_csv, layout) = each(
+    (false, "$1: A\n> *$2:* 600 psig\n$3 (ppb) = <500\n$1: B: 2\n$3: 3"),
+    (false, "$1   A\n$2\t600\n$3 [ppm]  3"),
+    (false, "$1  $2  $3 (ppm)\nA  600  3"),
+    (false, "| $1 | $2 | $3 |"),
+    (false, "$2 600 psig\n$3 99 ppm"),
+    (false, "$1 \u{2013} B\n$3 \u{2013} high"),
+    (false, "The $2 and the $3 are fine."),
+    (true, "\"$3 (ppb)\",\"$1\",\"$2\"\n500,A,600\n,B,600"),
+    (true, "\"$1\",A\n\"$2:\",600,psig\n\"$3\",500,ppb"),
+    (true, "Sample,Pressure,Silica\nA,600,3\n\"$1\",Conductivity,pH\nA,900,9"),
+    (true, "Sample,Pressure,Silica,Note\nA,600,3,\"$1: B\n$3: 99\""),
+  )
+
+  known = with_labels(layout, ["Sample ID", "Pressure", "Silica"])
+  written = with_labels(layout, names)
+  own = each(written, unicode.upper(written).replace("(PPB)", "(ppb)"))
+  document = if is_csv { Document.of_csv(own) } else { Document.of_text(own) }
+  expect document.reports(UnitContext { wanted: units, named: Set() }, vocabulary_of(names))
+    == if is_csv { from_csv(known, units) } else { from_text(known, units) }
+}
+
+test "an added label may begin like a known label's line" {
+  vocabulary = vocabulary_of(["Sample: ID", "P", "Silica:total:wet"])
+  context = UnitContext { wanted: units, named: Set() }
+  id_line = each("Sample: ID: A", "Sample: ID   A", "Sample: A")
+  readings = each("P: 600\nSilica:total:wet = 3", "P: 600\nSilica: 3")
+  expect Document.of_text("{id_line}\n{readings}").reports(context, vocabulary).samples
+    == [sample("A", 600, 3)]
+
+  // With nothing after the added label to end it, this is the known label's line.
+  expect Document.of_text("{id_line}\nP: 600\nSilica:total:wet 3").reports(context, vocabulary)
+    == Extracted.of_problem(
+      `sample A: the silica "total:wet 3" isn't a plain number of zero or more`
+    )
+}
+
+test "a line with an added label and its value stands alone in flowed mail" {
+  names = own_labels[each(0..own_labels.size)]
+  expect stands_alone("{names[each(0..3)]}: 3", is_csv: false, vocabulary_of(names))
+}

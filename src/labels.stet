@@ -68,10 +68,43 @@ pub fn Label.meaning(self) -> Meaning? {
 
 pub fn Label.field(self) -> Field? { @meaning()?.field }
 
+// An added label such as "Pressure, sample" could otherwise pass for two.
+pub fn Label.is_label_and_no_more(self) -> Bool {
+  _ = amounts.read_unit(@unit) catch _ { return false }
+  @meaning() is not none
+}
+
 // "Sample ID (lab)" names an id, but "Sample (mL)" is something else about the sample. A bracket
 // that's left open means that the label was cut short, as at the colon in "(taken 10:30)".
 pub fn Label.is_surely_id(self) -> Bool {
   @unit.is_empty() or @name != "sample" and @unit.find_in(opening_brackets) != 0
+}
+
+data Phrase { words: List<Text>, size: Size, meaning: Meaning }
+
+// Returns what's left of a text that begins with the phrase.
+fn Phrase.rest_after(self, text: Str) -> Str? {
+  var rest = try text.strip_prefix(@words[0])
+  for word in @words[1..] {
+    gap = rest.skip(0, word_breaks)
+    if gap == 0 { return none }
+    rest = try rest[gap..].strip_prefix(word)
+  }
+
+  rest
+}
+
+// Puts the known label with the same meaning wherever the phrase is.
+fn Phrase.replaced_in(self, text: Str) -> Text {
+  var replaced = "", rest = text
+  while rest.find_bytes(@words[0]) is some(start) {
+    after = @rest_after(rest[start..])
+    replaced.add(rest[..start])
+    replaced.add(if after is none { @words[0][..] } else { @meaning.name })
+    rest = after else rest[start + @words[0].size..]
+  }
+
+  replaced + rest
 }
 
 // The labels that count in the mail: the known ones, and those that the chemist has added.
@@ -79,6 +112,9 @@ pub type Vocabulary {
   added: Map<Text, Meaning> = Map(),  // by the name in one case
   // Each name of a field has to contain one of these words.
   keywords: Set<Text> = Set.of(["sample", "pressure", "silica", "sio2"]),
+  // The fields' added names that are more than one plain word, with the longest first.
+  phrases: List<Phrase> = [],
+  most_inner_ends: Int = 0,  // how many of `label_ends` there can be in one name
 }
 
 pub fn Vocabulary.new() -> Vocabulary { Vocabulary {} }
@@ -98,6 +134,38 @@ pub fn Vocabulary.read(self, text: Str) -> Label {
 pub fn Vocabulary.may_have_label(self, line: Str) -> Bool {
   lower = if @added.is_empty() { line.lower_ascii() } else { in_one_case(line) }
   @keywords.any(word => lower.contains(word))
+}
+
+// A search for labels cuts a line at its marks and numbers, which would break up "Si, reactive" or
+// "Drum 1". So it also looks at a copy that has known labels in their place, if there are any.
+pub fn Vocabulary.wordings(self, line: Str) -> List<Text> {
+  if @phrases.is_empty() { return [line] }
+  lower = in_one_case(line)
+  var reworded = copy lower
+  for phrase in @phrases {
+    if reworded.contains(phrase.words[0]) { reworded = phrase.replaced_in(reworded) }
+  }
+
+  if reworded == lower { [line] } else { [line, reworded] }
+}
+
+pub const label_ends = ascii_set(":=")
+
+// Returns where a line's label ends, if it's an added one such as "Si:total", which goes on past
+// the first of `label_ends`. `gap` is the line's first gap.
+pub fn Vocabulary.late_label_end(self, line: Str, gap: Int?) -> Int? {
+  if @most_inner_ends == 0 { return none }
+  var ends = List<Int>(), end = try line.find_in(label_ends)
+  if gap is some(at) { ends.push(at) }
+  for _ in 0..@most_inner_ends {
+    end += 1 + (line[end + 1..].find_in(label_ends) else break)
+    ends.push(end)
+  }
+
+  ends.last_where(at => {
+    label = @read(line[..at])
+    label.field() is not none and label.name.find_in(label_ends) is not none
+  })
 }
 
 pub type LabelError = blank | has_brackets | has_unit | already_means(Meaning)
@@ -120,6 +188,16 @@ pub fn Vocabulary.add(edit self, text: Str, meaning: Meaning) {
     fail LabelError.already_means(earlier)
   }
 
-  if meaning.field is not none { @keywords.add(longest_word) }
   @added[name] = meaning
+  if meaning.field is none { return }
+  @keywords.add(longest_word)
+  @most_inner_ends = max(@most_inner_ends, name.bytes.count(byte => label_ends.has(byte)))
+  if name.char_list().any(character => not unicode.is_letter(character)) {
+    at = @phrases.partition_point(other => other.size >= name.size)
+    @phrases.insert(at, Phrase {
+      words: name.words().map(word => Text(word)),
+      size: name.size,
+      meaning,
+    })
+  }
 }

@@ -1,8 +1,10 @@
 // Pulls samples out of one document, such as a message's text, and describes what it can't read.
+part analyte_rows
+
 import csv
 import unicode
 import ./amounts { NamedUnit, Reading, Unit }
-import ./labels { Field, Label, Vocabulary }
+import ./labels { Field, Label, Meaning, Vocabulary }
 import ./limits_file { Units }
 import ./review { Sample }
 
@@ -199,11 +201,13 @@ fn value_after(line: Str, label_end: Int?, vocabulary: Vocabulary) -> Value? {
   label = vocabulary.read(line[..end])
   field = try label.field()
 
-  // A footnote's star doesn't change a reading, but may be all that tells two ids apart.
   rest = line[end + 1..]
-  text = if field == :id { in_columns(rest) } else { unicode.trim(rest.trim_chars("*")) }
+  text = if field == :id { in_columns(rest) } else { without_footnote(rest) }
   Value { field, text, label }
 }
+
+// A footnote's star doesn't change a reading, but may be all that tells two ids apart.
+fn without_footnote(reading: Str) -> Text { unicode.trim(reading.trim_chars("*")) }
 
 // Puts a tab where a line goes on to another column or field, as "B-1, Date: 4 Jan" does.
 fn in_columns(text: Str) -> Text {
@@ -244,7 +248,17 @@ pub data Row {
 
 fn Row.quoted(self) -> Text { "the row \"{excerpt(@cells.join(" | "))}\"" }
 
-data Header { row: Row, labels: List<Label>, has_rows: Bool = false }
+data Header {
+  row: Row,
+  position: Size,  // among the document's rows
+  labels: List<Label>,
+  analyte_columns: AnalyteColumns?,
+  has_rows: Bool = false,
+}
+
+fn Header.lines_up_with(self, row: Row) -> Bool {
+  row.cells.size == @labels.size and row.spans == @row.spans
+}
 
 const hidden_rows = "a quoted cell may hide other rows"
 
@@ -257,17 +271,21 @@ fn Header.cell_hiding_rows(self, row: Row) -> Size? {
   })
 }
 
+fn cell_value(field: Field, label: Label, cell: Str) -> Value {
+  Value {
+    field,
+    text: unicode.trim(without_strokes(cell)),
+    label,
+    is_struck: cell.contains(stroke),
+  }
+}
+
 // Returns what a row's cells, or its first few, say for each field.
 fn Header.values(self, cells: [Text]) -> List<Value> {
   var values = List<Value>()
   for column, cell in cells {
     if @labels.get(column) is some(heading) and heading.field() is some(field) {
-      values.push(Value {
-        field,
-        text: unicode.trim(without_strokes(cell)),
-        label: heading,
-        is_struck: cell.contains(stroke),
-      })
+      values.push(cell_value(field, heading, cell))
     }
   }
 
@@ -277,18 +295,29 @@ fn Header.values(self, cells: [Text]) -> List<Value> {
 // A row is a header if it names more than one field. One that lacks the third still counts, so
 // that the rows below it are listed as incomplete and not passed over. Below another header, one
 // label is enough if it stands where a value should, in a row with no numbers.
-fn as_header(row: Row, labels_above: [Label], vocabulary: Vocabulary) -> Header? {
+fn as_header(row: Row, position: Size, above: read Header?, vocabulary: Vocabulary) -> Header? {
   if row.cells.size < 2 { return none }
   headings = row.cells.map(cell => vocabulary.read(cell))
   fields = Set.of(headings.filter_map(heading => heading.field()))
+  if fields.is_empty() { return none }
+
+  header = Header { row, position, analyte_columns: analyte_columns(headings), labels: headings }
+  if above?.analyte_columns is some(columns) {
+    return if columns.ends_at(header) { header } else { none }
+  }
+
   var replaces_value = false
-  for column, above in labels_above {
-    if above.field() is not none and headings.get(column)?.field() is not none {
+  for column, label in above?.labels[..] else [] {
+    if label.field() is not none and header.labels.get(column)?.field() is not none {
       replaces_value = not row.cells.any(cell => cell.trim().get(0) is some('0'..='9'))
     }
   }
 
-  if fields.size >= 2 or replaces_value { Header { row, labels: headings } } else { none }
+  if fields.size >= 2 or replaces_value or header.analyte_columns is not none {
+    header
+  } else {
+    none
+  }
 }
 
 // What looks like a header may be a whole report, as "Sample | A | Pressure | 600" is.
@@ -304,7 +333,7 @@ fn Extracted.add_table_row(edit self, header: Header, row: Row, units: UnitConte
   // A row that may hide others never becomes a sample.
   claim if header.cell_hiding_rows(row) is not none { @samples == old @samples }
 
-  lines_up = row.cells.size == header.labels.size and row.spans == header.row.spans
+  lines_up = header.lines_up_with(row)
   if header.cell_hiding_rows(row) is some(column) {
     // If the row doesn't line up, only the cells before that one are below their own labels.
     values = header.values(if lines_up { row.cells[..] } else { row.cells[..column] })
@@ -440,7 +469,14 @@ pub fn stands_alone(source: Str, is_csv: Bool, vocabulary: Vocabulary) -> Bool {
 
   // Joining only changes the first cell, so it does no harm unless that's a label.
   cells = without_marks(line).split_in(column_breaks)
-  if vocabulary.read(cells[0]).field() is none { return false }
+  first = vocabulary.read(cells[0])
+  if is_csv
+      and first.meaning() is not none
+      and analyte_columns(cells.map(cell => vocabulary.read(cell))) is not none {
+    return true
+  }
+
+  if first.field() is none { return false }
 
   // In a CSV file, two cells are a label and its value. More could be the rest of a row, as in
   // "Drum " and "sample,600,3".
@@ -476,15 +512,16 @@ pub fn Document.of_csv(text: Str) -> Document {
   Document.of_rows(rows.map(cells => Row { table_number: 0, cells, separator }))
 }
 
-// Each row below a header is one report. The other rows are searched for labeled lines.
+// Each row below a header is one report, or one of its analytes. The other rows are searched for
+// labeled lines.
 pub fn Document.reports(self, message: UnitContext, vocabulary: Vocabulary) -> Extracted {
   // A reason gives the first rival, so the document's own units go before the message's.
   units = UnitContext { ..message, named: @named.union(message.named) }
   var extracted = Extracted {}, headers = Map<Size, Header>(), lines = List<Text>()
-  for row in @rows {
+  var groups = Groups {}
+  for position, row in @rows {
     if row.cells.all(cell => unicode.trim(cell).is_empty()) { continue }
-    if as_header(row, headers.get(row.table_number)?.labels[..] else [], vocabulary)
-        is some(header) {
+    if as_header(row, position, headers.get(row.table_number), vocabulary) is some(header) {
       if headers.get(row.table_number) is some(previous) {
         // A long table may repeat its header, even at its foot.
         if previous.row == row { continue }
@@ -496,7 +533,14 @@ pub fn Document.reports(self, message: UnitContext, vocabulary: Vocabulary) -> E
       extracted.add_strays_in_cells(row, vocabulary)
     } else if edit headers.get(row.table_number) is some(header) {
       header.has_rows = true
-      extracted.add_table_row(header, row, units)
+      if header.analyte_columns is some(columns)
+          and header.lines_up_with(row)
+          and header.cell_hiding_rows(row) is none {
+        groups.add(header.position, columns.read(header, row.cells, vocabulary), edit extracted)
+      } else {
+        extracted.add_table_row(header, row, units)
+      }
+
       extracted.add_strays_in_cells(row, vocabulary)
     } else {
       lines.append(as_lines(row.cells, vocabulary))
@@ -506,5 +550,5 @@ pub fn Document.reports(self, message: UnitContext, vocabulary: Vocabulary) -> E
   for _, header in headers { extracted.end_table(header) }
 
   extracted.add_lines(lines, units, vocabulary)
-  extracted
+  groups.finish(extracted, units)
 }

@@ -1,0 +1,132 @@
+// Reads a table that has one analyte to a row, where a report is all the rows with one id.
+part of extract
+
+data AnalyteColumns { id: Size, analyte: Size, result: Size, unit: Size?, pressure: Size? }
+
+// Returns none unless these are the headings of such a table.
+fn analyte_columns(headings: [Label]) -> AnalyteColumns? {
+  analyte = try headings.find_where(heading => heading.meaning() == :analyte)
+  meanings = headings.map(heading => heading.meaning())
+  is_repeated = Meaning.all.any(meaning => meanings.count(other => other == meaning) > 1)
+  if is_repeated or meanings.has(:silica) { return none }
+  AnalyteColumns {
+    id: try meanings.find(:sample),
+    analyte,
+    result: try meanings.find(:result),
+    unit: meanings.find(:unit),
+    pressure: meanings.find(:pressure),
+  }
+}
+
+fn is_reading(label: Label) -> Bool { label.field() is some(:pressure | :silica) }
+
+// Whether a row below these columns is another table's header. Labels alone don't show that, since
+// an analyte is one, and an export may say "Sample" in a column for the kind of row.
+fn AnalyteColumns.ends_at(self, next: Header) -> Bool {
+  is_label = List.filled_by(next.labels.size, column => next.labels[column].field() is not none)
+  is_number = List.filled_by(next.labels.size, column => {
+    not is_label[column]
+      and next.row.cells[column].trim_start_chars(signs_and_spaces).get(0) is some('0'..='9')
+  })
+
+  has_reading = next.labels.get(@analyte) is some(label) and is_reading(label)
+  field_count = Set.of(next.labels.filter_map(label => label.field())).size
+  if field_count == Field.all.size or next.analyte_columns is not none {
+    return not (has_reading and is_number.get(@result) == true)
+  }
+
+  if is_number.has(true) { return false }
+  if is_label.get(@id) == true or is_label.get(@result) == true { return true }
+
+  // If any other header is taken for a row, what it has for an id is listed. This one has nothing.
+  field_count >= 2 and not has_reading and next.row.cells.get(@id)?.is_blank() != false
+}
+
+const signs_and_spaces = ascii_set("<> \t\n")
+
+// A row has no readings if it's about another analyte.
+data AnalyteRow { id: Value, readings: List<Value> = [], has_lone_sign: Bool = false }
+
+// The row has to line up with its header.
+fn AnalyteColumns.read(self, header: Header, cells: [Text], vocabulary: Vocabulary) -> AnalyteRow {
+  id = cell_value(:id, header.labels[@id], cells[@id])
+  label = vocabulary.read(without_strokes(cells[@analyte]))
+  some(field) = label.field() else return AnalyteRow { id }
+  if field == :id { return AnalyteRow { id } }
+
+  unit = if @unit is some(column) { cells[column][..] } else { "" }
+  result = "{unicode.trim(cells[@result])} {unicode.trim(unit)}"
+  is_struck = cells[@analyte].contains(stroke) or result.contains(stroke)
+  var readings: List<Value> = [Value { field, text: as_on_a_line(result), label, is_struck }]
+  if field == :silica and @pressure is some(column) {
+    pressure = cell_value(:pressure, header.labels[column], cells[column])
+    if not pressure.text.is_empty() { readings.push(pressure) }
+  }
+
+  AnalyteRow { id, readings, has_lone_sign: cells.any(cell => is_sign(cell)) }
+}
+
+// Leaves out the stars that would be bold type or a footnote's, if this followed a label.
+fn as_on_a_line(result: Str) -> Text {
+  without_footnote(without_bold(": {without_strokes(result)}".trim()).trim_prefix(":"))
+}
+
+fn is_sign(cell: Str) -> Bool {
+  unicode.trim(without_strokes(cell)) is "<" | ">" | "<=" | ">=" | "\u{2264}" | "\u{2265}"
+}
+
+// The rows of one report. `found_before` is all else that came between the first of them and the
+// first row of the last such report, which has to wait to keep the document's order.
+data Group { found_before: Extracted, first: AnalyteRow, others: List<AnalyteRow> = [] }
+
+// The reports of all such tables in a document.
+type Groups {
+  all: List<Group> = [],
+  positions: Map<(Size, Text), Size> = Map(),  // by the header's position and the id
+}
+
+// If the row begins a report, that takes over what's been `found` since the last one.
+fn Groups.add(edit self, header_position: Size, take row: AnalyteRow, edit found: Extracted) {
+  key = (header_position, row.id.text)
+  if @positions.get(key) is some(position) {
+    if not row.readings.is_empty() { @all[position].others.push(row) }
+    return
+  }
+
+  // Rows with a blank id may be about different samples, so each reading is listed by itself.
+  if row.id.text.is_empty() {
+    if row.readings.is_empty() { return }
+  } else {
+    @positions[key] = @all.size
+  }
+
+  @all.push(Group { found_before: replace(edit found, Extracted {}), first: row })
+}
+
+// Returns each report, or its problem, in its place among what else was found.
+fn Groups.finish(take self, take found_after: Extracted, units: UnitContext) -> Extracted {
+  if @all.is_empty() { return found_after }
+  var extracted = Extracted {}
+  for group in take @all {
+    extracted.append(take group.found_before)
+    extracted.add_group([group.first] + group.others, units)
+  }
+
+  extracted.append(found_after)
+  extracted
+}
+
+fn Extracted.add_group(edit self, rows: [AnalyteRow], units: UnitContext) {
+  // Striking out another analyte's row, with its id, doesn't withdraw the report.
+  is_struck = rows.any(row => row.id.is_struck and not row.readings.is_empty())
+  values = [Value { ..rows[0].id, is_struck }] + rows.flat_map(row => row.readings)
+  if rows.any(row => row.has_lone_sign) {
+    reason = ("sample {excerpt(read_id(values))}: a sign is in a cell of its own") catch e {
+      e.reason
+    }
+
+    @add_problem(reason)
+  } else {
+    @add_report(values, units)
+  }
+}

@@ -99,7 +99,13 @@ test "a file that can't be used stops the run" with scenarios {
 test "the output and the exit code match a plain model" (world: World) with scenarios {
   with_tool(() => {
     scenarios.write_file("limits", world.limits_file())
-    run = run_on(world.mailbox_file())
+    var command = "- limits"
+    if world.labels_file() is some(own_labels) {
+      scenarios.write_file("labels", own_labels)
+      command.add(" --labels labels")
+    }
+
+    run = run_command(command, input: world.mailbox_file())
     squeezed = run.stdout.lines().map(line => "{line.words().list().join(" ")}\n").join("")
     expect (run.exit_code, squeezed) == world.expected()
     expect run.stderr.is_empty()

@@ -30,7 +30,20 @@ fn decimal_text(number: Int, places: Int) -> Text {
 fn Scale.write(self, number: Int) -> Text { decimal_text(number, @places) }
 
 data UnitChoice { pressure: Few, is_ppb: Bool }
-data Readings { pressure_step: PressureStep, silica_step: SilicaStep, is_just_over: Bool }
+type Bound = under | over
+
+data Readings {
+  pressure_step: PressureStep,
+  silica_step: SilicaStep,
+  is_just_over: Bool,
+  bound: Bound?,
+}
+
+table mark(bound: Bound?) -> Str {
+  none         => ""
+  some(:under) => "<"
+  some(:over)  => ">"
+}
 
 fn pressure_at(step: Int) -> Int { 450 + 150 * step }
 fn silica_at(step: Int) -> Int { 10_000 * (step + 1) }
@@ -43,7 +56,10 @@ fn Readings.silica(self) -> Int {
 // `readings` is a position in the World's list of them. With none, the report is incomplete.
 data Written { id: Few, readings: Few? }
 type SomeWritten = List<Written> where 1 <= it.size <= 3
-type Layout = lines | csv | html
+
+// The last two have one analyte to a row. The CSV file has rows for the pressures, and the page has
+// a column.
+type Layout = lines | csv | html | analyte_csv | analyte_html
 
 type Quirk =
   | bare_silica      // in the table's unit, which isn't written
@@ -51,7 +67,13 @@ type Quirk =
   | ditto_marks      // for the notes of a CSV file's first two rows
   | flowed           // if it's in lines
 
-data Document { layout: Layout, units: UnitChoice, reports: SomeWritten, quirk: Quirk? }
+data Document {
+  layout: Layout,
+  units: UnitChoice,
+  reports: SomeWritten,
+  quirk: Quirk?,
+  prefers_own_labels: Bool,
+}
 
 fn Document.has_ditto_marks(self) -> Bool {
   @quirk == :ditto_marks and @layout == :csv and @reports.size >= 2
@@ -76,6 +98,7 @@ type LimitRows = List<LimitRow> where it.size <= 4
 
 pub data World {
   is_metric: Bool,
+  has_own_labels: Bool,
   table_units: UnitChoice,
   first_row: LimitRow,
   other_rows: LimitRows,
@@ -107,6 +130,22 @@ pub fn World.limits_file(self) -> Text {
   "pressure ({pressure.symbol}),limit ({silica.symbol})\n{rows.join("")}"
 }
 
+// Each has a known label, the lab's own and its meaning.
+const own_labels: List<(Str, Str, Str)> = [
+  ("Sample ID", "Bottle", "sample"),
+  ("sample", "LAB_REF", "sample"),
+  ("Pressure", "Steam drum", "pressure"),
+  ("SiO2", "Si reactive", "silica"),
+  ("Parameter", "Determinand", "analyte"),
+  ("Value", "Final", "result"),
+  ("Units", "UoM", "unit"),
+]
+
+pub fn World.labels_file(self) -> Text? {
+  if not @has_own_labels { return none }
+  "label,means\n{own_labels.map(label => "{label.1},{label.2}\n").join("")}"
+}
+
 fn part(content_type: Str, body: Str) -> Text { "Content-Type: {content_type}\n\n{body}" }
 
 fn multipart(kind: Str, parts: [Text]) -> Text {
@@ -120,7 +159,7 @@ fn World.subject(self, mail: Mail) -> Text {
 
 fn World.silica_text(self, document: Document, readings: Readings) -> Text {
   silica = readings.silica()
-  match document.quirk {
+  mark(readings.bound) + match document.quirk {
     some(:bare_silica) => @scales(@table_units).1.write(silica)
     some(:thousands_point) if document.units.is_ppb =>
       "{silica / 1000}.{(silica % 1000).zero_pad(3)}"
@@ -130,6 +169,15 @@ fn World.silica_text(self, document: Document, readings: Readings) -> Text {
 
 // Returns the content type and the text.
 fn World.write(self, document: Document) -> (Text, Text) {
+  var (content_type, text) = @write_in_known_labels(document)
+  if @has_own_labels and document.prefers_own_labels {
+    for (known, own, _) in own_labels { text = text.replace(known, own) }
+  }
+
+  (content_type, text)
+}
+
+fn World.write_in_known_labels(self, document: Document) -> (Text, Text) {
   (pressure_scale, silica_scale) = @scales(document.units)
   pressure_label = "Pressure ({pressure_scale.symbol})"
   silica_label = if document.quirk == :bare_silica {
@@ -138,16 +186,20 @@ fn World.write(self, document: Document) -> (Text, Text) {
     "SiO2 ({silica_scale.symbol})"
   }
 
-  var rows = ""
+  var rows = "", last_rows = ""
   for position, report in document.reports {
     readings = @readings[report.readings else 0]
     pressure = pressure_scale.write(readings.pressure())
     silica = if report.readings is none { "" } else { @silica_text(document, readings) }
     note = if document.has_ditto_marks() and position < 2 { "\"" } else { "" }
+    escaped = silica.replace("<", "&lt;")
+    last_rows = "S{report.id},pH,9.4,\nS{report.id},{silica_label},{silica},\n{last_rows}"
     rows.add(match document.layout {
       :lines => "Sample ID: S{report.id}\nPressure: {pressure} {pressure_scale.symbol}\n{silica_label}: {silica}\n"
       :csv => "{silica},S{report.id},{pressure},{note}\n"
-      :html => "<tr><td>S{report.id}<td>{pressure}<td>{silica}"
+      :html => "<tr><td>S{report.id}<td>{pressure}<td>{escaped}"
+      :analyte_csv => "S{report.id},Pressure,{pressure},{pressure_scale.symbol}\n"
+      :analyte_html => "<tr><td>{silica_label}<td>{escaped}<td>S{report.id}<td>{pressure}"
     })
   }
 
@@ -159,6 +211,9 @@ fn World.write(self, document: Document) -> (Text, Text) {
     :csv => ("text/csv", "{silica_label},sample,{pressure_label},note\n{rows}")
     :html =>
       ("text/html", "<table><tr><th>Sample<th>{pressure_label}<th>{silica_label}{rows}</table>")
+    :analyte_csv => ("text/csv", "Sample ID,Parameter,Value,Units\n{rows}{last_rows}")
+    :analyte_html =>
+      ("text/html", "<table><tr><th>Parameter<th>Value<th>sample<th>{pressure_label}{rows}</table>")
   }
 }
 
@@ -200,12 +255,12 @@ fn World.message(self, mail: Mail) -> Text {
 
 pub fn World.mailbox_file(self) -> Text { @mailbox.map(mail => @message(mail)).join("") }
 
-data Found { message: Int, hour: Int?, id: Int, pressure: Int, silica: Int }
+data Found { message: Int, hour: Int?, id: Int, pressure: Int, silica: Int, bound: Bound? }
 data Contents { reports: List<Found> = [], bare_count: Int = 0, problems: List<Text> = [] }
 
 // A CSV body counts as an attachment with no name.
 fn Document.prefix_as_body(self) -> Str {
-  if @layout == :csv { "attachment text/csv: " } else { "" }
+  if @layout is :csv | :analyte_csv { "attachment text/csv: " } else { "" }
 }
 
 // Returns a unit of silica that the mail names anywhere, and that isn't the table's.
@@ -222,8 +277,17 @@ fn World.other_unit(self, mail: Mail) -> Text? {
   @scales(try named.first_where(units => units.is_ppb != @table_units.is_ppb)).1.symbol
 }
 
+// Returns the positions of the written reports that are read as one with this one.
+fn Document.joined_with(self, position: Int) -> List<Int> {
+  if @layout is not :analyte_csv | :analyte_html { return [position] }
+  List
+    .filled_by(@reports.size, at => Int(at))
+    .filter(at => @reports[at].id == @reports[position].id)
+}
+
 fn World.refusal(self, mail: Mail, document: Document, position: Int) -> Text? {
   if document.has_ditto_marks() and position == 0 { return "a quoted cell may hide other rows" }
+  if document.joined_with(position).size > 1 { return "the pressure is given more than once" }
   readings = document.reports[position].readings else return "the silica is missing"
   silica = @silica_text(document, @readings[readings])
   if document.quirk == :bare_silica and @other_unit(mail) is some(unit) {
@@ -251,6 +315,7 @@ fn World.add_document(
   mail = @mailbox[message - 1]
   for position, report in document.reports {
     if document.has_ditto_marks() and position == 1 { continue }
+    if document.joined_with(position)[0] != position { continue }
     if @refusal(mail, document, position) is some(reason) {
       @add_problem(edit contents, message, "{prefix}sample S{report.id}: {reason}")
       continue
@@ -264,6 +329,7 @@ fn World.add_document(
       id: report.id,
       pressure: readings.pressure(),
       silica: readings.silica(),
+      bound: readings.bound,
     })
   }
 }
@@ -312,6 +378,19 @@ fn World.limit(self, pressure: Int) -> (Int, Int)? {
   (low_limit * (high - low) + (high_limit - low_limit) * (pressure - low), high - low)
 }
 
+// Returns whether each of the levels that the report allows is above the limit. The limit is a
+// fraction, so the levels nearest to a bound are taken at half of its smallest step.
+fn Found.is_above(self, numerator: Int, denominator: Int) -> List<Bool> {
+  half_steps = 2 * @silica * denominator
+  levels: List<Int> = match @bound {
+    none => [half_steps]
+    some(:under) => [0, half_steps - 1]
+    some(:over) => [half_steps + 1, 1_000_000_000_000]
+  }
+
+  levels.map(level => level > 2 * numerator)
+}
+
 fn section(title: Str, headings: Str, rows: [Text]) -> Text {
   if rows.is_empty() { "" } else { "\n{title}\n{headings}\n{rows.join("\n")}\n" }
 }
@@ -325,16 +404,19 @@ pub fn World.expected(self) -> (Int, Text) {
   var at_risk = List<Text>()
   var conflicts = List<Text>()
   var outside = List<Text>()
+  var unsure = List<Text>()
   var copies = List<Text>()
   var earlier = List<Found>()
   for hour in [some(0), some(1), some(2), none] {
     sent = if hour is some(known) { "2027-01-04 0{known}:00" } else { "unknown" }
     for found in reports.filter(report => report.hour == hour) {
-      row = "#{found.message} {sent} S{found.id} {pressure.write(found.pressure)} {silica.write(found.silica)}"
+      row = "#{found.message} {sent} S{found.id} {pressure.write(found.pressure)} {mark(found.bound)}{silica.write(found.silica)}"
       same_id = earlier.filter(other => other.id == found.id)
       earlier.push(found)
       if same_id.first_where(
-        other => other.pressure == found.pressure and other.silica == found.silica
+        other => other.pressure == found.pressure
+          and other.silica == found.silica
+          and other.bound == found.bound
       ) is some(kept) {
         copies.push("{row} #{kept.message}")
         continue
@@ -342,16 +424,20 @@ pub fn World.expected(self) -> (Int, Text) {
 
       if same_id.first() is some(first) {
         conflicts.push(
-          "{row} {pressure.write(first.pressure)} and {silica.write(first.silica)} in #{first.message}"
+          "{row} {pressure.write(first.pressure)} and {mark(first.bound)}{silica.write(first.silica)} in #{first.message}"
         )
       }
 
       match @limit(found.pressure) {
         none => outside.push(row)
-        some((numerator, denominator)) => if found.silica * denominator > numerator {
-          at_risk.push(
-            "{row} {decimal_text(numerator * 10.pow(6 - silica.places) / denominator, 6)}"
-          )
+        some((numerator, denominator)) => {
+          limit = decimal_text(numerator * 10.pow(6 - silica.places) / denominator, 6)
+          is_above = found.is_above(numerator, denominator)
+          if not is_above.has(false) {
+            at_risk.push("{row} {limit}")
+          } else if is_above.has(true) {
+            unsure.push("{row} {limit}")
+          }
         }
       }
     }
@@ -367,8 +453,14 @@ pub fn World.expected(self) -> (Int, Text) {
     + section("At risk of steam carryover", "{headings} Limit ({silica.symbol})", at_risk)
     + section("Conflicts", "{headings} First reported as", conflicts)
     + section("Not checked: pressure outside {range}", headings, outside)
+    + section(
+      "Not checked: silica may be on either side of its limit",
+      "{headings} Limit ({silica.symbol})",
+      unsure,
+    )
     + section("Not checked: couldn't be read", "Message Subject Reason", problems)
     + section("Duplicates dropped", "{headings} Copy of", copies)
-  needs_a_look = reports.is_empty() or conflicts.size + outside.size + problems.size > 0
+  needs_a_look =
+    reports.is_empty() or conflicts.size + outside.size + unsure.size + problems.size > 0
   (if not at_risk.is_empty() { 1 } else if needs_a_look { 3 } else { 0 }, output)
 }

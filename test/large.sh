@@ -37,3 +37,26 @@ if test -w /dev/full; then
   test "$code" = 2
   grep -q 'the output is incomplete' error
 fi
+
+# A lab's own export has all of 50,000 samples' pressures, and then their other rows in reverse. Each
+# silica level is a bound at its limit, or for every tenth, a millionth above it.
+awk 'BEGIN {
+  print "label,means\nClient ID,sample\nSteam drum,pressure\n\"Si, reactive\",silica\nFinal,result"
+  for (n = 0; n < 100; n++) printf "Si method %d,silica\n", n
+}' > labels.csv
+
+awk 'function pressure(n) { return n % 2000 }
+function silica(n) { return sprintf("%.1f%s", 200 - pressure(n) / 10, n % 10 ? "" : "00001") }
+BEGIN {
+  print "From lab@lab.example Mon Jan  4 09:00:00 2027\nContent-Type: text/csv\n"
+  print "CLIENT_ID,Analyte,Final,Units"
+  for (n = 0; n < 50000; n++) printf "S%d,Steam drum,%d,psig\n", n, pressure(n)
+  for (n = 49999; n >= 0; n--)
+    printf "S%d,pH,9.4,\nS%d,\"Si, reactive\",%s%s,mg/L\n", n, n, n % 4 == 1 ? ">" : "<", silica(n)
+}' > export.mbox
+
+code=0
+"$PROGRAM" export.mbox limits.csv --labels labels.csv > out || code=$?
+test "$code" = 1
+test "$(head -n 1 out)" = "Found 50,000 reports in 1 message: 50,000 kept, 12,500 at risk."
+test "$(grep -c '^#1 .* <' out)" = 5000

@@ -84,9 +84,30 @@ type Groups {
   all: List<Group> = [],
   positions: Map<(Size, Text), Size> = Map(),  // by the header's position and the id
 }
+  claim every key, position in @positions {
+    position < @all.size and @all[position].first.id.text == key.1 and not key.1.is_empty()
+  }
+
+  // A reading never goes to another id, and a blank id never joins two rows.
+  claim every group in @all {
+    every row in group.others {
+      row.id.text == group.first.id.text and not row.id.text.is_empty()
+    }
+  }
+
+spec fn Group.has(self, row: AnalyteRow) -> Bool { @first == row or @others.has(row) }
 
 // If the row begins a report, that takes over what's been `found` since the last one.
 fn Groups.add(edit self, header_position: Size, take row: AnalyteRow, edit found: Extracted) {
+  // The row's readings are in a report, and the rows before it stay in theirs.
+  claim if not (old row).readings.is_empty() {
+    any group in @all { group.has(old row) }
+  }
+
+  claim every at, group in old @all {
+    at < @all.size and @all[at].first == group.first and group.others.is_prefix_of(@all[at].others)
+  }
+
   key = (header_position, row.id.text)
   if @positions.get(key) is some(position) {
     if not row.readings.is_empty() { @all[position].others.push(row) }
@@ -105,9 +126,15 @@ fn Groups.add(edit self, header_position: Size, take row: AnalyteRow, edit found
 
 // Returns each report, or its problem, in its place among what else was found.
 fn Groups.finish(take self, take found_after: Extracted, units: UnitContext) -> Extracted {
+  claim result.item_count()
+    == (old @all).sum(group => group.found_before.item_count() + 1) + (old found_after).item_count()
+
   if @all.is_empty() { return found_after }
   var extracted = Extracted {}
-  for group in take @all {
+  for at, group in take @all {
+    invariant extracted.item_count()
+      == (old @all)[..at].sum(done => done.found_before.item_count() + 1)
+
     extracted.append(take group.found_before)
     extracted.add_group([group.first] + group.others, units)
   }
@@ -117,6 +144,9 @@ fn Groups.finish(take self, take found_after: Extracted, units: UnitContext) -> 
 }
 
 fn Extracted.add_group(edit self, rows: [AnalyteRow], units: UnitContext) {
+  claim @item_count() == (old self).item_count() + 1
+  claim if rows.any(row => row.has_lone_sign) { @samples == old @samples }
+
   // Striking out another analyte's row, with its id, doesn't withdraw the report.
   is_struck = rows.any(row => row.id.is_struck and not row.readings.is_empty())
   values = [Value { ..rows[0].id, is_struck }] + rows.flat_map(row => row.readings)

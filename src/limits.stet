@@ -153,3 +153,123 @@ pub fn Table.judge(self, pressure: Amount, silica: Level) -> Verdict {
     :below | :above => :either_side(shown)
   }
 }
+
+// A true level can be finer than any reading, so here it's `count / parts` millionths.
+spec fn allows(silica: Level, count: Int, parts: Int) -> Bool {
+  parts > 0 and count >= 0 and match silica.sign {
+    :exactly => count == silica.amount.units * parts
+    :below => count < silica.amount.units * parts
+    :above => count > silica.amount.units * parts
+  }
+}
+
+spec fn width(low: Point, high: Point) -> Int { high.pressure.units - low.pressure.units }
+
+// The exact limit is this many millionths, divided by the width.
+spec fn weighted_limit(low: Point, high: Point, pressure: Amount) -> Int {
+  low.limit.units * (high.pressure.units - pressure.units)
+    + high.limit.units * (pressure.units - low.pressure.units)
+}
+
+spec fn exceeds_line(count: Int, parts: Int, low: Point, high: Point, pressure: Amount) -> Bool {
+  count * width(low, high) > parts * weighted_limit(low, high, pressure)
+}
+
+proof fn verdict_by_weight(limits: Table, i: Int, pressure: Amount, silica: Level) {
+  require 1 <= i < limits.points.size
+  require limits.points[i - 1].pressure <= pressure <= limits.points[i].pressure
+
+  spec low = limits.points[i - 1]
+  spec high = limits.points[i]
+  spec excess = silica.amount.units * width(low, high) - weighted_limit(low, high, pressure)
+  claim width(low, high) > 0
+  claim 0
+    <= weighted_limit(low, high, pressure)
+    <= (low.limit.units + high.limit.units) * width(low, high)
+  claim match limits.judge(pressure, silica) {
+    :at_risk(_) => silica.sign == :exactly and excess > 0 or silica.sign == :above and excess >= 0
+    :within_limit => silica.sign != :above and excess <= 0
+    :either_side(_) => silica.sign == :below and excess > 0 or silica.sign == :above and excess < 0
+    :outside_table => false
+  }
+
+  prove excess == height_over_line(low, high, pressure, silica.amount)
+}
+
+proof fn in_parts(count: Int, parts: Int, amount: Int, span: Int, weighted: Int) {
+  require parts > 0, span > 0
+  claim if count > amount * parts and amount * span >= weighted { count * span > parts * weighted }
+  claim if count == amount * parts and amount * span > weighted { count * span > parts * weighted }
+  claim if count <= amount * parts and amount * span <= weighted {
+    count * span <= parts * weighted
+  }
+}
+
+// Whatever the true level is, a sample that's flagged is over the line between rows `i - 1` and
+// `i`, and one that's counted safe isn't.
+pub proof fn a_verdict_holds_for_every_level(
+  limits: Table,
+  i: Int,
+  pressure: Amount,
+  silica: Level,
+  count: Int,
+  parts: Int,
+) {
+  require 1 <= i < limits.points.size, allows(silica, count, parts)
+  require limits.points[i - 1].pressure <= pressure <= limits.points[i].pressure
+
+  spec is_over = exceeds_line(count, parts, limits.points[i - 1], limits.points[i], pressure)
+  claim if limits.judge(pressure, silica) is :at_risk(_) { is_over }
+  claim if limits.judge(pressure, silica) is :within_limit { not is_over }
+
+  spec low = limits.points[i - 1]
+  spec high = limits.points[i]
+  verdict_by_weight(limits, i, pressure, silica)
+  in_parts(count, parts, silica.amount.units, width(low, high), weighted_limit(low, high, pressure))
+}
+
+// A sample is only left to a person if its true level could be on either side.
+pub proof fn doubt_has_a_level_on_each_side(
+  limits: Table,
+  i: Int,
+  pressure: Amount,
+  silica: Level,
+) {
+  require 1 <= i < limits.points.size
+  require limits.points[i - 1].pressure <= pressure <= limits.points[i].pressure
+
+  spec low = limits.points[i - 1]
+  spec high = limits.points[i]
+  spec parts = 2 * width(low, high)
+  spec bound = silica.amount.units * parts
+  spec under = if silica.sign == :below { 0 } else { bound + 1 }
+  spec over = if silica.sign == :below {
+    bound - 1
+  } else {
+    bound + 1 + parts * (low.limit.units + high.limit.units)
+  }
+
+  claim if limits.judge(pressure, silica) is :either_side(_) {
+    allows(silica, under, parts)
+      and not exceeds_line(under, parts, low, high, pressure)
+      and allows(silica, over, parts)
+      and exceeds_line(over, parts, low, high, pressure)
+  }
+
+  verdict_by_weight(limits, i, pressure, silica)
+  half_a_step(
+    silica.amount.units,
+    width(low, high),
+    weighted_limit(low, high, pressure),
+    low.limit.units + high.limit.units,
+  )
+}
+
+proof fn half_a_step(amount: Int, span: Int, weighted: Int, most: Int) {
+  require span > 0, amount >= 0, 0 <= weighted <= most * span
+
+  spec parts = 2 * span
+  claim if amount * span > weighted { (amount * parts - 1) * span > parts * weighted }
+  claim if amount * span < weighted { (amount * parts + 1) * span <= parts * weighted }
+  claim (amount * parts + 1 + parts * most) * span > parts * weighted
+}

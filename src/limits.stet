@@ -196,15 +196,6 @@ proof fn verdict_by_weight(limits: Table, i: Int, pressure: Amount, silica: Leve
   prove excess == height_over_line(low, high, pressure, silica.amount)
 }
 
-proof fn in_parts(count: Int, parts: Int, amount: Int, span: Int, weighted: Int) {
-  require parts > 0, span > 0
-  claim if count > amount * parts and amount * span >= weighted { count * span > parts * weighted }
-  claim if count == amount * parts and amount * span > weighted { count * span > parts * weighted }
-  claim if count <= amount * parts and amount * span <= weighted {
-    count * span <= parts * weighted
-  }
-}
-
 // Whatever the true level is, a sample that's flagged is over the line between rows `i - 1` and
 // `i`, and one that's counted safe isn't.
 pub proof fn a_verdict_holds_for_every_level(
@@ -222,10 +213,7 @@ pub proof fn a_verdict_holds_for_every_level(
   claim if limits.judge(pressure, silica) is :at_risk(_) { is_over }
   claim if limits.judge(pressure, silica) is :within_limit { not is_over }
 
-  spec low = limits.points[i - 1]
-  spec high = limits.points[i]
   verdict_by_weight(limits, i, pressure, silica)
-  in_parts(count, parts, silica.amount.units, width(low, high), weighted_limit(low, high, pressure))
 }
 
 // A sample is only left to a person if its true level could be on either side.
@@ -257,19 +245,4 @@ pub proof fn doubt_has_a_level_on_each_side(
   }
 
   verdict_by_weight(limits, i, pressure, silica)
-  half_a_step(
-    silica.amount.units,
-    width(low, high),
-    weighted_limit(low, high, pressure),
-    low.limit.units + high.limit.units,
-  )
-}
-
-proof fn half_a_step(amount: Int, span: Int, weighted: Int, most: Int) {
-  require span > 0, amount >= 0, 0 <= weighted <= most * span
-
-  spec parts = 2 * span
-  claim if amount * span > weighted { (amount * parts - 1) * span > parts * weighted }
-  claim if amount * span < weighted { (amount * parts + 1) * span <= parts * weighted }
-  claim (amount * parts + 1 + parts * most) * span > parts * weighted
 }

@@ -84,6 +84,8 @@
   Reports and listed rows come in the order of their first rows.
 - There, `<=`, `>=`, `≤` or `≥` alone in a cell of a reading's row is listed as `<` and `>` are, to
   keep rule 6. That reason comes before any other about the report's readings.
+- In plain text, such a table is listed as any unknown layout is, often as two items. So the plain
+  version of an HTML table may be listed too, as when the table has just one report.
 - A header with two sample, analyte, result, unit or pressure columns doesn't start such a table.
 - If labels run down a table's first column, each value has to be in the very next cell. A reading
   with a number in the cell after it is listed as unreadable.

@@ -66,13 +66,46 @@ text has several, each has to begin with its id.
 
 Readings are converted to the table's units, except between psi and the metric ones, which can't be
 done exactly. Such a reading is listed under "couldn't be read". So is an incomplete report, a
-reading like `<0.5`, a PDF or a spreadsheet, a table in plain text, and a message with no report.
+reading like `ND`, a PDF or a spreadsheet, a table in plain text, and a message with no report.
 Lines with other labels are ignored, and the wrapped lines of format=flowed mail are joined again.
 
 A number with no unit is taken to be in the table's, and the output says so. It's listed instead if
 its message names another unit for that quantity, in its subject, its body, an attachment's name or
 an attachment that's read. Silica such as `1.200 ppb` is listed too, as the point could mark
 thousands, and so is a CSV row with a quoted cell that may hide other rows. NOTES.md says more.
+
+### Bounds
+In any layout, silica may be `<N` or `>N`. `<N` is within its limit if N is at most the exact limit,
+and `>N` is at risk if N is at least that. Any other bound is kept, and listed under "Not checked:
+silica may be on either side of its limit". `<0`, `<=5`, `≤5` and a sign on a pressure can't be read.
+
+### One analyte to a row
+A CSV or HTML table may have one sample column, one analyte column (Analyte, Parameter or Test), one
+result column (Result or Value) and no silica column, in any order. It may also have one unit column
+(Unit or Units) and one pressure column.
+
+    Sample ID,Analyte,Result,Units
+    B-101,Drum pressure,675,psig
+    B-101,pH,9.4,
+    B-101,Silica,<0.5,mg/L
+
+A table's rows with the same id make one report, wherever they stand. A pressure or silica row is
+read as the line `Analyte: Result Unit` would be, and a silica row's cell in the pressure column
+gives the pressure, unless it's blank. Other analytes and columns give no reading. An id is listed
+unless it has each reading exactly once, or if a reading's row has a sign in a cell of its own. A
+reading with a blank id is listed too.
+
+### A lab's own labels
+`--labels FILE` adds labels from a UTF-8 CSV file. Each means `sample`, `pressure`, `silica`,
+`analyte`, `result` or `unit`, and counts in the mail wherever a known label with that meaning does.
+
+    label,means
+    Client ID,sample
+    "Silica, reactive",silica
+    Determinand,analyte
+
+The run stops, and names the line, if a label is blank, has brackets or a unit, or has an unknown or
+a second meaning.
 
 ## Limits
 In each of these cases, a sample at risk can end all clear.
@@ -88,6 +121,7 @@ In each of these cases, a sample at risk can end all clear.
   is. That's in a body whose message has a readable report, or in an attachment that has one. A
   layout is listed if two of its labels are known and are set apart from other words by marks,
   numbers or gaps of two spaces.
+- In a table that has a silica column, a `>` in a column of its own is ignored.
 - A cut at the end of a line can't always be seen. It's only noticed if the message has several
   parts.
 
@@ -95,6 +129,8 @@ In each of these cases, a sample at risk can end all clear.
 These are proved, for any table and any reports once they've been read:
 - A table's rows are accepted exactly when there's at least one and no pressure is repeated.
 - A sample is judged at risk exactly when its silica is above the exact, unrounded limit.
+- A bound is judged at risk exactly when every level that it allows is above that limit, and safe
+  exactly when none is.
 - A limit lies between the two table limits that bracket its pressure, and at a table's own
   pressure it's that row's.
 - A sample gets no limit exactly when its pressure is outside the table.
@@ -103,19 +139,23 @@ These are proved, for any table and any reports once they've been read:
   just the earliest copy is kept. Any other report of a known id is marked as a conflict, and is
   still judged.
 - The list of samples at risk has one row for each kept report that's above its limit, with its id,
-  readings and limit, and no other row. The lists of conflicts, pressures outside the table,
-  duplicates and unreadable items have exactly their own rows too.
-- A run that succeeds prints the totals and then those five lists. How a number, an id, the line of
-  totals and a list's titles and rows are written as text is only tested, and so are the columns
-  "Sent", "First reported as" and "Copy of".
+  readings and limit, and no other row. The lists of conflicts, pressures outside the table, bounds
+  on either side of their limit, duplicates and unreadable items have exactly their own rows too.
+- A run that succeeds prints the totals and then those six lists. How a number, its sign, an id, the
+  line of totals and a list's titles and rows are written as text is only tested, and so are the
+  columns "Sent", "First reported as" and "Copy of".
 - Such a run exits with 0 or 1 exactly when those findings call for it.
 
 These steps of reading are proved too:
 - Converting a number between units is exact. It's refused only between psi and a metric unit,
-  between pressure and silica, or if the answer doesn't fit. Reading the digits and recognizing the
-  unit are only tested.
-- Each row that's taken to be below a header gives one sample or one unreadable item, and a report
+  between pressure and silica, or if the answer doesn't fit. Reading the sign and the digits, and
+  recognizing the unit, are only tested.
+- Each row that's taken to be a whole report gives one sample or one unreadable item, and a report
   with a missing or repeated field never gives a sample. Finding the rows and fields is only tested.
+- With one analyte to a row, each row that's taken to have a reading goes into a group of rows that
+  all have its id, and each group gives one sample or one unreadable item. A group that's marked as
+  having a sign in a cell of its own gives no sample. Reading a row, and that an id has just one
+  group, are only tested.
 - The step that reads a pressure or a silica level refuses a bare number if it's told of another
   unit for that quantity. Finding a message's units and passing them to that step are only tested.
 - Merging the versions of a body loses no report that was read, and adds none. An unreadable item is
@@ -126,9 +166,9 @@ These steps of reading are proved too:
   attachment that the tool tries to read. Finding the messages and attachments is only tested.
 
 So it isn't proved that every report in the mail is found, or that each id and reading is taken from
-the right place. That is only tested, as are reading the dates and the table's file, noticing stray
-quotes and unclear points, and joining flowed lines. The tests use generated lines, CSV and HTML
-tables, attachments and body versions, with unreadable reports among them. They compare the whole
-output and the exit code with a plain model, on generated tables and mailboxes in every unit, and
-run the built program on 100,000 reports. The proofs cover runs that finish, and don't rule out a
-crash.
+the right place. That is only tested, as are reading the dates and the files of limits and labels,
+matching labels, noticing stray quotes and unclear points, and joining flowed lines. The tests use
+generated lines, CSV and HTML tables of both kinds, attachments and body versions, with unreadable
+reports among them. They compare the whole output and the exit code with a plain model, on generated
+tables and mailboxes in every unit, with bounds and own labels, and run the built program on 100,000
+reports. The proofs cover runs that finish, and don't rule out a crash.

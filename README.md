@@ -77,7 +77,8 @@ thousands, and so is a CSV row with a quoted cell that may hide other rows. NOTE
 ### Bounds
 In any layout, silica may be `<N` or `>N`. `<N` is within its limit if N is at most the exact limit,
 and `>N` is at risk if N is at least that. Any other bound is kept, and listed under "Not checked:
-silica may be on either side of its limit". `<0`, `<=5`, `≤5` and a sign on a pressure can't be read.
+silica may be on either side of its limit". `<0`, `<=5`, `≤5` and a sign on a pressure can't be
+read.
 
 ### One analyte to a row
 A CSV or HTML table may have one sample column, one analyte column (Analyte, Parameter or Test), one

@@ -1,11 +1,9 @@
 # Notes
 
 ## Open questions about the spec
-- Should a sign in a cell of its own also be listed in a table that has a silica column? The ticket
-  only asks for that where there's one analyte to a row. So `>` in a "Prefix" column beside
-  "Silica" is still ignored, and the number is judged as it stands.
-- Should the unit in a heading such as "Result (ppb)" be given to the results below it? For now it
-  only counts as a unit that the message names, so a bare result is listed unless it's the table's.
+- With `--since`, should a recent copy of an older report that's at risk be flagged again? For now
+  it's dropped, as it is without `--since`, and shows only under "Duplicates dropped". So the run
+  can exit 0, on the view that the first copy has been dealt with.
 
 ## Rules that must always hold
 1. A sample is flagged exactly when its silica exceeds the limit at its pressure. A bound is flagged
@@ -23,6 +21,9 @@
    meaning. A reading never goes to another id.
 10. Every pressure or silica row of a table with one analyte to a row is part of a report that's
     found or listed.
+11. With `--since`, no list has a row for a message that isn't recent, and nothing is left out for
+    a message that is. The rules above still apply to the whole mailbox, and `--since` only chooses
+    which of their rows are shown.
 
 ## Other rules
 - The tool reads the layouts in README.md, and lists the mail that it can't read for a person to
@@ -30,6 +31,9 @@
 - "Earliest" goes by the message's Date header. If that's missing or has no known time zone, it goes
   by the date on the mailbox's "From " line. Mail with neither comes last, and ties keep the
   mailbox's order.
+- With `--since`, recent reports are still compared with older ones. So "Copy of" and "First
+  reported as" may name a message that isn't shown, and a copy of an older report isn't counted as
+  kept. A dropped copy never affects the exit code by its readings.
 - If a lab sends readings A, then B, then A again, the third is dropped as a duplicate of the first,
   and B stays flagged as the conflict.
 - Both sides of a conflict are checked against the limit.
@@ -82,11 +86,15 @@
 - With one analyte to a row, each reading that has a blank id is listed by itself. So is a row that
   doesn't line up or may hide others, whatever its analyte, and its id is judged by its other rows.
   Reports and listed rows come in the order of their first rows.
-- There, `<=`, `>=`, `≤` or `≥` alone in a cell of a reading's row is listed as `<` and `>` are, to
-  keep rule 6. That reason comes before any other about the report's readings.
+- There, the unit in a heading such as "Result (ppb)" isn't given to the results below it. It only
+  counts as a unit that the message names, so a bare result is listed unless that's the table's.
 - In plain text, such a table is listed as any unknown layout is, often as two items. So the plain
   version of an HTML table may be listed too, as when the table has just one report.
 - A header with two sample, analyte, result, unit or pressure columns doesn't start such a table.
+- A sign alone in a cell lists the report of a row that's below a silica column, or that has a
+  reading where there's one analyte to a row. That's in any column, even one that belongs to another
+  analyte. `<=`, `>=`, `≤` and `≥` count as `<` and `>` do, to keep rule 6. That reason comes before
+  any other about the report's readings.
 - If labels run down a table's first column, each value has to be in the very next cell. A reading
   with a number in the cell after it is listed as unreadable.
 - A text, a file or a table's cell is listed if two of the three kinds of label stand alone in it

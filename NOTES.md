@@ -92,9 +92,9 @@
   version of an HTML table may be listed too, as when the table has just one report.
 - A header with two sample, analyte, result, unit or pressure columns doesn't start such a table.
 - A sign alone in a cell lists the report of a row that's below a silica column, or that has a
-  reading where there's one analyte to a row. That's in any column, even one that belongs to another
-  analyte. `<=`, `>=`, `≤` and `≥` count as `<` and `>` do, to keep rule 6. That reason comes before
-  any other about the report's readings.
+  reading where there's one analyte to a row. That's in any column, even the id's or another
+  analyte's. `<=`, `>=`, `≤` and `≥` count as `<` and `>` do, to keep rule 6. That reason comes
+  before any other about the report's readings.
 - If labels run down a table's first column, each value has to be in the very next cell. A reading
   with a number in the cell after it is listed as unreadable.
 - A text, a file or a table's cell is listed if two of the three kinds of label stand alone in it

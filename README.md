@@ -78,7 +78,8 @@ thousands, and so is a CSV row with a quoted cell that may hide other rows. NOTE
 In any layout, silica may be `<N` or `>N`. `<N` is within its limit if N is at most the exact limit,
 and `>N` is at risk if N is at least that. Any other bound is kept, and listed under "Not checked:
 silica may be on either side of its limit". `<0`, `<=5`, `≤5` and a sign on a pressure can't be
-read.
+read. In a table that has a silica column, a row with a sign in a cell of its own is listed under
+"couldn't be read", and the other rows are still checked.
 
 ### One analyte to a row
 A CSV or HTML table may have one sample column, one analyte column (Analyte, Parameter or Test), one
@@ -122,7 +123,6 @@ In each of these cases, a sample at risk can end all clear.
   is. That's in a body whose message has a readable report, or in an attachment that has one. A
   layout is listed if two of its labels are known and are set apart from other words by marks,
   numbers or gaps of two spaces.
-- In a table that has a silica column, a `>` in a column of its own is ignored.
 - A cut at the end of a line can't always be seen. It's only noticed if the message has several
   parts.
 

@@ -71,10 +71,6 @@ fn as_on_a_line(result: Str) -> Text {
   without_footnote(without_bold(": {without_strokes(result)}".trim()).trim_prefix(":"))
 }
 
-fn is_sign(cell: Str) -> Bool {
-  unicode.trim(without_strokes(cell)) is "<" | ">" | "<=" | ">=" | "\u{2264}" | "\u{2265}"
-}
-
 // The rows of one report. `found_before` is all else that came between the first of them and the
 // first row of the last such report, which has to wait to keep the document's order.
 data Group { found_before: Extracted, first: AnalyteRow, others: List<AnalyteRow> = [] }
@@ -151,11 +147,7 @@ fn Extracted.add_group(edit self, rows: [AnalyteRow], units: UnitContext) {
   is_struck = rows.any(row => row.id.is_struck and not row.readings.is_empty())
   values = [Value { ..rows[0].id, is_struck }] + rows.flat_map(row => row.readings)
   if rows.any(row => row.has_lone_sign) {
-    reason = ("sample {excerpt(read_id(values))}: a sign is in a cell of its own") catch e {
-      e.reason
-    }
-
-    @add_problem(reason)
+    @add_problem(lone_sign_reason(values))
   } else {
     @add_report(values, units)
   }

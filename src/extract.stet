@@ -327,11 +327,27 @@ fn Extracted.end_table(edit self, header: Header) {
   }
 }
 
+fn is_sign(cell: Str) -> Bool {
+  unicode.trim(without_strokes(cell)) is "<" | ">" | "<=" | ">=" | "\u{2264}" | "\u{2265}"
+}
+
+// Such a sign may belong to a reading, which then isn't the number in its own cell.
+fn lone_sign_reason(values: [Value]) -> Text {
+  ("sample {excerpt(read_id(values))}: a sign is in a cell of its own") catch e { e.reason }
+}
+
+fn Header.has_silica_column(self) -> Bool { @labels.any(label => label.field() == :silica) }
+
 fn Extracted.add_table_row(edit self, header: Header, row: Row, units: UnitContext) {
   claim @item_count() == (old self).item_count() + 1
 
   // A row that may hide others never becomes a sample.
   claim if header.cell_hiding_rows(row) is not none { @samples == old @samples }
+
+  // Nor does one below a silica column that has a sign in a cell of its own.
+  claim if header.has_silica_column() and row.cells.any(cell => is_sign(cell)) {
+    @samples == old @samples
+  }
 
   lines_up = header.lines_up_with(row)
   if header.cell_hiding_rows(row) is some(column) {
@@ -339,10 +355,12 @@ fn Extracted.add_table_row(edit self, header: Header, row: Row, units: UnitConte
     values = header.values(if lines_up { row.cells[..] } else { row.cells[..column] })
     prefix = ("sample {excerpt(read_id(values))}: ") catch _ { "" }
     @add_problem(prefix + hidden_rows)
-  } else if lines_up {
-    @add_report(header.values(row.cells), units)
-  } else {
+  } else if not lines_up {
     @add_problem("{row.quoted()} doesn't line up with its header")
+  } else if row.cells.any(cell => is_sign(cell)) and header.has_silica_column() {
+    @add_problem(lone_sign_reason(header.values(row.cells)))
+  } else {
+    @add_report(header.values(row.cells), units)
   }
 }
 

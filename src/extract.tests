@@ -578,6 +578,38 @@ test "a bound is read in any layout" {
   expect extracted.samples == [bounded("A", 600, sign, 0.5)] and extracted.problems.is_empty()
 }
 
+test "a sign in a cell of its own lists its row, and the other rows are read" {
+  sign = each("<", " > ", "<=", ">=", "\u{2264}", "\u{2265}")
+  var cells: List<Text> = ["", "B", "900", "", "15", "5"]
+  cells[each(0, 2, 3, 4, 5)] = sign
+  lines = [
+    "Flag,Sample,Pressure,Prefix,Silica,Iron",
+    ",A,600,,3,<5",
+    cells.join(","),
+    ",C,750,-,4,",
+  ]
+  text = lines.join("\n")
+  in_html = text.replace("<", "&lt;").replace(",", "<td>").replace("\n", "<tr><td>")
+  page = html_rows.parse("<table><tr><td>{in_html}</table>")
+  extracted = each(from_csv(text, units), from_rows(page, units))
+  expect extracted.samples == [sample("A", 600, 3), sample("C", 750, 4)]
+  expect extracted.problems == [Unreadable { reason: "sample B: a sign is in a cell of its own" }]
+}
+
+test "a sign in place of an id is listed in both kinds of table" {
+  text = each("Sample,Pressure,Silica\n>,900,15", "Sample,Pressure,Test,Result\n>,900,Silica,15")
+  expect from_csv(text, units) == Extracted.of_problem("sample >: a sign is in a cell of its own")
+}
+
+test "a row with a sign keeps its reason if it has no id, no silica column or too many cells" {
+  expect from_csv("Sample,Pressure,Prefix,Silica\n,900,>,15", units).reasons()
+    == ["the sample id is missing"]
+  expect from_csv("Sample,Pressure,Prefix,Iron\nA,900,>,15", units).reasons()
+    == ["sample A: the silica is missing"]
+  expect from_csv("Sample,Pressure,Silica\nA,900,>,15", units).reasons()
+    == [`the row "A | 900 | > | 15" doesn't line up with its header`]
+}
+
 test "a bound's number is doubted as any other is" {
   report = "Sample: A\nPressure: 600\nSilica: "
   expect text_problems("{report}<1.200 ppb")

@@ -520,7 +520,12 @@ test "the width at which flowed mail was wrapped never changes a sample" (
     + (if deletes_space { "; delsp=yes" } else { "" })
     + (if is_csv { "; name=a.csv" } else { "" })
   inbox = received(part(content_type, text.join(each("\n", "\r\n"))))
-  expect inbox.reports.map(found => found.sample) == samples
+
+  // In a table, an id that's just ">" is a sign in a cell of its own.
+  judged = samples.filter(sample => not (is_csv and sample.id == ">"))
+  expect inbox.reports.map(found => found.sample) == judged
+  expect inbox.problems.count(problem => problem.reason.ends_with("a sign is in a cell of its own"))
+    == samples.size - judged.size
 
   // A cell such as "sample > silica" is listed as well as read, whether or not it's wrapped.
   expect inbox.problems

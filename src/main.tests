@@ -536,3 +536,21 @@ test "a lab's own export is read with its own labels" with scenarios {
       == CommandResult { exit_code: 1, stdout: "{output}\n" }
   })
 }
+
+test "a sign beside a silica column doesn't end all clear" with scenarios {
+  rows = [
+    "Sample ID,Drum pressure (psig),Prefix,Silica (mg/L)",
+    "B-1,900,,10",
+    "B-2,900,>,15",
+    "B-3,900,,<0.5",
+  ]
+
+  output = """
+    Found 2 reports in 1 message: 2 kept, 0 at risk.
+
+    Not checked: couldn't be read
+    Message  Subject  Reason
+    #1       Results  attachment r.csv: sample B-2: a sign is in a cell of its own
+    """
+  expect_output(ppm_limits, [mail_with_csv(4, "See attached.", "r.csv", rows)], 3, output)
+}

@@ -66,6 +66,7 @@ type Quirk =
   | thousands_point  // if the silica is in µg/L
   | ditto_marks      // for the notes of a CSV file's first two rows
   | flowed           // if it's in lines
+  | lone_sign        // in the last report's note, if there's a silica column
 
 data Document {
   layout: Layout,
@@ -77,6 +78,10 @@ data Document {
 
 fn Document.has_ditto_marks(self) -> Bool {
   @quirk == :ditto_marks and @layout == :csv and @reports.size >= 2
+}
+
+fn Document.has_lone_sign(self, position: Int) -> Bool {
+  @quirk == :lone_sign and @layout is :csv | :html and position == @reports.size - 1
 }
 
 type Body = single(Document) | plain_and_html(Document) | cover_note
@@ -191,13 +196,14 @@ fn World.write_in_known_labels(self, document: Document) -> (Text, Text) {
     readings = @readings[report.readings else 0]
     pressure = pressure_scale.write(readings.pressure())
     silica = if report.readings is none { "" } else { @silica_text(document, readings) }
-    note = if document.has_ditto_marks() and position < 2 { "\"" } else { "" }
+    sign = if document.has_lone_sign(position) { ">" } else { "" }
+    note = if document.has_ditto_marks() and position < 2 { "\"" } else { sign }
     escaped = silica.replace("<", "&lt;")
     last_rows = "S{report.id},pH,9.4,\nS{report.id},{silica_label},{silica},\n{last_rows}"
     rows.add(match document.layout {
       :lines => "Sample ID: S{report.id}\nPressure: {pressure} {pressure_scale.symbol}\n{silica_label}: {silica}\n"
       :csv => "{silica},S{report.id},{pressure},{note}\n"
-      :html => "<tr><td>S{report.id}<td>{pressure}<td>{escaped}"
+      :html => "<tr><td>S{report.id}<td>{pressure}<td>{escaped}<td>{note}"
       :analyte_csv => "S{report.id},Pressure,{pressure},{pressure_scale.symbol}\n"
       :analyte_html => "<tr><td>{silica_label}<td>{escaped}<td>S{report.id}<td>{pressure}"
     })
@@ -209,8 +215,10 @@ fn World.write_in_known_labels(self, document: Document) -> (Text, Text) {
       ("text/plain; format=flowed; delsp=yes", rows.replace(" \n", "\n").replace("0", " \n0"))
     :lines => ("text/plain", rows)
     :csv => ("text/csv", "{silica_label},sample,{pressure_label},note\n{rows}")
-    :html =>
-      ("text/html", "<table><tr><th>Sample<th>{pressure_label}<th>{silica_label}{rows}</table>")
+    :html => (
+      "text/html",
+      "<table><tr><th>Sample<th>{pressure_label}<th>{silica_label}<th>note{rows}</table>",
+    )
     :analyte_csv => ("text/csv", "Sample ID,Parameter,Value,Units\n{rows}{last_rows}")
     :analyte_html =>
       ("text/html", "<table><tr><th>Parameter<th>Value<th>sample<th>{pressure_label}{rows}</table>")
@@ -222,12 +230,17 @@ fn World.document_part(self, document: Document) -> Text {
   part(content_type, text)
 }
 
+// Both versions of a body say the same, and lines have no cell for a sign.
+fn shared_quirk(document: Document) -> Quirk? {
+  if document.quirk == :lone_sign { none } else { document.quirk }
+}
+
 fn World.message(self, mail: Mail) -> Text {
   body = match mail.body {
     :single(document) => @document_part(document)
     :plain_and_html(document) => multipart("alternative", [
       @document_part(Document { ..document, layout: :lines }),
-      @document_part(Document { ..document, layout: :html }),
+      @document_part(Document { ..document, layout: :html, quirk: shared_quirk(document) }),
     ])
     :cover_note => part("text/plain", "Please see the attachments.")
   }
@@ -287,6 +300,7 @@ fn Document.joined_with(self, position: Int) -> List<Int> {
 
 fn World.refusal(self, mail: Mail, document: Document, position: Int) -> Text? {
   if document.has_ditto_marks() and position == 0 { return "a quoted cell may hide other rows" }
+  if document.has_lone_sign(position) { return "a sign is in a cell of its own" }
   if document.joined_with(position).size > 1 { return "the pressure is given more than once" }
   readings = document.reports[position].readings else return "the silica is missing"
   silica = @silica_text(document, @readings[readings])

@@ -14,21 +14,23 @@ import ./versions
 // `message` is a position in the mailbox, from 0.
 pub data Problem { message: Size, subject: Text, reason: Text }
 
+// `assumed_unit_count` is how many of its reports had a reading with no unit.
+pub data Message { sent_at: Moment?, assumed_unit_count: Size }
+
 pub type Inbox {
   pub readonly units: Units,
   vocabulary: Vocabulary,
-  pub readonly message_count: Size = 0,
+  pub readonly messages: List<Message> = [],
   pub readonly reports: List<Report> = [],
-  pub readonly assumed_unit_count: Size = 0,
   pub readonly problems: List<Problem> = [],
 }
   // The reports are in the mailbox's order, which decides between copies that have the same date.
   claim every i, report in @reports {
-    report.message < @message_count and every j in 0..i { @reports[j].message <= report.message }
+    report.message < @messages.size and every j in 0..i { @reports[j].message <= report.message }
   }
 
   // No message goes by without a trace.
-  claim every message in 0..@message_count {
+  claim every message in 0..@messages.size {
     @reports.any(report => report.message == message)
       or @problems.any(problem => problem.message == message)
   }
@@ -38,9 +40,9 @@ pub fn Inbox.new(units: Units, take vocabulary: Vocabulary = Vocabulary.new()) -
 }
 
 pub fn Inbox.add(edit self, mail: mbox.Message) {
-  claim if not mail.is_folder_data() { @message_count == old @message_count + 1 }
+  claim if not mail.is_folder_data() { @messages.size == old @messages.size + 1 }
 
-  if @message_count == 0 and mail.is_folder_data() { return }
+  if @messages.is_empty() and mail.is_folder_data() { return }
 
   (root, flaws) = mime.parse(mail.bytes, mime.Limits {})
   content = decode_message(root, flaws, depth: 0, @vocabulary)
@@ -64,7 +66,7 @@ fn Inbox.record(edit self, extracted: Extracted, subject: Str, sent_at: Moment?)
     == (old @problems).map(problem => problem.reason)
       + extracted.problems.map(problem => problem.reason)
 
-  message = @message_count
+  message = @messages.size
   @reports.append(extracted.samples.map(sample => Report { sample, message, sent_at }))
   @problems.append(extracted.problems.map(problem => Problem {
     message,
@@ -72,8 +74,7 @@ fn Inbox.record(edit self, extracted: Extracted, subject: Str, sent_at: Moment?)
     reason: problem.reason,
   }))
 
-  @assumed_unit_count += extracted.with_assumed_unit.size
-  @message_count += 1
+  @messages.push(Message { sent_at, assumed_unit_count: extracted.with_assumed_unit.size })
 }
 
 fn header_date(message: Part) -> Moment? {

@@ -27,6 +27,13 @@ fn contents(message: [u8]) -> List<Text> {
   inbox.reports.map(found => found.sample.id) + inbox.problems.map(problem => problem.reason)
 }
 
+test "a message keeps its date and its count of assumed units, even if it has no report" {
+  (body, assumed_unit_count) = each(("Call me", 0), ("Sample: A\nPressure: 600\nSilica: 3", 1))
+  inbox = received("Date: 4 Jan 2027 10:00 +0100\n\n{body}", received_at: Moment.epoch())
+  expect inbox.messages
+    == [Message { sent_at: time.parse("2027-01-04T09:00:00Z"), assumed_unit_count }]
+}
+
 test "a body is decoded" {
   expect contents(encoded_part("text/plain", "base64", codec.base64(report("A")))) == ["A"]
   latin1 = "Sample: K=F6ln\nPressure: 600\nSilica: 1=\n20 =B5g/L\n"
@@ -144,7 +151,7 @@ test "a folder's own data is passed over only at the start of the mailbox" {
     inbox.add(mbox.Message { bytes: concat(["{header}\n\n", report("A")]) })
   }
 
-  expect inbox.message_count == 2 and inbox.reports.size == 2
+  expect inbox.messages.size == 2 and inbox.reports.size == 2
 }
 
 type Place = plain_body | html_body | both_bodies | text_file | html_file | csv_file | forwarded

@@ -233,11 +233,12 @@ pub fn render(inbox: Inbox, entries: [Entry], limits: Table) -> Text {
 
 fn totals(inbox: Inbox, kept_count: Int, at_risk_count: Int) -> Text {
   reports = inbox.reports.size.with_noun("report", "reports")
-  messages = inbox.message_count.with_noun("message", "messages")
+  messages = inbox.messages.size.with_noun("message", "messages")
   kept = kept_count.with_commas()
   var text = "Found {reports} in {messages}: {kept} kept, {at_risk_count.with_commas()} at risk.\n"
-  if inbox.assumed_unit_count > 0 {
-    assumed = inbox.assumed_unit_count.with_noun("report", "reports")
+  assumed_unit_count = inbox.messages.sum(message => message.assumed_unit_count)
+  if assumed_unit_count > 0 {
+    assumed = assumed_unit_count.with_noun("report", "reports")
     text.add("In {assumed}, a reading had no unit and was taken to be in the table's.\n")
   }
 

@@ -1,14 +1,16 @@
-// labmail MAILBOX LIMITS [--labels FILE]
+// labmail MAILBOX LIMITS [--labels FILE] [--since DATE]
 //
 // Only this module reads files and prints. The others work on plain values.
 import cli
 import io
 import system
+import time
 import extra/mbox
 import ./inbox { Inbox }
 import ./labels { Vocabulary }
 import ./labels_file
 import ./limits_file { LimitsFile, Units }
+import ./recent
 import ./review
 import ./summary { Outcome }
 
@@ -19,10 +21,11 @@ data Options {
   mailbox: cli.FileOrDash,  // the exported mail, in mbox format, or - for standard input
   limits: cli.File,         // a CSV file with the header "pressure (psig),silica limit (mg/L)"
   labels: cli.File?,        // a CSV file of the labs' own labels, with the header "label,means"
+  since: time.Date?,        // show only mail sent on or after this day in UTC, such as 2027-01-05
 }
 
 Options is cli.Cli {
-  mailbox as "MAILBOX", limits as "LIMITS", labels as "--labels FILE"
+  mailbox as "MAILBOX", limits as "LIMITS", labels as "--labels FILE", since as "--since DATE"
 }
 
 data Failure { message: Text }
@@ -58,27 +61,29 @@ fn read_mailbox(file: cli.FileOrDash, units: Units, take vocabulary: Vocabulary)
 }
 
 fn run(options: Options) -> Outcome {
-  // What's printed, and the outcome, are those of the whole mailbox as judged by the user's table.
+  // What's printed, and the outcome, are those of the recent mail, once the whole mailbox has been
+  // judged by the user's table.
   claim if succeeds {
     any read_limits(_) returned file {
       any read_mailbox(_, units, _) returned inbox {
+        all_entries = review.review(inbox.reports, file.limits)
+        shown = recent.select(inbox, all_entries, options.since)
         units == file.units
-          and io.printed()
-            == summary.render(inbox, review.review(inbox.reports, file.limits), file.limits).bytes
-          and result
-            == summary.outcome(review.review(inbox.reports, file.limits), inbox.problems.size)
+          and io.printed() == summary.render(shown, all_entries, units, file.limits).bytes
+          and result == summary.outcome(shown.entries, shown.problems.size)
       }
     }
   }
 
   LimitsFile { limits, units } = read_limits(options.limits)
   inbox = read_mailbox(options.mailbox, units, read_vocabulary(options.labels))
-  entries = review.review(inbox.reports, limits)
-  io.write_stdout(summary.render(inbox, entries, limits)) catch e {
+  all_entries = review.review(inbox.reports, limits)
+  shown = recent.select(inbox, all_entries, options.since)
+  io.write_stdout(summary.render(shown, all_entries, units, limits)) catch e {
     fail Failure { message: "the output is incomplete: {e}" }
   }
 
-  summary.outcome(entries, inbox.problems.size)
+  summary.outcome(shown.entries, shown.problems.size)
 }
 
 fn main() -> u8 {

@@ -554,3 +554,167 @@ test "a sign beside a silica column doesn't end all clear" with scenarios {
     """
   expect_output(ppm_limits, [mail_with_csv(4, "See attached.", "r.csv", rows)], 3, output)
 }
+
+fn expect_since(day: Str, mailbox: [Text], exit_code: u8, output: Str) {
+  with_tool(() => {
+    scenarios.write_file("limits", ppm_limits)
+    expect run_command("- limits --since {day}", input: mailbox.join(""))
+      == CommandResult { exit_code, stdout: "{output}\n" }
+  })
+}
+
+fn results_on(day: Int, reports: [Text]) -> Text {
+  dated_mail(day, "Results", "text/plain", reports.join("\n\n"))
+}
+
+fn older_mail() -> List<Text> {
+  [
+    results_on(3, [in_lines("B-1", 900, "45 mg/L"), in_lines("B-2", 1000, "5 mg/L")]),
+    dated_mail(4, "Lunch", "text/plain", "Lunch at noon?"),
+  ]
+}
+
+test "older mail is counted, but doesn't affect the lists or the exit code" with scenarios {
+  mailbox = older_mail() + [results_on(5, [in_lines("B-3", 600, "10 mg/L")])]
+  output = """
+    Found 1 report in 1 message: 1 kept, 0 at risk.
+    Not shown: 2 messages sent before 2027-01-05.
+    """
+  expect_since("2027-01-05", mailbox, 0, output)
+}
+
+test "a mailbox with no recent mail needs a look" with scenarios {
+  output = """
+    Found 0 reports in 0 messages: 0 kept, 0 at risk.
+    Not shown: 2 messages sent before 2027-01-05.
+    """
+  expect_since("2027-01-05", older_mail(), 3, output)
+  expect_since("2027-01-05", [], 3, "Found 0 reports in 0 messages: 0 kept, 0 at risk.")
+}
+
+test "mail is recent from midnight in UTC, or if it has no date" with scenarios {
+  starts = [
+    " Mon Jan  4 09:00:00 2027\nDate: 5 Jan 2027 00:59:59 +0100",
+    "",
+    " Mon Jan  4 09:00:00 2027\nDate: 4 Jan 2027 19:00:00 -0500",
+    " Mon Jan  4 09:00:00 2027",
+    " Wed Jan  6 10:00:00 2027",
+  ]
+
+  mailbox = List.filled_by(starts.size, at => {
+    body = in_lines("B-{at + 1}", 900, "{41 + at} mg/L")
+    "From lab@lab.example{starts[at]}\nSubject: Results\n\n{body}\n\n"
+  })
+
+  output = """
+    Found 3 reports in 3 messages: 3 kept, 3 at risk.
+    Not shown: 2 messages sent before 2027-01-05.
+
+    At risk of steam carryover
+    Message  Sent (UTC)        Sample  Pressure (psig)  Silica (mg/L)  Limit (mg/L)
+    #3       2027-01-05 00:00  B-3                 900             43            20
+    #5       2027-01-06 10:00  B-5                 900             45            20
+    #2       unknown           B-2                 900             42            20
+    """
+  expect_since("2027-01-05", mailbox, 1, output)
+}
+
+test "every list and count has only recent mail, which keeps its numbers" with scenarios {
+  mailbox = [
+    results_on(5, [
+      in_lines("B-1", 900, "10 mg/L"),
+      "Sample ID: B-2\nDrum pressure: 750\nSilica: 12",
+    ]),
+    results_on(2, ["Sample ID: B-9\nDrum pressure: 900\nSilica: 45", in_lines("B-8", 900, "ND")]),
+    results_on(6, [in_lines("B-1", 900, "10 mg/L"), in_lines("B-2", 750, "13 mg/L")]),
+    results_on(7, [
+      in_lines("B-3", 1000, "5 mg/L"),
+      in_lines("B-4", 900, "<25 mg/L"),
+      in_lines("B-5", 900, "ND"),
+    ]),
+  ]
+
+  output = """
+    Found 6 reports in 3 messages: 5 kept, 0 at risk.
+    Not shown: 1 message sent before 2027-01-05.
+    In 1 report, a reading had no unit and was taken to be in the table's.
+
+    Conflicts
+    Message  Sent (UTC)        Sample  Pressure (psig)  Silica (mg/L)  First reported as
+    #3       2027-01-06 09:00  B-2                 750             13  750 and 12 in #1
+
+    Not checked: pressure outside 300 to 900 psig
+    Message  Sent (UTC)        Sample  Pressure (psig)  Silica (mg/L)
+    #4       2027-01-07 09:00  B-3                1000              5
+
+    Not checked: silica may be on either side of its limit
+    Message  Sent (UTC)        Sample  Pressure (psig)  Silica (mg/L)  Limit (mg/L)
+    #4       2027-01-07 09:00  B-4                 900            <25            20
+
+    Not checked: couldn't be read
+    Message  Subject  Reason
+    #4       Results  sample B-5: the silica "ND" isn't a plain number of zero or more
+
+    Duplicates dropped
+    Message  Sent (UTC)        Sample  Pressure (psig)  Silica (mg/L)  Copy of
+    #3       2027-01-06 09:00  B-1                 900             10  #1
+    """
+  expect_since("2027-01-05", mailbox, 3, output)
+}
+
+test "a recent copy of an older report is dropped, whatever its verdict" with scenarios {
+  reports = [
+    in_lines("B-1", 900, "45 mg/L"),
+    in_lines("B-2", 1000, "5 mg/L"),
+    in_lines("B-3", 900, "<25 mg/L"),
+  ]
+
+  output = """
+    Found 3 reports in 1 message: 0 kept, 0 at risk.
+    Not shown: 1 message sent before 2027-01-05.
+
+    Duplicates dropped
+    Message  Sent (UTC)        Sample  Pressure (psig)  Silica (mg/L)  Copy of
+    #1       2027-01-06 09:00  B-1                 900             45  #2
+    #1       2027-01-06 09:00  B-2                1000              5  #2
+    #1       2027-01-06 09:00  B-3                 900            <25  #2
+    """
+  expect_since("2027-01-05", [results_on(6, reports), results_on(3, reports)], 0, output)
+}
+
+test "a recent report conflicts with an older one, and is still checked" with scenarios {
+  mailbox = older_mail() + [results_on(5, [in_lines("B-2", 900, "21 mg/L")])]
+  output = """
+    Found 1 report in 1 message: 1 kept, 1 at risk.
+    Not shown: 2 messages sent before 2027-01-05.
+
+    At risk of steam carryover
+    Message  Sent (UTC)        Sample  Pressure (psig)  Silica (mg/L)  Limit (mg/L)
+    #3       2027-01-05 09:00  B-2                 900             21            20
+
+    Conflicts
+    Message  Sent (UTC)        Sample  Pressure (psig)  Silica (mg/L)  First reported as
+    #3       2027-01-05 09:00  B-2                 900             21  1000 and 5 in #1
+    """
+  expect_since("2027-01-05", mailbox, 1, output)
+}
+
+test "if all mail is recent, nothing is said about older mail" with scenarios {
+  output = """
+    Found 1 report in 1 message: 1 kept, 1 at risk.
+
+    At risk of steam carryover
+    Message  Sent (UTC)        Sample  Pressure (psig)  Silica (mg/L)  Limit (mg/L)
+    #1       2027-01-04 09:00  B-1                 750             31            30
+    """
+  mailbox = [results_on(4, [in_lines("B-1", 750, "31 mg/L")])]
+  expect_since(each("2024-02-29", "2027-01-04", "0000-01-01"), mailbox, 1, output)
+}
+
+test "a date in another form, or that isn't in the calendar, stops the run" with scenarios {
+  day = each("2027-02-29", "2027-13-01", "05/01/2027", "2027-1-5", "20270105", "2027-01-05T00:00Z")
+  with_tool(() => {
+    run = run_command("inbox limits --since {day}")
+    expect run.exit_code == 2 and run.stdout.is_empty() and run.stderr.contains("--since")
+  })
+}

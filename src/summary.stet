@@ -3,8 +3,10 @@ import time
 import unicode { Align }
 import ./amounts { show, show_level }
 import ./extract
-import ./inbox { Inbox, Problem }
+import ./inbox { Problem }
 import ./limits { Table, is_surely_over }
+import ./limits_file { Units }
+import ./recent { Recent }
 import ./review { Entry, Report }
 
 pub table Outcome | exit_code: u8 {
@@ -13,16 +15,27 @@ pub table Outcome | exit_code: u8 {
   needs_a_look    | 3
 }
 
+// A dropped copy's verdict doesn't count, since the report that it copies may not be shown.
 pub fn outcome(entries: [Entry], problem_count: Size) -> Outcome {
-  claim (result.exit_code == 1) == any entry in entries { entry.verdict is :at_risk(_) }
+  claim (result.exit_code == 1)
+    == any entry in entries { entry.is_kept() and entry.verdict is :at_risk(_) }
   claim (result.exit_code == 0)
     == (entries.size > 0 and problem_count == 0 and every entry in entries {
-      entry.verdict is :within_limit and entry.standing is not :conflict(_)
+      if entry.is_kept() {
+        entry.verdict is :within_limit and entry.standing is not :conflict(_)
+      }
     })
 
-  if entries.any(entry => entry.verdict is :at_risk(_)) { return :at_risk }
-  has_doubt =
-    entries.any(entry => entry.verdict is not :within_limit or entry.standing is :conflict(_))
+  if entries.any(entry => entry.standing is not :duplicate(_) and entry.verdict is :at_risk(_)) {
+    return :at_risk
+  }
+
+  has_doubt = entries.any(entry => match entry.standing {
+    :first => entry.verdict is not :within_limit
+    :conflict(_) => true
+    :duplicate(_) => false
+  })
+
   if has_doubt or problem_count > 0 or entries.is_empty() { :needs_a_look } else { :all_clear }
 }
 
@@ -79,21 +92,21 @@ fn either_side_rows(entries: [Entry]) -> List<Row> {
   })
 }
 
-fn conflict_rows(entries: [Entry]) -> List<Row> {
+fn conflict_rows(entries: [Entry], all_entries: [Entry]) -> List<Row> {
   claim lists(result, entries.filter(entry => entry.standing is :conflict(_)))
 
   entries.filter_map(entry => {
     :conflict(first) = entry.standing else return none
-    report_cells(entry.report) + [earlier_readings(entries[first].report)]
+    report_cells(entry.report) + [earlier_readings(all_entries[first].report)]
   })
 }
 
-fn duplicate_rows(entries: [Entry]) -> List<Row> {
+fn duplicate_rows(entries: [Entry], all_entries: [Entry]) -> List<Row> {
   claim lists(result, entries.filter(entry => not entry.is_kept()))
 
   entries.filter_map(entry => {
     :duplicate(kept) = entry.standing else return none
-    report_cells(entry.report) + [message_number(entries[kept].report.message)]
+    report_cells(entry.report) + [message_number(all_entries[kept].report.message)]
   })
 }
 
@@ -160,17 +173,17 @@ data Findings {
   duplicates: Section,
 }
 
-fn findings(inbox: Inbox, entries: [Entry], limits: Table) -> Findings {
-  claim result.kept_count == entries.count(entry => entry.is_kept())
-  claim result.at_risk.rows == at_risk_rows(entries)
-  claim result.conflicts.rows == conflict_rows(entries)
-  claim result.outside.rows == outside_rows(entries)
-  claim result.either_side.rows == either_side_rows(entries)
-  claim result.unreadable.rows == problem_rows(inbox.problems)
-  claim result.duplicates.rows == duplicate_rows(entries)
+fn findings(shown: Recent, all_entries: [Entry], units: Units, limits: Table) -> Findings {
+  claim result.kept_count == shown.entries.count(entry => entry.is_kept())
+  claim result.at_risk.rows == at_risk_rows(shown.entries)
+  claim result.conflicts.rows == conflict_rows(shown.entries, all_entries)
+  claim result.outside.rows == outside_rows(shown.entries)
+  claim result.either_side.rows == either_side_rows(shown.entries)
+  claim result.unreadable.rows == problem_rows(shown.problems)
+  claim result.duplicates.rows == duplicate_rows(shown.entries, all_entries)
 
-  pressure_unit = inbox.units.pressure.symbol
-  silica_unit = inbox.units.silica.symbol
+  pressure_unit = units.pressure.symbol
+  silica_unit = units.silica.symbol
   headings: Row = [
     "Message",
     "Sent (UTC)",
@@ -182,37 +195,47 @@ fn findings(inbox: Inbox, entries: [Entry], limits: Table) -> Findings {
   table_range =
     "{show(limits.lowest_pressure())} to {show(limits.highest_pressure())} {pressure_unit}"
   Findings {
-    kept_count: entries.count(entry => entry.standing is not :duplicate(_)),
-    at_risk: Section("At risk of steam carryover", with_limit, at_risk_rows(entries), 3),
-    conflicts: Section("Conflicts", headings + ["First reported as"], conflict_rows(entries), 2),
+    kept_count: shown.entries.count(entry => entry.standing is not :duplicate(_)),
+    at_risk: Section("At risk of steam carryover", with_limit, at_risk_rows(shown.entries), 3),
+    conflicts: Section(
+      "Conflicts",
+      headings + ["First reported as"],
+      conflict_rows(shown.entries, all_entries),
+      2,
+    ),
     outside: Section(
       "Not checked: pressure outside {table_range}",
       headings,
-      outside_rows(entries),
+      outside_rows(shown.entries),
       2,
     ),
     either_side: Section(
       "Not checked: silica may be on either side of its limit",
       with_limit,
-      either_side_rows(entries),
+      either_side_rows(shown.entries),
       3,
     ),
     unreadable: Section(
       "Not checked: couldn't be read",
       ["Message", "Subject", "Reason"],
-      problem_rows(inbox.problems),
+      problem_rows(shown.problems),
       0,
     ),
-    duplicates: Section("Duplicates dropped", headings + ["Copy of"], duplicate_rows(entries), 2),
+    duplicates: Section(
+      "Duplicates dropped",
+      headings + ["Copy of"],
+      duplicate_rows(shown.entries, all_entries),
+      2,
+    ),
   }
 }
 
 // The most urgent section comes first.
-pub fn render(inbox: Inbox, entries: [Entry], limits: Table) -> Text {
+pub fn render(shown: Recent, all_entries: [Entry], units: Units, limits: Table) -> Text {
   // A list that's proved right is no use unless it's shown.
-  claim if findings(inbox, entries, limits) returns all {
+  claim if findings(shown, all_entries, units, limits) returns all {
     result
-      == totals(inbox, all.kept_count, all.at_risk.rows.size)
+      == totals(shown, all.kept_count, all.at_risk.rows.size)
         + all.at_risk.text()
         + all.conflicts.text()
         + all.outside.text()
@@ -221,8 +244,8 @@ pub fn render(inbox: Inbox, entries: [Entry], limits: Table) -> Text {
         + all.duplicates.text()
   }
 
-  found = findings(inbox, entries, limits)
-  totals(inbox, found.kept_count, found.at_risk.rows.size)
+  found = findings(shown, all_entries, units, limits)
+  totals(shown, found.kept_count, found.at_risk.rows.size)
     + found.at_risk.text()
     + found.conflicts.text()
     + found.outside.text()
@@ -231,12 +254,17 @@ pub fn render(inbox: Inbox, entries: [Entry], limits: Table) -> Text {
     + found.duplicates.text()
 }
 
-fn totals(inbox: Inbox, kept_count: Int, at_risk_count: Int) -> Text {
-  reports = inbox.reports.size.with_noun("report", "reports")
-  messages = inbox.messages.size.with_noun("message", "messages")
+fn totals(shown: Recent, kept_count: Int, at_risk_count: Int) -> Text {
+  reports = shown.entries.size.with_noun("report", "reports")
+  messages = shown.messages.size.with_noun("message", "messages")
   kept = kept_count.with_commas()
   var text = "Found {reports} in {messages}: {kept} kept, {at_risk_count.with_commas()} at risk.\n"
-  assumed_unit_count = inbox.messages.sum(message => message.assumed_unit_count)
+  if shown.since is some(first_day) and shown.older_message_count > 0 {
+    older = shown.older_message_count.with_noun("message", "messages")
+    text.add("Not shown: {older} sent before {first_day}.\n")
+  }
+
+  assumed_unit_count = shown.messages.sum(message => message.assumed_unit_count)
   if assumed_unit_count > 0 {
     assumed = assumed_unit_count.with_noun("report", "reports")
     text.add("In {assumed}, a reading had no unit and was taken to be in the table's.\n")

@@ -105,10 +105,13 @@ test "the output and the exit code match a plain model" (world: World) with scen
       command.add(" --labels labels")
     }
 
-    run = run_command(command, input: world.mailbox_file())
-    squeezed = run.stdout.lines().map(line => "{line.words().list().join(" ")}\n").join("")
-    expect (run.exit_code, squeezed) == world.expected()
-    expect run.stderr.is_empty()
+    for since in [none, some("2027-01-04"), some("2027-01-05")] {
+      option = if since is some(day) { " --since {day}" } else { "" }
+      run = run_command(command + option, input: world.mailbox_file())
+      squeezed = run.stdout.lines().map(line => "{line.words().list().join(" ")}\n").join("")
+      expect (run.exit_code, squeezed) == world.expected(since)
+      expect run.stderr.is_empty()
+    }
   })
 }
 

@@ -88,6 +88,14 @@ type Body = single(Document) | plain_and_html(Document) | cover_note
 type Attachment = file(Document) | forwarded(Document) | pdf | logo
 type Attachments = List<Attachment> where it.size <= 2
 
+// Mail is sent an hour before, at or an hour after the start of 4 January in UTC.
+const times_in_utc: List<Str> = ["2027-01-03 23:00", "2027-01-04 00:00", "2027-01-04 01:00"]
+
+// Dates that are written in this form sort as text.
+fn is_shown(hour: Int?, since: Str?) -> Bool {
+  not (hour is some(known) and since is some(day) and times_in_utc[known] < day)
+}
+
 data Mail {
   hour: Few?,
   is_in_paris: Bool,
@@ -258,8 +266,9 @@ fn World.message(self, mail: Mail) -> Text {
 
   date = match mail.hour {
     none => ""
-    some(hour) if mail.is_in_paris => "Date: 4 Jan 2027 0{hour + 1}:00 +0100\n"
-    some(hour) => "Date: 4 Jan 2027 0{hour}:00 +0000\n"
+    some(hour) if mail.is_in_paris => "Date: 4 Jan 2027 0{hour}:00 +0100\n"
+    some(0) => "Date: 3 Jan 2027 23:00 +0000\n"
+    some(hour) => "Date: 4 Jan 2027 0{hour - 1}:00 +0000\n"
   }
 
   content = if attachments.is_empty() { body } else { multipart("mixed", [body] + attachments) }
@@ -348,10 +357,12 @@ fn World.add_document(
   }
 }
 
-fn World.contents(self) -> Contents {
+// Returns all the reports, but counts and lists only what's in recent mail.
+fn World.contents(self, since: Str?) -> Contents {
   var contents = Contents {}
   for position, mail in @mailbox {
     message = position + 1
+    before = copy contents
     match mail.body {
       :single(document) =>
         @add_document(edit contents, message, document, document.prefix_as_body())
@@ -378,6 +389,10 @@ fn World.contents(self) -> Contents {
         )
         :logo => {}
       }
+    }
+
+    if not is_shown(mail.hour, since) {
+      contents = Contents { ..before, reports: contents.reports }
     }
   }
 
@@ -412,9 +427,9 @@ fn section(title: Str, headings: Str, rows: [Text]) -> Text {
 fn counted(count: Int, noun: Str) -> Text { "{count} {noun}{if count == 1 { "" } else { "s" }}" }
 
 // Returns the exit code, and the output with one space between its columns.
-pub fn World.expected(self) -> (Int, Text) {
+pub fn World.expected(self, since: Str?) -> (Int, Text) {
   (pressure, silica) = @scales(@table_units)
-  Contents { reports, bare_count, problems } = @contents()
+  Contents { reports, bare_count, problems } = @contents(since)
   var at_risk = List<Text>()
   var conflicts = List<Text>()
   var outside = List<Text>()
@@ -422,11 +437,12 @@ pub fn World.expected(self) -> (Int, Text) {
   var copies = List<Text>()
   var earlier = List<Found>()
   for hour in [some(0), some(1), some(2), none] {
-    sent = if hour is some(known) { "2027-01-04 0{known}:00" } else { "unknown" }
+    sent = if hour is some(known) { times_in_utc[known] } else { "unknown" }
     for found in reports.filter(report => report.hour == hour) {
       row = "#{found.message} {sent} S{found.id} {pressure.write(found.pressure)} {mark(found.bound)}{silica.write(found.silica)}"
       same_id = earlier.filter(other => other.id == found.id)
       earlier.push(found)
+      if not is_shown(hour, since) { continue }
       if same_id.first_where(
         other => other.pressure == found.pressure
           and other.silica == found.silica
@@ -461,8 +477,13 @@ pub fn World.expected(self) -> (Int, Text) {
   range = "{pressures[0]} to {pressures[pressures.size - 1]} {pressure.symbol}"
   headings = "Message Sent (UTC) Sample Pressure ({pressure.symbol}) Silica ({silica.symbol})"
   notice = "In {counted(bare_count, "report")}, a reading had no unit and was taken to be in the table's.\n"
-  output = "Found {counted(reports.size, "report")} in {counted(@mailbox.size, "message")}: "
-    + "{reports.size - copies.size} kept, {at_risk.size} at risk.\n"
+  report_count = reports.count(report => is_shown(report.hour, since))
+  message_count = @mailbox.count(mail => is_shown(mail.hour, since))
+  older = counted(@mailbox.size - message_count, "message")
+  not_shown = "Not shown: {older} sent before {since else ""}.\n"
+  output = "Found {counted(report_count, "report")} in {counted(message_count, "message")}: "
+    + "{report_count - copies.size} kept, {at_risk.size} at risk.\n"
+    + (if message_count == @mailbox.size { "" } else { not_shown })
     + (if bare_count == 0 { "" } else { notice })
     + section("At risk of steam carryover", "{headings} Limit ({silica.symbol})", at_risk)
     + section("Conflicts", "{headings} First reported as", conflicts)
@@ -475,6 +496,6 @@ pub fn World.expected(self) -> (Int, Text) {
     + section("Not checked: couldn't be read", "Message Subject Reason", problems)
     + section("Duplicates dropped", "{headings} Copy of", copies)
   needs_a_look =
-    reports.is_empty() or conflicts.size + outside.size + unsure.size + problems.size > 0
+    report_count == 0 or conflicts.size + outside.size + unsure.size + problems.size > 0
   (if not at_risk.is_empty() { 1 } else if needs_a_look { 3 } else { 0 }, output)
 }

@@ -27,6 +27,14 @@ test "$code" = 1
 test "$(head -n 1 out)" = "Found 100,000 reports in 50,001 messages: 50,000 kept, 5,000 at risk."
 test "$(grep -c '^#50001 ' out)" = 50000
 
+# If only the CSV file is recent, all that's shown is a copy of something older.
+awk '/^Content-Type/ { print "Date: 5 Jan 2027 00:00 +0000" } { print }' inbox.mbox > resent.mbox
+"$PROGRAM" resent.mbox limits.csv --since 2027-01-05 > recent
+test "$(sed -n 1p recent)" = "Found 50,000 reports in 1 message: 0 kept, 0 at risk."
+test "$(sed -n 2p recent)" = "Not shown: 50,000 messages sent before 2027-01-05."
+test "$(grep -c '^#' recent)" = 50000
+test "$(grep -c '^#50001 ' recent)" = 50000
+
 # A pipe gives the same answer as a file.
 cat inbox.mbox | "$PROGRAM" - limits.csv | cmp - out
 

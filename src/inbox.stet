@@ -29,6 +29,12 @@ pub type Inbox {
     report.message < @messages.size and every j in 0..i { @reports[j].message <= report.message }
   }
 
+  // A report has its message's date, and each problem has a message to take a date from.
+  claim every report in @reports {
+    @messages.get(report.message) is some(message) and report.sent_at == message.sent_at
+  }
+  claim every problem in @problems { problem.message < @messages.size }
+
   // No message goes by without a trace.
   claim every message in 0..@messages.size {
     @reports.any(report => report.message == message)
@@ -60,6 +66,8 @@ pub fn Inbox.add(edit self, mail: mbox.Message) {
 // Adds all that was found in the next message.
 fn Inbox.record(edit self, extracted: Extracted, subject: Str, sent_at: Moment?) {
   proved require not extracted.is_empty()
+  claim @messages
+    == old @messages + [Message { sent_at, assumed_unit_count: extracted.with_assumed_unit.size }]
   claim @reports.map(report => report.sample)
     == (old @reports).map(report => report.sample) + extracted.samples
   claim @problems.map(problem => problem.reason)

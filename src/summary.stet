@@ -1,12 +1,12 @@
 // Lays out what was found for the chemist, and sums it up as an outcome.
-import time
+import time { Date }
 import unicode { Align }
 import ./amounts { show, show_level }
 import ./extract
-import ./inbox { Problem }
+import ./inbox { Inbox, Problem }
 import ./limits { Table, is_surely_over }
 import ./limits_file { Units }
-import ./recent { Recent }
+import ./recent { Recent, is_older }
 import ./review { Entry, Report }
 
 pub table Outcome | exit_code: u8 {
@@ -144,6 +144,60 @@ pub proof fn exactly_those_above_their_limits_are_listed(reports: [Report], limi
         and is_surely_over(report.sample.silica, limit)
         and row[5..] == [show(limit.rounded_down)]
     }
+  }
+}
+
+// A date never hides a new risk. A recent sample above its limit is on the list, and the run exits
+// with 1, unless older mail had the very same id and readings.
+pub proof fn a_new_risk_is_never_hidden(inbox: Inbox, limits: Table, since: Date?) {
+  spec shown = recent.select(inbox, review.review(inbox.reports, limits), since)
+  claim every report in inbox.reports {
+    if limits.limit_at(report.sample.pressure) is some(limit)
+        and is_surely_over(report.sample.silica, limit)
+        and not inbox.reports.any(
+          other => other.sample == report.sample and is_older(other.sent_at, since)
+        ) {
+      outcome(shown.entries, shown.problems.size).exit_code == 1
+        and any row in at_risk_rows(shown.entries) {
+          row[2..] == [
+            extract.excerpt(report.sample.id),
+            show(report.sample.pressure),
+            show_level(report.sample.silica),
+            show(limit.rounded_down),
+          ]
+        }
+    }
+  }
+
+  proof recent.new_readings_are_shown(inbox, limits, since)
+}
+
+// If the whole mailbox is shown, a dropped copy's verdict counts through the report that it copies.
+pub proof fn every_verdict_counts_if_all_is_shown(
+  reports: [Report],
+  limits: Table,
+  problem_count: Size,
+) {
+  spec entries = review.review(reports, limits)
+  spec exit_code = outcome(entries, problem_count).exit_code
+  claim (exit_code == 1) == any entry in entries { entry.verdict is :at_risk(_) }
+  claim (exit_code == 0)
+    == (entries.size > 0 and problem_count == 0 and every entry in entries {
+      entry.verdict is :within_limit and entry.standing is not :conflict(_)
+    })
+}
+
+pub proof fn the_exit_code_fits_the_lists(shown: Recent, all_entries: [Entry]) {
+  spec exit_code = outcome(shown.entries, shown.problems.size).exit_code
+  claim (exit_code == 1) == (at_risk_rows(shown.entries).size > 0)
+  claim if conflict_rows(shown.entries, all_entries) returns conflicts {
+    (exit_code == 0)
+      == (shown.entries.size > 0
+        and at_risk_rows(shown.entries).is_empty()
+        and conflicts.is_empty()
+        and outside_rows(shown.entries).is_empty()
+        and either_side_rows(shown.entries).is_empty()
+        and problem_rows(shown.problems).is_empty())
   }
 }
 

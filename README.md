@@ -40,6 +40,19 @@ Messages are numbered by their place in the mailbox, which can be `-` for standa
 | 2 | The command line or a file couldn't be used, or the output couldn't be written. |
 | 3 | No sample is known to be at risk, but there's a conflict, something wasn't checked, or the mailbox is empty. |
 
+## Only recent mail
+`--since 2027-01-05` shows only the messages that were sent at or after 00:00 UTC on that day, by
+the time under "Sent (UTC)", and those with no known date. The lists, the totals, the line about
+units and the exit code go by those messages, which keep their numbers. The rest are only counted:
+
+    Found 2 reports in 1 message: 2 kept, 1 at risk.
+    Not shown: 2 messages sent before 2027-01-05.
+
+Recent reports are still compared with older ones. So new readings for an old id are a conflict, and
+a recent copy of an old report is only listed under "Duplicates dropped", even if it's above its
+limit. The exit code is 3 if no message is recent, and 2 if the date is in another form or isn't in
+the calendar.
+
 ## The table of limits
 It's a UTF-8 CSV file whose header names both units, and whose rows may be in any order. The limit
 between two rows is on the straight line between them. The example's numbers are only an example,
@@ -125,6 +138,8 @@ In each of these cases, a sample at risk can end all clear.
   numbers or gaps of two spaces.
 - A cut at the end of a line can't always be seen. It's only noticed if the message has several
   parts.
+- With `--since`, a sample is only flagged if its earliest copy is recent. Mail goes by when it was
+  sent, so one that arrives late, or whose sender's clock is behind, may count as older.
 
 ## What's proved and what's tested
 These are proved, for any table and any reports once they've been read:
@@ -139,20 +154,28 @@ These are proved, for any table and any reports once they've been read:
 - A report is marked as a duplicate exactly when an earlier one has the same id and readings, so
   just the earliest copy is kept. Any other report of a known id is marked as a conflict, and is
   still judged.
-- The list of samples at risk has one row for each kept report that's above its limit, with its id,
-  readings and limit, and no other row. The lists of conflicts, pressures outside the table, bounds
-  on either side of their limit, duplicates and unreadable items have exactly their own rows too.
+- A report or an unreadable item is shown exactly when its message is recent, as every message is
+  without `--since`. That never changes a report's verdict, or whether it's a duplicate or conflict.
+- The list of samples at risk has one row for each shown, kept report that's above its limit, with
+  its id, readings and limit, and no other row. The lists of conflicts, pressures outside the table,
+  bounds on either side of their limit, duplicates and unreadable items have exactly their own rows
+  too.
+- A recent sample above its limit is on that list, and the exit code is 1, unless mail from before
+  the date had the same id and readings.
 - A run that succeeds prints the totals and then those six lists. How a number, its sign, an id, the
-  line of totals and a list's titles and rows are written as text is only tested, and so are the
+  lines of counts and a list's titles and rows are written as text is only tested, and so are the
   columns "Sent", "First reported as" and "Copy of".
-- Such a run exits with 0 or 1 exactly when those findings call for it.
+- Such a run exits with 1 exactly when it lists a sample at risk, and with 0 exactly when it counts
+  a report and lists nothing but duplicates.
 
 These steps of reading are proved too:
 - Converting a number between units is exact. It's refused only between psi and a metric unit,
   between pressure and silica, or if the answer doesn't fit. Reading the sign and the digits, and
   recognizing the unit, are only tested.
 - Each row that's taken to be a whole report gives one sample or one unreadable item, and a report
-  with a missing or repeated field never gives a sample. Finding the rows and fields is only tested.
+  with a missing or repeated field never gives a sample. Nor does a row below a silica column that
+  has a sign in a cell of its own. Finding the rows and fields, and recognizing that column and the
+  signs, are only tested.
 - With one analyte to a row, each row that's taken to have a reading goes into a group of rows that
   all have its id, and each group gives one sample or one unreadable item. A group that's marked as
   having a sign in a cell of its own gives no sample. Reading a row, and that an id has just one
@@ -171,5 +194,5 @@ the right place. That is only tested, as are reading the dates and the files of 
 matching labels, noticing stray quotes and unclear points, and joining flowed lines. The tests use
 generated lines, CSV and HTML tables of both kinds, attachments and body versions, with unreadable
 reports among them. They compare the whole output and the exit code with a plain model, on generated
-tables and mailboxes in every unit, with bounds and own labels, and run the built program on 100,000
-reports. The proofs cover runs that finish, and don't rule out a crash.
+tables and mailboxes in every unit, with bounds, own labels and `--since`, and run the built program
+on 100,000 reports. The proofs cover runs that finish, and don't rule out a crash.

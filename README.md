@@ -150,43 +150,47 @@ These are proved, for any table and any reports once they've been read:
 - A limit lies between the two table limits that bracket its pressure, and at a table's own
   pressure it's that row's.
 - A sample gets no limit exactly when its pressure is outside the table.
-- Reports are taken in order of date, and those with the same date in the mailbox's order.
+- Reports are taken in the order that they were sent, and ties in the mailbox's order.
 - A report is marked as a duplicate exactly when an earlier one has the same id and readings, so
   just the earliest copy is kept. Any other report of a known id is marked as a conflict, and is
   still judged.
-- A report or an unreadable item is shown exactly when its message is recent, as every message is
-  without `--since`. That never changes a report's verdict, or whether it's a duplicate or conflict.
-- The list of samples at risk has one row for each shown, kept report that's above its limit, with
+- A report or an unreadable item counts toward the lists and the exit code exactly when its message
+  is recent. Without `--since`, every message is. The date given never changes a report's verdict,
+  or whether it's a duplicate or a conflict.
+- The list of samples at risk has one row for each recent, kept report that's above its limit, with
   its id, readings and limit, and no other row. The lists of conflicts, pressures outside the table,
   bounds on either side of their limit, duplicates and unreadable items have exactly their own rows
   too.
 - A recent sample above its limit is on that list, and the exit code is 1, unless mail from before
   the date had the same id and readings.
-- A run that succeeds prints the totals and then those six lists. How a number, its sign, an id, the
-  lines of counts and a list's titles and rows are written as text is only tested, and so are the
-  columns "Sent", "First reported as" and "Copy of".
-- Such a run exits with 1 exactly when it lists a sample at risk, and with 0 exactly when it counts
-  a report and lists nothing but duplicates.
+- Unless the run stops with an error, each of those six lists is printed if it has any rows.
+- Such a run exits with 1 exactly when it lists a sample at risk, and with 0 exactly when it finds a
+  recent report and lists nothing but duplicates.
 
-These steps of reading are proved too:
+Turning the lists into text is only tested. That includes printing every row under the right title,
+how ids and numbers are written, and the columns "Sent", "First reported as" and "Copy of". The
+counts above the lists are only tested too.
+
+These steps of reading are proved one by one. That each is given the right input, and that its
+answer is passed on, is only tested.
 - Converting a number between units is exact. It's refused only between psi and a metric unit,
   between pressure and silica, or if the answer doesn't fit. Reading the sign and the digits, and
   recognizing the unit, are only tested.
-- Each row that's taken to be a whole report gives one sample or one unreadable item, and a report
-  with a missing or repeated field never gives a sample. Nor does a row below a silica column that
-  has a sign in a cell of its own. Finding the rows and fields, and recognizing that column and the
-  signs, are only tested.
-- With one analyte to a row, each row that's taken to have a reading goes into a group of rows that
-  all have its id, and each group gives one sample or one unreadable item. A group that's marked as
-  having a sign in a cell of its own gives no sample. Reading a row, and that an id has just one
-  group, are only tested.
-- The step that reads a pressure or a silica level refuses a bare number if it's told of another
-  unit for that quantity. Finding a message's units and passing them to that step are only tested.
-- Merging the versions of a body loses no report that was read, and adds none. An unreadable item is
-  dropped only if the other version has read a further report, with the same id if the item has one.
-  That's taken to be the same report, which the tool can't be sure of. That an item with a labeled
-  reading is never dropped is only tested.
-- Each message that's counted leaves at least one report or unreadable item, and so does each
+- A row that's taken to be a report gives one sample or one unreadable item. It gives no sample if
+  it's below a silica column and has a sign in a cell of its own. Telling reports from headers, and
+  recognizing columns and signs, are only tested.
+- A report gives no sample unless it has a line or a cell for each of its id, pressure and silica,
+  and just one. Refusing one that's blank is only tested.
+- With one analyte to a row, each row with a reading goes into a group whose rows all have its id,
+  and each group gives one sample or one unreadable item. It gives no sample if a sign was seen in a
+  cell of its own. Reading a row, and that an id has just one group, are only tested.
+- A number that's seen to have no unit is refused if another unit for that quantity was found in its
+  message. Seeing that it has none, and finding the message's units, are only tested.
+- Merging the versions of a body, such as plain and HTML, loses no report that was read, and adds
+  none. An unreadable item is dropped only if the other version has read a further report, which is
+  taken to be the same one. That their ids match, and that an item with a labeled reading is never
+  dropped, are only tested.
+- Each message that's found leaves at least one report or unreadable item, and so does each
   attachment that the tool tries to read. Finding the messages and attachments is only tested.
 
 So it isn't proved that every report in the mail is found, or that each id and reading is taken from

@@ -721,3 +721,48 @@ test "a date in another form, or that isn't in the calendar, stops the run" with
     expect run.exit_code == 2 and run.stdout.is_empty() and run.stderr.contains("--since")
   })
 }
+
+fn csv_results(rows: [Str]) -> Text { mail_with_csv(4, "See attached.", "r.csv", rows) }
+
+const header_with_units = "Sample ID,Pressure (psig),Silica,Units"
+
+test "a unit's spelling doesn't let a bare number pass in the table's unit" with scenarios {
+  mailbox = [
+    csv_results([header_with_units, "B-1,1500,9,mgSiO2/L"]),
+    results_on(4, [in_lines("B-2", 1500, "9"), "All results in mg/dm3."]),
+    results_on(4, ["Sample ID: B-3\nPressure: 1600\nSilica: 90 ppb\nPressures are in bars."]),
+    csv_results([header_with_units, "B-4,1500,9,mval"]),
+  ]
+
+  output = """
+    Found 0 reports in 4 messages: 0 kept, 0 at risk.
+
+    Not checked: couldn't be read
+    Message  Subject  Reason
+    #1       Results  attachment r.csv: sample B-1: the silica "9" has no unit, and may be in mg/L
+    #2       Results  sample B-2: the silica "9" has no unit, and may be in mg/L
+    #3       Results  sample B-3: the pressure "1600" has no unit, and may be in bar
+    #4       Results  attachment r.csv: sample B-4: the silica "9 mval" has an unknown unit
+    """
+  expect_output(ppb_limits, mailbox, 3, output)
+}
+
+test "a unit column may give the table's own unit, or the plant's" with scenarios {
+  mailbox = [
+    csv_results([header_with_units, "B-1,600,41,mg/dm3"]),
+    csv_results(["Unit,Sample ID,Pressure (psig),Silica", "2,B-2,600,42"]),
+    csv_results(["Unit,Sample ID,Pressure (psig),Silica (mg/L)", "HRSG 2,B-3,600,43"]),
+  ]
+
+  output = """
+    Found 3 reports in 3 messages: 3 kept, 3 at risk.
+    In 2 reports, a reading had no unit and was taken to be in the table's.
+
+    At risk of steam carryover
+    Message  Sent (UTC)        Sample  Pressure (psig)  Silica (mg/L)  Limit (mg/L)
+    #1       2027-01-04 09:00  B-1                 600             41            40
+    #2       2027-01-04 09:00  B-2                 600             42            40
+    #3       2027-01-04 09:00  B-3                 600             43            40
+    """
+  expect_output(ppm_limits, mailbox, 1, output)
+}

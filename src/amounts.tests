@@ -147,3 +147,44 @@ test "a unit that's spelled out is noticed" {
 test "other words aren't taken for units" {
   expect units_named_in(each("G. L. Barton", "a million parts", "see barcode/log")).is_empty()
 }
+
+fn symbols_in(text: Str) -> List<Text> {
+  Set.of(units_named_in(text).map(named => named.symbol)).keys()
+}
+
+test "a mass in a litre names its unit, however each part is written" {
+  (mass, unit) = each(("mg", Unit.ppm), ("\u{b5}g", Unit.ppb))
+  substance = each("", "SiO2", " SiO2", "SiO\u{2082}", " as SiO2")
+  litre = each("L", "\u{2113}", "Ltr", "litre", "dm3", "dm\u{b3}", "dm^3", "dm 3")
+  expect symbols_in("in {mass}{substance}{each("/", " per ", "_")}{litre}.") == [unit.symbol]
+}
+
+test "a unit's other spellings name just that unit, but aren't read beside a number" (
+  before: Char,
+  after: Char,
+) {
+  marks = [before, after].map(mark => if unicode.is_letter(mark) { ' ' } else { mark })
+  for (symbol, others) in [
+    ("mg/L", "mgSiO2/L mg/dm3 mg/dm\u{b3} g/m3 g/m\u{b3} g_m3 \u{b5}g/mL ug/ml mg/\u{2113} mg/Ltr"),
+    ("mg/L", "ppmw p.p.m. P.P.M.3"),
+    ("\u{b5}g/L", "ppbw p.p.b."),
+    ("bar", "bars"),
+    ("kPa", "kilopascals kilopascal"),
+    ("MPa", "N/mm2 N/mm\u{b2}"),
+    ("kg/cm", "kg/sq.cm kg/cm2"),
+  ] {
+    for spelling in others.words() {
+      expect symbols_in("in{marks[0]}{spelling}{marks[1]}only") == [symbol]
+      expect read_unit(spelling) fails :unknown_unit
+    }
+  }
+}
+
+test "a unit that's joined to SiO2 is named, and is read beside a number" {
+  (spelling, unit) = each(("ppmSiO2", Unit.ppm), ("ppbSiO2", Unit.ppb))
+  expect symbols_in(spelling) == [unit.symbol] and read_unit(spelling) == unit
+}
+
+test "a mass on an area or a length isn't a concentration" {
+  expect symbols_in(each("80 g/m2", "g/m\u{b2}", "mg/dm2", "5 g/m", "N/mm", "N/mm3")).is_empty()
+}

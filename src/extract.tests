@@ -681,3 +681,34 @@ test "a line with an added label and its value stands alone in flowed mail" {
   names = own_labels[each(0..own_labels.size)]
   expect stands_alone("{names[each(0..3)]}: 3", is_csv: false, vocabulary_of(names))
 }
+
+test "bare silica is judged only if its unit cell has no letters, or a unit that's known" (
+  written: Text,
+  is_first: Bool,
+) {
+  for cell in [written, "mval", "\u{b0}dH", "\u{43c}\u{433}/\u{43b}", "as SiO2", "2", "-", "psig"] {
+    var rows: List<List<Text>> = [["Sample", "Pressure (psig)", "Silica"], ["A", "600", "9"]]
+    for at, extra in [("Unit", "2"), ("Units", cell[..])] {
+      rows[0].insert(if is_first { at } else { 3 }, extra.0)
+      rows[1].insert(if is_first { at } else { 3 }, extra.1)
+    }
+
+    extracted = from_rows(rows.map(cells => Row { table_number: 0, cells }), units)
+    has_letters = cell.char_list().any(character => unicode.is_letter(character))
+    if has_letters and amounts.units_named_in(cell).is_empty() {
+      expect extracted.samples.is_empty() and not extracted.problems.is_empty()
+    } else if cell is "" | "2" | "-" | "psig" {
+      expect extracted.samples == [sample("A", 600, 9)]
+    }
+  }
+}
+
+test "an unknown unit in a unit column gives the same reason in both kinds of table" {
+  unit = each("mval", "as SiO2")
+  text = each(
+    "Sample,Pressure (psig),Silica,Units,Note\nA,600,<9, {unit} ,ppb",
+    "Sample,Pressure (psig),Test,Result,Units,Note\nA,600,Silica,<9, {unit} ,ppb",
+  )
+  expect from_csv(text, units).reasons()
+    == ["sample A: the silica \"<9 {unit}\" has an unknown unit"]
+}

@@ -56,6 +56,12 @@
   that the report's own text or file names, or failing that any of the others.
 - Those units include common ones that can't be converted, such as psia, kg/cm², g/L and mmol/L, and
   forms like "mg L-1", "mgL", "mg SiO2/L" and "parts per million".
+- mgSiO2/L, mg/dm3, g/m3, µg/mL, mg/ℓ, mg/Ltr, ppmSiO2, ppmw and p.p.m. name mg/L too, and the same
+  forms of µg/L and ppb name µg/L. Bars, kilopascals, megapascals, N/mm2 and kg/sq.cm name their
+  units. A power may be raised, as in g/m³. Of these, only ppmSiO2 and ppbSiO2 are read beside a
+  number.
+- If bare silica has a unit cell with letters but no known unit, that's the reason given, even if
+  its message also names another unit.
 - A bare number whose message names no other unit takes the table's, and the output says how many
   reports that applied to.
 - A conflict is shown beside the first report of its id.

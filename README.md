@@ -84,8 +84,11 @@ Lines with other labels are ignored, and the wrapped lines of format=flowed mail
 
 A number with no unit is taken to be in the table's, and the output says so. It's listed instead if
 its message names another unit for that quantity, in its subject, its body, an attachment's name or
-an attachment that's read. Silica such as `1.200 ppb` is listed too, as the point could mark
-thousands, and so is a CSV row with a quoted cell that may hide other rows. NOTES.md says more.
+an attachment that's read. Bare silica is also listed if its row has letters but no known unit in a
+unit column (Unit or Units).
+
+Silica such as `1.200 ppb` is listed too, as the point could mark thousands, and so is a CSV row
+with a quoted cell that may hide other rows. NOTES.md says more.
 
 ### Bounds
 In any layout, silica may be `<N` or `>N`. `<N` is within its limit if N is at most the exact limit,
@@ -128,6 +131,9 @@ In each of these cases, a sample at risk can end all clear.
   is taken for the boiler's, if that sample has no other. The same goes for "Feedwater silica: 0.02"
   if it was wrapped after its first word. Nor does the tool see a column heading such as "Limit" in
   plain text, or that a table whose header has no known label is a new one.
+- A unit in a spelling that the tool doesn't know is missed, unless it's beside the number, in its
+  label's brackets, or in a unit column beside bare silica. So below "All results in mval", a bare
+  number is taken to be in the table's unit. NOTES.md has the spellings.
 - A row that's only in a plain version's table is missed. That table is taken to be the one in the
   body's HTML version, if the HTML has a report that the plain version lacks.
 - A picture embedded in the body is taken for a logo. So a scanned report there is missed, if its

@@ -62,43 +62,57 @@ table foreign_unit_is_pressure(spelling: Str) -> Bool? {
 
 pub data NamedUnit { symbol: Text, is_pressure: Bool }
 
-// Returns none for a word that says what's measured, as in "mg as SiO2/L".
+// Returns none for a word that can be left out, as in "mg as SiO2/L" or "kg/sq.cm".
 table abbreviated(word: Str) -> Str? {
-  "as" or "sio"                              => none
-  "per"                                      => "/"
-  "litre" or "liter" or "litres" or "liters" => "l"
-  "gram" or "grams"                          => "g"
-  "milligram" or "milligrams"                => "mg"
-  "microgram" or "micrograms"                => "ug"
-  else                                       => word
+  "" or "as" or "sq"          => none
+  "per"                       => "/"
+  "litre" or "liter" or "litres" or "liters" or "ltr" => "l"
+  "gram" or "grams"           => "g"
+  "milligram" or "milligrams" => "mg"
+  "microgram" or "micrograms" => "ug"
+  else                        => word
 }
 
-// Returns a text's words in lower case, and its slashes. Any other character just ends a word.
+fn is_power(word: Str) -> Bool { word is "2" | "3" }
+
+// Returns a text's words in lower case, its slashes, and the powers that tell g/m3 from g/m2. Any
+// other character just ends a word.
 fn words_and_slashes(text: Str) -> List<Text> {
   var spaced = ""
   for character in text.lower_ascii().replace("(a)", "a ").chars {
     match character {
       'a'..='z' => spaced.push_char(character)
       '\u{b5}' | '\u{3bc}' => spaced.push('u')
+      '\u{2113}' => spaced.push('l')
+      '2' | '\u{b2}' => spaced.add(" 2 ")
+      '3' | '\u{b3}' => spaced.add(" 3 ")
       '/' => spaced.add(" / ")
       else => spaced.push(' ')
     }
   }
 
-  spaced.words().filter_map(word => Text(try abbreviated(word)))
+  var words = List<Text>()
+  for word in spaced.words() {
+    if is_power(word) and words.last() is not some("m" | "dm" | "mm") { continue }
+    if abbreviated(word.trim_suffix("sio")) is some(short) { words.push(short) }
+  }
+
+  words
+}
+
+// These spellings name a unit, but aren't read beside a number. A file's name has to do without the
+// slash, as in "mgl".
+table usual_spelling(spelling: Str) -> Str {
+  "parts/million" or "ppmw" or "mgl" or "mg/dm3" or "g/m3" or "ug/ml" => "ppm"
+  "parts/billion" or "ppbw" or "ugl" or "ug/dm3" => "ppb"
+  "bars"                                   => "bar"
+  "kilopascal" or "kilopascals"            => "kpa"
+  "megapascal" or "megapascals" or "n/mm2" => "mpa"
+  else                                     => spelling
 }
 
 fn unit_named(spelling: Str) -> NamedUnit? {
-  short = match spelling {
-    "parts/million" => "ppm"
-    "parts/billion" => "ppb"
-    // A file's name has to do without the slash.
-    "mgl" => "mg/l"
-    "ugl" => "ug/l"
-    else => spelling
-  }
-
-  if unit_spelled(short) is some(unit) {
+  if unit_spelled(usual_spelling(spelling)) is some(unit) {
     return NamedUnit { symbol: unit.symbol, is_pressure: unit.family.is_pressure }
   }
 
@@ -110,14 +124,17 @@ pub fn units_named_in(text: Str) -> List<NamedUnit> {
   words = words_and_slashes(text)
   var named = words.filter_map(word => unit_named(word))
   for at in 0..words.size {
-    ratio = match words[at..] {
+    spelling = match words[at..] {
+      ["p", "p", last, ..] => "pp{last}"
+      [above, "/", below, power, ..] if is_power(power) => "{above}/{below}{power}"
+      [above, below, power, ..] if is_power(power) => "{above}/{below}{power}"
       [above, "/", below, ..] => "{above}/{below}"
       // "mg L-1" has no slash, but "G. L." is someone's initials.
       [above, below, ..] if above.size > 1 => "{above}/{below}"
       else => continue
     }
 
-    if unit_named(ratio) is some(unit) { named.push(unit) }
+    if unit_named(spelling) is some(unit) { named.push(unit) }
   }
 
   named

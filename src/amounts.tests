@@ -170,7 +170,7 @@ test "a unit's other spellings name just that unit, but aren't read beside a num
     ("\u{b5}g/L", "ppbw p.p.b."),
     ("bar", "bars"),
     ("kPa", "kilopascals kilopascal"),
-    ("MPa", "N/mm2 N/mm\u{b2}"),
+    ("MPa", "N/mm2 N/mm\u{b2} megapascals"),
     ("kg/cm", "kg/sq.cm kg/cm2"),
   ] {
     for spelling in others.words() {

@@ -3,7 +3,7 @@ part analyte_rows
 
 import csv
 import unicode
-import ./amounts { NamedUnit, Reading, Unit }
+import ./amounts { AmountError, NamedUnit, Reading, Unit }
 import ./labels { Field, Label, Meaning, Vocabulary }
 import ./limits_file { Units }
 import ./review { Sample }
@@ -46,7 +46,13 @@ pub const stroke = "\u{336}"
 fn without_strokes(text: Str) -> Text { text.replace(stroke, "") }
 
 // What a document says for one field, and that field's label.
-data Value { field: Field, text: Text, label: Label, is_struck: Bool = false }
+data Value {
+  field: Field,
+  text: Text,
+  label: Label,
+  is_struck: Bool = false,
+  unit_cells: List<Text> = [],  // for silica, what its row has in the table's unit columns
+}
 
 const max_excerpt_bytes = 80
 
@@ -102,6 +108,10 @@ fn read_field(values: [Value], field: Field, wanted: Unit, named: Set<NamedUnit>
   }
 
   if reading.is_unit_assumed {
+    if value.unit_cells.first_where(cell => is_unknown_unit(cell)) is some(cell) {
+      fail value.followed_by(cell).unreadable(AmountError.unknown_unit.message)
+    }
+
     for unit in named {
       if unit.symbol != wanted.symbol and unit.is_pressure == wanted.family.is_pressure {
         fail value.unreadable("has no unit, and may be in {unit.symbol}")
@@ -114,6 +124,17 @@ fn read_field(values: [Value], field: Field, wanted: Unit, named: Set<NamedUnit>
   }
 
   reading
+}
+
+// No list of spellings is complete, so any word in a unit column may be a unit.
+fn is_unknown_unit(cell: Str) -> Bool {
+  cell.char_list().any(character => unicode.is_letter(character))
+    and amounts.units_named_in(cell).is_empty()
+}
+
+// With one analyte to a row, the text already ends with its unit cell.
+fn Value.followed_by(self, unit: Str) -> Value {
+  Value { ..self, text: "{@text.trim_suffix(" {unit}")} {unit}" }
 }
 
 fn Value.unreadable(self, complaint: Str) -> Unreadable {
@@ -285,11 +306,25 @@ fn Header.values(self, cells: [Text]) -> List<Value> {
   var values = List<Value>()
   for column, cell in cells {
     if @labels.get(column) is some(heading) and heading.field() is some(field) {
-      values.push(cell_value(field, heading, cell))
+      values.push(Value {
+        ..cell_value(field, heading, cell),
+        unit_cells: @unit_cells(field, cells),
+      })
     }
   }
 
   values
+}
+
+// Returns what's in the unit columns of a row, if the field is one that's checked against them.
+fn Header.unit_cells(self, field: Field, cells: [Text]) -> List<Text> {
+  var found = List<Text>()
+  if field != :silica { return found }
+  for column, cell in cells {
+    if @labels.get(column)?.meaning() == :unit { found.push(unicode.trim(without_strokes(cell))) }
+  }
+
+  found
 }
 
 // A row is a header if it names more than one field. One that lacks the third still counts, so

@@ -766,3 +766,37 @@ test "a unit column may give the table's own unit, or the plant's" with scenario
     """
   expect_output(ppm_limits, mailbox, 1, output)
 }
+
+test "silica isn't judged if its heading and its row name different units" with scenarios {
+  mailbox = [
+    csv_results([
+      "Sample ID,Pressure (psig),Silica (ug/L),Units",
+      "B-1,1500,9,mg/L",
+      "B-2,1500,2500,ppb",
+      "B-3,1500,9,",
+    ]),
+    csv_results([
+      "Sample ID,Analyte,Result (mg/L),Units",
+      "B-4,Pressure,1500,psig",
+      "B-4,Silica,45,ppb",
+      "B-5,Pressure,1500,psig",
+      "B-5,Silica,9,ppm",
+      "B-5,Iron,5,ppb",
+    ]),
+  ]
+
+  output = """
+    Found 3 reports in 2 messages: 3 kept, 2 at risk.
+
+    At risk of steam carryover
+    Message  Sent (UTC)        Sample  Pressure (psig)  Silica (µg/L)  Limit (µg/L)
+    #1       2027-01-04 09:00  B-2                1500           2500          2000
+    #2       2027-01-04 09:00  B-5                1500           9000          2000
+
+    Not checked: couldn't be read
+    Message  Subject  Reason
+    #1       Results  attachment r.csv: sample B-1: the silica (ug/L) "9 mg/L" isn't in the unit that its label names
+    #2       Results  attachment r.csv: sample B-4: the silica (mg/L) "45 ppb" isn't in the unit that its label names
+    """
+  expect_output(ppb_limits, mailbox, 1, output)
+}

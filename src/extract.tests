@@ -712,3 +712,79 @@ test "an unknown unit in a unit column gives the same reason in both kinds of ta
   expect from_csv(text, units).reasons()
     == ["sample A: the silica \"<9 {unit}\" has an unknown unit"]
 }
+
+// What a spelling means is in millionths of a mg/L. Only the first four are read beside a number.
+table Spelling | written: Str | size: Int {
+  ppm          | "ppm"        | 1_000_000
+  mg_l         | "mg/L"       | 1_000_000
+  ppb          | "ppb"        | 1_000
+  ug_l         | "\u{b5}g/L"  | 1_000
+  mg_dm3       | "mg/dm3"     | 1_000_000
+  g_l          | "g/L"        | 1_000_000_000
+}
+
+fn spelled(unit: Spelling?) -> Str { unit?.written else "" }
+
+fn headed(name: Str, unit: Spelling?) -> Text {
+  if unit is none { name } else { "{name} ({spelled(unit)})" }
+}
+
+type TableKind = silica_column | analyte_rows | labels_down
+
+// `other` is in a second unit column if there's a silica column, and else in the Result heading.
+test "silica is only judged in a unit that its headings, its cell and its unit cells all agree on" (
+  label: Spelling?,
+  own: Spelling?,
+  unit_cell: Spelling?,
+  other: Spelling?,
+  is_html: Bool,
+) {
+  kind = each(TableKind.all)
+  (silica, result) = (headed("Silica", label), headed("Result", other))
+  cells = "9 {spelled(own)},{spelled(unit_cell)}"
+  lines: List<Text> = match kind {
+    :silica_column => ["Unit,Sample,Pressure,{silica},Units", "{spelled(other)},A,600,{cells}"]
+    :analyte_rows => ["Sample,Test,{result},Units", "A,Pressure,600,psig", "A,{silica},{cells}"]
+    :labels_down => ["Sample,A", "Test,{result},Units", "Pressure,600,psig", "{silica},{cells}"]
+  }
+
+  rows = lines.map(line => line.split(',').map(cell => Text(cell)))
+  extracted = read_table(rows, if is_html { none } else { "," })
+  expect extracted.samples.size + extracted.problems.size == 1
+
+  sizes = [label, own, unit_cell, other].filter_map(unit => unit?.size)
+  for found in extracted.samples {
+    expect sizes.all(size => found.silica.amount.units == 9 * size)
+  }
+
+  // Units that agree are no reason to list it. But a unit cell may be read as part of the result.
+  joined = if kind == :silica_column { none } else { unit_cell }
+  stated = [label, own, joined].filter_map(unit => unit)
+  is_readable = not stated.is_empty()
+    and not stated.any(unit => unit is :mg_dm3 | :g_l)
+    and (own is none or joined is none)
+  if is_readable and Set.of(sizes).size == 1 { expect extracted.problems.is_empty() }
+}
+
+fn reason_for(rows: Str) -> Text {
+  from_csv(rows.replace(" / ", "\n"), units).reasons().join("").trim_prefix("sample A: the silica ")
+}
+
+test "the reason shows both of the units that disagree" {
+  (rows, shown) = each(
+    ("Sample,Pressure,Silica (ppb),Unit / A,600,<9,mg/dm3", `(ppb) "<9 mg/dm3"`),
+    ("Sample,Pressure,Silica,Unit / A,600,9 ppb,mg/L", `(mg/L) "9 ppb"`),
+    ("Sample,Pressure,Test,Result (mg/L) / A,600,Silica,9 ppb", `(mg/L) "9 ppb"`),
+    ("Sample,Pressure,Test,result_ppm / A,600,Silica (ppb),9", `(ppb) "9 ppm"`),
+  )
+  expect reason_for(rows) == "{shown} isn't in the unit that its label names"
+}
+
+test "only units of silica in its own row or table can disagree with a silica reading" {
+  text = each(
+    "Sample,Pressure,Silica (ppb),Unit,Note\nA,600,9000,psig,iron in mg/L",
+    "Sample,Test,Result (final),Unit\nA,Pressure,600,\nA,Iron,1,mg/L\nA,Silica,9000,ppb",
+    "Test,Result (mg/L)\nIron,1\nTest,Result\nSample,A\nPressure,600\nSilica,9000,ppb",
+  )
+  expect from_csv(text, units).samples == [sample("A", 600, 9)]
+}

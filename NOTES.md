@@ -24,6 +24,8 @@
 11. With `--since`, no list has a row for a message that isn't recent, and nothing is left out for
     a message that is. The rules above still apply to the whole mailbox, and `--since` only chooses
     which of their rows are shown.
+12. A silica reading is never judged in one unit when its heading or a unit cell in its row names
+    another.
 
 ## Other rules
 - The tool reads the layouts in README.md, and lists the mail that it can't read for a person to
@@ -62,6 +64,8 @@
   number.
 - If bare silica has a unit cell with letters but no known unit, that's the reason given, even if
   its message also names another unit.
+- For rule 12, every unit column counts, even one that's meant for another analyte. A unit that
+  can't be converted, such as mg/kg, differs from mg/L and µg/L. A unit of pressure is passed over.
 - A bare number whose message names no other unit takes the table's, and the output says how many
   reports that applied to.
 - A conflict is shown beside the first report of its id.
@@ -92,8 +96,8 @@
 - With one analyte to a row, each reading that has a blank id is listed by itself. So is a row that
   doesn't line up or may hide others, whatever its analyte, and its id is judged by its other rows.
   Reports and listed rows come in the order of their first rows.
-- There, the unit in a heading such as "Result (ppb)" isn't given to the results below it. It only
-  counts as a unit that the message names, so a bare result is listed unless that's the table's.
+- There, the unit in a heading such as "Result (ppb)" isn't given to the results below it. It counts
+  as a unit that the message names, so a bare result is listed unless that's the table's.
 - In plain text, such a table is listed as any unknown layout is, often as two items. So the plain
   version of an HTML table may be listed too, as when the table has just one report.
 - A header with two sample, analyte, result, unit or pressure columns doesn't start such a table.
@@ -102,7 +106,8 @@
   analyte's. `<=`, `>=`, `≤` and `≥` count as `<` and `>` do, to keep rule 6. That reason comes
   before any other about the report's readings.
 - If labels run down a table's first column, each value has to be in the very next cell. A reading
-  with a number in the cell after it is listed as unreadable.
+  with a number in the cell after it is listed as unreadable. A Result heading in the second column
+  counts for rule 12, down to the next one or the table's end.
 - A text, a file or a table's cell is listed if two of the three kinds of label stand alone in it
   with no value that can be read, even if they're only headings. Its readable reports are still
   checked.

@@ -87,6 +87,10 @@ its message names another unit for that quantity, in its subject, its body, an a
 an attachment that's read. Bare silica is also listed if its row has letters but no known unit in a
 unit column (Unit or Units).
 
+Silica is listed if its heading, its own cell and its row's unit cells name different units of
+silica. ppm agrees with mg/L, and ppb with µg/L. A heading such as `Result (mg/L)` counts for that,
+but doesn't give its unit to a bare result.
+
 Silica such as `1.200 ppb` is listed too, as the point could mark thousands, and so is a CSV row
 with a quoted cell that may hide other rows. NOTES.md says more.
 

@@ -219,6 +219,7 @@ fn convert(written: Billionths, unit: Unit, wanted: Unit) -> Amount {
 
 pub data Reading {
   level: Level,
+  unit: Unit,  // the one that it was converted from
   is_unit_assumed: Bool = false,
   has_unclear_point: Bool = false,  // as in "1.200 ppb", which a European lab would write for 1200
 }
@@ -245,7 +246,7 @@ pub fn read_amount(text: Str, label_unit: Str, wanted: Unit) -> Reading {
   has_unclear_point = unit == :ppb
     and digits.cut('.') is (whole, some(fraction))
     and could_mark_thousands(whole, fraction)
-  Reading { level: Level { amount }, is_unit_assumed: stated_unit is none, has_unclear_point }
+  Reading { level: Level { amount }, unit, is_unit_assumed: stated_unit is none, has_unclear_point }
 }
 
 // Like `read_amount`, but the text may also be a bound, such as "<0.5 mg/L" or "> 200".

@@ -33,10 +33,11 @@ test "what isn't clear is refused" {
 }
 
 test "the unit may be in the label, and is otherwise the table's" {
-  expect read_amount("250", "ppb", :ppm) == Reading { level: Level { amount: 0.25 } }
-  expect read_amount("250 ug/L", "ppb", :ppm) == Reading { level: Level { amount: 0.25 } }
+  expect read_amount("250", "ppb", :ppm) == Reading { level: Level { amount: 0.25 }, unit: :ppb }
+  expect read_amount("250 ug/L", "ppb", :ppm)
+    == Reading { level: Level { amount: 0.25 }, unit: :ppb }
   expect read_amount("250", each("", "as SiO2"), :ppm)
-    == Reading { level: Level { amount: 250 }, is_unit_assumed: true }
+    == Reading { level: Level { amount: 250 }, unit: :ppm, is_unit_assumed: true }
   expect read_amount("250 ppm", "ppb", :ppm) fails :two_units
   expect read_amount("250 ppm", "feedwater", :ppm) fails :unknown_unit
 }

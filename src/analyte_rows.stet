@@ -57,10 +57,17 @@ fn AnalyteColumns.read(self, header: Header, cells: [Text], vocabulary: Vocabula
   unit = if @unit is some(column) { cells[column][..] } else { "" }
   result = "{unicode.trim(cells[@result])} {unicode.trim(unit)}"
   is_struck = cells[@analyte].contains(stroke) or result.contains(stroke)
-  unit_cells = header.unit_cells(field, cells)
   var readings: List<Value> = [
-    Value { field, text: as_on_a_line(result), label, is_struck, unit_cells },
+    Value {
+      field,
+      text: as_on_a_line(result),
+      label,
+      is_struck,
+      unit_cells: header.unit_cells(field, cells),
+      result_unit: header.labels[@result].unit,
+    },
   ]
+
   if field == :silica and @pressure is some(column) {
     pressure = cell_value(:pressure, header.labels[column], cells[column])
     if not pressure.text.is_empty() { readings.push(pressure) }

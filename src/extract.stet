@@ -52,6 +52,7 @@ data Value {
   label: Label,
   is_struck: Bool = false,
   unit_cells: List<Text> = [],  // for silica, what its row has in the table's unit columns
+  result_unit: Text = "",       // the unit in a heading above it such as "Result (ppb)"
 }
 
 const max_excerpt_bytes = 80
@@ -95,6 +96,17 @@ fn read_field(values: [Value], field: Field, wanted: Unit, named: Set<NamedUnit>
     }
   }
 
+  // Silica is never read in one unit if a Result heading or a unit cell names another.
+  claim if succeeds and field == :silica {
+    every value in values.filter(value => value.field == :silica) {
+      every text in [value.result_unit] + value.unit_cells {
+        every unit in amounts.units_named_in(text) {
+          unit.is_pressure or unit.symbol == result.unit.symbol
+        }
+      }
+    }
+  }
+
   // A bound on the pressure is never taken for the pressure.
   claim if succeeds and field != :silica { result.level.sign == :exactly }
 
@@ -119,6 +131,10 @@ fn read_field(values: [Value], field: Field, wanted: Unit, named: Set<NamedUnit>
     }
   }
 
+  if field == :silica and value.rival_to(reading.unit) is some(rival) {
+    fail value.shown_with(rival).unreadable(AmountError.two_units.message)
+  }
+
   if reading.has_unclear_point {
     fail value.unreadable("has a point that could mark thousands or decimals")
   }
@@ -130,6 +146,19 @@ fn read_field(values: [Value], field: Field, wanted: Unit, named: Set<NamedUnit>
 fn is_unknown_unit(cell: Str) -> Bool {
   cell.char_list().any(character => unicode.is_letter(character))
     and amounts.units_named_in(cell).is_empty()
+}
+
+// Returns what a Result heading or a unit cell says, if that names another unit of silica.
+fn Value.rival_to(self, unit: Unit) -> Text? {
+  ([@result_unit] + @unit_cells).first_where(text => {
+    amounts.units_named_in(text).any(named => not named.is_pressure and named.symbol != unit.symbol)
+  })
+}
+
+// A reason has room for one unit after the number, and one in the label's brackets.
+fn Value.shown_with(self, rival: Str) -> Value {
+  if amounts.units_named_in(@text).is_empty() { return @followed_by(rival) }
+  Value { ..self, label: Label { ..@label, unit: rival } }
 }
 
 // With one analyte to a row, the text already ends with its unit cell.
@@ -488,16 +517,26 @@ fn starts_uuencoded_file(line: Str) -> Bool {
     and mode.parse_digits(8) is not none
 }
 
-fn Extracted.add_lines(edit self, lines: [Text], units: UnitContext, vocabulary: Vocabulary) {
+// Labels that run down a table's first column may have a heading such as "Result (ppb)" above their
+// values.
+data Line { text: Text, result_unit: Text }
+
+// Returns the unit in that heading, or "" if it has none. Returns none for any other row.
+fn Row.result_unit(self, vocabulary: Vocabulary) -> Text? {
+  heading = vocabulary.read(try @cells.get(1))
+  if heading.meaning() == :result { heading.unit } else { none }
+}
+
+fn Extracted.add_lines(edit self, lines: [Line], units: UnitContext, vocabulary: Vocabulary) {
   var values = List<Value>(), strays = Set<Field>()
   for line in lines {
-    unstruck = without_strokes(line)
+    unstruck = without_strokes(line.text)
     if starts_uuencoded_file(unstruck) { @add_problem("a uuencoded file in it can't be read") }
     if not vocabulary.may_have_label(unstruck) { continue }
     if is_header_line(unstruck, vocabulary) {
       @add_problem("a table in plain text can't be read", :unnamed)
-    } else if labeled_value(line, vocabulary) is some(value) {
-      values.push(value)
+    } else if labeled_value(line.text, vocabulary) is some(value) {
+      values.push(Value { ..value, result_unit: line.result_unit })
     } else {
       strays.extend(stray_labels(unstruck, vocabulary))
     }
@@ -570,8 +609,8 @@ pub fn Document.of_csv(text: Str) -> Document {
 pub fn Document.reports(self, message: UnitContext, vocabulary: Vocabulary) -> Extracted {
   // A reason gives the first rival, so the document's own units go before the message's.
   units = UnitContext { ..message, named: @named.union(message.named) }
-  var extracted = Extracted {}, headers = Map<Size, Header>(), lines = List<Text>()
-  var groups = Groups {}
+  var extracted = Extracted {}, headers = Map<Size, Header>(), lines = List<Line>()
+  var groups = Groups {}, result_units = Map<Size, Text>()
   for position, row in @rows {
     if row.cells.all(cell => unicode.trim(cell).is_empty()) { continue }
     if as_header(row, position, headers.get(row.table_number), vocabulary) is some(header) {
@@ -596,7 +635,9 @@ pub fn Document.reports(self, message: UnitContext, vocabulary: Vocabulary) -> E
 
       extracted.add_strays_in_cells(row, vocabulary)
     } else {
-      lines.append(as_lines(row.cells, vocabulary))
+      if row.result_unit(vocabulary) is some(unit) { result_units[row.table_number] = unit }
+      result_unit = result_units.get(row.table_number) else ""
+      for text in take as_lines(row.cells, vocabulary) { lines.push(Line { text, result_unit }) }
     }
   }
 

@@ -800,3 +800,29 @@ test "silica isn't judged if its heading and its row name different units" with 
     """
   expect_output(ppb_limits, mailbox, 1, output)
 }
+
+test "a European lab's 10.000 kPa doesn't pass as 10" with scenarios {
+  mailbox = [
+    results_on(4, [
+      "Sample ID: B-1\nPressure: 10.000 kPa\nSilica: 99 mg/L",
+      "Sample ID: B-2\nPressure: 10.000 MPa\nSilica: 99 mg/L",
+      "Sample ID: B-3\nPressure: 600.000 kPa\nSilica: 140 mg/L",
+    ]),
+    results_on(4, ["Sample ID: B-4\nPressure: 4.000\nSilica: 99 mg/L"]),
+  ]
+
+  output = """
+    Found 2 reports in 2 messages: 2 kept, 2 at risk.
+
+    At risk of steam carryover
+    Message  Sent (UTC)        Sample  Pressure (kPa)  Silica (mg/L)  Limit (mg/L)
+    #1       2027-01-04 09:00  B-2              10000             99             2
+    #1       2027-01-04 09:00  B-3                600            140         133.5
+
+    Not checked: couldn't be read
+    Message  Subject  Reason
+    #1       Results  sample B-1: the pressure "10.000 kPa" has a point that could mark thousands or decimals
+    #2       Results  sample B-4: the pressure "4.000" has a point that could mark thousands or decimals
+    """
+  expect_output("pressure (kPa),silica limit (mg/L)\n0,150\n4000,40\n10000,2\n", mailbox, 1, output)
+}

@@ -545,10 +545,55 @@ test "a point is doubted only where it could mark thousands of ppb" {
   }
 }
 
-test "a pressure's point is a decimal mark" {
-  in_kpa = Units { pressure: :kpa, silica: :ppb }
-  expect from_text("Sample: A\nPressure: 1.200 kPa\nSilica: 3", in_kpa).samples
-    == [sample("A", 1.2, 3)]
+// Reads a report whose pressure has its unit beside it, in its label, in a unit cell or nowhere.
+fn read_pressure(number: Str, unit: Unit, wanted: Unit) -> Extracted {
+  var layouts: List<Text> = [
+    "Sample: A\nPressure: {number} {unit.symbol}\nSilica: 3",
+    "Sample;Pressure ({unit.symbol});Silica\nA;{number};3",
+    "Sample;Test;Result;Unit\nA;Pressure;{number};{unit.symbol}\nA;Silica;3;",
+  ]
+
+  if unit == wanted { layouts.push("Sample;Pressure;Silica\nA;{number};3") }
+  layout = each(0..layouts.size)
+  table_units = Units { pressure: wanted, silica: :ppm }
+  if layout == 0 {
+    from_text(layouts[0], table_units)
+  } else {
+    from_csv(layouts[layout], table_units)
+  }
+}
+
+type Pressure = Int where 0 <= it < 100_000
+
+test "a whole number of psi or kPa is read as itself or listed, however its thousands are marked" (
+  pressure: Pressure,
+) {
+  mark = each(",", ".", " ", "'", "")
+  (unit, wanted, millionths) = each(
+    (Unit.psi, Unit.psi, 1_000_000),
+    (Unit.kpa, Unit.kpa, 1_000_000),
+    (Unit.kpa, Unit.bar, 10_000),
+  )
+  extracted = read_pressure(pressure.with_commas().replace(",", mark), unit, wanted)
+  if pressure < 1000 or mark is "," | "" {
+    expect extracted.samples is [found] and found.pressure.units == pressure * millionths
+  } else {
+    expect extracted.samples.is_empty() and extracted.problems.size == 1
+  }
+}
+
+test "a pressure's point is doubted only where it could mark thousands of psi or kPa" {
+  whole = each("0", "01", "1", "99", "100", "1000")
+  fraction = each("20", "200", "2000")
+  (unit, wanted) =
+    each((Unit.psi, Unit.psi), (Unit.kpa, Unit.kpa), (Unit.bar, Unit.kpa), (Unit.mpa, Unit.mpa))
+  extracted = read_pressure("{whole}.{fraction}", unit, wanted)
+  if whole is "1" | "99" and fraction == "200" and unit is :psi | :kpa {
+    expect extracted.reasons() is [reason] and reason.ends_with(unclear_point)
+    expect extracted.samples.is_empty()
+  } else {
+    expect extracted.samples.size == 1 and extracted.problems.is_empty()
+  }
 }
 
 test "a bare number that may be in mg/L is listed for that, and not for its point" {

@@ -50,7 +50,9 @@ test "a valid table is read as written" (first: Point, others: List<Point>, is_e
   expect file.limits.points == points.sorted_by(point => point.pressure)
 }
 
-test "a limit's point is always a decimal mark" {
+test "a point in the table is always a decimal mark" {
+  expect parse("pressure (kPa),limit (ppm)\n10.000,2\n").limits.points
+    == [Point { pressure: 10, limit: 2 }]
   expect parse("pressure (psig),limit (ppb)\n600,1.200\n").limits.points
     == [Point { pressure: 600, limit: 1.2 }]
 }

@@ -51,7 +51,8 @@
   and is refused as unclear in other units.
 - A point is a decimal mark, except that a report's silica in µg/L or ppb, stated or assumed, is
   refused as unclear in a form like 1.200: one to three digits that don't begin with 0, a point, and
-  exactly three digits. In the table of limits it's always a decimal mark.
+  exactly three digits. So is a report's pressure in psi or kPa, stated or assumed, but only with
+  one or two digits before the point. In the table of limits it's always a decimal mark.
 - A bare number is listed as unreadable if its message names another unit for that quantity: in the
   subject, the body, any attachment's name (even a logo's), or an attachment that the tool reads.
   Forwarded mail, with its subject, is part of the message that carries it. The reason gives a unit

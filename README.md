@@ -91,8 +91,9 @@ Silica is listed if its heading, its own cell and its row's unit cells name diff
 silica. ppm agrees with mg/L, and ppb with µg/L. A heading such as `Result (mg/L)` counts for that,
 but doesn't give its unit to a bare result.
 
-Silica such as `1.200 ppb` is listed too, as the point could mark thousands, and so is a CSV row
-with a quoted cell that may hide other rows. NOTES.md says more.
+Silica such as `1.200 ppb` is listed too, as the point could mark thousands, and so is a pressure in
+psi or kPa such as `10.000`, but not `600.000`. A CSV row is listed if it has a quoted cell that may
+hide other rows. NOTES.md says more.
 
 ### Bounds
 In any layout, silica may be `<N` or `>N`. `<N` is within its limit if N is at most the exact limit,

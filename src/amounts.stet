@@ -162,6 +162,14 @@ fn could_mark_thousands(before: Str, after: Str) -> Bool {
   1 <= before.size <= 3 and not before.starts_with("0") and not before.has('.') and after.size == 3
 }
 
+// How many digits a real reading could have before a point that marks thousands. No drum runs at
+// 600,000 psig, so 600.000 is 600.
+table most_digits_of_thousands(unit: Unit) -> Int {
+  :ppb                 => 3
+  :psi or :kpa         => 2
+  :bar or :mpa or :ppm => 0
+}
+
 // Returns the digits with no commas, and with a point as their decimal mark.
 fn without_commas(digits: Str, unit: Unit) -> Text {
   (whole, some(rest)) = digits.cut(',') else return digits
@@ -243,9 +251,9 @@ pub fn read_amount(text: Str, label_unit: Str, wanted: Unit) -> Reading {
   stated_unit = own_unit else labeled_unit
   unit = stated_unit else wanted
   amount = convert(read_billionths(digits, unit), unit, wanted)
-  has_unclear_point = unit == :ppb
-    and digits.cut('.') is (whole, some(fraction))
+  has_unclear_point = digits.cut('.') is (whole, some(fraction))
     and could_mark_thousands(whole, fraction)
+    and whole.size <= most_digits_of_thousands(unit)
   Reading { level: Level { amount }, unit, is_unit_assumed: stated_unit is none, has_unclear_point }
 }
 

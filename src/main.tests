@@ -826,3 +826,33 @@ test "a European lab's 10.000 kPa doesn't pass as 10" with scenarios {
     """
   expect_output("pressure (kPa),silica limit (mg/L)\n0,150\n4000,40\n10000,2\n", mailbox, 1, output)
 }
+
+fn limits_with_sources(rows: [Str]) -> Text {
+  "pressure (psig),silica limit (mg/L),source\n{rows.join("\n")}\n"
+}
+
+test "ditto marks in the table of limits stop the run" with scenarios {
+  with_tool(() => {
+    rows = ["300,150,ASME", `450,90,"`, `600,40,"`, "750,30,OEM"]
+    scenarios.write_file("limits", limits_with_sources(rows))
+    expect run_on(report("600 psig", "50 mg/L"))
+      == error_result(`"limits": line 3: a quoted cell may hide other rows`)
+  })
+}
+
+test "a note in the table of limits may have a line break, a separator or a quote" with scenarios {
+  rows = ["300,150,\"ASME\ntable 1\"", `450,90,"ASME, table 1"`, `600,40,""""`, "750,30,OEM"]
+  output = """
+    Found 1 report in 1 message: 1 kept, 1 at risk.
+
+    At risk of steam carryover
+    Message  Sent (UTC)        Sample  Pressure (psig)  Silica (mg/L)  Limit (mg/L)
+    #1       2027-01-04 09:00  B-1                 600             50            40
+    """
+  expect_output(
+    limits_with_sources(rows),
+    [results_on(4, [in_lines("B-1", 600, "50 mg/L")])],
+    1,
+    output,
+  )
+}

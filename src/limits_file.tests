@@ -61,3 +61,50 @@ test "a bound isn't a limit or a pressure" {
   expect refusal(header + each("600,<40", "600,>40", "<600,40", ">600,40"))
     .ends_with("isn't a plain number of zero or more")
 }
+
+type LineNumber = Int where 0 <= it <= 4
+type ColumnNumber = Int where 0 <= it <= 3
+
+test "wherever stray quotes fall, the table has every row or is refused" (
+  quotes: List<(LineNumber, ColumnNumber)>,
+  swaps: List<(ColumnNumber, ColumnNumber)>,
+) {
+  var lines: List<List<Text>> = [["pressure (psig)", "limit (ppm)", "source", "note"]]
+  for number in 1..=4 { lines.push(["{number}00", "{number}", "ASME", ""]) }
+  for (line, column) in quotes.first_items(each(2, 4)) { lines[line][column] = "\"" }
+  for edit line in lines {
+    for (left, right) in swaps { line.swap(left, right) }
+  }
+
+  separator = each(",", ";", "\t")
+  file = parse(lines.map(line => line.join(separator)).join(each("\n", "\r\n"))) catch _ { return }
+  expect file.limits.points.map(
+    point => "{amounts.show(point.pressure)} {amounts.show(point.limit)}"
+  ) == ["100 1", "200 2", "300 3", "400 4"]
+}
+
+test "a cell is refused, by its first line, exactly if it has a line break and the separator" {
+  (separator, other_mark) = each((",", ";"), (";", ","), ("\t", ","))
+  mark = each(separator, other_mark)
+  line_break = each("", "\n", "\r\n", "\r")
+  (layout, line) = each(
+    ("\npressure (psig)~limit (ppm)~a~$\n300~150~~", 2),
+    ("pressure (psig)~limit (ppm)~a~b\n\n300~150~$~", 3),
+    ("pressure (psig)~limit (ppm)~a~b\n300~150~\"x\r\ny\nz\"~$", 4),
+    ("pressure (psig)~limit (ppm)~a~b\n300~150~\"x\ny\"~\n600~40~~$", 4),
+  )
+
+  text = layout.replace("~", separator).replace("$", "\"a{line_break}b{mark}c\"")
+  expect refusal(text)
+    == if mark == separator and not line_break.is_empty() {
+      "line {line}: a quoted cell may hide other rows"
+    } else {
+      "accepted"
+    }
+}
+
+test "a cell that may hide rows is named even if its row is blank or too short" {
+  row = each("\t\t\"\t\n\"", "450\t\"90\tx\n600\t40\tx\"")
+  expect refusal("pressure (psig)\tlimit (ppm)\tnote\n300\t150\t\n{row}\n")
+    == "line 3: a quoted cell may hide other rows"
+}

@@ -26,6 +26,7 @@
     which of their rows are shown.
 12. A silica reading is never judged in one unit when its heading or a unit cell in its row names
     another.
+13. No pressure and limit in the table of limits is passed over without an error.
 
 ## Other rules
 - The tool reads the layouts in README.md, and lists the mail that it can't read for a person to

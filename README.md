@@ -62,6 +62,10 @@ so use your plant's own.
     600,40
     750,30
 
+Other columns are ignored. But the run stops if any cell has both a line break and the file's
+separator, since stray quotes such as ditto marks may have joined several rows. The error names the
+line where that cell begins.
+
 ## The reports
 Reports are read from plain text, HTML and CSV, in a message's body, its attachments and mail that
 it forwards. A report is a row below a header in a CSV or HTML table, or lines like these. If a

@@ -18,8 +18,32 @@ pub fn parse(text: Str) -> LimitsFile {
   parse_rows(text) catch csv.ParseError(e) { fail InvalidTable { message: "{e}" } }
 }
 
+const line_breaks = ascii_set("\r\n")
+
+// A stray pair of quotes, such as two ditto marks, makes one cell of the rows between them. Returns
+// the line where the first such cell begins.
+fn line_hiding_rows(text: Str, separator: csv.Separator) -> Int? {
+  var reader = csv.reader(text, separator)
+
+  // Malformed CSV is reported in its turn, when the rows are read.
+  while (reader.next() catch _ { false }) {
+    for column, cell in reader.row {
+      if cell.has(separator) and cell.find_in(line_breaks) is not none {
+        return reader.line + reader.row[..column].sum(earlier => earlier.count("\n"))
+      }
+    }
+  }
+
+  none
+}
+
 fn parse_rows(text: Str) -> LimitsFile {
-  var reader = csv.named_reader(text, csv.guess_separator(text))
+  separator = csv.guess_separator(text)
+  if line_hiding_rows(text, separator) is some(line) {
+    fail InvalidTable { message: "line {line}: a quoted cell may hide other rows" }
+  }
+
+  var reader = csv.named_reader(text, separator)
   headings = reader.names.map(name => labels.read_label(name))
   pressure = find_column(headings, is_pressure: true)
   silica = find_column(headings, is_pressure: false)

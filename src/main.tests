@@ -856,3 +856,42 @@ test "a note in the table of limits may have a line break, a separator or a quot
     output,
   )
 }
+
+test "a second id line doesn't take the readings, or make another sample a copy" with scenarios {
+  reports = ["B-1", "B-2"].map(id => in_lines("{id}\nSample: Boiler water", 600, "99 mg/L"))
+  page = "<table><tr><td>Sample no<td>1<tr><td>Sample ID<td>B-3"
+    + "<tr><td>Pressure<td>600 psig<tr><td>Silica<td>99 mg/L</table>"
+  output = """
+    Found 0 reports in 2 messages: 0 kept, 0 at risk.
+
+    Not checked: couldn't be read
+    Message  Subject  Reason
+    #1       Results  the sample id is given more than once
+    #1       Results  the sample id is given more than once
+    #2       Results  the sample id is given more than once
+    """
+  mailbox = [results_on(4, reports), dated_mail(4, "Results", "text/html", page)]
+  expect_output(ppm_limits, mailbox, 3, output)
+}
+
+test "an id line starts a new report after the same label, or after a reading" with scenarios {
+  reports: List<Text> = [
+    "Sample ID: B-1",
+    in_lines("B-2", 600, "41 mg/L"),
+    "Sample: B-3\nPressure: 600 psig\nSilica: 42 mg/L",
+  ]
+
+  output = """
+    Found 2 reports in 1 message: 2 kept, 2 at risk.
+
+    At risk of steam carryover
+    Message  Sent (UTC)        Sample  Pressure (psig)  Silica (mg/L)  Limit (mg/L)
+    #1       2027-01-04 09:00  B-2                 600             41            40
+    #1       2027-01-04 09:00  B-3                 600             42            40
+
+    Not checked: couldn't be read
+    Message  Subject  Reason
+    #1       Results  sample B-1: the pressure is missing
+    """
+  expect_output(ppm_limits, [results_on(4, reports)], 1, output)
+}

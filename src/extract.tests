@@ -833,3 +833,61 @@ test "only units of silica in its own row or table can disagree with a silica re
   )
   expect from_csv(text, units).samples == [sample("A", 600, 9)]
 }
+
+// Each has two ways to write one label. The last is an added one.
+const id_labels: List<[Str; 2]> = [
+  ["Sample", "SAMPLE"],
+  ["Sample ID", "sample_id"],
+  ["Sample ID (lab)", "Sample ID [Lab]"],
+  ["Sample ID (client)", "Sample-ID (client)"],
+  ["Probengefäß Ä", "probengefäß ä"],
+]
+
+type IdLabel = Int where 0 <= it <= 4
+type IdLines = List<(IdLabel, Bool)> where 1 <= it.size <= 4
+
+const repeated_id = "the sample id is given more than once"
+
+test "readings are judged exactly if the id lines before them have one label" (
+  reports: List<IdLines>,
+) {
+  var lines = List<Text>(), judged = List<Sample>(), listed = List<Text>()
+  for number, id_lines in reports {
+    for at, (label, is_varied) in id_lines {
+      lines.push("{id_labels[label][if is_varied { 1 } else { 0 }]}~S{number}.{at}\nDate~4 Jan")
+    }
+
+    lines.push("Pressure~600\nSilica~3")
+
+    // Until another label comes, each line with the first label is a new report.
+    alike = id_lines.find_where(line => line.0 != id_lines[0].0) else id_lines.size
+    for at in 0..alike - 1 {
+      listed.push("sample S{number}.{at}: the pressure is missing")
+    }
+
+    if alike == id_lines.size {
+      judged.push(sample("S{number}.{alike - 1}", 600, 3))
+    } else {
+      listed.push(repeated_id)
+    }
+  }
+
+  text = lines.join("\n")
+  page = "<table><tr><td>{text.replace("~", "<td>").replace("\n", "<tr><td>")}</table>"
+  document = each(
+    Document.of_text(text.replace("~", ": ")),
+    Document.of_csv(text.replace("~", ",")),
+    Document.of_rows(html_rows.parse(page)),
+  )
+
+  context = UnitContext { wanted: units, named: Set() }
+  extracted = document.reports(context, vocabulary_of([id_labels[4][0]]))
+  expect extracted.samples == judged and extracted.reasons() == listed
+}
+
+test "two id lines count as one report when a reading comes first" {
+  report = "Pressure: 600\nSample ID: A\nSample: Boiler water\nSilica: 3\n"
+  expect text_problems(report) == [repeated_id]
+  expect text_problems(report.repeat(2))
+    == ["none of 2 samples was read, as a reading comes before the first id"]
+}

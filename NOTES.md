@@ -27,6 +27,7 @@
 12. A silica reading is never judged in one unit when its heading or a unit cell in its row names
     another.
 13. No pressure and limit in the table of limits is passed over without an error.
+14. A report with two different id labels before its readings is never judged, or dropped as a copy.
 
 ## Other rules
 - The tool reads the layouts in README.md, and lists the mail that it can't read for a person to
@@ -93,6 +94,9 @@
   joined several rows. A header with such a cell is listed too. The other rows are still checked.
 - An id is listed as unreadable if its label is just "Sample" with something in brackets, or if its
   line goes on after a gap of two spaces or to another field, as in "B-1, Date: 4 Jan".
+- Two id labels differ if their words or what's in their brackets differ, apart from case. So
+  "sample_id" is "Sample ID", but "Sample ID (lab)" isn't. Once two have come, any further id line
+  before a reading belongs to that report too, even if it repeats a label, to keep rule 14.
 - In a table, a row with no numbers and a label in place of a value starts another table. With one
   analyte to a row, those places are the id and the result.
 - With one analyte to a row, each reading that has a blank id is listed by itself. So is a row that

@@ -81,6 +81,11 @@ text has several, each has to begin with its id.
 | Pressure, Drum pressure, Boiler pressure | psi, bar, kPa or MPa, all gauge, with or without a g |
 | Silica, SiO2, Silica as SiO2, Boiler silica, Boiler water silica | mg/L, ppm, µg/L, ug/L or ppb, as SiO2 |
 
+Id lines with different labels, such as `Sample ID: B-1` and `Sample: Boiler water`, belong to one
+report if no reading comes between them. It's listed once, with "the sample id is given more than
+once", as when they're columns. That includes added labels, and labels down a table's first column.
+The same label twice starts a new report, unless another id label has come since the last reading.
+
 Readings are converted to the table's units, except between psi and the metric ones, which can't be
 done exactly. Such a reading is listed under "couldn't be read". So is an incomplete report, a
 reading like `ND`, a PDF or a spreadsheet, a table in plain text, and a message with no report.

@@ -4,7 +4,7 @@ part analyte_rows
 import csv
 import unicode
 import ./amounts { AmountError, NamedUnit, Reading, Unit }
-import ./labels { Field, Label, Meaning, Vocabulary }
+import ./labels { Field, Label, LabelKey, Meaning, Vocabulary }
 import ./limits_file { Units }
 import ./review { Sample }
 
@@ -267,22 +267,58 @@ fn in_columns(text: Str) -> Text {
   columns.map(column => unicode.trim(column)).filter(column => not column.is_empty()).join("\t")
 }
 
+// Whether the id lines that come right before this position all have this label.
+spec fn follows_only(id_labels: [LabelKey?], position: Int, label: LabelKey?) -> Bool {
+  every above in 0..position {
+    id_labels[above] == label or any between in above..position { id_labels[between] is none }
+  }
+}
+
+// Returns the positions of the id lines that start a report, given each line's label, or none for a
+// reading. Once two id labels have come, all that follow before a reading go with them, since the
+// readings could belong to any of those ids.
+fn report_starts(id_labels: [LabelKey?]) -> List<Size> {
+  // An id line starts a report exactly when no other id label has come since the last reading.
+  claim every at, label in id_labels {
+    result.has(at) == (label is not none and follows_only(id_labels, at, label))
+  }
+
+  var starts = List<Size>(), has_two_labels = false
+  for at, label in id_labels {
+    invariant every start in starts { start < at }
+    invariant every done in 0..at {
+      starts.has(done)
+        == (id_labels[done] is not none and follows_only(id_labels, done, id_labels[done]))
+    }
+
+    invariant has_two_labels == (at > 0 and not follows_only(id_labels, at, id_labels[at - 1]))
+
+    if label is none {
+      has_two_labels = false
+    } else if at > 0 and id_labels[at - 1] is some(above) and above != label {
+      has_two_labels = true
+    } else if not has_two_labels {
+      starts.push(at)
+    }
+  }
+
+  starts
+}
+
 // Each of several reports has to begin with its id. If the ids came last, splitting at them would
 // give each sample its neighbor's readings, so such a text is refused whole.
 fn Extracted.add_labeled_reports(edit self, values: [Value], units: UnitContext) {
   if values.is_empty() { return }
-  id_count = values.count(value => value.field == :id)
-  if id_count <= 1 {
+  starts =
+    report_starts(values.map(value => if value.field == :id { value.label.key() } else { none }))
+  if starts.size <= 1 {
     @add_report(values, units)
   } else if values[0].field != :id {
-    @add_problem("none of {id_count} samples was read, as a reading comes before the first id")
+    @add_problem("none of {starts.size} samples was read, as a reading comes before the first id")
   } else {
-    var start = 0
-    for end in 1..=values.size {
-      if end == values.size or values[end].field == :id {
-        @add_report(values[start..end], units)
-        start = end
-      }
+    for number, start in starts {
+      end = starts.get(number + 1) else values.size
+      @add_report(values[start..end], units)
     }
   }
 }

@@ -68,6 +68,13 @@ pub fn Label.meaning(self) -> Meaning? {
 
 pub fn Label.field(self) -> Field? { @meaning()?.field }
 
+// "sample_id" is the same label as "Sample ID", but "Sample ID (lab)" is another.
+pub data LabelKey { name: Text, unit: Text }
+
+pub fn Label.key(self) -> LabelKey {
+  LabelKey { name: in_one_case(@name), unit: in_one_case(@unit) }
+}
+
 // An added label such as "Pressure, sample" could otherwise pass for two.
 pub fn Label.is_label_and_no_more(self) -> Bool {
   _ = amounts.read_unit(@unit) catch _ { return false }

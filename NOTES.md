@@ -1,9 +1,7 @@
 # Notes
 
 ## Open questions about the spec
-- With `--since`, should a recent copy of an older report that's at risk be flagged again? For now
-  it's dropped, as it is without `--since`, and shows only under "Duplicates dropped". So the run
-  can exit 0, on the view that the first copy has been dealt with.
+None.
 
 ## Rules that must always hold
 1. A sample is flagged exactly when its silica exceeds the limit at its pressure. A bound is flagged
@@ -37,7 +35,8 @@
   mailbox's order.
 - With `--since`, recent reports are still compared with older ones. So "Copy of" and "First
   reported as" may name a message that isn't shown, and a copy of an older report isn't counted as
-  kept. A dropped copy never affects the exit code by its readings.
+  kept. A dropped copy never affects the exit code by its readings, even if it's at risk or a
+  correction came between.
 - If a lab sends readings A, then B, then A again, the third is dropped as a duplicate of the first,
   and B stays flagged as the conflict.
 - Both sides of a conflict are checked against the limit.

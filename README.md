@@ -50,8 +50,8 @@ units and the exit code go by those messages, which keep their numbers. The rest
 
 Recent reports are still compared with older ones. So new readings for an old id are a conflict, and
 a recent copy of an old report is only listed under "Duplicates dropped", even if it's above its
-limit. The exit code is 3 if no message is recent, and 2 if the date is in another form or isn't in
-the calendar.
+limit or a correction came between. The exit code is 3 if no message is recent, and 2 if the date is
+in another form or isn't in the calendar.
 
 ## The table of limits
 It's a UTF-8 CSV file whose header names both units, and whose rows may be in any order. The limit

@@ -685,6 +685,21 @@ test "a recent copy of an older report is dropped, whatever its verdict" with sc
   expect_since("2027-01-05", [results_on(6, reports), results_on(3, reports)], 0, output)
 }
 
+test "a recent copy stays dropped even if a correction came between" with scenarios {
+  mailbox = [(3, "45 mg/L"), (4, "5 mg/L"), (6, "45 mg/L")].map(((day, silica)) => results_on(day, [
+    in_lines("B-1", 900, silica),
+  ]))
+  output = """
+    Found 1 report in 1 message: 0 kept, 0 at risk.
+    Not shown: 2 messages sent before 2027-01-05.
+
+    Duplicates dropped
+    Message  Sent (UTC)        Sample  Pressure (psig)  Silica (mg/L)  Copy of
+    #3       2027-01-06 09:00  B-1                 900             45  #1
+    """
+  expect_since("2027-01-05", mailbox, 0, output)
+}
+
 test "a recent report conflicts with an older one, and is still checked" with scenarios {
   mailbox = older_mail() + [results_on(5, [in_lines("B-2", 900, "21 mg/L")])]
   output = """

@@ -67,6 +67,8 @@ type Quirk =
   | ditto_marks      // for the notes of a CSV file's first two rows
   | flowed           // if it's in lines
   | lone_sign        // in the last report's note, if there's a silica column
+  | pressure_point   // marks the thousands, if the pressure is in psi or kPa
+  | second_id        // below the first report's id, if it's in lines
 
 data Document {
   layout: Layout,
@@ -74,6 +76,20 @@ data Document {
   reports: SomeWritten,
   quirk: Quirk?,
   prefers_own_labels: Bool,
+  has_wrong_unit: Bool,  // in the last report's unit cell, if there's a silica column
+}
+
+// Beside bare silica it's an unknown unit, and otherwise the one that the heading doesn't have.
+fn Document.unit_cell(self, position: Int) -> Str {
+  if not (@has_wrong_unit and @layout is :csv | :html and position == @reports.size - 1) {
+    return ""
+  }
+
+  if @quirk == :bare_silica { "mval" } else if @units.is_ppb { "g/m3" } else { "ppbw" }
+}
+
+fn Document.has_second_id(self, position: Int) -> Bool {
+  @quirk == :second_id and @layout == :lines and position == 0
 }
 
 fn Document.has_ditto_marks(self) -> Bool {
@@ -170,6 +186,20 @@ fn World.subject(self, mail: Mail) -> Text {
   if mail.subject_units is some(units) { "Results in {@scales(units).1.symbol}" } else { "Results" }
 }
 
+fn World.has_pressure_point(self, document: Document, readings: Readings) -> Bool {
+  document.quirk == :pressure_point
+    and @scales(document.units).0.symbol is "psig" | "kPa"
+    and readings.pressure() >= 1000
+}
+
+fn World.pressure_text(self, document: Document, readings: Readings) -> Text {
+  if @has_pressure_point(document, readings) {
+    readings.pressure().with_commas().replace(",", ".")
+  } else {
+    @scales(document.units).0.write(readings.pressure())
+  }
+}
+
 fn World.silica_text(self, document: Document, readings: Readings) -> Text {
   silica = readings.silica()
   mark(readings.bound) + match document.quirk {
@@ -202,16 +232,18 @@ fn World.write_in_known_labels(self, document: Document) -> (Text, Text) {
   var rows = "", last_rows = ""
   for position, report in document.reports {
     readings = @readings[report.readings else 0]
-    pressure = pressure_scale.write(readings.pressure())
+    pressure = @pressure_text(document, readings)
     silica = if report.readings is none { "" } else { @silica_text(document, readings) }
     sign = if document.has_lone_sign(position) { ">" } else { "" }
     note = if document.has_ditto_marks() and position < 2 { "\"" } else { sign }
+    unit = document.unit_cell(position)
+    second_id = if document.has_second_id(position) { "Sample no: 1\n" } else { "" }
     escaped = silica.replace("<", "&lt;")
     last_rows = "S{report.id},pH,9.4,\nS{report.id},{silica_label},{silica},\n{last_rows}"
     rows.add(match document.layout {
-      :lines => "Sample ID: S{report.id}\nPressure: {pressure} {pressure_scale.symbol}\n{silica_label}: {silica}\n"
-      :csv => "{silica},S{report.id},{pressure},{note}\n"
-      :html => "<tr><td>S{report.id}<td>{pressure}<td>{escaped}<td>{note}"
+      :lines => "Sample ID: S{report.id}\n{second_id}Pressure: {pressure} {pressure_scale.symbol}\n{silica_label}: {silica}\n"
+      :csv => "{silica},{unit},S{report.id},{pressure},{note}\n"
+      :html => "<tr><td>S{report.id}<td>{pressure}<td>{escaped}<td>{unit}<td>{note}"
       :analyte_csv => "S{report.id},Pressure,{pressure},{pressure_scale.symbol}\n"
       :analyte_html => "<tr><td>{silica_label}<td>{escaped}<td>S{report.id}<td>{pressure}"
     })
@@ -222,10 +254,10 @@ fn World.write_in_known_labels(self, document: Document) -> (Text, Text) {
     :lines if document.quirk == :flowed =>
       ("text/plain; format=flowed; delsp=yes", rows.replace(" \n", "\n").replace("0", " \n0"))
     :lines => ("text/plain", rows)
-    :csv => ("text/csv", "{silica_label},sample,{pressure_label},note\n{rows}")
+    :csv => ("text/csv", "{silica_label},Units,sample,{pressure_label},note\n{rows}")
     :html => (
       "text/html",
-      "<table><tr><th>Sample<th>{pressure_label}<th>{silica_label}<th>note{rows}</table>",
+      "<table><tr><th>Sample<th>{pressure_label}<th>{silica_label}<th>Units<th>note{rows}</table>",
     )
     :analyte_csv => ("text/csv", "Sample ID,Parameter,Value,Units\n{rows}{last_rows}")
     :analyte_html =>
@@ -238,17 +270,19 @@ fn World.document_part(self, document: Document) -> Text {
   part(content_type, text)
 }
 
-// Both versions of a body say the same, and lines have no cell for a sign.
-fn shared_quirk(document: Document) -> Quirk? {
-  if document.quirk == :lone_sign { none } else { document.quirk }
+// Both versions of a body say the same, so neither has what the other can't, or would word
+// otherwise.
+fn Document.as_version(self, layout: Layout) -> Document {
+  is_shared = @quirk is not some(:lone_sign | :pressure_point | :second_id)
+  Document { ..self, layout, quirk: if is_shared { @quirk } else { none }, has_wrong_unit: false }
 }
 
 fn World.message(self, mail: Mail) -> Text {
   body = match mail.body {
     :single(document) => @document_part(document)
     :plain_and_html(document) => multipart("alternative", [
-      @document_part(Document { ..document, layout: :lines }),
-      @document_part(Document { ..document, layout: :html, quirk: shared_quirk(document) }),
+      @document_part(document.as_version(:lines)),
+      @document_part(document.as_version(:html)),
     ])
     :cover_note => part("text/plain", "Please see the attachments.")
   }
@@ -288,13 +322,20 @@ fn Document.prefix_as_body(self) -> Str {
 // Returns a unit of silica that the mail names anywhere, and that isn't the table's.
 fn World.other_unit(self, mail: Mail) -> Text? {
   var documents = List<Document>()
-  if mail.body is :single(document) | :plain_and_html(document) { documents.push(document) }
+  if mail.body is :single(document) { documents.push(document) }
+  if mail.body is :plain_and_html(document) { documents.push(document.as_version(:lines)) }
   for attachment in mail.attachments {
     if attachment is :file(document) | :forwarded(document) { documents.push(document) }
   }
 
-  var named =
-    documents.filter(document => document.quirk != :bare_silica).map(document => document.units)
+  var named = List<UnitChoice>()
+  for document in documents.filter(document => document.quirk != :bare_silica) {
+    named.push(document.units)
+    if not document.unit_cell(document.reports.size - 1).is_empty() {
+      named.push(UnitChoice { ..document.units, is_ppb: not document.units.is_ppb })
+    }
+  }
+
   if mail.subject_units is some(units) { named.push(units) }
   @scales(try named.first_where(units => units.is_ppb != @table_units.is_ppb)).1.symbol
 }
@@ -311,8 +352,28 @@ fn World.refusal(self, mail: Mail, document: Document, position: Int) -> Text? {
   if document.has_ditto_marks() and position == 0 { return "a quoted cell may hide other rows" }
   if document.has_lone_sign(position) { return "a sign is in a cell of its own" }
   if document.joined_with(position).size > 1 { return "the pressure is given more than once" }
-  readings = document.reports[position].readings else return "the silica is missing"
-  silica = @silica_text(document, @readings[readings])
+  (pressure_scale, silica_scale) = @scales(document.units)
+  readings = @readings[document.reports[position].readings else 0]
+  if @has_pressure_point(document, readings) {
+    pressure = @pressure_text(document, readings)
+    shown = if document.layout is :lines | :analyte_csv {
+      "\"{pressure} {pressure_scale.symbol}\""
+    } else {
+      "({pressure_scale.symbol}) \"{pressure}\""
+    }
+
+    return "the pressure {shown} has a point that could mark thousands or decimals"
+  }
+
+  if document.reports[position].readings is none { return "the silica is missing" }
+  silica = @silica_text(document, readings)
+  unit_cell = document.unit_cell(position)
+  if unit_cell == "mval" { return "the silica \"{silica} mval\" has an unknown unit" }
+  if not unit_cell.is_empty() {
+    shown = "({silica_scale.symbol}) \"{silica} {unit_cell}\""
+    return "the silica {shown} isn't in the unit that its label names"
+  }
+
   if document.quirk == :bare_silica and @other_unit(mail) is some(unit) {
     return "the silica \"{silica}\" has no unit, and may be in {unit}"
   }
@@ -339,6 +400,11 @@ fn World.add_document(
   for position, report in document.reports {
     if document.has_ditto_marks() and position == 1 { continue }
     if document.joined_with(position)[0] != position { continue }
+    if document.has_second_id(position) {
+      @add_problem(edit contents, message, "{prefix}the sample id is given more than once")
+      continue
+    }
+
     if @refusal(mail, document, position) is some(reason) {
       @add_problem(edit contents, message, "{prefix}sample S{report.id}: {reason}")
       continue
@@ -367,7 +433,7 @@ fn World.contents(self, since: Str?) -> Contents {
       :single(document) =>
         @add_document(edit contents, message, document, document.prefix_as_body())
       :plain_and_html(document) =>
-        @add_document(edit contents, message, Document { ..document, layout: :lines }, "")
+        @add_document(edit contents, message, document.as_version(:lines), "")
       :cover_note => if mail.attachments.all(attachment => attachment is :logo) {
         @add_problem(edit contents, message, "no report was found")
       }

@@ -63,7 +63,7 @@ fn AnalyteColumns.read(self, header: Header, cells: [Text], vocabulary: Vocabula
       text: as_on_a_line(result),
       label,
       is_struck,
-      unit_cells: header.unit_cells(field, cells),
+      unit_cells: if field == :silica { header.unit_cells(cells) } else { [] },
       result_unit: header.labels[@result].unit,
     },
   ]

@@ -371,20 +371,21 @@ fn Header.values(self, cells: [Text]) -> List<Value> {
   var values = List<Value>()
   for column, cell in cells {
     if @labels.get(column) is some(heading) and heading.field() is some(field) {
-      values.push(Value {
-        ..cell_value(field, heading, cell),
-        unit_cells: @unit_cells(field, cells),
-      })
+      values.push(cell_value(field, heading, cell))
     }
+  }
+
+  // A row with a second silica column is refused anyway.
+  if edit values.first_where(value => value.field == :silica) is some(silica) {
+    silica.unit_cells = @unit_cells(cells)
   }
 
   values
 }
 
-// Returns what's in the unit columns of a row, if the field is one that's checked against them.
-fn Header.unit_cells(self, field: Field, cells: [Text]) -> List<Text> {
+// Returns what a row has in the table's unit columns.
+fn Header.unit_cells(self, cells: [Text]) -> List<Text> {
   var found = List<Text>()
-  if field != :silica { return found }
   for column, cell in cells {
     if @labels.get(column)?.meaning() == :unit { found.push(unicode.trim(without_strokes(cell))) }
   }

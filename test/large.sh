@@ -68,3 +68,22 @@ code=0
 test "$code" = 1
 test "$(head -n 1 out)" = "Found 50,000 reports in 1 message: 50,000 kept, 12,500 at risk."
 test "$(grep -c '^#1 .* <' out)" = 5000
+
+# A table has 50,000 rows with a unit cell, of which a quarter disagree with the heading. A text has
+# 50,000 reports, of which half have a second id line, and then one with 50,000 id lines.
+awk 'BEGIN {
+  from = "From lab@lab.example Mon Jan  4 09:00:00 2027"
+  printf "%s\nContent-Type: text/csv\n\nSample,Pressure (psig),Silica (mg/L),Units\n", from
+  for (n = 0; n < 50000; n++) printf "S%d,600,5,%s\n", n, n % 4 ? "mg/dm3" : "ppb"
+  printf "\n%s\nSubject: Results\n\n", from
+  for (n = 0; n < 50000; n++)
+    printf "Sample ID: T%d\n%sPressure: 600 psig\nSilica: 5 mg/L\n", n, n % 2 ? "" : "Sample: water\n"
+  for (n = 0; n < 50000; n++) printf "Sample%s: U%d\n", n % 2 ? " ID" : "", n
+}' > doubtful.mbox
+
+code=0
+"$PROGRAM" doubtful.mbox limits.csv > out || code=$?
+test "$code" = 3
+test "$(head -n 1 out)" = "Found 62,500 reports in 2 messages: 62,500 kept, 0 at risk."
+test "$(grep -c 'the unit that its label names$' out)" = 12500
+test "$(grep -c 'the sample id is given more than once$' out)" = 25001

@@ -143,8 +143,8 @@ a second meaning.
 In each of these cases, a sample at risk can end all clear.
 - A "Silica" line goes to the id above it, whatever heading comes between. So one below "Feedwater"
   is taken for the boiler's, if that sample has no other. The same goes for "Feedwater silica: 0.02"
-  if it was wrapped after its first word. Nor does the tool see a column heading such as "Limit" in
-  plain text, or that a table whose header has no known label is a new one.
+  if it was wrapped after its first word. Nor does the tool see a column heading such as "Limit" or
+  "Result (mg/L)" in plain text, or that a table whose header has no known label is a new one.
 - A unit in a spelling that the tool doesn't know is missed, unless it's beside the number, in its
   label's brackets, or in a unit column beside bare silica. So below "All results in mval", a bare
   number is taken to be in the table's unit. NOTES.md has the spellings.
@@ -206,6 +206,11 @@ answer is passed on, is only tested.
   cell of its own. Reading a row, and that an id has just one group, are only tested.
 - A number that's seen to have no unit is refused if another unit for that quantity was found in its
   message. Seeing that it has none, and finding the message's units, are only tested.
+- Silica is refused if a unit cell or a Result heading that was found for it names a unit of silica
+  other than the one it's taken to be in. Finding those, recognizing their units, and comparing a
+  number's own unit with its label's, are only tested.
+- An id line is chosen to start a report exactly when no other id label has come since the last
+  reading. Telling labels apart, and cutting the lines at those starts, are only tested.
 - Merging the versions of a body, such as plain and HTML, loses no report that was read, and adds
   none. An unreadable item is dropped only if the other version has read a further report, which is
   taken to be the same one. That their ids match, and that an item with a labeled reading is never
@@ -215,8 +220,9 @@ answer is passed on, is only tested.
 
 So it isn't proved that every report in the mail is found, or that each id and reading is taken from
 the right place. That is only tested, as are reading the dates and the files of limits and labels,
-matching labels, noticing stray quotes and unclear points, and joining flowed lines. The tests use
-generated lines, CSV and HTML tables of both kinds, attachments and body versions, with unreadable
-reports among them. They compare the whole output and the exit code with a plain model, on generated
-tables and mailboxes in every unit, with bounds, own labels and `--since`, and run the built program
-on 100,000 reports. The proofs cover runs that finish, and don't rule out a crash.
+matching labels, noticing unknown units, unclear points and stray quotes in a report or the table of
+limits, and joining flowed lines. The tests use generated lines, CSV and HTML tables of both kinds,
+attachments and body versions, with unreadable reports among them. They compare the whole output and
+the exit code with a plain model, on generated tables and mailboxes in every unit, with bounds, own
+labels and `--since`, and run the built program on 100,000 reports. The proofs cover runs that
+finish, and don't rule out a crash.

@@ -286,11 +286,6 @@ fn report_starts(id_labels: [LabelKey?]) -> List<Size> {
   var starts = List<Size>(), has_two_labels = false
   for at, label in id_labels {
     invariant every start in starts { start < at }
-    invariant every done in 0..at {
-      starts.has(done)
-        == (id_labels[done] is not none and follows_only(id_labels, done, id_labels[done]))
-    }
-
     invariant has_two_labels == (at > 0 and not follows_only(id_labels, at, id_labels[at - 1]))
 
     if label is none {

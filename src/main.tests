@@ -15,12 +15,55 @@ fn with_tool(scene: fn()) {
   )
 }
 
-fn mail(body: Str) -> Text {
-  "From lab@lab.example Mon Jan  4 09:00:00 2027\nSubject: Results\n\n{body}\n\n"
+const ppb_limits = "pressure (psig),silica limit (ppb)\n1500,2000\n2000,500\n"
+const ppm_limits = "pressure (psig),silica limit (mg/L)\n300,150\n600,40\n900,20\n"
+
+fn report(id: Str, pressure: Str, silica: Str) -> Text {
+  "Sample ID: {id}\nDrum pressure: {pressure}\nSilica: {silica}"
 }
 
-fn report(pressure: Str, silica: Str) -> Text {
-  mail("Sample: A\nPressure: {pressure}\nSilica: {silica}")
+// It's sent at 09:00 UTC on that day of January 2027.
+fn mail(
+  paragraphs: [Text],
+  day: Int = 4,
+  subject: Str = "Results",
+  content_type: Str = "text/plain",
+) -> Text {
+  "From lab@lab.example Mon Jan  4 09:00:00 2027\nDate: {day} Jan 2027 09:00:00 +0000\n"
+    + "Subject: {subject}\nMIME-Version: 1.0\nContent-Type: {content_type}\n\n"
+    + "{paragraphs.join("\n\n")}\n\n"
+}
+
+fn mail_with_csv(
+  rows: [Str],
+  day: Int = 4,
+  note: Str = "See attached.",
+  name: Str = "r.csv",
+) -> Text {
+  parts: List<Text> = [
+    "--cut\nContent-Type: text/plain",
+    note,
+    "--cut\nContent-Type: text/csv\nContent-Disposition: attachment; filename=\"{name}\"",
+    rows.join("\n"),
+    "--cut--",
+  ]
+
+  mail(parts, day, content_type: "multipart/mixed; boundary=cut")
+}
+
+fn expect_output(
+  mailbox: [Text],
+  exit_code: u8,
+  output: Str,
+  limits: Str = ppm_limits,
+  since: Str? = none,
+) {
+  with_tool(() => {
+    scenarios.write_file("limits", limits)
+    option = if since is some(day) { " --since {day}" } else { "" }
+    expect run_command("- limits{option}", input: mailbox.join(""))
+      == CommandResult { exit_code, stdout: "{output}\n" }
+  })
 }
 
 fn run_on(mailbox: Str) -> CommandResult { run_command("- limits", input: mailbox) }
@@ -38,36 +81,37 @@ test "the example has every section" with scenarios {
 
 test "the exit code says whether anything needs a look" with scenarios {
   with_tool(() => {
-    safe = report("600 psig", "40 ppm")
+    safe = mail([report("A", "600 psig", "40 ppm")])
     expect run_on(safe)
       == CommandResult { stdout: "Found 1 report in 1 message: 1 kept, 0 at risk.\n" }
     expect run_on(safe + safe).exit_code == 0
-    expect run_on(report("600 psig", "40.1 ppm")).exit_code == 1
-    expect run_on(safe + report("600 psig", "39 ppm")).exit_code == 3
-    expect run_on(report("299 psig", "1 ppm")).exit_code == 3
-    expect run_on(safe + mail("Call me")).exit_code == 3
+    expect run_on(mail([report("A", "600 psig", "40.1 ppm")])).exit_code == 1
+    expect run_on(safe + mail([report("A", "600 psig", "39 ppm")])).exit_code == 3
+    expect run_on(mail([report("A", "299 psig", "1 ppm")])).exit_code == 3
+    expect run_on(safe + mail(["Call me"])).exit_code == 3
     expect run_on("").exit_code == 3
   })
 }
 
 test "an assumed unit is pointed out" with scenarios {
   with_tool(() => {
-    expect run_on(report("600 psig", "4")).stdout
+    expect run_on(mail([report("A", "600 psig", "4")])).stdout
       .ends_with("In 1 report, a reading had no unit and was taken to be in the table's.\n")
   })
 }
 
 test "an export that stops partway through a reading isn't all clear" with scenarios {
   with_tool(() => {
-    run = run_on(report("600 psig", "125").trim_suffix("5\n\n"))
+    run = run_on(mail([report("A", "600 psig", "125")]).trim_suffix("5\n\n"))
     expect run.exit_code == 3 and run.stdout.contains("the message may be cut short")
   })
 }
 
 test "a sender can't put control characters on the terminal" with scenarios {
   with_tool(() => {
-    output =
-      run_on(mail("Sample: \u{1b}[2J\nPressure: 600\nSilica: 99") + report("\u{1b}[2J", "1")).stdout
+    output = run_on(
+      mail(["Sample: \u{1b}[2J\nPressure: 600\nSilica: 99"]) + mail([report("A", "\u{1b}[2J", "1")])
+    ).stdout
     expect output.count("\u{fffd}[2J") == 2 and not output.contains("\u{1b}")
   })
 }
@@ -75,7 +119,7 @@ test "a sender can't put control characters on the terminal" with scenarios {
 test "long ids are cut for display, but compared whole" with scenarios {
   with_tool(() => {
     prefix = "x".repeat(80)
-    mailbox = ["1", "2"].map(last => mail("Sample: {prefix}{last}\nPressure: 600\nSilica: 99"))
+    mailbox = ["1", "2"].map(last => mail(["Sample: {prefix}{last}\nPressure: 600\nSilica: 99"]))
     output = run_on(mailbox.join("")).stdout
     expect output.starts_with("Found 2 reports in 2 messages: 2 kept, 2 at risk.")
     expect output.count(" {prefix}... ") == 2 and not output.contains("Conflicts")
@@ -115,34 +159,9 @@ test "the output and the exit code match a plain model" (world: World) with scen
   })
 }
 
-const ppb_limits = "pressure (psig),silica limit (ppb)\n1500,2000\n2000,500\n"
-const ppm_limits = "pressure (psig),silica limit (mg/L)\n300,150\n600,40\n900,20\n"
-
-fn dated_mail(day: Int, subject: Str, content_type: Str, body: Str) -> Text {
-  "From lab@lab.example Mon Jan  4 09:00:00 2027\nDate: {day} Jan 2027 09:00:00 +0000\n"
-    + "Subject: {subject}\nMIME-Version: 1.0\nContent-Type: {content_type}\n\n{body}\n\n"
-}
-
-fn mail_with_csv(day: Int, note: Str, name: Str, rows: [Str]) -> Text {
-  body = "--cut\nContent-Type: text/plain\n\n{note}\n\n--cut\nContent-Type: text/csv\n"
-    + "Content-Disposition: attachment; filename=\"{name}\"\n\n{rows.join("\n")}\n\n--cut--"
-  dated_mail(day, "Results", "multipart/mixed; boundary=cut", body)
-}
-
-fn at_2000_psig(id: Str, silica: Str) -> Text {
-  "Sample ID: {id}\nDrum pressure: 2000 psig\nSilica: {silica}"
-}
-
-fn expect_output(limits: Str, mailbox: [Text], exit_code: u8, output: Str) {
-  with_tool(() => {
-    scenarios.write_file("limits", limits)
-    expect run_on(mailbox.join("")) == CommandResult { exit_code, stdout: "{output}\n" }
-  })
-}
-
 test "a covering note's unit keeps a file's bare number from passing" with scenarios {
   rows = ["Sample ID,Drum pressure (psig),Silica", "B-1,2000,1.2"]
-  mailbox = [mail_with_csv(4, "All silica results are in mg/L.", "r.csv", rows)]
+  mailbox = [mail_with_csv(rows, note: "All silica results are in mg/L.")]
   output = """
     Found 0 reports in 1 message: 0 kept, 0 at risk.
 
@@ -150,16 +169,20 @@ test "a covering note's unit keeps a file's bare number from passing" with scena
     Message  Subject  Reason
     #1       Results  attachment r.csv: sample B-1: the silica "1.2" has no unit, and may be in mg/L
     """
-  expect_output(ppb_limits, mailbox, 3, output)
+  expect_output(mailbox, 3, output, limits: ppb_limits)
 }
 
 test "a unit in a subject, a name or a file counts, but not in another message" with scenarios {
   header = "Sample ID,Drum pressure (psig),Silica"
   mailbox = [
-    dated_mail(4, "Results (mg/L)", "text/plain", at_2000_psig("B-1", "1.2")),
-    mail_with_csv(5, "See attached.", "results_ppm.csv", [header, "B-2,2000,1.2"]),
-    mail_with_csv(6, at_2000_psig("B-3", "1.2"), "r.csv", ["{header} (mg/L)", "B-4,2000,0.2"]),
-    dated_mail(7, "Results (ppb)", "text/plain", at_2000_psig("B-5", "600")),
+    mail([report("B-1", "2000 psig", "1.2")], subject: "Results (mg/L)"),
+    mail_with_csv([header, "B-2,2000,1.2"], day: 5, name: "results_ppm.csv"),
+    mail_with_csv(
+      ["{header} (mg/L)", "B-4,2000,0.2"],
+      day: 6,
+      note: report("B-3", "2000 psig", "1.2"),
+    ),
+    mail([report("B-5", "2000 psig", "600")], day: 7, subject: "Results (ppb)"),
   ]
 
   output = """
@@ -176,12 +199,12 @@ test "a unit in a subject, a name or a file counts, but not in another message" 
     #2       Results         attachment results_ppm.csv: sample B-2: the silica "1.2" has no unit, and may be in mg/L
     #3       Results         sample B-3: the silica "1.2" has no unit, and may be in mg/L
     """
-  expect_output(ppb_limits, mailbox, 1, output)
+  expect_output(mailbox, 1, output, limits: ppb_limits)
 }
 
 test "a note's unit of pressure only affects bare pressures" with scenarios {
   rows = ["Sample ID,Drum pressure,Silica (mg/L)", "B-1,310,45", "B-2,900 psig,45"]
-  mailbox = [mail_with_csv(4, "The gauges read in bar unless marked.", "r.csv", rows)]
+  mailbox = [mail_with_csv(rows, note: "The gauges read in bar unless marked.")]
   output = """
     Found 1 report in 1 message: 1 kept, 1 at risk.
 
@@ -193,7 +216,7 @@ test "a note's unit of pressure only affects bare pressures" with scenarios {
     Message  Subject  Reason
     #1       Results  attachment r.csv: sample B-1: the pressure "310" has no unit, and may be in bar
     """
-  expect_output(ppm_limits, mailbox, 1, output)
+  expect_output(mailbox, 1, output)
 }
 
 test "a row between two ditto marks doesn't vanish" with scenarios {
@@ -211,7 +234,7 @@ test "a row between two ditto marks doesn't vanish" with scenarios {
     Message  Subject  Reason
     #1       Results  attachment r.csv: sample B-2: a quoted cell may hide other rows
     """
-  expect_output(ppm_limits, [mail_with_csv(4, "See attached.", "r.csv", rows)], 3, output)
+  expect_output([mail_with_csv(rows)], 3, output)
 }
 
 test "stray quotes don't give a sample the next one's readings, and real notes are read"
@@ -236,22 +259,19 @@ test "stray quotes don't give a sample the next one's readings, and real notes a
     Message  Subject  Reason
     #1       Results  attachment r.csv: sample B-1: a quoted cell may hide other rows
     """
-  expect_output(ppm_limits, [mail_with_csv(4, "See attached.", "r.csv", rows)], 1, output)
+  expect_output([mail_with_csv(rows)], 1, output)
 }
 
 test "a European lab's 1.200 ppb doesn't pass as 1.2" with scenarios {
   reports = [
-    at_2000_psig("B-1", "1.200 ppb"),
-    at_2000_psig("B-2", "0.125 ppb"),
-    at_2000_psig("B-3", "12.50 ppb"),
-    at_2000_psig("B-4", "1200.000 ppb"),
-    at_2000_psig("B-5", "1.200 mg/L"),
+    report("B-1", "2000 psig", "1.200 ppb"),
+    report("B-2", "2000 psig", "0.125 ppb"),
+    report("B-3", "2000 psig", "12.50 ppb"),
+    report("B-4", "2000 psig", "1200.000 ppb"),
+    report("B-5", "2000 psig", "1.200 mg/L"),
   ]
 
-  mailbox = [
-    dated_mail(4, "Results", "text/plain", reports.join("\n\n")),
-    dated_mail(5, "Results", "text/plain", at_2000_psig("B-6", "99.000")),
-  ]
+  mailbox = [mail(reports), mail([report("B-6", "2000 psig", "99.000")], day: 5)]
 
   output = """
     Found 4 reports in 2 messages: 4 kept, 2 at risk.
@@ -266,7 +286,7 @@ test "a European lab's 1.200 ppb doesn't pass as 1.2" with scenarios {
     #1       Results  sample B-1: the silica "1.200 ppb" has a point that could mark thousands or decimals
     #2       Results  sample B-6: the silica "99.000" has a point that could mark thousands or decimals
     """
-  expect_output(ppb_limits, mailbox, 1, output)
+  expect_output(mailbox, 1, output, limits: ppb_limits)
 }
 
 test "long ids keep their ends in flowed mail" with scenarios {
@@ -275,7 +295,7 @@ test "long ids keep their ends in flowed mail" with scenarios {
     "Sample ID: {place} \nbottle {bottle}\nDrum pressure: 900 psig\nSilica: 45 mg/L"
   })
 
-  mailbox = [dated_mail(4, "Results", "text/plain; format=flowed", reports.join("\n\n"))]
+  mailbox = [mail(reports, content_type: "text/plain; format=flowed")]
   output = """
     Found 2 reports in 1 message: 2 kept, 2 at risk.
 
@@ -284,7 +304,7 @@ test "long ids keep their ends in flowed mail" with scenarios {
     #1       2027-01-04 09:00  {place} bottle A              900             45            20
     #1       2027-01-04 09:00  {place} bottle B              900             45            20
     """
-  expect_output(ppm_limits, mailbox, 1, output)
+  expect_output(mailbox, 1, output)
 }
 
 test "a wrapped reading is joined, but a labeled line or unmarked text isn't" with scenarios {
@@ -292,9 +312,9 @@ test "a wrapped reading is joined, but a labeled line or unmarked text isn't" wi
   padded = "Here they are. \nSample ID: B-2 \nDrum pressure: 900 psig \nSilica: 21 mg/L"
   unmarked = "Sample ID: B-3 \nThanks for sending it.\nDrum pressure: 900 psig\nSilica: 22 mg/L"
   mailbox = [
-    dated_mail(4, "Results", "text/plain; format=flowed; delsp=yes", wrapped),
-    dated_mail(5, "Results", "text/plain; format=flowed", padded),
-    dated_mail(6, "Results", "text/plain", unmarked),
+    mail([wrapped], content_type: "text/plain; format=flowed; delsp=yes"),
+    mail([padded], day: 5, content_type: "text/plain; format=flowed"),
+    mail([unmarked], day: 6),
   ]
 
   output = """
@@ -306,7 +326,7 @@ test "a wrapped reading is joined, but a labeled line or unmarked text isn't" wi
     #2       2027-01-05 09:00  B-2                 900             21            20
     #3       2027-01-06 09:00  B-3                 900             22            20
     """
-  expect_output(ppm_limits, mailbox, 1, output)
+  expect_output(mailbox, 1, output)
 }
 
 test "a bound is safe, at risk or in need of a look" with scenarios {
@@ -342,18 +362,14 @@ test "a bound is safe, at risk or in need of a look" with scenarios {
     #1       Results  attachment r.csv: sample B-6: the silica (mg/L) "<0" isn't a plain number of zero or more
     #1       Results  attachment r.csv: sample B-7: the pressure (psig) ">900" isn't a plain number of zero or more
     """
-  expect_output(ppm_limits, [mail_with_csv(4, "See attached.", "r.csv", rows)], 1, output)
-}
-
-fn in_lines(id: Str, psig: Int, silica: Str) -> Text {
-  "Sample ID: {id}\nDrum pressure: {psig} psig\nSilica: {silica}"
+  expect_output([mail_with_csv(rows)], 1, output)
 }
 
 test "a bound is judged by the exact limit, and not the one that's shown" with scenarios {
   reports = [
-    in_lines("B-1", 400, ">113.333333 mg/L"),
-    in_lines("B-2", 400, "<113.333333 mg/L"),
-    in_lines("B-3", 400, "<113.333334 mg/L"),
+    report("B-1", "400 psig", ">113.333333 mg/L"),
+    report("B-2", "400 psig", "<113.333333 mg/L"),
+    report("B-3", "400 psig", "<113.333334 mg/L"),
   ]
 
   output = """
@@ -364,18 +380,13 @@ test "a bound is judged by the exact limit, and not the one that's shown" with s
     #1       2027-01-04 09:00  B-1                 400    >113.333333    113.333333
     #1       2027-01-04 09:00  B-3                 400    <113.333334    113.333333
     """
-  expect_output(
-    ppm_limits,
-    [dated_mail(4, "Results", "text/plain", reports.join("\n\n"))],
-    3,
-    output,
-  )
+  expect_output([mail(reports)], 3, output)
 }
 
 test "a copy has the same sign, and appears only among the duplicates" with scenarios {
   var mailbox = List<Text>()
   for number, silica in ["<0.5 mg/L", "< 500 ppb", "0.5 mg/L", ">0.5 mg/L", ">0.5 ppm"] {
-    mailbox.push(dated_mail(4 + number, "Results", "text/plain", in_lines("B-1", 900, silica)))
+    mailbox.push(mail([report("B-1", "900 psig", silica)], day: 4 + number))
   }
 
   output = """
@@ -395,16 +406,16 @@ test "a copy has the same sign, and appears only among the duplicates" with scen
     #2       2027-01-05 09:00  B-1                 900           <0.5  #1
     #5       2027-01-08 09:00  B-1                 900           >0.5  #4
     """
-  expect_output(ppm_limits, mailbox, 3, output)
+  expect_output(mailbox, 3, output)
 }
 
 test "a lab's own labels are read in the mail, and not in the table of limits" with scenarios {
   with_tool(() => {
     scenarios.write_file("labels", "label,means\nClient ID,sample\nDrum,pressure\nSi,silica\n")
-    mailbox = mail("Client ID: A\nDrum: 600 psig\nSi (ppb): 41000")
+    mailbox = mail(["Client ID: A\nDrum: 600 psig\nSi (ppb): 41000"])
     expect run_on(mailbox).exit_code == 3
     expect run_command("- limits --labels labels", input: mailbox)
-      == run_on(report("600 psig", "41 ppm"))
+      == run_on(mail([report("A", "600 psig", "41 ppm")]))
     scenarios.write_file("limits", "Drum (psig),limit (ppm)\n600,40\n")
     expect run_command("- limits --labels labels", input: mailbox).exit_code == 2
   })
@@ -435,10 +446,7 @@ test "a sample's rows make one report wherever they stand, and its copy is dropp
     "B-2,Silica (mg/L),30.5,,50",
   ]
 
-  mailbox = [
-    mail_with_csv(4, "See attached.", "r.csv", rows),
-    dated_mail(5, "Results", "text/plain", in_lines("B-1", 900, "45 mg/L")),
-  ]
+  mailbox = [mail_with_csv(rows), mail([report("B-1", "900 psig", "45 mg/L")], day: 5)]
 
   output = """
     Found 4 reports in 2 messages: 3 kept, 2 at risk.
@@ -452,7 +460,7 @@ test "a sample's rows make one report wherever they stand, and its copy is dropp
     Message  Sent (UTC)        Sample  Pressure (psig)  Silica (mg/L)  Copy of
     #2       2027-01-05 09:00  B-1                 900             45  #1
     """
-  expect_output(ppm_limits, mailbox, 1, output)
+  expect_output(mailbox, 1, output)
 }
 
 test "a silica row may have its pressure in a column" with scenarios {
@@ -465,7 +473,7 @@ test "a silica row may have its pressure in a column" with scenarios {
     </table>
     """
   output = "Found 2 reports in 1 message: 2 kept, 0 at risk."
-  expect_output(ppm_limits, [dated_mail(4, "Results", "text/html", page)], 0, output)
+  expect_output([mail([page], content_type: "text/html")], 0, output)
 }
 
 test "an id whose rows don't give each reading once is listed" with scenarios {
@@ -498,7 +506,7 @@ test "an id whose rows don't give each reading once is listed" with scenarios {
     #1       Results  attachment r.csv: sample B-6: the silica is missing
     #1       Results  attachment r.csv: the sample id is missing
     """
-  expect_output(ppm_limits, [mail_with_csv(4, "See attached.", "r.csv", rows)], 3, output)
+  expect_output([mail_with_csv(rows)], 3, output)
 }
 
 test "a lab's own export is read with its own labels" with scenarios {
@@ -521,9 +529,8 @@ test "a lab's own export is read with its own labels" with scenarios {
   ]
 
   lines = "Client ID: B-2\nSteam drum: 600 psig\nKieselsäure (ppb): 41000\n\n"
-    + in_lines("B-3", 600, "10 mg/L")
-  mailbox = mail_with_csv(4, "See attached.", "r.csv", rows)
-    + dated_mail(5, "Results", "text/plain; charset=utf-8", lines)
+    + report("B-3", "600 psig", "10 mg/L")
+  mailbox = mail_with_csv(rows) + mail([lines], day: 5, content_type: "text/plain; charset=utf-8")
   output = """
     Found 3 reports in 2 messages: 3 kept, 2 at risk.
 
@@ -555,35 +562,23 @@ test "a sign beside a silica column doesn't end all clear" with scenarios {
     Message  Subject  Reason
     #1       Results  attachment r.csv: sample B-2: a sign is in a cell of its own
     """
-  expect_output(ppm_limits, [mail_with_csv(4, "See attached.", "r.csv", rows)], 3, output)
-}
-
-fn expect_since(day: Str, mailbox: [Text], exit_code: u8, output: Str) {
-  with_tool(() => {
-    scenarios.write_file("limits", ppm_limits)
-    expect run_command("- limits --since {day}", input: mailbox.join(""))
-      == CommandResult { exit_code, stdout: "{output}\n" }
-  })
-}
-
-fn results_on(day: Int, reports: [Text]) -> Text {
-  dated_mail(day, "Results", "text/plain", reports.join("\n\n"))
+  expect_output([mail_with_csv(rows)], 3, output)
 }
 
 fn older_mail() -> List<Text> {
   [
-    results_on(3, [in_lines("B-1", 900, "45 mg/L"), in_lines("B-2", 1000, "5 mg/L")]),
-    dated_mail(4, "Lunch", "text/plain", "Lunch at noon?"),
+    mail([report("B-1", "900 psig", "45 mg/L"), report("B-2", "1000 psig", "5 mg/L")], day: 3),
+    mail(["Lunch at noon?"], subject: "Lunch"),
   ]
 }
 
 test "older mail is counted, but doesn't affect the lists or the exit code" with scenarios {
-  mailbox = older_mail() + [results_on(5, [in_lines("B-3", 600, "10 mg/L")])]
+  mailbox = older_mail() + [mail([report("B-3", "600 psig", "10 mg/L")], day: 5)]
   output = """
     Found 1 report in 1 message: 1 kept, 0 at risk.
     Not shown: 2 messages sent before 2027-01-05.
     """
-  expect_since("2027-01-05", mailbox, 0, output)
+  expect_output(mailbox, 0, output, since: "2027-01-05")
 }
 
 test "a mailbox with no recent mail needs a look" with scenarios {
@@ -591,8 +586,8 @@ test "a mailbox with no recent mail needs a look" with scenarios {
     Found 0 reports in 0 messages: 0 kept, 0 at risk.
     Not shown: 2 messages sent before 2027-01-05.
     """
-  expect_since("2027-01-05", older_mail(), 3, output)
-  expect_since("2027-01-05", [], 3, "Found 0 reports in 0 messages: 0 kept, 0 at risk.")
+  expect_output(older_mail(), 3, output, since: "2027-01-05")
+  expect_output([], 3, "Found 0 reports in 0 messages: 0 kept, 0 at risk.", since: "2027-01-05")
 }
 
 test "mail is recent from midnight in UTC, or if it has no date" with scenarios {
@@ -605,7 +600,7 @@ test "mail is recent from midnight in UTC, or if it has no date" with scenarios 
   ]
 
   mailbox = List.filled_by(starts.size, at => {
-    body = in_lines("B-{at + 1}", 900, "{41 + at} mg/L")
+    body = report("B-{at + 1}", "900 psig", "{41 + at} mg/L")
     "From lab@lab.example{starts[at]}\nSubject: Results\n\n{body}\n\n"
   })
 
@@ -619,22 +614,22 @@ test "mail is recent from midnight in UTC, or if it has no date" with scenarios 
     #5       2027-01-06 10:00  B-5                 900             45            20
     #2       unknown           B-2                 900             42            20
     """
-  expect_since("2027-01-05", mailbox, 1, output)
+  expect_output(mailbox, 1, output, since: "2027-01-05")
 }
 
 test "every list and count has only recent mail, which keeps its numbers" with scenarios {
   mailbox = [
-    results_on(5, [
-      in_lines("B-1", 900, "10 mg/L"),
-      "Sample ID: B-2\nDrum pressure: 750\nSilica: 12",
-    ]),
-    results_on(2, ["Sample ID: B-9\nDrum pressure: 900\nSilica: 45", in_lines("B-8", 900, "ND")]),
-    results_on(6, [in_lines("B-1", 900, "10 mg/L"), in_lines("B-2", 750, "13 mg/L")]),
-    results_on(7, [
-      in_lines("B-3", 1000, "5 mg/L"),
-      in_lines("B-4", 900, "<25 mg/L"),
-      in_lines("B-5", 900, "ND"),
-    ]),
+    mail([report("B-1", "900 psig", "10 mg/L"), report("B-2", "750", "12")], day: 5),
+    mail([report("B-9", "900", "45"), report("B-8", "900 psig", "ND")], day: 2),
+    mail([report("B-1", "900 psig", "10 mg/L"), report("B-2", "750 psig", "13 mg/L")], day: 6),
+    mail(
+      [
+        report("B-3", "1000 psig", "5 mg/L"),
+        report("B-4", "900 psig", "<25 mg/L"),
+        report("B-5", "900 psig", "ND"),
+      ],
+      day: 7,
+    ),
   ]
 
   output = """
@@ -662,14 +657,14 @@ test "every list and count has only recent mail, which keeps its numbers" with s
     Message  Sent (UTC)        Sample  Pressure (psig)  Silica (mg/L)  Copy of
     #3       2027-01-06 09:00  B-1                 900             10  #1
     """
-  expect_since("2027-01-05", mailbox, 3, output)
+  expect_output(mailbox, 3, output, since: "2027-01-05")
 }
 
 test "a recent copy of an older report is dropped, whatever its verdict" with scenarios {
   reports = [
-    in_lines("B-1", 900, "45 mg/L"),
-    in_lines("B-2", 1000, "5 mg/L"),
-    in_lines("B-3", 900, "<25 mg/L"),
+    report("B-1", "900 psig", "45 mg/L"),
+    report("B-2", "1000 psig", "5 mg/L"),
+    report("B-3", "900 psig", "<25 mg/L"),
   ]
 
   output = """
@@ -682,13 +677,13 @@ test "a recent copy of an older report is dropped, whatever its verdict" with sc
     #1       2027-01-06 09:00  B-2                1000              5  #2
     #1       2027-01-06 09:00  B-3                 900            <25  #2
     """
-  expect_since("2027-01-05", [results_on(6, reports), results_on(3, reports)], 0, output)
+  expect_output([mail(reports, day: 6), mail(reports, day: 3)], 0, output, since: "2027-01-05")
 }
 
 test "a recent copy stays dropped even if a correction came between" with scenarios {
-  mailbox = [(3, "45 mg/L"), (4, "5 mg/L"), (6, "45 mg/L")].map(((day, silica)) => results_on(day, [
-    in_lines("B-1", 900, silica),
-  ]))
+  mailbox = [(3, "45 mg/L"), (4, "5 mg/L"), (6, "45 mg/L")].map(
+    ((day, silica)) => mail([report("B-1", "900 psig", silica)], day: day)
+  )
   output = """
     Found 1 report in 1 message: 0 kept, 0 at risk.
     Not shown: 2 messages sent before 2027-01-05.
@@ -697,11 +692,11 @@ test "a recent copy stays dropped even if a correction came between" with scenar
     Message  Sent (UTC)        Sample  Pressure (psig)  Silica (mg/L)  Copy of
     #3       2027-01-06 09:00  B-1                 900             45  #1
     """
-  expect_since("2027-01-05", mailbox, 0, output)
+  expect_output(mailbox, 0, output, since: "2027-01-05")
 }
 
 test "a recent report conflicts with an older one, and is still checked" with scenarios {
-  mailbox = older_mail() + [results_on(5, [in_lines("B-2", 900, "21 mg/L")])]
+  mailbox = older_mail() + [mail([report("B-2", "900 psig", "21 mg/L")], day: 5)]
   output = """
     Found 1 report in 1 message: 1 kept, 1 at risk.
     Not shown: 2 messages sent before 2027-01-05.
@@ -714,7 +709,7 @@ test "a recent report conflicts with an older one, and is still checked" with sc
     Message  Sent (UTC)        Sample  Pressure (psig)  Silica (mg/L)  First reported as
     #3       2027-01-05 09:00  B-2                 900             21  1000 and 5 in #1
     """
-  expect_since("2027-01-05", mailbox, 1, output)
+  expect_output(mailbox, 1, output, since: "2027-01-05")
 }
 
 test "if all mail is recent, nothing is said about older mail" with scenarios {
@@ -725,8 +720,8 @@ test "if all mail is recent, nothing is said about older mail" with scenarios {
     Message  Sent (UTC)        Sample  Pressure (psig)  Silica (mg/L)  Limit (mg/L)
     #1       2027-01-04 09:00  B-1                 750             31            30
     """
-  mailbox = [results_on(4, [in_lines("B-1", 750, "31 mg/L")])]
-  expect_since(each("2024-02-29", "2027-01-04", "0000-01-01"), mailbox, 1, output)
+  mailbox = [mail([report("B-1", "750 psig", "31 mg/L")])]
+  expect_output(mailbox, 1, output, since: each("2024-02-29", "2027-01-04", "0000-01-01"))
 }
 
 test "a date in another form, or that isn't in the calendar, stops the run" with scenarios {
@@ -737,16 +732,14 @@ test "a date in another form, or that isn't in the calendar, stops the run" with
   })
 }
 
-fn csv_results(rows: [Str]) -> Text { mail_with_csv(4, "See attached.", "r.csv", rows) }
-
 const header_with_units = "Sample ID,Pressure (psig),Silica,Units"
 
 test "a unit's spelling doesn't let a bare number pass in the table's unit" with scenarios {
   mailbox = [
-    csv_results([header_with_units, "B-1,1500,9,mgSiO2/L"]),
-    results_on(4, [in_lines("B-2", 1500, "9"), "All results in mg/dm3."]),
-    results_on(4, ["Sample ID: B-3\nPressure: 1600\nSilica: 90 ppb\nPressures are in bars."]),
-    csv_results([header_with_units, "B-4,1500,9,mval"]),
+    mail_with_csv([header_with_units, "B-1,1500,9,mgSiO2/L"]),
+    mail([report("B-2", "1500 psig", "9"), "All results in mg/dm3."]),
+    mail(["Sample ID: B-3\nPressure: 1600\nSilica: 90 ppb\nPressures are in bars."]),
+    mail_with_csv([header_with_units, "B-4,1500,9,mval"]),
   ]
 
   output = """
@@ -759,14 +752,14 @@ test "a unit's spelling doesn't let a bare number pass in the table's unit" with
     #3       Results  sample B-3: the pressure "1600" has no unit, and may be in bar
     #4       Results  attachment r.csv: sample B-4: the silica "9 mval" has an unknown unit
     """
-  expect_output(ppb_limits, mailbox, 3, output)
+  expect_output(mailbox, 3, output, limits: ppb_limits)
 }
 
 test "a unit column may give the table's own unit, or the plant's" with scenarios {
   mailbox = [
-    csv_results([header_with_units, "B-1,600,41,mg/dm3"]),
-    csv_results(["Unit,Sample ID,Pressure (psig),Silica", "2,B-2,600,42"]),
-    csv_results(["Unit,Sample ID,Pressure (psig),Silica (mg/L)", "HRSG 2,B-3,600,43"]),
+    mail_with_csv([header_with_units, "B-1,600,41,mg/dm3"]),
+    mail_with_csv(["Unit,Sample ID,Pressure (psig),Silica", "2,B-2,600,42"]),
+    mail_with_csv(["Unit,Sample ID,Pressure (psig),Silica (mg/L)", "HRSG 2,B-3,600,43"]),
   ]
 
   output = """
@@ -779,18 +772,18 @@ test "a unit column may give the table's own unit, or the plant's" with scenario
     #2       2027-01-04 09:00  B-2                 600             42            40
     #3       2027-01-04 09:00  B-3                 600             43            40
     """
-  expect_output(ppm_limits, mailbox, 1, output)
+  expect_output(mailbox, 1, output)
 }
 
 test "silica isn't judged if its heading and its row name different units" with scenarios {
   mailbox = [
-    csv_results([
+    mail_with_csv([
       "Sample ID,Pressure (psig),Silica (ug/L),Units",
       "B-1,1500,9,mg/L",
       "B-2,1500,2500,ppb",
       "B-3,1500,9,",
     ]),
-    csv_results([
+    mail_with_csv([
       "Sample ID,Analyte,Result (mg/L),Units",
       "B-4,Pressure,1500,psig",
       "B-4,Silica,45,ppb",
@@ -813,17 +806,17 @@ test "silica isn't judged if its heading and its row name different units" with 
     #1       Results  attachment r.csv: sample B-1: the silica (ug/L) "9 mg/L" isn't in the unit that its label names
     #2       Results  attachment r.csv: sample B-4: the silica (mg/L) "45 ppb" isn't in the unit that its label names
     """
-  expect_output(ppb_limits, mailbox, 1, output)
+  expect_output(mailbox, 1, output, limits: ppb_limits)
 }
 
 test "a European lab's 10.000 kPa doesn't pass as 10" with scenarios {
   mailbox = [
-    results_on(4, [
-      "Sample ID: B-1\nPressure: 10.000 kPa\nSilica: 99 mg/L",
-      "Sample ID: B-2\nPressure: 10.000 MPa\nSilica: 99 mg/L",
-      "Sample ID: B-3\nPressure: 600.000 kPa\nSilica: 140 mg/L",
+    mail([
+      report("B-1", "10.000 kPa", "99 mg/L"),
+      report("B-2", "10.000 MPa", "99 mg/L"),
+      report("B-3", "600.000 kPa", "140 mg/L"),
     ]),
-    results_on(4, ["Sample ID: B-4\nPressure: 4.000\nSilica: 99 mg/L"]),
+    mail([report("B-4", "4.000", "99 mg/L")]),
   ]
 
   output = """
@@ -839,7 +832,12 @@ test "a European lab's 10.000 kPa doesn't pass as 10" with scenarios {
     #1       Results  sample B-1: the pressure "10.000 kPa" has a point that could mark thousands or decimals
     #2       Results  sample B-4: the pressure "4.000" has a point that could mark thousands or decimals
     """
-  expect_output("pressure (kPa),silica limit (mg/L)\n0,150\n4000,40\n10000,2\n", mailbox, 1, output)
+  expect_output(
+    mailbox,
+    1,
+    output,
+    limits: "pressure (kPa),silica limit (mg/L)\n0,150\n4000,40\n10000,2\n",
+  )
 }
 
 fn limits_with_sources(rows: [Str]) -> Text {
@@ -850,7 +848,7 @@ test "ditto marks in the table of limits stop the run" with scenarios {
   with_tool(() => {
     rows = ["300,150,ASME", `450,90,"`, `600,40,"`, "750,30,OEM"]
     scenarios.write_file("limits", limits_with_sources(rows))
-    expect run_on(report("600 psig", "50 mg/L"))
+    expect run_on(mail([report("A", "600 psig", "50 mg/L")]))
       == error_result(`"limits": line 3: a quoted cell may hide other rows`)
   })
 }
@@ -865,15 +863,15 @@ test "a note in the table of limits may have a line break, a separator or a quot
     #1       2027-01-04 09:00  B-1                 600             50            40
     """
   expect_output(
-    limits_with_sources(rows),
-    [results_on(4, [in_lines("B-1", 600, "50 mg/L")])],
+    [mail([report("B-1", "600 psig", "50 mg/L")])],
     1,
     output,
+    limits: limits_with_sources(rows),
   )
 }
 
 test "a second id line doesn't take the readings, or make another sample a copy" with scenarios {
-  reports = ["B-1", "B-2"].map(id => in_lines("{id}\nSample: Boiler water", 600, "99 mg/L"))
+  reports = ["B-1", "B-2"].map(id => report("{id}\nSample: Boiler water", "600 psig", "99 mg/L"))
   page = "<table><tr><td>Sample no<td>1<tr><td>Sample ID<td>B-3"
     + "<tr><td>Pressure<td>600 psig<tr><td>Silica<td>99 mg/L</table>"
   output = """
@@ -885,14 +883,14 @@ test "a second id line doesn't take the readings, or make another sample a copy"
     #1       Results  the sample id is given more than once
     #2       Results  the sample id is given more than once
     """
-  mailbox = [results_on(4, reports), dated_mail(4, "Results", "text/html", page)]
-  expect_output(ppm_limits, mailbox, 3, output)
+  mailbox = [mail(reports), mail([page], content_type: "text/html")]
+  expect_output(mailbox, 3, output)
 }
 
 test "an id line starts a new report after the same label, or after a reading" with scenarios {
   reports: List<Text> = [
     "Sample ID: B-1",
-    in_lines("B-2", 600, "41 mg/L"),
+    report("B-2", "600 psig", "41 mg/L"),
     "Sample: B-3\nPressure: 600 psig\nSilica: 42 mg/L",
   ]
 
@@ -908,5 +906,5 @@ test "an id line starts a new report after the same label, or after a reading" w
     Message  Subject  Reason
     #1       Results  sample B-1: the pressure is missing
     """
-  expect_output(ppm_limits, [results_on(4, reports)], 1, output)
+  expect_output([mail(reports)], 1, output)
 }

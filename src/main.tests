@@ -1,4 +1,5 @@
-// These tests run the real main on a simulated machine.
+// These tests run the real main on a simulated machine. So do those in end_to_end/, which has a
+// file for each subject, and uses the helpers here.
 import server/scenarios { CommandResult, run_command }
 import ./model { World }
 
@@ -6,7 +7,7 @@ const example_inbox: [u8] = embed "../examples/inbox.mbox"
 const example_limits: [u8] = embed "../examples/limits.csv"
 const example_output: [u8] = embed "../examples/output.txt"
 
-fn with_tool(scene: fn()) {
+pub fn with_tool(scene: fn()) {
   scenarios.run(
     main,
     autostart: false,
@@ -15,15 +16,15 @@ fn with_tool(scene: fn()) {
   )
 }
 
-const ppb_limits = "pressure (psig),silica limit (ppb)\n1500,2000\n2000,500\n"
-const ppm_limits = "pressure (psig),silica limit (mg/L)\n300,150\n600,40\n900,20\n"
+pub const ppb_limits = "pressure (psig),silica limit (ppb)\n1500,2000\n2000,500\n"
+pub const ppm_limits = "pressure (psig),silica limit (mg/L)\n300,150\n600,40\n900,20\n"
 
-fn report(id: Str, pressure: Str, silica: Str) -> Text {
+pub fn report(id: Str, pressure: Str, silica: Str) -> Text {
   "Sample ID: {id}\nDrum pressure: {pressure}\nSilica: {silica}"
 }
 
 // It's sent at 09:00 UTC on that day of January 2027.
-fn mail(
+pub fn mail(
   paragraphs: [Text],
   day: Int = 4,
   subject: Str = "Results",
@@ -34,7 +35,7 @@ fn mail(
     + "{paragraphs.join("\n\n")}\n\n"
 }
 
-fn mail_with_csv(
+pub fn mail_with_csv(
   rows: [Str],
   day: Int = 4,
   note: Str = "See attached.",
@@ -51,7 +52,7 @@ fn mail_with_csv(
   mail(parts, day, content_type: "multipart/mixed; boundary=cut")
 }
 
-fn expect_output(
+pub fn expect_output(
   mailbox: [Text],
   exit_code: u8,
   output: Str,
@@ -66,9 +67,9 @@ fn expect_output(
   })
 }
 
-fn run_on(mailbox: Str) -> CommandResult { run_command("- limits", input: mailbox) }
+pub fn run_on(mailbox: Str) -> CommandResult { run_command("- limits", input: mailbox) }
 
-fn error_result(message: Str) -> CommandResult {
+pub fn error_result(message: Str) -> CommandResult {
   CommandResult { exit_code: 2, stderr: "labmail: {message}\n" }
 }
 
@@ -409,30 +410,6 @@ test "a copy has the same sign, and appears only among the duplicates" with scen
   expect_output(mailbox, 3, output)
 }
 
-test "a lab's own labels are read in the mail, and not in the table of limits" with scenarios {
-  with_tool(() => {
-    scenarios.write_file("labels", "label,means\nClient ID,sample\nDrum,pressure\nSi,silica\n")
-    mailbox = mail(["Client ID: A\nDrum: 600 psig\nSi (ppb): 41000"])
-    expect run_on(mailbox).exit_code == 3
-    expect run_command("- limits --labels labels", input: mailbox)
-      == run_on(mail([report("A", "600 psig", "41 ppm")]))
-    scenarios.write_file("limits", "Drum (psig),limit (ppm)\n600,40\n")
-    expect run_command("- limits --labels labels", input: mailbox).exit_code == 2
-  })
-}
-
-test "a bad file of labels stops the run" with scenarios {
-  with_tool(() => {
-    command = "inbox limits --labels labels"
-    expect run_command(command) == error_result(`"labels": no such file or folder`)
-    scenarios.write_file("labels", "label,means\nClient ID,sample\nBOILER_SILICA,pressure\n")
-    expect run_command(command)
-      == error_result(`"labels": line 3: the label "BOILER_SILICA" already means silica`)
-    scenarios.write_file("labels", concat(["label,means\nKiesels", [0xe4], "ure,silica\n"]))
-    expect run_command(command) is CommandResult { exit_code: 2, stdout: "", .. }
-  })
-}
-
 test "a sample's rows make one report wherever they stand, and its copy is dropped" with scenarios {
   rows = [
     "Sample ID,Analyte,Result,Units,Limit",
@@ -509,44 +486,6 @@ test "an id whose rows don't give each reading once is listed" with scenarios {
   expect_output([mail_with_csv(rows)], 3, output)
 }
 
-test "a lab's own export is read with its own labels" with scenarios {
-  own_labels = """
-    label,means
-    Client ID,sample
-    Steam drum,pressure
-    "Silica, reactive",silica
-    Kieselsäure,silica
-    Determinand,analyte
-    Final,result
-    UoM,unit
-    SiO2,silica
-    """
-  rows = [
-    "CLIENT_ID,Determinand,Final,UoM",
-    "B-1,Steam drum,900,psig",
-    `B-1,"Silica, Reactive",>100,mg/L`,
-    "B-1,Feedwater silica,0.02,mg/L",
-  ]
-
-  lines = "Client ID: B-2\nSteam drum: 600 psig\nKieselsäure (ppb): 41000\n\n"
-    + report("B-3", "600 psig", "10 mg/L")
-  mailbox = mail_with_csv(rows) + mail([lines], day: 5, content_type: "text/plain; charset=utf-8")
-  output = """
-    Found 3 reports in 2 messages: 3 kept, 2 at risk.
-
-    At risk of steam carryover
-    Message  Sent (UTC)        Sample  Pressure (psig)  Silica (mg/L)  Limit (mg/L)
-    #1       2027-01-04 09:00  B-1                 900           >100            20
-    #2       2027-01-05 09:00  B-2                 600             41            40
-    """
-  with_tool(() => {
-    scenarios.write_file("limits", ppm_limits)
-    scenarios.write_file("labels", own_labels)
-    expect run_command("- limits --labels labels", input: mailbox)
-      == CommandResult { exit_code: 1, stdout: "{output}\n" }
-  })
-}
-
 test "a sign beside a silica column doesn't end all clear" with scenarios {
   rows = [
     "Sample ID,Drum pressure (psig),Prefix,Silica (mg/L)",
@@ -563,173 +502,6 @@ test "a sign beside a silica column doesn't end all clear" with scenarios {
     #1       Results  attachment r.csv: sample B-2: a sign is in a cell of its own
     """
   expect_output([mail_with_csv(rows)], 3, output)
-}
-
-fn older_mail() -> List<Text> {
-  [
-    mail([report("B-1", "900 psig", "45 mg/L"), report("B-2", "1000 psig", "5 mg/L")], day: 3),
-    mail(["Lunch at noon?"], subject: "Lunch"),
-  ]
-}
-
-test "older mail is counted, but doesn't affect the lists or the exit code" with scenarios {
-  mailbox = older_mail() + [mail([report("B-3", "600 psig", "10 mg/L")], day: 5)]
-  output = """
-    Found 1 report in 1 message: 1 kept, 0 at risk.
-    Not shown: 2 messages sent before 2027-01-05.
-    """
-  expect_output(mailbox, 0, output, since: "2027-01-05")
-}
-
-test "a mailbox with no recent mail needs a look" with scenarios {
-  output = """
-    Found 0 reports in 0 messages: 0 kept, 0 at risk.
-    Not shown: 2 messages sent before 2027-01-05.
-    """
-  expect_output(older_mail(), 3, output, since: "2027-01-05")
-  expect_output([], 3, "Found 0 reports in 0 messages: 0 kept, 0 at risk.", since: "2027-01-05")
-}
-
-test "mail is recent from midnight in UTC, or if it has no date" with scenarios {
-  starts = [
-    " Mon Jan  4 09:00:00 2027\nDate: 5 Jan 2027 00:59:59 +0100",
-    "",
-    " Mon Jan  4 09:00:00 2027\nDate: 4 Jan 2027 19:00:00 -0500",
-    " Mon Jan  4 09:00:00 2027",
-    " Wed Jan  6 10:00:00 2027",
-  ]
-
-  mailbox = List.filled_by(starts.size, at => {
-    body = report("B-{at + 1}", "900 psig", "{41 + at} mg/L")
-    "From lab@lab.example{starts[at]}\nSubject: Results\n\n{body}\n\n"
-  })
-
-  output = """
-    Found 3 reports in 3 messages: 3 kept, 3 at risk.
-    Not shown: 2 messages sent before 2027-01-05.
-
-    At risk of steam carryover
-    Message  Sent (UTC)        Sample  Pressure (psig)  Silica (mg/L)  Limit (mg/L)
-    #3       2027-01-05 00:00  B-3                 900             43            20
-    #5       2027-01-06 10:00  B-5                 900             45            20
-    #2       unknown           B-2                 900             42            20
-    """
-  expect_output(mailbox, 1, output, since: "2027-01-05")
-}
-
-test "every list and count has only recent mail, which keeps its numbers" with scenarios {
-  mailbox = [
-    mail([report("B-1", "900 psig", "10 mg/L"), report("B-2", "750", "12")], day: 5),
-    mail([report("B-9", "900", "45"), report("B-8", "900 psig", "ND")], day: 2),
-    mail([report("B-1", "900 psig", "10 mg/L"), report("B-2", "750 psig", "13 mg/L")], day: 6),
-    mail(
-      [
-        report("B-3", "1000 psig", "5 mg/L"),
-        report("B-4", "900 psig", "<25 mg/L"),
-        report("B-5", "900 psig", "ND"),
-      ],
-      day: 7,
-    ),
-  ]
-
-  output = """
-    Found 6 reports in 3 messages: 5 kept, 0 at risk.
-    Not shown: 1 message sent before 2027-01-05.
-    In 1 report, a reading had no unit and was taken to be in the table's.
-
-    Conflicts
-    Message  Sent (UTC)        Sample  Pressure (psig)  Silica (mg/L)  First reported as
-    #3       2027-01-06 09:00  B-2                 750             13  750 and 12 in #1
-
-    Not checked: pressure outside 300 to 900 psig
-    Message  Sent (UTC)        Sample  Pressure (psig)  Silica (mg/L)
-    #4       2027-01-07 09:00  B-3                1000              5
-
-    Not checked: silica may be on either side of its limit
-    Message  Sent (UTC)        Sample  Pressure (psig)  Silica (mg/L)  Limit (mg/L)
-    #4       2027-01-07 09:00  B-4                 900            <25            20
-
-    Not checked: couldn't be read
-    Message  Subject  Reason
-    #4       Results  sample B-5: the silica "ND" isn't a plain number of zero or more
-
-    Duplicates dropped
-    Message  Sent (UTC)        Sample  Pressure (psig)  Silica (mg/L)  Copy of
-    #3       2027-01-06 09:00  B-1                 900             10  #1
-    """
-  expect_output(mailbox, 3, output, since: "2027-01-05")
-}
-
-test "a recent copy of an older report is dropped, whatever its verdict" with scenarios {
-  reports = [
-    report("B-1", "900 psig", "45 mg/L"),
-    report("B-2", "1000 psig", "5 mg/L"),
-    report("B-3", "900 psig", "<25 mg/L"),
-  ]
-
-  output = """
-    Found 3 reports in 1 message: 0 kept, 0 at risk.
-    Not shown: 1 message sent before 2027-01-05.
-
-    Duplicates dropped
-    Message  Sent (UTC)        Sample  Pressure (psig)  Silica (mg/L)  Copy of
-    #1       2027-01-06 09:00  B-1                 900             45  #2
-    #1       2027-01-06 09:00  B-2                1000              5  #2
-    #1       2027-01-06 09:00  B-3                 900            <25  #2
-    """
-  expect_output([mail(reports, day: 6), mail(reports, day: 3)], 0, output, since: "2027-01-05")
-}
-
-test "a recent copy stays dropped even if a correction came between" with scenarios {
-  mailbox = [(3, "45 mg/L"), (4, "5 mg/L"), (6, "45 mg/L")].map(
-    ((day, silica)) => mail([report("B-1", "900 psig", silica)], day: day)
-  )
-  output = """
-    Found 1 report in 1 message: 0 kept, 0 at risk.
-    Not shown: 2 messages sent before 2027-01-05.
-
-    Duplicates dropped
-    Message  Sent (UTC)        Sample  Pressure (psig)  Silica (mg/L)  Copy of
-    #3       2027-01-06 09:00  B-1                 900             45  #1
-    """
-  expect_output(mailbox, 0, output, since: "2027-01-05")
-}
-
-test "a recent report conflicts with an older one, and is still checked" with scenarios {
-  mailbox = older_mail() + [mail([report("B-2", "900 psig", "21 mg/L")], day: 5)]
-  output = """
-    Found 1 report in 1 message: 1 kept, 1 at risk.
-    Not shown: 2 messages sent before 2027-01-05.
-
-    At risk of steam carryover
-    Message  Sent (UTC)        Sample  Pressure (psig)  Silica (mg/L)  Limit (mg/L)
-    #3       2027-01-05 09:00  B-2                 900             21            20
-
-    Conflicts
-    Message  Sent (UTC)        Sample  Pressure (psig)  Silica (mg/L)  First reported as
-    #3       2027-01-05 09:00  B-2                 900             21  1000 and 5 in #1
-    """
-  expect_output(mailbox, 1, output, since: "2027-01-05")
-}
-
-test "if all mail is recent, nothing is said about older mail" with scenarios {
-  output = """
-    Found 1 report in 1 message: 1 kept, 1 at risk.
-
-    At risk of steam carryover
-    Message  Sent (UTC)        Sample  Pressure (psig)  Silica (mg/L)  Limit (mg/L)
-    #1       2027-01-04 09:00  B-1                 750             31            30
-    """
-  mailbox = [mail([report("B-1", "750 psig", "31 mg/L")])]
-  expect_output(mailbox, 1, output, since: each("2024-02-29", "2027-01-04", "0000-01-01"))
-}
-
-test "a date in another form, or that isn't in the calendar, stops the run" with scenarios {
-  day = each("2027-02-29", "2027-13-01", "05/01/2027", "2027-1-5", "20270105", "2027-01-05T00:00Z")
-  with_tool(() => {
-    run = run_command("inbox limits --since {day}")
-    expect run.exit_code == 2 and run.stdout.is_empty() and run.stderr.contains("--since")
-  })
 }
 
 const header_with_units = "Sample ID,Pressure (psig),Silica,Units"

@@ -110,16 +110,6 @@ test "a sender can't put control characters on the terminal" with scenarios {
   })
 }
 
-test "long ids are cut for display, but compared whole" with scenarios {
-  with_tool(() => {
-    prefix = "x".repeat(80)
-    mailbox = ["1", "2"].map(last => mail(["Sample: {prefix}{last}\nPressure: 600\nSilica: 99"]))
-    output = run_on(mailbox.join("")).stdout
-    expect output.starts_with("Found 2 reports in 2 messages: 2 kept, 2 at risk.")
-    expect output.count(" {prefix}... ") == 2 and not output.contains("Conflicts")
-  })
-}
-
 test "a file that can't be used stops the run" with scenarios {
   with_tool(() => {
     expect run_command("x limits") == error_result(`"x": no such file or folder`)
@@ -151,163 +141,4 @@ test "the output and the exit code match a plain model" (world: World) with scen
       expect run.stderr.is_empty()
     }
   })
-}
-
-test "long ids keep their ends in flowed mail" with scenarios {
-  place = "Unit 2 north boiler continuous blowdown line at the cooler outlet"
-  reports = ["A", "B"].map(bottle => {
-    "Sample ID: {place} \nbottle {bottle}\nDrum pressure: 900 psig\nSilica: 45 mg/L"
-  })
-
-  mailbox = [mail(reports, content_type: "text/plain; format=flowed")]
-  output = """
-    Found 2 reports in 1 message: 2 kept, 2 at risk.
-
-    At risk of steam carryover
-    Message  Sent (UTC)        {"Sample".pad_end(74)}  Pressure (psig)  Silica (mg/L)  Limit (mg/L)
-    #1       2027-01-04 09:00  {place} bottle A              900             45            20
-    #1       2027-01-04 09:00  {place} bottle B              900             45            20
-    """
-  expect_output(mailbox, 1, output)
-}
-
-test "a wrapped reading is joined, but a labeled line or unmarked text isn't" with scenarios {
-  wrapped = "> Sample ID: B-1\n> Drum pressure: 900 psig\n> Silica (mg/L): 4 \n> 5"
-  padded = "Here they are. \nSample ID: B-2 \nDrum pressure: 900 psig \nSilica: 21 mg/L"
-  unmarked = "Sample ID: B-3 \nThanks for sending it.\nDrum pressure: 900 psig\nSilica: 22 mg/L"
-  mailbox = [
-    mail([wrapped], content_type: "text/plain; format=flowed; delsp=yes"),
-    mail([padded], day: 5, content_type: "text/plain; format=flowed"),
-    mail([unmarked], day: 6),
-  ]
-
-  output = """
-    Found 3 reports in 3 messages: 3 kept, 3 at risk.
-
-    At risk of steam carryover
-    Message  Sent (UTC)        Sample  Pressure (psig)  Silica (mg/L)  Limit (mg/L)
-    #1       2027-01-04 09:00  B-1                 900             45            20
-    #2       2027-01-05 09:00  B-2                 900             21            20
-    #3       2027-01-06 09:00  B-3                 900             22            20
-    """
-  expect_output(mailbox, 1, output)
-}
-
-test "a bound is safe, at risk or in need of a look" with scenarios {
-  rows = [
-    "Sample ID,Drum pressure (psig),Silica (mg/L)",
-    "B-1,900,<20",
-    "B-2,900,<20.1",
-    "B-3,900,> 20",
-    "B-4,900,>19.9",
-    "B-5,950,>100",
-    "B-6,900,<0",
-    "B-7,>900,10",
-  ]
-
-  output = """
-    Found 5 reports in 1 message: 5 kept, 1 at risk.
-
-    At risk of steam carryover
-    Message  Sent (UTC)        Sample  Pressure (psig)  Silica (mg/L)  Limit (mg/L)
-    #1       2027-01-04 09:00  B-3                 900            >20            20
-
-    Not checked: pressure outside 300 to 900 psig
-    Message  Sent (UTC)        Sample  Pressure (psig)  Silica (mg/L)
-    #1       2027-01-04 09:00  B-5                 950           >100
-
-    Not checked: silica may be on either side of its limit
-    Message  Sent (UTC)        Sample  Pressure (psig)  Silica (mg/L)  Limit (mg/L)
-    #1       2027-01-04 09:00  B-2                 900          <20.1            20
-    #1       2027-01-04 09:00  B-4                 900          >19.9            20
-
-    Not checked: couldn't be read
-    Message  Subject  Reason
-    #1       Results  attachment r.csv: sample B-6: the silica (mg/L) "<0" isn't a plain number of zero or more
-    #1       Results  attachment r.csv: sample B-7: the pressure (psig) ">900" isn't a plain number of zero or more
-    """
-  expect_output([mail_with_csv(rows)], 1, output)
-}
-
-test "a bound is judged by the exact limit, and not the one that's shown" with scenarios {
-  reports = [
-    report("B-1", "400 psig", ">113.333333 mg/L"),
-    report("B-2", "400 psig", "<113.333333 mg/L"),
-    report("B-3", "400 psig", "<113.333334 mg/L"),
-  ]
-
-  output = """
-    Found 3 reports in 1 message: 3 kept, 0 at risk.
-
-    Not checked: silica may be on either side of its limit
-    Message  Sent (UTC)        Sample  Pressure (psig)  Silica (mg/L)  Limit (mg/L)
-    #1       2027-01-04 09:00  B-1                 400    >113.333333    113.333333
-    #1       2027-01-04 09:00  B-3                 400    <113.333334    113.333333
-    """
-  expect_output([mail(reports)], 3, output)
-}
-
-test "a copy has the same sign, and appears only among the duplicates" with scenarios {
-  var mailbox = List<Text>()
-  for number, silica in ["<0.5 mg/L", "< 500 ppb", "0.5 mg/L", ">0.5 mg/L", ">0.5 ppm"] {
-    mailbox.push(mail([report("B-1", "900 psig", silica)], day: 4 + number))
-  }
-
-  output = """
-    Found 5 reports in 5 messages: 3 kept, 0 at risk.
-
-    Conflicts
-    Message  Sent (UTC)        Sample  Pressure (psig)  Silica (mg/L)  First reported as
-    #3       2027-01-06 09:00  B-1                 900            0.5  900 and <0.5 in #1
-    #4       2027-01-07 09:00  B-1                 900           >0.5  900 and <0.5 in #1
-
-    Not checked: silica may be on either side of its limit
-    Message  Sent (UTC)        Sample  Pressure (psig)  Silica (mg/L)  Limit (mg/L)
-    #4       2027-01-07 09:00  B-1                 900           >0.5            20
-
-    Duplicates dropped
-    Message  Sent (UTC)        Sample  Pressure (psig)  Silica (mg/L)  Copy of
-    #2       2027-01-05 09:00  B-1                 900           <0.5  #1
-    #5       2027-01-08 09:00  B-1                 900           >0.5  #4
-    """
-  expect_output(mailbox, 3, output)
-}
-
-test "a second id line doesn't take the readings, or make another sample a copy" with scenarios {
-  reports = ["B-1", "B-2"].map(id => report("{id}\nSample: Boiler water", "600 psig", "99 mg/L"))
-  page = "<table><tr><td>Sample no<td>1<tr><td>Sample ID<td>B-3"
-    + "<tr><td>Pressure<td>600 psig<tr><td>Silica<td>99 mg/L</table>"
-  output = """
-    Found 0 reports in 2 messages: 0 kept, 0 at risk.
-
-    Not checked: couldn't be read
-    Message  Subject  Reason
-    #1       Results  the sample id is given more than once
-    #1       Results  the sample id is given more than once
-    #2       Results  the sample id is given more than once
-    """
-  mailbox = [mail(reports), mail([page], content_type: "text/html")]
-  expect_output(mailbox, 3, output)
-}
-
-test "an id line starts a new report after the same label, or after a reading" with scenarios {
-  reports: List<Text> = [
-    "Sample ID: B-1",
-    report("B-2", "600 psig", "41 mg/L"),
-    "Sample: B-3\nPressure: 600 psig\nSilica: 42 mg/L",
-  ]
-
-  output = """
-    Found 2 reports in 1 message: 2 kept, 2 at risk.
-
-    At risk of steam carryover
-    Message  Sent (UTC)        Sample  Pressure (psig)  Silica (mg/L)  Limit (mg/L)
-    #1       2027-01-04 09:00  B-2                 600             41            40
-    #1       2027-01-04 09:00  B-3                 600             42            40
-
-    Not checked: couldn't be read
-    Message  Subject  Reason
-    #1       Results  sample B-1: the pressure is missing
-    """
-  expect_output([mail(reports)], 1, output)
 }

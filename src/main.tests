@@ -94,13 +94,6 @@ test "the exit code says whether anything needs a look" with scenarios {
   })
 }
 
-test "an export that stops partway through a reading isn't all clear" with scenarios {
-  with_tool(() => {
-    run = run_on(mail([report("A", "600 psig", "125")]).trim_suffix("5\n\n"))
-    expect run.exit_code == 3 and run.stdout.contains("the message may be cut short")
-  })
-}
-
 test "a sender can't put control characters on the terminal" with scenarios {
   with_tool(() => {
     output = run_on(

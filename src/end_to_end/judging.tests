@@ -1,6 +1,8 @@
 // Verdicts, copies and conflicts.
 import server/scenarios
-import ../main { expect_output, mail, mail_with_csv, report, run_on, with_tool }
+import ../main {
+  error_result, expect_output, mail, mail_with_csv, ppm_limits, report, run_on, with_tool,
+}
 
 test "a bound is safe, at risk or in need of a look" with scenarios {
   rows = [
@@ -89,5 +91,35 @@ test "long ids are cut for display, but compared whole" with scenarios {
     output = run_on(mailbox.join("")).stdout
     expect output.starts_with("Found 2 reports in 2 messages: 2 kept, 2 at risk.")
     expect output.count(" {prefix}... ") == 2 and not output.contains("Conflicts")
+  })
+}
+
+test "the earliest copy is kept, whatever its units or bold type, but an id's case counts"
+    with scenarios {
+  mailbox = [
+    mail([report("B-1", "750 psig", "31 mg/L")], day: 6),
+    mail([report("*B-1*", "750 psi", "31000 ppb")]),
+    mail([report("b-1", "450 psig", "95 ppm")], day: 5),
+  ]
+
+  output = """
+    Found 3 reports in 3 messages: 2 kept, 1 at risk.
+
+    At risk of steam carryover
+    Message  Sent (UTC)        Sample  Pressure (psig)  Silica (mg/L)  Limit (mg/L)
+    #2       2027-01-04 09:00  B-1                 750             31            30
+
+    Duplicates dropped
+    Message  Sent (UTC)        Sample  Pressure (psig)  Silica (mg/L)  Copy of
+    #1       2027-01-06 09:00  B-1                 750             31  #2
+    """
+  expect_output(mailbox, 1, output)
+}
+
+test "a pressure that's twice in the table of limits stops the run" with scenarios {
+  with_tool(() => {
+    scenarios.write_file("limits", "{ppm_limits}600.0,35\n")
+    expect run_on(mail([report("B-1", "600 psig", "5 mg/L")]))
+      == error_result(`"limits": the pressure 600 is listed twice`)
   })
 }

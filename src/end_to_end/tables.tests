@@ -95,3 +95,41 @@ test "an id whose rows don't give each reading once is listed" with scenarios {
     """
   expect_output([mail_with_csv(rows)], 3, output)
 }
+
+test "a file's tables of both kinds give their reports and problems in order" with scenarios {
+  (by_sample, by_analyte) =
+    ("Sample ID,Pressure (psig),Silica (mg/L)", "Sample ID,Analyte,Result,Units")
+  rows = [
+    by_sample,
+    "B-1,600,41",
+    by_sample,
+    "B-2,600",
+    by_analyte,
+    "B-3,Pressure,600,psig",
+    "B-4,Pressure,600,psig",
+    "B-3,Iron,1",
+    by_analyte,
+    "B-5,Silica,5,mg/L",
+    "B-3,Silica,43,mg/L",
+    "Silica (ppb),Sample ID,Pressure (psig)",
+    "44000,B-6,600",
+  ]
+
+  output = """
+    Found 3 reports in 1 message: 3 kept, 3 at risk.
+
+    At risk of steam carryover
+    Message  Sent (UTC)        Sample  Pressure (psig)  Silica (mg/L)  Limit (mg/L)
+    #1       2027-01-04 09:00  B-1                 600             41            40
+    #1       2027-01-04 09:00  B-3                 600             43            40
+    #1       2027-01-04 09:00  B-6                 600             44            40
+
+    Not checked: couldn't be read
+    Message  Subject  Reason
+    #1       Results  attachment r.csv: the row "B-2 | 600" doesn't line up with its header
+    #1       Results  attachment r.csv: sample B-4: the silica is missing
+    #1       Results  attachment r.csv: the row "B-3 | Iron | 1" doesn't line up with its header
+    #1       Results  attachment r.csv: sample B-5: the pressure is missing
+    """
+  expect_output([mail_with_csv(rows)], 1, output)
+}

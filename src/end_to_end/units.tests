@@ -203,3 +203,59 @@ test "a European lab's 10.000 kPa doesn't pass as 10" with scenarios {
     limits: "pressure (kPa),silica limit (mg/L)\n0,150\n4000,40\n10000,2\n",
   )
 }
+
+test "metric pressures are converted, and a comma is read by its unit" with scenarios {
+  rows = [
+    "Sample;Pressure;Silica (mg/L)",
+    "B-1;4050 kPa;40,5",
+    "B-2;6 MPa;20",
+    "B-3;600 psig;5",
+    "B-4;1,500 bar;5",
+    "B-5;4,050 kPa;40",
+  ]
+
+  limits = "pressure (bar);silica limit (mg/L)\n60;20\n20;150\n40,5;40\n"
+  output = """
+    Found 3 reports in 1 message: 3 kept, 1 at risk.
+
+    At risk of steam carryover
+    Message  Sent (UTC)        Sample  Pressure (bar)  Silica (mg/L)  Limit (mg/L)
+    #1       2027-01-04 09:00  B-1               40.5           40.5            40
+
+    Not checked: couldn't be read
+    Message  Subject  Reason
+    #1       Results  attachment r.csv: sample B-3: the pressure "600 psig" can't be converted exactly to the table's unit
+    #1       Results  attachment r.csv: sample B-4: the pressure "1,500 bar" has a comma that could mark thousands or decimals
+    """
+  expect_output([mail_with_csv(rows)], 1, output, limits)
+}
+
+test "a reading with several faults is listed for the first of them" with scenarios {
+  rows = [
+    header_with_units,
+    "B-1,1500,9,mval",
+    "B-2,1500,1.200,",
+    "B-3,1500,1.200 ppb,mg/L",
+    "B-4,1.500,ND,",
+    "B-5,1500,9 ppm,mval",
+  ]
+
+  labels_down = ["Sample ID,B-6", "Test,Result (mg/L),Units", "Pressure,1500,psig", "Silica,45,ppb"]
+  mailbox = [mail_with_csv(rows, note: "All results in mg/L."), mail_with_csv(labels_down)]
+  output = """
+    Found 1 report in 2 messages: 1 kept, 1 at risk.
+
+    At risk of steam carryover
+    Message  Sent (UTC)        Sample  Pressure (psig)  Silica (µg/L)  Limit (µg/L)
+    #1       2027-01-04 09:00  B-5                1500           9000          2000
+
+    Not checked: couldn't be read
+    Message  Subject  Reason
+    #1       Results  attachment r.csv: sample B-1: the silica "9 mval" has an unknown unit
+    #1       Results  attachment r.csv: sample B-2: the silica "1.200" has no unit, and may be in mg/L
+    #1       Results  attachment r.csv: sample B-3: the silica (mg/L) "1.200 ppb" isn't in the unit that its label names
+    #1       Results  attachment r.csv: sample B-4: the pressure (psig) "1.500" has a point that could mark thousands or decimals
+    #2       Results  attachment r.csv: sample B-6: the silica (mg/L) "45 ppb" isn't in the unit that its label names
+    """
+  expect_output(mailbox, 1, output, limits: ppb_limits)
+}

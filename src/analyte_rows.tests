@@ -1,31 +1,7 @@
 import ./amounts { Amount, Level }
-import ./html_rows
+import ./helpers { described, from_csv, from_html, from_table, from_text, html_table, rows_of }
 
-const table_units = Units { pressure: :psi, silica: :ppm }
-
-fn reports_in(document: Document) -> Extracted {
-  document.reports(UnitContext { wanted: table_units, named: Set() }, Vocabulary.new())
-}
-
-// Returns each sample as "id pressure silica", and then each problem.
-fn described(extracted: Extracted) -> List<Text> {
-  extracted.samples.map(sample => {
-    "{sample.id} {amounts.show(sample.pressure)} {amounts.show_level(sample.silica)}"
-  }) + extracted.reasons()
-}
-
-// The rows are separated by " / ".
-fn in_csv(rows: Str) -> List<Text> {
-  described(reports_in(Document.of_csv(rows.replace(" / ", "\n"))))
-}
-
-fn html_table(rows: Str) -> Text {
-  "<table><tr><td>{rows.replace(",", "<td>").replace(" / ", "<tr><td>")}</table>"
-}
-
-fn in_html(source: Str) -> List<Text> {
-  described(reports_in(Document.of_rows(html_rows.parse(source))))
-}
+fn in_csv(rows: Str) -> List<Text> { described(from_table(rows_of(rows), ",")) }
 
 const plain_header = "Sample,Analyte,Result,Unit"
 const rows_of_a = "A,Pressure,600,psig / A,Silica,3,ppm"
@@ -46,7 +22,7 @@ test "a header needs one of each column, and no silica" {
 
 test "the new labels count nowhere else" {
   text = "Sample: A\nTest: routine\nResult: pass\nUnit: 2\nPressure: 600\nSilica: 3\nValue"
-  expect described(reports_in(Document.of_text(text))) == ["A 600 3"]
+  expect described(from_text(text)) == ["A 600 3"]
   expect in_csv("Sample,Pressure,Silica / Test,600,3 / Unit,900,4") == ["Test 600 3", "Unit 900 4"]
 }
 
@@ -54,9 +30,9 @@ test "a row is read as its line would be" {
   analyte = each("Silica", "*SiO2*", "Silica (ppb)", "silica_mg_l", "Silica (steam)")
   result = each("", "3", "3*", "*3*", "< 500", ">=5", "1.200", "ND", "4 ppm", "3\u{336}")
   unit = each("", "ppb", "mg/L", "g/L")
-  row = Document.of_csv("{plain_header}\nA,Pressure,600,psig\nA,{analyte},{result},{unit}")
-  line = Document.of_text("Sample: A\nPressure: 600 psig\n{"{analyte}: {result} {unit}".trim()}")
-  expect reports_in(row) == reports_in(line)
+  row = from_csv("{plain_header}\nA,Pressure,600,psig\nA,{analyte},{result},{unit}")
+  line = from_text("Sample: A\nPressure: 600 psig\n{"{analyte}: {result} {unit}".trim()}")
+  expect row == line
 }
 
 test "the pressure column counts only in a silica row" {
@@ -87,9 +63,9 @@ test "a report is listed if any cell that gives a reading is struck out" {
   column = each(0..5)
   cells[column] = "<s>{cells[column]}</s>"
   start = "{plain_header},Pressure / <s>A</s>,<s>pH</s>,<s>9</s>,,"
-  expect in_html(html_table("{start} / {cells.join(",")}")) is [reason]
+  expect described(from_html(html_table(rows_of("{start} / {cells.join(",")}")))) is [reason]
     and reason.ends_with("is struck out")
-  expect in_html(html_table("{start} / A,Silica,3,ppm,600")) == ["A 600 3"]
+  expect described(from_html(html_table(rows_of("{start} / A,Silica,3,ppm,600")))) == ["A 600 3"]
 }
 
 test "a row that doesn't line up or may hide others is listed in its place" {
@@ -144,10 +120,10 @@ test "the rows below a header that's only partly known are listed" {
 }
 
 test "each table has its own reports, in the document's order" {
-  source = html_table("{plain_header} / {rows_of_a} / B,Pressure,900,psig")
-    + html_table("Sample,Pressure,Silica / C,750,5")
-    + html_table("{plain_header} / B,Silica,4,ppm / {rows_of_a}")
-  expect in_html(source) == [
+  source = html_table(rows_of("{plain_header} / {rows_of_a} / B,Pressure,900,psig"))
+    + html_table(rows_of("Sample,Pressure,Silica / C,750,5"))
+    + html_table(rows_of("{plain_header} / B,Silica,4,ppm / {rows_of_a}"))
+  expect described(from_html(source)) == [
     "A 600 3",
     "C 750 5",
     "A 600 3",
@@ -229,15 +205,7 @@ test "every reading is part of its own id's report, which is found or listed" (
     }
   }
 
-  text = lines.map(line => line.join(",")).join(" / ")
-  extracted = reports_in(
-    if is_html {
-      Document.of_rows(html_rows.parse(html_table(text.replace("<", "&lt;"))))
-    } else {
-      Document.of_csv(text.replace(" / ", "\n"))
-    }
-  )
-
+  extracted = from_table(lines, if is_html { none } else { "," })
   expect extracted.samples == samples and extracted.problems.size == listed.size
   for number, reason in extracted.reasons() { expect reason.starts_with(listed[number]) }
 }

@@ -1,33 +1,9 @@
 import ./amounts { Amount, Level, Sign }
+import ./helpers {
+  from_cells, from_csv, from_table, from_text, html_table, just_problem, reports_in, rows_of,
+  sample, text_problems,
+}
 import ./html_rows
-
-const units = Units { pressure: :psi, silica: :ppm }
-
-fn sample(id: Str, pressure: Amount, silica: Amount) -> Sample {
-  Sample { id, pressure, silica: Level { amount: silica } }
-}
-
-fn Extracted.of_problem(reason: Str) -> Extracted {
-  Extracted { problems: [Unreadable { reason }] }
-}
-
-fn Document.alone(self, wanted: Units) -> Extracted {
-  @reports(UnitContext { wanted, named: Set() }, Vocabulary.new())
-}
-
-fn from_rows(rows: List<Row>, wanted: Units) -> Extracted { Document.of_rows(rows).alone(wanted) }
-fn from_text(text: Str, wanted: Units) -> Extracted { Document.of_text(text).alone(wanted) }
-
-fn from_csv(text: Str, wanted: Units) -> Extracted {
-  document = Document.of_csv(text) catch e { return Extracted.of_problem(e.reason) }
-  document.alone(wanted)
-}
-
-fn text_problems(text: Str) -> List<Text> {
-  extracted = from_text(text, units)
-  expect extracted.samples.is_empty()
-  extracted.reasons()
-}
 
 test "reports are found among other lines" {
   text = """
@@ -42,19 +18,18 @@ test "reports are found among other lines" {
     > - SiO2 (ppb) = 800
     > \u{2022} Pressure: 1,500
     """
-  expect from_text(text, units) == Extracted {
+  expect from_text(text) == Extracted {
     samples: [sample("B-1", 900, 12.5), sample("B 2", 1500, 0.8)],
     with_assumed_unit: [sample("B 2", 1500, 0.8)],
   }
 }
 
 test "a lone report's lines may come in any order" {
-  expect from_text("Silica: 3\r\nSample: A\r\nPressure: 600", units).samples
-    == [sample("A", 600, 3)]
+  expect from_text("Silica: 3\r\nSample: A\r\nPressure: 600").samples == [sample("A", 600, 3)]
 }
 
 test "other mail has nothing" {
-  expect from_text(each("", "Lunch: noon", "The silica is fine"), units).is_empty()
+  expect from_text(each("", "Lunch: noon", "The silica is fine")).is_empty()
 }
 
 test text_problems {
@@ -81,7 +56,7 @@ test "each report is either read as written or listed" (reports: List<(Amount?, 
     if pressure is some(p) and silica is some(s) { complete.push(sample("S{number}", p, s)) }
   }
 
-  extracted = from_text(text, units)
+  extracted = from_text(text)
   expect extracted.samples == complete
   expect extracted.problems.size == reports.size - complete.size
 }
@@ -96,27 +71,26 @@ test "each row of a CSV file is a report" {
     3" line,12000, B ,600
     ,,,
     """
-  expect from_csv(text, units)
-    == Extracted { samples: [sample("A", 1500, 0.8), sample("B", 600, 12)] }
+  expect from_csv(text) == Extracted { samples: [sample("A", 1500, 0.8), sample("B", 600, 12)] }
 }
 
 test "cells may be separated by semicolons or tabs" {
   text = "Sample;Pressure;Silica\r\nA;600,5;1,25\r\n".replace(";", each(";", "\t"))
-  expect from_csv(text, units).samples == [sample("A", 600.5, 1.25)]
+  expect from_csv(text).samples == [sample("A", 600.5, 1.25)]
 }
 
 test "a second header replaces the first" {
   text = "Sample,Pressure,Silica (ppm)\nA,600,1\nSample,Silica (ppb),Pressure\nB,2000,900\n"
-  expect from_csv(text, units).samples == [sample("A", 600, 1), sample("B", 900, 2)]
+  expect from_csv(text).samples == [sample("A", 600, 1), sample("B", 900, 2)]
 }
 
 test "labels may run down the first column" {
-  expect from_csv("Sample ID:,A,\nPressure,600,psig\nSilica,500,ppb\n", units)
+  expect from_csv("Sample ID:,A,\nPressure,600,psig\nSilica,500,ppb\n")
     == Extracted { samples: [sample("A", 600, 0.5)] }
 }
 
 test "a bad row is listed, and the others are read" {
-  extracted = from_csv("Sample,Pressure,Silica\nA,1,500,3\nB,600,\nC,600,<=1\nD,600,3\n", units)
+  extracted = from_csv("Sample,Pressure,Silica\nA,1,500,3\nB,600,\nC,600,<=1\nD,600,3\n")
   expect extracted.samples == [sample("D", 600, 3)]
   expect extracted.reasons() == [
     `the row "A | 1 | 500 | 3" doesn't line up with its header`,
@@ -126,9 +100,8 @@ test "a bad row is listed, and the others are read" {
 }
 
 test "a table that can't be read is listed" {
-  expect from_csv("Sample,Pressure,Si\nA,600,3\n", units).reasons()
-    == ["sample A: the silica is missing"]
-  expect from_csv("Sample,Pressure,Silica\n\"A,600,3\n", units).reasons() is [problem]
+  expect from_csv("Sample,Pressure,Si\nA,600,3\n").reasons() == ["sample A: the silica is missing"]
+  expect from_csv("Sample,Pressure,Silica\n\"A,600,3\n").reasons() is [problem]
     and problem.starts_with("the CSV is malformed")
   drawn = each("Sample ID   Drum pressure  Silica (ppm)\nA  600  3", "| Sample | Pressure | SiO2 |")
   expect text_problems(drawn) == ["a table in plain text can't be read"]
@@ -136,40 +109,39 @@ test "a table that can't be read is listed" {
 
 test "a bare number is refused if the document names another unit" {
   refusal: List<Text> = [`sample A: the silica "12" has no unit, and may be in µg/L`]
-  expect from_csv("Sample,Pressure,Silica,Units\nA,600,12,ppb\n", units).reasons() == refusal
+  expect from_csv("Sample,Pressure,Silica,Units\nA,600,12,ppb\n").reasons() == refusal
   report = "Sample: A\nPressure: 600\nSilica: 12\n"
   expect text_problems("{report}(All results in {each("PPB", "\u{b5}g/L")}.)") == refusal
   expect text_problems("{report}Gauge: bar")
     == [`sample A: the pressure "600" has no unit, and may be in bar`]
-  expect from_text("{report}Units: psig, mg/L", units).samples == [sample("A", 600, 12)]
+  expect from_text("{report}Units: psig, mg/L").samples == [sample("A", 600, 12)]
 }
 
 test "a gap may stand for the colon" {
   text = "Sample ID   A\nPressure\t600 psig\nSilica (ppb)      500"
-  expect from_text(text, units) == Extracted { samples: [sample("A", 600, 0.5)] }
+  expect from_text(text) == Extracted { samples: [sample("A", 600, 0.5)] }
 }
 
 test "typeset characters and old line endings are read as plain ones" {
   text =
     "Sample\u{a0}ID: A\rPressure: 600\u{a0}psig\rSiO\u{2082}: 3\u{a0}mg/L\u{a0}as\u{a0}SiO\u{2082}"
-  expect from_text(text, units) == Extracted { samples: [sample("A", 600, 3)] }
+  expect from_text(text) == Extracted { samples: [sample("A", 600, 3)] }
 }
 
 test "a quoted table is listed beside a report that was read" {
-  extracted =
-    from_text("Sample: A\nPressure: 600\nSilica: 3\n> Sample,Pressure,Silica\n> B,600,99", units)
+  extracted = from_text("Sample: A\nPressure: 600\nSilica: 3\n> Sample,Pressure,Silica\n> B,600,99")
   expect extracted.samples == [sample("A", 600, 3)]
   expect extracted.reasons() == ["a table in plain text can't be read"]
 }
 
 test "a header that's replaced before it has any rows is listed" {
-  expect from_csv("Sample,B,Silica,99\nSample,Pressure,Silica,pH\nA,600,3,9\n", units).reasons()
+  expect from_csv("Sample,B,Silica,99\nSample,Pressure,Silica,pH\nA,600,3,9\n").reasons()
     == [`the row "Sample | B | Silica | 99" has labels, but no rows below it`]
 }
 
 test "samples that each have a column don't share their readings" {
-  expect from_csv("Sample,A,B\nPressure,600,\nSilica,,3\n", units)
-    == Extracted.of_problem(`the sample id "A | B" takes up several columns`)
+  expect from_csv("Sample,A,B\nPressure,600,\nSilica,,3\n")
+    == just_problem(`the sample id "A | B" takes up several columns`)
 }
 
 test "a report in an unknown layout is listed beside one that was read" {
@@ -180,7 +152,7 @@ test "a report in an unknown layout is listed beside one that was read" {
     "1. Sample: B\n2. Pressure: 600\n3. Silica: 99",
     "| Sample | B |\n| Pressure | 600 |\n| Silica | 99 |",
   )
-  extracted = from_text("Sample: A\nPressure: 600\nSilica: 3\n{other}", units)
+  extracted = from_text("Sample: A\nPressure: 600\nSilica: 3\n{other}")
   expect extracted.samples == [sample("A", 600, 3)]
   expect extracted.reasons() == ["there may be a report in a layout that can't be read"]
 }
@@ -195,11 +167,11 @@ test "a heading, prose and other readings aren't taken for a report" {
     Pressure: 600
     Silica: 3
     """
-  expect from_text(text, units).problems.is_empty()
+  expect from_text(text).problems.is_empty()
 }
 
 test "a bare number is refused if the document names a unit that can't be converted" {
-  expect from_csv("Sample,Pressure,Unit,Silica (ppm)\nA,600,psia,3\n", units).reasons()
+  expect from_csv("Sample,Pressure,Unit,Silica (ppm)\nA,600,psia,3\n").reasons()
     == [`sample A: the pressure "600" has no unit, and may be in psia`]
   report = "Sample: A\nPressure: 600\nSilica: 12\nUnits: "
   expect text_problems(report + each("PSI(a)", "kg/cm2", "kg/cm²", "atm")) is [pressure]
@@ -227,16 +199,6 @@ fn TableRow.cells(self, id: Str) -> List<Text> {
   cells
 }
 
-// Reads the rows as a CSV file with that separator, or else as an HTML table.
-fn read_table(rows: [List<Text>], separator: Str?) -> Extracted {
-  if separator is some(mark) {
-    return from_csv(rows.map(row => row.join(mark)).join("\n"), units)
-  }
-
-  tags = rows.map(row => "<tr><td>{row.map(cell => cell.replace("<", "&lt;")).join("<td>")}")
-  from_rows(html_rows.parse("<table>{tags.join("\n")}</table>"), units)
-}
-
 test "each row of a table is either read as written or listed" (
   rows: List<TableRow>,
   swaps: List<(Column, Column)>,
@@ -259,18 +221,18 @@ test "each row of a table is either read as written or listed" (
     if row.flaw == :long_row { lines[number + 1].insert(1, "7") }
   }
 
-  extracted = read_table(lines, each(none, some(","), some(";"), some("\t")))
+  extracted = from_table(lines, each(none, some(","), some(";"), some("\t")))
   expect extracted.samples == sound
   expect extracted.problems.size == if rows.is_empty() { 1 } else { rows.size - sound.size }
 }
 
 test "the limit beside a blank result isn't taken for the result" {
   text = "Sample ID,B\nTest,Result,Limit,Unit\nPressure,600,,psig\nSilica,,40,mg/L\n"
-  expect from_csv(text, units).reasons() == ["sample B: the silica is missing"]
+  expect from_csv(text).reasons() == ["sample B: the silica is missing"]
 }
 
 test "a reading isn't cut off at a comma that also separates cells" {
-  expect from_csv("Sample: B\nPressure: 600 psig\nSilica (ppm): 40,5\n", units).samples == []
+  expect from_csv("Sample: B\nPressure: 600 psig\nSilica (ppm): 40,5\n").samples == []
 }
 
 type Cell = blank | unit | number(Amount)
@@ -290,7 +252,7 @@ test "a reading with no header comes right after its label, and no number follow
   silica_row = "Silica:{separator}{texts.join("|")}"
   rows = ["Sample|A", "Pressure|600", silica_row].map(row => row.split('|').map(cell => Text(cell)))
 
-  extracted = read_table(rows, each(none, some(","), some(";")))
+  extracted = from_table(rows, each(none, some(","), some(";")))
   expect extracted.samples.size + extracted.problems.size == 1
   if cells is [:number(amount)] | [:number(amount), :unit] | [:number(amount), :blank] {
     expect extracted.samples == [sample("A", 600, amount)]
@@ -317,13 +279,12 @@ test "labels are noticed in quotes, boxes and bulleted lists" {
     "\u{b7} Sample: B\n\u{b7} Pressure: 600\n\u{b7} Silica: 99",
     "Sample \u{2013} B\nPressure \u{2013} 600 psig\nSilica \u{2013} 99 ppm",
   )
-  expect from_text("Sample: A\nPressure: 600\nSilica: 3\n{other}", units).reasons()
-    == unknown_layout
+  expect from_text("Sample: A\nPressure: 600\nSilica: 3\n{other}").reasons() == unknown_layout
 }
 
 test "a report in a table's column of notes is noticed" {
   text = "Sample,Pressure,Silica,Notes\nA,600,3,\"Sample: B\nPressure: 600\nSilica: 99\"\n"
-  extracted = from_csv(text, units)
+  extracted = from_csv(text)
   expect extracted.samples == [sample("A", 600, 3)] and extracted.reasons() == unknown_layout
 }
 
@@ -346,14 +307,13 @@ test "a report is read or listed whatever mark sets its labels apart, and wherev
       [["Sample: A\nPressure: 600\nSilica: 3\n{other}"]]
     }
 
-    extracted = from_rows(rows.map(cells => Row { table_number: 0, cells }), units)
+    extracted = from_cells(rows)
     expect extracted.samples.size + extracted.problems.size >= 2
   }
 }
 
 test "a sample's volume isn't taken for its id" {
-  extracted =
-    from_csv("Lab ref,Sample (mL),Pressure,Silica\nB-1,100,600,99\nB-2,100,600,99\n", units)
+  extracted = from_csv("Lab ref,Sample (mL),Pressure,Silica\nB-1,100,600,99\nB-2,100,600,99\n")
   expect extracted.samples.is_empty() and extracted.problems.size == 2
 }
 
@@ -367,7 +327,7 @@ test "a report gets its own id or is listed, whatever else is on the id's line" 
   id = each("B-1", "Boiler 1, drum", "Boiler 1: drum", "B-1, 10:30")
   rest =
     each("", "  4 Jan", "   Date   4 Jan", "\tDate: 4 Jan", ", Date: 4 Jan", "; pH: 9", " | pH: 9")
-  extracted = from_text("{label}: {id}{rest}\nPressure: 600\nSilica: 3", units)
+  extracted = from_text("{label}: {id}{rest}\nPressure: 600\nSilica: 3")
   is_plain = rest.is_empty() and not label.has(':')
   expect extracted.samples == [sample(id, 600, 3)]
     or not is_plain and extracted.samples.is_empty() and extracted.problems.size == 1
@@ -375,12 +335,12 @@ test "a report gets its own id or is listed, whatever else is on the id's line" 
 
 test "a column that only says something about the sample isn't its id" {
   heading = each("Sample (mL)", "Sample [date]", "sample_ppm", "Sample (type)")
-  expect from_csv("{heading},Pressure,Silica\n100,600,3\n", units).samples.is_empty()
+  expect from_csv("{heading},Pressure,Silica\n100,600,3\n").samples.is_empty()
 }
 
 test "a second table's rows aren't read under the first one's header" {
   text = "Sample,Pressure,Silica\nA,600,3\n\nSample,Conductivity,Alkalinity\nA,900,99\n"
-  expect from_csv(text, units).samples == [sample("A", 600, 3)]
+  expect from_csv(text).samples == [sample("A", 600, 3)]
 }
 
 test "below a second header, only its own columns are read" (is_known: [Bool; 3], shift: Column) {
@@ -396,7 +356,7 @@ test "below a second header, only its own columns are read" (is_known: [Bool; 3]
     order.map(field => Text(values[field])),
   ]
 
-  extracted = read_table(rows, each(none, some(",")))
+  extracted = from_table(rows, each(none, some(",")))
   if is_known.has(false) {
     expect extracted.samples == [sample("A", 600, 3)] and extracted.problems.size == 1
   } else {
@@ -406,7 +366,7 @@ test "below a second header, only its own columns are read" (is_known: [Bool; 3]
 
 test "a label in a column that isn't read doesn't start a table" {
   text = "Sample,Pressure,Silica,Test\nA,600,3,Silica\nB,600,4,Silica\n"
-  expect from_csv(text, units).samples == [sample("A", 600, 3), sample("B", 600, 4)]
+  expect from_csv(text).samples == [sample("A", 600, 3), sample("B", 600, 4)]
 }
 
 test "a stray label is noticed whatever is in its brackets" {
@@ -434,8 +394,7 @@ test "wherever a pair of stray quotes falls, each row is read as written or some
   lines[last.0][last.1] = (if is_ditto { "" } else { lines[last.0][last.1] }) + "\""
 
   separator = each(",", ";", "\t", "|")
-  extracted =
-    from_csv(lines.map(line => line.join(separator)).join(each("\n", "\r\n", "\r")), units)
+  extracted = from_csv(lines.map(line => line.join(separator)).join(each("\n", "\r\n", "\r")))
   written = [sample("S1", 601, 1), sample("S2", 602, 2), sample("S3", 603, 3), sample("S4", 604, 4)]
   expect extracted.samples.all(found => written.has(found))
   expect not extracted.problems.is_empty()
@@ -457,7 +416,7 @@ test "a note is refused exactly when it has a line break and a whole row's separ
   note = "\"{"a~".repeat(before)}{other_mark.repeat(3)}{line_break}{"~b".repeat(after)}\""
   (heading, cell) = if is_in_header { (note, "ok") } else { ("Note", note) }
   text = "Sample~Pressure~Silica~{heading}\nA~600~3~{cell}\nB~900~4~ok\n"
-  extracted = from_csv(text.replace("~", separator), units)
+  extracted = from_csv(text.replace("~", separator))
 
   both = [sample("A", 600, 3), sample("B", 900, 4)]
   if not has_break or before + after < 3 {
@@ -475,7 +434,7 @@ test "a row that may hide others is named by its id, if that can be trusted" {
     ("Note,Sample,Pressure,Silica\n\"x,A,600,3\nx,B\",900,4", ""),
     ("Sample,Pressure,Silica,Note\n,600,3,\"\nB,900,4,\"", ""),
   )
-  expect from_csv(rows, units) == Extracted.of_problem(prefix + hidden_rows)
+  expect from_csv(rows) == just_problem(prefix + hidden_rows)
 }
 
 test "a cell of an HTML table can't hide rows" {
@@ -483,8 +442,7 @@ test "a cell of an HTML table can't hide rows" {
     ["Sample", "Pressure", "Silica", "Note"],
     ["A", "600", "3", "a,b\nc,d,e"],
   ]
-  expect from_rows(rows.map(cells => Row { table_number: 1, cells }), units).samples
-    == [sample("A", 600, 3)]
+  expect from_cells(rows).samples == [sample("A", 600, 3)]
 }
 
 const unclear_point = "has a point that could mark thousands or decimals"
@@ -602,10 +560,6 @@ test "a bare number that may be in mg/L is listed for that, and not for its poin
     == [`sample A: the silica "1.200" has no unit, and may be in mg/L`]
 }
 
-fn bounded(id: Str, pressure: Amount, sign: Sign, amount: Amount) -> Sample {
-  Sample { id, pressure, silica: Level { amount, sign } }
-}
-
 test "a bound is read in any layout" {
   sign = each(Sign.below, :above)
   silica = sign.mark + each("", " ") + each("0.5 mg/L", "500 ppb")
@@ -616,11 +570,11 @@ test "a bound is read in any layout" {
   )
 
   extracted = each(
-    from_text("Sample: A\nPressure: 600\n{line.replace("~", silica)}", units),
-    read_table(rows, none),
-    read_table(rows, ","),
+    from_text("Sample: A\nPressure: 600\n{line.replace("~", silica)}"),
+    from_table(rows, none),
+    from_table(rows, ","),
   )
-  expect extracted.samples == [bounded("A", 600, sign, 0.5)] and extracted.problems.is_empty()
+  expect extracted.samples == [sample("A", 600, 0.5, sign)] and extracted.problems.is_empty()
 }
 
 test "a sign in a cell of its own lists its row, and the other rows are read" {
@@ -633,25 +587,23 @@ test "a sign in a cell of its own lists its row, and the other rows are read" {
     cells.join(","),
     ",C,750,-,4,",
   ]
-  text = lines.join("\n")
-  in_html = text.replace("<", "&lt;").replace(",", "<td>").replace("\n", "<tr><td>")
-  page = html_rows.parse("<table><tr><td>{in_html}</table>")
-  extracted = each(from_csv(text, units), from_rows(page, units))
+
+  extracted = from_table(rows_of(lines.join(" / ")), each(none, some(",")))
   expect extracted.samples == [sample("A", 600, 3), sample("C", 750, 4)]
   expect extracted.problems == [Unreadable { reason: "sample B: a sign is in a cell of its own" }]
 }
 
 test "a sign in place of an id is listed in both kinds of table" {
   text = each("Sample,Pressure,Silica\n>,900,15", "Sample,Pressure,Test,Result\n>,900,Silica,15")
-  expect from_csv(text, units) == Extracted.of_problem("sample >: a sign is in a cell of its own")
+  expect from_csv(text) == just_problem("sample >: a sign is in a cell of its own")
 }
 
 test "a row with a sign keeps its reason if it has no id, no silica column or too many cells" {
-  expect from_csv("Sample,Pressure,Prefix,Silica\n,900,>,15", units).reasons()
+  expect from_csv("Sample,Pressure,Prefix,Silica\n,900,>,15").reasons()
     == ["the sample id is missing"]
-  expect from_csv("Sample,Pressure,Prefix,Iron\nA,900,>,15", units).reasons()
+  expect from_csv("Sample,Pressure,Prefix,Iron\nA,900,>,15").reasons()
     == ["sample A: the silica is missing"]
-  expect from_csv("Sample,Pressure,Silica\nA,900,>,15", units).reasons()
+  expect from_csv("Sample,Pressure,Silica\nA,900,>,15").reasons()
     == [`the row "A | 900 | > | 15" doesn't line up with its header`]
 }
 
@@ -661,7 +613,7 @@ test "a bound's number is doubted as any other is" {
     == [`sample A: the silica "<1.200 ppb" ` + unclear_point]
   expect text_problems("{report}<12\nUnits: ppb")
     == [`sample A: the silica "<12" has no unit, and may be in µg/L`]
-  expect from_text("{report}<12", units).with_assumed_unit == [bounded("A", 600, :below, 12)]
+  expect from_text("{report}<12").with_assumed_unit == [sample("A", 600, 12, :below)]
 }
 
 // Each has a label for the id, the pressure and the silica.
@@ -703,23 +655,22 @@ test "an added label counts wherever a known one does" {
   written = with_labels(layout, names)
   own = each(written, unicode.upper(written).replace("(PPB)", "(ppb)"))
   document = if is_csv { Document.of_csv(own) } else { Document.of_text(own) }
-  expect document.reports(UnitContext { wanted: units, named: Set() }, vocabulary_of(names))
-    == if is_csv { from_csv(known, units) } else { from_text(known, units) }
+  expect reports_in(document, vocabulary: vocabulary_of(names))
+    == if is_csv { from_csv(known) } else { from_text(known) }
 }
 
 test "an added label may begin like a known label's line" {
   vocabulary = vocabulary_of(["Sample: ID", "P", "Silica:total:wet"])
-  context = UnitContext { wanted: units, named: Set() }
   id_line = each("Sample: ID: A", "Sample: ID   A", "Sample: A")
   readings = each("P: 600\nSilica:total:wet = 3", "P: 600\nSilica: 3")
-  expect Document.of_text("{id_line}\n{readings}").reports(context, vocabulary).samples
+  expect reports_in(Document.of_text("{id_line}\n{readings}"), vocabulary: vocabulary).samples
     == [sample("A", 600, 3)]
 
   // With nothing after the added label to end it, this is the known label's line.
-  expect Document.of_text("{id_line}\nP: 600\nSilica:total:wet 3").reports(context, vocabulary)
-    == Extracted.of_problem(
-      `sample A: the silica "total:wet 3" isn't a plain number of zero or more`
-    )
+  expect reports_in(
+    Document.of_text("{id_line}\nP: 600\nSilica:total:wet 3"),
+    vocabulary: vocabulary,
+  ) == just_problem(`sample A: the silica "total:wet 3" isn't a plain number of zero or more`)
 }
 
 test "a line with an added label and its value stands alone in flowed mail" {
@@ -738,7 +689,7 @@ test "bare silica is judged only if its unit cell has no letters, or a unit that
       rows[1].insert(if is_first { at } else { 3 }, extra.1)
     }
 
-    extracted = from_rows(rows.map(cells => Row { table_number: 0, cells }), units)
+    extracted = from_cells(rows)
     has_letters = cell.char_list().any(character => unicode.is_letter(character))
     if has_letters and amounts.units_named_in(cell).is_empty() {
       expect extracted.samples.is_empty() and not extracted.problems.is_empty()
@@ -754,8 +705,7 @@ test "an unknown unit in a unit column gives the same reason in both kinds of ta
     "Sample,Pressure (psig),Silica,Units,Note\nA,600,<9, {unit} ,ppb",
     "Sample,Pressure (psig),Test,Result,Units,Note\nA,600,Silica,<9, {unit} ,ppb",
   )
-  expect from_csv(text, units).reasons()
-    == ["sample A: the silica \"<9 {unit}\" has an unknown unit"]
+  expect from_csv(text).reasons() == ["sample A: the silica \"<9 {unit}\" has an unknown unit"]
 }
 
 // What a spelling means is in millionths of a mg/L. Only the first four are read beside a number.
@@ -793,8 +743,7 @@ test "silica is only judged in a unit that its headings, its cell and its unit c
     :labels_down => ["Sample,A", "Test,{result},Units", "Pressure,600,psig", "{silica},{cells}"]
   }
 
-  rows = lines.map(line => line.split(',').map(cell => Text(cell)))
-  extracted = read_table(rows, if is_html { none } else { "," })
+  extracted = from_table(rows_of(lines.join(" / ")), if is_html { none } else { "," })
   expect extracted.samples.size + extracted.problems.size == 1
 
   sizes = [label, own, unit_cell, other].filter_map(unit => unit?.size)
@@ -812,7 +761,7 @@ test "silica is only judged in a unit that its headings, its cell and its unit c
 }
 
 fn reason_for(rows: Str) -> Text {
-  from_csv(rows.replace(" / ", "\n"), units).reasons().join("").trim_prefix("sample A: the silica ")
+  from_csv(rows.replace(" / ", "\n")).reasons().join("").trim_prefix("sample A: the silica ")
 }
 
 test "the reason shows both of the units that disagree" {
@@ -831,7 +780,7 @@ test "only units of silica in its own row or table can disagree with a silica re
     "Sample,Test,Result (final),Unit\nA,Pressure,600,\nA,Iron,1,mg/L\nA,Silica,9000,ppb",
     "Test,Result (mg/L)\nIron,1\nTest,Result\nSample,A\nPressure,600\nSilica,9000,ppb",
   )
-  expect from_csv(text, units).samples == [sample("A", 600, 9)]
+  expect from_csv(text).samples == [sample("A", 600, 9)]
 }
 
 // Each has two ways to write one label. The last is an added one.
@@ -873,15 +822,14 @@ test "readings are judged exactly if the id lines before them have one label" (
   }
 
   text = lines.join("\n")
-  page = "<table><tr><td>{text.replace("~", "<td>").replace("\n", "<tr><td>")}</table>"
+  page = html_table(rows_of(text.replace("~", ",").replace("\n", " / ")))
   document = each(
     Document.of_text(text.replace("~", ": ")),
     Document.of_csv(text.replace("~", ",")),
     Document.of_rows(html_rows.parse(page)),
   )
 
-  context = UnitContext { wanted: units, named: Set() }
-  extracted = document.reports(context, vocabulary_of([id_labels[4][0]]))
+  extracted = reports_in(document, vocabulary: vocabulary_of([id_labels[4][0]]))
   expect extracted.samples == judged and extracted.reasons() == listed
 }
 

@@ -1,15 +1,6 @@
-import ./amounts
-import ./labels
-import ./limits_file { Units }
+import ./helpers { described, from_html }
 
-// Returns each sample as "id pressure silica", and then each problem.
-fn contents(source: Str) -> List<Text> {
-  units = extract.UnitContext { wanted: Units { pressure: :psi, silica: :ppm }, named: Set() }
-  extracted = extract.Document.of_rows(parse(source)).reports(units, labels.Vocabulary.new())
-  extracted.samples.map(
-    sample => "{sample.id} {amounts.show(sample.pressure)} {amounts.show_level(sample.silica)}"
-  ) + extracted.reasons()
-}
+fn contents(source: Str) -> List<Text> { described(from_html(source)) }
 
 test "labeled lines are read as a browser breaks them" {
   source = """

@@ -7,6 +7,7 @@ import ./amounts { AmountError, NamedUnit, Reading, Unit }
 import ./labels { Field, Label, LabelKey, Meaning, Vocabulary }
 import ./limits_file { Units }
 import ./review { Sample }
+import ./texts { excerpt, plain_text, stroke, without_strokes }
 
 // What a problem may be a mangled copy of, if another version of the body has read that.
 pub type Topic =
@@ -40,11 +41,6 @@ pub fn Extracted.append(edit self, take other: Extracted) {
   @problems.extend(other.problems)
 }
 
-// Unicode's stroke through a character. A line or a cell that has one is taken to be struck out.
-pub const stroke = "\u{336}"
-
-fn without_strokes(text: Str) -> Text { text.replace(stroke, "") }
-
 // What a document says for one field, and that field's label.
 data Value {
   field: Field,
@@ -53,13 +49,6 @@ data Value {
   is_struck: Bool = false,
   unit_cells: List<Text> = [],  // for silica, what its row has in the table's unit columns
   result_unit: Text = "",       // the unit in a heading above it such as "Result (ppb)"
-}
-
-const max_excerpt_bytes = 80
-
-// Shortens a sender's text for display.
-pub fn excerpt(text: Str) -> Text {
-  if text.size <= max_excerpt_bytes { text } else { "{text.first_bytes(max_excerpt_bytes)}..." }
 }
 
 fn only_value(values: [Value], field: Field) -> Value {
@@ -576,11 +565,6 @@ fn Extracted.add_lines(edit self, lines: [Line], units: UnitContext, vocabulary:
 
   @add_labeled_reports(values, units)
   @add_strays(strays)
-}
-
-// Replaces the characters that typesetting and old programs put in place of plain ones.
-pub fn plain_text(text: Str) -> Text {
-  text.replace("\u{a0}", " ").replace("\u{2082}", "2").replace("\r\n", "\n").replace("\r", "\n")
 }
 
 // Whether a line of flowed mail is too plainly the start of something to go on from the line above.

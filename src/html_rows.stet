@@ -1,6 +1,7 @@
 // Reduces an HTML page to rows of text. What's outside any table is a row with one cell.
 import html
 import ./extract { Row }
+import ./texts
 
 type Role = table | row | cell | block | styling | unseen | other
 
@@ -67,7 +68,7 @@ fn Page.add_text(edit self, text: Str) {
 // Marks each line that's struck out, so that no reading is taken from it.
 fn Page.marked(self, text: Str) -> Text {
   if @strike is none { return text }
-  text.split('\n').map(line => line + if line.is_blank() { "" } else { extract.stroke }).join("\n")
+  text.split('\n').map(line => line + if line.is_blank() { "" } else { texts.stroke }).join("\n")
 }
 
 fn Page.follow_strike(edit self, token: html.Token) {

@@ -9,6 +9,7 @@ import ./html_rows
 import ./labels { Vocabulary }
 import ./limits_file { Units }
 import ./review { Report }
+import ./texts
 import ./versions
 
 // `message` is a position in the mailbox, from 0.
@@ -59,7 +60,7 @@ pub fn Inbox.add(edit self, mail: mbox.Message) {
   if not mail.bytes.ends_with("\n") { extracted.add_problem("the message may be cut short") }
   if extracted.is_empty() { extracted.add_problem("no report was found") }
 
-  subject = extract.excerpt(root.headers.get_text("subject") else "")
+  subject = texts.excerpt(root.headers.get_text("subject") else "")
   @record(extracted, subject, header_date(root) else mail.received_at)
 }
 
@@ -208,7 +209,7 @@ fn decode_forwarded(part: Part, depth: Size, vocabulary: Vocabulary) -> Content 
 }
 
 fn decode_attachment(part: Part, depth: Size, vocabulary: Vocabulary) -> Content {
-  name = extract.excerpt(part.headers.file_name() else part.headers.content_type())
+  name = texts.excerpt(part.headers.file_name() else part.headers.content_type())
   :attachment(
     name,
     if is_forwarded(part) {

@@ -1,7 +1,7 @@
 // Reads the chemist's own labels from CSV.
 import csv
-import ./extract
 import ./labels { LabelError, Meaning, Vocabulary }
+import ./texts
 
 pub data InvalidLabels { message: Text }
 
@@ -20,11 +20,11 @@ fn parse_rows(text: Str) -> Vocabulary {
     [label, means] = reader.row else fail at_line(reader, "a row needs a label and its meaning")
     meaning = Meaning.from_name(keyword(means)) else {
       choices = Meaning.all.map(choice => choice.name).join(", ")
-      fail at_line(reader, "the meaning \"{extract.excerpt(means)}\" isn't one of {choices}")
+      fail at_line(reader, "the meaning \"{texts.excerpt(means)}\" isn't one of {choices}")
     }
 
-    vocabulary.add(extract.plain_text(label), meaning) catch e {
-      fail at_line(reader, "the label \"{extract.excerpt(label)}\" {complaint(e)}")
+    vocabulary.add(texts.plain_text(label), meaning) catch e {
+      fail at_line(reader, "the label \"{texts.excerpt(label)}\" {complaint(e)}")
     }
   }
 

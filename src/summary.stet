@@ -2,12 +2,12 @@
 import time { Date }
 import unicode { Align }
 import ./amounts { show, show_level }
-import ./extract
 import ./inbox { Inbox, Problem }
 import ./limits { Table, is_surely_over }
 import ./limits_file { Units }
 import ./recent { Recent, is_older }
 import ./review { Entry, Report }
+import ./texts
 
 pub table Outcome | exit_code: u8 {
   all_clear       | 0
@@ -45,7 +45,7 @@ type Row = List<Text>
 spec fn shows(row: Row, report: Report) -> Bool {
   row.size >= 5
     and row[0] == "#{report.message + 1}"
-    and row[2] == extract.excerpt(report.sample.id)
+    and row[2] == texts.excerpt(report.sample.id)
     and row[3] == show(report.sample.pressure)
     and row[4] == show_level(report.sample.silica)
 }
@@ -128,7 +128,7 @@ pub proof fn exactly_those_above_their_limits_are_listed(reports: [Report], limi
         and is_surely_over(report.sample.silica, limit) {
       any row in rows {
         row[2..] == [
-          extract.excerpt(report.sample.id),
+          texts.excerpt(report.sample.id),
           show(report.sample.pressure),
           show_level(report.sample.silica),
           show(limit.rounded_down),
@@ -160,7 +160,7 @@ pub proof fn a_new_risk_is_never_hidden(inbox: Inbox, limits: Table, since: Date
       outcome(shown.entries, shown.problems.size).exit_code == 1
         and any row in at_risk_rows(shown.entries) {
           row[2..] == [
-            extract.excerpt(report.sample.id),
+            texts.excerpt(report.sample.id),
             show(report.sample.pressure),
             show_level(report.sample.silica),
             show(limit.rounded_down),
@@ -333,7 +333,7 @@ fn report_cells(report: Report) -> Row {
   [
     message_number(report.message),
     sent,
-    extract.excerpt(sample.id),
+    texts.excerpt(sample.id),
     show(sample.pressure),
     show_level(sample.silica),
   ]

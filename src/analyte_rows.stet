@@ -151,7 +151,7 @@ fn Groups.finish(take self, take found_after: Extracted, units: UnitContext) -> 
 
 fn Extracted.add_group(edit self, rows: [AnalyteRow], units: UnitContext) {
   claim @item_count() == (old self).item_count() + 1
-  claim if rows.any(row => row.has_lone_sign) { @samples == old @samples }
+  claim if rows.any(row => row.has_lone_sign) { @readable == old @readable }
 
   // Striking out another analyte's row, with its id, doesn't withdraw the report.
   is_struck = rows.any(row => row.id.is_struck and not row.readings.is_empty())

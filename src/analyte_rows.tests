@@ -206,6 +206,6 @@ test "every reading is part of its own id's report, which is found or listed" (
   }
 
   extracted = from_table(lines, if is_html { none } else { "," })
-  expect extracted.samples == samples and extracted.problems.size == listed.size
+  expect extracted.samples() == samples and extracted.problems.size == listed.size
   for number, reason in extracted.reasons() { expect reason.starts_with(listed[number]) }
 }

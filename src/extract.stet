@@ -17,10 +17,15 @@ pub type Topic =
 
 pub data Unreadable { reason: Text, topic: Topic = :nothing }
 
-pub data Extracted {
-  samples: List<Sample> = [],
-  with_assumed_unit: List<Sample> = [],  // those of the samples that had a reading with no unit
-  problems: List<Unreadable> = [],
+// A report that was read. Its unit is assumed if either of its readings had none.
+pub data Readable { sample: Sample, is_unit_assumed: Bool = false }
+
+pub data Extracted { readable: List<Readable> = [], problems: List<Unreadable> = [] }
+
+pub fn Extracted.samples(self) -> List<Sample> { @readable.map(report => report.sample) }
+
+pub fn Extracted.assumed_unit_count(self) -> Size {
+  @readable.count(report => report.is_unit_assumed)
 }
 
 pub fn Extracted.add_problem(edit self, reason: Str, take topic: Topic = :nothing) {
@@ -29,15 +34,14 @@ pub fn Extracted.add_problem(edit self, reason: Str, take topic: Topic = :nothin
 
 pub fn Extracted.reasons(self) -> List<Text> { @problems.map(problem => problem.reason) }
 
-pub fn Extracted.is_empty(self) -> Bool { @samples.is_empty() and @problems.is_empty() }
+pub fn Extracted.is_empty(self) -> Bool { @readable.is_empty() and @problems.is_empty() }
 
-pub spec fn Extracted.item_count(self) -> Int { @samples.size + @problems.size }
+pub spec fn Extracted.item_count(self) -> Int { @readable.size + @problems.size }
 
 pub fn Extracted.append(edit self, take other: Extracted) {
-  claim @samples == old @samples + other.samples and @problems == old @problems + other.problems
+  claim @readable == old @readable + other.readable and @problems == old @problems + other.problems
 
-  @samples.extend(other.samples)
-  @with_assumed_unit.extend(other.with_assumed_unit)
+  @readable.extend(other.readable)
   @problems.extend(other.problems)
 }
 
@@ -163,10 +167,10 @@ fn Value.unreadable(self, complaint: Str) -> Unreadable {
 // Adds the sample that the values describe, or else a problem.
 fn Extracted.add_report(edit self, values: [Value], units: UnitContext) {
   claim @item_count() == (old self).item_count() + 1
-  claim (old @samples).is_prefix_of(@samples) and (old @problems).is_prefix_of(@problems)
+  claim (old @readable).is_prefix_of(@readable) and (old @problems).is_prefix_of(@problems)
 
   // A report with a field that's missing or repeated never becomes a sample.
-  claim if @samples.size > old @samples.size {
+  claim if @readable.size > old @readable.size {
     every field: Field { values.count(value => value.field == field) == 1 }
   }
 
@@ -188,8 +192,10 @@ fn Extracted.add_report(edit self, values: [Value], units: UnitContext) {
   }
 
   sample = Sample { id, pressure: pressure.level.amount, silica: silica.level }
-  if pressure.is_unit_assumed or silica.is_unit_assumed { @with_assumed_unit.push(sample) }
-  @samples.push(sample)
+  @readable.push(Readable {
+    sample,
+    is_unit_assumed: pressure.is_unit_assumed or silica.is_unit_assumed,
+  })
 }
 
 const quote_and_bullet_marks = ascii_set("> \t-*")
@@ -427,11 +433,11 @@ fn Extracted.add_table_row(edit self, header: Header, row: Row, units: UnitConte
   claim @item_count() == (old self).item_count() + 1
 
   // A row that may hide others never becomes a sample.
-  claim if header.cell_hiding_rows(row) is not none { @samples == old @samples }
+  claim if header.cell_hiding_rows(row) is not none { @readable == old @readable }
 
   // Nor does one below a silica column that has a sign in a cell of its own.
   claim if header.has_silica_column() and row.cells.any(cell => is_sign(cell)) {
-    @samples == old @samples
+    @readable == old @readable
   }
 
   lines_up = header.lines_up_with(row)

@@ -1,7 +1,7 @@
 import ./amounts { Amount, Level, Sign }
 import ./helpers {
-  from_cells, from_csv, from_table, from_text, html_table, just_problem, reports_in, rows_of,
-  sample, text_problems,
+  from_cells, from_csv, from_table, from_text, html_table, just_problem, just_samples, reports_in,
+  rows_of, sample, text_problems,
 }
 import ./html_rows
 
@@ -19,13 +19,15 @@ test "reports are found among other lines" {
     > \u{2022} Pressure: 1,500
     """
   expect from_text(text) == Extracted {
-    samples: [sample("B-1", 900, 12.5), sample("B 2", 1500, 0.8)],
-    with_assumed_unit: [sample("B 2", 1500, 0.8)],
+    readable: [
+      Readable { sample: sample("B-1", 900, 12.5) },
+      Readable { sample: sample("B 2", 1500, 0.8), is_unit_assumed: true },
+    ],
   }
 }
 
 test "a lone report's lines may come in any order" {
-  expect from_text("Silica: 3\r\nSample: A\r\nPressure: 600").samples == [sample("A", 600, 3)]
+  expect from_text("Silica: 3\r\nSample: A\r\nPressure: 600").samples() == [sample("A", 600, 3)]
 }
 
 test "other mail has nothing" {
@@ -57,7 +59,7 @@ test "each report is either read as written or listed" (reports: List<(Amount?, 
   }
 
   extracted = from_text(text)
-  expect extracted.samples == complete
+  expect extracted.samples() == complete
   expect extracted.problems.size == reports.size - complete.size
 }
 
@@ -71,27 +73,27 @@ test "each row of a CSV file is a report" {
     3" line,12000, B ,600
     ,,,
     """
-  expect from_csv(text) == Extracted { samples: [sample("A", 1500, 0.8), sample("B", 600, 12)] }
+  expect from_csv(text) == just_samples([sample("A", 1500, 0.8), sample("B", 600, 12)])
 }
 
 test "cells may be separated by semicolons or tabs" {
   text = "Sample;Pressure;Silica\r\nA;600,5;1,25\r\n".replace(";", each(";", "\t"))
-  expect from_csv(text).samples == [sample("A", 600.5, 1.25)]
+  expect from_csv(text).samples() == [sample("A", 600.5, 1.25)]
 }
 
 test "a second header replaces the first" {
   text = "Sample,Pressure,Silica (ppm)\nA,600,1\nSample,Silica (ppb),Pressure\nB,2000,900\n"
-  expect from_csv(text).samples == [sample("A", 600, 1), sample("B", 900, 2)]
+  expect from_csv(text).samples() == [sample("A", 600, 1), sample("B", 900, 2)]
 }
 
 test "labels may run down the first column" {
   expect from_csv("Sample ID:,A,\nPressure,600,psig\nSilica,500,ppb\n")
-    == Extracted { samples: [sample("A", 600, 0.5)] }
+    == just_samples([sample("A", 600, 0.5)])
 }
 
 test "a bad row is listed, and the others are read" {
   extracted = from_csv("Sample,Pressure,Silica\nA,1,500,3\nB,600,\nC,600,<=1\nD,600,3\n")
-  expect extracted.samples == [sample("D", 600, 3)]
+  expect extracted.samples() == [sample("D", 600, 3)]
   expect extracted.reasons() == [
     `the row "A | 1 | 500 | 3" doesn't line up with its header`,
     "sample B: the silica is missing",
@@ -114,23 +116,23 @@ test "a bare number is refused if the document names another unit" {
   expect text_problems("{report}(All results in {each("PPB", "\u{b5}g/L")}.)") == refusal
   expect text_problems("{report}Gauge: bar")
     == [`sample A: the pressure "600" has no unit, and may be in bar`]
-  expect from_text("{report}Units: psig, mg/L").samples == [sample("A", 600, 12)]
+  expect from_text("{report}Units: psig, mg/L").samples() == [sample("A", 600, 12)]
 }
 
 test "a gap may stand for the colon" {
   text = "Sample ID   A\nPressure\t600 psig\nSilica (ppb)      500"
-  expect from_text(text) == Extracted { samples: [sample("A", 600, 0.5)] }
+  expect from_text(text) == just_samples([sample("A", 600, 0.5)])
 }
 
 test "typeset characters and old line endings are read as plain ones" {
   text =
     "Sample\u{a0}ID: A\rPressure: 600\u{a0}psig\rSiO\u{2082}: 3\u{a0}mg/L\u{a0}as\u{a0}SiO\u{2082}"
-  expect from_text(text) == Extracted { samples: [sample("A", 600, 3)] }
+  expect from_text(text) == just_samples([sample("A", 600, 3)])
 }
 
 test "a quoted table is listed beside a report that was read" {
   extracted = from_text("Sample: A\nPressure: 600\nSilica: 3\n> Sample,Pressure,Silica\n> B,600,99")
-  expect extracted.samples == [sample("A", 600, 3)]
+  expect extracted.samples() == [sample("A", 600, 3)]
   expect extracted.reasons() == ["a table in plain text can't be read"]
 }
 
@@ -153,7 +155,7 @@ test "a report in an unknown layout is listed beside one that was read" {
     "| Sample | B |\n| Pressure | 600 |\n| Silica | 99 |",
   )
   extracted = from_text("Sample: A\nPressure: 600\nSilica: 3\n{other}")
-  expect extracted.samples == [sample("A", 600, 3)]
+  expect extracted.samples() == [sample("A", 600, 3)]
   expect extracted.reasons() == ["there may be a report in a layout that can't be read"]
 }
 
@@ -222,7 +224,7 @@ test "each row of a table is either read as written or listed" (
   }
 
   extracted = from_table(lines, each(none, some(","), some(";"), some("\t")))
-  expect extracted.samples == sound
+  expect extracted.samples() == sound
   expect extracted.problems.size == if rows.is_empty() { 1 } else { rows.size - sound.size }
 }
 
@@ -232,7 +234,7 @@ test "the limit beside a blank result isn't taken for the result" {
 }
 
 test "a reading isn't cut off at a comma that also separates cells" {
-  expect from_csv("Sample: B\nPressure: 600 psig\nSilica (ppm): 40,5\n").samples == []
+  expect from_csv("Sample: B\nPressure: 600 psig\nSilica (ppm): 40,5\n").samples() == []
 }
 
 type Cell = blank | unit | number(Amount)
@@ -253,12 +255,12 @@ test "a reading with no header comes right after its label, and no number follow
   rows = ["Sample|A", "Pressure|600", silica_row].map(row => row.split('|').map(cell => Text(cell)))
 
   extracted = from_table(rows, each(none, some(","), some(";")))
-  expect extracted.samples.size + extracted.problems.size == 1
+  expect extracted.samples().size + extracted.problems.size == 1
   if cells is [:number(amount)] | [:number(amount), :unit] | [:number(amount), :blank] {
-    expect extracted.samples == [sample("A", 600, amount)]
+    expect extracted.samples() == [sample("A", 600, amount)]
   }
 
-  if extracted.samples is [found] {
+  if extracted.samples() is [found] {
     expect cells.first() == :number(found.silica.amount) and cells.get(1) is not some(:number(_))
   }
 }
@@ -285,7 +287,7 @@ test "labels are noticed in quotes, boxes and bulleted lists" {
 test "a report in a table's column of notes is noticed" {
   text = "Sample,Pressure,Silica,Notes\nA,600,3,\"Sample: B\nPressure: 600\nSilica: 99\"\n"
   extracted = from_csv(text)
-  expect extracted.samples == [sample("A", 600, 3)] and extracted.reasons() == unknown_layout
+  expect extracted.samples() == [sample("A", 600, 3)] and extracted.reasons() == unknown_layout
 }
 
 test "a report is read or listed whatever mark sets its labels apart, and wherever it is" (
@@ -308,13 +310,13 @@ test "a report is read or listed whatever mark sets its labels apart, and wherev
     }
 
     extracted = from_cells(rows)
-    expect extracted.samples.size + extracted.problems.size >= 2
+    expect extracted.samples().size + extracted.problems.size >= 2
   }
 }
 
 test "a sample's volume isn't taken for its id" {
   extracted = from_csv("Lab ref,Sample (mL),Pressure,Silica\nB-1,100,600,99\nB-2,100,600,99\n")
-  expect extracted.samples.is_empty() and extracted.problems.size == 2
+  expect extracted.samples().is_empty() and extracted.problems.size == 2
 }
 
 test "the next field on a line isn't taken for part of the id" {
@@ -329,18 +331,18 @@ test "a report gets its own id or is listed, whatever else is on the id's line" 
     each("", "  4 Jan", "   Date   4 Jan", "\tDate: 4 Jan", ", Date: 4 Jan", "; pH: 9", " | pH: 9")
   extracted = from_text("{label}: {id}{rest}\nPressure: 600\nSilica: 3")
   is_plain = rest.is_empty() and not label.has(':')
-  expect extracted.samples == [sample(id, 600, 3)]
-    or not is_plain and extracted.samples.is_empty() and extracted.problems.size == 1
+  expect extracted.samples() == [sample(id, 600, 3)]
+    or not is_plain and extracted.samples().is_empty() and extracted.problems.size == 1
 }
 
 test "a column that only says something about the sample isn't its id" {
   heading = each("Sample (mL)", "Sample [date]", "sample_ppm", "Sample (type)")
-  expect from_csv("{heading},Pressure,Silica\n100,600,3\n").samples.is_empty()
+  expect from_csv("{heading},Pressure,Silica\n100,600,3\n").samples().is_empty()
 }
 
 test "a second table's rows aren't read under the first one's header" {
   text = "Sample,Pressure,Silica\nA,600,3\n\nSample,Conductivity,Alkalinity\nA,900,99\n"
-  expect from_csv(text).samples == [sample("A", 600, 3)]
+  expect from_csv(text).samples() == [sample("A", 600, 3)]
 }
 
 test "below a second header, only its own columns are read" (is_known: [Bool; 3], shift: Column) {
@@ -358,15 +360,15 @@ test "below a second header, only its own columns are read" (is_known: [Bool; 3]
 
   extracted = from_table(rows, each(none, some(",")))
   if is_known.has(false) {
-    expect extracted.samples == [sample("A", 600, 3)] and extracted.problems.size == 1
+    expect extracted.samples() == [sample("A", 600, 3)] and extracted.problems.size == 1
   } else {
-    expect extracted.samples == [sample("A", 600, 3), sample("7", 900, 99)]
+    expect extracted.samples() == [sample("A", 600, 3), sample("7", 900, 99)]
   }
 }
 
 test "a label in a column that isn't read doesn't start a table" {
   text = "Sample,Pressure,Silica,Test\nA,600,3,Silica\nB,600,4,Silica\n"
-  expect from_csv(text).samples == [sample("A", 600, 3), sample("B", 600, 4)]
+  expect from_csv(text).samples() == [sample("A", 600, 3), sample("B", 600, 4)]
 }
 
 test "a stray label is noticed whatever is in its brackets" {
@@ -396,10 +398,10 @@ test "wherever a pair of stray quotes falls, each row is read as written or some
   separator = each(",", ";", "\t", "|")
   extracted = from_csv(lines.map(line => line.join(separator)).join(each("\n", "\r\n", "\r")))
   written = [sample("S1", 601, 1), sample("S2", 602, 2), sample("S3", 603, 3), sample("S4", 604, 4)]
-  expect extracted.samples.all(found => written.has(found))
+  expect extracted.samples().all(found => written.has(found))
   expect not extracted.problems.is_empty()
   if first.0 > 0 {
-    expect extracted.samples == written[..first.0 - 1] + written[last.0..]
+    expect extracted.samples() == written[..first.0 - 1] + written[last.0..]
   }
 }
 
@@ -420,11 +422,11 @@ test "a note is refused exactly when it has a line break and a whole row's separ
 
   both = [sample("A", 600, 3), sample("B", 900, 4)]
   if not has_break or before + after < 3 {
-    expect extracted.samples == both and extracted.problems.is_empty()
+    expect extracted.samples() == both and extracted.problems.is_empty()
   } else if is_in_header {
-    expect extracted.samples == both and extracted.reasons() == [hidden_rows]
+    expect extracted.samples() == both and extracted.reasons() == [hidden_rows]
   } else {
-    expect extracted.samples == both[1..] and extracted.reasons() == ["sample A: {hidden_rows}"]
+    expect extracted.samples() == both[1..] and extracted.reasons() == ["sample A: {hidden_rows}"]
   }
 }
 
@@ -442,7 +444,7 @@ test "a cell of an HTML table can't hide rows" {
     ["Sample", "Pressure", "Silica", "Note"],
     ["A", "600", "3", "a,b\nc,d,e"],
   ]
-  expect from_cells(rows).samples == [sample("A", 600, 3)]
+  expect from_cells(rows).samples() == [sample("A", 600, 3)]
 }
 
 const unclear_point = "has a point that could mark thousands or decimals"
@@ -472,10 +474,10 @@ test "a whole number of ppb is read as itself or listed, however its thousands a
   (unit, wanted) = each(("ppb", Unit.ppb), ("\u{b5}g/L", Unit.ppm), ("", Unit.ppb))
   extracted = read_silica(number, unit, wanted)
   if number == "{ppb}" {
-    expect extracted.samples is [found]
+    expect extracted.samples() is [found]
       and found.silica.amount.units == ppb * if wanted == :ppb { 1_000_000 } else { 1_000 }
   } else {
-    expect extracted.samples.is_empty() and extracted.problems.size == 1
+    expect extracted.samples().is_empty() and extracted.problems.size == 1
   }
 }
 
@@ -497,9 +499,9 @@ test "a point is doubted only where it could mark thousands of ppb" {
   extracted = read_silica("{whole}.{fraction}", unit, wanted)
   if could_be_thousands and fraction.size == 3 and is_ppb {
     expect extracted.reasons() is [reason] and reason.ends_with(unclear_point)
-    expect extracted.samples.is_empty()
+    expect extracted.samples().is_empty()
   } else {
-    expect extracted.samples.size == 1 and extracted.problems.is_empty()
+    expect extracted.samples().size == 1 and extracted.problems.is_empty()
   }
 }
 
@@ -534,9 +536,9 @@ test "a whole number of psi or kPa is read as itself or listed, however its thou
   )
   extracted = read_pressure(pressure.with_commas().replace(",", mark), unit, wanted)
   if pressure < 1000 or mark is "," | "" {
-    expect extracted.samples is [found] and found.pressure.units == pressure * millionths
+    expect extracted.samples() is [found] and found.pressure.units == pressure * millionths
   } else {
-    expect extracted.samples.is_empty() and extracted.problems.size == 1
+    expect extracted.samples().is_empty() and extracted.problems.size == 1
   }
 }
 
@@ -548,9 +550,9 @@ test "a pressure's point is doubted only where it could mark thousands of psi or
   extracted = read_pressure("{whole}.{fraction}", unit, wanted)
   if whole is "1" | "99" and fraction == "200" and unit is :psi | :kpa {
     expect extracted.reasons() is [reason] and reason.ends_with(unclear_point)
-    expect extracted.samples.is_empty()
+    expect extracted.samples().is_empty()
   } else {
-    expect extracted.samples.size == 1 and extracted.problems.is_empty()
+    expect extracted.samples().size == 1 and extracted.problems.is_empty()
   }
 }
 
@@ -574,7 +576,7 @@ test "a bound is read in any layout" {
     from_table(rows, none),
     from_table(rows, ","),
   )
-  expect extracted.samples == [sample("A", 600, 0.5, sign)] and extracted.problems.is_empty()
+  expect extracted.samples() == [sample("A", 600, 0.5, sign)] and extracted.problems.is_empty()
 }
 
 test "a sign in a cell of its own lists its row, and the other rows are read" {
@@ -589,7 +591,7 @@ test "a sign in a cell of its own lists its row, and the other rows are read" {
   ]
 
   extracted = from_table(rows_of(lines.join(" / ")), each(none, some(",")))
-  expect extracted.samples == [sample("A", 600, 3), sample("C", 750, 4)]
+  expect extracted.samples() == [sample("A", 600, 3), sample("C", 750, 4)]
   expect extracted.problems == [Unreadable { reason: "sample B: a sign is in a cell of its own" }]
 }
 
@@ -613,7 +615,8 @@ test "a bound's number is doubted as any other is" {
     == [`sample A: the silica "<1.200 ppb" ` + unclear_point]
   expect text_problems("{report}<12\nUnits: ppb")
     == [`sample A: the silica "<12" has no unit, and may be in µg/L`]
-  expect from_text("{report}<12").with_assumed_unit == [sample("A", 600, 12, :below)]
+  expect from_text("{report}<12").readable
+    == [Readable { sample: sample("A", 600, 12, :below), is_unit_assumed: true }]
 }
 
 // Each has a label for the id, the pressure and the silica.
@@ -663,7 +666,7 @@ test "an added label may begin like a known label's line" {
   vocabulary = vocabulary_of(["Sample: ID", "P", "Silica:total:wet"])
   id_line = each("Sample: ID: A", "Sample: ID   A", "Sample: A")
   readings = each("P: 600\nSilica:total:wet = 3", "P: 600\nSilica: 3")
-  expect reports_in(Document.of_text("{id_line}\n{readings}"), vocabulary: vocabulary).samples
+  expect reports_in(Document.of_text("{id_line}\n{readings}"), vocabulary: vocabulary).samples()
     == [sample("A", 600, 3)]
 
   // With nothing after the added label to end it, this is the known label's line.
@@ -692,9 +695,9 @@ test "bare silica is judged only if its unit cell has no letters, or a unit that
     extracted = from_cells(rows)
     has_letters = cell.char_list().any(character => unicode.is_letter(character))
     if has_letters and amounts.units_named_in(cell).is_empty() {
-      expect extracted.samples.is_empty() and not extracted.problems.is_empty()
+      expect extracted.samples().is_empty() and not extracted.problems.is_empty()
     } else if cell is "" | "2" | "-" | "psig" {
-      expect extracted.samples == [sample("A", 600, 9)]
+      expect extracted.samples() == [sample("A", 600, 9)]
     }
   }
 }
@@ -744,10 +747,10 @@ test "silica is only judged in a unit that its headings, its cell and its unit c
   }
 
   extracted = from_table(rows_of(lines.join(" / ")), if is_html { none } else { "," })
-  expect extracted.samples.size + extracted.problems.size == 1
+  expect extracted.samples().size + extracted.problems.size == 1
 
   sizes = [label, own, unit_cell, other].filter_map(unit => unit?.size)
-  for found in extracted.samples {
+  for found in extracted.samples() {
     expect sizes.all(size => found.silica.amount.units == 9 * size)
   }
 
@@ -780,7 +783,7 @@ test "only units of silica in its own row or table can disagree with a silica re
     "Sample,Test,Result (final),Unit\nA,Pressure,600,\nA,Iron,1,mg/L\nA,Silica,9000,ppb",
     "Test,Result (mg/L)\nIron,1\nTest,Result\nSample,A\nPressure,600\nSilica,9000,ppb",
   )
-  expect from_csv(text).samples == [sample("A", 600, 9)]
+  expect from_csv(text).samples() == [sample("A", 600, 9)]
 }
 
 // Each has two ways to write one label. The last is an added one.
@@ -830,7 +833,7 @@ test "readings are judged exactly if the id lines before them have one label" (
   )
 
   extracted = reports_in(document, vocabulary: vocabulary_of([id_labels[4][0]]))
-  expect extracted.samples == judged and extracted.reasons() == listed
+  expect extracted.samples() == judged and extracted.reasons() == listed
 }
 
 test "two id lines count as one report when a reading comes first" {

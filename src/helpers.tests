@@ -1,6 +1,6 @@
 // Helpers for the tests that read one document, such as a text, a page or a CSV file.
 import ./amounts { Amount, Level, Sign }
-import ./extract { Document, Extracted, Row, UnitContext, Unreadable }
+import ./extract { Document, Extracted, Readable, Row, UnitContext, Unreadable }
 import ./html_rows
 import ./labels { Vocabulary }
 import ./limits_file { Units }
@@ -10,6 +10,11 @@ const in_ppm = Units { pressure: :psi, silica: :ppm }
 
 pub fn sample(id: Str, pressure: Amount, silica: Amount, sign: Sign = :exactly) -> Sample {
   Sample { id, pressure, silica: Level { amount: silica, sign } }
+}
+
+// None of them has an assumed unit, and there are no problems.
+pub fn just_samples(samples: [Sample]) -> Extracted {
+  Extracted { readable: samples.map(found => Readable { sample: found }) }
 }
 
 pub fn just_problem(reason: Str) -> Extracted { Extracted { problems: [Unreadable { reason }] } }
@@ -57,7 +62,7 @@ pub fn rows_of(text: Str) -> List<List<Text>> {
 
 // Returns each sample as "id pressure silica", and then each problem.
 pub fn described(extracted: Extracted) -> List<Text> {
-  extracted.samples.map(found => {
+  extracted.samples().map(found => {
     "{found.id} {amounts.show(found.pressure)} {amounts.show_level(found.silica)}"
   }) + extracted.reasons()
 }
@@ -65,6 +70,6 @@ pub fn described(extracted: Extracted) -> List<Text> {
 // Returns the reasons for a text that has to give no sample.
 pub fn text_problems(text: Str) -> List<Text> {
   extracted = from_text(text)
-  expect extracted.samples.is_empty()
+  expect extracted.samples().is_empty()
   extracted.reasons()
 }

@@ -68,22 +68,27 @@ pub fn Inbox.add(edit self, mail: mbox.Message) {
 fn Inbox.record(edit self, extracted: Extracted, subject: Str, sent_at: Moment?) {
   proved require not extracted.is_empty()
   claim @messages
-    == old @messages + [Message { sent_at, assumed_unit_count: extracted.with_assumed_unit.size }]
+    == old @messages + [Message { sent_at, assumed_unit_count: extracted.assumed_unit_count() }]
   claim @reports.map(report => report.sample)
-    == (old @reports).map(report => report.sample) + extracted.samples
+    == (old @reports).map(report => report.sample) + extracted.samples()
   claim @problems.map(problem => problem.reason)
     == (old @problems).map(problem => problem.reason)
       + extracted.problems.map(problem => problem.reason)
 
   message = @messages.size
-  @reports.append(extracted.samples.map(sample => Report { sample, message, sent_at }))
+  @reports.append(extracted.readable.map(found => Report {
+    sample: found.sample,
+    message,
+    sent_at,
+  }))
+
   @problems.append(extracted.problems.map(problem => Problem {
     message,
     subject,
     reason: problem.reason,
   }))
 
-  @messages.push(Message { sent_at, assumed_unit_count: extracted.with_assumed_unit.size })
+  @messages.push(Message { sent_at, assumed_unit_count: extracted.assumed_unit_count() })
 }
 
 fn header_date(message: Part) -> Moment? {

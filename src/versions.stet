@@ -4,8 +4,8 @@ import ./extract { Extracted, Unreadable }
 
 // Whether `other` has read a report that `version` hasn't, and that the problem could be about.
 spec fn is_read_in_other(problem: Unreadable, version: Extracted, other: Extracted) -> Bool {
-  any sample in other.samples {
-    not version.samples.has(sample)
+  any sample in other.samples() {
+    not version.samples().has(sample)
       and (problem.topic is :unnamed or problem.topic == :sample(sample.id))
   }
 }
@@ -13,9 +13,11 @@ spec fn is_read_in_other(problem: Unreadable, version: Extracted, other: Extract
 // The order is that of the version with more readable reports, and then more unreadable ones.
 pub fn merge(take first: Extracted, take second: Extracted) -> Extracted {
   // No reading is lost or made up, whichever version it's in.
-  claim every sample in first.samples { result.samples.has(sample) }
-  claim every sample in second.samples { result.samples.has(sample) }
-  claim every sample in result.samples { first.samples.has(sample) or second.samples.has(sample) }
+  claim every sample in first.samples() { result.samples().has(sample) }
+  claim every sample in second.samples() { result.samples().has(sample) }
+  claim every sample in result.samples() {
+    first.samples().has(sample) or second.samples().has(sample)
+  }
 
   claim every problem in first.problems {
     result.problems.has(problem) or is_read_in_other(problem, first, second)
@@ -26,7 +28,7 @@ pub fn merge(take first: Extracted, take second: Extracted) -> Extracted {
   }
 
   is_second_fuller =
-    (second.samples.size, second.problems.size) > (first.samples.size, first.problems.size)
+    (second.readable.size, second.problems.size) > (first.readable.size, first.problems.size)
   var (fuller, lesser) = if is_second_fuller { (second, first) } else { (first, second) }
   fuller.append(what_it_adds(lesser, fuller))
   fuller
@@ -39,11 +41,10 @@ fn what_it_adds(lesser: Extracted, fuller: Extracted) -> Extracted {
       or is_read_in_other(problem, lesser, fuller)
   }
 
-  in_fuller = Set.of(fuller.samples)
+  in_fuller = Set.of(fuller.samples())
   listed = Set.of(fuller.problems)
   Extracted {
-    samples: lesser.samples.filter(sample => not in_fuller.has(sample)),
-    with_assumed_unit: lesser.with_assumed_unit.filter(sample => not in_fuller.has(sample)),
+    readable: lesser.readable.filter(report => not in_fuller.has(report.sample)),
     problems: unexplained_problems(lesser, fuller).filter(problem => not listed.has(problem)),
   }
 }
@@ -54,8 +55,8 @@ fn unexplained_problems(lesser: Extracted, fuller: Extracted) -> List<Unreadable
     result.has(problem) or is_read_in_other(problem, lesser, fuller)
   }
 
-  in_lesser = Set.of(lesser.samples)
-  only_in_fuller = fuller.samples.filter(sample => not in_lesser.has(sample))
+  in_lesser = Set.of(lesser.samples())
+  only_in_fuller = fuller.samples().filter(sample => not in_lesser.has(sample))
   ids = Set.of(only_in_fuller.map(sample => sample.id))
   mangled = lesser.problems.filter(
     problem => problem.topic is :unnamed or problem.topic is :sample(id) and ids.has(id)

@@ -1,4 +1,5 @@
 import ./amounts { Level }
+import ./extract { Readable }
 import ./review { Sample }
 
 // How one version of a body has a report.
@@ -8,8 +9,10 @@ fn version(copies: [Presence]) -> Extracted {
   var extracted = Extracted {}
   for number, kind in copies {
     sample = Sample { id: "S{number}", pressure: 600, silica: Level { amount: 12 } }
-    if kind is :readable | :bare { extracted.samples.push(sample) }
-    if kind is :bare { extracted.with_assumed_unit.push(sample) }
+    if kind is :readable | :bare {
+      extracted.readable.push(Readable { sample, is_unit_assumed: kind is :bare })
+    }
+
     if kind is :mangled { extracted.add_problem(sample.id, :sample(sample.id)) }
   }
 
@@ -22,14 +25,14 @@ test "each report is read once or else listed once" (reports: List<(Presence, Pr
     id = "S{number}"
     copies = [first, second]
     is_read = copies.has(:readable) or copies.has(:bare)
-    expect merged.samples.count(sample => sample.id == id) == if is_read { 1 } else { 0 }
+    expect merged.samples().count(sample => sample.id == id) == if is_read { 1 } else { 0 }
     if not is_read {
       expect merged.reasons().count(reason => reason == id)
         == if copies.has(:mangled) { 1 } else { 0 }
     }
 
     if not copies.has(:readable) or not copies.has(:bare) {
-      expect merged.with_assumed_unit.count(sample => sample.id == id)
+      expect merged.readable.count(report => report.is_unit_assumed and report.sample.id == id)
         == if copies.has(:bare) { 1 } else { 0 }
     }
   }

@@ -142,23 +142,22 @@ fn Groups.finish(take self, take found_after: Extracted, units: UnitContext) -> 
       == (old @all)[..at].sum(done => done.found_before.item_count() + 1)
 
     extracted.append(take group.found_before)
-    extracted.add_group([group.first] + group.others, units)
+    extracted.add(read_group([group.first] + group.others, units))
   }
 
   extracted.append(found_after)
   extracted
 }
 
-fn Extracted.add_group(edit self, rows: [AnalyteRow], units: UnitContext) {
-  claim @item_count() == (old self).item_count() + 1
-  claim if rows.any(row => row.has_lone_sign) { @readable == old @readable }
+fn read_group(rows: [AnalyteRow], units: UnitContext) -> Item {
+  claim if rows.any(row => row.has_lone_sign) { result is :unreadable(_) }
 
   // Striking out another analyte's row, with its id, doesn't withdraw the report.
   is_struck = rows.any(row => row.id.is_struck and not row.readings.is_empty())
   values = [Value { ..rows[0].id, is_struck }] + rows.flat_map(row => row.readings)
   if rows.any(row => row.has_lone_sign) {
-    @add_problem(lone_sign_reason(values))
+    lone_sign_problem(values)
   } else {
-    @add_report(values, units)
+    read_report(values, units)
   }
 }

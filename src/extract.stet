@@ -6,44 +6,9 @@ import unicode
 import ./amounts { AmountError, NamedUnit, Reading, Unit }
 import ./labels { Field, Label, LabelKey, Meaning, Vocabulary }
 import ./limits_file { Units }
+import ./results { Extracted, Item, Readable, Unreadable }
 import ./review { Sample }
 import ./texts { excerpt, plain_text, stroke, without_strokes }
-
-// What a problem may be a mangled copy of, if another version of the body has read that.
-pub type Topic =
-  | sample(id: Text)  // a report with this id
-  | unnamed           // any report
-  | nothing           // it has readings or damage of its own, and so is always listed
-
-pub data Unreadable { reason: Text, topic: Topic = :nothing }
-
-// A report that was read. Its unit is assumed if either of its readings had none.
-pub data Readable { sample: Sample, is_unit_assumed: Bool = false }
-
-pub data Extracted { readable: List<Readable> = [], problems: List<Unreadable> = [] }
-
-pub fn Extracted.samples(self) -> List<Sample> { @readable.map(report => report.sample) }
-
-pub fn Extracted.assumed_unit_count(self) -> Size {
-  @readable.count(report => report.is_unit_assumed)
-}
-
-pub fn Extracted.add_problem(edit self, reason: Str, take topic: Topic = :nothing) {
-  @problems.push(Unreadable { reason, topic })
-}
-
-pub fn Extracted.reasons(self) -> List<Text> { @problems.map(problem => problem.reason) }
-
-pub fn Extracted.is_empty(self) -> Bool { @readable.is_empty() and @problems.is_empty() }
-
-pub spec fn Extracted.item_count(self) -> Int { @readable.size + @problems.size }
-
-pub fn Extracted.append(edit self, take other: Extracted) {
-  claim @readable == old @readable + other.readable and @problems == old @problems + other.problems
-
-  @readable.extend(other.readable)
-  @problems.extend(other.problems)
-}
 
 // What a document says for one field, and that field's label.
 data Value {
@@ -164,35 +129,28 @@ fn Value.unreadable(self, complaint: Str) -> Unreadable {
   Unreadable { reason: "the {@field.title}{label_unit} \"{excerpt(@text)}\" {complaint}" }
 }
 
-// Adds the sample that the values describe, or else a problem.
-fn Extracted.add_report(edit self, values: [Value], units: UnitContext) {
-  claim @item_count() == (old self).item_count() + 1
-  claim (old @readable).is_prefix_of(@readable) and (old @problems).is_prefix_of(@problems)
-
+// Returns the sample that the values describe, or else why they can't be read.
+fn read_report(values: [Value], units: UnitContext) -> Item {
   // A report with a field that's missing or repeated never becomes a sample.
-  claim if @readable.size > old @readable.size {
+  claim if result is :readable(_) {
     every field: Field { values.count(value => value.field == field) == 1 }
   }
 
   has_reading = values.any(value => value.field != :id and not value.text.is_empty())
   id = read_id(values) catch e {
-    @add_problem(e.reason, if has_reading { :nothing } else { :unnamed })
-    return
+    return Item.of_problem(e.reason, if has_reading { :nothing } else { :unnamed })
   }
 
   (pressure, silica) = (
     read_field(values, :pressure, units.wanted.pressure, units.named),
     read_field(values, :silica, units.wanted.silica, units.named),
   ) catch e {
-    @add_problem(
-      "sample {excerpt(id)}: {e.reason}",
-      if has_reading { :nothing } else { :sample(id) },
-    )
-    return
+    reason = "sample {excerpt(id)}: {e.reason}"
+    return Item.of_problem(reason, if has_reading { :nothing } else { :sample(id) })
   }
 
   sample = Sample { id, pressure: pressure.level.amount, silica: silica.level }
-  @readable.push(Readable {
+  :readable(Readable {
     sample,
     is_unit_assumed: pressure.is_unit_assumed or silica.is_unit_assumed,
   })
@@ -297,18 +255,20 @@ fn report_starts(id_labels: [LabelKey?]) -> List<Size> {
 
 // Each of several reports has to begin with its id. If the ids came last, splitting at them would
 // give each sample its neighbor's readings, so such a text is refused whole.
-fn Extracted.add_labeled_reports(edit self, values: [Value], units: UnitContext) {
+fn add_reports(edit extracted: Extracted, values: [Value], units: UnitContext) {
   if values.is_empty() { return }
   starts =
     report_starts(values.map(value => if value.field == :id { value.label.key() } else { none }))
   if starts.size <= 1 {
-    @add_report(values, units)
+    extracted.add(read_report(values, units))
   } else if values[0].field != :id {
-    @add_problem("none of {starts.size} samples was read, as a reading comes before the first id")
+    extracted.add_problem(
+      "none of {starts.size} samples was read, as a reading comes before the first id"
+    )
   } else {
     for number, start in starts {
       end = starts.get(number + 1) else values.size
-      @add_report(values[start..end], units)
+      extracted.add(read_report(values[start..end], units))
     }
   }
 }
@@ -412,9 +372,11 @@ fn as_header(row: Row, position: Size, above: read Header?, vocabulary: Vocabula
 }
 
 // What looks like a header may be a whole report, as "Sample | A | Pressure | 600" is.
-fn Extracted.end_table(edit self, header: Header) {
-  if not header.has_rows {
-    @add_problem("{header.row.quoted()} has labels, but no rows below it")
+fn Header.problem_at_end(self) -> Item? {
+  if @has_rows {
+    none
+  } else {
+    Item.of_problem("{@row.quoted()} has labels, but no rows below it")
   }
 }
 
@@ -423,35 +385,34 @@ fn is_sign(cell: Str) -> Bool {
 }
 
 // Such a sign may belong to a reading, which then isn't the number in its own cell.
-fn lone_sign_reason(values: [Value]) -> Text {
-  ("sample {excerpt(read_id(values))}: a sign is in a cell of its own") catch e { e.reason }
+fn lone_sign_problem(values: [Value]) -> Item {
+  id = read_id(values) catch e { return :unreadable(e) }
+  Item.of_problem("sample {excerpt(id)}: a sign is in a cell of its own")
 }
 
 fn Header.has_silica_column(self) -> Bool { @labels.any(label => label.field() == :silica) }
 
-fn Extracted.add_table_row(edit self, header: Header, row: Row, units: UnitContext) {
-  claim @item_count() == (old self).item_count() + 1
-
+fn Header.read_row(self, row: Row, units: UnitContext) -> Item {
   // A row that may hide others never becomes a sample.
-  claim if header.cell_hiding_rows(row) is not none { @readable == old @readable }
+  claim if @cell_hiding_rows(row) is not none { result is :unreadable(_) }
 
   // Nor does one below a silica column that has a sign in a cell of its own.
-  claim if header.has_silica_column() and row.cells.any(cell => is_sign(cell)) {
-    @readable == old @readable
+  claim if @has_silica_column() and row.cells.any(cell => is_sign(cell)) {
+    result is :unreadable(_)
   }
 
-  lines_up = header.lines_up_with(row)
-  if header.cell_hiding_rows(row) is some(column) {
+  lines_up = @lines_up_with(row)
+  if @cell_hiding_rows(row) is some(column) {
     // If the row doesn't line up, only the cells before that one are below their own labels.
-    values = header.values(if lines_up { row.cells[..] } else { row.cells[..column] })
+    values = @values(if lines_up { row.cells[..] } else { row.cells[..column] })
     prefix = ("sample {excerpt(read_id(values))}: ") catch _ { "" }
-    @add_problem(prefix + hidden_rows)
+    Item.of_problem(prefix + hidden_rows)
   } else if not lines_up {
-    @add_problem("{row.quoted()} doesn't line up with its header")
-  } else if row.cells.any(cell => is_sign(cell)) and header.has_silica_column() {
-    @add_problem(lone_sign_reason(header.values(row.cells)))
+    Item.of_problem("{row.quoted()} doesn't line up with its header")
+  } else if row.cells.any(cell => is_sign(cell)) and @has_silica_column() {
+    lone_sign_problem(@values(row.cells))
   } else {
-    @add_report(header.values(row.cells), units)
+    read_report(@values(row.cells), units)
   }
 }
 
@@ -520,19 +481,18 @@ fn is_mark_or_number(word: Str) -> Bool {
 }
 
 // One stray label is likely to be a heading, but two suggest a report in some other layout.
-fn Extracted.add_strays(edit self, strays: Set<Field>) {
-  if strays.size >= 2 {
-    @add_problem("there may be a report in a layout that can't be read", :unnamed)
-  }
+fn unknown_layout(strays: Set<Field>) -> Item? {
+  if strays.size < 2 { return none }
+  Item.of_problem("there may be a report in a layout that can't be read", :unnamed)
 }
 
 // A table's cell, as in a column of notes, may have a whole report in it.
-fn Extracted.add_strays_in_cells(edit self, row: Row, vocabulary: Vocabulary) {
-  for cell in row.cells {
-    if vocabulary.may_have_label(cell) and not vocabulary.read(cell).is_label_and_no_more() {
-      @add_strays(Set.of(stray_labels(without_strokes(cell), vocabulary)))
-    }
+fn unknown_layout_in_cell(cell: Str, vocabulary: Vocabulary) -> Item? {
+  if not vocabulary.may_have_label(cell) or vocabulary.read(cell).is_label_and_no_more() {
+    return none
   }
+
+  unknown_layout(Set.of(stray_labels(without_strokes(cell), vocabulary)))
 }
 
 // The mail library takes such files out of a plain body, but leaves them in any other text.
@@ -554,14 +514,17 @@ fn Row.result_unit(self, vocabulary: Vocabulary) -> Text? {
   if heading.meaning() == :result { heading.unit } else { none }
 }
 
-fn Extracted.add_lines(edit self, lines: [Line], units: UnitContext, vocabulary: Vocabulary) {
-  var values = List<Value>(), strays = Set<Field>()
+fn read_lines(lines: [Line], units: UnitContext, vocabulary: Vocabulary) -> Extracted {
+  var extracted = Extracted {}, values = List<Value>(), strays = Set<Field>()
   for line in lines {
     unstruck = without_strokes(line.text)
-    if starts_uuencoded_file(unstruck) { @add_problem("a uuencoded file in it can't be read") }
+    if starts_uuencoded_file(unstruck) {
+      extracted.add_problem("a uuencoded file in it can't be read")
+    }
+
     if not vocabulary.may_have_label(unstruck) { continue }
     if is_header_line(unstruck, vocabulary) {
-      @add_problem("a table in plain text can't be read", :unnamed)
+      extracted.add_problem("a table in plain text can't be read", :unnamed)
     } else if labeled_value(line.text, vocabulary) is some(value) {
       values.push(Value { ..value, result_unit: line.result_unit })
     } else {
@@ -569,8 +532,9 @@ fn Extracted.add_lines(edit self, lines: [Line], units: UnitContext, vocabulary:
     }
   }
 
-  @add_labeled_reports(values, units)
-  @add_strays(strays)
+  add_reports(edit extracted, values, units)
+  if unknown_layout(strays) is some(problem) { extracted.add(problem) }
+  extracted
 }
 
 // Whether a line of flowed mail is too plainly the start of something to go on from the line above.
@@ -639,12 +603,11 @@ pub fn Document.reports(self, message: UnitContext, vocabulary: Vocabulary) -> E
       if headers.get(row.table_number) is some(previous) {
         // A long table may repeat its header, even at its foot.
         if previous.row == row { continue }
-        extracted.end_table(previous)
+        if previous.problem_at_end() is some(problem) { extracted.add(problem) }
       }
 
       if header.cell_hiding_rows(row) is not none { extracted.add_problem(hidden_rows) }
       headers[row.table_number] = header
-      extracted.add_strays_in_cells(row, vocabulary)
     } else if edit headers.get(row.table_number) is some(header) {
       header.has_rows = true
       if header.analyte_columns is some(columns)
@@ -652,19 +615,24 @@ pub fn Document.reports(self, message: UnitContext, vocabulary: Vocabulary) -> E
           and header.cell_hiding_rows(row) is none {
         groups.add(header.position, columns.read(header, row.cells, vocabulary), edit extracted)
       } else {
-        extracted.add_table_row(header, row, units)
+        extracted.add(header.read_row(row, units))
       }
-
-      extracted.add_strays_in_cells(row, vocabulary)
     } else {
       if row.result_unit(vocabulary) is some(unit) { result_units[row.table_number] = unit }
       result_unit = result_units.get(row.table_number) else ""
       for text in take as_lines(row.cells, vocabulary) { lines.push(Line { text, result_unit }) }
+      continue
+    }
+
+    for cell in row.cells {
+      if unknown_layout_in_cell(cell, vocabulary) is some(problem) { extracted.add(problem) }
     }
   }
 
-  for _, header in headers { extracted.end_table(header) }
+  for _, header in headers {
+    if header.problem_at_end() is some(problem) { extracted.add(problem) }
+  }
 
-  extracted.add_lines(lines, units, vocabulary)
+  extracted.append(read_lines(lines, units, vocabulary))
   groups.finish(extracted, units)
 }

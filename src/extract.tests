@@ -272,7 +272,7 @@ test "a footnote's unit is noticed however it's typeset" {
     == [`sample A: the silica "99" has no unit, and may be in mg/L`]
 }
 
-const unknown_layout: List<Text> = ["there may be a report in a layout that can't be read"]
+const unknown_layout_reasons: List<Text> = ["there may be a report in a layout that can't be read"]
 
 test "labels are noticed in quotes, boxes and bulleted lists" {
   other = each(
@@ -281,13 +281,15 @@ test "labels are noticed in quotes, boxes and bulleted lists" {
     "\u{b7} Sample: B\n\u{b7} Pressure: 600\n\u{b7} Silica: 99",
     "Sample \u{2013} B\nPressure \u{2013} 600 psig\nSilica \u{2013} 99 ppm",
   )
-  expect from_text("Sample: A\nPressure: 600\nSilica: 3\n{other}").reasons() == unknown_layout
+  expect from_text("Sample: A\nPressure: 600\nSilica: 3\n{other}").reasons()
+    == unknown_layout_reasons
 }
 
 test "a report in a table's column of notes is noticed" {
   text = "Sample,Pressure,Silica,Notes\nA,600,3,\"Sample: B\nPressure: 600\nSilica: 99\"\n"
   extracted = from_csv(text)
-  expect extracted.samples() == [sample("A", 600, 3)] and extracted.reasons() == unknown_layout
+  expect extracted.samples() == [sample("A", 600, 3)]
+    and extracted.reasons() == unknown_layout_reasons
 }
 
 test "a report is read or listed whatever mark sets its labels apart, and wherever it is" (
@@ -373,7 +375,7 @@ test "a label in a column that isn't read doesn't start a table" {
 
 test "a stray label is noticed whatever is in its brackets" {
   text = "Pressure ({each("psig", "psia", "at drum")}) 600\nSilica [mg/kg] 99"
-  expect text_problems(text) == unknown_layout
+  expect text_problems(text) == unknown_layout_reasons
 }
 
 type LineNumber = Int where 0 <= it <= 4

@@ -1,9 +1,10 @@
 // Helpers for the tests that read one document, such as a text, a page or a CSV file.
 import ./amounts { Amount, Level, Sign }
-import ./extract { Document, Extracted, Readable, Row, UnitContext, Unreadable }
+import ./extract { Document, Row, UnitContext }
 import ./html_rows
 import ./labels { Vocabulary }
 import ./limits_file { Units }
+import ./results { Extracted, Readable, Unreadable }
 import ./review { Sample }
 
 const in_ppm = Units { pressure: :psi, silica: :ppm }

@@ -3,11 +3,12 @@ import zone
 import extra/mbox
 import extra/mime { Part }
 import ./amounts { NamedUnit }
-import ./extract { Document, Extracted, UnitContext }
+import ./extract { Document, UnitContext }
 import ./flowed
 import ./html_rows
 import ./labels { Vocabulary }
 import ./limits_file { Units }
+import ./results { Extracted }
 import ./review { Report }
 import ./texts
 import ./versions

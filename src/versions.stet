@@ -1,6 +1,6 @@
 // Combines the versions of one body, such as a plain and an HTML one. They should say the same, but
 // the plain one often mangles a table, and either may leave a report out.
-import ./extract { Extracted, Unreadable }
+import ./results { Extracted, Unreadable }
 
 // Whether `other` has read a report that `version` hasn't, and that the problem could be about.
 spec fn is_read_in_other(problem: Unreadable, version: Extracted, other: Extracted) -> Bool {

@@ -1,5 +1,5 @@
 import ./amounts { Level }
-import ./extract { Readable }
+import ./results { Readable }
 import ./review { Sample }
 
 // How one version of a body has a report.

@@ -64,7 +64,7 @@ fn AnalyteColumns.read(self, header: Header, cells: [Text], vocabulary: Vocabula
       label,
       is_struck,
       unit_cells: if field == :silica { header.unit_cells(cells) } else { [] },
-      result_unit: header.labels[@result].unit,
+      result_unit: header.labels[@result].qualifier,
     },
   ]
 

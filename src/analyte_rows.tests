@@ -20,7 +20,7 @@ test "a header needs one of each column, and no silica" {
     == [`the row "Sample | Analyte | Result | Unit" has labels, but no rows below it`]
 }
 
-test "the new labels count nowhere else" {
+test "Test, Result and Unit in a line or an id's cell don't change a report" {
   text = "Sample: A\nTest: routine\nResult: pass\nUnit: 2\nPressure: 600\nSilica: 3\nValue"
   expect described(from_text(text)) == ["A 600 3"]
   expect in_csv("Sample,Pressure,Silica / Test,600,3 / Unit,900,4") == ["Test 600 3", "Unit 900 4"]

@@ -70,9 +70,9 @@ fn read_field(values: [Value], field: Field, wanted: Unit, named: Set<NamedUnit>
 
   value = only_value(values, field)
   reading = (if field == :silica {
-    amounts.read_level(value.text, value.label.unit, wanted)
+    amounts.read_level(value.text, value.label.qualifier, wanted)
   } else {
-    amounts.read_amount(value.text, value.label.unit, wanted)
+    amounts.read_amount(value.text, value.label.qualifier, wanted)
   }) catch e {
     fail value.unreadable(e.message)
   }
@@ -116,7 +116,7 @@ fn Value.rival_to(self, unit: Unit) -> Text? {
 // A reason has room for one unit after the number, and one in the label's brackets.
 fn Value.shown_with(self, rival: Str) -> Value {
   if amounts.units_named_in(@text).is_empty() { return @followed_by(rival) }
-  Value { ..self, label: Label { ..@label, unit: rival } }
+  Value { ..self, label: Label { ..@label, qualifier: rival } }
 }
 
 // With one analyte to a row, the text already ends with its unit cell.
@@ -125,7 +125,7 @@ fn Value.followed_by(self, unit: Str) -> Value {
 }
 
 fn Value.unreadable(self, complaint: Str) -> Unreadable {
-  label_unit = if @label.unit.is_empty() { "" } else { " ({excerpt(@label.unit)})" }
+  label_unit = if @label.qualifier.is_empty() { "" } else { " ({excerpt(@label.qualifier)})" }
   Unreadable { reason: "the {@field.title}{label_unit} \"{excerpt(@text)}\" {complaint}" }
 }
 
@@ -511,7 +511,7 @@ data Line { text: Text, result_unit: Text }
 // Returns the unit in that heading, or "" if it has none. Returns none for any other row.
 fn Row.result_unit(self, vocabulary: Vocabulary) -> Text? {
   heading = vocabulary.read(try @cells.get(1))
-  if heading.meaning() == :result { heading.unit } else { none }
+  if heading.meaning() == :result { heading.qualifier } else { none }
 }
 
 fn read_lines(lines: [Line], units: UnitContext, vocabulary: Vocabulary) -> Extracted {

@@ -1,15 +1,15 @@
 // Rejoins the lines that a sender wrapped in format=flowed mail (RFC 3676).
 
 // `text` is what's left without the quote marks, and the one space that may be stuffed after them.
-data Line { quote_depth: Size, text: Str, is_signature_mark: Bool }
+data FlowedLine { quote_depth: Size, text: Str, is_signature_mark: Bool }
 
-fn read_line(source: Str) -> Line {
+fn read_line(source: Str) -> FlowedLine {
   quote_depth = source.skip(0, ">")
   text = source[quote_depth..].trim_prefix(" ")
-  Line { quote_depth, text, is_signature_mark: text == "-- " and source != " -- " }
+  FlowedLine { quote_depth, text, is_signature_mark: text == "-- " and source != " -- " }
 }
 
-fn Line.flows_into(self, next: Line) -> Bool {
+fn FlowedLine.flows_into(self, next: FlowedLine) -> Bool {
   @text.ends_with(" ")
     and @quote_depth == next.quote_depth
     and not @is_signature_mark
@@ -19,7 +19,7 @@ fn Line.flows_into(self, next: Line) -> Bool {
 // `deletes_space` is the mail's delsp=yes. A line that `stands_alone` is never joined to the one
 // above it.
 pub fn unwrap(text: Str, deletes_space: Bool, stands_alone: fn(Str) -> Bool) -> Text {
-  var unwrapped = "", previous: Line? = none
+  var unwrapped = "", previous: FlowedLine? = none
   for source in text.lines() {
     line = read_line(source)
     if previous is some(above) and above.flows_into(line) and not stands_alone(line.text) {

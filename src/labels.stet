@@ -8,7 +8,8 @@ pub table Field | title: Str {
   silica        | "silica"
 }
 
-// The last three only count in the header of a table that has one analyte to a row.
+// The last three give no field of a report. They head the columns of a table that has one analyte
+// to a row. In other tables, a unit column or a Result heading can still name silica's unit.
 pub table Meaning | field: Field? {
   sample          | :id
   pressure        | :pressure
@@ -18,27 +19,29 @@ pub table Meaning | field: Field? {
   unit            | none
 }
 
-// "Drum_Pressure (psig):" has the name "drum pressure" and the unit "psig". `added_as` is what the
+// "Drum_Pressure (psig):" has the name "drum pressure" and the qualifier "psig". A qualifier is
+// whatever is in brackets, even "lab", or else a unit at the label's end. `added_as` is what the
 // chemist has said that the name means.
-pub data Label { name: Text, unit: Text, added_as: Meaning? = none }
+pub data Label { name: Text, qualifier: Text, added_as: Meaning? = none }
 
 const opening_brackets = ascii_set("([")
 const word_breaks = ascii_set(" \t\r\n_-.,*")
 
 pub fn read_label(text: Str) -> Label {
   label = unicode.trim(text).trim_suffix(":").trim()
-  unit_start = label.find_in(opening_brackets) else label.size
-  words =
-    label[..unit_start].lower_ascii().split_in(word_breaks).filter(word => not word.is_empty())
-  if unit_start == label.size {
+  bracket = label.find_in(opening_brackets) else label.size
+  words = label[..bracket].lower_ascii().split_in(word_breaks).filter(word => not word.is_empty())
+  if bracket == label.size {
     // With no brackets, the unit may be the last words, as in "pressure_bar" or "silica_mg_l".
     for name_end in max(words.size - 2, 1)..words.size {
       unit = words[name_end..].join("/")
-      if amounts.is_unit(unit) { return Label { name: words[..name_end].join(" "), unit } }
+      if amounts.is_unit(unit) {
+        return Label { name: words[..name_end].join(" "), qualifier: unit }
+      }
     }
   }
 
-  Label { name: words.join(" "), unit: inside_brackets(label[unit_start..]) }
+  Label { name: words.join(" "), qualifier: inside_brackets(label[bracket..]) }
 }
 
 fn inside_brackets(text: Str) -> Str {
@@ -63,28 +66,28 @@ table known_meaning(name: Str) -> Meaning? {
 
 // "Silica (ppb): 500" is a label and its value, and so doesn't count as a label.
 pub fn Label.meaning(self) -> Meaning? {
-  if @unit.has(':') { none } else { known_meaning(@name) else @added_as }
+  if @qualifier.has(':') { none } else { known_meaning(@name) else @added_as }
 }
 
 pub fn Label.field(self) -> Field? { @meaning()?.field }
 
 // "sample_id" is the same label as "Sample ID", but "Sample ID (lab)" is another.
-pub data LabelKey { name: Text, unit: Text }
+pub data LabelKey { name: Text, qualifier: Text }
 
 pub fn Label.key(self) -> LabelKey {
-  LabelKey { name: in_one_case(@name), unit: in_one_case(@unit) }
+  LabelKey { name: in_one_case(@name), qualifier: in_one_case(@qualifier) }
 }
 
 // An added label such as "Pressure, sample" could otherwise pass for two.
 pub fn Label.is_label_and_no_more(self) -> Bool {
-  _ = amounts.read_unit(@unit) catch _ { return false }
+  _ = amounts.read_unit(@qualifier) catch _ { return false }
   @meaning() is not none
 }
 
 // "Sample ID (lab)" names an id, but "Sample (mL)" is something else about the sample. A bracket
 // that's left open means that the label was cut short, as at the colon in "(taken 10:30)".
 pub fn Label.is_surely_id(self) -> Bool {
-  @unit.is_empty() or @name != "sample" and @unit.find_in(opening_brackets) != 0
+  @qualifier.is_empty() or @name != "sample" and @qualifier.find_in(opening_brackets) != 0
 }
 
 data Phrase { words: List<Text>, size: Size, meaning: Meaning }
@@ -186,7 +189,7 @@ pub fn Vocabulary.add(edit self, text: Str, meaning: Meaning) {
   longest_word = name.words().list().max_by(word => word.size) else fail LabelError.blank
 
   // A bar code is a usual kind of id.
-  if not label.unit.is_empty()
+  if not label.qualifier.is_empty()
       or not amounts.units_named_in(name.replace("bar code", "")).is_empty() {
     fail LabelError.has_unit
   }

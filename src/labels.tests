@@ -11,12 +11,12 @@ test field_of {
 }
 
 test read_label {
-  "silica_mg_l"             => Label { name: "silica", unit: "mg/l", added_as: none }
-  "Drum pressure, bar"      => Label { name: "drum pressure", unit: "bar", added_as: none }
-  "Drum_Pressure (bar(g)):" => Label { name: "drum pressure", unit: "bar(g)", added_as: none }
-  "Silica [mg/L]"           => Label { name: "silica", unit: "mg/L", added_as: none }
-  "Silica (mg/L) steam"     => Label { name: "silica", unit: "(mg/L) steam", added_as: none }
-  "Silica ("                => Label { name: "silica", unit: "(", added_as: none }
+  "silica_mg_l"             => Label { name: "silica", qualifier: "mg/l", added_as: none }
+  "Drum pressure, bar"      => Label { name: "drum pressure", qualifier: "bar", added_as: none }
+  "Drum_Pressure (bar(g)):" => Label { name: "drum pressure", qualifier: "bar(g)", added_as: none }
+  "Silica [mg/L]"           => Label { name: "silica", qualifier: "mg/L", added_as: none }
+  "Silica (mg/L) steam"     => Label { name: "silica", qualifier: "(mg/L) steam", added_as: none }
+  "Silica ("                => Label { name: "silica", qualifier: "(", added_as: none }
 }
 
 test "every label in README.md is known, and gets past the quick test" {
@@ -40,7 +40,7 @@ test "an added label is matched as a known one is" {
   )
 
   label = vocabulary.read(text)
-  expect label.field() == :silica and label.unit == "mg/l" and vocabulary.may_have_label(text)
+  expect label.field() == :silica and label.qualifier == "mg/l" and vocabulary.may_have_label(text)
   expect vocabulary.read(each("Kieselsäure", "Kieselsäure gelöst Dampf")).meaning() is none
 }
 

@@ -39,10 +39,10 @@ pub fn outcome(entries: [Entry], problem_count: Size) -> Outcome {
   if has_doubt or problem_count > 0 or entries.is_empty() { :needs_a_look } else { :all_clear }
 }
 
-type Row = List<Text>
+type OutputRow = List<Text>
 
 // Whether a row begins with the report's message, and has its id and readings in their columns.
-spec fn shows(row: Row, report: Report) -> Bool {
+spec fn shows(row: OutputRow, report: Report) -> Bool {
   row.size >= 5
     and row[0] == "#{report.message + 1}"
     and row[2] == texts.excerpt(report.sample.id)
@@ -51,11 +51,11 @@ spec fn shows(row: Row, report: Report) -> Bool {
 }
 
 // Whether there's one row for each entry, in order, and no other.
-spec fn lists(rows: [Row], entries: [Entry]) -> Bool {
+spec fn lists(rows: [OutputRow], entries: [Entry]) -> Bool {
   rows.size == entries.size and every i, row in rows { shows(row, entries[i].report) }
 }
 
-fn at_risk_rows(entries: [Entry]) -> List<Row> {
+fn at_risk_rows(entries: [Entry]) -> List<OutputRow> {
   spec flagged = entries.filter(entry => entry.is_kept() and entry.verdict is :at_risk(_))
   claim lists(result, flagged)
   claim every i, row in result {
@@ -69,7 +69,7 @@ fn at_risk_rows(entries: [Entry]) -> List<Row> {
   })
 }
 
-fn outside_rows(entries: [Entry]) -> List<Row> {
+fn outside_rows(entries: [Entry]) -> List<OutputRow> {
   claim lists(result, entries.filter(entry => entry.is_kept() and entry.verdict is :outside_table))
 
   entries.filter_map(entry => {
@@ -78,7 +78,7 @@ fn outside_rows(entries: [Entry]) -> List<Row> {
   })
 }
 
-fn either_side_rows(entries: [Entry]) -> List<Row> {
+fn either_side_rows(entries: [Entry]) -> List<OutputRow> {
   spec unsure = entries.filter(entry => entry.is_kept() and entry.verdict is :either_side(_))
   claim lists(result, unsure)
   claim every i, row in result {
@@ -92,7 +92,7 @@ fn either_side_rows(entries: [Entry]) -> List<Row> {
   })
 }
 
-fn conflict_rows(entries: [Entry], all_entries: [Entry]) -> List<Row> {
+fn conflict_rows(entries: [Entry], all_entries: [Entry]) -> List<OutputRow> {
   claim lists(result, entries.filter(entry => entry.standing is :conflict(_)))
 
   entries.filter_map(entry => {
@@ -101,7 +101,7 @@ fn conflict_rows(entries: [Entry], all_entries: [Entry]) -> List<Row> {
   })
 }
 
-fn duplicate_rows(entries: [Entry], all_entries: [Entry]) -> List<Row> {
+fn duplicate_rows(entries: [Entry], all_entries: [Entry]) -> List<OutputRow> {
   claim lists(result, entries.filter(entry => not entry.is_kept()))
 
   entries.filter_map(entry => {
@@ -110,7 +110,7 @@ fn duplicate_rows(entries: [Entry], all_entries: [Entry]) -> List<Row> {
   })
 }
 
-fn problem_rows(problems: [Problem]) -> List<Row> {
+fn problem_rows(problems: [Problem]) -> List<OutputRow> {
   claim result.size == problems.size
   claim every i, problem in problems {
     result[i] == ["#{problem.message + 1}", problem.subject, problem.reason]
@@ -202,9 +202,14 @@ pub proof fn the_exit_code_fits_the_lists(shown: Recent, all_entries: [Entry]) {
 }
 
 // The columns of amounts, which come after the third, are aligned right.
-data Section { title: Text, headings: Row, rows: List<Row>, amount_columns: Size }
+data Section { title: Text, headings: OutputRow, rows: List<OutputRow>, amount_columns: Size }
 
-fn Section.new(title: Str, headings: Row, take rows: List<Row>, amount_columns: Size) -> Section {
+fn Section.new(
+  title: Str,
+  headings: OutputRow,
+  take rows: List<OutputRow>,
+  amount_columns: Size,
+) -> Section {
   Section { title, headings, rows, amount_columns }
 }
 
@@ -238,7 +243,7 @@ fn findings(shown: Recent, all_entries: [Entry], units: Units, limits: Table) ->
 
   pressure_unit = units.pressure.symbol
   silica_unit = units.silica.symbol
-  headings: Row = [
+  headings: OutputRow = [
     "Message",
     "Sent (UTC)",
     "Sample",
@@ -327,7 +332,7 @@ fn totals(shown: Recent, kept_count: Int, at_risk_count: Int) -> Text {
   text
 }
 
-fn report_cells(report: Report) -> Row {
+fn report_cells(report: Report) -> OutputRow {
   sample = report.sample
   sent = if report.sent_at is some(moment) { to_the_minute(moment) } else { "unknown" }
   [

@@ -1,7 +1,7 @@
 // Lays out what was found for the chemist, and sums it up as an outcome.
 import time { Date }
 import unicode { Align }
-import ./amounts { show, show_level }
+import ./amounts { Unit, show, show_level }
 import ./inbox { Inbox, Problem }
 import ./limits { Table, is_surely_over }
 import ./limits_file { Units }
@@ -201,16 +201,18 @@ pub proof fn the_exit_code_fits_the_lists(shown: Recent, all_entries: [Entry]) {
   }
 }
 
-// The columns of amounts, which come after the third, are aligned right.
-data Section { title: Text, headings: OutputRow, rows: List<OutputRow>, amount_columns: Size }
+data Heading { title: Text, alignment: Align }
 
-fn Section.new(
-  title: Str,
-  headings: OutputRow,
-  take rows: List<OutputRow>,
-  amount_columns: Size,
-) -> Section {
-  Section { title, headings, rows, amount_columns }
+fn text_heading(title: Str) -> Heading { Heading { title, alignment: :left } }
+
+fn amount_heading(quantity: Str, unit: Unit) -> Heading {
+  Heading { title: "{quantity} ({unit.symbol})", alignment: :right }
+}
+
+data Section { title: Text, headings: List<Heading>, rows: List<OutputRow> }
+
+fn Section.new(title: Str, headings: [Heading], take rows: List<OutputRow>) -> Section {
+  Section { title, headings, rows }
 }
 
 // An empty section is left out.
@@ -218,8 +220,9 @@ fn Section.text(self) -> Text {
   claim result.is_empty() == @rows.is_empty()
 
   if @rows.is_empty() { return "" }
-  alignments = List.filled(3, Align.left) + List.filled(@amount_columns, Align.right)
-  "\n{@title}\n{unicode.format_table([@headings] + @rows, alignments)}"
+  titles = @headings.map(heading => heading.title)
+  alignments = @headings.map(heading => heading.alignment)
+  "\n{@title}\n{unicode.format_table([titles] + @rows, alignments)}"
 }
 
 data Findings {
@@ -241,50 +244,44 @@ fn findings(shown: Recent, all_entries: [Entry], units: Units, limits: Table) ->
   claim result.unreadable.rows == problem_rows(shown.problems)
   claim result.duplicates.rows == duplicate_rows(shown.entries, all_entries)
 
-  pressure_unit = units.pressure.symbol
-  silica_unit = units.silica.symbol
-  headings: OutputRow = [
-    "Message",
-    "Sent (UTC)",
-    "Sample",
-    "Pressure ({pressure_unit})",
-    "Silica ({silica_unit})",
+  headings: List<Heading> = [
+    text_heading("Message"),
+    text_heading("Sent (UTC)"),
+    text_heading("Sample"),
+    amount_heading("Pressure", units.pressure),
+    amount_heading("Silica", units.silica),
   ]
-  with_limit = headings + ["Limit ({silica_unit})"]
+
+  with_limit = headings + [amount_heading("Limit", units.silica)]
   table_range =
-    "{show(limits.lowest_pressure())} to {show(limits.highest_pressure())} {pressure_unit}"
+    "{show(limits.lowest_pressure())} to {show(limits.highest_pressure())} {units.pressure.symbol}"
   Findings {
     kept_count: shown.entries.count(entry => entry.standing is not :duplicate(_)),
-    at_risk: Section("At risk of steam carryover", with_limit, at_risk_rows(shown.entries), 3),
+    at_risk: Section("At risk of steam carryover", with_limit, at_risk_rows(shown.entries)),
     conflicts: Section(
       "Conflicts",
-      headings + ["First reported as"],
+      headings + [text_heading("First reported as")],
       conflict_rows(shown.entries, all_entries),
-      2,
     ),
     outside: Section(
       "Not checked: pressure outside {table_range}",
       headings,
       outside_rows(shown.entries),
-      2,
     ),
     either_side: Section(
       "Not checked: silica may be on either side of its limit",
       with_limit,
       either_side_rows(shown.entries),
-      3,
     ),
     unreadable: Section(
       "Not checked: couldn't be read",
-      ["Message", "Subject", "Reason"],
+      [text_heading("Message"), text_heading("Subject"), text_heading("Reason")],
       problem_rows(shown.problems),
-      0,
     ),
     duplicates: Section(
       "Duplicates dropped",
-      headings + ["Copy of"],
+      headings + [text_heading("Copy of")],
       duplicate_rows(shown.entries, all_entries),
-      2,
     ),
   }
 }

@@ -1,5 +1,6 @@
 // Reads pressures and silica levels as people write them, and converts them between units.
 import unicode
+import ./spellings { read_unit }
 
 // Pressures and silica levels are exact decimals, so that a reading at its limit is never flagged
 // by a rounding error.
@@ -38,108 +39,6 @@ pub table Unit | symbol: Str | family: Family | size: Int | runs_to_thousands: B
   ppm          | "mg/L"      | :concentration | 1_000     | false
 }
 
-// Pressures are gauge pressures, so psia and bara are left out on purpose. The micro sign and the
-// Greek letter mu look alike, but are different characters.
-table unit_spelled(spelling: Str) -> Unit? {
-  "psi" or "psig" => :psi
-  "kpa" or "kpag" => :kpa
-  "bar" or "barg" => :bar
-  "mpa" or "mpag" => :mpa
-  "ppb" or "ug/l" or "\u{b5}g/l" or "\u{3bc}g/l" => :ppb
-  "ppm" or "mg/l" => :ppm
-  else            => none
-}
-
-pub fn is_unit(spelling: Str) -> Bool { unit_spelled(spelling) is not none }
-
-// Whether a unit that can't be converted is one of pressure. Returns none for any other word.
-table foreign_unit_is_pressure(spelling: Str) -> Bool? {
-  "psia" or "kpaa" or "bara" or "mpaa" or "atm" or "mbar" => true
-  "kg/cm" or "kgf/cm" => true
-  "g/l" or "mg/dl" or "mg/kg" or "ug/kg" or "mmol/l" or "umol/l" => false
-  else                => none
-}
-
-pub data NamedUnit { symbol: Text, is_pressure: Bool }
-
-// Returns none for a word that can be left out, as in "mg as SiO2/L" or "kg/sq.cm".
-table abbreviated(word: Str) -> Str? {
-  "" or "as" or "sq"          => none
-  "per"                       => "/"
-  "litre" or "liter" or "litres" or "liters" or "ltr" => "l"
-  "gram" or "grams"           => "g"
-  "milligram" or "milligrams" => "mg"
-  "microgram" or "micrograms" => "ug"
-  else                        => word
-}
-
-fn is_power(word: Str) -> Bool { word is "2" | "3" }
-
-// Returns a text's words in lower case, its slashes, and the powers that tell g/m3 from g/m2. Any
-// other character just ends a word.
-fn words_and_slashes(text: Str) -> List<Text> {
-  var spaced = ""
-  for character in text.lower_ascii().replace("(a)", "a ").chars {
-    match character {
-      'a'..='z' => spaced.push_char(character)
-      '\u{b5}' | '\u{3bc}' => spaced.push('u')
-      '\u{2113}' => spaced.push('l')
-      '2' | '\u{b2}' => spaced.add(" 2 ")
-      '3' | '\u{b3}' => spaced.add(" 3 ")
-      '/' => spaced.add(" / ")
-      else => spaced.push(' ')
-    }
-  }
-
-  var words = List<Text>()
-  for word in spaced.words() {
-    if is_power(word) and words.last() is not some("m" | "dm" | "mm") { continue }
-    if abbreviated(word.trim_suffix("sio")) is some(short) { words.push(short) }
-  }
-
-  words
-}
-
-// These spellings name a unit, but aren't read beside a number. A file's name has to do without the
-// slash, as in "mgl".
-table usual_spelling(spelling: Str) -> Str {
-  "parts/million" or "ppmw" or "mgl" or "mg/dm3" or "g/m3" or "ug/ml" => "ppm"
-  "parts/billion" or "ppbw" or "ugl" or "ug/dm3" => "ppb"
-  "bars"                                   => "bar"
-  "kilopascal" or "kilopascals"            => "kpa"
-  "megapascal" or "megapascals" or "n/mm2" => "mpa"
-  else                                     => spelling
-}
-
-fn unit_named(spelling: Str) -> NamedUnit? {
-  if unit_spelled(usual_spelling(spelling)) is some(unit) {
-    return NamedUnit { symbol: unit.symbol, is_pressure: unit.family.is_pressure }
-  }
-
-  NamedUnit { is_pressure: try foreign_unit_is_pressure(spelling), symbol: spelling }
-}
-
-// Returns the units that a text names anywhere, as "All results are in ppb" does.
-pub fn units_named_in(text: Str) -> List<NamedUnit> {
-  words = words_and_slashes(text)
-  var named = words.filter_map(word => unit_named(word))
-  for at in 0..words.size {
-    spelling = match words[at..] {
-      ["p", "p", last, ..] => "pp{last}"
-      [above, "/", below, power, ..] if is_power(power) => "{above}/{below}{power}"
-      [above, below, power, ..] if is_power(power) => "{above}/{below}{power}"
-      [above, "/", below, ..] => "{above}/{below}"
-      // "mg L-1" has no slash, but "G. L." is someone's initials.
-      [above, below, ..] if above.size > 1 => "{above}/{below}"
-      else => continue
-    }
-
-    if unit_named(spelling) is some(unit) { named.push(unit) }
-  }
-
-  named
-}
-
 pub table AmountError | message: Str {
   not_a_number        | "isn't a plain number of zero or more"
   unclear_comma       | "has a comma that could mark thousands or decimals"
@@ -147,14 +46,6 @@ pub table AmountError | message: Str {
   unknown_unit        | "has an unknown unit"
   two_units           | "isn't in the unit that its label names"
   other_family        | "can't be converted exactly to the table's unit"
-}
-
-// Returns none if the text names no unit, as when it's empty or is only "as SiO2".
-pub fn read_unit(text: Str) -> Unit? {
-  squeezed = text.lower_ascii().words().list().join("").replace("(g)", "g")
-  spelling = squeezed.trim_suffix("assio2").trim_suffix("sio2")
-  if spelling.is_empty() { return none }
-  unit_spelled(spelling) else fail AmountError.unknown_unit
 }
 
 // Whether the mark between these digits could be the one in 1,500 or 1.500.

@@ -3,11 +3,12 @@ part analyte_rows
 
 import csv
 import unicode
-import ./amounts { AmountError, NamedUnit, Reading, Unit }
+import ./amounts { AmountError, Reading, Unit }
 import ./labels { Field, Label, LabelKey, Meaning, Vocabulary }
 import ./limits_file { Units }
 import ./results { Extracted, Item, Readable, Unreadable }
 import ./review { Sample }
+import ./spellings { NamedUnit }
 import ./texts { excerpt, plain_text, stroke, without_strokes }
 
 // What a document says for one field, and that field's label.
@@ -58,7 +59,7 @@ fn read_field(values: [Value], field: Field, wanted: Unit, named: Set<NamedUnit>
   claim if succeeds and field == :silica {
     every value in values.filter(value => value.field == :silica) {
       every text in [value.result_unit] + value.unit_cells {
-        every unit in amounts.units_named_in(text) {
+        every unit in spellings.units_named_in(text) {
           unit.is_pressure or unit.symbol == result.unit.symbol
         }
       }
@@ -103,19 +104,20 @@ fn read_field(values: [Value], field: Field, wanted: Unit, named: Set<NamedUnit>
 // No list of spellings is complete, so any word in a unit column may be a unit.
 fn is_unknown_unit(cell: Str) -> Bool {
   cell.char_list().any(character => unicode.is_letter(character))
-    and amounts.units_named_in(cell).is_empty()
+    and spellings.units_named_in(cell).is_empty()
 }
 
 // Returns what a Result heading or a unit cell says, if that names another unit of silica.
 fn Value.rival_to(self, unit: Unit) -> Text? {
   ([@result_unit] + @unit_cells).first_where(text => {
-    amounts.units_named_in(text).any(named => not named.is_pressure and named.symbol != unit.symbol)
+    spellings.units_named_in(text)
+      .any(named => not named.is_pressure and named.symbol != unit.symbol)
   })
 }
 
 // A reason has room for one unit after the number, and one in the label's brackets.
 fn Value.shown_with(self, rival: Str) -> Value {
-  if amounts.units_named_in(@text).is_empty() { return @followed_by(rival) }
+  if spellings.units_named_in(@text).is_empty() { return @followed_by(rival) }
   Value { ..self, label: Label { ..@label, qualifier: rival } }
 }
 
@@ -569,7 +571,7 @@ pub fn Document.of_rows(take rows: List<Row>) -> Document {
   for edit row in rows {
     for edit cell in row.cells {
       cell = plain_text(cell)
-      named.extend(amounts.units_named_in(without_strokes(cell)))
+      named.extend(spellings.units_named_in(without_strokes(cell)))
     }
   }
 

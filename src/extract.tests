@@ -696,7 +696,7 @@ test "bare silica is judged only if its unit cell has no letters, or a unit that
 
     extracted = from_cells(rows)
     has_letters = cell.char_list().any(character => unicode.is_letter(character))
-    if has_letters and amounts.units_named_in(cell).is_empty() {
+    if has_letters and spellings.units_named_in(cell).is_empty() {
       expect extracted.samples().is_empty() and not extracted.problems.is_empty()
     } else if cell is "" | "2" | "-" | "psig" {
       expect extracted.samples() == [sample("A", 600, 9)]

@@ -2,7 +2,6 @@
 import zone
 import extra/mbox
 import extra/mime { Part }
-import ./amounts { NamedUnit }
 import ./extract { Document, UnitContext }
 import ./flowed
 import ./html_rows
@@ -10,6 +9,7 @@ import ./labels { Vocabulary }
 import ./limits_file { Units }
 import ./results { Extracted }
 import ./review { Report }
+import ./spellings { NamedUnit }
 import ./texts
 import ./versions
 
@@ -108,7 +108,7 @@ type Content =
 fn Content.named_units(self) -> List<NamedUnit> {
   match self {
     :document(document) => document.named.keys()
-    :title(title) => amounts.units_named_in(title)
+    :title(title) => spellings.units_named_in(title)
     :unreadable(_) => []
     :pieces(parts) | :versions(parts) => parts.flat_map(part => part.named_units())
     :attachment(_, file) => file.named_units()

@@ -1,6 +1,6 @@
 // Recognizes the labels and column headings that name a sample's id, pressure and silica.
 import unicode
-import ./amounts
+import ./spellings
 
 pub table Field | title: Str {
   id            | "sample id"
@@ -35,7 +35,7 @@ pub fn read_label(text: Str) -> Label {
     // With no brackets, the unit may be the last words, as in "pressure_bar" or "silica_mg_l".
     for name_end in max(words.size - 2, 1)..words.size {
       unit = words[name_end..].join("/")
-      if amounts.is_unit(unit) {
+      if spellings.is_readable(unit) {
         return Label { name: words[..name_end].join(" "), qualifier: unit }
       }
     }
@@ -80,7 +80,7 @@ pub fn Label.key(self) -> LabelKey {
 
 // An added label such as "Pressure, sample" could otherwise pass for two.
 pub fn Label.is_label_and_no_more(self) -> Bool {
-  _ = amounts.read_unit(@qualifier) catch _ { return false }
+  _ = spellings.read_unit(@qualifier) catch _ { return false }
   @meaning() is not none
 }
 
@@ -190,7 +190,7 @@ pub fn Vocabulary.add(edit self, text: Str, meaning: Meaning) {
 
   // A bar code is a usual kind of id.
   if not label.qualifier.is_empty()
-      or not amounts.units_named_in(name.replace("bar code", "")).is_empty() {
+      or not spellings.units_named_in(name.replace("bar code", "")).is_empty() {
     fail LabelError.has_unit
   }
 

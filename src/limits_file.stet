@@ -3,6 +3,7 @@ import csv
 import ./amounts { Amount, Unit }
 import ./labels { Label }
 import ./limits { Point, Table }
+import ./spellings
 
 // The units of the table, to which every reading is converted.
 pub data Units { pressure: Unit, silica: Unit }
@@ -77,7 +78,7 @@ fn find_column(headings: [Label], is_pressure: Bool) -> Column {
   })
 
   if matches.find(true) is some(position) and matches.count(is_match => is_match) == 1 {
-    stated_unit = amounts.read_unit(headings[position].qualifier) catch _ { none }
+    stated_unit = spellings.read_unit(headings[position].qualifier) catch _ { none }
     if stated_unit is some(unit) and unit.family.is_pressure == is_pressure {
       return Column { title, position, unit }
     }

@@ -1,6 +1,5 @@
-// Reads pressures and silica levels as people write them, and converts them between units.
-import unicode
-import ./spellings { read_unit }
+// Pressures and silica levels as exact numbers: reading their digits, and converting their units.
+import ./refusals { Refusal }
 
 // Pressures and silica levels are exact decimals, so that a reading at its limit is never flagged
 // by a rounding error.
@@ -39,15 +38,6 @@ pub table Unit | symbol: Str | family: Family | size: Int | runs_to_thousands: B
   ppm          | "mg/L"      | :concentration | 1_000     | false
 }
 
-pub table AmountError | message: Str {
-  not_a_number        | "isn't a plain number of zero or more"
-  unclear_comma       | "has a comma that could mark thousands or decimals"
-  does_not_fit        | "is too large, or has more than 6 decimal places in the table's unit"
-  unknown_unit        | "has an unknown unit"
-  two_units           | "isn't in the unit that its label names"
-  other_family        | "can't be converted exactly to the table's unit"
-}
-
 // Whether the mark between these digits could be the one in 1,500 or 1.500.
 fn could_mark_thousands(before: Str, after: Str) -> Bool {
   1 <= before.size <= 3 and not before.starts_with("0") and not before.has('.') and after.size == 3
@@ -61,12 +51,19 @@ table most_digits_of_thousands(unit: Unit) -> Int {
   :bar or :mpa or :ppm => 0
 }
 
+// Whether the digits are like those of "1.200 ppb", which a European lab would write for 1200.
+pub fn has_unclear_point(digits: Str, unit: Unit) -> Bool {
+  digits.cut('.') is (whole, some(fraction))
+    and could_mark_thousands(whole, fraction)
+    and whole.size <= most_digits_of_thousands(unit)
+}
+
 // Returns the digits with no commas, and with a point as their decimal mark.
 fn without_commas(digits: Str, unit: Unit) -> Text {
   (whole, some(rest)) = digits.cut(',') else return digits
-  if rest.has(',') { fail AmountError.not_a_number }
+  if rest.has(',') { fail Refusal.not_a_number }
   if not could_mark_thousands(whole, rest.cut('.').0) { return "{whole}.{rest}" }
-  if not unit.runs_to_thousands { fail AmountError.unclear_comma }
+  if not unit.runs_to_thousands { fail Refusal.unclear_comma }
   whole + rest
 }
 
@@ -77,10 +74,10 @@ type Fraction = Decimal(9)
 
 fn read_billionths(digits: Str, unit: Unit) -> Billionths {
   plain = without_commas(digits, unit)
-  if plain.count(".") > 1 { fail AmountError.not_a_number }
+  if plain.count(".") > 1 { fail Refusal.not_a_number }
   (before_point, after_point) = plain.cut('.')
-  whole = "0{before_point}".to_int() else fail AmountError.does_not_fit
-  fraction = Fraction.read("0.{after_point else ""}") else fail AmountError.does_not_fit
+  whole = "0{before_point}".to_int() else fail Refusal.does_not_fit
+  fraction = Fraction.read("0.{after_point else ""}") else fail Refusal.does_not_fit
   i128(whole) * 1_000_000_000 + fraction.units
 }
 
@@ -109,57 +106,14 @@ fn convert(written: Billionths, unit: Unit, wanted: Unit) -> Amount {
     every amount: Amount { not is_same_quantity(written, unit, amount, wanted) }
   }
 
-  if unit.family != wanted.family { fail AmountError.other_family }
+  if unit.family != wanted.family { fail Refusal.other_family }
   in_base_units = written * unit.size
   millionth = 1_000 * wanted.size
-  if in_base_units % millionth != 0 { fail AmountError.does_not_fit }
-  Number.units(Int.of(in_base_units / millionth) else fail AmountError.does_not_fit)
+  if in_base_units % millionth != 0 { fail Refusal.does_not_fit }
+  Number.units(Int.of(in_base_units / millionth) else fail Refusal.does_not_fit)
 }
 
-pub data Reading {
-  level: Level,
-  unit: Unit,  // the one that it was converted from
-  is_unit_assumed: Bool = false,
-  has_unclear_point: Bool = false,  // as in "1.200 ppb", which a European lab would write for 1200
-}
-
-const number_characters = ascii_set("0123456789.,")
-
-// Reads a text such as "12.5 mg/L", and converts it to `wanted`. `label_unit` is what was in
-// brackets after its label. If neither names a unit, it's taken to be in `wanted` already.
-pub fn read_amount(text: Str, label_unit: Str, wanted: Unit) -> Reading {
-  trimmed = unicode.trim(text)
-  digits_end = trimmed.skip(0, number_characters)
-  digits = trimmed[..digits_end]
-  if not digits.bytes.any(byte => byte.is_digit()) { fail AmountError.not_a_number }
-
-  own_unit = read_unit(unicode.trim(trimmed[digits_end..]))
-  labeled_unit = read_unit(label_unit)
-  if own_unit is some(own) and labeled_unit is some(labeled) and own != labeled {
-    fail AmountError.two_units
-  }
-
-  stated_unit = own_unit else labeled_unit
-  unit = stated_unit else wanted
-  amount = convert(read_billionths(digits, unit), unit, wanted)
-  has_unclear_point = digits.cut('.') is (whole, some(fraction))
-    and could_mark_thousands(whole, fraction)
-    and whole.size <= most_digits_of_thousands(unit)
-  Reading { level: Level { amount }, unit, is_unit_assumed: stated_unit is none, has_unclear_point }
-}
-
-// Like `read_amount`, but the text may also be a bound, such as "<0.5 mg/L" or "> 200".
-pub fn read_level(text: Str, label_unit: Str, wanted: Unit) -> Reading {
-  trimmed = unicode.trim(text)
-  sign: Sign = match trimmed.get(0) {
-    some('<') => :below
-    some('>') => :above
-    else => return read_amount(trimmed, label_unit, wanted)
-  }
-
-  number = unicode.trim(trimmed[1..])
-  is_zero = not number[..number.skip(0, number_characters)].bytes.any(byte => byte is '1'..='9')
-  if sign == :below and is_zero { fail AmountError.not_a_number }
-  reading = read_amount(number, label_unit, wanted)
-  Reading { ..reading, level: Level { amount: reading.level.amount, sign } }
+// Reads digits that are in `unit`, with any commas and points, and converts them to `wanted`.
+pub fn read_digits(digits: Str, unit: Unit, wanted: Unit) -> Amount {
+  convert(read_billionths(digits, unit), unit, wanted)
 }

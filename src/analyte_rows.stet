@@ -54,20 +54,14 @@ fn AnalyteColumns.read(self, header: Header, cells: [Text], vocabulary: Vocabula
   some(field) = label.field() else return AnalyteRow { id }
   if field == :id { return AnalyteRow { id } }
 
+  // The unit cell is read as if it were beside the number.
   unit = if @unit is some(column) { cells[column][..] } else { "" }
   result = "{unicode.trim(cells[@result])} {unicode.trim(unit)}"
   is_struck = cells[@analyte].contains(stroke) or result.contains(stroke)
-  var readings: List<Value> = [
-    Value {
-      field,
-      text: as_on_a_line(result),
-      label,
-      is_struck,
-      unit_cells: if field == :silica { header.unit_cells(cells) } else { [] },
-      result_unit: header.labels[@result].qualifier,
-    },
-  ]
+  var reading = Value { field, text: as_on_a_line(result), label, is_struck }
+  reading.add_hints(header.unit_hints(cells))
 
+  var readings: List<Value> = [reading]
   if field == :silica and @pressure is some(column) {
     pressure = cell_value(:pressure, header.labels[column], cells[column])
     if not pressure.text.is_empty() { readings.push(pressure) }

@@ -3,9 +3,11 @@ part analyte_rows
 
 import csv
 import unicode
-import ./amounts { AmountError, Reading, Unit }
+import ./amounts { Unit }
 import ./labels { Field, Label, LabelKey, Meaning, Vocabulary }
 import ./limits_file { Units }
+import ./readings { Reading, UnitHints }
+import ./refusals { Refusal }
 import ./results { Extracted, Item, Readable, Unreadable }
 import ./review { Sample }
 import ./spellings { NamedUnit }
@@ -17,8 +19,12 @@ data Value {
   text: Text,
   label: Label,
   is_struck: Bool = false,
-  unit_cells: List<Text> = [],  // for silica, what its row has in the table's unit columns
-  result_unit: Text = "",       // the unit in a heading above it such as "Result (ppb)"
+  hints: UnitHints = UnitHints {},
+}
+
+// Every layout passes on its hints here. They only count for silica.
+fn Value.add_hints(edit self, take hints: UnitHints) {
+  if @field == :silica { @hints = hints }
 }
 
 fn only_value(values: [Value], field: Field) -> Value {
@@ -46,9 +52,8 @@ fn read_id(values: [Value]) -> Text {
 // The table's units, and all those that the message names.
 pub data UnitContext { wanted: Units, named: Set<NamedUnit> }
 
-// A bare number is only taken to be in the table's unit if the message names no rival to it, as it
-// might in its subject, a column of units or a footnote.
 fn read_field(values: [Value], field: Field, wanted: Unit, named: Set<NamedUnit>) -> Reading {
+  // A bare number is only taken to be in the table's unit if the message names no rival to it.
   claim if succeeds and result.is_unit_assumed {
     every unit in named {
       if unit.is_pressure == wanted.family.is_pressure { unit.symbol == wanted.symbol }
@@ -58,7 +63,7 @@ fn read_field(values: [Value], field: Field, wanted: Unit, named: Set<NamedUnit>
   // Silica is never read in one unit if a Result heading or a unit cell names another.
   claim if succeeds and field == :silica {
     every value in values.filter(value => value.field == :silica) {
-      every text in [value.result_unit] + value.unit_cells {
+      every text in [value.hints.result_heading] + value.hints.unit_cells {
         every unit in spellings.units_named_in(text) {
           unit.is_pressure or unit.symbol == result.unit.symbol
         }
@@ -71,64 +76,38 @@ fn read_field(values: [Value], field: Field, wanted: Unit, named: Set<NamedUnit>
 
   value = only_value(values, field)
   reading = (if field == :silica {
-    amounts.read_level(value.text, value.label.qualifier, wanted)
+    readings.read_level(value.text, value.label.qualifier, wanted)
   } else {
-    amounts.read_amount(value.text, value.label.qualifier, wanted)
+    readings.read_amount(value.text, value.label.qualifier, wanted)
   }) catch e {
-    fail value.unreadable(e.message)
+    fail value.refused(e)
   }
 
-  if reading.is_unit_assumed {
-    if value.unit_cells.first_where(cell => is_unknown_unit(cell)) is some(cell) {
-      fail value.followed_by(cell).unreadable(AmountError.unknown_unit.message)
-    }
-
-    for unit in named {
-      if unit.symbol != wanted.symbol and unit.is_pressure == wanted.family.is_pressure {
-        fail value.unreadable("has no unit, and may be in {unit.symbol}")
-      }
-    }
-  }
-
-  if field == :silica and value.rival_to(reading.unit) is some(rival) {
-    fail value.shown_with(rival).unreadable(AmountError.two_units.message)
-  }
-
-  if reading.has_unclear_point {
-    fail value.unreadable("has a point that could mark thousands or decimals")
-  }
-
+  reading.check(value.hints, named) catch e { fail value.refused(e) }
   reading
 }
 
-// No list of spellings is complete, so any word in a unit column may be a unit.
-fn is_unknown_unit(cell: Str) -> Bool {
-  cell.char_list().any(character => unicode.is_letter(character))
-    and spellings.units_named_in(cell).is_empty()
-}
-
-// Returns what a Result heading or a unit cell says, if that names another unit of silica.
-fn Value.rival_to(self, unit: Unit) -> Text? {
-  ([@result_unit] + @unit_cells).first_where(text => {
-    spellings.units_named_in(text)
-      .any(named => not named.is_pressure and named.symbol != unit.symbol)
-  })
-}
-
-// A reason has room for one unit after the number, and one in the label's brackets.
-fn Value.shown_with(self, rival: Str) -> Value {
-  if spellings.units_named_in(@text).is_empty() { return @followed_by(rival) }
-  Value { ..self, label: Label { ..@label, qualifier: rival } }
-}
-
-// With one analyte to a row, the text already ends with its unit cell.
-fn Value.followed_by(self, unit: Str) -> Value {
-  Value { ..self, text: "{@text.trim_suffix(" {unit}")} {unit}" }
-}
-
 fn Value.unreadable(self, complaint: Str) -> Unreadable {
-  label_unit = if @label.qualifier.is_empty() { "" } else { " ({excerpt(@label.qualifier)})" }
-  Unreadable { reason: "the {@field.title}{label_unit} \"{excerpt(@text)}\" {complaint}" }
+  Unreadable { reason: "{quoted(@field, @label.qualifier, @text)} {complaint}" }
+}
+
+// A hint that's at fault is shown after the number, unless it's there already. If the number has a
+// unit of its own there, the hint goes in the label's brackets.
+fn Value.refused(self, refusal: Refusal) -> Unreadable {
+  shown = match refusal {
+    :rival_hint(hint) if not spellings.units_named_in(@text).is_empty() =>
+      quoted(@field, hint, @text)
+    :rival_hint(hint) | :unknown_unit_cell(hint) if not @text.ends_with(" {hint}") =>
+      quoted(@field, @label.qualifier, "{@text} {hint}")
+    else => quoted(@field, @label.qualifier, @text)
+  }
+
+  Unreadable { reason: "{shown} {refusal.complaint()}" }
+}
+
+fn quoted(field: Field, qualifier: Str, text: Str) -> Text {
+  brackets = if qualifier.is_empty() { "" } else { " ({excerpt(qualifier)})" }
+  "the {field.title}{brackets} \"{excerpt(text)}\""
 }
 
 // Returns the sample that the values describe, or else why they can't be read.
@@ -329,20 +308,23 @@ fn Header.values(self, cells: [Text]) -> List<Value> {
 
   // A row with a second silica column is refused anyway.
   if edit values.first_where(value => value.field == :silica) is some(silica) {
-    silica.unit_cells = @unit_cells(cells)
+    silica.add_hints(@unit_hints(cells))
   }
 
   values
 }
 
-// Returns what a row has in the table's unit columns.
-fn Header.unit_cells(self, cells: [Text]) -> List<Text> {
-  var found = List<Text>()
+// A Result heading only counts if the results are below it, and not in a silica column.
+fn Header.unit_hints(self, cells: [Text]) -> UnitHints {
+  var hints = UnitHints {}
+  if @analyte_columns is some(columns) { hints.result_heading = @labels[columns.result].qualifier }
   for column, cell in cells {
-    if @labels.get(column)?.meaning() == :unit { found.push(unicode.trim(without_strokes(cell))) }
+    if @labels.get(column)?.meaning() == :unit {
+      hints.unit_cells.push(unicode.trim(without_strokes(cell)))
+    }
   }
 
-  found
+  hints
 }
 
 // A row is a header if it names more than one field. One that lacks the third still counts, so
@@ -508,7 +490,7 @@ fn starts_uuencoded_file(line: Str) -> Bool {
 
 // Labels that run down a table's first column may have a heading such as "Result (ppb)" above their
 // values.
-data Line { text: Text, result_unit: Text }
+data Line { text: Text, hints: UnitHints }
 
 // Returns the unit in that heading, or "" if it has none. Returns none for any other row.
 fn Row.result_unit(self, vocabulary: Vocabulary) -> Text? {
@@ -528,7 +510,8 @@ fn read_lines(lines: [Line], units: UnitContext, vocabulary: Vocabulary) -> Extr
     if is_header_line(unstruck, vocabulary) {
       extracted.add_problem("a table in plain text can't be read", :unnamed)
     } else if labeled_value(line.text, vocabulary) is some(value) {
-      values.push(Value { ..value, result_unit: line.result_unit })
+      values.push(value)
+      values[values.size - 1].add_hints(line.hints)
     } else {
       strays.extend(stray_labels(unstruck, vocabulary))
     }
@@ -621,8 +604,8 @@ pub fn Document.reports(self, message: UnitContext, vocabulary: Vocabulary) -> E
       }
     } else {
       if row.result_unit(vocabulary) is some(unit) { result_units[row.table_number] = unit }
-      result_unit = result_units.get(row.table_number) else ""
-      for text in take as_lines(row.cells, vocabulary) { lines.push(Line { text, result_unit }) }
+      hints = UnitHints { result_heading: result_units.get(row.table_number) else "" }
+      for text in take as_lines(row.cells, vocabulary) { lines.push(Line { text, hints }) }
       continue
     }
 

@@ -3,6 +3,7 @@ import csv
 import ./amounts { Amount, Unit }
 import ./labels { Label }
 import ./limits { Point, Table }
+import ./readings
 import ./spellings
 
 // The units of the table, to which every reading is converted.
@@ -91,8 +92,10 @@ fn find_column(headings: [Label], is_pressure: Bool) -> Column {
 
 fn read_cell(reader: csv.Reader, column: Column) -> Amount {
   cell = reader.row[column.position]
-  reading = amounts.read_amount(cell, column.unit.symbol, column.unit) catch e {
-    fail InvalidTable { message: "line {reader.line}: the {column.title} \"{cell}\" {e.message}" }
+  reading = readings.read_amount(cell, column.unit.symbol, column.unit) catch e {
+    fail InvalidTable {
+      message: "line {reader.line}: the {column.title} \"{cell}\" {e.complaint()}",
+    }
   }
 
   reading.level.amount

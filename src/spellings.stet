@@ -1,6 +1,7 @@
 // How units are spelled. A unit beside a number or in its label is read, and the number is
 // converted from it. A unit anywhere else is only noticed, so that a reading can be doubted.
-import ./amounts { AmountError, Unit }
+import ./amounts { Unit }
+import ./refusals { Refusal }
 
 type Spelling =
   | readable(Unit)              // it's read beside a number, and noticed anywhere
@@ -39,7 +40,7 @@ pub fn read_unit(text: Str) -> Unit? {
   squeezed = text.lower_ascii().words().list().join("").replace("(g)", "g")
   spelling = squeezed.trim_suffix("assio2").trim_suffix("sio2")
   if spelling.is_empty() { return none }
-  some(:readable(unit)) = known_spelling(spelling) else fail AmountError.unknown_unit
+  some(:readable(unit)) = known_spelling(spelling) else fail Refusal.unknown_unit
   unit
 }
 
@@ -47,6 +48,7 @@ pub data NamedUnit { symbol: Text, is_pressure: Bool }
 
 // Notices the units that a text names anywhere, as "All results are in ppb" does.
 pub fn units_named_in(text: Str) -> List<NamedUnit> {
+  if text.is_empty() { return [] }
   words = words_and_slashes(text)
   var named = words.filter_map(word => unit_named(word))
   for at in 0..words.size {

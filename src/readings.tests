@@ -1,3 +1,4 @@
+import ./amounts { Amount, Number, show, show_level }
 import ./spellings { readable_spellings }
 
 fn converted(text: Str, wanted: Unit) -> Amount { read_amount(text, "", wanted).level.amount }

@@ -1,5 +1,6 @@
 import ./amounts { Amount, Level }
 import ./helpers { described, from_csv, from_html, from_table, from_text, html_table, rows_of }
+import ./review { Sample }
 
 fn in_csv(rows: Str) -> List<Text> { described(from_table(rows_of(rows), ",")) }
 

@@ -1,9 +1,12 @@
-import ./amounts { Amount, Level, Sign }
+import ./amounts { Amount, Level, Sign, Unit }
 import ./helpers {
   from_cells, from_csv, from_table, from_text, html_table, just_problem, just_samples, reports_in,
   rows_of, sample, text_problems,
 }
 import ./html_rows
+import ./limits_file { Units }
+import ./results { Readable, Unreadable }
+import ./review { Sample }
 
 test "reports are found among other lines" {
   text = """

@@ -2,7 +2,7 @@
 import zone
 import extra/mbox
 import extra/mime { Part }
-import ./extract { Document, UnitContext }
+import ./extract { Document }
 import ./flowed
 import ./html_rows
 import ./labels { Vocabulary }
@@ -11,6 +11,7 @@ import ./results { Extracted }
 import ./review { Report }
 import ./spellings { NamedUnit }
 import ./texts
+import ./values { UnitContext }
 import ./versions
 
 // `message` is a position in the mailbox, from 0.

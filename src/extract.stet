@@ -7,14 +7,14 @@ import ./labels { Field, Label, LabelKey, Meaning, Vocabulary }
 import ./readings { UnitHints }
 import ./results { Extracted, Item, Unreadable }
 import ./spellings { NamedUnit }
-import ./texts { excerpt, plain_text, stroke, without_strokes }
-import ./values { UnitContext, Value, cell_value, is_sign, lone_sign_problem, read_id, read_report }
-
-const quote_and_bullet_marks = ascii_set("> \t-*")
-
-fn without_marks(line: Str) -> Str {
-  line[line.skip(0, quote_and_bullet_marks)..].trim_prefix("\u{2022}").trim()
+import ./strays {
+  is_header_line, starts_uuencoded_file, stray_labels, unknown_layout, unknown_layout_in_cell,
 }
+import ./texts {
+  column_breaks, excerpt, plain_text, quote_and_bullet_marks, stroke, without_marks,
+  without_strokes,
+}
+import ./values { UnitContext, Value, cell_value, is_sign, lone_sign_problem, read_id, read_report }
 
 // Removes the pairs of stars that stand for bold type. A star on its own is part of the text, and
 // so is one between two digits.
@@ -283,63 +283,6 @@ fn as_lines(cells: [Text], vocabulary: Vocabulary) -> List<Text> {
 // Whether two cells may be the halves of one reading, as a CSV file makes of "Silica: 40,5".
 fn is_cut_reading(cell: Str, next: Str, vocabulary: Vocabulary) -> Bool {
   joins_digits(cell, next) and labeled_value(cell, vocabulary) is some(value) and value.field != :id
-}
-
-const column_breaks = ascii_set(",;|\t")
-
-// Whether a line of text looks like the header of a table that was pasted or drawn there.
-fn is_header_line(line: Str, vocabulary: Vocabulary) -> Bool {
-  vocabulary.wordings(without_marks(line)).any(wording => {
-    cells = wording.replace("  ", "\t").split_in(column_breaks)
-    Set.of(cells.filter_map(cell => vocabulary.read(cell).field())).size == Field.all.size
-  })
-}
-
-const marks_in_labels = ascii_set(" _-.*/([")
-
-// Returns the fields whose labels stand alone in a line, between gaps, marks or numbers.
-fn stray_labels(line: Str, vocabulary: Vocabulary) -> List<Field> {
-  var separated = ""
-  for character in vocabulary.wordings(line).join("\t").replace("  ", "\t").chars {
-    is_in_label = unicode.is_letter(character)
-      or character.is_digit()
-      or u8.of(Int(character)) is some(byte) and marks_in_labels.has(byte)
-    separated.push_char(if is_in_label { character } else { '\t' })
-  }
-
-  separated.split('\t').list().flat_map(cell => {
-    cell.words().list().split_where(word => is_mark_or_number(word)).filter_map(words => {
-      vocabulary.read(words.join(" ").trim_chars(marks_in_labels)).field()
-    })
-  })
-}
-
-fn is_mark_or_number(word: Str) -> Bool {
-  word.trim_start_chars(marks_in_labels).get(0) is none | some('0'..='9')
-}
-
-// One stray label is likely to be a heading, but two suggest a report in some other layout.
-fn unknown_layout(strays: Set<Field>) -> Item? {
-  if strays.size < 2 { return none }
-  Item.of_problem("there may be a report in a layout that can't be read", :unnamed)
-}
-
-// A table's cell, as in a column of notes, may have a whole report in it.
-fn unknown_layout_in_cell(cell: Str, vocabulary: Vocabulary) -> Item? {
-  if not vocabulary.may_have_label(cell) or vocabulary.read(cell).is_label_and_no_more() {
-    return none
-  }
-
-  unknown_layout(Set.of(stray_labels(without_strokes(cell), vocabulary)))
-}
-
-// The mail library takes such files out of a plain body, but leaves them in any other text.
-fn starts_uuencoded_file(line: Str) -> Bool {
-  content = without_marks(line)
-  content.starts_with("begin")
-    and content.words().list() is ["begin" | "begin-base64", mode, _, ..]
-    and mode.size >= 3
-    and mode.parse_digits(8) is not none
 }
 
 // Labels that run down a table's first column may have a heading such as "Result (ppb)" above their

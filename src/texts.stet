@@ -16,3 +16,11 @@ pub fn excerpt(text: Str) -> Text {
 pub fn plain_text(text: Str) -> Text {
   text.replace("\u{a0}", " ").replace("\u{2082}", "2").replace("\r\n", "\n").replace("\r", "\n")
 }
+
+pub const column_breaks = ascii_set(",;|\t")
+
+pub const quote_and_bullet_marks = ascii_set("> \t-*")
+
+pub fn without_marks(line: Str) -> Str {
+  line[line.skip(0, quote_and_bullet_marks)..].trim_prefix("\u{2022}").trim()
+}

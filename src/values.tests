@@ -2,6 +2,7 @@ import ./amounts { Sign }
 import ./helpers {
   from_cells, from_csv, from_table, from_text, just_problem, rows_of, sample, text_problems,
 }
+import ./results { Extracted }
 
 // Bare numbers
 
@@ -150,7 +151,7 @@ test "only units of silica in its own row or table can disagree with a silica re
 const unclear_point = "has a point that could mark thousands or decimals"
 
 // Reads a report whose silica has its unit beside it, in its label or nowhere.
-fn read_silica(number: Str, unit: Str, wanted: Unit) -> results.Extracted {
+fn read_silica(number: Str, unit: Str, wanted: Unit) -> Extracted {
   table_units = Units { pressure: :psi, silica: wanted }
   (label, value) = if unit.is_empty() {
     ("Silica", number)
@@ -206,7 +207,7 @@ test "a point is doubted only where it could mark thousands of ppb" {
 }
 
 // Reads a report whose pressure has its unit beside it, in its label, in a unit cell or nowhere.
-fn read_pressure(number: Str, unit: Unit, wanted: Unit) -> results.Extracted {
+fn read_pressure(number: Str, unit: Unit, wanted: Unit) -> Extracted {
   var layouts: List<Text> = [
     "Sample: A\nPressure: {number} {unit.symbol}\nSilica: 3",
     "Sample;Pressure ({unit.symbol});Silica\nA;{number};3",

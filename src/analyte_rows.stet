@@ -70,11 +70,6 @@ fn AnalyteColumns.read(self, header: Header, cells: [Text], vocabulary: Vocabula
   AnalyteRow { id, readings, has_lone_sign: cells.any(cell => is_sign(cell)) }
 }
 
-// Leaves out the stars that would be bold type or a footnote's, if this followed a label.
-fn as_on_a_line(result: Str) -> Text {
-  without_footnote(without_bold(": {without_strokes(result)}".trim()).trim_prefix(":"))
-}
-
 // The rows of one report. `found_before` is all else that came between the first of them and the
 // first row of the last such report, which has to wait to keep the document's order.
 data Group { found_before: Extracted, first: AnalyteRow, others: List<AnalyteRow> = [] }

@@ -1,11 +1,12 @@
 // Helpers for the tests that read one document, such as a text, a page or a CSV file.
 import ./amounts { Amount, Level, Sign }
-import ./extract { Document, Row }
+import ./extract { Document }
 import ./html_rows
 import ./labels { Vocabulary }
 import ./limits_file { Units }
 import ./results { Extracted, Readable, Unreadable }
 import ./review { Sample }
+import ./rows { Row }
 import ./values { UnitContext }
 
 const in_ppm = Units { pressure: :psi, silica: :ppm }

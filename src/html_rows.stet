@@ -1,6 +1,6 @@
 // Reduces an HTML page to rows of text. What's outside any table is a row with one cell.
 import html
-import ./extract { Row }
+import ./rows { Row }
 import ./texts
 
 type Role = table | row | cell | block | styling | unseen | other

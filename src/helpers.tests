@@ -2,7 +2,7 @@
 import ./amounts { Amount, Level, Sign }
 import ./extract { Document }
 import ./html_rows
-import ./labels { Vocabulary }
+import ./labels { Meaning, Vocabulary }
 import ./limits_file { Units }
 import ./results { Extracted, Readable, Unreadable }
 import ./review { Sample }
@@ -75,4 +75,11 @@ pub fn text_problems(text: Str) -> List<Text> {
   extracted = from_text(text)
   expect extracted.samples().is_empty()
   extracted.reasons()
+}
+
+// The names are added for the id, the pressure and the silica, in that order.
+pub fn vocabulary_of(names: [Str]) -> Vocabulary {
+  var vocabulary = Vocabulary.new()
+  for at, name in names { vocabulary.add(name, Meaning.all[at]) }
+  vocabulary
 }

@@ -9,6 +9,7 @@ import ./readings { UnitHints }
 import ./results { Extracted, Item, Unreadable }
 import ./rows { Row }
 import ./spellings { NamedUnit }
+import ./stray_quotes { hidden_rows }
 import ./strays { is_header_line, starts_uuencoded_file, unknown_layout_in_cell }
 import ./texts { column_breaks, excerpt, plain_text, stroke, without_marks, without_strokes }
 import ./values { UnitContext, Value, cell_value, is_sign, lone_sign_problem, read_id, read_report }
@@ -25,15 +26,9 @@ fn Header.lines_up_with(self, row: Row) -> Bool {
   row.cells.size == @labels.size and row.spans == @row.spans
 }
 
-const hidden_rows = "a quoted cell may hide other rows"
-
-// A stray pair of quotes makes one cell of all that's between them. If the row still lines up, that
-// cell has a line break and a whole row's separators, which a real note seldom does.
 fn Header.cell_hiding_rows(self, row: Row) -> Size? {
   separator = try row.separator
-  row.cells.find_where(cell => {
-    cell.has('\n') and cell.bytes.count(byte => byte == separator) >= @labels.size - 1
-  })
+  row.cells.find_where(cell => stray_quotes.may_hide_reports(cell, separator, @labels.size))
 }
 
 // Returns what a row's cells, or its first few, say for each field.

@@ -5,6 +5,7 @@ import ./labels { Label }
 import ./limits { Point, Table }
 import ./readings
 import ./spellings
+import ./stray_quotes
 
 // The units of the table, to which every reading is converted.
 pub data Units { pressure: Unit, silica: Unit }
@@ -20,17 +21,14 @@ pub fn parse(text: Str) -> LimitsFile {
   parse_rows(text) catch csv.ParseError(e) { fail InvalidTable { message: "{e}" } }
 }
 
-const line_breaks = ascii_set("\r\n")
-
-// A stray pair of quotes, such as two ditto marks, makes one cell of the rows between them. Returns
-// the line where the first such cell begins.
+// Returns the line where the first cell that may hide rows begins.
 fn line_hiding_rows(text: Str, separator: csv.Separator) -> Int? {
   var reader = csv.reader(text, separator)
 
   // Malformed CSV is reported in its turn, when the rows are read.
   while (reader.next() catch _ { false }) {
     for column, cell in reader.row {
-      if cell.has(separator) and cell.find_in(line_breaks) is not none {
+      if stray_quotes.may_hide_limits(cell, separator) {
         return reader.line + reader.row[..column].sum(earlier => earlier.count("\n"))
       }
     }
@@ -42,7 +40,7 @@ fn line_hiding_rows(text: Str, separator: csv.Separator) -> Int? {
 fn parse_rows(text: Str) -> LimitsFile {
   separator = csv.guess_separator(text)
   if line_hiding_rows(text, separator) is some(line) {
-    fail InvalidTable { message: "line {line}: a quoted cell may hide other rows" }
+    fail InvalidTable { message: "line {line}: {stray_quotes.hidden_rows}" }
   }
 
   var reader = csv.named_reader(text, separator)

@@ -1,68 +1,30 @@
 // Reads a table that has one analyte to a row, where a report is all the rows with one id.
 part of extract
 
-data AnalyteColumns { id: Size, analyte: Size, result: Size, unit: Size?, pressure: Size? }
-
-// Returns none unless these are the headings of such a table.
-fn analyte_columns(headings: [Label]) -> AnalyteColumns? {
-  analyte = try headings.find_where(heading => heading.meaning() == :analyte)
-  meanings = headings.map(heading => heading.meaning())
-  is_repeated = Meaning.all.any(meaning => meanings.count(other => other == meaning) > 1)
-  if is_repeated or meanings.has(:silica) { return none }
-  AnalyteColumns {
-    id: try meanings.find(:sample),
-    analyte,
-    result: try meanings.find(:result),
-    unit: meanings.find(:unit),
-    pressure: meanings.find(:pressure),
-  }
-}
-
-fn is_reading(label: Label) -> Bool { label.field() is some(:pressure | :silica) }
-
-// Whether a row below these columns is another table's header. Labels alone don't show that, since
-// an analyte is one, and an export may say "Sample" in a column for the kind of row.
-fn AnalyteColumns.ends_at(self, next: Header) -> Bool {
-  is_label = List.filled_by(next.labels.size, column => next.labels[column].field() is not none)
-  is_number = List.filled_by(next.labels.size, column => {
-    not is_label[column]
-      and next.row.cells[column].trim_start_chars(signs_and_spaces).get(0) is some('0'..='9')
-  })
-
-  has_reading = next.labels.get(@analyte) is some(label) and is_reading(label)
-  field_count = Set.of(next.labels.filter_map(label => label.field())).size
-  if field_count == Field.all.size or next.analyte_columns is not none {
-    return not (has_reading and is_number.get(@result) == true)
-  }
-
-  if is_number.has(true) { return false }
-  if is_label.get(@id) == true or is_label.get(@result) == true { return true }
-
-  // If any other header is taken for a row, what it has for an id is listed. This one has nothing.
-  field_count >= 2 and not has_reading and next.row.cells.get(@id)?.is_blank() != false
-}
-
-const signs_and_spaces = ascii_set("<> \t\n")
-
 // A row has no readings if it's about another analyte.
 data AnalyteRow { id: Value, readings: List<Value> = [], has_lone_sign: Bool = false }
 
 // The row has to line up with its header.
-fn AnalyteColumns.read(self, header: Header, cells: [Text], vocabulary: Vocabulary) -> AnalyteRow {
-  id = cell_value(:id, header.labels[@id], cells[@id])
-  label = vocabulary.read(without_strokes(cells[@analyte]))
+fn read_analyte_row(
+  header: Header,
+  columns: AnalyteColumns,
+  cells: [Text],
+  vocabulary: Vocabulary,
+) -> AnalyteRow {
+  id = cell_value(:id, header.labels[columns.id], cells[columns.id])
+  label = vocabulary.read(without_strokes(cells[columns.analyte]))
   some(field) = label.field() else return AnalyteRow { id }
   if field == :id { return AnalyteRow { id } }
 
   // The unit cell is read as if it were beside the number.
-  unit = if @unit is some(column) { cells[column][..] } else { "" }
-  result = "{unicode.trim(cells[@result])} {unicode.trim(unit)}"
-  is_struck = cells[@analyte].contains(stroke) or result.contains(stroke)
+  unit = if columns.unit is some(column) { cells[column][..] } else { "" }
+  result = "{unicode.trim(cells[columns.result])} {unicode.trim(unit)}"
+  is_struck = cells[columns.analyte].contains(stroke) or result.contains(stroke)
   var reading = Value { field, text: as_on_a_line(result), label, is_struck }
   reading.add_hints(header.unit_hints(cells))
 
   var readings: List<Value> = [reading]
-  if field == :silica and @pressure is some(column) {
+  if field == :silica and columns.pressure is some(column) {
     pressure = cell_value(:pressure, header.labels[column], cells[column])
     if not pressure.text.is_empty() { readings.push(pressure) }
   }

@@ -3,9 +3,9 @@ part analyte_rows
 
 import csv
 import unicode
+import ./headers { AnalyteColumns, Header, analyte_columns, as_header }
 import ./labeled_lines { Lines, as_on_a_line, labeled_value }
-import ./labels { Field, Label, Meaning, Vocabulary }
-import ./readings { UnitHints }
+import ./labels { Vocabulary }
 import ./results { Extracted, Item, Unreadable }
 import ./rows { Row }
 import ./spellings { NamedUnit }
@@ -14,113 +14,27 @@ import ./strays { is_header_line, starts_uuencoded_file, unknown_layout_in_cell 
 import ./texts { column_breaks, excerpt, plain_text, stroke, without_marks, without_strokes }
 import ./values { UnitContext, Value, cell_value, is_sign, lone_sign_problem, read_id, read_report }
 
-data Header {
-  row: Row,
-  position: Size,  // among the document's rows
-  labels: List<Label>,
-  analyte_columns: AnalyteColumns?,
-  has_rows: Bool = false,
-}
-
-fn Header.lines_up_with(self, row: Row) -> Bool {
-  row.cells.size == @labels.size and row.spans == @row.spans
-}
-
-fn Header.cell_hiding_rows(self, row: Row) -> Size? {
-  separator = try row.separator
-  row.cells.find_where(cell => stray_quotes.may_hide_reports(cell, separator, @labels.size))
-}
-
-// Returns what a row's cells, or its first few, say for each field.
-fn Header.values(self, cells: [Text]) -> List<Value> {
-  var values = List<Value>()
-  for column, cell in cells {
-    if @labels.get(column) is some(heading) and heading.field() is some(field) {
-      values.push(cell_value(field, heading, cell))
-    }
-  }
-
-  // A row with a second silica column is refused anyway.
-  if edit values.first_where(value => value.field == :silica) is some(silica) {
-    silica.add_hints(@unit_hints(cells))
-  }
-
-  values
-}
-
-// A Result heading only counts if the results are below it, and not in a silica column.
-fn Header.unit_hints(self, cells: [Text]) -> UnitHints {
-  var hints = UnitHints {}
-  if @analyte_columns is some(columns) { hints.result_heading = @labels[columns.result].qualifier }
-  for column, cell in cells {
-    if @labels.get(column)?.meaning() == :unit {
-      hints.unit_cells.push(unicode.trim(without_strokes(cell)))
-    }
-  }
-
-  hints
-}
-
-// A row is a header if it names more than one field. One that lacks the third still counts, so
-// that the rows below it are listed as incomplete and not passed over. Below another header, one
-// label is enough if it stands where a value should, in a row with no numbers.
-fn as_header(row: Row, position: Size, above: read Header?, vocabulary: Vocabulary) -> Header? {
-  if row.cells.size < 2 { return none }
-  headings = row.cells.map(cell => vocabulary.read(cell))
-  fields = Set.of(headings.filter_map(heading => heading.field()))
-  if fields.is_empty() { return none }
-
-  header = Header { row, position, analyte_columns: analyte_columns(headings), labels: headings }
-  if above?.analyte_columns is some(columns) {
-    return if columns.ends_at(header) { header } else { none }
-  }
-
-  var replaces_value = false
-  for column, label in above?.labels[..] else [] {
-    if label.field() is not none and header.labels.get(column)?.field() is not none {
-      replaces_value = not row.cells.any(cell => cell.trim().get(0) is some('0'..='9'))
-    }
-  }
-
-  if fields.size >= 2 or replaces_value or header.analyte_columns is not none {
-    header
-  } else {
-    none
-  }
-}
-
-// What looks like a header may be a whole report, as "Sample | A | Pressure | 600" is.
-fn Header.problem_at_end(self) -> Item? {
-  if @has_rows {
-    none
-  } else {
-    Item.of_problem("{@row.quoted()} has labels, but no rows below it")
-  }
-}
-
-fn Header.has_silica_column(self) -> Bool { @labels.any(label => label.field() == :silica) }
-
-fn Header.read_row(self, row: Row, units: UnitContext) -> Item {
+fn read_row(header: Header, row: Row, units: UnitContext) -> Item {
   // A row that may hide others never becomes a sample.
-  claim if @cell_hiding_rows(row) is not none { result is :unreadable(_) }
+  claim if header.cell_hiding_rows(row) is not none { result is :unreadable(_) }
 
   // Nor does one below a silica column that has a sign in a cell of its own.
-  claim if @has_silica_column() and row.cells.any(cell => is_sign(cell)) {
+  claim if header.has_silica_column() and row.cells.any(cell => is_sign(cell)) {
     result is :unreadable(_)
   }
 
-  lines_up = @lines_up_with(row)
-  if @cell_hiding_rows(row) is some(column) {
+  lines_up = header.lines_up_with(row)
+  if header.cell_hiding_rows(row) is some(column) {
     // If the row doesn't line up, only the cells before that one are below their own labels.
-    values = @values(if lines_up { row.cells[..] } else { row.cells[..column] })
+    values = header.values(if lines_up { row.cells[..] } else { row.cells[..column] })
     prefix = ("sample {excerpt(read_id(values))}: ") catch _ { "" }
     Item.of_problem(prefix + hidden_rows)
   } else if not lines_up {
     Item.of_problem("{row.quoted()} doesn't line up with its header")
-  } else if row.cells.any(cell => is_sign(cell)) and @has_silica_column() {
-    lone_sign_problem(@values(row.cells))
+  } else if row.cells.any(cell => is_sign(cell)) and header.has_silica_column() {
+    lone_sign_problem(header.values(row.cells))
   } else {
-    read_report(@values(row.cells), units)
+    read_report(header.values(row.cells), units)
   }
 }
 
@@ -200,9 +114,13 @@ pub fn Document.reports(self, message: UnitContext, vocabulary: Vocabulary) -> E
       if header.analyte_columns is some(columns)
           and header.lines_up_with(row)
           and header.cell_hiding_rows(row) is none {
-        groups.add(header.position, columns.read(header, row.cells, vocabulary), edit extracted)
+        groups.add(
+          header.position,
+          read_analyte_row(header, columns, row.cells, vocabulary),
+          edit extracted,
+        )
       } else {
-        extracted.add(header.read_row(row, units))
+        extracted.add(read_row(header, row, units))
       }
     } else {
       lines.add_row(row, vocabulary)

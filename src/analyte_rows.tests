@@ -1,4 +1,5 @@
 import ./amounts { Amount, Level }
+import ./extract { stands_alone }
 import ./helpers { described, from_csv, from_html, from_table, from_text, html_table, rows_of }
 import ./review { Sample }
 

@@ -1,42 +1,15 @@
 // Pulls samples out of one document, such as a message's text, and describes what it can't read.
-part analyte_rows
-
 import csv
-import unicode
-import ./headers { AnalyteColumns, Header, analyte_columns, as_header }
-import ./labeled_lines { Lines, as_on_a_line, labeled_value }
+import ./headers { analyte_columns }
+import ./labeled_lines { Lines, labeled_value }
 import ./labels { Vocabulary }
-import ./results { Extracted, Item, Unreadable }
+import ./results { Extracted, Unreadable }
 import ./rows { Row }
 import ./spellings { NamedUnit }
-import ./stray_quotes { hidden_rows }
-import ./strays { is_header_line, starts_uuencoded_file, unknown_layout_in_cell }
-import ./texts { column_breaks, excerpt, plain_text, stroke, without_marks, without_strokes }
-import ./values { UnitContext, Value, cell_value, is_sign, lone_sign_problem, read_id, read_report }
-
-fn read_row(header: Header, row: Row, units: UnitContext) -> Item {
-  // A row that may hide others never becomes a sample.
-  claim if header.cell_hiding_rows(row) is not none { result is :unreadable(_) }
-
-  // Nor does one below a silica column that has a sign in a cell of its own.
-  claim if header.has_silica_column() and row.cells.any(cell => is_sign(cell)) {
-    result is :unreadable(_)
-  }
-
-  lines_up = header.lines_up_with(row)
-  if header.cell_hiding_rows(row) is some(column) {
-    // If the row doesn't line up, only the cells before that one are below their own labels.
-    values = header.values(if lines_up { row.cells[..] } else { row.cells[..column] })
-    prefix = ("sample {excerpt(read_id(values))}: ") catch _ { "" }
-    Item.of_problem(prefix + hidden_rows)
-  } else if not lines_up {
-    Item.of_problem("{row.quoted()} doesn't line up with its header")
-  } else if row.cells.any(cell => is_sign(cell)) and header.has_silica_column() {
-    lone_sign_problem(header.values(row.cells))
-  } else {
-    read_report(header.values(row.cells), units)
-  }
-}
+import ./strays { is_header_line, starts_uuencoded_file }
+import ./tables { Tables }
+import ./texts { column_breaks, plain_text, without_marks, without_strokes }
+import ./values { UnitContext }
 
 // Whether a line of flowed mail is too plainly the start of something to go on from the line above.
 // Joining the start of a table or a file to other text would keep it from being listed.
@@ -91,51 +64,18 @@ pub fn Document.of_csv(text: Str) -> Document {
   Document.of_rows(rows.map(cells => Row { table_number: 0, cells, separator }))
 }
 
-// Each row below a header is one report, or one of its analytes. The other rows are searched for
-// labeled lines.
+// A row is a header, is below one, or else is searched for labeled lines. What the tables have
+// comes before what the lines have.
 pub fn Document.reports(self, message: UnitContext, vocabulary: Vocabulary) -> Extracted {
   // A reason gives the first rival, so the document's own units go before the message's.
   units = UnitContext { ..message, named: @named.union(message.named) }
-  var extracted = Extracted {}, headers = Map<Size, Header>(), lines = Lines.new()
-  var groups = Groups {}
+  var tables = Tables.new(), lines = Lines.new()
   for position, row in @rows {
     if row.is_blank() { continue }
-    if as_header(row, position, headers.get(row.table_number), vocabulary) is some(header) {
-      if headers.get(row.table_number) is some(previous) {
-        // A long table may repeat its header, even at its foot.
-        if previous.row == row { continue }
-        if previous.problem_at_end() is some(problem) { extracted.add(problem) }
-      }
-
-      if header.cell_hiding_rows(row) is not none { extracted.add_problem(hidden_rows) }
-      headers[row.table_number] = header
-    } else if edit headers.get(row.table_number) is some(header) {
-      header.has_rows = true
-      if header.analyte_columns is some(columns)
-          and header.lines_up_with(row)
-          and header.cell_hiding_rows(row) is none {
-        groups.add(
-          header.position,
-          read_analyte_row(header, columns, row.cells, vocabulary),
-          edit extracted,
-        )
-      } else {
-        extracted.add(read_row(header, row, units))
-      }
-    } else {
-      lines.add_row(row, vocabulary)
-      continue
-    }
-
-    for cell in row.cells {
-      if unknown_layout_in_cell(cell, vocabulary) is some(problem) { extracted.add(problem) }
-    }
+    if not tables.add_row(row, position, units, vocabulary) { lines.add_row(row, vocabulary) }
   }
 
-  for _, header in headers {
-    if header.problem_at_end() is some(problem) { extracted.add(problem) }
-  }
-
+  var extracted = tables.reports(units)
   extracted.append(lines.reports(units, vocabulary))
-  groups.finish(extracted, units)
+  extracted
 }

@@ -1,3 +1,4 @@
+import unicode
 import ./amounts { Amount, Level }
 import ./helpers {
   from_csv, from_table, from_text, just_problem, just_samples, reports_in, rows_of, sample,

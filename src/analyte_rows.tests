@@ -3,24 +3,12 @@ import ./extract { stands_alone }
 import ./helpers { described, from_csv, from_html, from_table, from_text, html_table, rows_of }
 import ./review { Sample }
 
-fn in_csv(rows: Str) -> List<Text> { described(from_table(rows_of(rows), ",")) }
+pub fn in_csv(rows: Str) -> List<Text> { described(from_table(rows_of(rows), ",")) }
 
-const plain_header = "Sample,Analyte,Result,Unit"
-const rows_of_a = "A,Pressure,600,psig / A,Silica,3,ppm"
+pub const plain_header = "Sample,Analyte,Result,Unit"
+pub const rows_of_a = "A,Pressure,600,psig / A,Silica,3,ppm"
 
-fn below_header(rows: Str) -> List<Text> { in_csv("{plain_header} / {rows}") }
-
-test "a header needs one of each column, and no silica" {
-  expect in_csv("{each(plain_header, "SAMPLE_ID,test:,Value,units")} / {rows_of_a}") == ["A 600 3"]
-  extra = each("Sample no", "Test", "Value", "Units")
-  found = in_csv("Lab,{plain_header},{extra} / x,A,Pressure,600,psig, / x,A,Silica,3,ppm,")
-  expect not found.is_empty() and not found.has("A 600 3")
-  expect in_csv("Sample,Test,Result,Pressure,Pressure / A,Silica,3,600,600")
-    == ["sample A: the pressure is given more than once"]
-  expect in_csv("Sample,Test,Result,Pressure,Silica / A,Silica,9,600,3") == ["A 600 3"]
-  expect in_csv(plain_header)
-    == [`the row "Sample | Analyte | Result | Unit" has labels, but no rows below it`]
-}
+pub fn below_header(rows: Str) -> List<Text> { in_csv("{plain_header} / {rows}") }
 
 test "Test, Result and Unit in a line or an id's cell don't change a report" {
   text = "Sample: A\nTest: routine\nResult: pass\nUnit: 2\nPressure: 600\nSilica: 3\nValue"
@@ -85,40 +73,6 @@ test "a row that doesn't line up or may hide others is listed in its place" {
 test "a unit in the result's heading is one that the message names" {
   expect in_csv("Sample,Test,Result (ppb) / A,Pressure (psig),600 / A,Silica,3")
     == [`sample A: the silica "3" has no unit, and may be in µg/L`]
-}
-
-test "labels in other cells don't make a row a header" {
-  header = "{plain_header},Kind,Suite"
-  rows = "A,Iron,ND,,~ / A,Sample,clear,,, / A,Pressure,600,psig,~ / A,pH,9,,~ / A,Silica,<3,ppm,~"
-  others = each("Sample,Silica", "Sample,Pressure", "Test,Result")
-  expect in_csv("{header} / {rows.replace("~", others)}") == ["A 600 <3"]
-  expect in_csv("{header} / B,Pressure,9,psig,, / B,Silica,ND,,Sample, / ,Silica,ND,,Sample,") == [
-    `sample B: the silica "ND" isn't a plain number of zero or more`,
-    "the sample id is missing",
-  ]
-  expect below_header(rows_of_a.replace("A,", "Sample,")) == ["Sample 600 3"]
-}
-
-test "a repeated header goes on with its table, and any other ends it" {
-  expect below_header("A,Pressure,600,psig / {plain_header} / A,Silica,3,ppm") == ["A 600 3"]
-  next = each(
-    "Sample,Pressure,Silica,pH / B,900,4,9",
-    "Date,pH,25C conductivity,Sample,Pressure,Silica / 4 Jan,9,300,B,900,4",
-    "Result,Pressure,Test,Sample / 4,900,Silica,B",
-  )
-  expect below_header("{rows_of_a} / {next}") == ["A 600 3", "B 900 4"]
-  expect in_csv("{next} / {plain_header} / {rows_of_a}") == ["B 900 4", "A 600 3"]
-}
-
-test "the rows below a header that's only partly known are listed" {
-  next = each(
-    "Sample,Analyte,Limit,Unit / A,Silica,50,ppm",
-    "Point,pH,Pressure,Silica / A,9,900,99",
-    ",pH,Silica,Note / A,9,99,",
-    "Point,pH,Iron,Silica / A,9,1,99",
-    ",Sample,Iron,Silica / ,A,1,99",
-  )
-  expect below_header("{rows_of_a} / {next}") is ["A 600 3", _, ..]
 }
 
 test "each table has its own reports, in the document's order" {

@@ -83,3 +83,6 @@ pub fn vocabulary_of(names: [Str]) -> Vocabulary {
   for at, name in names { vocabulary.add(name, Meaning.all[at]) }
   vocabulary
 }
+
+// A position in a table of four columns.
+pub type Column = Int where 0 <= it <= 3

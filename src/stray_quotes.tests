@@ -1,8 +1,6 @@
-import ./helpers { from_cells, from_csv, just_problem, sample }
-
 // These tests are of a lab's reports. Those of the table of limits are in limits_file.tests.
+import ./helpers { Column, from_cells, from_csv, just_problem, sample }
 
-type Column = Int where 0 <= it <= 3
 type LineNumber = Int where 0 <= it <= 4
 
 test "wherever a pair of stray quotes falls, each row is read as written or something is listed" (

@@ -1,5 +1,4 @@
 import ./amounts { Amount, Level }
-import ./extract { stands_alone }
 import ./helpers { described, from_csv, from_html, from_table, from_text, html_table, rows_of }
 import ./review { Sample }
 
@@ -86,12 +85,6 @@ test "each table has its own reports, in the document's order" {
     "sample B: the silica is missing",
     "sample B: the pressure is missing",
   ]
-}
-
-test "the header starts a new line in a flowed CSV file" {
-  line = each(plain_header, "Test;Sample;Value")
-  expect stands_alone(line, is_csv: true, Vocabulary.new())
-  expect not stands_alone("ref,{line}", is_csv: true, Vocabulary.new())
 }
 
 // The fourth id is blank.

@@ -1,4 +1,9 @@
 // Rejoins the lines that a sender wrapped in format=flowed mail (RFC 3676).
+import ./headers { analyte_columns }
+import ./labeled_lines { labeled_value }
+import ./labels { Vocabulary }
+import ./strays
+import ./texts { column_breaks, plain_text, without_marks, without_strokes }
 
 // `text` is what's left without the quote marks, and the one space that may be stuffed after them.
 data FlowedLine { quote_depth: Size, text: Str, is_signature_mark: Bool }
@@ -34,4 +39,29 @@ pub fn unwrap(text: Str, deletes_space: Bool, stands_alone: fn(Str) -> Bool) -> 
   }
 
   unwrapped
+}
+
+// Whether a line is too plainly the start of something to go on from the line above.
+// Joining the start of a table or a file to other text would keep it from being listed.
+pub fn stands_alone(source: Str, is_csv: Bool, vocabulary: Vocabulary) -> Bool {
+  line = plain_text(source)
+  if strays.starts_uuencoded_file(line) { return true }
+  if not vocabulary.may_have_label(without_strokes(line)) { return false }
+  if labeled_value(line, vocabulary) is some(value) and not value.text.is_empty() { return true }
+
+  // Joining only changes the first cell, so it does no harm unless that's a label.
+  cells = without_marks(line).split_in(column_breaks)
+  first = vocabulary.read(cells[0])
+  if is_csv
+      and first.meaning() is not none
+      and analyte_columns(cells.map(cell => vocabulary.read(cell))) is not none {
+    return true
+  }
+
+  if first.field() is none { return false }
+
+  // In a CSV file, two cells are a label and its value. More could be the rest of a row, as in
+  // "Drum " and "sample,600,3".
+  strays.is_header_line(line, vocabulary)
+    or is_csv and cells.count(cell => not cell.is_blank()) == 2
 }

@@ -1,6 +1,6 @@
 // Helpers for the tests that read one document, such as a text, a page or a CSV file.
 import ./amounts { Amount, Level, Sign }
-import ./extract { Document }
+import ./documents { Document }
 import ./html_rows
 import ./labels { Meaning, Vocabulary }
 import ./limits_file { Units }

@@ -2,7 +2,7 @@
 import zone
 import extra/mbox
 import extra/mime { Part }
-import ./extract { Document }
+import ./documents { Document }
 import ./flowed
 import ./html_rows
 import ./labels { Vocabulary }
@@ -258,7 +258,7 @@ fn unwrapped_text(part: Part, format: Format, vocabulary: Vocabulary) -> Text {
   flowed.unwrap(
     text,
     deletes_space,
-    line => extract.stands_alone(line, is_csv: format == :csv, vocabulary),
+    line => flowed.stands_alone(line, is_csv: format == :csv, vocabulary),
   )
 }
 

@@ -1,5 +1,5 @@
 import ./amounts { Amount }
-import ./extract { Document }
+import ./documents { Document }
 import ./helpers {
   from_csv, from_table, from_text, html_table, just_samples, reports_in, rows_of, sample,
   text_problems, vocabulary_of,

@@ -29,7 +29,7 @@ test "an unknown meaning and a broken quote name their line" {
 }
 
 test "the file needs its header, and nothing more" {
-  expect parse(each("", "Si,silica\n", "means,label\n", "label,means,note\n")) fails InvalidLabels {
+  expect parse(each("", "Si,silica\n", "means,label\n", "label,means,note\n")) fails InvalidFile {
     message: `line 1: the header has to be "label,means"`,
   }
 

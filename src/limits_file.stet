@@ -1,6 +1,7 @@
 // Reads the chemist's table of limits from CSV.
 import csv
 import ./amounts { Amount, Unit }
+import ./invalid_file { InvalidFile }
 import ./labels { Label }
 import ./limits { Point, Table }
 import ./readings
@@ -11,14 +12,13 @@ import ./stray_quotes
 pub data Units { pressure: Unit, silica: Unit }
 
 pub data LimitsFile { limits: Table, units: Units }
-pub data InvalidTable { message: Text }
 
 data Column { title: Text, position: Size, unit: Unit }
 
 const example_header = "pressure (psig),silica limit (mg/L)"
 
 pub fn parse(text: Str) -> LimitsFile {
-  parse_rows(text) catch csv.ParseError(e) { fail InvalidTable { message: "{e}" } }
+  parse_rows(text) catch csv.ParseError(e) { fail InvalidFile { message: "{e}" } }
 }
 
 // Returns the line where the first cell that may hide rows begins.
@@ -40,7 +40,7 @@ fn line_hiding_rows(text: Str, separator: csv.Separator) -> Int? {
 fn parse_rows(text: Str) -> LimitsFile {
   separator = csv.guess_separator(text)
   if line_hiding_rows(text, separator) is some(line) {
-    fail InvalidTable { message: "line {line}: {stray_quotes.hidden_rows}" }
+    fail InvalidFile.at_line(line, stray_quotes.hidden_rows)
   }
 
   var reader = csv.named_reader(text, separator)
@@ -60,7 +60,7 @@ fn parse_rows(text: Str) -> LimitsFile {
       :repeated_pressure(amount) => "the pressure {amounts.show(amount)} is listed twice"
     }
 
-    fail InvalidTable { message }
+    fail InvalidFile { message }
   }
 
   LimitsFile { limits, units: Units { pressure: pressure.unit, silica: silica.unit } }
@@ -83,7 +83,7 @@ fn find_column(headings: [Label], is_pressure: Bool) -> Column {
     }
   }
 
-  fail InvalidTable {
+  fail InvalidFile {
     message: "the header needs one {title} column with a known unit, as in \"{example_header}\"",
   }
 }
@@ -91,9 +91,7 @@ fn find_column(headings: [Label], is_pressure: Bool) -> Column {
 fn read_cell(reader: csv.Reader, column: Column) -> Amount {
   cell = reader.row[column.position]
   reading = readings.read_amount(cell, column.unit.symbol, column.unit) catch e {
-    fail InvalidTable {
-      message: "line {reader.line}: the {column.title} \"{cell}\" {e.complaint()}",
-    }
+    fail InvalidFile.at_line(reader.line, "the {column.title} \"{cell}\" {e.complaint()}")
   }
 
   reading.level.amount

@@ -7,6 +7,7 @@ import system
 import time
 import extra/mbox
 import ./inbox { Inbox }
+import ./invalid_file { InvalidFile }
 import ./labels { Vocabulary }
 import ./labels_file
 import ./limits_file { LimitsFile, Units }
@@ -30,15 +31,16 @@ Options is cli.Cli {
 
 data Failure { message: Text }
 
-fn read_limits(file: cli.File) -> LimitsFile {
+fn parse_file<T: Owned>(file: cli.File, parse: fn(Str) -> T fails InvalidFile) -> T {
   text = io.read_text(file.path()) catch e { fail Failure { message: "{e}" } }
-  limits_file.parse(text) catch e { fail Failure { message: "\"{file.text()}\": {e.message}" } }
+  parse(text) catch e { fail Failure { message: "\"{file.text()}\": {e.message}" } }
 }
+
+fn read_limits(file: cli.File) -> LimitsFile { parse_file(file, limits_file.parse) }
 
 fn read_vocabulary(labels_option: cli.File?) -> Vocabulary {
   file = labels_option else return Vocabulary.new()
-  text = io.read_text(file.path()) catch e { fail Failure { message: "{e}" } }
-  labels_file.parse(text) catch e { fail Failure { message: "\"{file.text()}\": {e.message}" } }
+  parse_file(file, labels_file.parse)
 }
 
 // Keeps one message in memory at a time.

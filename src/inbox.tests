@@ -15,6 +15,10 @@ fn multipart(kind: Str, parts: [Text]) -> Text {
   part("multipart/{kind}; boundary={kind}", "{body}--{kind}--\n")
 }
 
+fn plain_and_html(plain: Str, rich: Str) -> Text {
+  multipart("alternative", [part("text/plain", plain), part("text/html", "<pre>{rich}</pre>")])
+}
+
 fn received(message: [u8], received_at: Moment? = none) -> Inbox {
   var inbox = Inbox.new(Units { pressure: :psi, silica: :ppm })
   inbox.add(mbox.Message { bytes: concat([message, "\n"]), received_at })
@@ -27,12 +31,37 @@ fn contents(message: [u8]) -> List<Text> {
   inbox.reports.map(found => found.sample.id) + inbox.problems.map(problem => problem.reason)
 }
 
+// Messages and their dates
+
 test "a message keeps its date and its count of assumed units, even if it has no report" {
   (body, assumed_unit_count) = each(("Call me", 0), ("Sample: A\nPressure: 600\nSilica: 3", 1))
   inbox = received("Date: 4 Jan 2027 10:00 +0100\n\n{body}", received_at: Moment.epoch())
   expect inbox.messages
     == [Message { sent_at: time.parse("2027-01-04T09:00:00Z"), assumed_unit_count }]
 }
+
+test "a folder's own data is passed over only at the start of the mailbox" {
+  var inbox = Inbox.new(Units { pressure: :psi, silica: :ppm })
+  for header in ["X-IMAP: 1 2", "Subject: Results", "X-IMAP: 1 2"] {
+    inbox.add(mbox.Message { bytes: concat(["{header}\n\n", report("A")]) })
+  }
+
+  expect inbox.messages.size == 2 and inbox.reports.size == 2
+}
+
+fn sent_at(header: Str) -> Text {
+  inbox = received("{header}\n\n{report("A")}", received_at: time.parse("2027-01-06T00:00:00Z"))
+  time.format(inbox.reports[0].sent_at else panic("it has a date"))
+}
+
+test sent_at {
+  "Date: Tue, 5 Jan 2027 10:00:00 +0200" => "2027-01-05T08:00:00.000Z"
+  "Date: Tue, 5 Jan 2027 10:00:00"       => "2027-01-06T00:00:00.000Z"
+  "Date: soon"                           => "2027-01-06T00:00:00.000Z"
+  "Subject: no date"                     => "2027-01-06T00:00:00.000Z"
+}
+
+// Bodies and attachments
 
 test "a body is decoded" {
   expect contents(encoded_part("text/plain", "base64", codec.base64(report("A")))) == ["A"]
@@ -54,6 +83,15 @@ test "the body, attached text and forwarded mail are each read once" {
   expect contents(message) == ["A", "B", "C", "D"]
 }
 
+test "a CSV file is known by its name or its type" {
+  content_type = each("text/csv", "application/vnd.ms-excel; name=a.CSV", "text/plain; name=a.csv")
+  message = multipart("mixed", [
+    part("text/plain", "See the attachment."),
+    part(content_type, "\u{feff}Sample,Pressure,Silica\nA,600,3\n"),
+  ])
+  expect contents(message) == ["A"]
+}
+
 test "whatever might hide a report is listed" {
   expect contents("Subject: Lunch\n\nAt noon?\n") == ["no report was found"]
   message = multipart("mixed", [
@@ -72,71 +110,6 @@ test "whatever might hide a report is listed" {
   ]
 }
 
-test "damage is listed" {
-  damaged = encoded_part("text/plain", "base64", "{codec.base64(report("A"))}!?x")
-  expect contents(damaged) == ["a part's Base64, quoted-printable or uuencode is damaged"]
-  cut_short = multipart("mixed", [part("text/plain", report("A"))]).trim_suffix("--mixed--\n")
-  expect contents(cut_short) is ["A", reason] and reason.starts_with("the message is malformed")
-}
-
-fn sent_at(header: Str) -> Text {
-  inbox = received("{header}\n\n{report("A")}", received_at: time.parse("2027-01-06T00:00:00Z"))
-  time.format(inbox.reports[0].sent_at else panic("it has a date"))
-}
-
-test sent_at {
-  "Date: Tue, 5 Jan 2027 10:00:00 +0200" => "2027-01-05T08:00:00.000Z"
-  "Date: Tue, 5 Jan 2027 10:00:00"       => "2027-01-06T00:00:00.000Z"
-  "Date: soon"                           => "2027-01-06T00:00:00.000Z"
-  "Subject: no date"                     => "2027-01-06T00:00:00.000Z"
-}
-
-test "a CSV file is known by its name or its type" {
-  content_type = each("text/csv", "application/vnd.ms-excel; name=a.CSV", "text/plain; name=a.csv")
-  message = multipart("mixed", [
-    part("text/plain", "See the attachment."),
-    part(content_type, "\u{feff}Sample,Pressure,Silica\nA,600,3\n"),
-  ])
-  expect contents(message) == ["A"]
-}
-
-test "a report is counted once, whichever versions of the body have it" {
-  plain = part("text/plain", each(report("A"), "Please view this as HTML.", "Sample: A\n600 12"))
-  rich = part("text/html", report("A").replace("\n", "<br>"))
-  expect contents(multipart("alternative", [plain, rich])) == ["A"]
-  expect contents(rich) == ["A"]
-}
-
-test "a bad report that's only in the HTML version is listed" {
-  rich = part("text/html", "<pre>{report("A")}Sample: B</pre>")
-  expect contents(multipart("alternative", [part("text/plain", report("A")), rich]))
-    == ["A", "sample B: the pressure is missing"]
-}
-
-fn plain_and_html(plain: Str, rich: Str) -> Text {
-  multipart("alternative", [part("text/plain", plain), part("text/html", "<pre>{rich}</pre>")])
-}
-
-test "a report that's in only one version is checked" {
-  expect contents(plain_and_html(report("A"), report("B"))) == ["A", "B"]
-  expect contents(plain_and_html(report("A"), report("A").replace("12", "99"))) == ["A", "A"]
-  two_bodies = [plain_and_html(report("A"), "Hello"), plain_and_html("Hello", report("B"))]
-  expect contents(multipart("mixed", two_bodies)) == ["A", "B"]
-  three_versions = ["A", "B", "C"].map(id => part("text/plain", report(id)))
-  expect contents(multipart("alternative", three_versions)) == ["A", "B", "C"]
-}
-
-test "what's unreadable in the lesser version is listed, unless the other has read it" {
-  both = report("A") + report("C")
-  expect contents(plain_and_html("{report("A")}Sample: B", both))
-    == ["A", "C", "sample B: the pressure is missing"]
-  expect contents(plain_and_html("Sample  Pressure  Silica\nA  600  12\nC  600  12", both))
-    == ["A", "C"]
-  damaged = encoded_part("text/plain", "base64", "{codec.base64(report("A"))}!?x")
-  expect contents(multipart("alternative", [damaged, part("text/html", "<pre>{both}")]))
-    == ["A", "C", "a part's Base64, quoted-printable or uuencode is damaged"]
-}
-
 test "a picture is passed over only if it's embedded in the body" {
   picture = "Content-ID: <scan>\n{part("image/png; name=scan.png", "PNG")}"
   body = part("text/plain", report("A"))
@@ -145,13 +118,11 @@ test "a picture is passed over only if it's embedded in the body" {
     == ["A", "attachment scan.png: this kind of file can't be read"]
 }
 
-test "a folder's own data is passed over only at the start of the mailbox" {
-  var inbox = Inbox.new(Units { pressure: :psi, silica: :ppm })
-  for header in ["X-IMAP: 1 2", "Subject: Results", "X-IMAP: 1 2"] {
-    inbox.add(mbox.Message { bytes: concat(["{header}\n\n", report("A")]) })
-  }
-
-  expect inbox.messages.size == 2 and inbox.reports.size == 2
+test "damage is listed" {
+  damaged = encoded_part("text/plain", "base64", "{codec.base64(report("A"))}!?x")
+  expect contents(damaged) == ["a part's Base64, quoted-printable or uuencode is damaged"]
+  cut_short = multipart("mixed", [part("text/plain", report("A"))]).trim_suffix("--mixed--\n")
+  expect contents(cut_short) is ["A", reason] and reason.starts_with("the message is malformed")
 }
 
 type Place = plain_body | html_body | both_bodies | text_file | html_file | csv_file | forwarded
@@ -192,13 +163,39 @@ test "a report is checked or listed once, wherever it is in a message" (
   }
 }
 
-test "text with a uuencoded file in it is read once" {
-  text = "{report("B")}begin 644 c.pdf\n$)5!$1@``\n`\nend\n{report("D")}"
-  expect contents(part("text/plain", text))
-    == ["B", "D", "attachment c.pdf: this kind of file can't be read"]
-  attached = [part("text/plain", report("A")), part("text/plain; name=b.txt", text)]
-  expect contents(multipart("mixed", attached))
-    == ["A", "B", "D", "attachment b.txt: a uuencoded file in it can't be read"]
+// Versions of a body
+
+test "a report is counted once, whichever versions of the body have it" {
+  plain = part("text/plain", each(report("A"), "Please view this as HTML.", "Sample: A\n600 12"))
+  rich = part("text/html", report("A").replace("\n", "<br>"))
+  expect contents(multipart("alternative", [plain, rich])) == ["A"]
+  expect contents(rich) == ["A"]
+}
+
+test "a bad report that's only in the HTML version is listed" {
+  rich = part("text/html", "<pre>{report("A")}Sample: B</pre>")
+  expect contents(multipart("alternative", [part("text/plain", report("A")), rich]))
+    == ["A", "sample B: the pressure is missing"]
+}
+
+test "a report that's in only one version is checked" {
+  expect contents(plain_and_html(report("A"), report("B"))) == ["A", "B"]
+  expect contents(plain_and_html(report("A"), report("A").replace("12", "99"))) == ["A", "A"]
+  two_bodies = [plain_and_html(report("A"), "Hello"), plain_and_html("Hello", report("B"))]
+  expect contents(multipart("mixed", two_bodies)) == ["A", "B"]
+  three_versions = ["A", "B", "C"].map(id => part("text/plain", report(id)))
+  expect contents(multipart("alternative", three_versions)) == ["A", "B", "C"]
+}
+
+test "what's unreadable in the lesser version is listed, unless the other has read it" {
+  both = report("A") + report("C")
+  expect contents(plain_and_html("{report("A")}Sample: B", both))
+    == ["A", "C", "sample B: the pressure is missing"]
+  expect contents(plain_and_html("Sample  Pressure  Silica\nA  600  12\nC  600  12", both))
+    == ["A", "C"]
+  damaged = encoded_part("text/plain", "base64", "{codec.base64(report("A"))}!?x")
+  expect contents(multipart("alternative", [damaged, part("text/html", "<pre>{both}")]))
+    == ["A", "C", "a part's Base64, quoted-printable or uuencode is damaged"]
 }
 
 test "a reading that can't be read isn't explained away by the other version's" {
@@ -259,8 +256,19 @@ test "a version with another silica reading never passes unseen" (
     or inbox.reports.any(found => amounts.show_level(found.sample.silica) is "99" | ">12")
 }
 
+// Uuencoded files
+
 // A file with the report "Sample: U", "Pressure: 600" and "Silica: 99".
 const uuencoded = "begin 644 u.txt\nC4V%M<&QE.B!5\"E!R97-S=7)E.B`V,#`*4VEL:6-A.B`Y.0H`\n`\nend\n"
+
+test "text with a uuencoded file in it is read once" {
+  text = "{report("B")}begin 644 c.pdf\n$)5!$1@``\n`\nend\n{report("D")}"
+  expect contents(part("text/plain", text))
+    == ["B", "D", "attachment c.pdf: this kind of file can't be read"]
+  attached = [part("text/plain", report("A")), part("text/plain; name=b.txt", text)]
+  expect contents(multipart("mixed", attached))
+    == ["A", "B", "D", "attachment b.txt: a uuencoded file in it can't be read"]
+}
 
 test "a uuencoded file in a text attachment is listed" {
   attachment = part("text/plain; name=a.txt", report("A") + uuencoded)
@@ -300,6 +308,8 @@ test "a uuencoded file is read or listed, in any kind of text" {
   expect found.has("A") and found.any(item => item == "U" or item.contains("uuencoded"))
 }
 
+// Forwarded mail
+
 test "a forwarded message that's cut off is listed" {
   whole = multipart("related", [part("text/plain", "Sample: A\nPressure: 600\nSilica: 125")])
   found = contents(multipart("mixed", [part("message/rfc822", whole.cut_text("5\n--").0)]))
@@ -332,6 +342,8 @@ test "mail that's forwarded without end is listed" {
   found = contents("{"Content-Type: message/rfc822\n\n".repeat(120)}\n{report("A")}")
   expect found.any(item => item.ends_with("it's forwarded too many times"))
 }
+
+// Markup in an id
 
 test "markup doesn't change an id" {
   expect contents(plain_and_html(report("*B-1*"), report("<b>B-1</b>"))) == ["B-1"]
@@ -368,6 +380,8 @@ test "an id reads as it looks, however its HTML is written" {
   )
   expect contents(part("text/html", source)) == ["Boiler B-1"]
 }
+
+// Units that a message names
 
 // The outer message forwards the second and the third, and the third forwards the fourth.
 type Level = Int where 0 <= it <= 3
@@ -469,6 +483,8 @@ test "markup and a message's other headers don't name units" {
   rich = "<p class=bar>{report("A").replace(" psig", "").replace("\n", "<br>")}"
   expect contents("From: lab@bar.example\n{part("text/html", rich)}") == ["A"]
 }
+
+// Flowed mail
 
 const flowed_type = "text/plain; format=flowed"
 

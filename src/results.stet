@@ -49,8 +49,9 @@ pub fn Extracted.add_problem(edit self, reason: Str, take topic: Topic = :nothin
 }
 
 pub fn Extracted.append(edit self, take other: Extracted) {
-  claim @readable == old @readable + other.readable and @problems == old @problems + other.problems
+  claim @readable == old @readable + old other.readable
+  claim @problems == old @problems + old other.problems
 
-  @readable.extend(other.readable)
-  @problems.extend(other.problems)
+  @readable.append(take other.readable)
+  @problems.append(take other.problems)
 }

@@ -72,15 +72,15 @@ fn read_row(header: Header, row: Row, units: UnitContext, vocabulary: Vocabulary
 
   // Nor does one below a silica column that has a sign in a cell of its own.
   claim if header.has_silica_column() and row.cells.any(cell => is_sign(cell)) {
-    result is :whole(:unreadable(_))
+    result is not :whole(:readable(_))
   }
 
   if misfit(header, row) is some(reason) {
     :whole(Item.of_problem(reason))
-  } else if header.has_silica_column() and row.cells.any(cell => is_sign(cell)) {
-    :whole(lone_sign_problem(header.values(row.cells)))
   } else if header.analyte_columns is some(columns) {
     :analyte(read_analyte_row(header, columns, row.cells, vocabulary))
+  } else if row.cells.any(cell => is_sign(cell)) and header.has_silica_column() {
+    :whole(lone_sign_problem(header.values(row.cells)))
   } else {
     :whole(read_report(header.values(row.cells), units))
   }
@@ -101,7 +101,7 @@ fn misfit(header: Header, row: Row) -> Text? {
 
 // With one analyte to a row, a report can't be read until its table has ended. So its first row
 // takes a slot among the other items, and its later rows join it there.
-type Slot = item(Item) | group(first: AnalyteRow, others: List<AnalyteRow>)
+type Slot = item(Item) | group(List<AnalyteRow>)
 
 type Slots {
   all: List<Slot> = [],  // in the document's order
@@ -109,27 +109,23 @@ type Slots {
   groups: Map<(Size, Text), Size> = Map(),
 }
   claim every key, at in @groups {
-    @all.get(at) is some(:group(first, _)) and first.id.text == key.1 and not key.1.is_empty()
+    @all.get(at) is some(:group(rows)) and rows.first()?.id.text == key.1 and not key.1.is_empty()
   }
 
   // A reading never goes to another id, and a blank id never joins two rows.
   claim every slot in @all {
-    if slot is :group(first, others) {
-      every row in others { row.id.text == first.id.text and not row.id.text.is_empty() }
+    if slot is :group(rows) {
+      rows.size > 0 and every later in 1..rows.size {
+        rows[later].id.text == rows[0].id.text and not rows[later].id.text.is_empty()
+      }
     }
   }
 
-spec fn Slot.has(self, row: AnalyteRow) -> Bool {
-  self is :group(first, others) and (first == row or others.has(row))
-}
-
-// Whether this slot is the earlier one, with perhaps more rows.
-spec fn Slot.continues(self, earlier: Slot) -> Bool {
+// Whether a slot is the earlier one, with perhaps more rows.
+spec fn continues(slot: Slot, earlier: Slot) -> Bool {
   match earlier {
-    :item(_) => self == earlier
-    :group(earlier_first, earlier_others) => self is :group(first, others)
-      and first == earlier_first
-      and earlier_others.is_prefix_of(others)
+    :item(_) => slot == earlier
+    :group(earlier_rows) => slot is :group(rows) and earlier_rows.is_prefix_of(rows)
   }
 }
 
@@ -142,15 +138,15 @@ fn Slots.add_item(edit self, take item: Item) {
 fn Slots.add_analyte(edit self, header_position: Size, take row: AnalyteRow) {
   // The row's readings are in a report, and all that came before it stays in its place.
   claim if not (old row).readings.is_empty() {
-    any slot in @all { slot.has(old row) }
+    any slot in @all { slot is :group(rows) and rows.has(old row) }
   }
 
-  claim every at, slot in old @all { at < @all.size and @all[at].continues(slot) }
+  claim every at, slot in old @all { at < @all.size and continues(@all[at], slot) }
 
   key = (header_position, row.id.text)
   if @groups.get(key) is some(at) {
-    :group(_, others) = edit @all[at] else panic("a group's slot has a group")
-    if not row.readings.is_empty() { others.push(row) }
+    :group(rows) = edit @all[at] else panic("a group's slot has a group")
+    if not row.readings.is_empty() { rows.push(row) }
     return
   }
 
@@ -161,7 +157,7 @@ fn Slots.add_analyte(edit self, header_position: Size, take row: AnalyteRow) {
     @groups[key] = @all.size
   }
 
-  @all.push(:group(row, []))
+  @all.push(:group([row]))
 }
 
 fn Slots.reports(take self, units: UnitContext) -> Extracted {
@@ -171,7 +167,7 @@ fn Slots.reports(take self, units: UnitContext) -> Extracted {
   for slot in take @all {
     extracted.add(match take slot {
       :item(item) => item
-      :group(first, others) => read_group([first] + others, units)
+      :group(rows) => read_group(rows, units)
     })
   }
 

@@ -4,9 +4,9 @@ import ./results { Extracted, Unreadable }
 
 // Whether `other` has read a report that `version` hasn't, and that the problem could be about.
 spec fn is_read_in_other(problem: Unreadable, version: Extracted, other: Extracted) -> Bool {
-  any sample in other.samples() {
-    not version.samples().has(sample)
-      and (problem.topic is :unnamed or problem.topic == :sample(sample.id))
+  any report in other.readable {
+    not version.samples().has(report.sample)
+      and (problem.topic is :unnamed or problem.topic == :sample(report.sample.id))
   }
 }
 
@@ -56,8 +56,8 @@ fn unexplained_problems(lesser: Extracted, fuller: Extracted) -> List<Unreadable
   }
 
   in_lesser = Set.of(lesser.samples())
-  only_in_fuller = fuller.samples().filter(sample => not in_lesser.has(sample))
-  ids = Set.of(only_in_fuller.map(sample => sample.id))
+  only_in_fuller = fuller.readable.filter(report => not in_lesser.has(report.sample))
+  ids = Set.of(only_in_fuller.map(report => report.sample.id))
   mangled = lesser.problems.filter(
     problem => problem.topic is :unnamed or problem.topic is :sample(id) and ids.has(id)
   )

@@ -140,26 +140,72 @@ The run stops, and names the line, if a label is blank, has brackets or a unit, 
 a second meaning.
 
 ## Limits
-In each of these cases, a sample at risk can end all clear.
+The tool can miss or misread a report in the ways below. Except where it says otherwise, the run can
+then end all clear, though a sample is at risk.
+
+**A report can be missed.**
+- Prose or an unknown layout is missed in a body whose message has a readable report, or in an
+  attachment that has one. Examples are "B-2 came out at 99 ppm silica", a "Silica retest" column,
+  and an HTML table that goes on in a second table with no header. A layout is listed if two of its
+  labels are known and are set apart from other words by marks, numbers or gaps of two spaces.
+- A row that's only in a plain version's table is missed if the body's HTML version has a report
+  that the plain one lacks, since the two tables are taken to be the same.
+- A report that's only in the HTML version, in a layout that can't be read, can be missed if the
+  plain version has a readable one.
+- A picture embedded in the body is taken for a logo, so a scanned report there is missed if its
+  message has a readable report too.
+- Beside a readable report, a table that only Outlook shows (`<!--[if mso]>`) is missed, and so can
+  be labeled lines in HTML whose breaks are only kept by a style such as `white-space:pre-wrap`.
+- Everything in a page after an SVG icon with an empty `<title/>` or `<style/>` is lost.
+- A row is taken for a new header if two of its other cells are labels such as "Sample" and
+  "Silica", so it and the rows below it aren't judged, and what's listed doesn't name their ids.
+- With one analyte to a row, a second silica result is ignored if its analyte is blank or `Silica¹`.
+- A mailbox that's attached as plain text has its labeled lines read, but not its Base64 CSV files.
+- A report is taken for part of its message's header if no blank line comes before it and its labels
+  are single words, as in `Sample: B-2`.
+- If `--labels` is given twice, the first file is ignored without a warning.
+
+**A message, or the end of one, can be missed.**
+- A cut at the end of a line is only noticed if the message has several parts. In Base64 it can fall
+  inside a number, so that a last reading of 125 passes as 12.
+- A wrong Content-Length header swallows the next message, if it happens to reach just to its end.
+- Text after a multipart message's closing boundary is passed over, so the next message is lost if
+  its "From " line has no date and no address, or follows a byte order mark.
+- A first message that has an X-IMAP header is taken for the mail folder's own data, and isn't read.
+- With `--since`, a sample is only flagged if its earliest copy is recent.
+- With `--since`, mail can count as older if it arrived late, if its sender's clock is behind, or if
+  its time zone is unknown and the export puts an old date such as 1970 on its "From " line.
+- With `--since`, an export that stops partway through an older message gives no warning, though any
+  recent mail after the cut is lost.
+
+**A reading can be misread.**
 - A "Silica" line goes to the id above it, whatever heading comes between. So one below "Feedwater"
   is taken for the boiler's, if that sample has no other. The same goes for "Feedwater silica: 0.02"
-  if it was wrapped after its first word. Nor does the tool see a column heading such as "Limit" or
-  "Result (mg/L)" in plain text, or that a table whose header has no known label is a new one.
+  if it was wrapped after its first word.
+- The tool doesn't see a column heading such as "Limit" or "Result (mg/L)" in plain text, or that a
+  table whose header has no known label is a new one.
+- If labels run down a table's first column, and a Limit column comes before a blank Result, the
+  lab's limit is judged as the reading.
+- An HTML cell that spans rows moves the readings below it to other columns, and a "Silica" label
+  that spans two results has only the first one judged.
 - A unit in a spelling that the tool doesn't know is missed, unless it's beside the number, in its
   label's brackets, or in a unit column beside bare silica. So below "All results in mval", a bare
   number is taken to be in the table's unit. NOTES.md has the spellings.
-- A row that's only in a plain version's table is missed. That table is taken to be the one in the
-  body's HTML version, if the HTML has a report that the plain version lacks.
-- A picture embedded in the body is taken for a logo. So a scanned report there is missed, if its
-  message has a readable report too.
-- Prose or an unknown layout beside a readable report is missed, as "B-2 came out at 99 ppm silica"
-  is. That's in a body whose message has a readable report, or in an attachment that has one. A
-  layout is listed if two of its labels are known and are set apart from other words by marks,
-  numbers or gaps of two spaces.
-- A cut at the end of a line can't always be seen. It's only noticed if the message has several
-  parts.
-- With `--since`, a sample is only flagged if its earliest copy is recent. Mail goes by when it was
-  sent, so one that arrives late, or whose sender's clock is behind, may count as older.
+- `GT`, `=>`, `>*` or a full-width `＞` in a cell beside a reading is ignored, and so is `>` in a table
+  of its own inside that cell, so a bound is judged as a plain number.
+- A reading that's struck out by a CSS class, and not by a tag or a `style` attribute, is judged.
+- Hidden HTML text is read, so a hidden 05 before 5 is flagged as 55, and a cell that has only a
+  hidden 0 counts as safe.
+- A footnote's number joins the reading if a style raises it, so 5¹ is read as 51 and may be flagged.
+- Below a silica column, a reading with a footnote's star, such as `99*`, is listed as having an
+  unknown unit, though in a labeled line or with one analyte to a row it's judged.
+
+**A conflict or a copy can be missed,** if one sample is read under two ids. Each is still judged, so
+a sample at risk may be flagged twice.
+- Another field on the id's line can become part of the id, as in `B-1 Date: 4 Jan`,
+  `B-1 - Date: 4 Jan` or `B-1, Date:4 Jan`.
+- Markup can change an id, as with two spaces that HTML shows as one, `B-<small>1</small>`, or a link
+  whose address follows the id in the plain version.
 
 ## What's proved and what's tested
 These are proved, for any table and any reports once they've been read:

@@ -1,12 +1,42 @@
 # Lab Report Mailbox
 
-`labmail` reads boiler water reports from a mailbox export, drops resent copies, and lists the
-samples whose silica is above the limit for their drum pressure.
+`labmail` is for a plant chemist who gets boiler water results from laboratories by mail. It reads
+an export of the inbox, drops the reports that were sent twice, and lists the samples that have too
+much silica.
+
+Silica in boiler water is carried over into the steam, and then builds up on turbine blades. Steam
+takes up more of it as the pressure in the boiler's drum rises, so the higher the pressure, the less
+silica the water may have. The chemist gives a table of those limits, and each sample is judged by
+the limit at its own pressure.
+
+## Running it
+Build the program once with `stet build`, which writes it to tmp/main. Its command line is:
+
+    tmp/main MAILBOX LIMITS [--labels FILE] [--since DATE]
+
+- `MAILBOX` is the mail, exported in mbox format, or `-` to read that from standard input.
+- `LIMITS` is a CSV file that gives the most silica that's allowed at each of several pressures.
+- `--labels` adds a lab's own words for the readings, and `--since` shows only recent mail. Both are
+  optional, and are described below.
+
+The folder examples/ has a small mailbox and a table. The first report in that mailbox is:
+
+    Sample ID: B-101
+    Drum pressure: 675 psig
+    Silica: 38 mg/L
+
+The table has these rows, among others. Its numbers are only an example, so use your plant's own.
+
+    pressure (psig),silica limit (mg/L)
+    600,40
+    750,30
+
+To try them, run this from the project's folder:
 
     stet build
     tmp/main examples/inbox.mbox examples/limits.csv
 
-That prints:
+The program prints:
 
     Found 5 reports in 3 messages: 4 kept, 2 at risk.
 
@@ -31,7 +61,12 @@ That prints:
     Message  Sent (UTC)        Sample  Pressure (psig)  Silica (mg/L)  Copy of
     #2       2027-01-04 15:30  B-101               675             38  #1
 
-Messages are numbered by their place in the mailbox, which can be `-` for standard input.
+B-101 is at risk because 675 psig is halfway from 600 to 750, where the limit is 35 mg/L. Message #2
+repeats its id and readings, so that copy is dropped. B-102 came twice with different readings,
+which is a conflict, so both are kept and judged. What's under "Not checked" needs a look from a
+person. Messages are numbered by their place in the mailbox.
+
+The exit code sums up the run, and in this example it's 1.
 
 | Exit code | Meaning |
 |-|-|
@@ -40,76 +75,63 @@ Messages are numbered by their place in the mailbox, which can be `-` for standa
 | 2 | The command line or a file couldn't be used, or the output couldn't be written. |
 | 3 | No sample is known to be at risk, but there's a conflict, something wasn't checked, or the mailbox is empty. |
 
-## Only recent mail
-`--since 2027-01-05` shows only the messages that were sent at or after 00:00 UTC on that day, by
-the time under "Sent (UTC)", and those with no known date. The lists, the totals, the line about
-units and the exit code go by those messages, which keep their numbers. The rest are only counted:
-
-    Found 2 reports in 1 message: 2 kept, 1 at risk.
-    Not shown: 2 messages sent before 2027-01-05.
-
-Recent reports are still compared with older ones. So new readings for an old id are a conflict, and
-a recent copy of an old report is only listed under "Duplicates dropped", even if it's above its
-limit or a correction came between. The exit code is 3 if no message is recent, and 2 if the date is
-in another form or isn't in the calendar.
+Before you rely on an all clear, read [Limits](#limits), which says what the tool can miss.
 
 ## The table of limits
-It's a UTF-8 CSV file whose header names both units, and whose rows may be in any order. The limit
-between two rows is on the straight line between them. The example's numbers are only an example,
-so use your plant's own.
+The table is a UTF-8 CSV file whose header names both units. Its rows may be in any order, and its
+other columns are ignored. The limit between two rows is on the straight line between them. A
+pressure outside the table is listed, and gets no limit.
 
-    pressure (psig),silica limit (mg/L)
-    600,40
-    750,30
-
-Other columns are ignored. But the run stops if any cell has both a line break and the file's
-separator, since stray quotes such as ditto marks may have joined several rows. The error names the
-line where that cell begins.
+The run stops if the table has no rows, a bad row or a repeated pressure. It also stops if any cell
+has both a line break and the file's separator, since stray quotes such as ditto marks may have
+joined several rows. The error then names the line where that cell begins.
 
 ## The reports
 Reports are read from plain text, HTML and CSV, in a message's body, its attachments and mail that
-it forwards. A report is a row below a header in a CSV or HTML table, or lines like these. If a
-text has several, each has to begin with its id.
+it forwards. A report is a set of labeled lines like those above, or a row below a header in a CSV
+or HTML table. The labels may also run down a table's first column. Lines with other labels are
+ignored, and the wrapped lines of format=flowed mail are joined again.
 
-    Sample ID: B-101
-    Drum pressure: 675 psig
-    Silica (mg/L): 38
-
-| Labels, in upper or lower case | Units |
+| Labels, in upper or lower case | Units, beside the number or as in `Silica (mg/L)` |
 |-|-|
 | Sample, Sample ID, Sample no, Sample number, Sample # | |
 | Pressure, Drum pressure, Boiler pressure | psi, bar, kPa or MPa, all gauge, with or without a g |
 | Silica, SiO2, Silica as SiO2, Boiler silica, Boiler water silica | mg/L, ppm, µg/L, ug/L or ppb, as SiO2 |
 
-Id lines with different labels, such as `Sample ID: B-1` and `Sample: Boiler water`, belong to one
-report if no reading comes between them. It's listed once, with "the sample id is given more than
-once", as when they're columns. That includes added labels, and labels down a table's first column.
-The same label twice starts a new report, unless another id label has come since the last reading.
+What the tool can't read is listed under "couldn't be read", with the reason, and isn't judged. That
+includes an incomplete report, a reading like `ND`, a PDF or a spreadsheet, a table in plain text, a
+CSV row with a quoted cell that may hide other rows, and a message with no report. NOTES.md has the
+finest rules.
 
-Readings are converted to the table's units, except between psi and the metric ones, which can't be
-done exactly. Such a reading is listed under "couldn't be read". So is an incomplete report, a
-reading like `ND`, a PDF or a spreadsheet, a table in plain text, and a message with no report.
-Lines with other labels are ignored, and the wrapped lines of format=flowed mail are joined again.
+### Ids
+If a text has several reports, each has to begin with its id. Id lines with different labels, such
+as `Sample ID: B-1` and `Sample: Boiler water`, belong to one report if no reading comes between
+them. That report is listed once, with "the sample id is given more than once", as it is when
+they're columns. This goes for added labels too, and for labels down a table's first column. The
+same label twice starts a new report, unless another id label has come since the last reading.
 
-A number with no unit is taken to be in the table's, and the output says so. It's listed instead if
-its message names another unit for that quantity, in its subject, its body, an attachment's name or
-an attachment that's read. Bare silica is also listed if its row has letters but no known unit in a
-unit column (Unit or Units).
+### Units
+Readings are converted to the table's units. Psi can't be converted exactly to or from the metric
+units, so a reading that would need that is listed.
+
+A number with no unit is taken to be in the table's, and the output says how many reports had one.
+It's listed instead if its message names another unit for that quantity, in its subject, its body,
+an attachment's name or an attachment that's read. Silica with no unit is also listed if its row has
+letters but no known unit in a unit column (Unit or Units).
 
 Silica is listed if its heading, its own cell and its row's unit cells name different units of
-silica. ppm agrees with mg/L, and ppb with µg/L. A heading such as `Result (mg/L)` counts for that,
-but doesn't give its unit to a bare result.
+silica. For this, ppm agrees with mg/L, and ppb with µg/L. A heading such as `Result (mg/L)` counts
+too, but doesn't give its unit to a result that has none.
 
-Silica such as `1.200 ppb` is listed too, as the point could mark thousands, and so is a pressure in
-psi or kPa such as `10.000`, but not `600.000`. A CSV row is listed if it has a quoted cell that may
-hide other rows. NOTES.md says more.
+Silica such as `1.200 ppb` is listed, as the point could mark thousands. So is a pressure in psi or
+kPa such as `10.000`, but not `600.000`.
 
 ### Bounds
-In any layout, silica may be `<N` or `>N`. `<N` is within its limit if N is at most the exact limit,
-and `>N` is at risk if N is at least that. Any other bound is kept, and listed under "Not checked:
-silica may be on either side of its limit". `<0`, `<=5`, `≤5` and a sign on a pressure can't be
-read. In a table that has a silica column, a row with a sign in a cell of its own is listed under
-"couldn't be read", and the other rows are still checked.
+In any layout, silica may be a bound, written `<N` or `>N`. The bound `<N` is within its limit if N
+is at most the exact limit, and `>N` is at risk if N is at least that. Any other bound is kept, and
+listed under "Not checked: silica may be on either side of its limit". The tool can't read `<0`,
+`<=5`, `≤5` or a sign on a pressure. In a table that has a silica column, a row with a sign in a
+cell of its own is listed under "couldn't be read", and the other rows are still checked.
 
 ### One analyte to a row
 A CSV or HTML table may have one sample column, one analyte column (Analyte, Parameter or Test), one
@@ -138,6 +160,21 @@ reading with a blank id is listed too.
 
 The run stops, and names the line, if a label is blank, has brackets or a unit, or has an unknown or
 a second meaning.
+
+## Only recent mail
+`--since 2027-01-05` shows only the messages that were sent at or after 00:00 UTC on that day, by
+the time under "Sent (UTC)", and those with no known date. The lists, the totals, the line about
+units and the exit code go by those messages, which keep their numbers. The rest are only counted,
+so with that option the example above begins:
+
+    Found 2 reports in 1 message: 2 kept, 1 at risk.
+    Not shown: 2 messages sent before 2027-01-05.
+
+Recent reports are still compared with older ones, so "Copy of" and "First reported as" may name a
+message that isn't shown. New readings for an old id are a conflict. A recent copy of an old report
+is only listed under "Duplicates dropped". It isn't counted as kept and its readings don't affect
+the exit code, even if it's above its limit or a correction came between. The exit code is 3 if no
+message is recent, and 2 if the date is in another form or isn't in the calendar.
 
 ## Limits
 The tool can miss or misread a report in the ways below. Except where it says otherwise, the run can
@@ -191,84 +228,63 @@ then end all clear, though a sample is at risk.
 - A unit in a spelling that the tool doesn't know is missed, unless it's beside the number, in its
   label's brackets, or in a unit column beside bare silica. So below "All results in mval", a bare
   number is taken to be in the table's unit. NOTES.md has the spellings.
-- `GT`, `=>`, `>*` or a full-width `＞` in a cell beside a reading is ignored, and so is `>` in a table
-  of its own inside that cell, so a bound is judged as a plain number.
+- `GT`, `=>`, `>*` or a full-width `＞` in a cell beside a reading is ignored, and so is `>` in a
+  table of its own inside that cell, so a bound is judged as a plain number.
 - A reading that's struck out by a CSS class, and not by a tag or a `style` attribute, is judged.
 - Hidden HTML text is read, so a hidden 05 before 5 is flagged as 55, and a cell that has only a
   hidden 0 counts as safe.
-- A footnote's number joins the reading if a style raises it, so 5¹ is read as 51 and may be flagged.
+- A footnote's number joins the reading if a style raises it, so 5¹ is read as 51 and may be
+  flagged.
 - Below a silica column, a reading with a footnote's star, such as `99*`, is listed as having an
   unknown unit, though in a labeled line or with one analyte to a row it's judged.
 
-**A conflict or a copy can be missed,** if one sample is read under two ids. Each is still judged, so
-a sample at risk may be flagged twice.
+**A conflict or a copy can be missed,** if one sample is read under two ids. Each is still judged,
+so a sample at risk may be flagged twice.
 - Another field on the id's line can become part of the id, as in `B-1 Date: 4 Jan`,
   `B-1 - Date: 4 Jan` or `B-1, Date:4 Jan`.
-- Markup can change an id, as with two spaces that HTML shows as one, `B-<small>1</small>`, or a link
-  whose address follows the id in the plain version.
+- Markup can change an id, as with two spaces that HTML shows as one, `B-<small>1</small>`, or a
+  link whose address follows the id in the plain version.
 
 ## What's proved and what's tested
-These are proved, for any table and any reports once they've been read:
+**Judging the reports is proved. Finding and reading them is mostly only tested.** The proofs cover
+every run that finishes, and don't rule out a crash.
+
+**Proved,** for any table and any reports, once they've been read:
+- A sample is at risk exactly when its silica is above the exact limit. A bound is at risk exactly
+  when every level that it allows is above the limit, and is safe exactly when none is.
+- A limit lies between the two table limits that bracket its pressure, and at a row's own pressure
+  it's that row's. A sample gets no limit exactly when its pressure is outside the table.
 - A table's rows are accepted exactly when there's at least one and no pressure is repeated.
-- A sample is judged at risk exactly when its silica is above the exact, unrounded limit.
-- A bound is judged at risk exactly when every level that it allows is above that limit, and safe
-  exactly when none is.
-- A limit lies between the two table limits that bracket its pressure, and at a table's own
-  pressure it's that row's.
-- A sample gets no limit exactly when its pressure is outside the table.
-- Reports are taken in the order that they were sent, and ties in the mailbox's order.
-- A report is marked as a duplicate exactly when an earlier one has the same id and readings, so
-  just the earliest copy is kept. Any other report of a known id is marked as a conflict, and is
-  still judged.
-- A report or an unreadable item counts toward the lists and the exit code exactly when its message
-  is recent. Without `--since`, every message is. The date given never changes a report's verdict,
-  or whether it's a duplicate or a conflict.
-- The list of samples at risk has one row for each recent, kept report that's above its limit, with
-  its id, readings and limit, and no other row. The lists of conflicts, pressures outside the table,
-  bounds on either side of their limit, duplicates and unreadable items have exactly their own rows
-  too.
-- A recent sample above its limit is on that list, and the exit code is 1, unless mail from before
-  the date had the same id and readings.
-- Unless the run stops with an error, each of those six lists is printed if it has any rows.
-- Such a run exits with 1 exactly when it lists a sample at risk, and with 0 exactly when it finds a
-  recent report and lists nothing but duplicates.
+- A report is dropped exactly when an earlier one has the same id and readings, going by the time
+  sent and then the mailbox's order. Any other report of a known id is a conflict, and is judged.
+- Each of the six lists has exactly its own rows, and is printed if it has any, unless the run stops
+  with an error. Such a run exits with 1 exactly when it lists a sample at risk, and with 0 exactly
+  when it finds a recent report and lists nothing but duplicates.
+- `--since` only chooses which messages count, and changes no verdict, copy or conflict. A recent
+  sample above its limit is listed as at risk, unless older mail had the same id and readings.
 
-Turning the lists into text is only tested. That includes printing every row under the right title,
-how ids and numbers are written, and the columns "Sent", "First reported as" and "Copy of". The
-counts above the lists are only tested too.
-
-These steps of reading are proved one by one. That each is given the right input, and that its
-answer is passed on, is only tested.
-- Converting a number between units is exact. It's refused only between psi and a metric unit,
-  between pressure and silica, or if the answer doesn't fit. Reading the sign and the digits, and
-  recognizing the unit, are only tested.
-- A row that's taken to be a report gives one sample or one unreadable item. It gives no sample if
-  it's below a silica column and has a sign in a cell of its own. Telling reports from headers, and
-  recognizing columns and signs, are only tested.
-- A report gives no sample unless it has a line or a cell for each of its id, pressure and silica,
-  and just one. Refusing one that's blank is only tested.
-- With one analyte to a row, each row with a reading goes into a group whose rows all have its id,
-  and each group gives one sample or one unreadable item. It gives no sample if a sign was seen in a
-  cell of its own. Reading a row, and that an id has just one group, are only tested.
-- A number that's seen to have no unit is refused if another unit for that quantity was found in its
-  message. Seeing that it has none, and finding the message's units, are only tested.
-- Silica is refused if a unit cell or a Result heading that was found for it names a unit of silica
-  other than the one it's taken to be in. Finding those, recognizing their units, and comparing a
-  number's own unit with its label's, are only tested.
+**Proved of single steps in reading,** but not that each gets the right input, or that its answer is
+passed on:
+- Converting a number between units is exact.
+- Each message that's found, and each attachment that's tried, leaves a report or a listed item.
+- A row or a group of rows that's taken for a report gives one sample or one listed item, and a
+  group's rows all have one id.
+- A report gives no sample if its id, pressure or silica is absent or repeated, or if it was seen to
+  have a sign in a cell of its own.
+- A number that was seen to have no unit is refused if another unit for that quantity was found in
+  its message. Silica is refused if a unit cell or a Result heading that was found for it names
+  another unit of silica.
 - An id line is chosen to start a report exactly when no other id label has come since the last
-  reading. Telling labels apart, and cutting the lines at those starts, are only tested.
-- Merging the versions of a body, such as plain and HTML, loses no report that was read, and adds
-  none. An unreadable item is dropped only if the other version has read a further report, which is
-  taken to be the same one. That their ids match, and that an item with a labeled reading is never
-  dropped, are only tested.
-- Each message that's found leaves at least one report or unreadable item, and so does each
-  attachment that the tool tries to read. Finding the messages and attachments is only tested.
+  reading.
+- Merging a body's plain and HTML versions loses no report that was read, and adds none.
 
-So it isn't proved that every report in the mail is found, or that each id and reading is taken from
-the right place. That is only tested, as are reading the dates and the files of limits and labels,
-matching labels, noticing unknown units, unclear points and stray quotes in a report or the table of
-limits, and joining flowed lines. The tests use generated lines, CSV and HTML tables of both kinds,
-attachments and body versions, with unreadable reports among them. They compare the whole output and
-the exit code with a plain model, on generated tables and mailboxes in every unit, with bounds, own
-labels and `--since`, and run the built program on 100,000 reports. The proofs cover runs that
-finish, and don't rule out a crash.
+**Only tested,** along with anything else that isn't above:
+- That every message, attachment and report is found, and each id and reading is taken from the
+  right place.
+- Reading digits, signs, units, labels, headers, dates, flowed lines, and the files of limits and
+  labels, and noticing blank readings, unknown units, unclear points and stray quotes.
+- Turning the lists into text, with their titles, their counts, how ids and numbers are written, and
+  the columns "Sent", "First reported as" and "Copy of".
+
+The tests compare the whole output with a plain model's on generated mailboxes, and run the built
+program on 100,000 reports. To check it all, run `stet prove` and `stet test --scripts`.
